@@ -1,0 +1,37 @@
+// Turns words into time at a presenter's pace, and back.
+
+// In words a minute.
+pub type Pace = Int where 80 <= it <= 260
+
+// In seconds.
+pub type Slot = Int where 5 <= it <= 3600
+
+// This rounds up, so a bulletin that's shown as fitting its slot really does.
+pub fn seconds_for(words: Size, pace: Pace) -> Int {
+  claim (result - 1) * pace < words * 60 <= result * pace
+
+  (words * 60).ceil_div(pace)
+}
+
+pub fn words_that_fit(slot: Slot, pace: Pace) -> Size {
+  claim every words: Size { (words <= result) == (words * 60 <= slot * pace) }
+
+  slot * pace / 60
+}
+
+pub fn clock(seconds: Int) -> Text { "{seconds / 60}:{(seconds % 60).zero_pad(2)}" }
+
+// Reads "1:30", or a bare number of seconds.
+pub fn read_slot(typed: Str) -> Slot? {
+  (first, rest) = typed.trim().cut(':')
+  number: Int = try first.parse_digits(10)
+  second_part = rest else return Slot.of(number)
+  seconds: Int = try second_part.parse_digits(10)
+  if second_part.size != 2 or seconds >= 60 or number > 60 { return none }
+  Slot.of(number * 60 + seconds)
+}
+
+expect seconds_for(180, 180) == 60 and seconds_for(181, 180) == 61
+expect clock(65) == "1:05"
+expect read_slot("1:30") == 90 and read_slot(" 45 ") == 45 and read_slot("60:00") == 3600
+expect read_slot(each("", "1:5", "1:75", "0:04", "60:01", "-30", "two")) is none
