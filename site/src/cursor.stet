@@ -1,0 +1,112 @@
+// A place in the copy, and the small steps that the recognisers take from it. A recogniser works
+// on its own cursor, so one that gives up has changed nothing.
+import unicode
+
+pub data Cursor { text: Str, at: Size = 0 }
+
+pub fn Cursor.rest(self) -> Str { @text[@at..] }
+pub fn Cursor.before(self) -> Str { @text[..@at] }
+pub fn Cursor.is_done(self) -> Bool { @at == @text.size }
+pub fn Cursor.sees(self, test: fn(Char) -> Bool) -> Bool { starts_with(@rest(), test) }
+
+pub fn Cursor.follows(self, test: fn(Char) -> Bool) -> Bool {
+  var before = @before()
+  before.next_back() is some(last) and test(last)
+}
+
+pub fn Cursor.eat(edit self, expected: Str) -> ignorable Bool {
+  if not @rest().starts_with(expected) { return false }
+  @at += expected.size
+  true
+}
+
+pub fn Cursor.eat_while(edit self, test: fn(Char) -> Bool) -> ignorable Text {
+  run: Text = unicode.split_prefix_where(@rest(), test).0
+  @at += run.size
+  run
+}
+
+pub fn Cursor.eat_char(edit self) { @at += @rest().first_chars(1).size }
+pub fn Cursor.eat_digits(edit self) -> ignorable Text { @eat_while(c => c.is_digit()) }
+pub fn Cursor.eat_dash(edit self) -> Bool { @eat("-") or @eat("–") }
+
+// "O'Neill" is one word, but "Cromer's" stops before its ending.
+pub fn Cursor.eat_word(edit self) -> ignorable Text {
+  start = @at
+  @eat_while(is_letter)
+  while @at > start and @sees_inner_apostrophe() {
+    @eat_char()
+    @eat_while(is_letter)
+  }
+
+  @text[start..@at]
+}
+
+fn Cursor.sees_inner_apostrophe(self) -> Bool {
+  after = @rest().strip_prefix("'") else (@rest().strip_prefix("’") else return false)
+  unicode.split_prefix_where(after, is_letter).0 is not "" | "s" | "S"
+}
+
+// Takes `expected` only if it isn't the start of a longer word.
+pub fn Cursor.eat_whole(edit self, expected: Str) -> ignorable Bool {
+  after = @rest().strip_prefix(expected) else return false
+  not starts_with(after, is_letter_or_digit) and @eat(expected)
+}
+
+// Takes the space between two words of a sentence. A line break counts if the line was only
+// wrapped, which shows as a small letter at the start of the next.
+pub fn Cursor.eat_gap(edit self) -> ignorable Bool {
+  start = @at
+  @eat_while(is_space)
+  var next_line = copy self
+  if next_line.eat("\n") {
+    next_line.eat_while(is_space)
+    if next_line.sees(unicode.is_lower) { @at = next_line.at }
+  }
+
+  @at > start
+}
+
+pub fn Cursor.is_at_word_end(self) -> Bool {
+  not @sees(is_letter_or_digit) and not @sees_inner_apostrophe()
+}
+
+// It's empty if anything but space comes between, as is `word_after`.
+pub fn Cursor.word_before(self) -> Text {
+  unicode.split_suffix_where(unicode.split_suffix_where(@before(), is_space).0, is_letter).1
+}
+
+pub fn Cursor.word_after(self) -> Text {
+  var ahead = copy self
+  ahead.eat_gap()
+  ahead.eat_word()
+}
+
+// The copy nearby on the same line, for a recogniser that needs a hint of the subject.
+pub fn Cursor.nearby(self) -> Text {
+  (start, end) = (@before().last_bytes(120), @rest().first_bytes(120))
+  (start.cut_last('\n').1 else start) + end.cut('\n').0
+}
+
+pub fn starts_with(text: Str, test: fn(Char) -> Bool) -> Bool {
+  var rest = text
+  rest.next_char() is some(first) and test(first)
+}
+
+pub fn is_letter(c: Char) -> Bool { unicode.is_letter(c) or unicode.mark_category(c) is not none }
+pub fn is_letter_or_digit(c: Char) -> Bool { c.is_digit() or is_letter(c) }
+pub fn is_space(c: Char) -> Bool { c is ' ' | '\t' | '\r' | '\u{a0}' | '\u{2009}' | '\u{202f}' }
+pub fn is_capitalised(word: Str) -> Bool { starts_with(word, unicode.is_upper) }
+
+// A set of words that's asked about without regard to case.
+pub type Vocabulary { words: Set<Text> }
+
+pub fn Vocabulary.new(words: Str) -> Vocabulary {
+  Vocabulary { words: Set.of(words.words().list().map(word => word.lower_ascii())) }
+}
+
+pub fn Vocabulary.has(self, word: Str) -> Bool { @words.has(word.lower_ascii()) }
+
+pub fn Vocabulary.is_used_in(self, text: Str) -> Bool {
+  unicode.split_where(text, c => not is_letter(c)).any(word => @has(word))
+}

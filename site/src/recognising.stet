@@ -1,0 +1,61 @@
+// Finds what begins at a place in the copy, by asking each recogniser in turn.
+import ./counts
+import ./cursor { Cursor, is_space }
+import ./figures { eat_figure, is_at_figure_end }
+import ./names { Guide, StationList }
+import ./readings { Readings, sure }
+
+// `unreadable` is a figure that makes no sense, which is left for a person to deal with.
+pub type Meaning = plain | spelled(Readings) | named(Guide) | unreadable
+
+pub data Found { end: Size, meaning: Meaning }
+
+// The more particular recognisers come first.
+const figure_recognisers: List<fn(edit Cursor) -> Readings?> = [
+  counts.digit_string,
+  counts.decade,
+  counts.ordinal,
+  counts.year,
+  counts.emergency_number,
+  plain_number,
+]
+
+pub fn recognise(start: Cursor, list: StationList) -> Found? {
+  find_name(start, list) else (find_figure(start) else find_unreadable(start))
+}
+
+// The longest name wins, so "Great Ryburgh" is preferred to "Great".
+fn find_name(start: Cursor, list: StationList) -> Found? {
+  if not list.may_begin(start.rest()) { return none }
+  var found: Found? = none, ahead = start
+  while not ahead.is_done() and ahead.at - start.at < 2 * names.max_name_size {
+    ahead.eat_char()
+    if ahead.follows(c => c.is_space() or is_space(c)) or not ahead.is_at_word_end() { continue }
+    guide = list.look_up(start.text[start.at..ahead.at]) else continue
+    found = Found { end: ahead.at, meaning: :named(guide) }
+  }
+
+  found
+}
+
+fn find_figure(start: Cursor) -> Found? {
+  for recogniser in figure_recognisers {
+    var ahead = start
+    readings = recogniser(edit ahead) else continue
+    if is_at_figure_end(ahead) { return Found { end: ahead.at, meaning: :spelled(readings) } }
+  }
+
+  none
+}
+
+fn plain_number(edit cursor: Cursor) -> Readings? {
+  sure(:number, figures.say_figure(try eat_figure(edit cursor)))
+}
+
+// Saying the pieces of "1,23" or "1.500.000" would be saying some other number.
+fn find_unreadable(start: Cursor) -> Found? {
+  if not start.sees(c => c.is_digit()) { return none }
+  var ahead = start
+  while not is_at_figure_end(ahead) { ahead.eat_char() }
+  Found { end: ahead.at, meaning: :unreadable }
+}

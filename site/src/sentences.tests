@@ -1,0 +1,25 @@
+fn sentences_of(text: Str) -> List<Text> {
+  split(text, StationList([])).map(it => Text(text[it.span.start..it.span.end]))
+}
+
+expect sentences_of(each("", " \n\n ", "# Only a heading")).is_empty()
+
+expect sentences_of("It rained.  It poured! did it? No")
+  == ["It rained.", "It poured!", "did it?", "No"]
+
+expect sentences_of("it rained. police came.") == ["it rained.", "police came."]
+expect sentences_of("It rose 2.5. Then fell.It hurt.") == ["It rose 2.5.", "Then fell.", "It hurt."]
+
+expect sentences_of("“Why?” she asked. “Go.” He went.")
+  == ["“Why?” she asked.", "“Go.”", "He went."]
+
+expect sentences_of("See example.com now") == ["See example.com now"]
+
+test "a line break ends a sentence, unless the line was only wrapped" {
+  expect sentences_of("Rain later \nFog on the\ncoast") == ["Rain later", "Fog on the\ncoast"]
+}
+
+test "a heading or a blank line begins a story" {
+  stories = split("# Floods\nOne.\nTwo.\n\nThree.\n#Sport\n\nFour.", StationList([]))
+  expect stories.map(it => it.heading) == ["Floods", none, "", "Sport"]
+}
