@@ -40,7 +40,7 @@ pub fn write(numerals: [Numeral]) -> Text {
   var text = ""
   for at, numeral in numerals {
     if at > 0 {
-      is_compound = numerals[at - 1] is :tens(_) and numeral is :small(_)
+      is_compound = numerals[at - 1] is :tens(_) and numeral is :small(1..=9)
       text.add(if is_compound { "-" } else { " " })
     }
 

@@ -21,3 +21,4 @@ expect write(year(1905)) == "nineteen oh five"
 expect write(year(2000)) == "two thousand"
 expect write(year(2009)) == "two thousand and nine"
 expect write(year(2027)) == "twenty twenty-seven"
+expect write(year(2019)) == "twenty nineteen"

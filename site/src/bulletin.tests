@@ -1,0 +1,46 @@
+import ./helpers { said, spoken }
+
+fn guides(text: Str) -> List<Text> {
+  helpers.read(text).phrases().filter_map(it => "{it.written}={(try it.guide()).entry.sounds_like}")
+}
+
+fn cut_marks(text: Str) -> List<(Int?, List<Int>)> {
+  helpers.read(text).candidates().map(it => (it.rank, it.needs))
+}
+
+expect spoken("12 died. It was 3.50 deep.") == "Twelve died. | It was three point five zero deep."
+expect said("20 5-year-olds") == "twenty, five-year-olds"
+
+test "a figure that makes no sense is left alone, and not guessed at" {
+  figure = each("1,23", "1.500.000", "12,34,567", "0,500", "1,000,000,000,000,000")
+  expect said(figure) == figure
+}
+
+test "only a whole listed name gets a pronunciation, and the longest wins" {
+  expect guides("Cley's St John met St John Ambulance.")
+    == ["Cley=KLY", "St John=SIN-jun", "St John Ambulance=sunt-JON AM-byuh-luns"]
+  expect guides("Cleyton, Clay, O'Neill and St Johnstone").is_empty()
+}
+
+test "a dependent sentence finds the nearest with its number" {
+  expect cut_marks("[with 1] A. [opt 1] B. [opt 1] C. [opt] [with 1] D. [with 7] E.".lower_ascii())
+    == [(none, [1]), (1, []), (1, []), (1000, [2]), (none, [])]
+}
+
+test "a cut mark that isn't at the start of a sentence makes nothing optional" {
+  text = each(
+    "One. [opt 1]\nTwo.",
+    "One [opt 1] more. Two.",
+    "One. Two. [opt 1]",
+    "[opt]# Top\nOne.\nTwo.",
+  )
+  expect cut_marks(text) == [(none, []), (none, [])]
+}
+
+test "any copy can be read, and every piece of it is in a phrase" (text: Text) {
+  read = helpers.read(text)
+  for sentence in read.sentences {
+    whole = read.marked.text[sentence.span.start..sentence.span.end]
+    expect sentence.phrases.map(it => it.written).join("") == whole
+  }
+}

@@ -1,0 +1,25 @@
+import ./bulletin { Bulletin }
+import ./names { Entry, StationList }
+
+pub fn read(text: Str) -> Bulletin {
+  bulletin.read(text, StationList([
+    Entry { name: "Cley", sounds_like: "KLY" },
+    Entry { name: "Neill", sounds_like: "NEEL" },
+    Entry { name: "St John", sounds_like: "SIN-jun" },
+    Entry { name: "St John Ambulance", sounds_like: "sunt-JON AM-byuh-luns" },
+  ]))
+}
+
+// The sentences as they're spoken, with a bar between each two.
+pub fn spoken(text: Str) -> Text { read(text).sentences.map(it => it.spoken()).join(" | ") }
+
+// The same for copy in the middle of a sentence.
+pub fn said(text: Str) -> Text { spoken("x {text}").trim_prefix("x ") }
+
+// The readings that are offered for each doubtful phrase, with the guess first.
+pub fn doubts(text: Str) -> List<Text> {
+  read(text).phrases().filter_map(phrase => match phrase.meaning {
+    :spelled(readings) if readings.is_doubtful => readings.all.map(it => it.words).join(" / ")
+    else => none
+  })
+}
