@@ -1,9 +1,11 @@
 // Finds what begins at a place in the copy, by asking each recogniser in turn.
+import ./amounts
 import ./counts
 import ./cursor { Cursor, is_space }
-import ./figures { eat_figure, is_at_figure_end }
+import ./figures { is_at_figure_end }
 import ./names { Guide, StationList }
-import ./readings { Readings, sure }
+import ./readings { Readings }
+import ./units
 
 // `unreadable` is a figure that makes no sense, which is left for a person to deal with.
 pub type Meaning = plain | spelled(Readings) | named(Guide) | unreadable
@@ -15,9 +17,12 @@ const figure_recognisers: List<fn(edit Cursor) -> Readings?> = [
   counts.digit_string,
   counts.decade,
   counts.ordinal,
+  amounts.spaced_thousands,
+  amounts.range,
+  amounts.measure,
   counts.year,
   counts.emergency_number,
-  plain_number,
+  amounts.amount,
 ]
 
 pub fn recognise(start: Cursor, list: StationList) -> Found? {
@@ -48,14 +53,11 @@ fn find_figure(start: Cursor) -> Found? {
   none
 }
 
-fn plain_number(edit cursor: Cursor) -> Readings? {
-  sure(:number, figures.say_figure(try eat_figure(edit cursor)))
-}
-
 // Saying the pieces of "1,23" or "1.500.000" would be saying some other number.
 fn find_unreadable(start: Cursor) -> Found? {
-  if not start.sees(c => c.is_digit()) { return none }
   var ahead = start
+  _ = units.eat_currency(edit ahead)
+  if not ahead.sees(c => c.is_digit()) { return none }
   while not is_at_figure_end(ahead) { ahead.eat_char() }
   Found { end: ahead.at, meaning: :unreadable }
 }
