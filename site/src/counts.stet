@@ -15,10 +15,15 @@ const before_phone_numbers =
 pub fn year(edit cursor: Cursor) -> Readings? {
   is_introduced = before_years.has(cursor.word_before())
   number = try eat_year(edit cursor)
-  next = cursor.word_after()
-  counts_things = next == "people" or (next.size > 3 and next.ends_with("s"))
-  is_likelier = (is_introduced and number >= 1900) or not counts_things
+  is_likelier = (is_introduced and number >= 1900) or not counts_things(cursor)
   either(Sense.year.as(say_year(number)), count_of(number), is_likelier)
+}
+
+// Whether a plural comes next.
+pub fn counts_things(cursor: Cursor) -> Bool {
+  next = cursor.word_after()
+  next is "people" | "children" | "men" | "women" | "staff"
+    or (next.size > 3 and next.ends_with("s"))
 }
 
 fn count_of(number: Whole) -> readings.Reading { Sense.number.as(say_whole(number)) }

@@ -67,6 +67,14 @@ pub fn Cursor.eat_gap(edit self) -> ignorable Bool {
   @at > start
 }
 
+// Takes an abbreviation's full stop if the sentence plainly goes on after it.
+pub fn Cursor.eat_inner_stop(edit self) -> ignorable Bool {
+  var ahead = copy self
+  if not ahead.eat(".") { return false }
+  ahead.eat_while(is_space)
+  ahead.sees(c => unicode.is_lower(c) or c is ',' | ';' | ':') and @eat(".")
+}
+
 pub fn Cursor.is_at_word_end(self) -> Bool {
   not @sees(is_letter_or_digit) and not @sees_inner_apostrophe()
 }

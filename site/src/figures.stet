@@ -57,6 +57,11 @@ pub fn say_figure(figure: Figure) -> Text { write(spelling.figure(figure)) }
 pub fn say_year(year: Year) -> Text { write(spelling.year(year)) }
 pub fn say_digits(text: Str) -> Text { write(spelling.digits(digits_of(text))) }
 
+// The last two digits of a year or a time, such as "oh five".
+pub fn say_pair(number: Int) -> Text {
+  if spelling.Pair.of(number) is some(pair) { write(spelling.pair(pair)) } else { "oh oh" }
+}
+
 pub fn say_ordinal(number: Whole) -> Text {
   words = say_whole(number)
   for (ending, ordinal) in irregular_ordinals {

@@ -2,9 +2,11 @@
 import ./amounts
 import ./counts
 import ./cursor { Cursor, is_space }
+import ./dates
 import ./figures { is_at_figure_end }
 import ./names { Guide, StationList }
 import ./readings { Readings }
+import ./times
 import ./units
 
 // `unreadable` is a figure that makes no sense, which is left for a person to deal with.
@@ -14,6 +16,13 @@ pub data Found { end: Size, meaning: Meaning }
 
 // The more particular recognisers come first.
 const figure_recognisers: List<fn(edit Cursor) -> Readings?> = [
+  dates.year_first,
+  dates.all_figures,
+  dates.day_then_month,
+  dates.month_then_day,
+  dates.month_then_year,
+  times.twelve_hour,
+  times.with_colons,
   counts.digit_string,
   counts.decade,
   counts.ordinal,
