@@ -2,6 +2,7 @@
 import ./cursor { Cursor, Vocabulary, is_letter_or_digit }
 import ./figures { eat_figure, eat_group, is_at_figure_end, say_digits, say_figure, say_whole }
 import ./numerals { Scale }
+import ./pairs
 import ./readings { Reading, Readings, Sense, choice, either }
 import ./rounding
 import ./spelling { Figure, Whole }
@@ -52,7 +53,7 @@ pub fn amount(edit cursor: Cursor) -> Readings? {
 
 // "£5-10m" or "10-15%". Two bare numbers may be a score, and are left to pairs.stet.
 pub fn range(edit cursor: Cursor) -> Readings? {
-  joint = if cursor.word_before().lower_ascii() == "between" { "and" } else { "to" }
+  joint = pairs.joint_for(cursor)
   var low = try eat_amount(edit cursor, is_money: false)
   if not cursor.eat_dash() { return none }
   var high = try eat_amount(edit cursor, is_money: low.currency is not none)

@@ -5,6 +5,7 @@ import ./cursor { Cursor, is_space }
 import ./dates
 import ./figures { is_at_figure_end }
 import ./names { Guide, StationList }
+import ./pairs
 import ./readings { Readings }
 import ./times
 import ./units
@@ -26,9 +27,16 @@ const figure_recognisers: List<fn(edit Cursor) -> Readings?> = [
   counts.digit_string,
   counts.decade,
   counts.ordinal,
+  pairs.chain,
+  pairs.mixed_fraction,
   amounts.spaced_thousands,
   amounts.range,
+  pairs.years,
+  pairs.score_or_range,
+  pairs.slashed,
+  pairs.ratio,
   amounts.measure,
+  times.with_stop,
   counts.year,
   counts.emergency_number,
   amounts.amount,
@@ -59,7 +67,9 @@ fn find_figure(start: Cursor) -> Found? {
     if is_at_figure_end(ahead) { return Found { end: ahead.at, meaning: :spelled(readings) } }
   }
 
-  none
+  var ahead = start
+  readings = try pairs.dash(edit ahead)
+  Found { end: ahead.at, meaning: :spelled(readings) }
 }
 
 // Saying the pieces of "1,23" or "1.500.000" would be saying some other number.

@@ -1,8 +1,10 @@
 // Recognises times of day, and lengths of time that are written like them.
-import ./cursor { Cursor }
+import ./cursor { Cursor, Vocabulary }
 import ./figures { eat_number, say_pair, say_whole }
-import ./readings { Readings, Sense, choice, sure }
+import ./readings { Readings, Sense, choice, either, sure }
 import ./spelling { Whole }
+
+const before_times = Vocabulary("at from until till to")
 
 // "7pm" or "7.30 a.m.".
 pub fn twelve_hour(edit cursor: Cursor) -> Readings? {
@@ -25,7 +27,7 @@ pub fn twelve_hour(edit cursor: Cursor) -> Readings? {
 
 // "14:30" is a time after "at", but it might also be how long a race took.
 pub fn with_colons(edit cursor: Cursor) -> Readings? {
-  is_introduced = cursor.word_before().lower_ascii() is "at" | "from" | "until" | "till" | "to"
+  is_introduced = before_times.has(cursor.word_before())
   is_padded = cursor.rest().starts_with("0")
   first = try eat_number(edit cursor, 0, 59)
   if not cursor.eat(":") { return none }
@@ -42,6 +44,23 @@ pub fn with_colons(edit cursor: Cursor) -> Readings? {
   if first > 23 { return choice(length, []) }
   time = Sense.time.as(say_time(first, second, is_padded))
   choice(time, [length], is_doubtful: not is_introduced and not is_padded)
+}
+
+// "7.30" is how many people write a time, but it's also a decimal.
+pub fn with_stop(edit cursor: Cursor) -> Readings? {
+  is_introduced = cursor.word_before().lower_ascii() is "at" | "until" | "till"
+  is_padded = cursor.rest().starts_with("0")
+  hour = try eat_number(edit cursor, 1, 23)
+  if not cursor.eat(".") { return none }
+  minutes = try eat_sixtieths(edit cursor)
+  decimal =
+    figures.say_figure(spelling.Figure { whole: hour, places: [minutes / 10, minutes % 10] })
+  time = Sense.time.as(say_time(hour, minutes, is_padded))
+  either(
+    time,
+    Sense.number.as(decimal),
+    is_introduced or is_padded or cursor.rest().starts_with("-"),
+  )
 }
 
 // "7:30" doesn't say which half of the day it's in, but "07:30" and "19:30" do.
