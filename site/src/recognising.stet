@@ -1,9 +1,11 @@
 // Finds what begins at a place in the copy, by asking each recogniser in turn.
+import ./abbreviations
 import ./amounts
 import ./counts
 import ./cursor { Cursor, is_space }
 import ./dates
 import ./figures { is_at_figure_end }
+import ./initials
 import ./names { Guide, StationList }
 import ./pairs
 import ./readings { Readings }
@@ -40,10 +42,24 @@ const figure_recognisers: List<fn(edit Cursor) -> Readings?> = [
   counts.year,
   counts.emergency_number,
   amounts.amount,
+  initials.code,
+]
+
+const word_recognisers: List<fn(edit Cursor) -> Readings?> = [
+  abbreviations.title_or_street,
+  abbreviations.title,
+  abbreviations.other,
+  abbreviations.number_sign,
+  initials.dotted,
+  initials.roman,
+  initials.capitals,
+  pairs.dash,
 ]
 
 pub fn recognise(start: Cursor, list: StationList) -> Found? {
-  find_name(start, list) else (find_figure(start) else find_unreadable(start))
+  if start.sees(is_space) { return none }
+  find_name(start, list)
+    else (find_figure(start) else (find_word(start) else find_unreadable(start)))
 }
 
 // The longest name wins, so "Great Ryburgh" is preferred to "Great".
@@ -67,9 +83,17 @@ fn find_figure(start: Cursor) -> Found? {
     if is_at_figure_end(ahead) { return Found { end: ahead.at, meaning: :spelled(readings) } }
   }
 
-  var ahead = start
-  readings = try pairs.dash(edit ahead)
-  Found { end: ahead.at, meaning: :spelled(readings) }
+  none
+}
+
+fn find_word(start: Cursor) -> Found? {
+  for recogniser in word_recognisers {
+    var ahead = start
+    readings = recogniser(edit ahead) else continue
+    return Found { end: ahead.at, meaning: :spelled(readings) }
+  }
+
+  none
 }
 
 // Saying the pieces of "1,23" or "1.500.000" would be saying some other number.
