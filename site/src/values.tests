@@ -1,0 +1,114 @@
+// Follows figures all the way from the copy to the spoken text, and reads that text back with a
+// plain English parser that shares nothing with the page.
+import ./helpers { said }
+
+type Whole = Int where 0 <= it <= 999_999_999_999_999
+type Small = Int where 0 <= it <= 999
+type Cents = Int where 0 <= it <= 99
+
+const english = """
+  zero=0 one=1 two=2 three=3 four=4 five=5 six=6 seven=7 eight=8 nine=9 ten=10 eleven=11 twelve=12
+  thirteen=13 fourteen=14 fifteen=15 sixteen=16 seventeen=17 eighteen=18 nineteen=19 twenty=20
+  thirty=30 forty=40 fifty=50 sixty=60 seventy=70 eighty=80 ninety=90 hundred=100 thousand=1000
+  million=1000000 billion=1000000000 trillion=1000000000000 and=0 oh=0
+  """
+
+fn value_of(word: Str) -> Int {
+  for pair in english.words() {
+    if pair.strip_prefix("{word}=") is some(value) { return value.to_int() else break }
+  }
+
+  panic("{word} isn't a number word")
+}
+
+fn parse(words: Str) -> Int {
+  var total = 0, group = 0
+  for word in words.replace("-", " ").words() {
+    match value_of(word) {
+      100 => group *= 100
+      value if value > 100 => (total, group) = (total + group * value, 0)
+      value => group += value
+    }
+  }
+
+  total + group
+}
+
+// Writes "three point one four" as "3.14".
+fn parse_decimal(words: Str) -> Text {
+  (whole, some(places)) = words.cut_text(" point ") else return "{parse(words)}"
+  "{parse(whole)}." + places.words().list().map(word => "{value_of(word)}").join("")
+}
+
+fn without(words: Str, ending: Str) -> Text {
+  words.strip_suffix(ending) else panic("{words} doesn't end with {ending}")
+}
+
+test "a whole number keeps its value" (number: Whole, groups: [Small; 5]) {
+  var dense = 0
+  for group in groups { dense = dense * 1000 + group }
+  for value in [number, dense] {
+    expect parse(said("{value.with_commas()}[number]")) == value
+    expect parse(said("{value}[number]")) == value
+  }
+}
+
+test "every number up to 2,200 keeps its value" {
+  for value in 0..=2200 { expect parse(said("{value}[number]")) == value }
+}
+
+test "every year keeps its value" {
+  for year in 1000..=2099 {
+    words = said("in {year}").trim_prefix("in ")
+    if words.contains("thousand") or words.contains("hundred") {
+      expect parse(words) == year
+    } else {
+      (century, rest) = words.cut(' ')
+      expect parse(century) * 100 + parse(rest else "") == year
+    }
+  }
+}
+
+test "a decimal keeps every place" (whole: Whole, first: Small, second: Small) {
+  figure = "{whole}.{first}{second}"
+  expect parse_decimal(without(said("{figure}%"), " per cent")) == figure
+  expect parse_decimal(without(said("£{figure}bn"), " billion pounds")) == figure
+}
+
+test "a price keeps its pounds and pence" (pounds: Small, pence: Cents) {
+  words = said("£{pounds}.{pence.zero_pad(2)}").replace("pounds", "pound")
+  change = words.replace("pence", "").replace("penny", "")
+  (large, small) = change.cut_text("pound")
+  heard = if small is some(rest) { (parse(large), parse(rest)) } else { (0, parse(large)) }
+  expect heard == (pounds, pence)
+}
+
+test "both ends of a range keep their values" (low: Small, high: Small) {
+  words = without(said("{low}-{high}km").trim_suffix("s"), " kilometre")
+  (first, second) = words.cut_text(" to ")
+  expect (parse(first), parse(second else "")) == (low, high)
+}
+
+test "a rounded figure is close, and its hedge is true" (whole: Small, thousandths: Small) {
+  exact = whole * 1000 + thousandths
+  words = without(said("{whole}.{thousandths.zero_pad(3)}%[round]"), " per cent")
+  decimal = parse_decimal(words.trim_prefix("nearly ").trim_prefix("just over "))
+  (before, after) = decimal.cut('.')
+  heard = "{before}{(after else "").pad_end(3, fill: '0')}".to_int() else panic("it's all digits")
+  expect 20 * (heard - exact).abs() <= exact
+  expect words.starts_with("nearly") == (exact < heard)
+  expect words.starts_with("just over") == (exact > heard)
+}
+
+type Scrap = Int where 0 <= it < 24
+
+const scraps: List<Text> = [
+  "1", "20", "345", "0", "1984", " ", " ", ",", ".", "-", "/", ":", "£", "m", "%", "st", "Jan",
+  "St", "A", "é", "’s", "\n", "pm", "½",
+]
+
+test "no digit reaches the presenter unless its figure is flagged" (picks: List<Scrap>) {
+  for phrase in helpers.read(picks.map(at => scraps[at]).join("")).phrases() {
+    expect phrase.meaning is :unreadable or not phrase.spoken.bytes.any(byte => byte.is_digit())
+  }
+}
