@@ -1,5 +1,5 @@
 // Recognises shortened words, such as "Dr", "St" and "govt".
-import ./cursor { Cursor, Vocabulary, is_capitalised, is_space }
+import ./cursor { Cursor, Vocabulary, is_capitalised, is_letter_or_digit, is_space }
 import ./readings { Readings, Sense, choice, either, sure }
 
 // Words that are far likelier to begin a sentence than a name.
@@ -27,6 +27,8 @@ const others = pairs_in("""
   Weds=Wednesday, Thurs=Thursday, Fri=Friday
   """)
 
+const signs = pairs_in("&=and, +=plus, %=per cent, @=at")
+
 fn pairs_in(list: Str) -> Map<Text, Text> {
   var pairs = Map<Text, Text>()
   for pair in list.split(',') {
@@ -37,9 +39,7 @@ fn pairs_in(list: Str) -> Map<Text, Text> {
   pairs
 }
 
-pub fn is_abbreviation(word: Str) -> Bool {
-  word is "St" | "Dr" or titles.has(word) or doubtful_titles.has(word) or others.has(word)
-}
+pub fn is_title(word: Str) -> Bool { word == "Dr" or titles.has(word) }
 
 // "St" and "Dr" are titles before a name, and streets after one.
 pub fn title_or_street(edit cursor: Cursor) -> Readings? {
@@ -75,12 +75,19 @@ pub fn title(edit cursor: Cursor) -> Readings? {
   choice(Sense.full.as(full), [Sense.written.as(word)], is_doubtful: not titles.has(word))
 }
 
-pub fn other(edit cursor: Cursor) -> Readings? {
-  is_spaced = cursor.follows(is_space)
-  if cursor.eat("&") {
-    return sure(:full, if is_spaced { "and" } else { " and " })
+pub fn sign(edit cursor: Cursor) -> Readings? {
+  before = if cursor.at == 0 or cursor.follows(c => is_space(c) or c is '(' | '\n') {
+    ""
+  } else {
+    " "
   }
 
+  word = try signs.get(cursor.rest().first_chars(1))
+  cursor.eat_char()
+  sure(:full, before + word + if cursor.sees(is_letter_or_digit) { " " } else { "" })
+}
+
+pub fn other(edit cursor: Cursor) -> Readings? {
   word = if cursor.eat_whole("e.g") {
     "e.g"
   } else if cursor.eat_whole("i.e") {

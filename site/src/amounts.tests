@@ -45,3 +45,8 @@ test "a figure that's hedged or negative is left exact" {
   expect said("more than 149[round]") == "more than one hundred and forty-nine"
   expect said("-149[round]") == "minus one hundred and forty-nine"
 }
+
+expect said("£1 000 000m, 1 000.5") == "one million million pounds, one thousand point five"
+expect said("£-4m and -£4m") == "minus four million pounds and minus four million pounds"
+expect said("£3 thousand million") == "£3 thousand million"
+expect said("+3% or 2½%") == "plus three per cent or two and a half per cent"

@@ -9,7 +9,10 @@ fn cut_marks(text: Str) -> List<(Int?, List<Int>)> {
 }
 
 expect spoken("12 died. It was 3.50 deep.") == "Twelve died. | It was three point five zero deep."
-expect said("20 5-year-olds") == "twenty, five-year-olds"
+expect said("100 million 20") == "one hundred million, twenty"
+
+expect said(each("20 5-year-olds", "20 five-year-olds", "twenty 5-year-olds"))
+  == "twenty, five-year-olds"
 
 test "a figure that makes no sense is left alone, and not guessed at" {
   figure = each("1,23", "1.500.000", "12,34,567", "0,500", "1,000,000,000,000,000")

@@ -1,5 +1,5 @@
 // Recognises numbers that stand alone: counts, years, decades, ordinals and strings of digits.
-import ./cursor { Cursor, Vocabulary }
+import ./cursor { Cursor, Vocabulary, is_capitalised }
 import ./figures {
   eat_figure, eat_number, eat_year, is_at_figure_end, say_digits, say_ordinal, say_whole, say_year,
 }
@@ -48,6 +48,22 @@ pub fn decade(edit cursor: Cursor) -> Readings? {
 
   words = if spelling.Year.of(number) is some(first) { say_year(first) } else { say_whole(number) }
   sure(:year, if words.strip_suffix("y") is some(stem) { stem + "ies" } else { words + "s" })
+}
+
+// "100s" and "1,000s".
+pub fn multitude(edit cursor: Cursor) -> Readings? {
+  if cursor.eat_whole("100s") { return sure(:number, "hundreds") }
+  if cursor.eat_whole("1000s") or cursor.eat_whole("1,000s") {
+    sure(:number, "thousands")
+  } else {
+    none
+  }
+}
+
+pub fn zero(edit cursor: Cursor) -> Readings? {
+  follows_name = is_capitalised(cursor.word_before())
+  if not cursor.eat("0") { return none }
+  either(Sense.score.as("nil"), count_of(0), follows_name)
 }
 
 // A leading zero means a code or a phone number, which is read in the groups it was written in.

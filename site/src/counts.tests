@@ -18,3 +18,5 @@ expect said("+44 20 7946") == "plus four four, two oh, seven nine four six"
 expect said("1000000000000000") == "one" + " oh".repeat(15)
 expect doubts("call 999") == ["nine nine nine / nine hundred and ninety-nine"]
 expect doubts("111 seats") == ["one hundred and eleven / one one one"]
+expect said("100s or 1,000s") == "hundreds or thousands"
+expect doubts("Leeds 0") == ["nil / zero"]

@@ -4,11 +4,13 @@ import ./numerals { Digit, write }
 import ./spelling { Figure, Whole, Year }
 
 // Takes a number such as 12, 1,250,000, 3.75 or .5.
-pub fn eat_figure(edit cursor: Cursor) -> Figure? {
+pub fn eat_figure(edit cursor: Cursor, separators: [Str] = [","]) -> Figure? {
   var digits = cursor.eat_digits()
   if digits.size > 1 and digits.starts_with("0") { return none }
   if 1 <= digits.size <= 3 and digits != "0" {
-    while eat_group(edit cursor, ",") is some(group) { digits.add(group) }
+    for separator in separators {
+      while eat_group(edit cursor, separator) is some(group) { digits.add(group) }
+    }
   }
 
   places = eat_places(edit cursor)

@@ -1,11 +1,17 @@
 // Turns the pieces of a sentence into what the presenter says, following the producer's marks.
 import unicode
-import ./cursor { is_letter_or_digit, is_space, starts_with }
+import ./cursor { Cursor, Vocabulary, is_letter_or_digit, is_space, starts_with }
 import ./marks { Marked, Span }
 import ./names { Guide }
 import ./readings { Reading, Readings, Sense }
 import ./recognising { Meaning }
 import ./sentences { Piece }
+
+const counting_words = Vocabulary("""
+  zero nil oh one two three four five six seven eight nine ten eleven twelve thirteen fourteen fifteen
+  sixteen seventeen eighteen nineteen twenty thirty forty fifty sixty seventy eighty ninety
+  """)
+const large_numbers = Vocabulary("hundred thousand million billion trillion")
 
 // `asked` is the sense that the producer has chosen, if it's one that this phrase can have.
 pub data Phrase {
@@ -53,14 +59,27 @@ fn phrase_for(piece: Piece, marked: Marked) -> Phrase {
   Phrase { span, written, spoken: reading.spoken(is_rounded), meaning, asked, is_rounded }
 }
 
-// Without a pause, "20 5-year-olds" would be heard as twenty-five of something.
+// Without a pause, "20 5-year-olds" or "20 five-year-olds" would be heard as twenty-five.
 fn keep_numbers_apart(edit phrases: List<Phrase>) {
-  for at in 2..max(phrases.size, 2) {
-    (first, second) = (phrases[at - 2], phrases[at])
-    are_numbers = first.written.bytes.last()?.is_digit() == true
-      and starts_with(second.written, c => c.is_digit())
-    if are_numbers and phrases[at - 1].spoken.chars.all(is_space) { phrases[at - 1].spoken = ", " }
+  for at in 0..phrases.size {
+    if phrases[at].meaning is not :plain { continue }
+    text: Text = phrases[at].spoken
+    before = if at > 0 { Text(phrases[at - 1].spoken) } else { "" }
+    after: Text = copy (phrases.get(at + 1)?.spoken else "")
+    if runs_together(before, text + after) { phrases[at].spoken = ",{text}" }
+
+    if text.ends_with(" ") and runs_together(text.trim_end(), " {after}") {
+      phrases[at].spoken = "{phrases[at].spoken.trim_end()}, "
+    }
   }
+}
+
+fn runs_together(before: Str, after: Str) -> Bool {
+  last = Cursor { text: before, at: before.size }.word_before()
+  next = Cursor { text: after }.word_after()
+  starts_with(after, is_space)
+    and counting_words.has(next)
+    and (counting_words.has(last) or large_numbers.has(last))
 }
 
 fn capitalised(words: Str) -> Text {

@@ -27,6 +27,7 @@ const figure_recognisers: List<fn(edit Cursor) -> Readings?> = [
   times.twelve_hour,
   times.with_colons,
   counts.digit_string,
+  counts.multitude,
   counts.decade,
   counts.ordinal,
   pairs.chain,
@@ -39,6 +40,7 @@ const figure_recognisers: List<fn(edit Cursor) -> Readings?> = [
   pairs.ratio,
   amounts.measure,
   times.with_stop,
+  counts.zero,
   counts.year,
   counts.emergency_number,
   amounts.amount,
@@ -48,6 +50,7 @@ const figure_recognisers: List<fn(edit Cursor) -> Readings?> = [
 const word_recognisers: List<fn(edit Cursor) -> Readings?> = [
   abbreviations.title_or_street,
   abbreviations.title,
+  abbreviations.sign,
   abbreviations.other,
   abbreviations.number_sign,
   initials.dotted,
@@ -99,7 +102,7 @@ fn find_word(start: Cursor) -> Found? {
 // Saying the pieces of "1,23" or "1.500.000" would be saying some other number.
 fn find_unreadable(start: Cursor) -> Found? {
   var ahead = start
-  _ = units.eat_currency(edit ahead)
+  if units.eat_currency(edit ahead) is not none { ahead.eat("-") }
   if not ahead.sees(c => c.is_digit()) { return none }
   while not is_at_figure_end(ahead) { ahead.eat_char() }
   Found { end: ahead.at, meaning: :unreadable }

@@ -1,0 +1,23 @@
+import ./helpers { read }
+
+fn flagged(text: Str) -> List<Text> {
+  find(read(text)).map(problem => Text(text[problem.span.start..problem.span.end].trim()))
+}
+
+expect flagged("[opt 1] In 1984[year] Dr. Li had 149[round]. [with 1] Yes.").is_empty()
+expect flagged("It cost 1,23 or 1.500.000.") == ["1,23", "1.500.000"]
+expect flagged("Just 19[year] of 20[round].") == ["[year]", "[round]"]
+
+expect flagged("One [opt 1] more. [with 2] Two. [opt 3] [with 3] Three.")
+  == ["[opt 1]", "[with 2]", "[with 3]"]
+
+test "a stop that might end an optional sentence is pointed out" {
+  expect flagged("[opt] It's in the U.S. Prices rose.") == ["U.S."]
+  expect flagged("It's in the U.S. Prices rose.").is_empty()
+  expect flagged("[opt] It's in the U.S.\nPrices rose.").is_empty()
+}
+
+test "names that aren't on the list are offered once each" {
+  text = "Floods hit Cley and Salthouse on Monday. Ada O'Neill left Salthouse's pub in May."
+  expect unlisted_names(read(text)) == ["Salthouse", "Ada", "O'Neill"]
+}
