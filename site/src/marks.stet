@@ -77,7 +77,7 @@ pub fn read(copy_text: Str) -> Marked {
 // Puts marks back into a text that has none.
 pub fn write(text: Str, marks: [Mark]) -> Text {
   var copy_text = "", done = 0
-  for mark in marks.sorted_by(mark => (mark.at, mark.kind.is_about_cuts())) {
+  for mark in marks.sorted_by(mark => mark.at) {
     copy_text.add(text[done..mark.at])
     copy_text.add(mark.kind.written())
     if mark.kind.is_about_cuts() { copy_text.add(" ") }
