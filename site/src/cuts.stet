@@ -4,6 +4,8 @@
 // positions of the sentences that it's marked as depending on.
 pub data Candidate { words: Size, rank: Int? = none, needs: List<Int> = [] }
 
+pub fn Candidate.is_marked(self) -> Bool { @rank is not none or not @needs.is_empty() }
+
 spec fn words_left(sentences: [Candidate], gone: [Int]) -> Int {
   range_list(0, sentences.size).sum(at => if gone.has(at) { 0 } else { sentences[at].words })
 }

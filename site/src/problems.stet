@@ -62,11 +62,12 @@ fn advice_on_phrase(read: Bulletin, sentence: Sentence, phrase: Phrase) -> Text?
   }
 
   // If this stop really ends a sentence, a cut would take the unmarked one after it too.
-  may_be_cut = sentence.cut.rank is not none or not sentence.cut.needs.is_empty()
   next = Cursor { text: read.marked.text, at: phrase.span.end }.word_after()
   is_guess =
     phrase.meaning is :spelled(_) and phrase.written.ends_with(".") and is_capitalised(next)
-  if not may_be_cut or not is_guess or abbreviations.is_title(phrase.written.trim_suffix(".")) {
+  if not sentence.cut.is_marked()
+      or not is_guess
+      or abbreviations.is_title(phrase.written.trim_suffix(".")) {
     return none
   }
 

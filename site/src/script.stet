@@ -1,0 +1,75 @@
+// A bulletin that's been cut to fit its slot, and timed.
+import ./bulletin { Bulletin, Sentence }
+import ./cuts
+import ./timing { Pace, Slot, clock, seconds_for }
+
+// `place` is where an optional sentence stands in the cut order, from 1. `starts_at` is in seconds.
+pub data Line { key position: Int, sentence: Sentence, place: Int?, is_cut: Bool, starts_at: Int }
+
+pub data Script {
+  lines: List<Line>,
+  order: List<Int>,
+  words: Size,
+  seconds: Int,
+  uncut_seconds: Int,
+}
+
+pub fn fit(read: Bulletin, slot: Slot, pace: Pace) -> Script {
+  claim result.lines.size == read.sentences.size
+  claim every at, line in result.lines {
+    line.sentence == read.sentences[at] and (not line.is_cut or line.sentence.cut.is_marked())
+  }
+
+  candidates = read.candidates()
+  gone = cuts.fit(candidates, timing.words_that_fit(slot, pace))
+  order = cuts.cut_order(candidates)
+  var lines = List<Line>(), words: Size = 0
+  for position, sentence in read.sentences {
+    is_cut = gone.has(position)
+    place = order.find(position).map(at => at + 1)
+    lines.push(Line { position, sentence, place, is_cut, starts_at: words * 60 / pace })
+    if not is_cut { words += sentence.cut.words }
+  }
+
+  uncut_seconds = seconds_for(cuts.count_words(candidates, []), pace)
+  Script { lines, order, words, seconds: seconds_for(words, pace), uncut_seconds }
+}
+
+// The lines that are read. If a story's first sentence is cut, the next one takes its heading.
+pub fn Script.on_air(self) -> List<Line> {
+  var kept = List<Line>(), heading: Text? = none
+  for line in @lines {
+    if line.sentence.heading is not none { heading = line.sentence.heading }
+    if line.is_cut { continue }
+    kept.push(Line { ..line, sentence: Sentence { ..line.sentence, heading: heading.take() } })
+  }
+
+  kept
+}
+
+// The places in the cut order of the sentences that this one goes with.
+pub fn Script.places_needed(self, line: Line) -> List<Int> {
+  line.sentence.cut.needs.filter_map(at => @lines[at].place)
+}
+
+pub fn Script.followers(self, line: Line) -> List<Line> {
+  @lines.filter(other => other.sentence.cut.needs.has(line.position))
+}
+
+pub fn Script.as_text(self) -> Text {
+  var text = ""
+  for line in @on_air() {
+    if line.sentence.heading is some(heading) {
+      text.add(if heading.is_empty() { "\n" } else { "\n[{heading}]\n" })
+    }
+
+    for phrase in line.sentence.phrases {
+      text.add(phrase.spoken)
+      if phrase.guide() is some(guide) { text.add(" ({guide.entry.sounds_like})") }
+    }
+
+    text.add("\n")
+  }
+
+  "{text.trim_start()}\n[Runs {clock(@seconds)}]\n"
+}
