@@ -1,0 +1,38 @@
+// The bulletin that's being worked on, and all that follows from it.
+import json { Json }
+import storage
+import ./bulletin
+import ./marks { Span }
+import ./sample
+import ./script
+import ./station
+import ./timing { Pace, Slot }
+
+data Draft { text: Text, slot: Slot, pace: Pace }
+Draft is Json
+
+live saved = storage.slot(
+  "bulletin",
+  Draft { text: sample.bulletin, slot: 55, pace: 175 },
+  on.outside_change: @found = none,
+)
+
+// The words that were last clicked in the script. This is a span of the text without its marks, so
+// it stays right when a mark is added.
+pub var found: Span? = none
+
+pub live text = @saved.value.text
+pub live slot = @saved.value.slot
+pub live pace = @saved.value.pace
+pub live read = bulletin.read(@text, station.list)
+pub live fitted = script.fit(@read, @slot, @pace)
+
+pub fn type_in(typed: Str) {
+  @found = none
+  @saved.change(it => it.text = typed)
+}
+
+pub fn find(span: Span) {
+  @found = span
+  Window.scroll_into_view("found")
+}
