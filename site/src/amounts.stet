@@ -9,7 +9,7 @@ import ./units
 
 const after_metres = Vocabulary("""
   high tall long wide deep thick away apart above below from off up down race final sprint hurdles
-  freestyle relay wave waves drop wall fence
+  freestyle relay wave waves drop wall fence since inland offshore
   """)
 
 const hedges =

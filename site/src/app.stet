@@ -1,7 +1,9 @@
 import icons { Icon }
 import extra/panes { Pane, Panes }
+import widgets/tooltips
 import ./copy_pane { CopyPane }
 import ./script_pane { ScriptPane }
+import ./timing_bar { TimingBar }
 
 const layout = [Pane { label: "Copy", size: 420, least: 240 }, Pane { label: "Script", least: 340 }]
 
@@ -10,6 +12,7 @@ view Page() {
     <header class="masthead">
       <h1><Icon name={icons.mic_vocal}/>"Read Aloud"</h1>
     </header>
+    <TimingBar/>
     <main>
       <Panes panes={layout}>
         view pane(index) {
@@ -17,5 +20,6 @@ view Page() {
         }
       </Panes>
     </main>
+    <tooltips.Tooltips/>
   </div>
 }

@@ -1,4 +1,5 @@
 // Reads the producer's copy, marks and all, as a list of sentences that are ready to be spoken.
+import unicode
 import ./cuts { Candidate }
 import ./marks { Kind, Mark, Marked, Span }
 import ./names { StationList }
@@ -14,6 +15,11 @@ pub data Sentence { span: Span, heading: Text?, phrases: List<Phrase>, cut: Cand
 pub data Bulletin { marked: Marked, sentences: List<Sentence> }
 
 pub fn Sentence.spoken(self) -> Text { @phrases.map(phrase => phrase.spoken).join("") }
+
+// Enough of the copy to recognise the sentence by.
+pub fn Sentence.opening(self) -> Text {
+  unicode.truncate(@phrases.map(phrase => phrase.written).join("").replace("\n", " "), 60)
+}
 
 pub fn read(copy_text: Str, list: StationList) -> Bulletin {
   marked = marks.read(copy_text)

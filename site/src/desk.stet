@@ -4,7 +4,7 @@ import storage
 import ./bulletin
 import ./marks { Span }
 import ./sample
-import ./script
+import ./script { Line }
 import ./station
 import ./timing { Pace, Slot }
 
@@ -13,7 +13,7 @@ Draft is Json
 
 live saved = storage.slot(
   "bulletin",
-  Draft { text: sample.bulletin, slot: 55, pace: 175 },
+  Draft { text: sample.bulletin, slot: 50, pace: 175 },
   on.outside_change: @found = none,
 )
 
@@ -30,6 +30,14 @@ pub live fitted = script.fit(@read, @slot, @pace)
 pub fn type_in(typed: Str) {
   @found = none
   @saved.change(it => it.text = typed)
+}
+
+pub fn set_slot(seconds: Slot) { @saved.change(it => it.slot = seconds) }
+pub fn set_pace(words_a_minute: Pace) { @saved.change(it => it.pace = words_a_minute) }
+
+pub fn show_line(line: Line) {
+  find(line.sentence.span)
+  Window.scroll_into_view("line-{line.position}")
 }
 
 pub fn find(span: Span) {

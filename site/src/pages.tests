@@ -7,6 +7,15 @@ pub fn open_with(text: Str) -> BrowserTab {
   tab
 }
 
+// At 120 words a minute, which is easy to work out by hand.
+pub fn open_timed(text: Str, slot: Str) -> BrowserTab {
+  tab = open_with(text)
+  tab.type("Slot", slot)
+  tab.type("Pace", "120")
+  tab.press("enter")
+  tab
+}
+
 pub fn kept(tab: BrowserTab) -> List<Text> { tab.texts(css(".line:not(.cut) > p")) }
 pub fn dropped(tab: BrowserTab) -> List<Text> { tab.texts(css(".line.cut > p")) }
 pub fn phrase(words: Str) -> Text { css(".phrase", text: words) }

@@ -36,6 +36,8 @@ h3 {
   cursor: pointer;
 }
 
+.line.found { background: color-mix(in srgb, var(--found) 45%, transparent) }
+
 .time {
   color: var(--muted-foreground);
   font: 0.75rem var(--font-copy);

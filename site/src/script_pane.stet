@@ -31,7 +31,12 @@ pub view ScriptPane() {
 }
 
 view ScriptLine(line: Line) {
-  <div class="line" id="line-{line.position}" class.cut={line.is_cut}>
+  <div
+    class="line"
+    id="line-{line.position}"
+    class.cut={line.is_cut}
+    class.found={desk.found == line.sentence.span}
+  >
     <button
       class="plain time"
       aria-label="Find sentence {line.position + 1} in the copy"

@@ -31,6 +31,8 @@ pub fn read_slot(typed: Str) -> Slot? {
   Slot.of(number * 60 + seconds)
 }
 
+pub fn read_pace(typed: Str) -> Pace? { Pace.of(try typed.trim().parse_digits(10)) }
+
 expect seconds_for(180, 180) == 60 and seconds_for(181, 180) == 61
 expect clock(65) == "1:05"
 expect read_slot("1:30") == 90 and read_slot(" 45 ") == 45 and read_slot("60:00") == 3600
