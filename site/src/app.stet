@@ -1,11 +1,16 @@
 import icons { Icon }
 import extra/panes { Pane, Panes }
 import widgets/tooltips
+import ./checks { Checks }
 import ./copy_pane { CopyPane }
 import ./script_pane { ScriptPane }
 import ./timing_bar { TimingBar }
 
-const layout = [Pane { label: "Copy", size: 420, least: 240 }, Pane { label: "Script", least: 340 }]
+const layout = [
+  Pane { label: "Copy", size: 380, least: 240 },
+  Pane { label: "Script", least: 340 },
+  Pane { label: "Decisions", size: 330, least: 260, collapses: true },
+]
 
 view Page() {
   <div class="app">
@@ -16,10 +21,22 @@ view Page() {
     <main>
       <Panes panes={layout}>
         view pane(index) {
-          if index == 0 { <CopyPane/> } else { <ScriptPane/> }
+          match index {
+            0 => <CopyPane/>
+            1 => <ScriptPane/>
+            else => <Decisions/>
+          }
         }
       </Panes>
     </main>
     <tooltips.Tooltips/>
   </div>
+}
+
+view Decisions() {
+  <aside class="pane side" aria-label="Decisions">
+    <div class="scroller">
+      <Checks/>
+    </div>
+  </aside>
 }

@@ -3,6 +3,10 @@ import json { Json }
 import storage
 import ./bulletin
 import ./marks { Span }
+import ./marking
+import ./problems as checking
+import ./phrases { Phrase }
+import ./readings { Sense }
 import ./sample
 import ./script { Line }
 import ./station
@@ -27,9 +31,21 @@ pub live pace = @saved.value.pace
 pub live read = bulletin.read(@text, station.list)
 pub live fitted = script.fit(@read, @slot, @pace)
 
+pub live doubts = @read.phrases().filter(phrase => phrase.is_unsettled())
+pub live problems = checking.find(@read)
+pub live open_checks = @doubts.size + @problems.size
+
 pub fn type_in(typed: Str) {
   @found = none
   @saved.change(it => it.text = typed)
+}
+
+fn mark(marked: Str) { @saved.change(it => it.text = marked) }
+
+pub fn choose(phrase: Phrase, sense: Sense) { mark(marking.choose(@read, phrase, sense)) }
+
+pub fn set_rounding(phrase: Phrase, is_rounded: Bool) {
+  mark(marking.set_rounding(@read, phrase, is_rounded))
 }
 
 pub fn set_slot(seconds: Slot) { @saved.change(it => it.slot = seconds) }
@@ -38,6 +54,17 @@ pub fn set_pace(words_a_minute: Pace) { @saved.change(it => it.pace = words_a_mi
 pub fn show_line(line: Line) {
   find(line.sentence.span)
   Window.scroll_into_view("line-{line.position}")
+}
+
+pub fn show_phrase(phrase: Phrase) {
+  find(phrase.span)
+  Window.scroll_into_view("open-phrase")
+}
+
+// Puts the caret at a position in the copy.
+pub fn edit_at(at: Size) {
+  Window.focus("copy")
+  Window.place_caret("copy", @text[..at])
 }
 
 pub fn find(span: Span) {

@@ -19,3 +19,4 @@ pub fn open_timed(text: Str, slot: Str) -> BrowserTab {
 pub fn kept(tab: BrowserTab) -> List<Text> { tab.texts(css(".line:not(.cut) > p")) }
 pub fn dropped(tab: BrowserTab) -> List<Text> { tab.texts(css(".line.cut > p")) }
 pub fn phrase(words: Str) -> Text { css(".phrase", text: words) }
+pub fn choice(words: Str) -> Text { css(".choice span", text: words) }

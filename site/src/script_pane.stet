@@ -1,13 +1,39 @@
 // The presenter's script, with the sentences that were cut still showing.
 import ./desk
 import ./highlighting { tone_of }
+import ./marks { Span }
+import ./phrase_card { PhraseCard }
 import ./phrases { Phrase }
 import ./script { Line }
 import ./timing { clock }
 import ./words { Words }
 
+var wants_card = false
+
+live open_phrase = if @wants_card {
+  desk.read.phrases().first_where(it => it.span == desk.found)
+} else {
+  none
+}
+
+fn open_card(phrase: Phrase) {
+  @wants_card = @open_phrase?.span != phrase.span
+  desk.find(phrase.span)
+}
+
+fn find_words(span: Span) {
+  @wants_card = false
+  desk.find(span)
+}
+
+fn close_card() {
+  if @open_phrase is none { return }
+  @wants_card = false
+  Window.focus("open-phrase")
+}
+
 pub view ScriptPane() {
-  <section class="pane" aria-labelledby="script-title">
+  <section class="pane" aria-labelledby="script-title" on.keydown.escape={close_card()}>
     <header>
       <h2 id="script-title">"Script"</h2>
       <p>"As it's spoken. Click any phrase to find its original."</p>
@@ -27,6 +53,9 @@ pub view ScriptPane() {
         }
       </div>
     </div>
+    if @open_phrase is some(phrase) {
+      <PhraseCard key={phrase.span.start} phrase={phrase} on.close={@wants_card = false}/>
+    }
   </section>
 }
 
@@ -40,14 +69,14 @@ view ScriptLine(line: Line) {
     <button
       class="plain time"
       aria-label="Find sentence {line.position + 1} in the copy"
-      on.click={desk.find(line.sentence.span)}
+      on.click={find_words(line.sentence.span)}
     >
       if line.is_cut { "cut" } else { {clock(line.starts_at)} }
     </button>
     <p>
       for at, phrase in line.sentence.phrases key at {
         if phrase.meaning is :plain {
-          <span on.click={desk.find(phrase.span)}>{phrase.spoken}</span>
+          <span on.click={find_words(phrase.span)}>{phrase.spoken}</span>
         } else {
           <PhraseButton phrase={phrase}/>
         }
@@ -61,11 +90,13 @@ view PhraseButton(phrase: Phrase) {
   <span
     class="phrase tone-{tone_of(phrase).name}"
     class.found={desk.found == phrase.span}
+    id={if desk.found == phrase.span { some("open-phrase") } else { none }}
     role="button"
+    aria-haspopup="dialog"
     tabindex="0"
-    on.click={desk.find(phrase.span)}
-    on.keydown.enter.prevent={desk.find(phrase.span)}
-    on.keydown.space.prevent={desk.find(phrase.span)}
+    on.click={open_card(phrase)}
+    on.keydown.enter.prevent={open_card(phrase)}
+    on.keydown.space.prevent={open_card(phrase)}
   >
     <Words phrase={phrase}/>
   </span>
