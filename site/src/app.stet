@@ -3,6 +3,7 @@ import extra/panes { Pane, Panes }
 import widgets/tooltips
 import ./checks { Checks }
 import ./copy_pane { CopyPane }
+import ./cut_order { CutOrder }
 import ./script_pane { ScriptPane }
 import ./timing_bar { TimingBar }
 
@@ -37,6 +38,7 @@ view Decisions() {
   <aside class="pane side" aria-label="Decisions">
     <div class="scroller">
       <Checks/>
+      <CutOrder/>
     </div>
   </aside>
 }

@@ -31,6 +31,7 @@ pub live pace = @saved.value.pace
 pub live read = bulletin.read(@text, station.list)
 pub live fitted = script.fit(@read, @slot, @pace)
 
+pub live cut_order = @fitted.order.map(position => @fitted.lines[position])
 pub live doubts = @read.phrases().filter(phrase => phrase.is_unsettled())
 pub live problems = checking.find(@read)
 pub live open_checks = @doubts.size + @problems.size
@@ -47,6 +48,16 @@ pub fn choose(phrase: Phrase, sense: Sense) { mark(marking.choose(@read, phrase,
 pub fn set_rounding(phrase: Phrase, is_rounded: Bool) {
   mark(marking.set_rounding(@read, phrase, is_rounded))
 }
+
+pub fn set_optional(line: Line, is_optional: Bool) {
+  mark(marking.set_optional(@read, line.position, is_optional))
+}
+
+pub fn set_dependency(line: Line, needed: Line, depends: Bool) {
+  mark(marking.set_dependency(@read, line.position, needed.position, depends))
+}
+
+pub fn reorder(order: [Int]) { mark(marking.reorder(@read, order)) }
 
 pub fn set_slot(seconds: Slot) { @saved.change(it => it.slot = seconds) }
 pub fn set_pace(words_a_minute: Pace) { @saved.change(it => it.pace = words_a_minute) }

@@ -52,8 +52,15 @@ pub fn Script.places_needed(self, line: Line) -> List<Int> {
   line.sentence.cut.needs.filter_map(at => @lines[at].place)
 }
 
-pub fn Script.followers(self, line: Line) -> List<Line> {
-  @lines.filter(other => other.sentence.cut.needs.has(line.position))
+// This line and all that depend on it, however indirectly.
+pub fn Script.cut_with(self, line: Line) -> List<Line> {
+  alone = @lines.map(other => cuts.Candidate {
+    ..other.sentence.cut,
+    words: 1,
+    rank: if other.position == line.position { some(1) } else { none },
+  })
+
+  cuts.fit(alone, 0).map(at => @lines[at])
 }
 
 pub fn Script.as_text(self) -> Text {

@@ -1,4 +1,5 @@
 // The presenter's script, with the sentences that were cut still showing.
+import ./cut_menu { CutMenu }
 import ./desk
 import ./highlighting { tone_of }
 import ./marks { Span }
@@ -82,6 +83,7 @@ view ScriptLine(line: Line) {
         }
       }
     </p>
+    <CutMenu line={line}/>
   </div>
 }
 
