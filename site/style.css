@@ -80,16 +80,19 @@
 .scroller { flex: 1; min-height: 0; overflow-y: auto }
 
 .guide {
+  display: inline-block;
   padding: 0.1em 0.45em;
   border-radius: 0.35em;
   background: var(--name-wash);
   color: var(--name);
   font: 600 0.72em var(--font-sans);
   vertical-align: 0.1em;
-  box-decoration-break: clone;
 }
 
 .side section { padding: 0.75rem 1.1rem 1rem; border-bottom: 1px solid var(--border) }
 .side section:last-child { border-bottom: 0 }
 .side h2 { display: flex; gap: 0.5rem; align-items: center; min-height: 1.25rem }
 .hint { margin: 0.3rem 0 0; color: var(--muted-foreground); font-size: 0.8125rem }
+
+.masthead > button.ghost { color: inherit }
+.masthead > button.ghost:hover { background: #ffffff1f }

@@ -1,11 +1,14 @@
 import icons { Icon }
 import extra/panes { Pane, Panes }
+import widgets/toasts
 import widgets/tooltips
 import ./checks { Checks }
 import ./copy_pane { CopyPane }
 import ./cut_order { CutOrder }
 import ./script_pane { ScriptPane }
+import ./station_dialog { StationDialog }
 import ./timing_bar { TimingBar }
+import ./unlisted { Unlisted }
 
 const layout = [
   Pane { label: "Copy", size: 380, least: 240 },
@@ -17,6 +20,9 @@ view Page() {
   <div class="app">
     <header class="masthead">
       <h1><Icon name={icons.mic_vocal}/>"Read Aloud"</h1>
+      <button class="ghost" aria-label="Station list" on.click={station_dialog.open()}>
+        <Icon name={icons.book_a}/><span class="wide-only">"Station list"</span>
+      </button>
     </header>
     <TimingBar/>
     <main>
@@ -30,6 +36,8 @@ view Page() {
         }
       </Panes>
     </main>
+    <StationDialog/>
+    <toasts.ToastList/>
     <tooltips.Tooltips/>
   </div>
 }
@@ -39,6 +47,7 @@ view Decisions() {
     <div class="scroller">
       <Checks/>
       <CutOrder/>
+      <Unlisted/>
     </div>
   </aside>
 }

@@ -1,4 +1,5 @@
 // The station's pronunciation list. It's the only place that a pronunciation can come from.
+import fields
 import json { Json }
 import unicode
 
@@ -6,6 +7,7 @@ pub const max_name_size = 80
 
 pub data Entry { key name: Text, sounds_like: Text }
 pub Entry is Json
+pub Entry is fields.Fields
 
 // No other file can build one of these, so every guide in a script came from `look_up`.
 pub type Guide { pub readonly entry: Entry }

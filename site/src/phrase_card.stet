@@ -4,6 +4,7 @@ import widgets/floating
 import ./desk
 import ./phrases { Phrase }
 import ./readings { Readings }
+import ./station_dialog
 
 pub view PhraseCard(phrase: Phrase, on.close) {
   task close_on_press_outside {
@@ -38,9 +39,18 @@ pub view PhraseCard(phrase: Phrase, on.close) {
           <Choices phrase={phrase} readings={readings}/>
           <Rounding phrase={phrase}/>
         }
-        :named(guide) => <p>
-          "The station list says " <span class="guide">{guide.entry.sounds_like}</span>
-        </p>
+        :named(guide) => {
+          <p>"The station list says " <span class="guide">{guide.entry.sounds_like}</span></p>
+          <button
+            class="small"
+            on.click={
+              on.close()
+              station_dialog.open_to_edit(guide.entry)
+            }
+          >
+            "Change it"
+          </button>
+        }
         else => <p>"This figure can't be read with certainty, so it's left as written."</p>
       }
     </div>
