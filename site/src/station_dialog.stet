@@ -3,6 +3,7 @@ import icons { Icon }
 import extra/data_table
 import widgets/dialog
 import widgets/toasts
+import ./list_transfer { ListTransfer }
 import ./names { Entry }
 import ./station
 
@@ -111,6 +112,7 @@ view Entries() {
 
   <div class="tools">
     <data_table.Search table={@table} label="Search the list"/>
+    <ListTransfer/>
   </div>
   <data_table.Table
     table={@table}

@@ -1,4 +1,4 @@
-import test_tabs { css }
+import test_tabs { becomes_true, css }
 import ./pages { kept, open_with }
 
 with test_tabs
@@ -46,4 +46,15 @@ test "a correction that's abandoned doesn't affect the next entry" {
   tab.type("Sounds like", "AY-kul")
   tab.click("Add")
   expect kept(tab) == ["Cley KLY or Acle AY-kul."]
+}
+
+test "a list is imported from a file, and exported again" {
+  tab = open_with("Acle and Cley.")
+  tab.click("Station list")
+  tab.add_file("list.csv", "text/csv", "Acle,AY-kul\nCley,KLAY\nAylsham,\n".bytes)
+  tab.type(css("input[type=file]"), "list.csv")
+  expect becomes_true(5s, () => tab.is_visible("Imported 2 names, and skipped 1 row."))
+  expect kept(tab) == ["Acle AY-kul and Cley KLAY."]
+  tab.click("Export")
+  expect tab.downloads()[0].text().ends_with("Wymondham,WIN-dum\r\nAcle,AY-kul\r\nCley,KLAY\r\n")
 }
