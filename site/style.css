@@ -96,3 +96,5 @@
 
 .masthead > button.ghost { color: inherit }
 .masthead > button.ghost:hover { background: #ffffff1f }
+
+.pane > header .tools { display: flex; gap: 0.1rem; margin-left: auto }

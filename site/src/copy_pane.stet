@@ -1,7 +1,11 @@
 // Where the producer types. The field's own text is clear, and lies over a coloured copy of itself.
+import icons
+import widgets/toasts
 import ./desk
 import ./highlighting { Tone }
 import ./marks { Span }
+import ./marks_help { MarksHelp }
+import ./tool { Tool }
 
 pub view CopyPane() {
   live tones = highlighting.tones(desk.text, desk.read)
@@ -9,7 +13,17 @@ pub view CopyPane() {
   <section class="pane" aria-labelledby="copy-title">
     <header>
       <h2 id="copy-title">"Copy"</h2>
-      <p>"As it arrives"</p>
+      <MarksHelp/>
+      <div class="tools">
+        <Tool label="Undo" icon={icons.undo_2} disabled={not desk.can_undo} on.click={desk.undo()}/>
+        <Tool label="Redo" icon={icons.redo_2} disabled={not desk.can_redo} on.click={desk.redo()}/>
+        <Tool
+          label="New bulletin"
+          icon={icons.file_plus}
+          disabled={desk.text.is_empty()}
+          on.click={start_afresh()}
+        />
+      </div>
     </header>
     <div class="scroller">
       <div class="editor">
@@ -33,10 +47,32 @@ pub view CopyPane() {
           spellcheck="false"
           value={desk.text}
           on.input={desk.type_in(value)}
+          on.keydown={handle_history_keys(event)}
         ></textarea>
       </div>
     </div>
   </section>
+}
+
+fn start_afresh() {
+  desk.start_with("")
+  desk.edit_at(0)
+  toasts.show("Started a new bulletin. Undo brings the last one back.")
+}
+
+// The browser's own history knows nothing of the marks that the page writes.
+fn handle_history_keys(key: KeyEvent) {
+  letter = key.key.lower_ascii()
+  if not (key.ctrl or key.meta) or key.alt or letter is not "z" | "y" { return }
+  key.prevent_default()
+  before = copy desk.text
+  if letter == "y" or key.shift { desk.redo() } else { desk.undo() }
+  if desk.text != before { desk.edit_at(end_of_change(before, desk.text)) }
+}
+
+fn end_of_change(before: Str, after: Str) -> Size {
+  same = before.common_prefix(after).size
+  after.size - before[same..].common_suffix(after[same..]).size
 }
 
 view Coloured(tones: [Tone], span: Span) {

@@ -1,6 +1,7 @@
 // The bulletin that's being worked on, and all that follows from it.
 import json { Json }
 import storage
+import extra/undo { History }
 import ./bulletin
 import ./marks { Span }
 import ./marking
@@ -12,19 +13,27 @@ import ./script { Line }
 import ./station
 import ./timing { Pace, Slot }
 
+// Typing is undone in bursts, which end at a pause this long.
+const typing_pause = 1s
+
 data Draft { text: Text, slot: Slot, pace: Pace }
 Draft is Json
 
 live saved = storage.slot(
   "bulletin",
   Draft { text: sample.bulletin, slot: 50, pace: 175 },
-  on.outside_change: @found = none,
+  on.outside_change: forget_history(),
 )
 
 // The words that were last clicked in the script. This is a span of the text without its marks, so
 // it stays right when a mark is added.
 pub var found: Span? = none
 
+var history = History<Text>.new(max_steps: 200)
+var last_typed: Moment? = none
+
+pub live can_undo = @history.can_undo()
+pub live can_redo = @history.can_redo()
 pub live text = @saved.value.text
 pub live slot = @saved.value.slot
 pub live pace = @saved.value.pace
@@ -37,11 +46,44 @@ pub live problems = checking.find(@read)
 pub live open_checks = @doubts.size + @problems.size
 
 pub fn type_in(typed: Str) {
-  @found = none
-  @saved.change(it => it.text = typed)
+  now = Clock.now()
+  if not (@last_typed is some(then) and now - then < typing_pause) { @history.record(@text) }
+  replace_words(typed)
+  @last_typed = now
 }
 
-fn mark(marked: Str) { @saved.change(it => it.text = marked) }
+pub fn start_with(new_text: Str) {
+  @history.record(@text)
+  replace_words(new_text)
+}
+
+pub fn undo() {
+  var earlier = copy @text
+  if @history.undo(edit earlier) { replace_words(earlier) }
+}
+
+pub fn redo() {
+  var later = copy @text
+  if @history.redo(edit later) { replace_words(later) }
+}
+
+fn replace_words(new_text: Str) {
+  (@found, @last_typed) = (none, none)
+  @saved.change(it => it.text = new_text)
+}
+
+fn forget_history() {
+  (@found, @last_typed) = (none, none)
+  @history.clear()
+}
+
+// A mark leaves the words alone, so whatever was found stays found.
+fn mark(marked: Str) {
+  if marked == @text { return }
+  @history.record(@text)
+  @last_typed = none
+  @saved.change(it => it.text = marked)
+}
 
 pub fn choose(phrase: Phrase, sense: Sense) { mark(marking.choose(@read, phrase, sense)) }
 

@@ -5,6 +5,7 @@ import ./highlighting { tone_of }
 import ./marks { Span }
 import ./phrase_card { PhraseCard }
 import ./phrases { Phrase }
+import ./sample
 import ./script { Line }
 import ./timing { clock }
 import ./words { Words }
@@ -50,7 +51,12 @@ pub view ScriptPane() {
         }
 
         if desk.fitted.lines.is_empty() {
-          <p class="empty">"The script will appear here as you type."</p>
+          <div class="empty">
+            <p>"The script will appear here as you type."</p>
+            if desk.text.is_blank() {
+              <button on.click={desk.start_with(sample.bulletin)}>"Load the sample"</button>
+            }
+          </div>
         }
       </div>
     </div>

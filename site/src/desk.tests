@@ -1,0 +1,49 @@
+import test_tabs { css, open_tab, wait }
+import ./pages { choice, kept, open_with }
+
+with test_tabs
+
+test "a burst of typing is one step to undo, and a decision is another" {
+  tab = open_with("In")
+  wait(5s)
+  tab.type("News copy", "In 19")
+  tab.type("News copy", "In 1984")
+  tab.click(choice("nineteen eighty-four"))
+  tab.click("Undo")
+  expect tab.value("News copy") == "In 1984"
+  tab.press_in("News copy", "ctrl+z")
+  expect kept(tab) == ["In"]
+  tab.press_in("News copy", "ctrl+shift+z")
+  tab.click("Redo")
+  expect tab.value("News copy") == "In 1984[year]" and tab.is_disabled("Redo")
+}
+
+test "a new bulletin is blank, and the old one is an undo away" {
+  tab = open_with("Rain.")
+  tab.click("New bulletin")
+  expect tab.value("News copy") == ""
+    and tab.is_focused("News copy")
+    and tab.is_disabled("New bulletin")
+  tab.click("Load the sample")
+  expect kept(tab).size == 10
+  tab.click("Undo")
+  tab.click("Undo")
+  expect kept(tab) == ["Rain."]
+}
+
+test "two tabs share the bulletin, and undo in one can't erase the other's work" {
+  first = open_with("It cost £149 in all, they said.")
+  first.click(css(".line .time"))
+  second = open_tab("/")
+  second.type("News copy", "Fog.")
+  first.type("Slot", "0:30")
+  expect kept(first) == ["Fog."] and first.is_disabled("Undo")
+  expect second.value("Slot") == "0:30" and second.value("News copy") == "Fog."
+}
+
+test "typing goes on when the browser has no room to save it" {
+  tab = open_with("Rain.")
+  tab.set_storage_full(true)
+  tab.type("News copy", "Rain at 9.")
+  expect kept(tab) == ["Rain at nine."]
+}
