@@ -98,3 +98,6 @@
 .masthead > button.ghost:hover { background: #ffffff1f }
 
 .pane > header .tools { display: flex; gap: 0.1rem; margin-left: auto }
+
+.on-air { border-color: transparent; background: var(--on-air); color: white }
+.on-air:hover { background: color-mix(in srgb, var(--on-air) 85%, black) }

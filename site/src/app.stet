@@ -5,6 +5,8 @@ import widgets/tooltips
 import ./checks { Checks }
 import ./copy_pane { CopyPane }
 import ./cut_order { CutOrder }
+import ./desk
+import ./prompter { Prompter }
 import ./script_pane { ScriptPane }
 import ./station_dialog { StationDialog }
 import ./timing_bar { TimingBar }
@@ -17,11 +19,16 @@ const layout = [
 ]
 
 view Page() {
+  var is_reading = false
+
   <div class="app">
     <header class="masthead">
       <h1><Icon name={icons.mic_vocal}/>"Read Aloud"</h1>
       <button class="ghost" aria-label="Station list" on.click={station_dialog.open()}>
         <Icon name={icons.book_a}/><span class="wide-only">"Station list"</span>
+      </button>
+      <button class="on-air" disabled={desk.fitted.words == 0} on.click={@is_reading = true}>
+        <Icon name={icons.play}/>"Read through"
       </button>
     </header>
     <TimingBar/>
@@ -36,6 +43,7 @@ view Page() {
         }
       </Panes>
     </main>
+    if @is_reading { <Prompter on.close={@is_reading = false}/> }
     <StationDialog/>
     <toasts.ToastList/>
     <tooltips.Tooltips/>

@@ -47,6 +47,18 @@ pub fn Script.on_air(self) -> List<Line> {
   kept
 }
 
+// The position of the sentence that's being read once this many words have been.
+pub fn Script.position_after(self, words: Int) -> Int? {
+  var read = 0
+  for line in @lines {
+    if line.is_cut { continue }
+    read += line.sentence.cut.words
+    if read > words { return line.position }
+  }
+
+  none
+}
+
 // The places in the cut order of the sentences that this one goes with.
 pub fn Script.places_needed(self, line: Line) -> List<Int> {
   line.sentence.cut.needs.filter_map(at => @lines[at].place)

@@ -19,6 +19,12 @@ pub fn words_that_fit(slot: Slot, pace: Pace) -> Size {
   slot * pace / 60
 }
 
+// Returns none for a read that was too quick or too slow to have been a real one.
+pub fn measure_pace(words: Size, elapsed_ms: Int) -> Pace? {
+  if elapsed_ms <= 0 { return none }
+  Pace.of((words * 60_000 + elapsed_ms / 2) / elapsed_ms)
+}
+
 pub fn clock(seconds: Int) -> Text { "{seconds / 60}:{(seconds % 60).zero_pad(2)}" }
 
 // Reads "1:30", or a bare number of seconds.
