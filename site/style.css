@@ -101,3 +101,12 @@
 
 .on-air { border-color: transparent; background: var(--on-air); color: white }
 .on-air:hover { background: color-mix(in srgb, var(--on-air) 85%, black) }
+
+.printout { display: none; font-size: 17pt }
+.printout > p { border-bottom: 1px solid; font-size: 10pt }
+
+@media print {
+  .app { display: contents }
+  .app > :not(.printout) { display: none }
+  .printout { display: block; padding-left: 0.6em }
+}

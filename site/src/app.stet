@@ -6,6 +6,7 @@ import ./checks { Checks }
 import ./copy_pane { CopyPane }
 import ./cut_order { CutOrder }
 import ./desk
+import ./handout { Printout }
 import ./prompter { Prompter }
 import ./script_pane { ScriptPane }
 import ./station_dialog { StationDialog }
@@ -44,6 +45,7 @@ view Page() {
       </Panes>
     </main>
     if @is_reading { <Prompter on.close={@is_reading = false}/> }
+    <Printout/>
     <StationDialog/>
     <toasts.ToastList/>
     <tooltips.Tooltips/>

@@ -1,6 +1,7 @@
 // The presenter's script, with the sentences that were cut still showing.
 import ./cut_menu { CutMenu }
 import ./desk
+import ./handout { HandoutTools }
 import ./highlighting { tone_of }
 import ./marks { Span }
 import ./phrase_card { PhraseCard }
@@ -39,6 +40,7 @@ pub view ScriptPane() {
     <header>
       <h2 id="script-title">"Script"</h2>
       <p>"As it's spoken. Click any phrase to find its original."</p>
+      <HandoutTools/>
     </header>
     <div class="scroller">
       <div class="paper">
