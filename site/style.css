@@ -28,8 +28,6 @@
   background: var(--desk);
 }
 
-.app > main { flex: 1; min-height: 0 }
-
 .masthead {
   display: flex;
   gap: 0.5rem;

@@ -1,23 +1,12 @@
 import icons { Icon }
-import extra/panes { Pane, Panes }
 import widgets/toasts
 import widgets/tooltips
-import ./checks { Checks }
-import ./copy_pane { CopyPane }
-import ./cut_order { CutOrder }
 import ./desk
 import ./handout { Printout }
 import ./prompter { Prompter }
-import ./script_pane { ScriptPane }
 import ./station_dialog { StationDialog }
 import ./timing_bar { TimingBar }
-import ./unlisted { Unlisted }
-
-const layout = [
-  Pane { label: "Copy", size: 380, least: 240 },
-  Pane { label: "Script", least: 340 },
-  Pane { label: "Decisions", size: 330, least: 260, collapses: true },
-]
+import ./workspace { Workspace }
 
 view Page() {
   var is_reading = false
@@ -33,31 +22,11 @@ view Page() {
       </button>
     </header>
     <TimingBar/>
-    <main>
-      <Panes panes={layout}>
-        view pane(index) {
-          match index {
-            0 => <CopyPane/>
-            1 => <ScriptPane/>
-            else => <Decisions/>
-          }
-        }
-      </Panes>
-    </main>
+    <Workspace/>
     if @is_reading { <Prompter on.close={@is_reading = false}/> }
     <Printout/>
     <StationDialog/>
     <toasts.ToastList/>
     <tooltips.Tooltips/>
   </div>
-}
-
-view Decisions() {
-  <aside class="pane side" aria-label="Decisions">
-    <div class="scroller">
-      <Checks/>
-      <CutOrder/>
-      <Unlisted/>
-    </div>
-  </aside>
 }

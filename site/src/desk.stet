@@ -16,6 +16,12 @@ import ./timing { Pace, Slot }
 // Typing is undone in bursts, which end at a pause this long.
 const typing_pause = 1s
 
+pub table Part | title: Str {
+  news_copy    | "Copy"
+  script       | "Script"
+  decisions    | "Decisions"
+}
+
 data Draft { text: Text, slot: Slot, pace: Pace }
 Draft is Json
 
@@ -28,6 +34,9 @@ live saved = storage.slot(
 // The words that were last clicked in the script. This is a span of the text without its marks, so
 // it stays right when a mark is added.
 pub var found: Span? = none
+
+// The part that shows when there's only room for one.
+pub var front = Part.script
 
 var history = History<Text>.new(max_steps: 200)
 var last_typed: Moment? = none
@@ -48,8 +57,15 @@ pub live open_checks = @doubts.size + @problems.size
 pub fn type_in(typed: Str) {
   now = Clock.now()
   if not (@last_typed is some(then) and now - then < typing_pause) { @history.record(@text) }
+  earlier = copy @read.marked.text
   replace_words(typed)
   @last_typed = now
+
+  // The script keeps up with the place where she's typing.
+  changed_at = earlier.common_prefix(@read.marked.text).size
+  if @read.sentences.find_last_where(it => it.span.start <= changed_at) is some(position) {
+    if earlier != @read.marked.text { Window.scroll_into_view("line-{position}") }
+  }
 }
 
 pub fn start_with(new_text: Str) {
@@ -104,20 +120,25 @@ pub fn reorder(order: [Int]) { mark(marking.reorder(@read, order)) }
 pub fn set_slot(seconds: Slot) { @saved.change(it => it.slot = seconds) }
 pub fn set_pace(words_a_minute: Pace) { @saved.change(it => it.pace = words_a_minute) }
 
+pub fn bring_forward(part: Part) { @front = part }
+
 pub fn show_line(line: Line) {
+  @front = :script
   find(line.sentence.span)
   Window.scroll_into_view("line-{line.position}")
 }
 
 pub fn show_phrase(phrase: Phrase) {
+  @front = :script
   find(phrase.span)
   Window.scroll_into_view("open-phrase")
 }
 
 // Puts the caret at a position in the copy.
 pub fn edit_at(at: Size) {
-  Window.focus("copy")
+  @front = :news_copy
   Window.place_caret("copy", @text[..at])
+  Window.focus("copy")
 }
 
 pub fn find(span: Span) {

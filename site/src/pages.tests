@@ -3,8 +3,13 @@ import test_tabs { BrowserTab, css, open_tab }
 
 pub fn open_with(text: Str) -> BrowserTab {
   tab = open_tab("/")
-  tab.type("News copy", text)
+  paste_over(tab, text)
   tab
+}
+
+pub fn paste_over(tab: BrowserTab, text: Str) {
+  tab.type("News copy", "")
+  tab.paste("News copy", text)
 }
 
 // At 120 words a minute, which is easy to work out by hand.

@@ -26,6 +26,7 @@ fn open_card(phrase: Phrase) {
 
 fn find_words(span: Span) {
   @wants_card = false
+  desk.bring_forward(:news_copy)
   desk.find(span)
 }
 
