@@ -34,7 +34,7 @@ pub fn years(edit cursor: Cursor) -> Readings? {
 
 // A range has to go upward, so "3-1" is a score, but "1-3" could be either.
 pub fn score_or_range(edit cursor: Cursor) -> Readings? {
-  (joint, is_sport) = (joint_for(cursor), sport.is_used_in(cursor.nearby()))
+  joint = joint_for(cursor)
   first = try eat_whole_figure(edit cursor)
   if not cursor.eat_dash() { return none }
   second = try eat_whole_figure(edit cursor)
@@ -45,6 +45,7 @@ pub fn score_or_range(edit cursor: Cursor) -> Readings? {
     return choice(Sense.wickets.as("{say_whole(first)} for {say_whole(second)}"), [score])
   }
 
+  is_sport = sport.is_used_in(cursor.nearby())
   if first >= second and is_sport {
     choice(score, [range], is_doubtful: false)
   } else {

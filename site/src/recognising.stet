@@ -2,7 +2,7 @@
 import ./abbreviations
 import ./amounts
 import ./counts
-import ./cursor { Cursor, is_space }
+import ./cursor { Cursor, is_letter_or_digit, is_space }
 import ./dates
 import ./figures { is_at_figure_end }
 import ./initials
@@ -80,6 +80,7 @@ fn find_name(start: Cursor, list: StationList) -> Found? {
 }
 
 fn find_figure(start: Cursor) -> Found? {
+  if sees_plain_word(start) { return none }
   for recogniser in figure_recognisers {
     var ahead = start
     readings = recogniser(edit ahead) else continue
@@ -87,6 +88,12 @@ fn find_figure(start: Cursor) -> Found? {
   }
 
   none
+}
+
+// Most of the copy is words in small letters, and passing over them quickly keeps typing smooth.
+fn sees_plain_word(start: Cursor) -> Bool {
+  var ahead = start
+  not ahead.eat_while(c => c is 'a'..='z').is_empty() and not ahead.sees(is_letter_or_digit)
 }
 
 fn find_word(start: Cursor) -> Found? {
