@@ -1,3 +1,4 @@
+section { outline: none }
 .check { display: grid; gap: 0.3rem; margin-top: 0.7rem }
 
 .context {

@@ -5,7 +5,7 @@ import ./phrase_card { Choices }
 import ./phrases { Phrase }
 
 pub view Checks() {
-  <section aria-labelledby="checks-title">
+  <section aria-labelledby="checks-title" tabindex="-1">
     <h2 id="checks-title">
       "To check"
       if desk.open_checks > 0 {

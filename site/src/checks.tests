@@ -52,3 +52,9 @@ test "a figure that can't be read and a mark that does nothing are both listed" 
   expect tab.texts(css(".problem code")) == ["1,23", "[opt 1]"]
   expect tab.texts(css("#open-checks")) == ["2"]
 }
+
+test "a double click settles one doubt, and not the one that moves up under the pointer" {
+  tab = open_with("In 1984 it rained. In 1985 it rained.")
+  tab.double_click(choice("nineteen eighty-four"))
+  expect tab.value("News copy") == "In 1984[year] it rained. In 1985 it rained."
+}

@@ -44,11 +44,6 @@ fn describe(line: Line) -> Text {
   group = desk.fitted.cut_with(line)
   seconds = F64(60 * group.sum(it => it.sentence.cut.words)) / F64(desk.pace)
   state = if line.is_cut { "Cut" } else { "Still in" }
-  others = if group.size > 1 {
-    ", with {(group.size - 1).with_noun("dependent sentence", "dependent sentences")}"
-  } else {
-    ""
-  }
-
+  others = if group.size > 1 { " for {group.size} sentences" } else { "" }
   "{state} · {seconds.to_fixed(1)} s{others}"
 }

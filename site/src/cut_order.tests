@@ -19,7 +19,7 @@ test "an overrun is mended by marking sentences from their menus" {
   expect dropped(tab) == ["Rain is due today.", "Take coats."]
   expect tab.value("News copy") == "{lead} [opt 1] Rain is due today. [with 1] Take coats."
   expect tab.texts(css(".cut-tag.marked")) == ["opt 1", "with 1"]
-  expect tab.texts(css(".entry small")) == ["Cut · 3.0 s, with 1 dependent sentence"]
+  expect tab.texts(css(".entry small")) == ["Cut · 3.0 s for 2 sentences"]
 
   pick(tab, 2, "Optional")
   expect dropped(tab).is_empty()
@@ -29,8 +29,7 @@ test "an overrun is mended by marking sentences from their menus" {
 test "a new order changes what's cut" {
   tab = open_timed("{lead} [opt 7] Rain is due. [with 7] Sorry. [opt 3] Fog too.", "0:07")
   expect tab.texts(css(".entry span")) == ["Fog too.", "Rain is due."]
-  expect tab.texts(css(".entry small"))
-    == ["Cut · 1.0 s", "Still in · 2.0 s, with 1 dependent sentence"]
+  expect tab.texts(css(".entry small")) == ["Cut · 1.0 s", "Still in · 2.0 s for 2 sentences"]
   tab.press_in(css(".order li:first-child button"), "space")
   tab.press("down")
   tab.press("space")

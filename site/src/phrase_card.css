@@ -16,7 +16,10 @@ p { margin: 0 }
 .choices { display: grid; gap: 0.3rem }
 
 .choice {
-  display: block;
+  display: flex;
+  gap: 0.5rem;
+  align-items: baseline;
+  justify-content: space-between;
   padding: 0.3rem 0.6rem;
   border: 1px solid var(--border);
   border-radius: var(--radius);
@@ -26,6 +29,8 @@ p { margin: 0 }
 }
 
 .choice span { font: 1rem / 1.25 var(--font-script); overflow-wrap: anywhere }
+.choice small { flex: none }
+.choice.guess { border: 1px dashed var(--doubt) }
 .choice:hover { border-color: var(--spelled) }
 
 .choice[aria-pressed="true"] {

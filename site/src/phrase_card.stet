@@ -34,7 +34,7 @@ pub view PhraseCard(phrase: Phrase, on.close) {
       match phrase.meaning {
         :spelled(readings) => {
           if phrase.is_unsettled() {
-            <p>"This could be read more than one way. Which is right?"</p>
+            <p>"Which is right? The script uses the first until you choose."</p>
           }
           <Choices phrase={phrase} readings={readings}/>
           <Rounding phrase={phrase}/>
@@ -64,14 +64,16 @@ pub view Choices(phrase: Phrase, readings: Readings) {
       is_used = phrase.reading()?.sense == reading.sense
       <button
         class="plain choice"
+        class.guess={is_used and phrase.is_unsettled()}
         aria-pressed={is_used and not phrase.is_unsettled()}
-        on.click={if readings.all.size > 1 { desk.choose(phrase, reading.sense) }}
+        on.click={
+          // A settled phrase leaves the checklist, so a second click would land on the next one.
+          if readings.all.size > 1 and event.click_count < 2 { desk.choose(phrase, reading.sense) }
+        }
       >
         <span>{reading.words}</span>
         if readings.all.size > 1 {
-          <small>
-            {reading.sense.label} if is_used and phrase.is_unsettled() { " · best guess" }
-          </small>
+          <small>{reading.sense.label}</small>
         }
       </button>
     }
