@@ -39,7 +39,10 @@ fn pairs_in(list: Str) -> Map<Text, Text> {
   pairs
 }
 
-pub fn is_title(word: Str) -> Bool { word == "Dr" or titles.has(word) }
+// Whether something always follows this abbreviation, so that its stop can't end a sentence.
+pub fn leads_on(word: Str) -> Bool {
+  word is "Dr" | "St" | "e.g" | "i.e" | "vs" | "v" | "approx" | "Approx" or titles.has(word)
+}
 
 // "St" and "Dr" are titles before a name, and streets after one.
 pub fn title_or_street(edit cursor: Cursor) -> Readings? {
@@ -99,12 +102,7 @@ pub fn other(edit cursor: Cursor) -> Readings? {
   full = try others.get(word)
   if cursor.rest().starts_with("-") or cursor.rest().starts_with(".com") { return none }
 
-  // These never end a sentence.
-  if word is "e.g" | "i.e" | "vs" | "v" | "approx" | "Approx" {
-    cursor.eat(".")
-  } else {
-    cursor.eat_inner_stop()
-  }
+  if leads_on(word) { cursor.eat(".") } else { cursor.eat_inner_stop() }
 
   choice(Sense.full.as(full), [Sense.written.as(word)], is_doubtful: false)
 }

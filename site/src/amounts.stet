@@ -110,11 +110,8 @@ fn eat_amount(edit cursor: Cursor, is_money: Bool = false, separators: [Str] = [
 
 // A hyphen is a minus sign only if it starts a word.
 fn eat_minus(edit cursor: Cursor) -> Bool {
-  if cursor.at > 0 and not cursor.follows(c => c.is_space() or c is '(' | '\u{a0}') {
-    return cursor.eat("−")
-  }
-
-  cursor.eat("−") or cursor.eat_dash()
+  is_joining = cursor.follows(c => is_letter_or_digit(c) or c is '%' | '°' | ')' | '.' | '-')
+  cursor.eat("−") or (not is_joining and cursor.eat_dash())
 }
 
 fn eat_suffix(edit cursor: Cursor, scale: Scale?) -> Suffix {

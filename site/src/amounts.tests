@@ -18,6 +18,7 @@ expect said("4.5%, .5 % and 50p")
   == "four point five per cent, zero point five per cent and fifty pence"
 
 expect said("-3C (−1°F)") == "minus three degrees Celsius (minus one degree Fahrenheit)"
+expect said("“-5” or 2/-3") == "“minus five” or two/minus three"
 expect said("Covid-19") == "Covid-nineteen"
 expect said("1 km at 70 km/h") == "one kilometre at seventy kilometres an hour"
 expect said("1984km") == "one thousand nine hundred and eighty-four kilometres"

@@ -8,6 +8,8 @@ import ./spelling { Whole }
 
 const before_years = Vocabulary("in since by from until till to of before after during for and")
 
+const before_decades = Vocabulary("the his her their early mid late")
+
 const before_phone_numbers =
   Vocabulary("call called calls calling dial dialled ring rang phone nhs")
 
@@ -40,14 +42,17 @@ pub fn eat_ordinal_ending(edit cursor: Cursor) -> ignorable Bool {
 
 // "The 1990s", "the '60s" or "in her 80s".
 pub fn decade(edit cursor: Cursor) -> Readings? {
-  _ = cursor.eat("'") or cursor.eat("’")
+  is_introduced = cursor.eat("'") or cursor.eat("’") or before_decades.has(cursor.word_before())
   number = try eat_number(edit cursor, 10, 2090)
   if number % 10 != 0 or not ["s", "'s", "’s"].any(ending => cursor.eat_whole(ending)) {
     return none
   }
 
   words = if spelling.Year.of(number) is some(first) { say_year(first) } else { say_whole(number) }
-  sure(:year, if words.strip_suffix("y") is some(stem) { stem + "ies" } else { words + "s" })
+  plural =
+    Sense.year.as(if words.strip_suffix("y") is some(stem) { stem + "ies" } else { words + "s" })
+  seconds = Sense.duration.as("{say_whole(number)} seconds")
+  choice(plural, [seconds], is_doubtful: number < 1000 and not is_introduced)
 }
 
 // "100s" and "1,000s".

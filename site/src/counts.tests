@@ -19,4 +19,5 @@ expect said("1000000000000000") == "one" + " oh".repeat(15)
 expect doubts("call 999") == ["nine nine nine / nine hundred and ninety-nine"]
 expect doubts("111 seats") == ["one hundred and eleven / one one one"]
 expect said("100s or 1,000s") == "hundreds or thousands"
+expect doubts("in 30s, in her 30s") == ["thirties / thirty seconds"]
 expect doubts("Leeds 0") == ["nil / zero"]

@@ -2,7 +2,7 @@
 import unicode
 import ./abbreviations
 import ./bulletin { Bulletin, Sentence }
-import ./cursor { Cursor, Vocabulary, is_capitalised }
+import ./cursor { Cursor, Vocabulary, is_capitalised, starts_with }
 import ./dates { Month }
 import ./marks { Kind, Mark, Span }
 import ./phrases { Phrase }
@@ -62,16 +62,18 @@ fn advice_on_phrase(read: Bulletin, sentence: Sentence, phrase: Phrase) -> Text?
   }
 
   // If this stop really ends a sentence, a cut would take the unmarked one after it too.
-  next = Cursor { text: read.marked.text, at: phrase.span.end }.word_after()
-  is_guess =
-    phrase.meaning is :spelled(_) and phrase.written.ends_with(".") and is_capitalised(next)
-  if not sentence.cut.is_marked()
-      or not is_guess
-      or abbreviations.is_title(phrase.written.trim_suffix(".")) {
-    return none
-  }
+  if not sentence.cut.is_marked() or not hides_a_stop(read, sentence, phrase) { return none }
+  "This stop isn't taken to end the sentence, so a cut would take what follows too. "
+    + "If it does end it, start a new line. If not, remove the stop."
+}
 
-  "The sentence is taken to go on past this stop, and would be cut as one. If it ends here, start a new line."
+fn hides_a_stop(read: Bulletin, sentence: Sentence, phrase: Phrase) -> Bool {
+  if phrase.meaning is :plain { return false }
+  if phrase.meaning is :spelled(_) and phrase.written.contains(". ") { return true }
+  stem = phrase.written.strip_suffix(".") else return false
+  if abbreviations.leads_on(stem) and not phrase.has_doubt() { return false }
+  rest = read.marked.text[phrase.span.end..sentence.span.end].trim_start()
+  starts_with(rest, c => unicode.is_upper(c) or c.is_digit())
 }
 
 // Capitalised words that have no pronunciation. The page offers to add them, and guesses nothing.

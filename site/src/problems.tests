@@ -13,6 +13,9 @@ expect flagged("One [opt 1] more. [with 2] Two. [opt 3] [with 3] Three.")
 
 test "a stop that might end an optional sentence is pointed out" {
   expect flagged("[opt] It's in the U.S. Prices rose.") == ["U.S."]
+  expect flagged("[opt] He said No. 10 people left.") == ["No."]
+  expect flagged("[opt] It shut in Jan. 20 people left.") == ["Jan. 20"]
+  expect flagged("[opt] It's on Mill Dr. Police came.") == ["Dr."]
   expect flagged("It's in the U.S. Prices rose.").is_empty()
   expect flagged("[opt] It's in the U.S.\nPrices rose.").is_empty()
 }

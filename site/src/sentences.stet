@@ -27,9 +27,10 @@ pub fn split(text: Str, list: StationList) -> List<Split> {
   }
 }
 
-// "#1" is a number.
+// A heading isn't read out, so "#1" and "#MeToo" mustn't be taken for one.
 fn sees_heading(cursor: Cursor) -> Bool {
-  cursor.rest().starts_with("#") and cursor.rest().get(1)?.is_digit() != true
+  var ahead = cursor
+  not ahead.eat_while(c => c == '#').is_empty() and ahead.sees(is_space)
 }
 
 fn eat_sentence(edit cursor: Cursor, list: StationList) -> List<Piece> {

@@ -13,6 +13,7 @@ expect sentences_of("It rose 2.5. Then fell.It hurt.") == ["It rose 2.5.", "Then
 expect sentences_of("“Why?” she asked. “Go.” He went.")
   == ["“Why?” she asked.", "“Go.”", "He went."]
 
+expect sentences_of("#MeToo goes on.") == ["#MeToo goes on."]
 expect sentences_of("See example.com now") == ["See example.com now"]
 
 test "a line break ends a sentence, unless the line was only wrapped" {
@@ -20,6 +21,6 @@ test "a line break ends a sentence, unless the line was only wrapped" {
 }
 
 test "a heading or a blank line begins a story" {
-  stories = split("# Floods\nOne.\nTwo.\n\nThree.\n#Sport\n\nFour.", StationList([]))
+  stories = split("# Floods\nOne.\nTwo.\n\nThree.\n## Sport\n\nFour.", StationList([]))
   expect stories.map(it => it.heading) == ["Floods", none, "", "Sport"]
 }
