@@ -65,7 +65,7 @@
 
 .pane h2 { margin: 0; font-size: 0.9375rem; white-space: nowrap }
 
-.pane > header p {
+.pane > header > p {
   flex: 1;
   margin: 0;
   overflow: hidden;
@@ -78,14 +78,16 @@
 .scroller { flex: 1; min-height: 0; overflow-y: auto }
 
 .guide {
-  display: inline-block;
   padding: 0.1em 0.45em;
   border-radius: 0.35em;
   background: var(--name-wash);
   color: var(--name);
   font: 600 0.72em var(--font-sans);
   vertical-align: 0.1em;
+  box-decoration-break: clone;
 }
+
+.unbroken { white-space: nowrap }
 
 .side section { padding: 0.75rem 1.1rem 1rem; border-bottom: 1px solid var(--border) }
 .side section:last-child { border-bottom: 0 }

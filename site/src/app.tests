@@ -27,3 +27,15 @@ test "clicking a phrase finds its own original, past accents and marks" {
 test "an empty bulletin says what to do" {
   expect open_with("").is_visible("The script will appear here as you type.")
 }
+
+test "the sample opens with one cut made and three readings to check" {
+  tab = open_tab("/")
+  expect tab.texts(css(".line.cut > p"))
+    == ["It's the third drop in a row, according to Doctor Okafor."]
+  expect tab.texts(css(".context code")) == ["140m", "1200", "2019"]
+}
+
+test "no run of clicks and keys breaks the page" {
+  set_time_limit(120s)
+  open_tab("/").run_random_steps(80)
+}

@@ -80,13 +80,10 @@ pub fn Bulletin.candidates(self) -> List<Candidate> { @sentences.map(sentence =>
 
 pub fn Bulletin.phrases(self) -> List<Phrase> { @sentences.flat_map(sentence => sentence.phrases) }
 
-// A few words from each side of a span.
+// A few words of its sentence from each side of a span.
 pub fn Bulletin.context(self, span: Span) -> (Text, Text) {
-  (before, after) =
-    (@marked.text[..span.start].last_bytes(22), @marked.text[span.end..].first_bytes(18))
-  lead = before.cut_last('\n').1
-    else (if before.size < span.start { before.cut(' ').1 else "" } else { before })
-  (line, rest) = after.cut('\n')
-  is_cut_short = rest is none and span.end + after.size < @marked.text.size
-  (lead, if is_cut_short { line.cut_last(' ').0 } else { line })
+  whole = @sentences.last_where(it => it.span.start <= span.start)?.span else span
+  before = @marked.text[whole.start..span.start].split_inclusive(' ')
+  after = @marked.text[span.end..whole.end].split(' ').list()
+  (before[max(before.size - 3, 0)..].join(""), after[..min(after.size, 3)].join(" "))
 }

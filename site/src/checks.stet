@@ -25,6 +25,10 @@ pub view Checks() {
       </div>
     }
 
+    if not desk.doubts.is_empty() {
+      <p class="hint">"Pick a reading. Until then, the first is used."</p>
+    }
+
     for phrase in desk.doubts key phrase.span.start { <Doubt phrase={phrase}/> }
   </section>
 }

@@ -55,6 +55,7 @@ test "a figure that can't be read and a mark that does nothing are both listed" 
 
 test "a double click settles one doubt, and not the one that moves up under the pointer" {
   tab = open_with("In 1984 it rained. In 1985 it rained.")
+  expect tab.texts(css(".context")) == ["In 1984 it rained.", "In 1985 it rained."]
   tab.double_click(choice("nineteen eighty-four"))
   expect tab.value("News copy") == "In 1984[year] it rained. In 1985 it rained."
 }

@@ -98,7 +98,11 @@ fn mark(marked: Str) {
   if marked == @text { return }
   @history.record(@text)
   @last_typed = none
+  words = copy @read.marked.text
   @saved.change(it => it.text = marked)
+
+  // Taking a mark out of "[opt 149[round]]" does leave another in place of some words.
+  if @read.marked.text != words { @found = none }
 }
 
 pub fn choose(phrase: Phrase, sense: Sense) { mark(marking.choose(@read, phrase, sense)) }

@@ -64,7 +64,7 @@ pub view Prompter(on.close) {
       match @stage {
         :ready => <p>{briefing()}</p>
         :reading => <p>
-          "The red bar keeps to {@pace} words a minute. Press Finish on your last word."
+          "The marker in the margin keeps to {@pace} words a minute. Press Finish on your last word."
         </p>
         :finished => <Outcome
           words={@script.words}

@@ -40,7 +40,7 @@ pub view ScriptPane() {
   <section class="pane" aria-labelledby="script-title" on.keydown.escape={close_card()}>
     <header>
       <h2 id="script-title">"Script"</h2>
-      <p>"As it's spoken. Click any phrase to find its original."</p>
+      <p>"Click a phrase to find its original."</p>
       <HandoutTools/>
     </header>
     <div class="scroller">

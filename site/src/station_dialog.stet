@@ -98,7 +98,7 @@ view EntryForm() {
 
 view Entries() {
   live columns = [
-    data_table.column("name", "Name"),
+    data_table.column("name", "Name", width: 110),
     data_table.column("sounds_like", "Sounds like", sortable: false),
     data_table.actions_column("Actions", width: 96),
   ]
