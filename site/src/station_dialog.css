@@ -8,6 +8,6 @@ form button { align-self: end }
 form small { flex-basis: 100%; color: var(--doubt) }
 
 .tools { display: flex; flex-wrap: wrap; gap: 0.5rem; margin-bottom: 0.5rem }
-.tools > :global(*):first-child { flex: 1 1 12rem }
+.tools > :global(*):first-child { flex: 1 1 16rem }
 .entries { height: min(24rem, 45dvh) }
 .guide { font-size: 0.8125rem; vertical-align: baseline }

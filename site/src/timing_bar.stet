@@ -75,7 +75,7 @@ view SlotField() {
       type="range"
       aria-label="Slot in seconds"
       min="5"
-      max={max(180, desk.slot)}
+      max={(2 * desk.fitted.uncut_seconds).clamp(120, 3600)}
       value={Int(desk.slot)}
       on.input={desk.set_slot(Slot.of(value) else return)}
     />
@@ -113,6 +113,7 @@ view Setting(
   children: view(),
 ) {
   var typed: Text? = none
+  var before_typing = ""
   live is_wrong = @typed is some(text) and not accepts(text)
 
   <div class="setting">
@@ -123,8 +124,9 @@ view Setting(
         aria-invalid={@is_wrong}
         value={@typed else Text(shown)}
         on.input={
+          if @typed is none { @before_typing = shown }
           @typed = value
-          on.set(value)
+          on.set(if accepts(value) { value } else { @before_typing })
         }
         on.blur={@typed = none}
         on.keydown.enter={if not @is_wrong { @typed = none }}

@@ -49,7 +49,17 @@ test "the timeline is drawn to scale, with the cuts at the end" {
 test "a slot that makes no sense is refused, and the field goes back" {
   tab = open_timed(text, "0:20")
   tab.type("Slot", "1:75")
+  expect tab.count(role(:alert)) == 1
+
+  // On the way to this, "90" is a slot that does make sense.
+  tab.type("Slot", "90:00")
+  expect tab.texts(css("#verdict")) == ["Fits, 0:08 to spare"]
   expect tab.texts(role(:alert)) == ["Give a time from 0:05 to 60:00."]
   tab.focus("Pace")
   expect tab.value("Slot") == "0:20" and tab.count(role(:alert)) == 0
+}
+
+test "a slot may be longer than its slider goes" {
+  tab = open_timed(text, "10:00")
+  expect figures(tab) == ["0:12", "Fits, 9:48 to spare", "24 words, no cuts"]
 }
