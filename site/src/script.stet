@@ -20,17 +20,32 @@ pub fn fit(read: Bulletin, slot: Slot, pace: Pace) -> Script {
     line.sentence == read.sentences[at] and (not line.is_cut or line.sentence.cut.is_marked())
   }
 
+  // Nothing is read without a sentence that it depends on.
+  claim every line in result.lines {
+    line.is_cut
+      or every needed in line.sentence.cut.needs { result.lines.get(needed)?.is_cut != true }
+  }
+
+  // The script is shown as overrunning only once every optional sentence has gone.
+  claim result.seconds <= slot
+    or every line in result.lines { line.is_cut or line.sentence.cut.rank is none }
+
   candidates = read.candidates()
   gone = cuts.fit(candidates, timing.words_that_fit(slot, pace))
   order = cuts.cut_order(candidates)
-  var lines = List<Line>(), words: Size = 0
+  var lines = List<Line>(), words_before: Size = 0
   for position, sentence in read.sentences {
+    invariant lines.size == position and every at, line in lines {
+      line.sentence == read.sentences[at] and line.is_cut == gone.has(at)
+    }
+
     is_cut = gone.has(position)
     place = order.find(position).map(at => at + 1)
-    lines.push(Line { position, sentence, place, is_cut, starts_at: words * 60 / pace })
-    if not is_cut { words += sentence.cut.words }
+    lines.push(Line { position, sentence, place, is_cut, starts_at: words_before * 60 / pace })
+    if not is_cut { words_before += sentence.cut.words }
   }
 
+  words = cuts.count_words(candidates, gone)
   uncut_seconds = seconds_for(cuts.count_words(candidates, []), pace)
   Script { lines, order, words, seconds: seconds_for(words, pace), uncut_seconds }
 }

@@ -86,7 +86,8 @@ view ScriptLine(line: Line) {
     <p>
       for at, phrase in line.sentence.phrases key at {
         if phrase.meaning is :plain {
-          <span on.click={find_words(phrase.span)}>{phrase.spoken}</span>
+          // From the keyboard, the time beside the sentence finds these words.
+          <span role="presentation" on.click={find_words(phrase.span)}>{phrase.spoken}</span>
         } else {
           <PhraseButton phrase={phrase}/>
         }

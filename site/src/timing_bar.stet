@@ -44,6 +44,7 @@ view Timeline() {
       for line in desk.fitted.lines.sorted_by(line => line.is_cut) {
         <div
           class="block"
+          role="presentation"
           class.optional={line.sentence.cut.is_marked()}
           class.cut={line.is_cut}
           style.width="{percent(F64(line.sentence.cut.words), @total)}%"
