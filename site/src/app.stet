@@ -2,11 +2,11 @@ import icons { Icon }
 import widgets/toasts
 import widgets/tooltips
 import ./desk
-import ./handout { Printout }
-import ./prompter { Prompter }
-import ./station_dialog { StationDialog }
-import ./timing_bar { TimingBar }
-import ./workspace { Workspace }
+import ./views/handout { Printout }
+import ./views/prompter { Prompter }
+import ./views/station_dialog { StationDialog }
+import ./views/timing_bar { TimingBar }
+import ./views/workspace { Workspace }
 
 view Page() {
   var is_reading = false

@@ -2,16 +2,16 @@
 import json { Json }
 import storage
 import extra/undo { History }
-import ./bulletin
-import ./marks { Span }
-import ./marking
-import ./problems as checking
-import ./phrases { Phrase }
-import ./readings { Sense }
+import ./recognisers/readings { Sense }
+import ./rules/bulletin
+import ./rules/marking
+import ./rules/marks { Span }
+import ./rules/phrases { Phrase }
+import ./rules/problems as checking
+import ./rules/script { Line }
+import ./rules/timing { Pace, Slot }
 import ./sample
-import ./script { Line }
 import ./station
-import ./timing { Pace, Slot }
 
 // Typing is undone in bursts, which end at a pause this long.
 const typing_pause = 1s

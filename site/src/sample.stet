@@ -1,5 +1,5 @@
 // What a first visit shows. The news is made up, but the places really are said this way.
-import ./names { Entry }
+import ./rules/names { Entry }
 
 pub const bulletin = """
   # Coast

@@ -1,7 +1,7 @@
 // The station's pronunciation list, as it's kept in this browser.
 import json { Json }
 import storage
-import ./names { Entry, StationList }
+import ./rules/names { Entry, StationList }
 import ./sample
 
 data Saved { entries: List<Entry> }

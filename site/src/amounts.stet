@@ -1,122 +1,0 @@
-// Recognises money, measures and other quantities, and ranges of them.
-import ./cursor { Cursor, Vocabulary, is_letter_or_digit }
-import ./figures { eat_figure }
-import ./numerals { Scale }
-import ./pairs
-import ./quantity { Quantity, Suffix }
-import ./readings { Reading, Readings, Sense, choice, either }
-import ./units
-
-const after_metres = Vocabulary("""
-  high tall long wide deep thick away apart above below from off up down race final sprint hurdles
-  freestyle relay wave waves drop wall fence since inland offshore
-  """)
-
-const hedges =
-  Vocabulary("about around roughly nearly almost approximately than over under least most")
-
-const multipliers = Vocabulary("hundred thousand million billion trillion")
-const determiners = Vocabulary("the its their his her our this new")
-const small_words = Vocabulary("""
-  a an the and or but of in on at to for from by with that which it he she they we is was were are
-  will would has had have per each last next this raised spent paid lost owed needed
-  """)
-
-// An amount with something attached, such as "2019 km", which therefore isn't a year.
-pub fn measure(edit cursor: Cursor) -> Readings? {
-  var ahead = copy cursor
-  if (try eat_amount(edit ahead)).is_bare() { none } else { amount(edit cursor) }
-}
-
-pub fn amount(edit cursor: Cursor) -> Readings? {
-  before = cursor.word_before()
-  found = try eat_amount(edit cursor)
-  next = cursor.word_after()
-  is_singular = describes_next_word(before, next)
-  readings_for(found, next, sense => Reading {
-    sense,
-    words: found.say(sense, is_singular),
-    rounded: if hedges.has(before) { none } else { found.say_rounded(sense, is_singular) },
-  })
-}
-
-// "£5-10m" or "10-15%". Two bare numbers may be a score, and are left to pairs.stet.
-pub fn range(edit cursor: Cursor) -> Readings? {
-  joint = pairs.joint_for(cursor)
-  var low = try eat_amount(edit cursor)
-  if not cursor.eat_dash() { return none }
-  var high = try eat_amount(edit cursor, is_money: low.currency is not none)
-  if high.currency is none { high.currency = low.currency.take() }
-  if high.is_bare() and high.figure.places.is_empty() and low.figure.places.is_empty() {
-    return none
-  }
-
-  readings_for(high, cursor.word_after(), sense => {
-    sense.as("{low.say(sense)} {joint} {high.say(sense)}")
-  })
-}
-
-// "12 000" is one number in some styles, but "aged 12 300 times" has two.
-pub fn spaced_thousands(edit cursor: Cursor) -> Readings? {
-  var apart = copy cursor
-  first = try eat_amount(edit apart)
-  whole = try eat_amount(edit cursor, separators: [" ", "\u{a0}", "\u{2009}", "\u{202f}"])
-  if cursor.at <= apart.at { return none }
-  joined = readings_for(whole, cursor.word_after(), sense => sense.as(whole.say(sense)))
-  apart.eat_gap()
-  second = eat_amount(edit apart) else return joined
-  if apart.at != cursor.at { return joined }
-  both = Sense.apart.as("{first.say(:number)}, {second.say(:metres)}")
-  choice(joined.all[0], joined.all + [both])
-}
-
-fn readings_for(amount: Quantity, next: Str, say: fn(Sense) -> Reading) -> Readings {
-  match amount.suffix {
-    :m => either(say(:metres), say(:million), next.is_empty() or after_metres.has(next))
-    :k => either(say(:letters), say(:number), next is "run" | "race")
-    // "Flat 21C" isn't a temperature.
-    :unit(:celsius | :fahrenheit) => choice(say(:number), [say(:letters)], is_doubtful: false)
-    else => choice(say(:number), [])
-  }
-}
-
-// "A £3m scheme" is a three million pound scheme.
-fn describes_next_word(before: Str, next: Str) -> Bool {
-  is_introduced = before.lower_ascii() is "a" | "an" or determiners.has(before)
-  is_introduced and not next.is_empty() and not small_words.has(next)
-}
-
-fn eat_amount(edit cursor: Cursor, is_money: Bool = false, separators: [Str] = [","]) -> Quantity? {
-  has_minus = eat_minus(edit cursor)
-  currency = units.eat_currency(edit cursor)
-  is_negative = has_minus or (currency is not none and (cursor.eat("-") or cursor.eat("−")))
-  if cursor.rest().starts_with(".") and cursor.follows(c => is_letter_or_digit(c) or c == '.') {
-    return none
-  }
-
-  var amount = Quantity {
-    is_negative,
-    currency,
-    figure: try eat_figure(edit cursor, separators: separators),
-  }
-
-  amount.scale = units.eat_scale(edit cursor, is_money or currency is not none)
-  if currency is none and not is_money { amount.suffix = eat_suffix(edit cursor, amount.scale) }
-
-  // The currency would land in the middle of "£3 thousand million".
-  if currency is not none and multipliers.has(cursor.word_after()) { return none }
-  amount
-}
-
-// A hyphen is a minus sign only if it starts a word.
-fn eat_minus(edit cursor: Cursor) -> Bool {
-  is_joining = cursor.follows(c => is_letter_or_digit(c) or c is '%' | '°' | ')' | '.' | '-')
-  cursor.eat("−") or (not is_joining and cursor.eat_dash())
-}
-
-fn eat_suffix(edit cursor: Cursor, scale: Scale?) -> Suffix {
-  if units.eat_unit(edit cursor) is some(unit) { return :unit(unit) }
-  if scale is not none { return :bare }
-  if units.eat_suffix(edit cursor, "m,M") { return :m }
-  if units.eat_suffix(edit cursor, "k,K") { :k } else { :bare }
-}

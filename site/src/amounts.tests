@@ -1,53 +1,0 @@
-import ./helpers { doubts, said }
-
-expect said("£3.5m, $2 billion, €1 and US$40k")
-  == "three point five million pounds, two billion dollars, one euro and forty thousand U-S dollars"
-
-expect said("£2.50, £1.05, £0.01, £7.00")
-  == "two pounds fifty, one pound and five pence, one penny, seven pounds"
-
-expect said("£2.50m") == "two point five zero million pounds"
-expect said("£1m") == "one million pounds"
-expect said("£5 T-shirts") == "five pounds T-shirts"
-expect said(each("a £3m scheme", "a £3-million scheme")) == "a three million pound scheme"
-expect said("the £3m was spent") == "the three million pounds was spent"
-expect said("£2\nmillion") == "two million pounds"
-expect said("£5x") == "£5x"
-
-expect said("4.5%, .5 % and 50p")
-  == "four point five per cent, zero point five per cent and fifty pence"
-
-expect said("-3C (−1°F)") == "minus three degrees Celsius (minus one degree Fahrenheit)"
-expect said("“-5” or 2/-3") == "“minus five” or two/minus three"
-expect said("Covid-19") == "Covid-nineteen"
-expect said("1 km at 70 km/h") == "one kilometre at seventy kilometres an hour"
-expect said("1984km") == "one thousand nine hundred and eighty-four kilometres"
-
-expect doubts("5m people") == ["five million / five metres"]
-expect doubts("5m high") == ["five metres / five million"]
-expect doubts("a 10k run") == ["ten K / ten thousand"]
-expect doubts("12 300") == ["twelve thousand three hundred / twelve, three hundred"]
-expect said("£1 000 000") == "one million pounds"
-
-expect said("£5-10m") == "five to ten million pounds"
-expect said("£500–£1m") == "five hundred pounds to one million pounds"
-expect said("between 10-15%") == "between ten and fifteen per cent"
-expect said("1.5-2") == "one point five to two"
-
-test "a figure is rounded only when that's asked for" {
-  expect said("£2,487,300")
-    == "two million four hundred and eighty-seven thousand three hundred pounds"
-  expect said("£2,487,300[round]") == "nearly two point five million pounds"
-  expect said("12,040[round] homes") == "just over twelve thousand homes"
-  expect said("5.26m[million][round]") == "nearly five point three million"
-}
-
-test "a figure that's hedged or negative is left exact" {
-  expect said("more than 149[round]") == "more than one hundred and forty-nine"
-  expect said("-149[round]") == "minus one hundred and forty-nine"
-}
-
-expect said("£1 000 000m, 1 000.5") == "one million million pounds, one thousand point five"
-expect said("£-4m and -£4m") == "minus four million pounds and minus four million pounds"
-expect said("£3 thousand million") == "£3 thousand million"
-expect said("+3% or 2½%") == "plus three per cent or two and a half per cent"

@@ -1,61 +1,0 @@
-import test_tabs { css }
-import ./pages { choice, kept, open_timed, open_with, phrase }
-
-with test_tabs
-
-test "a number that might be a year offers both readings, and the choice goes into the copy" {
-  tab = open_timed("Then 1984 went.", "1:00")
-  expect tab.texts(css(".choice span"))
-    == ["nineteen eighty-four", "one thousand nine hundred and eighty-four"]
-  expect tab.texts(css("#open-checks, #summary")) == ["5 words, no cuts", "1"]
-  tab.click(choice("one thousand nine hundred and eighty-four"))
-  expect tab.value("News copy") == "Then 1984[number] went."
-  expect kept(tab) == ["Then one thousand nine hundred and eighty-four went."]
-  expect tab.texts(css("#open-checks, #summary")) == ["9 words, no cuts"]
-  expect tab.is_visible("Nothing is in doubt.")
-}
-
-test "a choice can be changed from the script, and touches only its own phrase" {
-  tab = open_with("It was 5m[metres] and 6m[metres].")
-  tab.click(phrase("six metres"))
-  expect tab.texts(css("#original")) == ["6m"]
-  tab.click(choice("six million"))
-  tab.click(choice("six million"))
-  expect tab.value("News copy") == "It was 5m[metres] and 6m[million]."
-  expect tab.texts(css(".choice[aria-pressed=true] span")) == ["six million"]
-  tab.press("escape")
-  expect tab.count(css("#original")) == 0 and tab.is_focused(phrase("six million"))
-}
-
-test "a figure is exact until rounding is switched on, and again once it's off" {
-  tab = open_with("It cost £149.")
-  tab.click(phrase("one hundred and forty-nine pounds"))
-  tab.click("Round it")
-  expect kept(tab) == ["It cost nearly one hundred and fifty pounds."]
-  tab.click("Round it")
-  expect kept(tab) == ["It cost one hundred and forty-nine pounds."]
-  expect tab.value("News copy") == "It cost £149."
-}
-
-test "the card goes when the copy is edited" {
-  tab = open_with("It cost £149.")
-  tab.click(css(".phrase"))
-  tab.click("Edit")
-  expect tab.is_focused("News copy") and tab.count(css("#original")) == 0
-  tab.click(css(".phrase"))
-  tab.type("News copy", "It cost £150.")
-  expect tab.count(css("#original")) == 0
-}
-
-test "a figure that can't be read and a mark that does nothing are both listed" {
-  tab = open_with("It cost 1,23 [opt 1] in all.")
-  expect tab.texts(css(".problem code")) == ["1,23", "[opt 1]"]
-  expect tab.texts(css("#open-checks")) == ["2"]
-}
-
-test "a double click settles one doubt, and not the one that moves up under the pointer" {
-  tab = open_with("In 1984 it rained. In 1985 it rained.")
-  expect tab.texts(css(".context")) == ["In 1984 it rained.", "In 1985 it rained."]
-  tab.double_click(choice("nineteen eighty-four"))
-  expect tab.value("News copy") == "In 1984[year] it rained. In 1985 it rained."
-}

@@ -1,100 +1,0 @@
-// Recognises numbers that stand alone: counts, years, decades, ordinals and strings of digits.
-import ./cursor { Cursor, Vocabulary, is_capitalised }
-import ./figures {
-  eat_figure, eat_number, eat_year, is_at_figure_end, say_digits, say_ordinal, say_whole, say_year,
-}
-import ./readings { Readings, Sense, choice, either, sure }
-import ./spelling { Whole }
-
-const before_years = Vocabulary("in since by from until till to of before after during for and")
-
-const before_decades = Vocabulary("the his her their early mid late")
-
-const before_phone_numbers =
-  Vocabulary("call called calls calling dial dialled ring rang phone nhs")
-
-// Four digits could always be a count, so the words around them only decide the guess.
-pub fn year(edit cursor: Cursor) -> Readings? {
-  is_introduced = before_years.has(cursor.word_before())
-  number = try eat_year(edit cursor)
-  is_likelier = (is_introduced and number >= 1900) or not counts_things(cursor)
-  either(Sense.year.as(say_year(number)), count_of(number), is_likelier)
-}
-
-// Whether a plural comes next.
-pub fn counts_things(cursor: Cursor) -> Bool {
-  next = cursor.word_after()
-  next is "people" | "children" | "men" | "women" | "staff"
-    or (next.size > 3 and next.ends_with("s"))
-}
-
-fn count_of(number: Whole) -> readings.Reading { Sense.number.as(say_whole(number)) }
-
-pub fn ordinal(edit cursor: Cursor) -> Readings? {
-  figure = try eat_figure(edit cursor)
-  if not figure.places.is_empty() or not eat_ordinal_ending(edit cursor) { return none }
-  sure(:ordinal, say_ordinal(figure.whole))
-}
-
-pub fn eat_ordinal_ending(edit cursor: Cursor) -> ignorable Bool {
-  ["st", "nd", "rd", "th", "ST", "ND", "RD", "TH"].any(ending => cursor.eat_whole(ending))
-}
-
-// "The 1990s", "the '60s" or "in her 80s".
-pub fn decade(edit cursor: Cursor) -> Readings? {
-  is_introduced = cursor.eat("'") or cursor.eat("’") or before_decades.has(cursor.word_before())
-  number = try eat_number(edit cursor, 10, 2090)
-  if number % 10 != 0 or not ["s", "'s", "’s"].any(ending => cursor.eat_whole(ending)) {
-    return none
-  }
-
-  words = if spelling.Year.of(number) is some(first) { say_year(first) } else { say_whole(number) }
-  plural =
-    Sense.year.as(if words.strip_suffix("y") is some(stem) { stem + "ies" } else { words + "s" })
-  seconds = Sense.duration.as("{say_whole(number)} seconds")
-  choice(plural, [seconds], is_doubtful: number < 1000 and not is_introduced)
-}
-
-// "100s" and "1,000s".
-pub fn multitude(edit cursor: Cursor) -> Readings? {
-  if cursor.eat_whole("100s") { return sure(:number, "hundreds") }
-  if cursor.eat_whole("1000s") or cursor.eat_whole("1,000s") {
-    sure(:number, "thousands")
-  } else {
-    none
-  }
-}
-
-pub fn zero(edit cursor: Cursor) -> Readings? {
-  follows_name = is_capitalised(cursor.word_before())
-  if not cursor.eat("0") { return none }
-  either(Sense.score.as("nil"), count_of(0), follows_name)
-}
-
-// A leading zero means a code or a phone number, which is read in the groups it was written in.
-pub fn digit_string(edit cursor: Cursor) -> Readings? {
-  is_international = cursor.eat("+")
-  var groups: List<Text> = [cursor.eat_digits()]
-  is_code = groups[0].size > 1 and groups[0].starts_with("0") or groups[0].size > 15
-  if groups[0].is_empty() or not (is_code or is_international) { return none }
-  while eat_phone_group(edit cursor) is some(group) { groups.push(group) }
-  if is_international and groups.size < 3 { return none }
-  sure(:digits, (if is_international { "plus " } else { "" }) + groups.map(say_digits).join(", "))
-}
-
-fn eat_phone_group(edit cursor: Cursor) -> Text? {
-  var ahead = copy cursor
-  if not (ahead.eat(" ") or ahead.eat("-")) { return none }
-  group = ahead.eat_digits()
-  if group.size < 2 or not is_at_figure_end(ahead) { return none }
-  cursor.at = ahead.at
-  group
-}
-
-pub fn emergency_number(edit cursor: Cursor) -> Readings? {
-  is_dialled = before_phone_numbers.has(cursor.word_before())
-  number = try eat_number(edit cursor, 101, 999)
-  if number is not 101 | 111 | 112 | 911 | 999 { return none }
-  is_likelier = is_dialled or before_phone_numbers.has(cursor.word_after())
-  either(Sense.digits.as(say_digits("{number}")), count_of(number), is_likelier)
-}

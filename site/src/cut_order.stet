@@ -1,49 +1,0 @@
-// The optional sentences, in the order that they're dropped.
-import extra/sortable { Sortable }
-import ./desk
-import ./script { Line }
-
-pub view CutOrder() {
-  <section aria-labelledby="order-title">
-    <h2 id="order-title">"Cut order"</h2>
-    if desk.cut_order.is_empty() {
-      <p class="hint">
-        "Nothing can be cut. Press the scissors beside a sentence to make it optional."
-      </p>
-    } else {
-      <p class="hint">"The top one goes first. Drag to change the order."</p>
-      <Sortable
-        class="order"
-        items={desk.cut_order}
-        id={line => line.position}
-        name={line => line.sentence.opening()}
-        label="Cut order"
-        on.move={move(value)}
-      >
-        view row(line) { <Row line={line}/> }
-      </Sortable>
-    }
-  </section>
-}
-
-fn move(change: sortable.Move<Int>) {
-  var order = copy desk.fitted.order
-  change.apply(edit order, position => position)
-  desk.reorder(order)
-}
-
-view Row(line: Line) {
-  <div class="entry" class.cut={line.is_cut}>
-    <b>"{line.place else 0}"</b>
-    <span>{line.sentence.opening()}</span>
-    <small>{describe(line)}</small>
-  </div>
-}
-
-fn describe(line: Line) -> Text {
-  group = desk.fitted.cut_with(line)
-  seconds = F64(60 * group.sum(it => it.sentence.cut.words)) / F64(desk.pace)
-  state = if line.is_cut { "Cut" } else { "Still in" }
-  others = if group.size > 1 { " for {group.size} sentences" } else { "" }
-  "{state} · {seconds.to_fixed(1)} s{others}"
-}

@@ -1,79 +1,0 @@
-// Reads a number's digits from the copy, and says them.
-import ./cursor { Cursor, is_letter_or_digit }
-import ./numerals { Digit, write }
-import ./spelling { Figure, Whole, Year }
-
-// Takes a number such as 12, 1,250,000, 3.75 or .5.
-pub fn eat_figure(edit cursor: Cursor, separators: [Str] = [","]) -> Figure? {
-  var digits = cursor.eat_digits()
-  if digits.size > 1 and digits.starts_with("0") { return none }
-  if 1 <= digits.size <= 3 and digits != "0" {
-    for separator in separators {
-      while eat_group(edit cursor, separator) is some(group) { digits.add(group) }
-    }
-  }
-
-  places = eat_places(edit cursor)
-  if digits.is_empty() and places.is_empty() { return none }
-  Figure { whole: try Whole.of(try "0{digits}".to_int()), places }
-}
-
-// Takes a separator and exactly three digits.
-pub fn eat_group(edit cursor: Cursor, separator: Str) -> Text? {
-  var ahead = copy cursor
-  if not ahead.eat(separator) { return none }
-  group = ahead.eat_digits()
-  if group.size != 3 { return none }
-  cursor.at = ahead.at
-  group
-}
-
-fn eat_places(edit cursor: Cursor) -> List<Digit> {
-  if cursor.rest().get(1)?.is_digit() == true and cursor.eat(".") {
-    digits_of(cursor.eat_digits())
-  } else {
-    []
-  }
-}
-
-// Takes a bare run of digits, if it's of a length and a value that are allowed.
-pub fn eat_number(edit cursor: Cursor, lowest: Int, highest: Int, least_digits: Int = 1) -> Whole? {
-  digits = cursor.eat_digits()
-  if digits.size < least_digits or digits.size > "{highest}".size { return none }
-  number = try digits.to_int()
-  if lowest <= number <= highest { Whole.of(number) } else { none }
-}
-
-pub fn eat_year(edit cursor: Cursor) -> Year? { Year.of(try eat_number(edit cursor, 1000, 2099)) }
-
-// False in the middle of something longer, such as after the "1.2" of "1.2.3".
-pub fn is_at_figure_end(cursor: Cursor) -> Bool {
-  goes_on = cursor.sees(c => c is '.' | ',' | ':') and cursor.rest().get(1)?.is_digit() == true
-  not goes_on and not cursor.sees(c => is_letter_or_digit(c) or c is '½' | '¼' | '¾')
-}
-
-fn digits_of(text: Str) -> List<Digit> { text.bytes.filter_map(byte => Digit.of(Int(byte) - 48)) }
-
-pub fn say_whole(number: Whole) -> Text { write(spelling.whole(number)) }
-pub fn say_figure(figure: Figure) -> Text { write(spelling.figure(figure)) }
-pub fn say_year(year: Year) -> Text { write(spelling.year(year)) }
-pub fn say_digits(text: Str) -> Text { write(spelling.digits(digits_of(text))) }
-
-// The last two digits of a year or a time, such as "oh five".
-pub fn say_pair(number: Int) -> Text {
-  if spelling.Pair.of(number) is some(pair) { write(spelling.pair(pair)) } else { "oh oh" }
-}
-
-pub fn say_ordinal(number: Whole) -> Text {
-  words = say_whole(number)
-  for (ending, ordinal) in irregular_ordinals {
-    if words.strip_suffix(ending) is some(stem) { return stem + ordinal }
-  }
-
-  words + "th"
-}
-
-const irregular_ordinals: List<(Text, Text)> = [
-  ("one", "first"), ("two", "second"), ("three", "third"), ("five", "fifth"), ("eight", "eighth"),
-  ("nine", "ninth"), ("twelve", "twelfth"), ("ty", "tieth"),
-]

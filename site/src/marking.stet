@@ -1,57 +1,0 @@
-// Each function here returns the copy with one of the producer's decisions written into it.
-// None of them touches her words.
-import ./bulletin { Bulletin }
-import ./cuts { Candidate, cut_order }
-import ./marks { Mark, Rank }
-import ./phrases { Phrase }
-import ./readings { Sense }
-
-pub fn choose(read: Bulletin, phrase: Phrase, sense: Sense) -> Text {
-  end = phrase.span.end
-  others = read.marked.marks.filter(mark => not (mark.at == end and mark.kind is :sense(_)))
-  marks.write(read.marked.text, others + [Mark { at: end, kind: :sense(sense) }])
-}
-
-pub fn set_rounding(read: Bulletin, phrase: Phrase, is_rounded: Bool) -> Text {
-  request = Mark { at: phrase.span.end, kind: :round }
-  var kept = read.marked.marks.filter(mark => mark != request)
-  if is_rounded { kept.push(request) }
-  marks.write(read.marked.text, kept)
-}
-
-// A sentence that's made optional joins the end of the order.
-pub fn set_optional(read: Bulletin, sentence: Int, is_optional: Bool) -> Text {
-  var order = cut_order(read.candidates()).filter(at => at != sentence)
-  if is_optional { order.push(sentence) }
-  reorder(read, order)
-}
-
-pub fn reorder(read: Bulletin, order: [Int]) -> Text { write_cuts(read, read.candidates(), order) }
-
-pub fn set_dependency(read: Bulletin, sentence: Int, needed: Int, depends: Bool) -> Text {
-  var candidates = read.candidates()
-  candidates[sentence].needs.retain(at => at != needed)
-  if depends { candidates[sentence].needs.push(needed) }
-  write_cuts(read, candidates, cut_order(candidates))
-}
-
-// Every sentence's marks are written afresh, so that each [with] still names the same sentence
-// when the numbers change. One that names a sentence that's no longer optional is left out.
-fn write_cuts(read: Bulletin, candidates: [Candidate], order: [Int]) -> Text {
-  starts = Set.of(read.sentences.map(sentence => sentence.span.start))
-  var kept =
-    read.marked.marks.filter(mark => not (mark.kind.is_about_cuts() and starts.has(mark.at)))
-  for position, sentence in read.sentences {
-    at = sentence.span.start
-    if order.find(position) is some(place) {
-      kept.push(Mark { at, kind: :optional(Rank.of(place + 1)) })
-    }
-
-    for needed in candidates[position].needs {
-      place = order.find(needed) else continue
-      kept.push(Mark { at, kind: :depends(Rank.of(place + 1) else continue) })
-    }
-  }
-
-  marks.write(read.marked.text, kept)
-}

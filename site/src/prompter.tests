@@ -1,49 +1,0 @@
-import test_tabs { BrowserTab, css, role, wait }
-import ./pages { open_timed }
-
-with test_tabs
-
-// Eight words and then four, once the optional sentence has gone.
-fn open_prompter() -> BrowserTab {
-  tab = open_timed(
-    "One two three four five six seven eight. [opt] Not this. Rain in Cley today.",
-    "0:06",
-  )
-  tab.click("Read through")
-  tab
-}
-
-test "the prompter has only what's read, and keeps to the presenter's pace" {
-  tab = open_prompter()
-  expect tab.texts(css("dialog .reading p"))
-    == ["One two three four five six seven eight.", "Rain in Cley KLY today."]
-  tab.click("Start")
-  wait(3800ms)
-  expect tab.texts(css("#current-line")) == ["One two three four five six seven eight."]
-  wait(400ms)
-  expect tab.texts(css("#current-line")) == ["Rain in Cley KLY today."]
-  expect tab.texts(role(:timer)) == ["0:04 of 0:06"]
-}
-
-test "a timed read measures the pace, and the cuts follow it" {
-  tab = open_prompter()
-  tab.click("Start")
-  wait(4s)
-  tab.click("Finish")
-  wait(10s)
-  expect tab.is_visible("12 words in 0:04 is 180 words a minute.")
-  tab.click("Use this pace")
-  expect tab.value("Pace") == "180" and tab.texts(css("#summary")) == ["14 words, no cuts"]
-}
-
-test "a read that's cut short gives no pace, and one that's abandoned is forgotten" {
-  tab = open_prompter()
-  tab.click("Start")
-  tab.click("Finish")
-  expect not tab.is_visible("Use this pace")
-  tab.click("Start again")
-  wait(3s)
-  tab.click("Close")
-  tab.click("Read through")
-  expect tab.texts(role(:timer)) == ["0:00 of 0:06"] and tab.value("Pace") == "120"
-}

@@ -1,0 +1,23 @@
+import ../rules/helpers { doubts, said }
+
+expect doubts("in 1984") == ["nineteen eighty-four / one thousand nine hundred and eighty-four"]
+expect doubts("some 1250 homes") == ["one thousand two hundred and fifty / twelve fifty"]
+expect said("in 2019 prices rose") == "in twenty nineteen prices rose"
+expect said("1984[number]") == "one thousand nine hundred and eighty-four"
+expect said("1250[year] homes") == "twelve fifty homes"
+
+// These have only one reading.
+expect doubts(each("1,984", "in 2005", "2500", "1984.5")).is_empty()
+
+expect said("1st, 2nd, 3rd, 12th, 20th, 45th, 100th")
+  == "first, second, third, twelfth, twentieth, forty-fifth, one hundredth"
+
+expect said("the 1990s, '60s and 1900s") == "the nineteen nineties, sixties and nineteen hundreds"
+expect said("on 0800 555 111.") == "on oh eight oh oh, five five five, one one one."
+expect said("+44 20 7946") == "plus four four, two oh, seven nine four six"
+expect said("1000000000000000") == "one" + " oh".repeat(15)
+expect doubts("call 999") == ["nine nine nine / nine hundred and ninety-nine"]
+expect doubts("111 seats") == ["one hundred and eleven / one one one"]
+expect said("100s or 1,000s") == "hundreds or thousands"
+expect doubts("in 30s, in her 30s") == ["thirties / thirty seconds"]
+expect doubts("Leeds 0") == ["nil / zero"]

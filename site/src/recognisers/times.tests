@@ -1,0 +1,16 @@
+import ../rules/helpers { doubts, said }
+
+expect said("7pm, 7.05 a.m. or 11:30PM") == "seven P-M, seven oh five A-M or eleven thirty P-M"
+expect said("at 6 p.m. Then") == "at six P-M. | Then"
+
+expect said("at 19:45, 07:00, 00:00 or 00:10")
+  == "at seven forty-five P-M, seven A-M, midnight or twelve ten A-M"
+
+expect said("at 7:30 or at 12:00") == "at seven thirty or at twelve o'clock"
+expect said("5 amps") == "five amps"
+expect doubts("at 14:30").is_empty()
+expect doubts("in 3:01") == ["three oh one / three minutes one second"]
+expect doubts("at 7.30") == ["seven thirty / seven point three zero"]
+expect doubts("up 7.30") == ["seven point three zero / seven thirty"]
+expect doubts("at 7.30%").is_empty()
+expect said("2:01:39") == "two hours, one minute and thirty-nine seconds"

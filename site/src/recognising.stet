@@ -1,116 +1,0 @@
-// Finds what begins at a place in the copy, by asking each recogniser in turn.
-import ./abbreviations
-import ./amounts
-import ./counts
-import ./cursor { Cursor, is_letter_or_digit, is_space }
-import ./dates
-import ./figures { is_at_figure_end }
-import ./initials
-import ./names { Guide, StationList }
-import ./pairs
-import ./readings { Readings }
-import ./times
-import ./units
-
-// `unreadable` is a figure that makes no sense, which is left for a person to deal with.
-pub type Meaning = plain | spelled(Readings) | named(Guide) | unreadable
-
-pub data Found { end: Size, meaning: Meaning }
-
-// The more particular recognisers come first.
-const figure_recognisers: List<fn(edit Cursor) -> Readings?> = [
-  dates.year_first,
-  dates.all_figures,
-  dates.day_then_month,
-  dates.month_then_day,
-  dates.month_then_year,
-  times.twelve_hour,
-  times.with_colons,
-  counts.digit_string,
-  counts.multitude,
-  counts.decade,
-  counts.ordinal,
-  pairs.chain,
-  pairs.mixed_fraction,
-  amounts.spaced_thousands,
-  amounts.range,
-  pairs.years,
-  pairs.score_or_range,
-  pairs.slashed,
-  pairs.ratio,
-  amounts.measure,
-  times.with_stop,
-  counts.zero,
-  counts.year,
-  counts.emergency_number,
-  amounts.amount,
-  initials.code,
-]
-
-const word_recognisers: List<fn(edit Cursor) -> Readings?> = [
-  abbreviations.title_or_street,
-  abbreviations.title,
-  abbreviations.sign,
-  abbreviations.other,
-  abbreviations.number_sign,
-  initials.dotted,
-  initials.roman,
-  initials.capitals,
-  pairs.dash,
-]
-
-pub fn recognise(start: Cursor, list: StationList) -> Found? {
-  if start.sees(is_space) { return none }
-  find_name(start, list)
-    else (find_figure(start) else (find_word(start) else find_unreadable(start)))
-}
-
-// The longest name wins, so "Great Ryburgh" is preferred to "Great".
-fn find_name(start: Cursor, list: StationList) -> Found? {
-  if not list.may_begin(start.rest()) { return none }
-  var found: Found? = none, ahead = start
-  while not ahead.is_done() and ahead.at - start.at < 2 * names.max_name_size {
-    ahead.eat_char()
-    if ahead.follows(c => c.is_space() or is_space(c)) or not ahead.is_at_word_end() { continue }
-    guide = list.look_up(start.text[start.at..ahead.at]) else continue
-    found = Found { end: ahead.at, meaning: :named(guide) }
-  }
-
-  found
-}
-
-fn find_figure(start: Cursor) -> Found? {
-  if sees_plain_word(start) { return none }
-  for recogniser in figure_recognisers {
-    var ahead = start
-    readings = recogniser(edit ahead) else continue
-    if is_at_figure_end(ahead) { return Found { end: ahead.at, meaning: :spelled(readings) } }
-  }
-
-  none
-}
-
-// Most of the copy is words in small letters, and passing over them quickly keeps typing smooth.
-fn sees_plain_word(start: Cursor) -> Bool {
-  var ahead = start
-  not ahead.eat_while(c => c is 'a'..='z').is_empty() and not ahead.sees(is_letter_or_digit)
-}
-
-fn find_word(start: Cursor) -> Found? {
-  for recogniser in word_recognisers {
-    var ahead = start
-    readings = recogniser(edit ahead) else continue
-    return Found { end: ahead.at, meaning: :spelled(readings) }
-  }
-
-  none
-}
-
-// Saying the pieces of "1,23" or "1.500.000" would be saying some other number.
-fn find_unreadable(start: Cursor) -> Found? {
-  var ahead = start
-  if units.eat_currency(edit ahead) is not none { ahead.eat("-") }
-  if not ahead.sees(c => c.is_digit()) { return none }
-  while not is_at_figure_end(ahead) { ahead.eat_char() }
-  Found { end: ahead.at, meaning: :unreadable }
-}

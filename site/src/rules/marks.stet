@@ -1,0 +1,108 @@
+// The producer's decisions are kept in the copy itself, as marks in square brackets. So they move
+// with their words, and can't drift onto another sentence as she edits.
+import ../recognisers/readings { Sense }
+
+pub data Span { start: Size, end: Size }
+
+pub type Rank = Int where 1 <= it <= 999
+
+// `optional` and `depends` go before a sentence. The others go straight after a phrase.
+pub type Kind = optional(Rank?) | depends(Rank) | sense(Sense) | round
+
+// `at` is a position in the text without its marks.
+pub data Mark { at: Size, kind: Kind }
+
+// `spans` says where each mark was in the copy, along with the space that went with it.
+pub type Marked {
+  pub readonly text: Text,
+  pub readonly marks: List<Mark>,
+  pub readonly spans: List<Span>,
+}
+
+const longest_mark = 20
+
+pub fn Kind.is_about_cuts(self) -> Bool { self is :optional(_) | :depends(_) }
+
+pub fn Kind.written(self) -> Text {
+  match self {
+    :optional(none) => "[opt]"
+    :optional(some(rank)) => "[opt {rank}]"
+    :depends(rank) => "[with {rank}]"
+    :sense(sense) => "[{sense.name.replace("_", "-")}]"
+    :round => "[round]"
+  }
+}
+
+fn read_kind(inside: Str) -> Kind? {
+  name = inside.trim().lower_ascii()
+  if name == "opt" or name == "optional" { return :optional(none) }
+  if name == "round" { return :round }
+  if name.strip_prefix("opt") is some(rank) { return :optional(try read_rank(rank)) }
+  if name.strip_prefix("with") is some(rank) { return :depends(try read_rank(rank)) }
+  :sense(try Sense.from_name(name.replace("-", "_")))
+}
+
+fn read_rank(text: Str) -> Rank? { Rank.of(try text.trim().parse_digits(10)) }
+
+// Anything else in brackets, such as "[the minister]", is ordinary copy.
+fn mark_at_start(rest: Str) -> (Kind, Size)? {
+  (inside, some(_)) =
+    (try rest.strip_prefix("[")).first_bytes(longest_mark).cut(']') else return none
+  if inside.has('\n') { return none }
+  (try read_kind(inside), inside.size + 2)
+}
+
+pub fn read(copy_text: Str) -> Marked {
+  var marked = Marked { text: "", marks: [], spans: [] }, done = 0
+  for at, byte in copy_text.bytes {
+    if byte != '[' { continue }
+    (kind, size) = mark_at_start(copy_text[at..]) else continue
+    var span = Span { start: at, end: at + size }
+    if kind.is_about_cuts() {
+      while copy_text.get(span.end) == ' ' { span.end += 1 }
+    } else {
+      span.start = done + copy_text[done..at].trim_end_chars(ascii_set(" ")).size
+    }
+
+    marked.text.add(copy_text[done..span.start])
+    marked.marks.push(Mark { at: marked.text.size, kind })
+    marked.spans.push(span)
+    done = span.end
+  }
+
+  marked.text.add(copy_text[done..])
+  marked
+}
+
+// Puts marks back into a text that has none.
+pub fn write(text: Str, marks: [Mark]) -> Text {
+  var copy_text = "", done = 0
+  for mark in marks.sorted_by(mark => mark.at) {
+    copy_text.add(text[done..mark.at])
+    copy_text.add(mark.kind.written())
+    if mark.kind.is_about_cuts() { copy_text.add(" ") }
+    done = mark.at
+  }
+
+  copy_text + text[done..]
+}
+
+// Finds a span of the text in the copy, leaving out the marks at either end of it.
+pub fn Marked.in_copy(self, span: Span) -> Span {
+  Span {
+    start: @shifted(span.start, @marks.partition_point(mark => mark.at <= span.start)),
+    end: @shifted(span.end, @marks.partition_point(mark => mark.at < span.end)),
+  }
+}
+
+fn Marked.shifted(self, at: Size, marks_before: Int) -> Size {
+  if marks_before == 0 { return at }
+  @spans[marks_before - 1].end + (at - @marks[marks_before - 1].at)
+}
+
+// The marks from one position to another, including those at both.
+pub fn Marked.between(self, start: Size, end: Size) -> [Mark] {
+  @marks[
+    @marks.partition_point(mark => mark.at < start)..@marks.partition_point(mark => mark.at <= end)
+  ]
+}

@@ -1,0 +1,97 @@
+// Turns the pieces of a sentence into what the presenter says, following the producer's marks.
+import unicode
+import ../recognisers/cursor { Cursor, Vocabulary, is_letter_or_digit, is_space, starts_with }
+import ../recognisers/readings { Reading, Readings, Sense }
+import ../recognisers/recognising { Meaning }
+import ./marks { Marked, Span }
+import ./names { Guide }
+import ./sentences { Piece }
+
+const counting_words = Vocabulary("""
+  zero nil oh one two three four five six seven eight nine ten eleven twelve thirteen fourteen fifteen
+  sixteen seventeen eighteen nineteen twenty thirty forty fifty sixty seventy eighty ninety
+  """)
+const large_numbers = Vocabulary("hundred thousand million billion trillion")
+
+// `asked` is the sense that the producer has chosen, if it's one that this phrase can have.
+pub data Phrase {
+  span: Span,
+  written: Text,
+  spoken: Text,
+  meaning: Meaning,
+  asked: Sense? = none,
+  is_rounded: Bool = false,
+}
+
+pub fn Phrase.reading(self) -> Reading? {
+  :spelled(readings) = @meaning else return none
+  readings.chosen(@asked)
+}
+
+pub fn Phrase.guide(self) -> Guide? {
+  :named(guide) = @meaning else return none
+  guide
+}
+
+pub fn Phrase.has_doubt(self) -> Bool { @meaning is :spelled(readings) and readings.is_doubtful }
+pub fn Phrase.is_unsettled(self) -> Bool { @has_doubt() and @asked is none }
+
+pub fn speak(pieces: [Piece], marked: Marked) -> List<Phrase> {
+  var phrases = pieces.map(piece => phrase_for(piece, marked))
+  keep_numbers_apart(edit phrases)
+  if edit phrases.first() is some(first) and first.meaning is :spelled(_) {
+    first.spoken = capitalised(first.spoken)
+  }
+
+  phrases
+}
+
+fn phrase_for(piece: Piece, marked: Marked) -> Phrase {
+  (span, meaning) = (piece.span, piece.meaning)
+  written = marked.text[span.start..span.end]
+  :spelled(readings) = meaning
+    else return Phrase { span, written, spoken: written.replace("\n", " "), meaning }
+
+  kinds = marked.between(span.end, span.end).map(mark => mark.kind)
+  asked = readings.all.first_where(reading => kinds.has(:sense(reading.sense)))?.sense
+  reading = readings.chosen(asked)
+  is_rounded = kinds.has(:round) and reading.rounded is not none
+  Phrase { span, written, spoken: reading.spoken(is_rounded), meaning, asked, is_rounded }
+}
+
+// Without a pause, "20 5-year-olds" or "20 five-year-olds" would be heard as twenty-five.
+fn keep_numbers_apart(edit phrases: List<Phrase>) {
+  for at in 0..phrases.size {
+    if phrases[at].meaning is not :plain { continue }
+    text: Text = phrases[at].spoken
+    before = if at > 0 { Text(phrases[at - 1].spoken) } else { "" }
+    after: Text = copy (phrases.get(at + 1)?.spoken else "")
+    if runs_together(before, text + after) { phrases[at].spoken = ",{text}" }
+
+    if text.ends_with(" ") and runs_together(text.trim_end(), " {after}") {
+      phrases[at].spoken = "{phrases[at].spoken.trim_end()}, "
+    }
+  }
+}
+
+fn runs_together(before: Str, after: Str) -> Bool {
+  last = Cursor { text: before, at: before.size }.word_before()
+  next = Cursor { text: after }.word_after()
+  starts_with(after, is_space)
+    and counting_words.has(next)
+    and (counting_words.has(last) or large_numbers.has(last))
+}
+
+fn capitalised(words: Str) -> Text {
+  first = words.first_chars(1)
+  unicode.upper(first) + words[first.size..]
+}
+
+// Each part of "twenty-four" or "B-B-C" takes about as long as a word, and so counts as one.
+pub fn count_words(spoken: Str) -> Size {
+  parts =
+    unicode.split_where(spoken, c => c.is_space() or is_space(c) or c is '-' | '–' | '—' | '/')
+  parts.count(part => part.chars.any(is_letter_or_digit))
+}
+
+expect count_words("Twenty-four B-B-C staff – it's said.") == 8

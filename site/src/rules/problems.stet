@@ -1,0 +1,112 @@
+// Finds what the producer should look at before the bulletin goes out, apart from doubtful phrases.
+import unicode
+import ../recognisers/abbreviations
+import ../recognisers/cursor { Cursor, Vocabulary, is_capitalised, starts_with }
+import ../recognisers/dates { Month }
+import ./bulletin { Bulletin, Sentence }
+import ./marks { Kind, Mark, Span }
+import ./phrases { Phrase }
+
+// `span` is in the copy.
+pub data Problem { span: Span, written: Text, advice: Text }
+
+const not_names = Vocabulary("""
+  monday tuesday wednesday thursday friday saturday sunday north south east west council police
+  minister prime government chief city county united new sir dame lord lady king queen i'm i've i'll i'd
+  """)
+
+pub fn find(read: Bulletin) -> List<Problem> {
+  var problems = List<Problem>()
+  for at, mark in read.marked.marks {
+    advice = advice_on_mark(read, mark) else continue
+    problems.push(Problem { span: read.marked.spans[at], written: mark.kind.written(), advice })
+  }
+
+  for sentence in read.sentences {
+    for phrase in sentence.phrases {
+      advice = advice_on_phrase(read, sentence, phrase) else continue
+      problems.push(Problem {
+        span: read.marked.in_copy(phrase.span),
+        written: phrase.written,
+        advice,
+      })
+    }
+  }
+
+  problems.sorted_by(problem => problem.span.start)
+}
+
+fn advice_on_mark(read: Bulletin, mark: Mark) -> Text? {
+  if not mark.kind.is_about_cuts() {
+    if is_obeyed(read, mark) { return none }
+    return "This mark doesn't suit the words before it, so it's ignored."
+  }
+
+  at = read.sentences.find_where(sentence => sentence.span.start == mark.at)
+    else return "This mark isn't at the start of a sentence, so it's ignored."
+  :depends(rank) = mark.kind else return none
+  if bulletin.find_rank(read.sentences.map(it => it.cut.rank), rank, at) is not none { return none }
+  "No other sentence is marked [opt {rank}], so this mark is ignored."
+}
+
+fn is_obeyed(read: Bulletin, mark: Mark) -> Bool {
+  sentence =
+    read.sentences.first_where(it => it.span.start < mark.at <= it.span.end) else return false
+  phrase = sentence.phrases.first_where(it => it.span.end == mark.at) else return false
+  if mark.kind is :sense(sense) { phrase.asked == sense } else { phrase.is_rounded }
+}
+
+fn advice_on_phrase(read: Bulletin, sentence: Sentence, phrase: Phrase) -> Text? {
+  if phrase.meaning is :unreadable {
+    return "This figure can't be read with certainty, so it's left as written. Please retype it."
+  }
+
+  // If this stop really ends a sentence, a cut would take the unmarked one after it too.
+  if not sentence.cut.is_marked() or not hides_a_stop(read, sentence, phrase) { return none }
+  "This stop isn't taken to end the sentence, so a cut would take what follows too. "
+    + "If it does end it, start a new line. If not, remove the stop."
+}
+
+fn hides_a_stop(read: Bulletin, sentence: Sentence, phrase: Phrase) -> Bool {
+  if phrase.meaning is :plain { return false }
+  if phrase.meaning is :spelled(_) and phrase.written.contains(". ") { return true }
+  stem = phrase.written.strip_suffix(".") else return false
+  if abbreviations.leads_on(stem) and not phrase.has_doubt() { return false }
+  rest = read.marked.text[phrase.span.end..sentence.span.end].trim_start()
+  starts_with(rest, c => unicode.is_upper(c) or c.is_digit())
+}
+
+// Capitalised words that have no pronunciation. The page offers to add them, and guesses nothing.
+pub fn unlisted_names(read: Bulletin) -> List<Text> {
+  var names = List<Text>()
+  for sentence in read.sentences {
+    for phrase in sentence.phrases {
+      if phrase.meaning is :plain { add_names(edit names, phrase, sentence.span.start) }
+    }
+  }
+
+  names
+}
+
+fn add_names(edit names: List<Text>, phrase: Phrase, sentence_start: Size) {
+  var cursor = Cursor { text: phrase.written }
+  while not cursor.is_done() {
+    is_first =
+      phrase.span.start == sentence_start and not cursor.before().chars.any(unicode.is_letter)
+    word = cursor.eat_word()
+    if word.is_empty() { cursor.eat_char() }
+
+    // The first word of a sentence has a capital anyway.
+    if looks_like_name(word) and (not is_first or is_capitalised(cursor.word_after())) {
+      names.push_unique(word)
+    }
+  }
+}
+
+fn looks_like_name(word: Str) -> Bool {
+  is_capitalised(word)
+    and word.size > 1
+    and not abbreviations.openers.has(word)
+    and not not_names.has(word)
+    and Month.from_name(word.lower_ascii()) is none
+}

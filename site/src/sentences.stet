@@ -1,85 +1,0 @@
-// Splits copy that has no marks in it into sentences, and each of those into pieces.
-import unicode
-import ./cursor { Cursor, is_letter_or_digit, is_space, starts_with }
-import ./marks { Span }
-import ./names { StationList }
-import ./recognising { Meaning, recognise }
-
-pub data Piece { span: Span, meaning: Meaning }
-
-// The first sentence of a story has that story's heading, which may be empty.
-pub data Split { span: Span, pieces: List<Piece>, heading: Text? }
-
-pub fn split(text: Str, list: StationList) -> List<Split> {
-  var cursor = Cursor { text }, sentences = List<Split>(), heading: Text? = ""
-  loop {
-    gap = cursor.eat_while(c => is_space(c) or c == '\n')
-    if cursor.is_done() { return sentences }
-    if gap.count("\n") > 1 and heading is none { heading = "" }
-    if (gap.has('\n') or gap.size == cursor.at) and sees_heading(cursor) {
-      heading = unicode.trim(cursor.eat_while(c => c != '\n').trim_start_chars(ascii_set("#")))
-      continue
-    }
-
-    start = cursor.at
-    pieces = eat_sentence(edit cursor, list)
-    sentences.push(Split { span: Span { start, end: cursor.at }, pieces, heading: heading.take() })
-  }
-}
-
-// A heading isn't read out, so "#1" and "#MeToo" mustn't be taken for one.
-fn sees_heading(cursor: Cursor) -> Bool {
-  var ahead = cursor
-  not ahead.eat_while(c => c == '#').is_empty() and ahead.sees(is_space)
-}
-
-fn eat_sentence(edit cursor: Cursor, list: StationList) -> List<Piece> {
-  var pieces = List<Piece>()
-  loop {
-    start = cursor.at
-    if recognise(cursor, list) is some(found) {
-      cursor.at = found.end
-      pieces.push(Piece { span: Span { start, end: found.end }, meaning: found.meaning })
-      continue
-    }
-
-    is_over = eat_plain(edit cursor)
-    add_plain(edit pieces, Span { start, end: cursor.at })
-    if is_over { return pieces }
-  }
-}
-
-fn add_plain(edit pieces: List<Piece>, span: Span) {
-  if edit pieces.last() is some(last) and last.meaning is :plain {
-    last.span.end = span.end
-  } else if span.start < span.end {
-    pieces.push(Piece { span, meaning: :plain })
-  }
-}
-
-// Takes one word, gap or sign, and returns true if the sentence is over.
-fn eat_plain(edit cursor: Cursor) -> Bool {
-  if cursor.sees(is_stop) { return eat_stop(edit cursor) }
-  var ahead = copy cursor
-  ahead.eat_gap()
-  if ahead.is_done() or ahead.sees(c => c == '\n') { return true }
-  if not cursor.eat_gap() and cursor.eat_word().is_empty() { cursor.eat_char() }
-  false
-}
-
-fn eat_stop(edit cursor: Cursor) -> Bool {
-  trails_off = cursor.eat_while(is_stop) is "..." | "…"
-  is_quoted = not cursor.eat_while(is_closer).is_empty()
-  next = cursor.word_after()
-
-  // A space may have been left out, but "example.com" and "Ph.D" aren't two sentences.
-  if cursor.sees(is_letter_or_digit) {
-    return cursor.sees(unicode.is_upper) and next.chars.any(unicode.is_lower)
-  }
-
-  // This lets “Why?” she asked stay whole.
-  not ((is_quoted or trails_off) and starts_with(next, unicode.is_lower))
-}
-
-fn is_stop(c: Char) -> Bool { c is '.' | '!' | '?' | '…' }
-fn is_closer(c: Char) -> Bool { c is '"' | '\'' | '”' | '’' | ')' | ']' }

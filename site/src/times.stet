@@ -1,79 +1,0 @@
-// Recognises times of day, and lengths of time that are written like them.
-import ./cursor { Cursor, Vocabulary }
-import ./figures { eat_number, say_pair, say_whole }
-import ./readings { Readings, Sense, choice, either, sure }
-import ./spelling { Whole }
-
-const before_times = Vocabulary("at from until till to")
-
-// "7pm" or "7.30 a.m.".
-pub fn twelve_hour(edit cursor: Cursor) -> Readings? {
-  var words = say_whole(try eat_number(edit cursor, 1, 12))
-  if cursor.eat(":") or cursor.eat(".") {
-    minutes = try eat_sixtieths(edit cursor)
-    if minutes > 0 { words.add(" {say_pair(minutes)}") }
-  }
-
-  cursor.eat_gap()
-  for (forms, spoken) in [(["am", "AM", "a.m"], "A-M"), (["pm", "PM", "p.m"], "P-M")] {
-    if forms.any(form => cursor.eat_whole(form)) {
-      if cursor.before().ends_with(".m") { cursor.eat_inner_stop() }
-      return sure(:time, "{words} {spoken}")
-    }
-  }
-
-  none
-}
-
-// "14:30" is a time after "at", but it might also be how long a race took.
-pub fn with_colons(edit cursor: Cursor) -> Readings? {
-  is_introduced = before_times.has(cursor.word_before())
-  is_padded = cursor.rest().starts_with("0")
-  first = try eat_number(edit cursor, 0, 59)
-  if not cursor.eat(":") { return none }
-  second = try eat_sixtieths(edit cursor)
-  if cursor.eat(":") {
-    third = try eat_sixtieths(edit cursor)
-    return sure(
-      :duration,
-      "{count(first, "hour")}, {count(second, "minute")} and {count(third, "second")}",
-    )
-  }
-
-  length = Sense.duration.as("{count(first, "minute")} {count(second, "second")}")
-  if first > 23 { return choice(length, []) }
-  time = Sense.time.as(say_time(first, second, is_padded))
-  choice(time, [length], is_doubtful: not is_introduced and not is_padded)
-}
-
-// "7.30" is how many people write a time, but it's also a decimal.
-pub fn with_stop(edit cursor: Cursor) -> Readings? {
-  is_introduced = cursor.word_before().lower_ascii() is "at" | "until" | "till"
-  is_padded = cursor.rest().starts_with("0")
-  hour = try eat_number(edit cursor, 1, 23)
-  if not cursor.eat(".") { return none }
-  minutes = try eat_sixtieths(edit cursor)
-  decimal =
-    figures.say_figure(spelling.Figure { whole: hour, places: [minutes / 10, minutes % 10] })
-  time = Sense.time.as(say_time(hour, minutes, is_padded))
-  either(
-    time,
-    Sense.number.as(decimal),
-    is_introduced or is_padded or cursor.rest().starts_with("-"),
-  )
-}
-
-// "7:30" doesn't say which half of the day it's in, but "07:30" and "19:30" do.
-fn say_time(hour: Whole, minutes: Whole, is_padded: Bool) -> Text {
-  if minutes == 0 and hour == 0 { return "midnight" }
-  on_dial = say_whole(if hour % 12 == 0 { 12 } else { hour % 12 })
-  half = if hour > 12 { " P-M" } else if is_padded { " A-M" } else { "" }
-  if minutes > 0 { return "{on_dial} {say_pair(minutes)}{half}" }
-  if half.is_empty() { "{on_dial} o'clock" } else { on_dial + half }
-}
-
-fn eat_sixtieths(edit cursor: Cursor) -> Whole? { eat_number(edit cursor, 0, 59, least_digits: 2) }
-
-fn count(number: Whole, unit: Str) -> Text {
-  "{say_whole(number)} {unit}{if number == 1 { "" } else { "s" }}"
-}

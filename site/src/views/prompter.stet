@@ -1,0 +1,106 @@
+// The script in large type, with a clock. A timed read also measures the presenter's pace.
+import icons { Icon }
+import widgets/dialog
+import ../desk
+import ../rules/timing { Pace, clock }
+import ./reading_script { ReadingScript }
+
+type Stage = ready | reading | finished
+
+pub view Prompter(on.close) {
+  // These are held as they were, so that nothing moves under the presenter's eyes.
+  var script = desk.fitted
+  var pace = desk.pace
+  var slot = desk.slot
+
+  var stage = Stage.ready
+  var started = Clock.monotonic()
+  var elapsed_ms = 0
+
+  live current = if @stage is :reading {
+    @script.position_after(@elapsed_ms * @pace / 60_000)
+  } else {
+    none
+  }
+
+  task tick {
+    run while @stage is :reading
+
+    loop {
+      await sleep(100ms)
+      @elapsed_ms = (Clock.monotonic() - @started).ms()
+    }
+  }
+
+  task follow {
+    restart on @current
+
+    Window.scroll_into_view("current-line")
+  }
+
+  fn start_or_finish() {
+    if @stage is :reading {
+      (@stage, @elapsed_ms) = (:finished, (Clock.monotonic() - @started).ms())
+    } else {
+      (@stage, @elapsed_ms, @started) = (:reading, 0, Clock.monotonic())
+    }
+  }
+
+  <dialog.Dialog class="prompter dark" aria-label="Read-through" on.close={on.close()}>
+    <header>
+      <span class="lamp" class.lit={@stage is :reading}>"Reading"</span>
+      <div class="clock" role="timer" class.over={@elapsed_ms > 1000 * @slot}>
+        <b>{clock(@elapsed_ms / 1000)}</b> " of {clock(@slot)}"
+      </div>
+      <button class="primary" autofocus on.click={start_or_finish()}>{button_label(@stage)}</button>
+      <button class="ghost icon" aria-label="Close" on.click={on.close()}>
+        <Icon name={icons.x}/>
+      </button>
+    </header>
+    <div class="progress">
+      <div style.width="{min(100.0, F64(@elapsed_ms) / F64(10 * @slot))}%"></div>
+    </div>
+    <div class="notice" role="status">
+      match @stage {
+        :ready => <p>{briefing()}</p>
+        :reading => <p>
+          "The marker in the margin keeps to {@pace} words a minute. Press Finish on your last word."
+        </p>
+        :finished => <Outcome
+          words={@script.words}
+          elapsed_ms={@elapsed_ms}
+          on.use={
+            desk.set_pace(value)
+            on.close()
+          }
+        />
+      }
+    </div>
+    <div class="text" tabindex="0"><ReadingScript script={@script} current={@current}/></div>
+  </dialog.Dialog>
+}
+
+table button_label(stage: Stage) -> Str {
+  :ready    => "Start"
+  :reading  => "Finish"
+  :finished => "Start again"
+}
+
+fn briefing() -> Text {
+  if desk.open_checks == 0 {
+    return "Press Start and read aloud, to time it and measure your pace."
+  }
+
+  "Press Start and read aloud. You still have {desk.open_checks.with_noun("thing", "things")} to check."
+}
+
+view Outcome(words: Size, elapsed_ms: Int, on.use: Pace) {
+  took = "{words.with_noun("word", "words")} in {clock(elapsed_ms / 1000)}"
+
+  if timing.measure_pace(words, elapsed_ms) is some(measured) {
+    <p>"{took} is {measured} words a minute."</p>
+    <button class="small" on.click={on.use(measured)}>"Use this pace"</button>
+  } else {
+    <p>"{took} isn't a pace that anyone reads at. Try reading it right through."</p>
+  }
+}

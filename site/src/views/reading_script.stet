@@ -1,0 +1,19 @@
+import ../rules/script { Script }
+import ./words { Words }
+
+// Only what's to be read, for the prompter and for paper. `current` is a sentence's position.
+pub view ReadingScript(script: Script, current: Int? = none) {
+  <div class="reading">
+    for line in script.on_air() {
+      if line.sentence.heading is some(heading) { <h3>{heading}</h3> }
+      is_current = current == line.position
+      <p id={if is_current { some("current-line") } else { none }}>
+        for at, phrase in line.sentence.phrases key at {
+          <span class.unchecked={phrase.is_unsettled() or phrase.meaning is :unreadable}>
+            <Words phrase={phrase}/>
+          </span>
+        }
+      </p>
+    }
+  </div>
+}

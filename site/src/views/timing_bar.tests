@@ -1,0 +1,65 @@
+import test_tabs { BrowserTab, css, role }
+import ../pages { dropped, kept, open_timed }
+
+with test_tabs
+
+// These have 12, 4, 2 and 6 spoken words, and each word takes half a second.
+const text = """
+  Some 1,250 homes were flooded last night.
+  [opt 2] The river is falling. [with 2] Very slowly.
+  [opt 1] It peaked at 7pm.
+  """
+
+fn figures(tab: BrowserTab) -> List<Text> { tab.texts(css("#runs, #verdict, #summary")) }
+
+test "sentences drop out in order as the slot shrinks, and come back as it grows" {
+  tab = open_timed(text, "0:20")
+  expect figures(tab) == ["0:12", "Fits, 0:08 to spare", "24 words, no cuts"]
+  tab.type("Slot", "12")
+  expect figures(tab) == ["0:12", "Fits exactly", "24 words, no cuts"]
+  tab.type("Slot in seconds", "11")
+  expect figures(tab) == ["0:09", "Fits, 0:02 to spare", "18 words, 1 cut from 0:12"]
+  expect dropped(tab) == ["It peaked at seven P-M."]
+  expect tab.texts(css(".line .time")) == ["0:00", "0:06", "0:08", "cut"]
+  tab.type("Slot in seconds", "8")
+  expect dropped(tab) == ["The river is falling.", "Very slowly.", "It peaked at seven P-M."]
+  tab.type("Slot in seconds", "5")
+  expect figures(tab) == ["0:06", "Over by 0:01", "12 words, nothing optional left"]
+  expect kept(tab) == ["Some one thousand two hundred and fifty homes were flooded last night."]
+  tab.type("Slot", "1:00")
+  expect dropped(tab).is_empty()
+}
+
+test "a faster presenter needs fewer cuts" {
+  tab = open_timed(text, "0:06")
+  expect dropped(tab).size == 3
+  tab.type("Pace", "240")
+  expect figures(tab) == ["0:06", "Fits exactly", "24 words, no cuts"]
+}
+
+test "the timeline is drawn to scale, with the cuts at the end" {
+  tab = open_timed("[opt 1] One two three four five. " + "Word ".repeat(15), "0:08")
+  expect tab.attribute(css(".block:nth-child(1)"), "style")?.contains("width: 75%") == true
+  expect tab.attribute(css(".block.cut:nth-child(2)"), "style")?.contains("width: 25%") == true
+  expect tab.attribute(css(".slot-line"), "style")?.contains("width: 80%") == true
+  tab.click(css(".block.cut"))
+  expect tab.texts(css("#found")) == ["One two three four five."]
+}
+
+test "a slot that makes no sense is refused, and the field goes back" {
+  tab = open_timed(text, "0:20")
+  tab.type("Slot", "1:75")
+  expect tab.count(role(:alert)) == 1
+
+  // On the way to this, "90" is a slot that does make sense.
+  tab.type("Slot", "90:00")
+  expect tab.texts(css("#verdict")) == ["Fits, 0:08 to spare"]
+  expect tab.texts(role(:alert)) == ["Give a time from 0:05 to 60:00."]
+  tab.focus("Pace")
+  expect tab.value("Slot") == "0:20" and tab.count(role(:alert)) == 0
+}
+
+test "a slot may be longer than its slider goes" {
+  tab = open_timed(text, "10:00")
+  expect figures(tab) == ["0:12", "Fits, 9:48 to spare", "24 words, no cuts"]
+}
