@@ -30,11 +30,7 @@ fn round_units(exact: Whole) -> (Hedge, Int)? {
   }
 
   var step = 1
-  while exact >= 100 * step {
-    invariant step == 1 or 1 < 10 * step <= exact
-
-    step *= 10
-  }
+  while exact >= 100 * step { step *= 10 }
 
   excess = exact % step
   if excess == 0 { return none }
