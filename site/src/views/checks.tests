@@ -59,3 +59,12 @@ test "a double click settles one doubt, and not the one that moves up under the 
   tab.double_click(choice("nineteen eighty-four"))
   expect tab.value("News copy") == "In 1984[year] it rained. In 1985 it rained."
 }
+
+test "the copy and the script both pick out just the doubts that are open" {
+  tab = open_with("# Top\nCley had 12 in 1984[year] and 1985, not 1,23.")
+  expect tab.texts(css(".tone-doubt")) == ["1985", "nineteen eighty-five"]
+  expect tab.texts(css(".tone-unreadable")) == ["1,23", "1,23"]
+  expect tab.texts(css(".backdrop .tone-spelled")) == ["12", "1984"]
+  expect tab.texts(css(".backdrop :is(.tone-heading, .tone-name, .tone-mark)"))
+    == ["# Top", "Cley", "[year]"]
+}

@@ -30,6 +30,7 @@ test "a new order changes what's cut" {
   tab = open_timed("{lead} [opt 7] Rain is due. [with 7] Sorry. [opt 3] Fog too.", "0:07")
   expect tab.texts(css(".entry span")) == ["Fog too.", "Rain is due."]
   expect tab.texts(css(".entry small")) == ["Cut · 1.0 s", "Still in · 2.0 s for 2 sentences"]
+  expect tab.texts(css(".entry b")) == ["1", "2"]
   tab.press_in(css(".order li:first-child button"), "space")
   tab.press("down")
   tab.press("space")

@@ -18,6 +18,7 @@ test "a printout has the script alone" {
   expect tab.is_visible("News copy") and not tab.is_visible(css(".printout"))
   tab.set_printing(true)
   expect not tab.is_visible("News copy")
+  expect tab.texts(css(".printout .unchecked")) == ["nineteen eighty-four"]
   expect tab.texts(css(".printout p")) == [
     "Runs 0:06 at 120 words a minute, in a slot of 0:06. 1 still to check.",
     "Cley KLY had twenty-five millimetres of rain in nineteen eighty-four.",

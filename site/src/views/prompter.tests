@@ -23,6 +23,8 @@ test "the prompter has only what's read, and keeps to the presenter's pace" {
   wait(400ms)
   expect tab.texts(css("#current-line")) == ["Rain in Cley KLY today."]
   expect tab.texts(role(:timer)) == ["0:04 of 0:06"]
+  tab.click("Finish")
+  expect tab.attribute(css(".progress div"), "style")?.contains("width: 70%") == true
 }
 
 test "a timed read measures the pace, and the cuts follow it" {

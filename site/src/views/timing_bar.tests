@@ -63,3 +63,9 @@ test "a slot may be longer than its slider goes" {
   tab = open_timed(text, "10:00")
   expect figures(tab) == ["0:12", "Fits, 9:48 to spare", "24 words, no cuts"]
 }
+
+test "the timeline shows which sentences could go, and their places in the order" {
+  tab = open_timed(text, "0:20")
+  expect tab.texts(css(".block")) == ["", "2", "", "1"]
+  expect tab.count(css(".block.optional")) == 3 and tab.count(css(".block.cut")) == 0
+}
