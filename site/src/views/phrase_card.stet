@@ -66,10 +66,7 @@ pub view Choices(phrase: Phrase, readings: Readings) {
         class="plain choice"
         class.guess={is_used and phrase.is_unsettled()}
         aria-pressed={is_used and not phrase.is_unsettled()}
-        on.click={
-          // A settled phrase leaves the checklist, so a second click would land on the next one.
-          if readings.all.size > 1 and event.click_count < 2 { desk.choose(phrase, reading.sense) }
-        }
+        on.click={if readings.all.size > 1 { desk.choose(phrase, reading.sense) }}
       >
         <span>{reading.words}</span>
         if readings.all.size > 1 {
