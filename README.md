@@ -64,9 +64,9 @@ The time is spoken words divided by pace, rounded up, with nothing added for pau
 **Pronunciations of names come only from the station's list, and are never invented.**
 
 - Proved: looking up a name gives either nothing, or an entry of the list that has the same name.
-  The compiler lets no other code make a pronunciation.
+  The compiler lets only that look-up make the guide that a script shows.
 - Only tested: that "the same name" overlooks just case and how an accent or an apostrophe was
-  typed, and finding names in the copy.
+  typed, and finding names in the copy. A listed Reading doesn't match "reading".
 - The page has no synthetic voice, since one would guess at names.
 
 ## The code
