@@ -1,4 +1,4 @@
-import ../rules/helpers { doubts, said }
+import ../rules/helpers { doubts, said, spoken, to_check }
 
 expect said("7pm, 7.05 a.m. or 11:30PM") == "seven P-M, seven oh five A-M or eleven thirty P-M"
 expect said("at 6 p.m. Then") == "at six P-M. | Then"
@@ -14,3 +14,12 @@ expect doubts("at 7.30") == ["seven thirty / seven point three zero"]
 expect doubts("up 7.30") == ["seven point three zero / seven thirty"]
 expect doubts("at 7.30%").is_empty()
 expect said("2:01:39") == "two hours, one minute and thirty-nine seconds"
+
+test "a race time is a length of time, with every place spoken" {
+  text = "She won in 1:56.72. He took pole in 1:07.090. The record is 2:03:59.5."
+  expect spoken(text)
+    == "She won in one minute fifty-six point seven two seconds. | "
+      + "He took pole in one minute seven point zero nine zero seconds. | "
+      + "The record is two hours, three minutes and fifty-nine point five seconds."
+  expect to_check(text).is_empty()
+}

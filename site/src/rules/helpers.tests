@@ -1,5 +1,6 @@
 import ./bulletin { Bulletin }
 import ./names { Entry, StationList }
+import ./problems
 
 pub fn read(text: Str) -> Bulletin {
   bulletin.read(text, StationList([
@@ -22,4 +23,9 @@ pub fn doubts(text: Str) -> List<Text> {
     :spelled(readings) if readings.is_doubtful => readings.all.map(it => it.words).join(" / ")
     else => none
   })
+}
+
+// All that's listed under To check: the problems as they're written, and then the doubts.
+pub fn to_check(text: Str) -> List<Text> {
+  problems.find(read(text)).map(problem => problem.written) + doubts(text)
 }
