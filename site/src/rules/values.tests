@@ -1,10 +1,12 @@
 // Follows figures all the way from the copy to the spoken text, and reads that text back with a
 // plain English parser that shares nothing with the page.
-import ./helpers { said }
+import ./helpers { said, to_check }
 
 type Whole = Int where 0 <= it <= 999_999_999_999_999
 type Small = Int where 0 <= it <= 999
 type Cents = Int where 0 <= it <= 99
+type Sixtieths = Int where 0 <= it <= 59
+type Digit = Int where 0 <= it <= 9
 
 const english = """
   zero=0 one=1 two=2 three=3 four=4 five=5 six=6 seven=7 eight=8 nine=9 ten=10 eleven=11 twelve=12
@@ -43,6 +45,23 @@ fn parse_decimal(words: Str) -> Text {
 fn without(words: Str, ending: Str) -> Text {
   words.strip_suffix(ending) else panic("{words} doesn't end with {ending}")
 }
+
+// Writes "six feet one inch" as ["6 feet", "1 inch"]. Any word that isn't a number is a unit.
+fn parse_measures(words: Str) -> List<Text> {
+  var measures = List<Text>(), number = List<Text>()
+  for word in words.replace(",", "").replace("-", " ").words() {
+    if word == "point" or english.words().list().any(pair => pair.starts_with("{word}=")) {
+      number.push(word)
+    } else {
+      measures.push("{parse_decimal(number.join(" "))} {word}")
+      number.clear()
+    }
+  }
+
+  if number.is_empty() { measures } else { panic("{words} ends without a unit") }
+}
+
+fn joined(digits: [Digit]) -> Text { digits.map(digit => "{digit}").join("") }
 
 test "a whole number keeps its value" (number: Whole, groups: [Small; 5]) {
   var dense = 0
@@ -87,6 +106,33 @@ test "both ends of a range keep their values" (low: Small, high: Small) {
   words = without(said("{low}-{high}km").trim_suffix("s"), " kilometre")
   (first, second) = words.cut_text(" to ")
   expect (parse(first), parse(second else "")) == (low, high)
+}
+
+test "a race time keeps each of its figures, with the right unit" (
+  lead: Small,
+  minutes: Sixtieths,
+  seconds: Sixtieths,
+  tenths: Digit,
+  finer: List<Digit>,
+) {
+  places = "{tenths}{joined(finer)}"
+  cases = [
+    ("{lead}", [lead.with_noun("minute", "minutes")][..]),
+    ("{lead.zero_pad(2)}", [lead.with_noun("minute", "minutes")][..]),
+    (
+      "{lead}:{minutes.zero_pad(2)}",
+      [lead.with_noun("hour", "hours"), minutes.with_noun("minute", "minutes")][..],
+    ),
+  ]
+
+  for (start, measures) in cases {
+    for before in ["in", "at"] {
+      text = "{before} {start}:{seconds.zero_pad(2)}.{places}"
+      expect to_check(text).is_empty()
+      expect parse_measures(said(text).trim_prefix("{before} "))
+        == measures + ["{seconds}.{places} seconds"]
+    }
+  }
 }
 
 test "a rounded figure is close, and its hedge is true" (whole: Small, thousandths: Small) {
