@@ -37,6 +37,12 @@ A line break ends a sentence, unless the line has no stop and the next begins wi
 The time is spoken words divided by pace, rounded up, with nothing added for pauses. Each part of
 "twenty-four" or "B-B-C" counts as a word.
 
+## How some figures are read
+
+- **Race times.** Minutes, a colon, two digits from 00 to 59 and decimal places are always a length
+  of time, as in `1:56.72`, and every place is spoken. Hours may come first, as in `2:03:59.5`.
+  `3:1` and `1:2.5` are ratios.
+
 ## Its rules
 
 **Spelling out a number never changes its value, unless rounding was requested.**

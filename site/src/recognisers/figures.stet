@@ -28,7 +28,7 @@ pub fn eat_group(edit cursor: Cursor, separator: Str) -> Text? {
   group
 }
 
-fn eat_places(edit cursor: Cursor) -> List<Digit> {
+pub fn eat_places(edit cursor: Cursor) -> List<Digit> {
   if cursor.rest().get(1)?.is_digit() == true and cursor.eat(".") {
     digits_of(cursor.eat_digits())
   } else {

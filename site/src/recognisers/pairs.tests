@@ -26,3 +26,4 @@ expect said("2½, 2 1/2, ¾ and 1/8")
   == "two and a half, two and a half, three quarters and an eighth"
 
 expect said("3:1") == "three to one"
+expect said("1:2.5 or 1:60.5") == "one to two point five or one to sixty point five"

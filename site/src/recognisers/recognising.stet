@@ -25,6 +25,7 @@ const figure_recognisers: List<fn(edit Cursor) -> Readings?> = [
   dates.month_then_day,
   dates.month_then_year,
   times.twelve_hour,
+  times.race,
   times.with_colons,
   counts.digit_string,
   counts.multitude,

@@ -1,8 +1,9 @@
 // Recognises times of day, and lengths of time that are written like them.
-import ../numbers/spelling { Whole }
+import ../numbers/spelling { Figure, Whole }
 import ./cursor { Cursor, Vocabulary }
-import ./figures { eat_number, say_pair, say_whole }
+import ./figures { eat_number, eat_places, say_figure, say_pair, say_whole }
 import ./readings { Readings, Sense, choice, either, sure }
+import ./units
 
 const before_times = Vocabulary("at from until till to")
 
@@ -23,6 +24,24 @@ pub fn twelve_hour(edit cursor: Cursor) -> Readings? {
   }
 
   none
+}
+
+// "1:56.72" or "2:03:59.5". With decimal places, it can only be a length of time.
+pub fn race(edit cursor: Cursor) -> Readings? {
+  first = try Whole.of(try cursor.eat_digits().to_int())
+  if not cursor.eat(":") { return none }
+  var whole = try eat_sixtieths(edit cursor), lead = count(first, "minute")
+  if cursor.eat(":") {
+    lead = "{count(first, "hour")}, {count(whole, "minute")} and"
+    whole = try eat_sixtieths(edit cursor)
+  }
+
+  places = eat_places(edit cursor)
+  if places.is_empty() { return none }
+
+  // If the copy has the unit too, it's still said only once.
+  _ = units.eat_suffix(edit cursor, "seconds,secs,sec,s")
+  sure(:duration, "{lead} {say_figure(Figure { whole, places })} seconds")
 }
 
 // "14:30" is a time after "at", but it might also be how long a race took.
@@ -53,8 +72,7 @@ pub fn with_stop(edit cursor: Cursor) -> Readings? {
   hour = try eat_number(edit cursor, 1, 23)
   if not cursor.eat(".") { return none }
   minutes = try eat_sixtieths(edit cursor)
-  decimal =
-    figures.say_figure(spelling.Figure { whole: hour, places: [minutes / 10, minutes % 10] })
+  decimal = say_figure(Figure { whole: hour, places: [minutes / 10, minutes % 10] })
   time = Sense.time.as(say_time(hour, minutes, is_padded))
   either(
     time,

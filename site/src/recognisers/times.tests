@@ -23,3 +23,9 @@ test "a race time is a length of time, with every place spoken" {
       + "The record is two hours, three minutes and fifty-nine point five seconds."
   expect to_check(text).is_empty()
 }
+
+expect said(each("1:56.72 seconds", "1:56.72 secs", "1:56.72s"))
+  == "one minute fifty-six point seven two seconds"
+
+expect said("1:56.72 second time round")
+  == "one minute fifty-six point seven two seconds second time round"
