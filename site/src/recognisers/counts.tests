@@ -1,4 +1,4 @@
-import ../rules/helpers { doubts, said }
+import ../rules/helpers { doubts, said, spoken, to_check }
 
 expect doubts("in 1984") == ["nineteen eighty-four / one thousand nine hundred and eighty-four"]
 expect doubts("some 1250 homes") == ["one thousand two hundred and fifty / twelve fifty"]
@@ -21,3 +21,17 @@ expect doubts("111 seats") == ["one hundred and eleven / one one one"]
 expect said("100s or 1,000s") == "hundreds or thousands"
 expect doubts("in 30s, in her 30s") == ["thirties / thirty seconds"]
 expect doubts("Leeds 0") == ["nil / zero"]
+
+test "a phone number doesn't take in the figure after it" {
+  helplines = "Ring 0345 988 1188 24 hours a day. Call 0800 555 111 24 hours a day."
+  expect spoken(helplines)
+    == "Ring oh three four five, nine eight eight, one one eight eight, twenty-four hours a day. | "
+      + "Call oh eight oh oh, five five five, one one one, twenty-four hours a day."
+
+  others = "Call 0800 83 85 87 today. Call +44 20 7946 0000 30 minutes before."
+  expect spoken(others)
+    == "Call oh eight oh oh, eight three, eight five, eight seven today. | "
+      + "Call plus four four, two oh, seven nine four six, oh oh oh oh, thirty minutes before."
+
+  expect to_check("{helplines} {others}").is_empty()
+}
