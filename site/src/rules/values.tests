@@ -135,6 +135,43 @@ test "a race time keeps each of its figures, with the right unit" (
   }
 }
 
+type Leading = Int where 1 <= it <= 9
+
+// Each x is a digit. These are the ways in which a British number is written in full.
+const phone_layouts: List<Text> = [
+  "0xxx xxx xxxx", "0xx xxxx xxxx", "0xxxx xxxxxx", "0xxxx xxx xxx", "0xxx xxx xxx",
+  "0xxx xx xx xx", "0xxxxxxxxxx", "0xxx-xxx-xxxx", "+44 xx xxxx xxxx", "+44 xxx xxx xxx",
+  "+44 xxxx xxxxxx", "+44 xxxxxxxxxx", "+44xx xxxx xxxx", "+44xxxx xxxxxx", "+44xxxxxxxxxx",
+  "+44 0xx xxxx xxxx",
+]
+
+// Writes "plus four four, two oh" as "+44 20".
+fn parse_phone_number(words: Str) -> Text {
+  groups = words.split(',').list().map(group => {
+    group.words().list().map(word => if word == "plus" { "+" } else { "{value_of(word)}" }).join("")
+  })
+
+  groups.join(" ")
+}
+
+test "a phone number has just its own digits, and the next figure keeps its value" (
+  first: Leading,
+  rest: [Digit; 9],
+  next: Small,
+) {
+  for layout in phone_layouts {
+    var number = "", digits = [Digit(first)] + rest[..]
+    for c in layout.chars {
+      number.add(if c == 'x' { "{digits.remove(0)}" } else { "{c}" })
+    }
+
+    expect parse_phone_number(said(number)) == number.replace("-", " ")
+    (phone, figure) = said("{number} {next}[number] hours").cut_last(',')
+    expect parse_phone_number(phone) == number.replace("-", " ")
+    expect parse_measures(figure else "") == ["{next} hours"]
+  }
+}
+
 test "a rounded figure is close, and its hedge is true" (whole: Small, thousandths: Small) {
   exact = whole * 1000 + thousandths
   words = without(said("{whole}.{thousandths.zero_pad(3)}%[round]"), " per cent")
