@@ -42,6 +42,11 @@ The time is spoken words divided by pace, rounded up, with nothing added for pau
 - **Race times.** Minutes, a colon, two digits from 00 to 59 and decimal places are always a length
   of time, as in `1:56.72`, and every place is spoken. Hours may come first, as in `2:03:59.5`.
   `3:1` and `1:2.5` are ratios.
+- **Phone numbers.** One that starts with a single 0 takes in the next group of digits only if it
+  then has eleven digits at most, or ten after +44, where a 0 that's left in doesn't count. What
+  follows is a figure in its own right. That can't settle a short number, so `0800 1111 24 hours`
+  still takes in the 24, as does a number that starts with 00 or another country's code. **A comma
+  ends the number:** write `0800 1111, 24 hours`.
 
 ## Its rules
 

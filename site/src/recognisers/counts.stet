@@ -1,4 +1,5 @@
 // Recognises numbers that stand alone: counts, years, decades, ordinals and strings of digits.
+import unicode
 import ./cursor { Cursor, Vocabulary, is_capitalised }
 import ./figures {
   eat_figure, eat_number, eat_year, is_at_figure_end, say_digits, say_ordinal, say_whole, say_year,
@@ -77,18 +78,45 @@ pub fn digit_string(edit cursor: Cursor) -> Readings? {
   var groups: List<Text> = [cursor.eat_digits()]
   is_code = groups[0].size > 1 and groups[0].starts_with("0") or groups[0].size > 15
   if groups[0].is_empty() or not (is_code or is_international) { return none }
-  while eat_phone_group(edit cursor) is some(group) { groups.push(group) }
-  if is_international and groups.size < 3 { return none }
+  var number = (if is_international { "+" } else { "" }) + groups[0]
+  while eat_phone_group(edit cursor, number) is some(group) {
+    number.add(group)
+    groups.push(group)
+  }
+
+  // "+3" and "+44 20" are only figures with a sign.
+  is_full = national_digits(number) is some(9 | 10)
+  if is_international and groups.size < 3 and not is_full { return none }
   sure(:digits, (if is_international { "plus " } else { "" }) + groups.map(say_digits).join(", "))
 }
 
-fn eat_phone_group(edit cursor: Cursor) -> Text? {
+// How many digits follow the "0", "+44" or "+44 0" of a British number. It's none for any other.
+fn national_digits(number: Str) -> Size? {
+  if number.strip_prefix("+44") is some(rest) { return (rest.strip_prefix("0") else rest).size }
+  if number.starts_with("00") { none } else { (try number.strip_prefix("0")).size }
+}
+
+// A group that would make a British number too long is some other figure, such as "24 hours".
+fn has_room(number: Str, group: Str) -> Bool {
+  (national_digits(number + group) else return true) <= 10
+}
+
+fn eat_phone_group(edit cursor: Cursor, so_far: Str) -> Text? {
   var ahead = copy cursor
   if not (ahead.eat(" ") or ahead.eat("-")) { return none }
   group = ahead.eat_digits()
-  if group.size < 2 or not is_at_figure_end(ahead) { return none }
+  if group.size < 2 or not is_at_figure_end(ahead) or not has_room(so_far, group) { return none }
   cursor.at = ahead.at
   group
+}
+
+// The last hyphen of "0345-988-1188-24 hours" is a pause, since "to" would sound like a digit.
+pub fn hyphen_after_phone_number(edit cursor: Cursor) -> Readings? {
+  if not cursor.follows(c => c.is_digit()) or not cursor.eat("-") { return none }
+  written = unicode.split_suffix_where(cursor.before(), c => c.is_digit() or c is ' ' | '-' | '+').1
+  number = written.replace(" ", "").replace("-", "")
+  next = unicode.split_prefix_where(cursor.rest(), c => c.is_digit()).0
+  if next.size < 2 or has_room(number, next) { none } else { sure(:apart, ", ") }
 }
 
 pub fn emergency_number(edit cursor: Cursor) -> Readings? {

@@ -35,3 +35,20 @@ test "a phone number doesn't take in the figure after it" {
 
   expect to_check("{helplines} {others}").is_empty()
 }
+
+test "a short number needs a comma to end it" {
+  expect said("0800 1111 24 hours") == "oh eight oh oh, one one one one, two four hours"
+  expect said("0800 1111, 24 hours") == "oh eight oh oh, one one one one, twenty-four hours"
+}
+
+test "a number that starts with 00 or another country's code may be any length" {
+  expect said("0033 12 34 56 78 90")
+    == "oh oh three three, one two, three four, five six, seven eight, nine oh"
+  expect said("+49 301 2345 6789")
+    == "plus four nine, three oh one, two three four five, six seven eight nine"
+}
+
+expect said("+44 20") == "plus forty-four, twenty"
+
+expect said("0345-988-1188-24 hours")
+  == "oh three four five, nine eight eight, one one eight eight, twenty-four hours"

@@ -57,6 +57,7 @@ const word_recognisers: List<fn(edit Cursor) -> Readings?> = [
   initials.dotted,
   initials.roman,
   initials.capitals,
+  counts.hyphen_after_phone_number,
   pairs.dash,
 ]
 
