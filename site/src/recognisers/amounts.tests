@@ -1,4 +1,4 @@
-import ../rules/helpers { doubts, said }
+import ../rules/helpers { doubts, said, spoken, to_check }
 
 expect said("£3.5m, $2 billion, €1 and US$40k")
   == "three point five million pounds, two billion dollars, one euro and forty thousand U-S dollars"
@@ -51,3 +51,23 @@ expect said("£1 000 000m, 1 000.5") == "one million million pounds, one thousan
 expect said("£-4m and -£4m") == "minus four million pounds and minus four million pounds"
 expect said("£3 thousand million") == "£3 thousand million"
 expect said("+3% or 2½%") == "plus three per cent or two and a half per cent"
+
+test "a weight in stone isn't a placing" {
+  expect said("at 18st 1lb") == "at eighteen stone one pound"
+  expect said("lost 3st") == "lost three stone"
+
+  text = "He was 21st 3lbs on his 21st birthday. He lost 11st. She is 9st 1lb."
+  expect spoken(text)
+    == "He was twenty-one stone three pounds on his twenty-first birthday. | "
+      + "He lost eleven stone. | She is nine stone one pound."
+  expect to_check(text).is_empty()
+}
+
+test "\"in\" is inches when it touches its figure" {
+  expect said("6ft 2in") == "six feet two inches"
+
+  text = "He is 6ft 1in tall. Up to 4ins of snow fell on 1 in 4 roads."
+  expect spoken(text)
+    == "He is six feet one inch tall. | Up to four inches of snow fell on one in four roads."
+  expect to_check(text).is_empty()
+}
