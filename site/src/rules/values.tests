@@ -135,6 +135,38 @@ test "a race time keeps each of its figures, with the right unit" (
   }
 }
 
+test "a weight or a height keeps each of its figures, with the right unit" (
+  large: Small,
+  small: Small,
+) {
+  weight = ["{large} stone", small.with_noun("pound", "pounds")]
+  height = [large.with_noun("foot", "feet"), small.with_noun("inch", "inches")]
+  for gap in [" ", "", "-"] {
+    for (text, measures) in [
+      ("{large}st{gap}{small}lb", weight),
+      ("{large}st{gap}{small} lbs", weight),
+      ("{large}ft{gap}{small}in", height),
+      ("{large}ft{gap}{small}ins", height),
+    ] {
+      expect to_check(text).is_empty()
+      expect parse_measures(said(text)) == measures
+    }
+  }
+}
+
+test "a lone figure with st is a placing only if that's how its ordinal ends" {
+  for value in 0..=1200 {
+    ordinal = said("{value}th")
+    if ordinal.ends_with("first") {
+      expect said("{value}st") == ordinal
+    } else {
+      expect parse_measures(said("{value}st")) == ["{value} stone"]
+    }
+
+    expect parse_measures(said("{value}.1st")) == ["{value}.1 stone"]
+  }
+}
+
 type Leading = Int where 1 <= it <= 9
 
 // Each x is a digit. These are the ways in which a British number is written in full.
