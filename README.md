@@ -47,6 +47,9 @@ The time is spoken words divided by pace, rounded up, with nothing added for pau
   follows is a figure in its own right. That can't settle a short number, so `0800 1111 24 hours`
   still takes in the 24, as does a number that starts with 00 or another country's code. **A comma
   ends the number:** write `0800 1111, 24 hours`.
+- **Weights and heights.** A figure with "st" is in stone when pounds follow it, as in `21st 3lb`,
+  or when its ordinal doesn't end in "st", as in `11st`. That holds beside a month too, so write
+  `May 1st, 7lb` with a comma. "In" or "ins" is inches only when it touches its figure.
 
 ## Its rules
 

@@ -1,11 +1,10 @@
 // Recognises money, measures and other quantities, and ranges of them.
-import ../numbers/numerals { Scale }
 import ./cursor { Cursor, Vocabulary, is_letter_or_digit }
 import ./figures { eat_figure }
 import ./pairs
 import ./quantity { Quantity, Suffix }
-import ./readings { Reading, Readings, Sense, choice, either }
-import ./units
+import ./readings { Reading, Readings, Sense, choice, either, sure }
+import ./units { Unit }
 
 const after_metres = Vocabulary("""
   high tall long wide deep thick away apart above below from off up down race final sprint hurdles
@@ -38,6 +37,20 @@ pub fn amount(edit cursor: Cursor) -> Readings? {
     words: found.say(sense, is_singular),
     rounded: if hedges.has(before) { none } else { found.say_rounded(sense, is_singular) },
   })
+}
+
+// "18st1lb" isn't a code, and "6ft-2in" isn't a range. With a space, each part is its own amount.
+pub fn weight_or_height(edit cursor: Cursor) -> Readings? {
+  figure = try eat_figure(edit cursor)
+  for (form, suffix, smaller) in [("st", Suffix.stone, Unit.pound), ("ft", :unit(:foot), :inch)] {
+    if not cursor.eat(form) { continue }
+    cursor.eat("-")
+    rest = Quantity { figure: try eat_figure(edit cursor), suffix: :unit(smaller) }
+    if units.eat_unit(edit cursor) != smaller { return none }
+    return sure(:number, "{Quantity { figure, suffix }.say(:number)} {rest.say(:number)}")
+  }
+
+  none
 }
 
 // "£5-10m" or "10-15%". Two bare numbers may be a score, and are left to pairs.stet.
@@ -101,7 +114,7 @@ fn eat_amount(edit cursor: Cursor, is_money: Bool = false, separators: [Str] = [
   }
 
   amount.scale = units.eat_scale(edit cursor, is_money or currency is not none)
-  if currency is none and not is_money { amount.suffix = eat_suffix(edit cursor, amount.scale) }
+  if currency is none and not is_money { amount.suffix = eat_suffix(edit cursor, amount) }
 
   // The currency would land in the middle of "£3 thousand million".
   if currency is not none and multipliers.has(cursor.word_after()) { return none }
@@ -114,9 +127,10 @@ fn eat_minus(edit cursor: Cursor) -> Bool {
   cursor.eat("−") or (not is_joining and cursor.eat_dash())
 }
 
-fn eat_suffix(edit cursor: Cursor, scale: Scale?) -> Suffix {
+fn eat_suffix(edit cursor: Cursor, amount: Quantity) -> Suffix {
   if units.eat_unit(edit cursor) is some(unit) { return :unit(unit) }
-  if scale is not none { return :bare }
+  if amount.scale is not none { return :bare }
+  if units.eat_stone(edit cursor, amount.figure) { return :stone }
   if units.eat_suffix(edit cursor, "m,M") { return :m }
   if units.eat_suffix(edit cursor, "k,K") { :k } else { :bare }
 }

@@ -71,3 +71,12 @@ test "\"in\" is inches when it touches its figure" {
     == "He is six feet one inch tall. | Up to four inches of snow fell on one in four roads."
   expect to_check(text).is_empty()
 }
+
+expect said(each("21st 3 pounds", "21 st 3 lb")) == "twenty-one stone three pounds"
+expect said("21st, 3lb") == "twenty-first, three pounds"
+expect said("21st 3 times") == "twenty-first three times"
+expect to_check("21st 3½lb") == ["3½lb"] and said("21st 3½lb") == "twenty-one stone 3½lb"
+expect said("LOST 3ST AT 10 ST JOHN'S") == "LOST three stone AT ten ST JOHN'S"
+expect said("2-3st or 2-4in") == "two to three stone or two to four inches"
+expect said("a 12in pan, 2-in-1") == "a twelve inch pan, two-in-one"
+expect said("5ft 10in-6ft 2in") == "five feet ten inches to six feet two inches"

@@ -5,6 +5,7 @@ import ./figures {
   eat_figure, eat_number, eat_year, is_at_figure_end, say_digits, say_ordinal, say_whole, say_year,
 }
 import ./readings { Readings, Sense, choice, either, sure }
+import ./units
 import ../numbers/spelling { Whole }
 
 const before_years = Vocabulary("in since by from until till to of before after during for and")
@@ -33,6 +34,7 @@ fn count_of(number: Whole) -> readings.Reading { Sense.number.as(say_whole(numbe
 
 pub fn ordinal(edit cursor: Cursor) -> Readings? {
   figure = try eat_figure(edit cursor)
+  if units.sees_stone(cursor, figure) { return none }
   if not figure.places.is_empty() or not eat_ordinal_ending(edit cursor) { return none }
   sure(:ordinal, say_ordinal(figure.whole))
 }

@@ -1,5 +1,5 @@
 // Recognises dates, in words or in figures.
-import ../numbers/spelling { Whole }
+import ../numbers/spelling { Figure, Whole }
 import ./counts { eat_ordinal_ending }
 import ./cursor { Cursor }
 import ./figures { eat_number, eat_year, is_at_figure_end, say_ordinal, say_whole, say_year }
@@ -108,6 +108,7 @@ fn eat_short_or_full_year(edit cursor: Cursor, allows_short: Bool) -> Text? {
 
 fn eat_day(edit cursor: Cursor) -> Whole? {
   day = try eat_number(edit cursor, 1, 31)
+  if units.sees_stone(cursor, Figure { whole: day }) { return none }
   eat_ordinal_ending(edit cursor)
   day
 }

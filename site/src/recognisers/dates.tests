@@ -20,5 +20,7 @@ test "a figure beside a month isn't always part of a date" {
   expect said("20 may go") == "twenty may go"
   expect said("Jan said") == "Jan said"
   expect said("May 5 million left") == "May five million left"
+  expect said("by May 18st 1lb") == "by May eighteen stone one pound"
+  expect said("on May 1st, 7lb") == "on May the first, seven pounds"
   expect said("3 May, 1500 people") == "the third of May, one thousand five hundred people"
 }

@@ -7,7 +7,7 @@ import ./readings { Sense }
 import ./units { Currency, Unit }
 
 // With no currency, "5m" may be metres or millions, and "10k" may be a race.
-pub type Suffix = bare | unit(Unit) | m | k
+pub type Suffix = bare | unit(Unit) | stone | m | k
 
 pub data Quantity {
   is_negative: Bool = false,
@@ -35,6 +35,7 @@ table say_suffix(suffix: Suffix, sense: Sense, is_one: Bool) -> Text {
   :unit(:fahrenheit) | :letters | _     => " F"
   :unit(unit)        | _        | true  => " {unit.one}"
   :unit(unit)        | _        | false => " {unit.many}"
+  :stone             | _        | _     => " stone"
   :m                 | :metres  | true  => " metre"
   :m                 | :metres  | false => " metres"
   :m                 | _        | _     => " million"

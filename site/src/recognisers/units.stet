@@ -1,6 +1,8 @@
 // The currencies, scales and units that can go with a figure.
 import ../numbers/numerals { Scale }
+import ../numbers/spelling { Figure }
 import ./cursor { Cursor }
+import ./figures { eat_figure }
 
 // A longer sign comes before any that it ends with.
 pub table Currency  | sign: Str | one: Str            | many: Str            | cent: Str | cents: Str {
@@ -30,6 +32,7 @@ pub table Unit  | forms: Str    | one: Str            | many: Str {
   centimetre    | "cm"          | "centimetre"        | "centimetres"
   millimetre    | "mm"          | "millimetre"        | "millimetres"
   foot          | "ft"          | "foot"              | "feet"
+  inch          | "in,ins"      | "inch"              | "inches"
   hectare       | "ha"          | "hectare"           | "hectares"
   kilogram      | "kg,kgs"      | "kilogram"          | "kilograms"
   milligram     | "mg"          | "milligram"         | "milligrams"
@@ -71,6 +74,28 @@ pub fn eat_unit(edit cursor: Cursor) -> Unit? {
   none
 }
 
+// The "st" after a figure is stone if it can't be that figure's ordinal ending, or if pounds follow.
+pub fn eat_stone(edit cursor: Cursor, figure: Figure) -> Bool {
+  var ahead = copy cursor
+  if not eat_suffix(edit ahead, "st,ST") { return false }
+  could_be_ordinal = figure.places.is_empty() and figure.whole % 10 == 1 and figure.whole % 100 != 11
+  if could_be_ordinal and not sees_pounds(ahead) { return false }
+  cursor.at = ahead.at
+  true
+}
+
+pub fn sees_stone(cursor: Cursor, figure: Figure) -> Bool {
+  var ahead = cursor
+  eat_stone(edit ahead, figure)
+}
+
+fn sees_pounds(cursor: Cursor) -> Bool {
+  var ahead = cursor
+  if not ahead.eat_gap() or eat_figure(edit ahead) is none { return false }
+  ahead.eat_while(c => c is '½' | '¼' | '¾')
+  eat_suffix(edit ahead, "lb,lbs,LB,LBS,pound,pounds")
+}
+
 // After a currency's sign, a single letter is enough.
 pub fn eat_scale(edit cursor: Cursor, is_money: Bool) -> Scale? {
   for form in ScaleForm.all {
@@ -83,13 +108,11 @@ pub fn eat_scale(edit cursor: Cursor, is_money: Bool) -> Scale? {
   none
 }
 
-// A lone letter has to touch its figure, or "£5 T-shirts" would cost trillions. The exception is
-// "m", which can't be a word.
 pub fn eat_suffix(edit cursor: Cursor, forms: Str) -> Bool {
   var ahead = copy cursor
   is_apart = ahead.eat_gap() or ahead.eat("-")
   for form in forms.split(',') {
-    if is_apart and form.size == 1 and form is not "m" | "%" { continue }
+    if is_apart and must_touch(form) { continue }
     if ahead.eat_whole(form) {
       cursor.at = ahead.at
       return true
@@ -97,4 +120,10 @@ pub fn eat_suffix(edit cursor: Cursor, forms: Str) -> Bool {
   }
 
   false
+}
+
+// A form that could be a word has to touch its figure, or "£5 T-shirts" would cost trillions,
+// "1 in 4" would be a length and "10 ST JOHN'S ROAD" a weight.
+fn must_touch(form: Str) -> Bool {
+  form is "in" | "ins" | "ST" or (form.size == 1 and form is not "m" | "%")
 }
