@@ -52,3 +52,17 @@ expect said("+44 20") == "plus forty-four, twenty"
 
 expect said("0345-988-1188-24 hours")
   == "oh three four five, nine eight eight, one one eight eight, twenty-four hours"
+
+test "an age group is a plural, and isn't in doubt" {
+  text = "Over-65s, over-50s and under-6s go free. The U21s won."
+  expect spoken(text)
+    == "Over-sixty-fives, over-fifties and under-sixes go free. | The U twenty-ones won."
+  expect to_check(text).is_empty()
+  expect spoken("Over-65s and under-5s") == "Over-sixty-fives and under-fives"
+}
+
+test "another small number with an s may be a plural or seconds" {
+  expect spoken("It is free for under 18s.") == "It is free for under eighteens."
+  expect to_check("It is free for under 18s.") == ["eighteens / eighteen seconds"]
+  expect to_check("won by 12s") == ["twelves / twelve seconds"]
+}
