@@ -61,6 +61,15 @@ fn parse_measures(words: Str) -> List<Text> {
   if number.is_empty() { measures } else { panic("{words} ends without a unit") }
 }
 
+fn parse_plural(words: Str) -> Int {
+  if words.ends_with("ties") { return parse(without(words, "ies") + "y") }
+  if words.ends_with("xs") or words.ends_with("ys") or words.ends_with(" s") {
+    panic("{words} is misspelt")
+  }
+
+  parse(without(words, if words.ends_with("xes") { "es" } else { "s" }))
+}
+
 fn joined(digits: [Digit]) -> Text { digits.map(digit => "{digit}").join("") }
 
 test "a whole number keeps its value" (number: Whole, groups: [Small; 5]) {
@@ -164,6 +173,37 @@ test "a lone figure with st is a placing only if that's how its ordinal ends" {
     }
 
     expect parse_measures(said("{value}.1st")) == ["{value}.1 stone"]
+  }
+}
+
+test "every age group is the plural of its figure, and isn't in doubt" {
+  for (written, words) in [("over-", "over-"), ("Under-", "Under-"), ("U", "U ")] {
+    for age in 0..=120 {
+      text = "{written}{age}s"
+      expect to_check(text).is_empty()
+      heard = said(text).trim_prefix(words)
+      expect (if heard == "hundreds" { 100 } else { parse_plural(heard) }) == age
+    }
+  }
+}
+
+test "every other number below 100 with an s offers its plural and then its seconds" {
+  for (written, words) in [("under ", ""), ("by ", ""), ("Hanover-", ""), ("F", "F ")] {
+    for value in 0..100 {
+      offered = to_check("{written}{value}s")
+      expect offered.size == 1
+      (plural, seconds) = offered[0].cut_text(" / ")
+      expect parse_plural(plural.trim_prefix(words)) == value
+      expect parse_measures((seconds else "").trim_prefix(words))
+        == [value.with_noun("second", "seconds")]
+    }
+  }
+}
+
+test "a plural doesn't run into the figure before it" {
+  for value in 1..20 {
+    (count, plural) = said("20 {value}s").cut(',')
+    expect (parse(count), parse_plural(plural else "")) == (20, value)
   }
 }
 
