@@ -1,10 +1,11 @@
 // Recognises numbers that stand alone: counts, years, decades, ordinals and strings of digits.
 import unicode
-import ./cursor { Cursor, Vocabulary, is_capitalised }
+import ./cursor { Cursor, Vocabulary, is_capitalised, is_letter }
 import ./figures {
   eat_figure, eat_number, eat_year, is_at_figure_end, say_digits, say_ordinal, say_whole, say_year,
 }
 import ./readings { Readings, Sense, choice, either, sure }
+import ./times
 import ./units
 import ../numbers/spelling { Whole }
 
@@ -45,6 +46,7 @@ pub fn eat_ordinal_ending(edit cursor: Cursor) -> ignorable Bool {
 
 // "The 1990s", "the '60s" or "in her 80s".
 pub fn decade(edit cursor: Cursor) -> Readings? {
+  start = copy cursor
   is_introduced = cursor.eat("'") or cursor.eat("’") or before_decades.has(cursor.word_before())
   number = try eat_number(edit cursor, 10, 2090)
   if number % 10 != 0 or not ["s", "'s", "’s"].any(ending => cursor.eat_whole(ending)) {
@@ -52,10 +54,42 @@ pub fn decade(edit cursor: Cursor) -> Readings? {
   }
 
   words = if spelling.Year.of(number) is some(first) { say_year(first) } else { say_whole(number) }
-  plural =
-    Sense.year.as(if words.strip_suffix("y") is some(stem) { stem + "ies" } else { words + "s" })
-  seconds = Sense.duration.as("{say_whole(number)} seconds")
-  choice(plural, [seconds], is_doubtful: number < 1000 and not is_introduced)
+  guess = Sense.year.as(plural_of(words))
+  if is_age_group(start) { return choice(guess, []) }
+  choice(guess, [seconds_of(number)], is_doubtful: number < 1000 and not is_introduced)
+}
+
+// "Over-65s" is a plural, but "under 18s" or "won by 12s" might be seconds.
+pub fn plural(edit cursor: Cursor) -> Readings? {
+  start = copy cursor
+  figure = try eat_figure(edit cursor)
+  if not figure.places.is_empty() { return none }
+  guess = Sense.number.as(plural_of(say_whole(figure.whole)))
+  if is_age_group(start) and (cursor.eat_whole("s") or cursor.eat_whole("S")) {
+    return choice(guess, [])
+  }
+
+  if figure.whole >= 100 or not cursor.eat_whole("s") { return none }
+  choice(guess, [seconds_of(figure.whole)])
+}
+
+// Whether the figure that starts here is joined to "over-", "under-" or "U".
+fn is_age_group(cursor: Cursor) -> Bool {
+  prefix = unicode.split_suffix_where(cursor.before().trim_suffix("-"), is_letter).1
+  if cursor.before().ends_with("-") {
+    prefix.lower_ascii() is "over" | "under"
+  } else {
+    prefix == "U"
+  }
+}
+
+fn plural_of(words: Str) -> Text {
+  if words.strip_suffix("y") is some(stem) { return stem + "ies" }
+  words + if words.ends_with("x") { "es" } else { "s" }
+}
+
+fn seconds_of(number: Whole) -> readings.Reading {
+  Sense.duration.as(times.count(number, "second"))
 }
 
 // "100s" and "1,000s".

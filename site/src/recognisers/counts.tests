@@ -66,3 +66,10 @@ test "another small number with an s may be a plural or seconds" {
   expect to_check("It is free for under 18s.") == ["eighteens / eighteen seconds"]
   expect to_check("won by 12s") == ["twelves / twelve seconds"]
 }
+
+expect to_check(each("over-50's", "OVER-65S", "in her 80s", "the 1990s", "the 00s")).is_empty()
+expect said("OVER-65S") == "OVER-sixty-fives"
+expect said("in her 80s") == "in her eighties"
+
+// The page used to write this mark for an age group, and saved copy may still have it.
+expect said("over-50s[year]") == "over-fifties" and to_check("over-50s[year]").is_empty()

@@ -2,6 +2,7 @@
 import unicode
 import ../numbers/spelling { Whole }
 import ./abbreviations { eat_stop_before_name }
+import ./counts
 import ./cursor { Cursor, Vocabulary, is_capitalised }
 import ./figures { say_digits, say_ordinal, say_whole }
 import ./readings { Readings, Sense, choice, either, sure }
@@ -72,6 +73,7 @@ pub fn roman(edit cursor: Cursor) -> Readings? {
 pub fn code(edit cursor: Cursor) -> Readings? {
   var runs = List<Text>()
   while cursor.sees(c => c.is_digit() or is_ascii_letter(c)) {
+    if not runs.is_empty() and eat_plural_after(edit cursor, runs) is some(found) { return found }
     runs.push(
       if cursor.sees(is_ascii_letter) {
         cursor.eat_while(is_ascii_letter)
@@ -89,6 +91,16 @@ pub fn code(edit cursor: Cursor) -> Readings? {
   } else {
     choice(by_digit, [as_number], is_doubtful: false)
   }
+}
+
+// The end of "U21s" or "F35s", with the start of the code put before each reading.
+fn eat_plural_after(edit cursor: Cursor, runs: [Text]) -> Readings? {
+  var ahead = copy cursor
+  ending = try counts.plural(edit ahead)
+  cursor.at = ahead.at
+  start = runs.map(run => say_run(run)).join(" ")
+  all = ending.all.map(reading => reading.sense.as("{start} {reading.words}"))
+  choice(all[0], all)
 }
 
 fn say_run(run: Str, by_digit: Bool = false) -> Text {

@@ -30,6 +30,7 @@ const figure_recognisers: List<fn(edit Cursor) -> Readings?> = [
   counts.digit_string,
   counts.multitude,
   counts.decade,
+  counts.plural,
   amounts.weight_or_height,
   counts.ordinal,
   pairs.chain,

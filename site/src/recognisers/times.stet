@@ -92,6 +92,6 @@ fn say_time(hour: Whole, minutes: Whole, is_padded: Bool) -> Text {
 
 fn eat_sixtieths(edit cursor: Cursor) -> Whole? { eat_number(edit cursor, 0, 59, least_digits: 2) }
 
-fn count(number: Whole, unit: Str) -> Text {
+pub fn count(number: Whole, unit: Str) -> Text {
   "{say_whole(number)} {unit}{if number == 1 { "" } else { "s" }}"
 }

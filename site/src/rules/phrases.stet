@@ -65,7 +65,7 @@ fn keep_numbers_apart(edit phrases: List<Phrase>) {
     if phrases[at].meaning is not :plain { continue }
     text: Text = phrases[at].spoken
     before = if at > 0 { Text(phrases[at - 1].spoken) } else { "" }
-    after: Text = copy (phrases.get(at + 1)?.spoken else "")
+    after: Text = singular(phrases.get(at + 1)?.spoken else "")
     if runs_together(before, text + after) { phrases[at].spoken = ",{text}" }
 
     if text.ends_with(" ") and runs_together(text.trim_end(), " {after}") {
@@ -73,6 +73,9 @@ fn keep_numbers_apart(edit phrases: List<Phrase>) {
     }
   }
 }
+
+// "20 4s" needs a pause just as "20 4" does.
+fn singular(words: Str) -> Text { if words == "sixes" { "six" } else { words.trim_suffix("s") } }
 
 fn runs_together(before: Str, after: Str) -> Bool {
   last = Cursor { text: before, at: before.size }.word_before()
