@@ -80,3 +80,8 @@ expect said("LOST 3ST AT 10 ST JOHN'S") == "LOST three stone AT ten ST JOHN'S"
 expect said("2-3st or 2-4in") == "two to three stone or two to four inches"
 expect said("a 12in pan, 2-in-1") == "a twelve inch pan, two-in-one"
 expect said("5ft 10in-6ft 2in") == "five feet ten inches to six feet two inches"
+
+test "only 1p is a penny" {
+  expect spoken("A 5p rise follows a 1p cut.") == "A five pence rise follows a one penny cut."
+  expect to_check("A 5p rise follows a 1p cut.").is_empty()
+}
