@@ -111,6 +111,17 @@ test "a price keeps its pounds and pence" (pounds: Small, pence: Cents) {
   expect heard == (pounds, pence)
 }
 
+test "a sum in pence is a penny only if it's one, wherever it stands" {
+  for pence in 1..=99 {
+    for sum in ["{pence}p", "£0.{pence.zero_pad(2)}"] {
+      for (before, after) in [("a ", " rise"), ("the ", " coin"), ("by ", " today"), ("", "")] {
+        words = without(said(before + sum + after).trim_prefix(before), after)
+        expect parse_measures(words) == [pence.with_noun("penny", "pence")]
+      }
+    }
+  }
+}
+
 test "both ends of a range keep their values" (low: Small, high: Small) {
   words = without(said("{low}-{high}km").trim_suffix("s"), " kilometre")
   (first, second) = words.cut_text(" to ")
