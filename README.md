@@ -53,6 +53,7 @@ The time is spoken words divided by pace, rounded up, with nothing added for pau
 - **Age groups.** After "over-" or "under-", and in `U21s`, a figure with "s" is a plural. Any other
   whole number below 100 with "s" joined to it, as in `under 18s` or `F35s`, goes under To check,
   with the plural first and seconds second. `in her 80s` and `the 1990s` are decades.
+- **Pence.** Only 1p is a penny, so it's "a five pence rise".
 
 ## Its rules
 
