@@ -174,6 +174,22 @@ test "a weight or a height keeps each of its figures, with the right unit" (
   }
 }
 
+test "a weight or a height keeps its fraction too" (large: Small, whole: Leading) {
+  fractions = [("½", "a half"), (" 1/2", "a half"), ("¼", "a quarter"), (" 3/4", "three quarters")]
+  for (fraction, part) in fractions {
+    for (start, end, measures, unit) in [
+      ("{large}st ", "lb", ["{large} stone"][..], "pounds"),
+      ("{large}ft ", "in", [large.with_noun("foot", "feet")][..], "inches"),
+      ("", "st", [], "stone"),
+    ] {
+      text = "{start}{whole}{fraction}{end}"
+      expect to_check(text).is_empty()
+      expect parse_measures(said(text).replace(" and {part}", "")) == measures + ["{whole} {unit}"]
+      expect said(text).ends_with(" and {part} {unit}")
+    }
+  }
+}
+
 test "a lone figure with st is a placing only if that's how its ordinal ends" {
   for value in 0..=1200 {
     ordinal = said("{value}th")
