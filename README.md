@@ -50,6 +50,7 @@ The time is spoken words divided by pace, rounded up, with nothing added for pau
 - **Weights and heights.** A figure with "st" is in stone when pounds follow it, as in `21st 3lb`,
   or when its ordinal doesn't end in "st", as in `11st`. That holds beside a month too, so write
   `May 1st, 7lb` with a comma. "In" or "ins" is inches only when it touches its figure.
+  Either may have a half or quarters, as in `12st 3½lb` or `6ft 2 1/2in`.
 - **Age groups.** After "over-" or "under-", and in `U21s`, a figure with "s" is a plural. Any other
   whole number below 100 with "s" joined to it, as in `under 18s` or `F35s`, goes under To check,
   with the plural first and seconds second. `in her 80s` and `the 1990s` are decades.

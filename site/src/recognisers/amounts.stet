@@ -53,6 +53,20 @@ pub fn weight_or_height(edit cursor: Cursor) -> Readings? {
   none
 }
 
+// "4½in", "10 1/2st", or the pounds of "12st 3½lb".
+pub fn with_fraction(edit cursor: Cursor) -> Readings? {
+  if not cursor.sees(c => c.is_digit()) { return none }
+  follows_stone = cursor.word_before() == "st"
+  words = (try pairs.mixed_fraction(edit cursor)).all[0].words
+  if cursor.eat_whole("st") { return sure(:fraction, "{words} stone") }
+  unit = try units.eat_unit(edit cursor)
+  if unit is :inch or (unit is :pound and follows_stone) {
+    sure(:fraction, "{words} {unit.many}")
+  } else {
+    none
+  }
+}
+
 // "£5-10m" or "10-15%". Two bare numbers may be a score, and are left to pairs.stet.
 pub fn range(edit cursor: Cursor) -> Readings? {
   joint = pairs.joint_for(cursor)

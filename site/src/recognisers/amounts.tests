@@ -75,7 +75,7 @@ test "\"in\" is inches when it touches its figure" {
 expect said(each("21st 3 pounds", "21 st 3 lb")) == "twenty-one stone three pounds"
 expect said("21st, 3lb") == "twenty-first, three pounds"
 expect said("21st 3 times") == "twenty-first three times"
-expect to_check("21st 3½lb") == ["3½lb"] and said("21st 3½lb") == "twenty-one stone 3½lb"
+expect said("21st 3½lb") == "twenty-one stone three and a half pounds"
 expect said("LOST 3ST AT 10 ST JOHN'S") == "LOST three stone AT ten ST JOHN'S"
 expect said("6ft 2 1/2in") == "six feet two and a half inches"
 expect said("2-3st or 2-4in") == "two to three stone or two to four inches"

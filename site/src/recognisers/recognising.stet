@@ -34,6 +34,7 @@ const figure_recognisers: List<fn(edit Cursor) -> Readings?> = [
   amounts.weight_or_height,
   counts.ordinal,
   pairs.chain,
+  amounts.with_fraction,
   pairs.mixed_fraction,
   amounts.spaced_thousands,
   amounts.range,

@@ -3,6 +3,7 @@ import ../numbers/numerals { Scale }
 import ../numbers/spelling { Figure }
 import ./cursor { Cursor }
 import ./figures { eat_figure }
+import ./pairs
 
 // A longer sign comes before any that it ends with.
 pub table Currency  | sign: Str | one: Str            | many: Str            | cent: Str | cents: Str {
@@ -91,8 +92,14 @@ pub fn sees_stone(cursor: Cursor, figure: Figure) -> Bool {
 
 fn sees_pounds(cursor: Cursor) -> Bool {
   var ahead = cursor
-  if not ahead.eat_gap() or eat_figure(edit ahead) is none { return false }
-  ahead.eat_while(c => c is '½' | '¼' | '¾')
+  if not ahead.eat_gap() { return false }
+  var past_fraction = copy ahead
+  if pairs.mixed_fraction(edit past_fraction) is not none {
+    ahead.at = past_fraction.at
+  } else if eat_figure(edit ahead) is none {
+    return false
+  }
+
   eat_suffix(edit ahead, "lb,lbs,LB,LBS,pound,pounds")
 }
 
