@@ -46,7 +46,8 @@ The time is spoken words divided by pace, rounded up, with nothing added for pau
   then has eleven digits at most, or ten after +44, where a 0 that's left in doesn't count. What
   follows is a figure in its own right. That can't settle a short number, so `0800 1111 24 hours`
   still takes in the 24, as does a number that starts with 00 or another country's code. **A comma
-  ends the number:** write `0800 1111, 24 hours`.
+  ends the number:** write `0800 1111, 24 hours`. So does a bracket, and the rest of
+  `(020) 7946 0000` is read as ordinary figures.
 - **Weights and heights.** A figure with "st" is in stone when pounds follow it, as in `21st 3lb`,
   or when its ordinal doesn't end in "st", as in `11st`. That holds beside a month too, so write
   `May 1st, 7lb` with a comma. "In" or "ins" is inches only when it touches its figure.
@@ -66,8 +67,10 @@ The time is spoken words divided by pace, rounded up, with nothing added for pau
   at most, and "nearly" or "just over" is true of them.
 - Only tested: reading digits from the copy, writing the number words as text, rounding only where
   there's a mark, placing a rounded figure's decimal point, and everything about money, units,
-  ordinals, dates, times and scores. `rules/values.tests` reads generated figures back from the
-  final text with a separate English parser.
+  ordinals, plurals, dates, times, scores and where a phone number ends. `rules/values.tests` reads
+  generated figures back from the final text with a separate English parser. It checks that a race
+  time, a weight or a height keeps each figure and its unit, and that a British phone number written
+  in full has just its own digits.
 - A figure that makes no sense, such as `1,23`, is left as written and flagged.
 
 **Only optional sentences are cut, along with any marked as depending on them.**

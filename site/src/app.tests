@@ -1,5 +1,5 @@
 import test_tabs { css, open_tab }
-import ./pages { kept, open_with, phrase }
+import ./pages { kept, open_timed, open_with, phrase }
 
 with test_tabs
 
@@ -22,6 +22,31 @@ test "clicking a phrase finds its own original, past accents and marks" {
   expect tab.texts(css("#found")) == ["Then 1984[year] came."]
   tab.type("News copy", "Short.")
   expect tab.count(css("#found")) == 0
+}
+
+test "everyday figures find their originals, and their words are timed" {
+  // These have 11, 17, 11 and 8 spoken words, and each word takes half a second.
+  text = """
+    She won in 1:56.72. Ring 0345 988 1188 24 hours a day.
+    He was 18st 1lb and 6ft 2in. Over-65s get a 5p rise.
+    """
+  tab = open_timed(text, "1:00")
+  expect tab.texts(css("#runs, #summary")) == ["0:24", "47 words, no cuts"]
+  expect tab.is_visible("Nothing is in doubt.")
+  for (words, original) in [
+    ("one minute fifty-six point seven two seconds", "1:56.72"),
+    ("oh three four five, nine eight eight, one one eight eight", "0345 988 1188"),
+    ("twenty-four", "24"),
+    ("eighteen stone", "18st"),
+    ("one pound", "1lb"),
+    ("two inches", "2in"),
+    ("sixty-fives", "65s"),
+    ("five pence", "5p"),
+  ] {
+    tab.click(phrase(words))
+    expect tab.texts(css("#found")) == [original]
+    tab.press("escape")
+  }
 }
 
 test "an empty bulletin says what to do" {

@@ -15,6 +15,15 @@ test "a number that might be a year offers both readings, and the choice goes in
   expect tab.is_visible("Nothing is in doubt.")
 }
 
+test "a small number with an s offers its plural and then its seconds" {
+  tab = open_with("Over-50s won by 12s.")
+  expect tab.texts(css(".choice span")) == ["twelves", "twelve seconds"]
+  tab.click(choice("twelve seconds"))
+  expect tab.value("News copy") == "Over-50s won by 12s[duration]."
+  expect kept(tab) == ["Over-fifties won by twelve seconds."]
+  expect tab.is_visible("Nothing is in doubt.")
+}
+
 test "a choice can be changed from the script, and touches only its own phrase" {
   tab = open_with("It was 5m[metres] and 6m[metres].")
   tab.click(phrase("six metres"))
