@@ -1,4 +1,4 @@
-// Recognises numbers that stand alone: counts, years, decades, ordinals and strings of digits.
+// Recognises numbers that stand alone: counts, years, plurals, ordinals and strings of digits.
 import unicode
 import ./cursor { Cursor, Vocabulary, is_capitalised, is_letter }
 import ./figures {
@@ -63,14 +63,11 @@ pub fn decade(edit cursor: Cursor) -> Readings? {
 pub fn plural(edit cursor: Cursor) -> Readings? {
   start = copy cursor
   figure = try eat_figure(edit cursor)
-  if not figure.places.is_empty() { return none }
+  has_ending = cursor.eat_whole("s") or (is_age_group(start) and cursor.eat_whole("S"))
+  if not has_ending or not figure.places.is_empty() { return none }
   guess = Sense.number.as(plural_of(say_whole(figure.whole)))
-  if is_age_group(start) and (cursor.eat_whole("s") or cursor.eat_whole("S")) {
-    return choice(guess, [])
-  }
-
-  if figure.whole >= 100 or not cursor.eat_whole("s") { return none }
-  choice(guess, [seconds_of(figure.whole)])
+  if is_age_group(start) { return choice(guess, []) }
+  if figure.whole < 100 { choice(guess, [seconds_of(figure.whole)]) } else { none }
 }
 
 // Whether the figure that starts here is joined to "over-", "under-" or "U".

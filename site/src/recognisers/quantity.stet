@@ -24,7 +24,8 @@ pub fn Quantity.say(self, sense: Sense, is_singular: Bool = false) -> Text {
   if @say_small_change(is_singular) is some(words) { return sign + words }
 
   // It's "a five pound rise", but "a five pence rise".
-  is_one = (is_singular and @suffix is not :unit(:penny)) or (@figure == Figure { whole: 1 } and @scale is none)
+  is_one = (is_singular and @suffix is not :unit(:penny))
+    or (@figure == Figure { whole: 1 } and @scale is none)
   var words = sign + say_figure(@figure)
   if @scale is some(scale) { words.add(" {scale.name}") }
   if @currency is some(money) { words.add(" {if is_one { money.one } else { money.many }}") }

@@ -75,11 +75,13 @@ pub fn eat_unit(edit cursor: Cursor) -> Unit? {
   none
 }
 
-// The "st" after a figure is stone if it can't be that figure's ordinal ending, or if pounds follow.
+// The "st" after a figure is stone if it can't be that figure's ordinal ending, or if pounds
+// follow.
 pub fn eat_stone(edit cursor: Cursor, figure: Figure) -> Bool {
   var ahead = copy cursor
   if not eat_suffix(edit ahead, "st,ST") { return false }
-  could_be_ordinal = figure.places.is_empty() and figure.whole % 10 == 1 and figure.whole % 100 != 11
+  could_be_ordinal =
+    figure.places.is_empty() and figure.whole % 10 == 1 and figure.whole % 100 != 11
   if could_be_ordinal and not sees_pounds(ahead) { return false }
   cursor.at = ahead.at
   true

@@ -75,7 +75,9 @@ fn keep_numbers_apart(edit phrases: List<Phrase>) {
 }
 
 // "20 4s" needs a pause just as "20 4" does.
-fn singular(words: Str) -> Text { if words == "sixes" { "six" } else { words.trim_suffix("s") } }
+fn singular(words: Str) -> Text {
+  if words == "sixes" { "six" } else { words.trim_suffix("s") }
+}
 
 fn runs_together(before: Str, after: Str) -> Bool {
   last = Cursor { text: before, at: before.size }.word_before()
