@@ -145,11 +145,15 @@ fn eat_phone_group(edit cursor: Cursor, so_far: Str) -> Text? {
 
 // The last hyphen of "0345-988-1188-24 hours" is a pause, since "to" would sound like a digit.
 pub fn hyphen_after_phone_number(edit cursor: Cursor) -> Readings? {
-  if not cursor.follows(c => c.is_digit()) or not cursor.eat("-") { return none }
+  if not cursor.sees(c => c == '-') { return none }
   written = unicode.split_suffix_where(cursor.before(), c => c.is_digit() or c is ' ' | '-' | '+').1
-  number = written.replace(" ", "").replace("-", "")
-  next = unicode.split_prefix_where(cursor.rest(), c => c.is_digit()).0
-  if next.size < 2 or has_room(number, next) { none } else { sure(:apart, ", ") }
+  var number = Cursor { text: cursor.text, at: cursor.at - written.trim_start().size }
+  if digit_string(edit number) is none or number.at != cursor.at { return none }
+
+  // The number ends here, so any group that follows is one that it had no room for.
+  if eat_phone_group(edit number, "") is none { return none }
+  cursor.eat("-")
+  sure(:apart, ", ")
 }
 
 pub fn emergency_number(edit cursor: Cursor) -> Readings? {

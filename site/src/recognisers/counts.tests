@@ -73,3 +73,6 @@ expect said("in her 80s") == "in her eighties"
 
 // The page used to write this mark for an age group, and saved copy may still have it.
 expect said("over-50s[year]") == "over-fifties" and to_check("over-50s[year]").is_empty()
+
+expect said("0345 988 1188 10-11pm").ends_with("eight, ten to eleven P-M")
+expect said("0800 555 111 8-11pm").ends_with("one, eight to eleven P-M")
