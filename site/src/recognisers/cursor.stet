@@ -54,17 +54,22 @@ pub fn Cursor.eat_whole(edit self, expected: Str) -> ignorable Bool {
 }
 
 // Takes the space between two words of a sentence. A line break counts if the line was only
-// wrapped, which shows as a small letter at the start of the next.
+// wrapped, which shows as no stop at its end and a small letter at the start of the next.
 pub fn Cursor.eat_gap(edit self) -> ignorable Bool {
   start = @at
   @eat_while(is_space)
   var next_line = copy self
   if next_line.eat("\n") {
     next_line.eat_while(is_space)
-    if next_line.sees(unicode.is_lower) { @at = next_line.at }
+    if next_line.sees(unicode.is_lower) and not @follows_stop() { @at = next_line.at }
   }
 
   @at > start
+}
+
+fn Cursor.follows_stop(self) -> Bool {
+  line = unicode.split_suffix_where(@before(), c => is_space(c) or is_closer(c)).0
+  Cursor { text: line, at: line.size }.follows(is_stop)
 }
 
 // Takes an abbreviation's full stop if the sentence plainly goes on after it.
@@ -104,6 +109,8 @@ pub fn starts_with(text: Str, test: fn(Char) -> Bool) -> Bool {
 pub fn is_letter(c: Char) -> Bool { unicode.is_letter(c) or unicode.mark_category(c) is not none }
 pub fn is_letter_or_digit(c: Char) -> Bool { c.is_digit() or is_letter(c) }
 pub fn is_space(c: Char) -> Bool { c is ' ' | '\t' | '\r' | '\u{a0}' | '\u{2009}' | '\u{202f}' }
+pub fn is_stop(c: Char) -> Bool { c is '.' | '!' | '?' | '…' }
+pub fn is_closer(c: Char) -> Bool { c is '"' | '\'' | '”' | '’' | ')' | ']' }
 pub fn is_capitalised(word: Str) -> Bool { starts_with(word, unicode.is_upper) }
 
 // A set of words that's asked about without regard to case.

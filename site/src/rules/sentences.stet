@@ -1,6 +1,8 @@
 // Splits copy that has no marks in it into sentences, and each of those into pieces.
 import unicode
-import ../recognisers/cursor { Cursor, is_letter_or_digit, is_space, starts_with }
+import ../recognisers/cursor {
+  Cursor, is_closer, is_letter_or_digit, is_space, is_stop, starts_with,
+}
 import ../recognisers/recognising { Meaning, recognise }
 import ./marks { Span }
 import ./names { StationList }
@@ -80,6 +82,3 @@ fn eat_stop(edit cursor: Cursor) -> Bool {
   // This lets “Why?” she asked stay whole.
   not ((is_quoted or trails_off) and starts_with(next, unicode.is_lower))
 }
-
-fn is_stop(c: Char) -> Bool { c is '.' | '!' | '?' | '…' }
-fn is_closer(c: Char) -> Bool { c is '"' | '\'' | '”' | '’' | ')' | ']' }

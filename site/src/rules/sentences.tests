@@ -20,6 +20,12 @@ test "a line break ends a sentence, unless the line was only wrapped" {
   expect sentences_of("Rain later \nFog on the\ncoast") == ["Rain later", "Fog on the\ncoast"]
 }
 
+test "a line that has a stop ends its sentence, whatever begins the next" {
+  line = each("He said \"no.\"", "“Why?”", "It went on…", "It's £5 approx.", "(It's Li, etc.)")
+  next = each("eBay fell.", "police came.", "Police came.", "20 came.")
+  expect sentences_of(line + each("\n", " \n ", "\r\n") + next) == [line, next]
+}
+
 test "a heading or a blank line begins a story" {
   stories = split("# Floods\nOne.\nTwo.\n\nThree.\n## Sport\n\nFour.", StationList([]))
   expect stories.map(it => it.heading) == ["Floods", none, "", "Sport"]
