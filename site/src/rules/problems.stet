@@ -1,11 +1,12 @@
 // Finds what the producer should look at before the bulletin goes out, apart from doubtful phrases.
 import unicode
 import ../recognisers/abbreviations
-import ../recognisers/cursor { Cursor, Vocabulary, is_capitalised, starts_with }
+import ../recognisers/cursor { Cursor, Vocabulary, is_capitalised }
 import ../recognisers/dates { Month }
 import ./bulletin { Bulletin, Sentence }
 import ./marks { Kind, Mark, Span }
 import ./phrases { Phrase }
+import ./stops
 
 // `span` is in the copy.
 pub data Problem { span: Span, written: Text, advice: Text }
@@ -14,6 +15,17 @@ const not_names = Vocabulary("""
   monday tuesday wednesday thursday friday saturday sunday north south east west council police
   minister prime government chief city county united new sir dame lord lady king queen i'm i've i'll i'd
   """)
+
+const figure_advice =
+  "This figure can't be read with certainty, so it's left as written. Please retype it."
+
+const stop_advice =
+  "This stop isn't taken to end the sentence, so a cut would take what follows too. "
+    + "If it does end it, start a new line. If not, remove the stop."
+
+const line_break_advice =
+  "The next line is taken as part of this sentence, so a cut would take it too. "
+    + "If the sentence ends here, give it a full stop and a new line. If not, join the lines."
 
 pub fn find(read: Bulletin) -> List<Problem> {
   var problems = List<Problem>()
@@ -24,12 +36,15 @@ pub fn find(read: Bulletin) -> List<Problem> {
 
   for sentence in read.sentences {
     for phrase in sentence.phrases {
-      advice = advice_on_phrase(read, sentence, phrase) else continue
-      problems.push(Problem {
-        span: read.marked.in_copy(phrase.span),
-        written: phrase.written,
-        advice,
-      })
+      if phrase.meaning is :unreadable {
+        problems.push(problem_at(read, phrase.span, figure_advice))
+      }
+    }
+
+    // If the sentence really ends sooner, a cut would take the unmarked one after it too.
+    if not sentence.cut.is_marked() { continue }
+    for doubt in stops.find(read.marked.text[sentence.span.start..sentence.span.end]) {
+      problems.push_unique(stop_problem(read, sentence, doubt))
     }
   }
 
@@ -56,24 +71,30 @@ fn is_obeyed(read: Bulletin, mark: Mark) -> Bool {
   if mark.kind is :sense(sense) { phrase.asked == sense } else { phrase.is_rounded }
 }
 
-fn advice_on_phrase(read: Bulletin, sentence: Sentence, phrase: Phrase) -> Text? {
-  if phrase.meaning is :unreadable {
-    return "This figure can't be read with certainty, so it's left as written. Please retype it."
-  }
-
-  // If this stop really ends a sentence, a cut would take the unmarked one after it too.
-  if not sentence.cut.is_marked() or not hides_a_stop(read, sentence, phrase) { return none }
-  "This stop isn't taken to end the sentence, so a cut would take what follows too. "
-    + "If it does end it, start a new line. If not, remove the stop."
+table advice_on_stop(kind: stops.Kind) -> Str {
+  :stop       => stop_advice
+  :line_break => line_break_advice
 }
 
-fn hides_a_stop(read: Bulletin, sentence: Sentence, phrase: Phrase) -> Bool {
-  if phrase.meaning is :plain { return false }
-  if phrase.meaning is :spelled(_) and phrase.written.contains(". ") { return true }
-  stem = phrase.written.strip_suffix(".") else return false
-  if abbreviations.leads_on(stem) and not phrase.has_doubt() { return false }
-  rest = read.marked.text[phrase.span.end..sentence.span.end].trim_start()
-  starts_with(rest, c => unicode.is_upper(c) or c.is_digit())
+// A stop inside a phrase is shown with the whole of it, as in "Jan. 20".
+fn stop_problem(read: Bulletin, sentence: Sentence, doubt: stops.Doubt) -> Problem {
+  word = Span {
+    start: sentence.span.start + doubt.span.start,
+    end: sentence.span.start + doubt.span.end,
+  }
+
+  holder = sentence.phrases.first_where(
+    it => it.meaning is not :plain and it.span.start < word.end <= it.span.end
+  )
+  problem_at(read, holder?.span else word, advice_on_stop(doubt.kind))
+}
+
+fn problem_at(read: Bulletin, span: Span, advice: Str) -> Problem {
+  Problem {
+    span: read.marked.in_copy(span),
+    written: read.marked.text[span.start..span.end],
+    advice,
+  }
 }
 
 // Capitalised words that have no pronunciation. The page offers to add them, and guesses nothing.

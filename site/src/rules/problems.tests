@@ -1,4 +1,5 @@
 import ./helpers { read }
+import ./names
 
 fn flagged(text: Str) -> List<Text> {
   find(read(text)).map(problem => Text(text[problem.span.start..problem.span.end].trim()))
@@ -18,6 +19,20 @@ test "a stop that might end an optional sentence is pointed out" {
   expect flagged("[opt] It's on Mill Dr. Police came.") == ["Dr."]
   expect flagged("It's in the U.S. Prices rose.").is_empty()
   expect flagged("[opt] It's in the U.S.\nPrices rose.").is_empty()
+}
+
+test "a sentence that would be cut with the optional one before it is pointed out" {
+  expect flagged("[opt 1] He said \"no.\" eBay shares fell. The end is here.") == ["\"no.\""]
+  expect flagged("[opt 1] He met the Rev. Police are here.") == ["Rev."]
+  expect flagged("[opt 1] Rain is due\niPhone sales fell.") == ["due"]
+  expect flagged("[opt 1] Rain. [with 1] It's 5[number] in the U.S. adidas fell.") == ["U.S."]
+  expect flagged("He met the Rev. Police are here. Rain is due\niPhone sales fell.").is_empty()
+}
+
+test "a listed name can't hide a stop" {
+  list = names.StationList([names.Entry { name: "Westward Ho!", sounds_like: "HOH" }])
+  found = find(bulletin.read("[opt] It hit Westward Ho! Police are here.", list))
+  expect found.map(problem => problem.written) == ["Westward Ho!"]
 }
 
 test "names that aren't on the list are offered once each" {

@@ -1,5 +1,5 @@
 import test_tabs { css }
-import ../pages { choice, kept, open_timed, open_with, phrase }
+import ../pages { choice, kept, open_timed, open_with, paste_over, phrase }
 
 with test_tabs
 
@@ -60,6 +60,17 @@ test "a figure that can't be read and a mark that does nothing are both listed" 
   tab = open_with("It cost 1,23 [opt 1] in all.")
   expect tab.texts(css(".problem code")) == ["1,23", "[opt 1]"]
   expect tab.texts(css("#open-checks")) == ["2"]
+}
+
+test "a stop that hides a sentence from the cuts is listed, until a new line settles it" {
+  tab = open_timed("[opt 1] He said \"no.\" eBay shares fell. The end is here.", "0:05")
+  tab.type("Pace", "80")
+  tab.press("enter")
+  expect kept(tab) == ["The end is here."]
+  expect tab.texts(css("#open-checks, .problem code")) == ["1", "\"no.\""]
+  paste_over(tab, "[opt 1] He said \"no.\"\neBay shares fell. The end is here.")
+  expect kept(tab) == ["eBay shares fell.", "The end is here."]
+  expect tab.is_visible("Nothing is in doubt.")
 }
 
 test "a double click settles one doubt, and not the one that moves up under the pointer" {

@@ -1,0 +1,121 @@
+// Takes a second look at a sentence, for places where it may really have ended. This goes by the
+// text alone, and doubts every stop and line break that it can't explain. So no guess that a
+// recogniser makes, now or later, can hide a sentence inside another.
+import unicode
+import ../recognisers/abbreviations
+import ../recognisers/cursor {
+  Cursor, Vocabulary, is_capitalised, is_closer, is_letter, is_letter_or_digit, is_space, is_stop,
+  starts_with,
+}
+import ./marks { Span }
+
+// In small letters, these go on with a sentence. Any other word may be a name, like "adidas".
+const joining_words = Vocabulary("""
+  a an the and or but of to in on at by for from with as that which who he she they is was are were
+  has have had will said says asked today tonight tomorrow yesterday
+  """)
+
+const determiners = Vocabulary("a an the his her its their our my your this that every no")
+const web_endings = Vocabulary("com co org net gov ac uk")
+
+pub type Kind = stop | line_break
+
+// `span` is the word that would be the sentence's last, along with its stop.
+pub data Doubt { span: Span, kind: Kind }
+
+pub fn find(sentence: Str) -> List<Doubt> {
+  var doubts = List<Doubt>(), here = Cursor { text: sentence }
+  while not here.is_done() {
+    if doubt_at(here) is some(kind) { doubts.push(Doubt { span: last_word(here), kind }) }
+    here.eat_char()
+  }
+
+  doubts
+}
+
+fn doubt_at(here: Cursor) -> Kind? {
+  if not here.sees(c => is_stop(c) or is_line_break(c)) { return none }
+  if not has_words(here.before()) or not has_words(here.rest()) { return none }
+  if here.sees(is_line_break) {
+    return if is_left_hanging(here) or goes_on(here) { none } else { :line_break }
+  }
+
+  var after = here
+  after.eat_char()
+  if after.sees(is_stop) or is_inside_word(here, after) or is_leading_on(here) { return none }
+  after.eat_while(is_closer)
+  if after.sees(c => c is ',' | ';' | ':') or goes_on(after) { none } else { :stop }
+}
+
+// "“Why?” she asked". A small letter says nothing in a sentence that began with one too.
+fn goes_on(after: Cursor) -> Bool {
+  var ahead = after
+  ahead.eat_while(is_blank)
+  next = ahead.eat_word()
+  is_capitalised(unicode.split_prefix_where(after.text, c => not is_letter(c)).1)
+    and next == next.lower_ascii()
+    and joining_words.has(next)
+    and not ahead.sees(c => c == '-' or c.is_digit())
+}
+
+// A line that ends in a comma or "the" was only wrapped.
+fn is_left_hanging(line_end: Cursor) -> Bool {
+  span = last_word(line_end)
+  word = line_end.text[span.start..span.end]
+  word is "a" | "an" | "the" | "and" | "or" or word.ends_with(",")
+}
+
+// The stops in "2.5", ".5", "U.S", "a.m" and "www.example.com".
+fn is_inside_word(stop: Cursor, after: Cursor) -> Bool {
+  if not stop.rest().starts_with(".") { return false }
+  if after.sees(c => c.is_digit()) {
+    return stop.follows(c => c.is_digit() or is_space(c) or c is '(' | '£' | '$' | '€')
+  }
+
+  before = unicode.split_suffix_where(stop.before(), is_letter_or_digit).1
+  next = unicode.split_prefix_where(after.rest(), is_letter_or_digit).0
+  (before.size == 1 and starts_with(before, is_letter) and next.size == 1)
+    or (before == "www" and not next.is_empty())
+    or (starts_with(next, unicode.is_lower) and web_endings.has(next))
+}
+
+// Nearly any title can be a sentence's last word, as in "He was made Sgt." or "She saw the Dr.".
+fn is_leading_on(stop: Cursor) -> Bool {
+  if not stop.rest().starts_with(".") { return false }
+  (earlier, word) = unicode.split_suffix_where(stop.before(), c => is_letter(c) or c == '.')
+  if not has_words(earlier) { return abbreviations.leads_on(word) }
+  previous = Cursor { text: earlier, at: earlier.size }.word_before()
+  match word {
+    "e.g" | "i.e" | "vs" | "v" => true
+    "Mr" | "Mrs" | "Ms" => not determiners.has(previous)
+    "Dr" => not may_be_a_noun(earlier.cut_last(',').1 else earlier, previous)
+    else => false
+  }
+}
+
+// "Dr" is a noun in "his family Dr", "Li's Dr", "Mill Dr" and "5th Dr".
+fn may_be_a_noun(clause: Str, previous: Str) -> Bool {
+  determiners.is_used_in(clause)
+    or clause.contains("'s ")
+    or clause.contains("’s ")
+    or (is_capitalised(previous) and not abbreviations.openers.has(previous))
+    or previous is "st" | "nd" | "rd" | "th"
+}
+
+fn last_word(here: Cursor) -> Span {
+  var ahead = here
+  ahead.eat_while(c => is_stop(c) or is_closer(c))
+  through = unicode.split_suffix_where(ahead.before(), is_blank).0
+  Span {
+    start: unicode.split_suffix_where(through, c => not is_blank(c)).0.size,
+    end: through.size,
+  }
+}
+
+fn has_words(text: Str) -> Bool { text.chars.any(is_letter_or_digit) }
+fn is_blank(c: Char) -> Bool { is_space(c) or is_line_break(c) }
+
+// Copy that's pasted from a word processor may have any of these.
+fn is_line_break(c: Char) -> Bool {
+  c is '\n' | '\u{b}' | '\u{c}' | '\u{85}' | '\u{2028}' | '\u{2029}'
+}
