@@ -1,0 +1,196 @@
+// Follows sentences all the way from the copy to the script that's handed out, to see that none is
+// lost unless it was marked. The copy is built from known sentences, so the page isn't asked where
+// they end.
+import ./helpers { read }
+import ./problems
+import ./script
+import ./timing { Pace, Slot }
+
+fn handed_out(text: Str, slot: Slot, pace: Pace) -> Text {
+  script.fit(read(text), slot, pace).as_text()
+}
+
+const endings: List<Text> = [
+  "rained.",
+  "rained!",
+  "rained?",
+  "rained...",
+  "rained…",
+  "said \"no.\"",
+  "asked “why?”",
+  "went (at last.)",
+  "met the Rev.",
+  "was made Sgt.",
+  "saw his Dr.",
+  "left the Mrs.",
+  "met Amartya Sen.",
+  "is on Mill Dr.",
+  "is on 42nd St.",
+  "is in the U.S.",
+  "chose Plan B.",
+  "left at 6 p.m.",
+  "paid £5 approx.",
+  "left in Jan.",
+  "left on 8 Jan.",
+  "said No.",
+  "met Smith & Co.",
+  "saw pens etc.",
+  "paid £3.5m.",
+  "left in 1984[year].",
+  "is in Cley.",
+  "saw example.com.",
+]
+
+const unstopped_endings: List<Text> = ["rained", "said \"no\"", "paid £5", "is in Cley", "met Mr"]
+
+const beginnings: List<Text> = [
+  "Police", "The", "BBC", "I", "eBay", "iPhone", "adidas", "van Dijk", "al-Qaeda", "école", "Été",
+  "20", "2027", "£5", "“Police”", "(Police)", "Cley", "St John", "km",
+]
+
+// No stop can tell these from one figure or one set of initials, as README.md says.
+fn runs_into(ending: Str, beginning: Str) -> Bool {
+  (ending.ends_with("[year].") and beginning[0].is_digit())
+    or (["U.S.", "B.", "p.m."].any(it => ending.ends_with(it)) and beginning == "I")
+}
+
+fn expect_kept_or_flagged(mark: Str, first: Str, gap: Str, beginning: Str) {
+  lead = "[opt 1] Rain is due. {mark} He {first}"
+  text = "{lead}{gap}{beginning} witnesses spoke. This last sentence fills the whole slot."
+  kept = handed_out(text, 5, 80)
+  expect not kept.contains("He ") and kept.contains("This last sentence")
+  is_flagged = problems.find(read(text)).any(it => it.span.start < lead.size <= it.span.end)
+  expect kept.contains("witnesses") or is_flagged
+}
+
+test "an unmarked sentence after one that's cut is read, or the stop between them is flagged" {
+  set_time_limit(120s)
+  mark = each("[opt 2]", "[with 1]")
+  for ending in endings {
+    for beginning in beginnings {
+      for gap in [" ", "\u{a0}", "\u{2028}", ""] {
+        if gap.is_empty() and runs_into(ending, beginning) { continue }
+        expect_kept_or_flagged(mark, ending, gap, beginning)
+      }
+    }
+  }
+}
+
+test "so is one after a line that has no stop" {
+  for ending in unstopped_endings {
+    for beginning in beginnings {
+      for gap in ["\n", " \r\n ", "\n\n", "\u{b}", "\u{2028}"] {
+        expect_kept_or_flagged("[opt 2]", ending, gap, beginning)
+      }
+    }
+  }
+}
+
+test "a stop and a new line always part two sentences, as the flag advises" {
+  for ending in endings {
+    for beginning in beginnings {
+      text = "[opt 1] He {ending}\n{beginning} witnesses spoke."
+      expect read(text).candidates().map(it => it.rank) == [some(1), none]
+      expect problems.find(read(text)).is_empty()
+    }
+  }
+}
+
+type Number = Int where 1 <= it <= 3
+type Length = Int where 0 <= it <= 9
+type Optional = no | bare | numbered(Number)
+type Gap = space | line | story | heading
+data Drawn { optional: Optional, goes_with: List<Number>, length: Length, gap: Gap }
+type Story = List<Drawn> where it.size <= 8
+type ShortSlot = Int where 5 <= it <= 25
+
+const first_words: List<Text> = ["Ants", "Bees", "Cats", "Dogs", "Eels", "Fish", "Geese", "Hens"]
+
+// "21" is spoken as two words, so this has `length` and three.
+fn words_of(at: Int, sentence: Drawn, figure: Str) -> Text {
+  "{first_words[at]} {figure}{" go".repeat(sentence.length)}."
+}
+
+fn copy_of(story: Story) -> Text {
+  var text = ""
+  for at, sentence in story {
+    match sentence.optional {
+      :no => {}
+      :bare => text.add("[opt] ")
+      :numbered(number) => text.add("[opt {number}] ")
+    }
+
+    for number in sentence.goes_with { text.add("[with {number}] ") }
+    text.add(words_of(at, sentence, "21"))
+    text.add(match sentence.gap {
+      :space => " "
+      :line => "\n"
+      :story => "\n\n"
+      :heading => "\n# Next\n"
+    })
+  }
+
+  text
+}
+
+// This and `model_kept` are written from the table of marks in README.md.
+fn model_needs(story: Story, at: Int, number: Number) -> Int? {
+  for other in reverse 0..at {
+    if story[other].optional == :numbered(number) { return other }
+  }
+
+  for other in at + 1..story.size {
+    if story[other].optional == :numbered(number) { return other }
+  }
+
+  none
+}
+
+fn model_kept(story: Story, slot: Int, pace: Int) -> List<Int> {
+  var kept = List.filled_by(story.size, at => at)
+  for turn in [Optional.numbered(1), :numbered(2), :numbered(3), :bare] {
+    for at in reverse 0..story.size {
+      if kept.sum(it => story[it].length + 3) * 60 <= slot * pace { return kept }
+      if story[at].optional == turn { kept.retain(it => it != at) }
+      for _ in story {
+        before = copy kept
+        kept.retain(it => story[it].goes_with.all(number => {
+          before.has(model_needs(story, it, number) else it)
+        }))
+      }
+    }
+  }
+
+  kept
+}
+
+test "the script has just the sentences that a plain model keeps, and their time" (
+  story: Story,
+  slot: ShortSlot,
+  pace: Pace,
+) {
+  kept = model_kept(story, slot, pace)
+  seconds = (kept.sum(at => story[at].length + 3) * 60 + pace - 1) / pace
+  lines = handed_out(copy_of(story), slot, pace).lines().map(line => Text(line))
+  expect lines.filter(line => line is not "" | "[Next]")
+    == kept.map(at => words_of(at, story[at], "twenty-one"))
+      + ["[Runs {seconds / 60}:{(seconds % 60).zero_pad(2)}]"]
+}
+
+type Scrap = Int where 0 <= it < 20
+
+const scraps: List<Text> = [
+  "Rain", "fell", "é", "20", "1984", "£", "m", "Dr", "Jan", "Cley", " ", " ", "\n", "\n", ".", "”",
+  "#", "# ", "-", ",",
+]
+
+test "nothing is left out of the sentences but spaces and headings" (picks: List<Scrap>) {
+  text = picks.map(at => scraps[at]).join("")
+  lines = text.lines().filter(line => {
+    after = line.trim_start().trim_start_chars(ascii_set("#"))
+    not (line.trim_start().starts_with("#") and after.starts_with(" "))
+  })
+
+  written = read(text).phrases().map(phrase => phrase.written).join("")
+  expect written.words().list().join("") == lines.join(" ").words().list().join("")
+}
