@@ -14,6 +14,12 @@ expect said("100 million 20") == "one hundred million, twenty"
 expect said(each("20 5-year-olds", "20 five-year-olds", "twenty 5-year-olds"))
   == "twenty, five-year-olds"
 
+expect said(each("20 2nd-hand cars", "20 second-hand cars", "twenty 2nd-hand cars"))
+  == "twenty, second-hand cars"
+
+expect said("a 20 second delay for 1 third of them")
+  == "a twenty second delay for one third of them"
+
 test "a figure that makes no sense is left alone, and not guessed at" {
   figure = each("1,23", "1.500.000", "12,34,567", "0,500", "1,000,000,000,000,000")
   expect said(figure) == figure

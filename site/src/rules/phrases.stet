@@ -12,6 +12,11 @@ const counting_words = Vocabulary("""
   sixteen seventeen eighteen nineteen twenty thirty forty fifty sixty seventy eighty ninety
   """)
 const large_numbers = Vocabulary("hundred thousand million billion trillion")
+const ordinal_words = Vocabulary("""
+  first second third fourth fifth sixth seventh eighth ninth tenth eleventh twelfth thirteenth
+  fourteenth fifteenth sixteenth seventeenth eighteenth nineteenth twentieth thirtieth fortieth
+  fiftieth sixtieth seventieth eightieth ninetieth
+  """)
 
 // `asked` is the sense that the producer has chosen, if it's one that this phrase can have.
 pub data Phrase {
@@ -82,9 +87,13 @@ fn singular(words: Str) -> Text {
 fn runs_together(before: Str, after: Str) -> Bool {
   last = Cursor { text: before, at: before.size }.word_before()
   next = Cursor { text: after }.word_after()
-  starts_with(after, is_space)
-    and counting_words.has(next)
-    and (counting_words.has(last) or large_numbers.has(last))
+  if not starts_with(after, is_space) { return false }
+  if counting_words.has(next) { return counting_words.has(last) or large_numbers.has(last) }
+
+  // "20 1st-class stamps" aren't twenty-first class, but "a 20 second delay" needs no pause.
+  ordinal_words.has(next)
+    and not after.trim_start().starts_with("second ")
+    and (large_numbers.has(last) or (counting_words.has(last) and last.ends_with("ty")))
 }
 
 fn capitalised(words: Str) -> Text {

@@ -1,5 +1,7 @@
-// Follows figures all the way from the copy to the spoken text, and reads that text back with a
-// plain English parser that shares nothing with the page.
+// Follows figures all the way from the copy to the spoken text, and reads that text back.
+import ./english {
+  parse, parse_decimal, parse_measures, parse_ordinal, parse_plural, parse_year, value_of, without,
+}
 import ./helpers { said, to_check }
 
 type Whole = Int where 0 <= it <= 999_999_999_999_999
@@ -8,74 +10,17 @@ type Cents = Int where 0 <= it <= 99
 type Sixtieths = Int where 0 <= it <= 59
 type Digit = Int where 0 <= it <= 9
 
-const english = """
-  zero=0 one=1 two=2 three=3 four=4 five=5 six=6 seven=7 eight=8 nine=9 ten=10 eleven=11 twelve=12
-  thirteen=13 fourteen=14 fifteen=15 sixteen=16 seventeen=17 eighteen=18 nineteen=19 twenty=20
-  thirty=30 forty=40 fifty=50 sixty=60 seventy=70 eighty=80 ninety=90 hundred=100 thousand=1000
-  million=1000000 billion=1000000000 trillion=1000000000000 and=0 oh=0
-  """
-
-fn value_of(word: Str) -> Int {
-  for pair in english.words() {
-    if pair.strip_prefix("{word}=") is some(value) { return value.to_int() else break }
-  }
-
-  panic("{word} isn't a number word")
-}
-
-fn parse(words: Str) -> Int {
-  var total = 0, group = 0
-  for word in words.replace("-", " ").words() {
-    match value_of(word) {
-      100 => group *= 100
-      value if value > 100 => (total, group) = (total + group * value, 0)
-      value => group += value
-    }
-  }
-
-  total + group
-}
-
-// Writes "three point one four" as "3.14".
-fn parse_decimal(words: Str) -> Text {
-  (whole, some(places)) = words.cut_text(" point ") else return "{parse(words)}"
-  "{parse(whole)}." + places.words().list().map(word => "{value_of(word)}").join("")
-}
-
-fn without(words: Str, ending: Str) -> Text {
-  words.strip_suffix(ending) else panic("{words} doesn't end with {ending}")
-}
-
-// Writes "six feet one inch" as ["6 feet", "1 inch"]. Any word that isn't a number is a unit.
-fn parse_measures(words: Str) -> List<Text> {
-  var measures = List<Text>(), number = List<Text>()
-  for word in words.replace(",", "").replace("-", " ").words() {
-    if word == "point" or english.words().list().any(pair => pair.starts_with("{word}=")) {
-      number.push(word)
-    } else {
-      measures.push("{parse_decimal(number.join(" "))} {word}")
-      number.clear()
-    }
-  }
-
-  if number.is_empty() { measures } else { panic("{words} ends without a unit") }
-}
-
-fn parse_plural(words: Str) -> Int {
-  if words.ends_with("ties") { return parse(without(words, "ies") + "y") }
-  if words.ends_with("xs") or words.ends_with("ys") or words.ends_with(" s") {
-    panic("{words} is misspelt")
-  }
-
-  parse(without(words, if words.ends_with("xes") { "es" } else { "s" }))
-}
-
 fn joined(digits: [Digit]) -> Text { digits.map(digit => "{digit}").join("") }
 
+// Drawn numbers lean toward small ones, and this has something in most of its groups.
+fn dense(groups: [Small]) -> Int {
+  var value = 0
+  for group in groups { value = value * 1000 + group }
+  value
+}
+
 test "a whole number keeps its value" (number: Whole, groups: [Small; 5]) {
-  var dense = 0
-  for group in groups { dense = dense * 1000 + group }
-  for value in [number, dense] {
+  for value in [number, dense(groups)] {
     expect parse(said("{value.with_commas()}[number]")) == value
     expect parse(said("{value}[number]")) == value
   }
@@ -87,13 +32,7 @@ test "every number up to 2,200 keeps its value" {
 
 test "every year keeps its value" {
   for year in 1000..=2099 {
-    words = said("in {year}").trim_prefix("in ")
-    if words.contains("thousand") or words.contains("hundred") {
-      expect parse(words) == year
-    } else {
-      (century, rest) = words.cut(' ')
-      expect parse(century) * 100 + parse(rest else "") == year
-    }
+    expect parse_year(said("in {year}").trim_prefix("in ")) == year
   }
 }
 
@@ -186,6 +125,44 @@ test "a weight or a height keeps its fraction too" (large: Small, whole: Leading
       expect to_check(text).is_empty()
       expect parse_measures(said(text).replace(" and {part}", "")) == measures + ["{whole} {unit}"]
       expect said(text).ends_with(" and {part} {unit}")
+    }
+  }
+}
+
+fn ordinal_of(value: Int) -> Text {
+  ending = match value % 10 {
+    _ if 11 <= value % 100 <= 13 => "th"
+    1 => "st"
+    2 => "nd"
+    3 => "rd"
+    else => "th"
+  }
+
+  "{value}{ending}"
+}
+
+test "every ordinal up to 2,200 keeps its value, and isn't in doubt" {
+  for value in 1..=2200 {
+    text = "the {ordinal_of(value)} time"
+    expect parse_ordinal(without(said(text).trim_prefix("the "), " time")) == value
+    expect to_check(text).is_empty()
+  }
+}
+
+test "so does any ordinal, with commas or in capitals" (number: Whole, groups: [Small; 5]) {
+  for value in [number, dense(groups)] {
+    ending = ordinal_of(value).last_bytes(2)
+    expect parse_ordinal(said("{value.with_commas()}{ending}")) == value
+    expect parse_ordinal(said("{value}{ending.upper_ascii()}")) == value
+  }
+}
+
+test "an ordinal doesn't run into the figure before it" {
+  for count in [20, 90, 100, 120, 3000] {
+    for place in 1..=100 {
+      (first, second) = without(said("{count} {ordinal_of(place)}-class"), "-class").cut_text(", ")
+      expect second is not none
+      expect (parse(first), parse_ordinal(second else "")) == (count, place)
     }
   }
 }
