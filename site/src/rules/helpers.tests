@@ -29,3 +29,24 @@ pub fn doubts(text: Str) -> List<Text> {
 pub fn to_check(text: Str) -> List<Text> {
   problems.find(read(text)).map(problem => problem.written) + doubts(text)
 }
+
+// Every reading of the first phrase that has any, whether it's in doubt or not.
+pub fn offered(text: Str) -> List<Text> {
+  for phrase in read(text).phrases() {
+    if phrase.meaning is :spelled(readings) { return readings.all.map(it => it.words) }
+  }
+
+  []
+}
+
+pub fn ordinal_of(value: Int) -> Text {
+  ending = match value % 10 {
+    _ if 11 <= value % 100 <= 13 => "th"
+    1 => "st"
+    2 => "nd"
+    3 => "rd"
+    else => "th"
+  }
+
+  "{value}{ending}"
+}

@@ -2,7 +2,7 @@
 import ./english {
   parse, parse_decimal, parse_measures, parse_ordinal, parse_plural, parse_year, value_of, without,
 }
-import ./helpers { said, to_check }
+import ./helpers { ordinal_of, said, to_check }
 
 type Whole = Int where 0 <= it <= 999_999_999_999_999
 type Small = Int where 0 <= it <= 999
@@ -127,18 +127,6 @@ test "a weight or a height keeps its fraction too" (large: Small, whole: Leading
       expect said(text).ends_with(" and {part} {unit}")
     }
   }
-}
-
-fn ordinal_of(value: Int) -> Text {
-  ending = match value % 10 {
-    _ if 11 <= value % 100 <= 13 => "th"
-    1 => "st"
-    2 => "nd"
-    3 => "rd"
-    else => "th"
-  }
-
-  "{value}{ending}"
 }
 
 test "every ordinal up to 2,200 keeps its value, and isn't in doubt" {
