@@ -47,7 +47,9 @@ pub fn race(edit cursor: Cursor) -> Readings? {
 // "14:30" is a time after "at", but it might also be how long a race took.
 pub fn with_colons(edit cursor: Cursor) -> Readings? {
   is_introduced = before_times.has(cursor.word_before())
-  is_padded = cursor.rest().starts_with("0")
+
+  // "00:45" is from a timetable, but "0:45" may be from a stopwatch.
+  is_padded = cursor.rest().starts_with("0") and not cursor.rest().starts_with("0:")
   first = try eat_number(edit cursor, 0, 59)
   if not cursor.eat(":") { return none }
   second = try eat_sixtieths(edit cursor)
@@ -60,7 +62,7 @@ pub fn with_colons(edit cursor: Cursor) -> Readings? {
   }
 
   length = Sense.duration.as("{count(first, "minute")} {count(second, "second")}")
-  if first > 23 { return choice(length, []) }
+  if (first, second) > (24, 0) { return choice(length, []) }
   time = Sense.time.as(say_time(first, second, is_padded))
   choice(time, [length], is_doubtful: not is_introduced and not is_padded)
 }
@@ -83,9 +85,9 @@ pub fn with_stop(edit cursor: Cursor) -> Readings? {
 
 // "7:30" doesn't say which half of the day it's in, but "07:30" and "19:30" do.
 fn say_time(hour: Whole, minutes: Whole, is_padded: Bool) -> Text {
-  if minutes == 0 and hour == 0 { return "midnight" }
+  if minutes == 0 and hour % 24 == 0 { return "midnight" }
   on_dial = say_whole(if hour % 12 == 0 { 12 } else { hour % 12 })
-  half = if hour > 12 { " P-M" } else if is_padded { " A-M" } else { "" }
+  half = if hour > 12 { " P-M" } else if is_padded or hour == 0 { " A-M" } else { "" }
   if minutes > 0 { return "{on_dial} {say_pair(minutes)}{half}" }
   if half.is_empty() { "{on_dial} o'clock" } else { on_dial + half }
 }

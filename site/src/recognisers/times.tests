@@ -10,6 +10,7 @@ expect said("at 7:30 or at 12:00") == "at seven thirty or at twelve o'clock"
 expect said("5 amps") == "five amps"
 expect doubts("at 14:30").is_empty()
 expect doubts("in 3:01") == ["three oh one / three minutes one second"]
+expect doubts("won by 0:45") == ["twelve forty-five A-M / zero minutes forty-five seconds"]
 expect doubts("at 7.30") == ["seven thirty / seven point three zero"]
 expect doubts("up 7.30") == ["seven point three zero / seven thirty"]
 expect doubts("at 7.30%").is_empty()

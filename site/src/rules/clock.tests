@@ -1,0 +1,117 @@
+// Tries every time on the clock, and reads each back from the script.
+import ./english { parse, parse_measures, parse_pair }
+import ./helpers { offered, said, to_check }
+
+type Half = unsaid | morning | afternoon
+type Hours = Int where 0 <= it <= 59
+type Sixtieths = Int where 0 <= it <= 59
+
+// `hour` is as a dial shows it, from 1 to 12.
+data Time { hour: Int, minute: Int, half: Half }
+
+fn parse_time(words: Str) -> Time {
+  if words == "midnight" { return Time { hour: 12, minute: 0, half: :morning } }
+  for (ending, half) in [(" A-M", Half.morning), (" P-M", :afternoon), (" o'clock", :unsaid)] {
+    if words.strip_suffix(ending) is some(start) { return parse_dial(start, half) }
+  }
+
+  if not words.has(' ') { panic("{words} is only a number") }
+  parse_dial(words, :unsaid)
+}
+
+fn parse_dial(words: Str, half: Half) -> Time {
+  (hour, minutes) = words.cut(' ')
+  Time { hour: parse(hour), minute: minutes.map(it => parse_pair(it)) else 0, half }
+}
+
+fn time_in(text: Str) -> Time { parse_time(said("at {text}").trim_prefix("at ")) }
+
+// A script mustn't add a half of the day that the copy didn't give, or drop one that it did.
+fn time_for(hours: Str, minute: Int) -> Time {
+  hour = hours.to_int() else panic("it's all digits")
+  Time {
+    hour: (hour + 11) % 12 + 1,
+    minute,
+    half: if hour >= 13 { :afternoon } else if hours.starts_with("0") { :morning } else { :unsaid },
+  }
+}
+
+test "every time with am or pm keeps its hour, its minutes and its half of the day" {
+  (ending, half) = each(
+    ("am", Half.morning),
+    (" a.m.", Half.morning),
+    ("PM", Half.afternoon),
+    (" pm", Half.afternoon),
+    ("p.m", Half.afternoon),
+  )
+  for hour in 1..=12 {
+    for minute in 0..60 {
+      var starts: List<Text> = [
+        "{hour}:{minute.zero_pad(2)}",
+        "{hour.zero_pad(2)}.{minute.zero_pad(2)}",
+      ]
+      if minute == 0 { starts.push("{hour}") }
+      for start in starts {
+        text = "{start}{ending} today"
+        expect parse_time(said(text).trim_suffix(" today")) == Time { hour, minute, half }
+        expect to_check(text).is_empty()
+      }
+    }
+  }
+}
+
+test "every time on the 24-hour clock is the same time on the dial" {
+  for hour in 0..24 {
+    for minute in 0..60 {
+      for hours in ["{hour}", hour.zero_pad(2)] {
+        text = "{hours}:{minute.zero_pad(2)}"
+        expect time_in(text) == time_for(hours, minute) and to_check("at {text}").is_empty()
+        if hour > 0 {
+          expect time_in(text.replace(":", ".")) == time_for(hours, minute)
+        }
+      }
+    }
+  }
+}
+
+test "24:00 is midnight" {
+  expect time_in("24:00") == Time { hour: 12, minute: 0, half: :morning }
+}
+
+test "a time that may be a length of time offers that too, and is in doubt" {
+  for first in 0..60 {
+    for second in 0..60 {
+      text = "won by {first}:{second.zero_pad(2)}"
+      readings = offered(text)
+      expect parse_measures(readings.last() else "")
+        == [first.with_noun("minute", "minutes"), second.with_noun("second", "seconds")]
+      is_on_clock = first < 24 or (first, second) == (24, 0)
+      expect readings.size == (if is_on_clock { 2 } else { 1 })
+      expect to_check(text).size == readings.size - 1
+    }
+  }
+}
+
+test "hours, minutes and seconds each keep their figure" (
+  hours: Hours,
+  minutes: Sixtieths,
+  seconds: Sixtieths,
+) {
+  expect parse_measures(said("{hours}:{minutes.zero_pad(2)}:{seconds.zero_pad(2)}")) == [
+    hours.with_noun("hour", "hours"),
+    minutes.with_noun("minute", "minutes"),
+    seconds.with_noun("second", "seconds"),
+  ]
+}
+
+type Hour = Int where 0 <= it <= 23
+
+test "both ends of a stretch of time keep their times" (
+  start: (Hour, Sixtieths),
+  end: (Hour, Sixtieths),
+) {
+  (first, last) = (start.0.zero_pad(2), end.0.zero_pad(2))
+  (from, to) = said("{first}:{start.1.zero_pad(2)}-{last}:{end.1.zero_pad(2)}").cut_text(" to ")
+  expect parse_time(from) == time_for(first, start.1)
+  expect parse_time(to else "") == time_for(last, end.1)
+}
