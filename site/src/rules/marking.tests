@@ -1,3 +1,4 @@
+import ../recognisers/readings { Reading }
 import ./helpers { read }
 
 test "a reading replaces the one before it, and leaves a request for rounding" {
@@ -14,6 +15,12 @@ test "a dependent sentence follows its own when the numbers change" {
 
 test "a mark that named nothing doesn't latch on to a new optional sentence" {
   expect set_optional(read("One. [with 1] Two."), 0, true) == "[opt 1] One. Two."
+}
+
+test "a stray mark at the start of a sentence doesn't join it to the one before" {
+  before = read("It rose by 2. [opt 4] [round]149 came.")
+  expect reorder(before, [1]) == "It rose by 2. [opt 1] 149 came."
+  expect set_optional(before, 1, false) == "It rose by 2. 149 came."
 }
 
 type Position = Int where 0 <= it < 5
@@ -44,6 +51,119 @@ test "the marks in the copy always say what was decided" (steps: List<Step>) {
     expect now.marked.text == words and cut_order(now.candidates()) == order
     for at, candidate in now.candidates() {
       expect candidate.needs == needs.filter(pair => pair.0 == at).map(pair => pair.1)
+    }
+  }
+}
+
+// Copy is drawn from these. Some of the marks land where they do nothing, as typed ones may.
+const scraps: List<Text> = [
+  "It rained", "In 1984", "5.26m", "£2,487,300", "12 300", "won 1-3", "at 7.30", "3/4/27", "149%",
+  "the WHO", "Dr. Li", "Bury St Edmunds", "No. 10", "M&S", "Cley", "Été", "1,23", "“Why?”",
+  "[the minister]", " ", " ", " and ", ". ", ". ", ". ", ".", "\n", "\n\n", "\n# Top\n", "[round]",
+  "[year]", "[number]", " [million]", "[opt] ", ". [opt 2] ", ". [opt 2] ", ". [with 2] ",
+]
+
+type Scrap = Int where 0 <= it < 37
+type Scraps = List<Scrap> where 4 <= it.size <= 24
+
+// Each number is taken round the sentences, phrases or readings that there are.
+type Decision =
+  | optional(u8, Bool)
+  | depend(u8, u8, Bool)
+  | move(u8, u8)
+  | pick(u8, u8)
+  | round(u8, Bool)
+
+// What's been decided, kept beside the copy and not in it.
+data Decided {
+  order: List<Int>,
+  needs: List<List<Int>>,
+  asked: List<Sense?>,
+  wants_rounding: List<Bool>,
+}
+
+fn spelled(now: Bulletin) -> List<Phrase> { now.phrases().filter(it => it.meaning is :spelled(_)) }
+
+fn readings_of(phrase: Phrase) -> List<Reading> {
+  :spelled(readings) = phrase.meaning else panic("only spelled phrases are decided on")
+  readings.all
+}
+
+// Makes the decision in both places, and returns the new copy. It's none if there's nothing to do.
+fn decide(edit decided: Decided, now: Bulletin, decision: Decision) -> Text? {
+  (count, phrases) = (now.sentences.size, spelled(now))
+  match decision {
+    :optional(sentence, is_on) => {
+      if count == 0 { return none }
+      at = Int(sentence) % count
+      decided.order.retain(other => other != at)
+      if is_on { decided.order.push(at) }
+      for edit needs in decided.needs { needs.retain(other => is_on or other != at) }
+      set_optional(now, at, is_on)
+    }
+    :depend(sentence, place, is_on) => {
+      if decided.order.is_empty() { return none }
+      (at, needed) = (Int(sentence) % count, decided.order[Int(place) % decided.order.size])
+      if at == needed { return none }
+      decided.needs[at].retain(other => other != needed)
+      if is_on { decided.needs[at].push(needed) }
+      set_dependency(now, at, needed, is_on)
+    }
+    :move(from, to) => {
+      size = decided.order.size
+      if size == 0 { return none }
+      moved = decided.order.remove(Int(from) % size)
+      decided.order.insert(Int(to) % size, moved)
+      reorder(now, decided.order)
+    }
+    :pick(phrase, reading) => {
+      if phrases.is_empty() { return none }
+      at = Int(phrase) % phrases.size
+      all = readings_of(phrases[at])
+      sense = all[Int(reading) % all.size].sense
+      decided.asked[at] = sense
+      choose(now, phrases[at], sense)
+    }
+    :round(phrase, is_on) => {
+      if phrases.is_empty() { return none }
+      at = Int(phrase) % phrases.size
+      decided.wants_rounding[at] = is_on
+      set_rounding(now, phrases[at], is_on)
+    }
+  }
+}
+
+test "in any copy, a decision changes what was decided and nothing else" (
+  picks: Scraps,
+  decisions: List<Decision>,
+) {
+  set_time_limit(120s)
+  first = read(picks.map(at => scraps[at]).join(""))
+  var now = copy first
+  var decided = Decided {
+    order: cut_order(first.candidates()),
+    needs: first.candidates().map(it => it.needs),
+    asked: spelled(first).map(it => it.asked),
+    wants_rounding: spelled(first)
+      .map(it => first.marked.marks.has(Mark { at: it.span.end, kind: :round })),
+  }
+
+  for decision in decisions {
+    now = read(decide(edit decided, now, decision) else continue)
+    expect now.marked.text == first.marked.text
+    expect cut_order(now.candidates()) == decided.order
+    expect now.candidates().map(it => it.needs) == decided.needs
+    for at, phrase in spelled(now) {
+      all = readings_of(spelled(first)[at])
+      reading = all.first_where(it => it.sense == decided.asked[at]) else all[0]
+      words = if decided.wants_rounding[at] {
+        reading.rounded else reading.words
+      } else {
+        reading.words
+      }
+
+      expect phrase.asked == decided.asked[at]
+      expect phrase.spoken.lower_ascii() == words.lower_ascii()
     }
   }
 }
