@@ -1,5 +1,6 @@
 // The producer's decisions are kept in the copy itself, as marks in square brackets. So they move
 // with their words, and can't drift onto another sentence as she edits.
+import ../recognisers/cursor { Cursor, is_letter_or_digit, starts_with }
 import ../recognisers/readings { Sense }
 
 pub data Span { start: Size, end: Size }
@@ -57,10 +58,13 @@ pub fn read(copy_text: Str) -> Marked {
   for at, byte in copy_text.bytes {
     if byte != '[' { continue }
     (kind, size) = mark_at_start(copy_text[at..]) else continue
+
+    // A mark takes its space with it, unless that would make one figure of "12 [round]300".
     var span = Span { start: at, end: at + size }
     if kind.is_about_cuts() {
-      while copy_text.get(span.end) == ' ' { span.end += 1 }
-    } else {
+      is_in_word = ends_in_word(if at > done { copy_text[..at] } else { marked.text[..] })
+      while not is_in_word and copy_text.get(span.end) == ' ' { span.end += 1 }
+    } else if not starts_with(copy_text[span.end..], begins_word) {
       span.start = done + copy_text[done..at].trim_end_chars(ascii_set(" ")).size
     }
 
@@ -74,13 +78,16 @@ pub fn read(copy_text: Str) -> Marked {
   marked
 }
 
+fn begins_word(c: Char) -> Bool { is_letter_or_digit(c) or c is '£' | '$' | '€' }
+fn ends_in_word(text: Str) -> Bool { Cursor { text, at: text.size }.follows(is_letter_or_digit) }
+
 // Puts marks back into a text that has none.
 pub fn write(text: Str, marks: [Mark]) -> Text {
   var copy_text = "", done = 0
   for mark in marks.sorted_by(mark => mark.at) {
     copy_text.add(text[done..mark.at])
     copy_text.add(mark.kind.written())
-    if mark.kind.is_about_cuts() { copy_text.add(" ") }
+    if mark.kind.is_about_cuts() and not ends_in_word(text[..mark.at]) { copy_text.add(" ") }
     done = mark.at
   }
 

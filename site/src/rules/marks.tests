@@ -27,3 +27,13 @@ test "other brackets are ordinary copy" {
 test "every mark reads back" (kind: Kind) {
   expect read(write("a", [Mark { at: 1, kind }])).marks == [Mark { at: 1, kind }]
 }
+
+test "a mark on the wrong side of a space doesn't join two words" (kind: Kind) {
+  (before, after) = each(("12", "300"), ("cost", "£149"), ("café", "été"))
+  mark = kind.written()
+  marked = read(before + each("{mark} ", " {mark}") + after)
+  expect marked.text == "{before} {after}"
+
+  again = read(write(marked.text, marked.marks))
+  expect (again.text, again.marks) == (marked.text, marked.marks)
+}
