@@ -83,10 +83,10 @@ fn stop_problem(read: Bulletin, sentence: Sentence, doubt: stops.Doubt) -> Probl
     end: sentence.span.start + doubt.span.end,
   }
 
-  holder = sentence.phrases.first_where(
+  phrase_span = sentence.phrases.first_where(
     it => it.meaning is not :plain and it.span.start < word.end <= it.span.end
-  )
-  problem_at(read, holder?.span else word, advice_on_stop(doubt.kind))
+  )?.span
+  problem_at(read, phrase_span else word, advice_on_stop(doubt.kind))
 }
 
 fn problem_at(read: Bulletin, span: Span, advice: Str) -> Problem {
