@@ -42,6 +42,9 @@ pub fn fit(sentences: [Candidate], room: Size) -> List<Int> {
     sentences[at].rank is not none or not sentences[at].needs.is_empty()
   }
 
+  // Nothing is cut from a bulletin that fits.
+  claim if sentences.sum(sentence => sentence.words) <= room { result.is_empty() }
+
   // Nothing is read without a sentence that it depends on.
   claim every at in 0..sentences.size { result.has(at) or not is_orphan(sentences[at], result) }
 

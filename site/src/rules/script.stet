@@ -30,6 +30,16 @@ pub fn fit(read: Bulletin, slot: Slot, pace: Pace) -> Script {
   claim result.seconds <= slot
     or every line in result.lines { line.is_cut or line.sentence.cut.rank is none }
 
+  // The time that's shown is the time of the lines that are kept.
+  claim result.words
+    == result.lines.sum(line => if line.is_cut { 0 } else { line.sentence.cut.words })
+  claim (result.seconds - 1) * pace < result.words * 60 <= result.seconds * pace
+
+  // The cuts are those that cuts.stet chooses for all of the slot, so they stop once it fits.
+  claim every at, line in result.lines {
+    line.is_cut == cuts.fit(read.candidates(), timing.words_that_fit(slot, pace)).has(at)
+  }
+
   candidates = read.candidates()
   gone = cuts.fit(candidates, timing.words_that_fit(slot, pace))
   order = cuts.cut_order(candidates)
@@ -52,6 +62,9 @@ pub fn fit(read: Bulletin, slot: Slot, pace: Pace) -> Script {
 
 // The lines that are read. If a story's first sentence is cut, the next one takes its heading.
 pub fn Script.on_air(self) -> List<Line> {
+  claim result.map(line => line.sentence.phrases)
+    == @lines.filter(line => not line.is_cut).map(line => line.sentence.phrases)
+
   var kept = List<Line>(), heading: Text? = none
   for line in @lines {
     if line.sentence.heading is not none { heading = line.sentence.heading }
