@@ -21,47 +21,105 @@ pub fn Sentence.opening(self) -> Text {
   unicode.truncate(@phrases.map(phrase => phrase.written).join("").replace("\n", " "), 60)
 }
 
+// A sentence is optional just when there's an [opt] at its start, and it has that mark's number.
+spec fn rank_is_as_marked(rank: Int?, marks: [Mark], start: Size) -> Bool {
+  opaque
+  match rank {
+    some(found) => any mark in marks {
+      mark.at == start and mark.kind is :optional(number) and found == (number else last_rank)
+    }
+    none => every mark in marks { not (mark.at == start and mark.kind is :optional(_)) }
+  }
+}
+
+// It depends on just the sentences that are named by a [with] at its start.
+spec fn needs_are_as_marked(
+  needs: [Int],
+  marks: [Mark],
+  start: Size,
+  ranks: [Int?],
+  at: Size,
+) -> Bool {
+  opaque
+  at < ranks.size
+    and every needed in needs {
+      any mark in marks {
+        mark.at == start and mark.kind is :depends(rank) and find_rank(ranks, rank, at) == needed
+      }
+    }
+    and every mark in marks {
+      if mark.at == start
+          and mark.kind is :depends(rank)
+          and find_rank(ranks, rank, at) is some(needed) {
+        needs.has(needed)
+      }
+    }
+}
+
 pub fn read(copy_text: Str, list: StationList) -> Bulletin {
+  spec all_ranks = result.sentences.map(sentence => sentence.cut.rank)
+  claim result.marked == marks.read(copy_text)
+  claim every at, sentence in result.sentences {
+    rank_is_as_marked(sentence.cut.rank, result.marked.marks, sentence.span.start)
+      and needs_are_as_marked(
+        sentence.cut.needs, result.marked.marks, sentence.span.start, all_ranks, at,
+      )
+  }
+
   marked = marks.read(copy_text)
   splits = sentences.split(marked.text, list)
-  leads = splits.map(split => marks_before(split, marked))
-  ranks = leads.map(kinds => rank_in(kinds))
+  ranks = splits.map(split => rank_at(marked, split.span.start))
 
   var found = List<Sentence>()
   for at, split in splits {
+    invariant found.size == at and every earlier, sentence in found {
+      sentence.span == splits[earlier].span
+        and sentence.cut.rank == ranks[earlier]
+        and needs_are_as_marked(
+          sentence.cut.needs, marked.marks, sentence.span.start, ranks, earlier,
+        )
+    }
+
     var sentence = Sentence {
       span: split.span,
       heading: split.heading,
       phrases: phrases.speak(split.pieces, marked),
-      cut: Candidate { words: 0, rank: ranks[at], needs: needs_in(leads[at], ranks, at) },
+      cut: Candidate {
+        words: 0,
+        rank: ranks[at],
+        needs: needs_at(marked, split.span.start, ranks, at),
+      },
     }
 
     sentence.cut.words = phrases.count_words(sentence.spoken())
     found.push(sentence)
   }
 
+  prove found.map(sentence => sentence.cut.rank) == ranks
   Bulletin { marked, sentences: found }
 }
 
 // A cut mark anywhere else is ignored, as there'd be some doubt about which sentence it meant.
-fn marks_before(split: Split, marked: Marked) -> List<Kind> {
-  marked.between(split.span.start, split.span.start).map(mark => mark.kind)
-}
+fn rank_at(marked: Marked, start: Size) -> Int? {
+  claim rank_is_as_marked(result, marked.marks, start)
 
-fn rank_in(kinds: [Kind]) -> Int? {
-  claim (result is none) == not any kind in kinds { kind is :optional(_) }
-
-  for kind in kinds {
-    if kind is :optional(rank) { return rank else last_rank }
+  for mark in marked.between(start, start) {
+    if mark.kind is :optional(rank) { return rank else last_rank }
   }
 
   none
 }
 
-fn needs_in(kinds: [Kind], ranks: [Int?], at: Size) -> List<Int> {
+fn needs_at(marked: Marked, start: Size, ranks: [Int?], at: Size) -> List<Int> {
+  require at < ranks.size
+  claim needs_are_as_marked(result, marked.marks, start, ranks, at)
+
   var needs = List<Int>()
-  for kind in kinds {
-    if kind is :depends(rank) { needs.push_unique(find_rank(ranks, rank, at) else continue) }
+  leading = marked.between(start, start)
+  for done, mark in leading {
+    invariant needs_are_as_marked(needs, leading[..done], start, ranks, at)
+
+    if mark.kind is :depends(rank) { needs.push_unique(find_rank(ranks, rank, at) else continue) }
   }
 
   needs
@@ -72,6 +130,11 @@ fn needs_in(kinds: [Kind], ranks: [Int?], at: Size) -> List<Int> {
 pub fn find_rank(ranks: [Int?], rank: Int, at: Size) -> Int? {
   require at < ranks.size
   claim if result is some(found) { found != at and ranks[found] == rank }
+  claim every other in 0..ranks.size {
+    if other != at and ranks[other] == rank {
+      result is some(found) and (if other < at { other <= found < at } else { found <= other })
+    }
+  }
 
   ranks[..at].find_last_where(it => it == rank) else (at + 1 + try ranks[at + 1..].find(rank))
 }

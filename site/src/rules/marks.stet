@@ -19,6 +19,13 @@ pub type Marked {
   pub readonly marks: List<Mark>,
   pub readonly spans: List<Span>,
 }
+  claim is_in_order(@marks)
+
+spec fn is_in_order(marks: [Mark]) -> Bool {
+  every later in 0..marks.size {
+    every earlier in 0..later { marks[earlier].at <= marks[later].at }
+  }
+}
 
 const longest_mark = 20
 
@@ -56,6 +63,9 @@ fn mark_at_start(rest: Str) -> (Kind, Size)? {
 pub fn read(copy_text: Str) -> Marked {
   var marked = Marked { text: "", marks: [], spans: [] }, done = 0
   for at, byte in copy_text.bytes {
+    invariant every mark in marked.marks { mark.at <= marked.text.size }
+    invariant is_in_order(marked.marks)
+
     if byte != '[' { continue }
     (kind, size) = mark_at_start(copy_text[at..]) else continue
 
@@ -109,6 +119,11 @@ fn Marked.shifted(self, at: Size, marks_before: Int) -> Size {
 
 // The marks from one position to another, including those at both.
 pub fn Marked.between(self, start: Size, end: Size) -> [Mark] {
+  claim every mark in result { @marks.has(mark) and start <= mark.at <= end }
+  claim every mark in @marks {
+    if start <= mark.at <= end { result.has(mark) }
+  }
+
   @marks[
     @marks.partition_point(mark => mark.at < start)..@marks.partition_point(mark => mark.at <= end)
   ]
