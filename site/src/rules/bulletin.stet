@@ -66,6 +66,12 @@ pub fn read(copy_text: Str, list: StationList) -> Bulletin {
       )
   }
 
+  claim every sentence in result.sentences {
+    every phrase in sentence.phrases {
+      phrases.is_rounded_only_if_asked(phrase, result.marked.marks)
+    }
+  }
+
   marked = marks.read(copy_text)
   splits = sentences.split(marked.text, list)
   ranks = splits.map(split => rank_at(marked, split.span.start))

@@ -3,7 +3,7 @@ import unicode
 import ../recognisers/cursor { Cursor, Vocabulary, is_letter_or_digit, is_space, starts_with }
 import ../recognisers/readings { Reading, Readings, Sense }
 import ../recognisers/recognising { Meaning }
-import ./marks { Marked, Span }
+import ./marks { Mark, Marked, Span }
 import ./names { Guide }
 import ./sentences { Piece }
 
@@ -41,7 +41,19 @@ pub fn Phrase.guide(self) -> Guide? {
 pub fn Phrase.has_doubt(self) -> Bool { @meaning is :spelled(readings) and readings.is_doubtful }
 pub fn Phrase.is_unsettled(self) -> Bool { @has_doubt() and @asked is none }
 
+// A spelled phrase has the exact words of one of its readings, unless a [round] comes straight
+// after it. It may have gained a capital.
+pub spec fn is_rounded_only_if_asked(phrase: Phrase, marks: [Mark]) -> Bool {
+  if phrase.meaning is :spelled(readings) {
+    marks.has(Mark { at: phrase.span.end, kind: :round }) or any reading in readings.all {
+      phrase.spoken == reading.words or phrase.spoken == capitalised(reading.words)
+    }
+  }
+}
+
 pub fn speak(pieces: [Piece], marked: Marked) -> List<Phrase> {
+  claim every phrase in result { is_rounded_only_if_asked(phrase, marked.marks) }
+
   var phrases = pieces.map(piece => phrase_for(piece, marked))
   keep_numbers_apart(edit phrases)
   if edit phrases.first() is some(first) and first.meaning is :spelled(_) {
@@ -64,8 +76,16 @@ fn phrase_for(piece: Piece, marked: Marked) -> Phrase {
   Phrase { span, written, spoken: reading.spoken(is_rounded), meaning, asked, is_rounded }
 }
 
+spec fn is_only_paused(before: Phrase, after: Phrase) -> Bool {
+  after
+    == (if before.meaning is :plain { Phrase { ..before, spoken: after.spoken } } else { before })
+}
+
 // Without a pause, "20 5-year-olds" or "20 five-year-olds" would be heard as twenty-five.
 fn keep_numbers_apart(edit phrases: List<Phrase>) {
+  claim phrases.size == old phrases.size
+  claim every at, phrase in phrases { is_only_paused(old phrases[at], phrase) }
+
   for at in 0..phrases.size {
     if phrases[at].meaning is not :plain { continue }
     text: Text = phrases[at].spoken
