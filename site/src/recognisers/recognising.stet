@@ -64,7 +64,16 @@ const word_recognisers: List<fn(edit Cursor) -> Readings?> = [
   pairs.dash,
 ]
 
+// A pronunciation is what the list gives for the very words that it's attached to.
+pub spec fn is_from_list(meaning: Meaning, written: Str?, list: StationList) -> Bool {
+  if meaning is :named(guide) { written is some(name) and list.look_up(name) == guide }
+}
+
 pub fn recognise(start: Cursor, list: StationList) -> Found? {
+  claim if result is some(found) {
+    is_from_list(found.meaning, start.text.slice(start.at, found.end), list)
+  }
+
   if start.sees(is_space) { return none }
   find_name(start, list)
     else (find_figure(start) else (find_word(start) else find_unreadable(start)))
@@ -75,6 +84,10 @@ fn find_name(start: Cursor, list: StationList) -> Found? {
   if not list.may_begin(start.rest()) { return none }
   var found: Found? = none, ahead = start
   while not ahead.is_done() and ahead.at - start.at < 2 * names.max_name_size {
+    invariant if found is some(name) {
+      is_from_list(name.meaning, start.text.slice(start.at, name.end), list)
+    }
+
     ahead.eat_char()
     if ahead.follows(c => c.is_space() or is_space(c)) or not ahead.is_at_word_end() { continue }
     guide = list.look_up(start.text[start.at..ahead.at]) else continue

@@ -72,6 +72,13 @@ pub fn read(copy_text: Str, list: StationList) -> Bulletin {
     }
   }
 
+  // A pronunciation is what the list gives for the very words that it follows.
+  claim every sentence in result.sentences {
+    every phrase in sentence.phrases {
+      if phrase.guide() is some(guide) { list.look_up(phrase.written) == guide }
+    }
+  }
+
   marked = marks.read(copy_text)
   splits = sentences.split(marked.text, list)
   ranks = splits.map(split => rank_at(marked, split.span.start))

@@ -53,6 +53,11 @@ pub spec fn is_rounded_only_if_asked(phrase: Phrase, marks: [Mark]) -> Bool {
 
 pub fn speak(pieces: [Piece], marked: Marked) -> List<Phrase> {
   claim every phrase in result { is_rounded_only_if_asked(phrase, marked.marks) }
+  claim result.size == pieces.size
+  claim every at, phrase in result {
+    phrase.meaning == pieces[at].meaning
+      and marked.text.slice(pieces[at].span.start, pieces[at].span.end) == phrase.written
+  }
 
   var phrases = pieces.map(piece => phrase_for(piece, marked))
   keep_numbers_apart(edit phrases)

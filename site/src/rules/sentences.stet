@@ -3,7 +3,7 @@ import unicode
 import ../recognisers/cursor {
   Cursor, is_closer, is_letter_or_digit, is_space, is_stop, starts_with,
 }
-import ../recognisers/recognising { Meaning, recognise }
+import ../recognisers/recognising { Meaning, is_from_list, recognise }
 import ./marks { Span }
 import ./names { StationList }
 
@@ -12,7 +12,15 @@ pub data Piece { span: Span, meaning: Meaning }
 // The first sentence of a story has that story's heading, which may be empty.
 pub data Split { span: Span, pieces: List<Piece>, heading: Text? }
 
+pub spec fn names_are_from_list(pieces: [Piece], text: Str, list: StationList) -> Bool {
+  every piece in pieces {
+    is_from_list(piece.meaning, text.slice(piece.span.start, piece.span.end), list)
+  }
+}
+
 pub fn split(text: Str, list: StationList) -> List<Split> {
+  claim every sentence in result { names_are_from_list(sentence.pieces, text, list) }
+
   var cursor = Cursor { text }, sentences = List<Split>(), heading: Text? = ""
   loop {
     gap = cursor.eat_while(c => is_space(c) or c == '\n')
@@ -36,6 +44,9 @@ fn sees_heading(cursor: Cursor) -> Bool {
 }
 
 fn eat_sentence(edit cursor: Cursor, list: StationList) -> List<Piece> {
+  claim cursor.text == old cursor.text
+  claim names_are_from_list(result, cursor.text, list)
+
   var pieces = List<Piece>()
   loop {
     start = cursor.at
