@@ -27,28 +27,53 @@ const line_break_advice =
   "The next line is taken as part of this sentence, so a cut would take it too. "
     + "If the sentence ends here, give it a full stop and a new line. If not, join the lines."
 
+// Each figure that's left as written is listed. So is each doubtful stop, if the sentence may be
+// cut, since a cut would take an unmarked sentence that's hidden after it.
+spec fn is_fully_listed(read: Bulletin, sentence: Sentence, problems: [Problem]) -> Bool {
+  text = read.marked.text.slice(sentence.span.start, sentence.span.end)
+  lists_figures = every phrase in sentence.phrases {
+    if phrase.meaning is :unreadable { problems.has(problem_at(read, phrase.span, figure_advice)) }
+  }
+
+  lists_stops = if sentence.cut.is_marked() and text is some(written) {
+    every doubt in stops.find(written) { problems.has(stop_problem(read, sentence, doubt)) }
+  }
+
+  lists_figures and lists_stops
+}
+
 pub fn find(read: Bulletin) -> List<Problem> {
+  claim every sentence in read.sentences { is_fully_listed(read, sentence, result) }
+
   var problems = List<Problem>()
   for at, mark in read.marked.marks {
     advice = advice_on_mark(read, mark) else continue
     problems.push(Problem { span: read.marked.spans[at], written: mark.kind.written(), advice })
   }
 
-  for sentence in read.sentences {
-    for phrase in sentence.phrases {
-      if phrase.meaning is :unreadable {
-        problems.push(problem_at(read, phrase.span, figure_advice))
-      }
-    }
+  for at, sentence in read.sentences {
+    invariant every earlier in read.sentences[..at] { is_fully_listed(read, earlier, problems) }
 
-    // If the sentence really ends sooner, a cut would take the unmarked one after it too.
-    if not sentence.cut.is_marked() { continue }
-    for doubt in stops.find(read.marked.text[sentence.span.start..sentence.span.end]) {
-      problems.push_unique(stop_problem(read, sentence, doubt))
-    }
+    problems.append(problems_in(read, sentence))
   }
 
   problems.sorted_by(problem => problem.span.start)
+}
+
+fn problems_in(read: Bulletin, sentence: Sentence) -> List<Problem> {
+  claim is_fully_listed(read, sentence, result)
+
+  var problems = List<Problem>()
+  for phrase in sentence.phrases {
+    if phrase.meaning is :unreadable { problems.push(problem_at(read, phrase.span, figure_advice)) }
+  }
+
+  if not sentence.cut.is_marked() { return problems }
+  for doubt in stops.find(read.marked.text[sentence.span.start..sentence.span.end]) {
+    problems.push_unique(stop_problem(read, sentence, doubt))
+  }
+
+  problems
 }
 
 fn advice_on_mark(read: Bulletin, mark: Mark) -> Text? {
