@@ -108,6 +108,7 @@ pub fn read(copy_text: Str, list: StationList) -> Bulletin {
     found.push(sentence)
   }
 
+  // The loop looked each [with] up in `ranks`, and the claim looks it up in the sentences.
   prove found.map(sentence => sentence.cut.rank) == ranks
   Bulletin { marked, sentences: found }
 }

@@ -19,7 +19,7 @@ pub type Marked {
   pub readonly marks: List<Mark>,
   pub readonly spans: List<Span>,
 }
-  claim is_in_order(@marks)
+  claim is_in_order(@marks)  // `between` finds marks by halving.
 
 spec fn is_in_order(marks: [Mark]) -> Bool {
   every later in 0..marks.size {
@@ -63,8 +63,9 @@ fn mark_at_start(rest: Str) -> (Kind, Size)? {
 pub fn read(copy_text: Str) -> Marked {
   var marked = Marked { text: "", marks: [], spans: [] }, done = 0
   for at, byte in copy_text.bytes {
-    invariant every mark in marked.marks { mark.at <= marked.text.size }
+    // Each mark goes at the end of the text so far, which keeps them in order.
     invariant is_in_order(marked.marks)
+      and every mark in marked.marks { mark.at <= marked.text.size }
 
     if byte != '[' { continue }
     (kind, size) = mark_at_start(copy_text[at..]) else continue
