@@ -2,12 +2,13 @@
 import ./english {
   parse, parse_decimal, parse_measures, parse_ordinal, parse_plural, parse_year, value_of, without,
 }
-import ./helpers { ordinal_of, said, to_check }
+import ./helpers { offered, ordinal_of, said, to_check }
 
 type Whole = Int where 0 <= it <= 999_999_999_999_999
 type Small = Int where 0 <= it <= 999
 type Cents = Int where 0 <= it <= 99
 type Sixtieths = Int where 0 <= it <= 59
+type Year = Int where 1000 <= it <= 2099
 type Digit = Int where 0 <= it <= 9
 
 fn joined(digits: [Digit]) -> Text { digits.map(digit => "{digit}").join("") }
@@ -65,6 +66,52 @@ test "both ends of a range keep their values" (low: Small, high: Small) {
   words = without(said("{low}-{high}km").trim_suffix("s"), " kilometre")
   (first, second) = words.cut_text(" to ")
   expect (parse(first), parse(second else "")) == (low, high)
+}
+
+test "both ends of a span of years keep their values" (first: Year, last: Year) {
+  for (written, end) in [("{last}", Int(last)), ((last % 100).zero_pad(2), last % 100)] {
+    for words in offered("{first}–{written}") {
+      (from, to) = words.cut_text(" to ")
+      heard = to else ""
+      expect parse_year(from) == first
+      expect (if end >= 1000 { parse_year(heard) } else { parse(heard) }) == end
+    }
+  }
+}
+
+test "a ratio keeps both of its figures, in order" (first: Small, second: Digit) {
+  (left, right) = said("{first}:{second}").cut_text(" to ")
+  expect (parse(left), parse(right else "")) == (first, second)
+}
+
+test "every simple fraction keeps its top and its bottom" {
+  for bottom in 2..=10 {
+    for top in 1..bottom {
+      (count, parts) = said("{top}/{bottom}").cut(' ')
+      part = without(parts else "", if top > 1 { "s" } else { "" })
+      expect (if count is "a" | "an" { 1 } else { parse(count) }) == top
+      expect (if part == "half" { 2 } else if part == "quarter" { 4 } else { parse_ordinal(part) })
+        == bottom
+    }
+  }
+}
+
+const units = """
+  %=per cent, °C=degrees Celsius, °F=degrees Fahrenheit, °=degrees, mph=miles an hour,
+  km/h=kilometres an hour, km²=square kilometres, sq km=square kilometres, m²=square metres,
+  sq ft=square feet, km=kilometres, cm=centimetres, mm=millimetres, ft=feet, in=inches, ha=hectares,
+  kg=kilograms, mg=milligrams, g=grams, lb=pounds, oz=ounces, ml=millilitres, kWh=kilowatt hours,
+  kW=kilowatts, MW=megawatts, GW=gigawatts, hrs=hours, mins=minutes, secs=seconds, yrs=years,
+  pts=points, p=pence
+  """
+
+test "a measure keeps its figure, its sign and its unit" (whole: Small, tenths: Digit) {
+  for pair in units.split(',') {
+    (form, name) = pair.trim().cut('=')
+    words = without(said("{whole}.{tenths}{form}"), " {name else ""}")
+    expect parse_decimal(words) == "{whole}.{tenths}"
+    expect said("-{whole}.{tenths}{form}") == "minus {words} {name else ""}"
+  }
 }
 
 test "a race time keeps each of its figures, with the right unit" (
