@@ -96,6 +96,12 @@ test "a stop and a new line always part two sentences, as the flag advises" {
   }
 }
 
+test "an optional sentence goes whole, and leaves no tail to be read" {
+  sentence = each("The U.S.-led force left.", "“Why?”, she asked.", "It hit Yahoo!; shares fell.")
+  expect handed_out("[opt 1] {sentence} This last sentence fills the whole slot.", 6, 80)
+    == "This last sentence fills the whole slot.\n\n[Runs 0:06]\n"
+}
+
 type Number = Int where 1 <= it <= 3
 type Length = Int where 0 <= it <= 9
 type Optional = no | bare | numbered(Number)

@@ -90,6 +90,12 @@ fn eat_stop(edit cursor: Cursor) -> Bool {
     return cursor.sees(unicode.is_upper) and next.chars.any(unicode.is_lower)
   }
 
+  // No sentence begins with a comma, or with the end of "U.S.-led".
+  if cursor.sees(c => c is ',' | ';' | ':') { return false }
+  if cursor.rest().strip_prefix("-") is some(rest) and starts_with(rest, unicode.is_lower) {
+    return false
+  }
+
   // This lets “Why?” she asked stay whole.
   not ((is_quoted or trails_off) and starts_with(next, unicode.is_lower))
 }
