@@ -53,3 +53,8 @@ test "any copy can be read, and every piece of it is in a phrase" (text: Text) {
     expect sentence.phrases.map(it => it.written).join("") == whole
   }
 }
+
+test "two figures with \"and\" between them aren't heard as one" {
+  expect said("between 200 and 50,000 people") == "between two hundred, and fifty thousand people"
+  expect said("between 500-1,000 people") == "between five hundred, and one thousand people"
+}
