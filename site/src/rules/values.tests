@@ -68,6 +68,31 @@ test "both ends of a range keep their values" (low: Small, high: Small) {
   expect (parse(first), parse(second else "")) == (low, high)
 }
 
+const round_figures: List<Int> = [
+  1, 5, 12, 50, 99, 100, 150, 200, 1000, 1500, 2000, 50_000, 300_000, 1_000_000, 20_000_000,
+]
+
+test "no two figures with \"and\" between them have the words of a single one" {
+  for low in round_figures {
+    for high in round_figures {
+      (first, second) = (low.with_commas(), high.with_commas())
+      for text in [
+        "{first} and {second}",
+        "{first} and {said(second)}",
+        "{said(first)} and {second}",
+        "{first}-{second}[range]",
+        "{first}-{second}%",
+      ] {
+        // "100-5" is a cricket score, which scores.tests reads back.
+        if text.ends_with("[range]") and 100 <= low < 1000 and high < 10 { continue }
+        words = said("between {text}").trim_prefix("between ").trim_suffix(" per cent")
+        expect words.replace(",", "") == "{said(first)} and {said(second)}"
+        expect words.contains(", and ") or words != said(parse(words).with_commas())
+      }
+    }
+  }
+}
+
 test "both ends of a span of years keep their values" (first: Year, last: Year) {
   for (written, end) in [("{last}", Int(last)), ((last % 100).zero_pad(2), last % 100)] {
     for words in offered("{first}–{written}") {
