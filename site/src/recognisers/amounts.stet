@@ -79,7 +79,7 @@ pub fn range(edit cursor: Cursor) -> Readings? {
   }
 
   readings_for(high, cursor.word_after(), sense => {
-    sense.as("{low.say(sense)} {joint} {high.say(sense)}")
+    sense.as(figures.say_range(low.say(sense), joint, high.say(sense)))
   })
 }
 

@@ -1,7 +1,13 @@
 // Reads a number's digits from the copy, and says them.
 import ../numbers/numerals { Digit, write }
 import ../numbers/spelling { Figure, Whole, Year }
-import ./cursor { Cursor, is_letter_or_digit }
+import ./cursor { Cursor, Vocabulary, is_letter_or_digit }
+
+pub const counting_words = Vocabulary("""
+  zero nil oh one two three four five six seven eight nine ten eleven twelve thirteen fourteen fifteen
+  sixteen seventeen eighteen nineteen twenty thirty forty fifty sixty seventy eighty ninety
+  """)
+pub const large_numbers = Vocabulary("hundred thousand million billion trillion")
 
 // Takes a number such as 12, 1,250,000, 3.75 or .5.
 pub fn eat_figure(edit cursor: Cursor, separators: [Str] = [","]) -> Figure? {
@@ -62,6 +68,19 @@ pub fn say_digits(text: Str) -> Text { write(spelling.digits(digits_of(text))) }
 // The last two digits of a year or a time, such as "oh five".
 pub fn say_pair(number: Int) -> Text {
   if spelling.Pair.of(number) is some(pair) { write(spelling.pair(pair)) } else { "oh oh" }
+}
+
+pub fn say_range(low: Str, joint: Str, high: Str) -> Text {
+  pause = if joint == "and" and would_merge_at_and(low, high) { "," } else { "" }
+  "{low}{pause} {joint} {high}"
+}
+
+// "Two hundred and fifty thousand" is one number, but "one thousand and two thousand" can't be.
+pub fn would_merge_at_and(before: Str, after: Str) -> Bool {
+  last = Cursor { text: before, at: before.size }.word_before()
+  var ahead = Cursor { text: after }
+  ahead.eat_gap()
+  large_numbers.has(last) and counting_words.has(ahead.eat_word()) and ahead.word_after() != last
 }
 
 pub fn say_ordinal(number: Whole) -> Text {

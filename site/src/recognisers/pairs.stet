@@ -3,7 +3,8 @@ import ./counts
 import ./cursor { Cursor, Vocabulary }
 import ./dates
 import ./figures {
-  eat_figure, eat_number, eat_year, say_digits, say_figure, say_ordinal, say_whole, say_year,
+  eat_figure, eat_number, eat_year, say_digits, say_figure, say_ordinal, say_range, say_whole,
+  say_year,
 }
 import ./readings { Reading, Readings, Sense, choice, either, sure }
 import ../numbers/spelling { Whole, Year }
@@ -26,8 +27,8 @@ pub fn years(edit cursor: Cursor) -> Readings? {
     else => return none
   }
 
-  span = Sense.year.as("{say_year(first)} {joint} {end}")
-  counted = Sense.range.as("{say_whole(first)} {joint} {say_whole(second)}")
+  span = Sense.year.as(say_range(say_year(first), joint, end))
+  counted = Sense.range.as(say_range(say_whole(first), joint, say_whole(second)))
   if digits.size == 2 { return choice(span, [counted], is_doubtful: false) }
   either(counted, span, counts.counts_things(cursor))
 }
@@ -39,7 +40,7 @@ pub fn score_or_range(edit cursor: Cursor) -> Readings? {
   if not cursor.eat_dash() { return none }
   second = try eat_whole_figure(edit cursor)
   score = Sense.score.as(say_score(first, second))
-  range = Sense.range.as("{say_whole(first)} {joint} {say_whole(second)}")
+  range = Sense.range.as(say_range(say_whole(first), joint, say_whole(second)))
   if max(first, second) >= 1000 { return choice(range, []) }
   if first >= 100 and second < 10 {
     return choice(Sense.wickets.as("{say_whole(first)} for {say_whole(second)}"), [score])

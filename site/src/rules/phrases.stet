@@ -1,17 +1,13 @@
 // Turns the pieces of a sentence into what the presenter says, following the producer's marks.
 import unicode
 import ../recognisers/cursor { Cursor, Vocabulary, is_letter_or_digit, is_space, starts_with }
+import ../recognisers/figures { counting_words, large_numbers, would_merge_at_and }
 import ../recognisers/readings { Reading, Readings, Sense }
 import ../recognisers/recognising { Meaning }
 import ./marks { Mark, Marked, Span }
 import ./names { Guide }
 import ./sentences { Piece }
 
-const counting_words = Vocabulary("""
-  zero nil oh one two three four five six seven eight nine ten eleven twelve thirteen fourteen fifteen
-  sixteen seventeen eighteen nineteen twenty thirty forty fifty sixty seventy eighty ninety
-  """)
-const large_numbers = Vocabulary("hundred thousand million billion trillion")
 const ordinal_words = Vocabulary("""
   first second third fourth fifth sixth seventh eighth ninth tenth eleventh twelfth thirteenth
   fourteenth fifteenth sixteenth seventeenth eighteenth nineteenth twentieth thirtieth fortieth
@@ -100,6 +96,9 @@ fn keep_numbers_apart(edit phrases: List<Phrase>) {
 
     if text.ends_with(" ") and runs_together(text.trim_end(), " {after}") {
       phrases[at].spoken = "{phrases[at].spoken.trim_end()}, "
+    } else if phrases[at].spoken.strip_suffix(" and ") is some(start)
+        and would_merge_at_and(start, after) {
+      phrases[at].spoken = "{start}, and "
     }
   }
 }
@@ -113,6 +112,10 @@ fn runs_together(before: Str, after: Str) -> Bool {
   last = Cursor { text: before, at: before.size }.word_before()
   next = Cursor { text: after }.word_after()
   if not starts_with(after, is_space) { return false }
+  if next == "and" {
+    return would_merge_at_and(before, unicode.trim(after).trim_prefix("and"))
+  }
+
   if counting_words.has(next) { return counting_words.has(last) or large_numbers.has(last) }
 
   // "20 1st-class stamps" aren't twenty-first class, but "a 20 second delay" needs no pause.
