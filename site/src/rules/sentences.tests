@@ -30,3 +30,7 @@ test "a heading or a blank line begins a story" {
   stories = split("# Floods\nOne.\nTwo.\n\nThree.\n## Sport\n\nFour.", StationList([]))
   expect stories.map(it => it.heading) == ["Floods", none, "", "Sport"]
 }
+
+test "a heading ends at a word processor's line break" {
+  expect sentences_of("# Weather\u{2028}Rain is due. Fog too.") == ["Rain is due.", "Fog too."]
+}
