@@ -200,3 +200,10 @@ test "nothing is left out of the sentences but spaces and headings" (picks: List
   written = read(text).phrases().map(phrase => phrase.written).join("")
   expect written.words().list().join("") == lines.join(" ").words().list().join("")
 }
+
+test "the script is the same whichever kind of line break the copy has" (picks: List<Scrap>) {
+  text = picks.map(at => scraps[at]).join("")
+  for line_break in ["\u{b}", "\u{c}", "\u{85}", "\u{2028}", "\u{2029}"] {
+    expect handed_out(text.replace("\n", line_break), 5, 80) == handed_out(text, 5, 80)
+  }
+}
