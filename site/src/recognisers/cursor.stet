@@ -59,7 +59,8 @@ pub fn Cursor.eat_gap(edit self) -> ignorable Bool {
   start = @at
   @eat_while(is_space)
   var next_line = copy self
-  if next_line.eat("\n") {
+  if next_line.sees(is_line_break) {
+    next_line.eat_char()
     next_line.eat_while(is_space)
     if next_line.sees(unicode.is_lower) and not @follows_stop() { @at = next_line.at }
   }
@@ -98,7 +99,8 @@ pub fn Cursor.word_after(self) -> Text {
 // The copy nearby on the same line, for a recogniser that needs a hint of the subject.
 pub fn Cursor.nearby(self) -> Text {
   (start, end) = (@before().last_bytes(120), @rest().first_bytes(120))
-  (start.cut_last('\n').1 else start) + end.cut('\n').0
+  unicode.split_suffix_where(start, c => not is_line_break(c)).1
+    + unicode.split_prefix_where(end, c => not is_line_break(c)).0
 }
 
 pub fn starts_with(text: Str, test: fn(Char) -> Bool) -> Bool {
@@ -109,9 +111,15 @@ pub fn starts_with(text: Str, test: fn(Char) -> Bool) -> Bool {
 pub fn is_letter(c: Char) -> Bool { unicode.is_letter(c) or unicode.mark_category(c) is not none }
 pub fn is_letter_or_digit(c: Char) -> Bool { c.is_digit() or is_letter(c) }
 pub fn is_space(c: Char) -> Bool { c is ' ' | '\t' | '\r' | '\u{a0}' | '\u{2009}' | '\u{202f}' }
+pub fn is_blank(c: Char) -> Bool { is_space(c) or is_line_break(c) }
 pub fn is_stop(c: Char) -> Bool { c is '.' | '!' | '?' | '…' }
 pub fn is_closer(c: Char) -> Bool { c is '"' | '\'' | '”' | '’' | ')' | ']' }
 pub fn is_capitalised(word: Str) -> Bool { starts_with(word, unicode.is_upper) }
+
+// Copy that's pasted from a word processor may have any of these.
+pub fn is_line_break(c: Char) -> Bool {
+  c is '\n' | '\u{b}' | '\u{c}' | '\u{85}' | '\u{2028}' | '\u{2029}'
+}
 
 // A set of words that's asked about without regard to case.
 pub type Vocabulary { words: Set<Text> }

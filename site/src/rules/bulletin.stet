@@ -3,7 +3,7 @@ import unicode
 import ./cuts { Candidate }
 import ./marks { Kind, Mark, Marked, Span }
 import ./names { StationList }
-import ./phrases { Phrase }
+import ./phrases { Phrase, on_one_line }
 import ./sentences { Split }
 
 // A bare [opt] goes after all those that have a number.
@@ -18,7 +18,7 @@ pub fn Sentence.spoken(self) -> Text { @phrases.map(phrase => phrase.spoken).joi
 
 // Enough of the copy to recognise the sentence by.
 pub fn Sentence.opening(self) -> Text {
-  unicode.truncate(@phrases.map(phrase => phrase.written).join("").replace("\n", " "), 60)
+  unicode.truncate(on_one_line(@phrases.map(phrase => phrase.written).join("")), 60)
 }
 
 // A sentence is optional just when there's an [opt] at its start, and it has that mark's number.

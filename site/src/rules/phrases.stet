@@ -1,6 +1,8 @@
 // Turns the pieces of a sentence into what the presenter says, following the producer's marks.
 import unicode
-import ../recognisers/cursor { Cursor, Vocabulary, is_letter_or_digit, is_space, starts_with }
+import ../recognisers/cursor {
+  Cursor, Vocabulary, is_letter_or_digit, is_line_break, is_space, starts_with,
+}
 import ../recognisers/figures { counting_words, large_numbers, would_merge_at_and }
 import ../recognisers/readings { Reading, Readings, Sense }
 import ../recognisers/recognising { Meaning }
@@ -68,7 +70,7 @@ fn phrase_for(piece: Piece, marked: Marked) -> Phrase {
   (span, meaning) = (piece.span, piece.meaning)
   written = marked.text[span.start..span.end]
   :spelled(readings) = meaning
-    else return Phrase { span, written, spoken: written.replace("\n", " "), meaning }
+    else return Phrase { span, written, spoken: on_one_line(written), meaning }
 
   kinds = marked.between(span.end, span.end).map(mark => mark.kind)
   asked = readings.all.first_where(reading => kinds.has(:sense(reading.sense)))?.sense
@@ -123,6 +125,8 @@ fn runs_together(before: Str, after: Str) -> Bool {
     and not after.trim_start().starts_with("second ")
     and (large_numbers.has(last) or (counting_words.has(last) and last.ends_with("ty")))
 }
+
+pub fn on_one_line(text: Str) -> Text { unicode.split_where(text, is_line_break).join(" ") }
 
 fn capitalised(words: Str) -> Text {
   first = words.first_chars(1)

@@ -1,7 +1,7 @@
 // Splits copy that has no marks in it into sentences, and each of those into pieces.
 import unicode
 import ../recognisers/cursor {
-  Cursor, is_closer, is_letter_or_digit, is_space, is_stop, starts_with,
+  Cursor, is_blank, is_closer, is_letter_or_digit, is_line_break, is_space, is_stop, starts_with,
 }
 import ../recognisers/recognising { Meaning, is_from_list, recognise }
 import ./marks { Span }
@@ -23,11 +23,13 @@ pub fn split(text: Str, list: StationList) -> List<Split> {
 
   var cursor = Cursor { text }, sentences = List<Split>(), heading: Text? = ""
   loop {
-    gap = cursor.eat_while(c => is_space(c) or c == '\n')
+    gap = cursor.eat_while(is_blank)
     if cursor.is_done() { return sentences }
-    if gap.count("\n") > 1 and heading is none { heading = "" }
-    if (gap.has('\n') or gap.size == cursor.at) and sees_heading(cursor) {
-      heading = unicode.trim(cursor.eat_while(c => c != '\n').trim_start_chars(ascii_set("#")))
+    line_breaks = gap.char_list().count(is_line_break)
+    if line_breaks > 1 and heading is none { heading = "" }
+    if (line_breaks > 0 or gap.size == cursor.at) and sees_heading(cursor) {
+      line = cursor.eat_while(c => not is_line_break(c))
+      heading = unicode.trim(line.trim_start_chars(ascii_set("#")))
       continue
     }
 
@@ -75,7 +77,7 @@ fn eat_plain(edit cursor: Cursor) -> Bool {
   if cursor.sees(is_stop) { return eat_stop(edit cursor) }
   var ahead = copy cursor
   ahead.eat_gap()
-  if ahead.is_done() or ahead.sees(c => c == '\n') { return true }
+  if ahead.is_done() or ahead.sees(is_line_break) { return true }
   if not cursor.eat_gap() and cursor.eat_word().is_empty() { cursor.eat_char() }
   false
 }

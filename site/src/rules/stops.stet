@@ -4,8 +4,8 @@
 import unicode
 import ../recognisers/abbreviations
 import ../recognisers/cursor {
-  Cursor, Vocabulary, is_capitalised, is_closer, is_letter, is_letter_or_digit, is_space, is_stop,
-  starts_with,
+  Cursor, Vocabulary, is_blank, is_capitalised, is_closer, is_letter, is_letter_or_digit,
+  is_line_break, is_space, is_stop, starts_with,
 }
 import ./marks { Span }
 
@@ -113,9 +113,3 @@ fn last_word(here: Cursor) -> Span {
 }
 
 fn has_words(text: Str) -> Bool { text.chars.any(is_letter_or_digit) }
-fn is_blank(c: Char) -> Bool { is_space(c) or is_line_break(c) }
-
-// Copy that's pasted from a word processor may have any of these.
-fn is_line_break(c: Char) -> Bool {
-  c is '\n' | '\u{b}' | '\u{c}' | '\u{85}' | '\u{2028}' | '\u{2029}'
-}
