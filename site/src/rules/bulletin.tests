@@ -58,3 +58,12 @@ test "two figures with \"and\" between them aren't heard as one" {
   expect said("between 200 and 50,000 people") == "between two hundred, and fifty thousand people"
   expect said("between 500-1,000 people") == "between five hundred, and one thousand people"
 }
+
+test "a figure isn't spoken in pieces" {
+  figure = each("3/4in", "2027/01/08", "1'000", "2⅓", "10²", "£½m", "HK$5m", "GBP1,500", "5€")
+  expect said(figure) == figure and helpers.to_check(figure) == [figure]
+}
+
+test "a whole number keeps its fraction" {
+  expect helpers.to_check("1 1/3 miles") == ["one and a third / one, a third"]
+}
