@@ -1,7 +1,8 @@
 // Reads a number's digits from the copy, and says them.
+import unicode
 import ../numbers/numerals { Digit, write }
 import ../numbers/spelling { Figure, Whole, Year }
-import ./cursor { Cursor, Vocabulary, is_letter_or_digit }
+import ./cursor { Cursor, Vocabulary, is_blank, is_letter_or_digit, is_stop }
 
 pub const counting_words = Vocabulary("""
   zero nil oh one two three four five six seven eight nine ten eleven twelve thirteen fourteen fifteen
@@ -52,11 +53,24 @@ pub fn eat_number(edit cursor: Cursor, lowest: Int, highest: Int, least_digits: 
 
 pub fn eat_year(edit cursor: Cursor) -> Year? { Year.of(try eat_number(edit cursor, 1000, 2099)) }
 
-// False in the middle of something longer, such as after the "1.2" of "1.2.3".
+// False in the middle of something longer, such as after the "1.2" of "1.2.3" or the "3" of
+// "3/4in".
 pub fn is_at_figure_end(cursor: Cursor) -> Bool {
-  goes_on = cursor.sees(c => c is '.' | ',' | ':') and cursor.rest().get(1)?.is_digit() == true
-  not goes_on and not cursor.sees(c => is_letter_or_digit(c) or c is '½' | '¼' | '¾')
+  if cursor.sees(c => is_letter_or_digit(c) or is_numeric(c)) { return false }
+  is_joining = cursor.sees(c => c is '.' | ',' | ':')
+    or (cursor.follows(c => c.is_digit()) and not cursor.sees(parts_figures))
+  var ahead = cursor
+  ahead.eat_char()
+  not (is_joining and ahead.sees(c => c.is_digit()))
 }
+
+// Any digit, fraction, power or currency sign, whether or not the page can say it.
+pub fn is_numeric(c: Char) -> Bool {
+  unicode.category(c) is :decimal_number | :letter_number | :other_number | :currency_symbol
+}
+
+// Each of these is a pause, or has words of its own.
+fn parts_figures(c: Char) -> Bool { is_blank(c) or is_stop(c) or "-–—;()[]&+%@#".contains("{c}") }
 
 fn digits_of(text: Str) -> List<Digit> { text.bytes.filter_map(byte => Digit.of(Int(byte) - 48)) }
 

@@ -123,6 +123,14 @@ pub fn mixed_fraction(edit cursor: Cursor) -> Readings? {
   none
 }
 
+// "1 1/3" is probably one figure, but not in "of the 90 1/3 were late".
+pub fn whole_then_fraction(edit cursor: Cursor) -> Readings? {
+  whole = say_whole(try eat_number(edit cursor, 1, 999))
+  if not cursor.eat_gap() { return none }
+  part = (try (try slashed(edit cursor)).all.first_where(it => it.sense is :fraction)).words
+  choice(Sense.fraction.as("{whole} and {part}"), [Sense.apart.as("{whole}, {part}")])
+}
+
 fn say_fraction(top: Whole, bottom: Whole) -> Text {
   part = match bottom {
     2 => "half"

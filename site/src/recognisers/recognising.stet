@@ -3,7 +3,7 @@ import ../rules/names { Guide, StationList }
 import ./abbreviations
 import ./amounts
 import ./counts
-import ./cursor { Cursor, is_letter_or_digit, is_space }
+import ./cursor { Cursor, is_letter, is_letter_or_digit, is_space }
 import ./dates
 import ./figures { is_at_figure_end }
 import ./initials
@@ -36,6 +36,7 @@ const figure_recognisers: List<fn(edit Cursor) -> Readings?> = [
   pairs.chain,
   amounts.with_fraction,
   pairs.mixed_fraction,
+  pairs.whole_then_fraction,
   amounts.spaced_thousands,
   amounts.range,
   pairs.years,
@@ -76,7 +77,7 @@ pub fn recognise(start: Cursor, list: StationList) -> Found? {
 
   if start.sees(is_space) { return none }
   find_name(start, list)
-    else (find_figure(start) else (find_word(start) else find_unreadable(start)))
+    else (find_figure(start) else (find_unreadable(start) else find_word(start)))
 }
 
 // The longest name wins, so "Great Ryburgh" is preferred to "Great".
@@ -124,11 +125,12 @@ fn find_word(start: Cursor) -> Found? {
   none
 }
 
-// Saying the pieces of "1,23" or "1.500.000" would be saying some other number.
+// Saying the pieces of "1,23", "2⅓" or "HK$5m" would be saying some other number.
 fn find_unreadable(start: Cursor) -> Found? {
   var ahead = start
+  ahead.eat_while(is_letter)
+  if not ahead.sees(figures.is_numeric) { return none }
   if units.eat_currency(edit ahead) is not none { ahead.eat("-") }
-  if not ahead.sees(c => c.is_digit()) { return none }
   while not is_at_figure_end(ahead) { ahead.eat_char() }
   Found { end: ahead.at, meaning: :unreadable }
 }

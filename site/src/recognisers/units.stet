@@ -63,7 +63,7 @@ table ScaleForm | scale: Scale | forms: Str                     | money_forms: S
 pub fn eat_currency(edit cursor: Cursor) -> Currency? {
   currency = try Currency.all.first_where(it => cursor.rest().starts_with(it.sign))
   cursor.eat(currency.sign)
-  cursor.eat(" ")
+  if cursor.rest().get(1) is some('0'..='9' | '.' | '-') { cursor.eat(" ") }
   currency
 }
 
