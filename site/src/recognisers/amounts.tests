@@ -86,3 +86,16 @@ test "only 1p is a penny" {
   expect spoken("A 5p rise follows a 1p cut.") == "A five pence rise follows a one penny cut."
   expect to_check("A 5p rise follows a 1p cut.").is_empty()
 }
+
+test "a price isn't parted from its scale" {
+  expect said("£5 to 10 million") == "five million pounds to ten million"
+  expect to_check("between £5 and £10m") == ["five pounds / five million pounds"]
+  expect to_check("₹5 crore, £5+ million or £5 M") == ["₹5", "£5", "£5"]
+  expect said("£2 1/2 million").starts_with("£2 ")
+}
+
+test "a small price beside a large figure or a letter stays small" {
+  expect said("£5 to 10 million people") == "five pounds to ten million people"
+  expect said("a £5 M&S card") == "a five pound M and S card"
+  expect to_check("£5,000 to £2m, for a £5m B road or a £5 M6 toll").is_empty()
+}
