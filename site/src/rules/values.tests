@@ -365,6 +365,31 @@ test "a price keeps its currency and its scale" (amount: Small) {
   }
 }
 
+test "the low end of a range of prices offers the scale of its high end" (low: Small, high: Small) {
+  for joint in [" to ", " or ", " and ", " - ", " – "] {
+    for (form, zeros) in [("k", 3), ("m", 6), (" million", 6), ("bn", 9)] {
+      for sign in ["", "£"] {
+        text = "£{low}{joint}{sign}{high}{form}"
+        heard = offered(text).map(words => parse(without(words.trim_suffix("s"), " pound")))
+        expect heard.sorted() == [Int(low), low * 10.pow(zeros)] and not to_check(text).is_empty()
+      }
+    }
+  }
+}
+
+test "a currency is never named ahead of its scale" {
+  scales = "hundred thousand million millions billion trillion mil bil mn bn tn m mm k b crore lakh"
+  for scale in scales.words() {
+    for form in [Text(scale), scale.upper_ascii(), scale[..1].upper_ascii() + scale[1..]] {
+      for gap in ["", " ", "-", "+ ", "-plus ", "-odd ", " 1/2 ", " ½ ", "-10 "] {
+        text = "£5{gap}{form}"
+        expect said(text).ends_with(" pounds")
+          or (said(text).starts_with("£5") and not to_check(text).is_empty())
+      }
+    }
+  }
+}
+
 type Scrap = Int where 0 <= it < 24
 
 const scraps: List<Text> = [
