@@ -2,6 +2,7 @@
 import ./cursor { Cursor, Vocabulary, is_letter_or_digit }
 import ./figures { eat_figure }
 import ./pairs
+import ./prices
 import ./quantity { Quantity, Suffix }
 import ./readings { Reading, Readings, Sense, choice, either, sure }
 import ./units { Unit }
@@ -14,7 +15,6 @@ const after_metres = Vocabulary("""
 const hedges =
   Vocabulary("about around roughly nearly almost approximately than over under least most")
 
-const multipliers = Vocabulary("hundred thousand million billion trillion")
 const determiners = Vocabulary("the its their his her our this new")
 const small_words = Vocabulary("""
   a an the and or but of in on at to for from by with that which it he she they we is was were are
@@ -31,12 +31,23 @@ pub fn amount(edit cursor: Cursor) -> Readings? {
   before = cursor.word_before()
   found = try eat_amount(edit cursor)
   next = cursor.word_after()
+
+  // "£5 to 10 million" starts at five million, unless £5 goes to 10 million people.
+  if prices.shared_scale(found, cursor) is some((scale, is_likelier)) {
+    scaled = reading_of(Quantity { ..found, scale }, :range, before, next)
+    return either(scaled, reading_of(found, :number, before, next), is_likelier)
+  }
+
+  readings_for(found, next, sense => reading_of(found, sense, before, next))
+}
+
+fn reading_of(found: Quantity, sense: Sense, before: Str, next: Str) -> Reading {
   is_singular = describes_next_word(before, next)
-  readings_for(found, next, sense => Reading {
+  Reading {
     sense,
     words: found.say(sense, is_singular),
     rounded: if hedges.has(before) { none } else { found.say_rounded(sense, is_singular) },
-  })
+  }
 }
 
 // "18st1lb" isn't a code, and "6ft-2in" isn't a range. With a space, each part is its own amount.
@@ -131,7 +142,7 @@ fn eat_amount(edit cursor: Cursor, is_money: Bool = false, separators: [Str] = [
   if currency is none and not is_money { amount.suffix = eat_suffix(edit cursor, amount) }
 
   // The currency would land in the middle of "£3 thousand million".
-  if currency is not none and multipliers.has(cursor.word_after()) { return none }
+  if currency is not none and prices.is_unfinished(amount, cursor) { return none }
   amount
 }
 

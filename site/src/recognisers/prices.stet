@@ -1,0 +1,57 @@
+// Looks past a price for more of it, since "five pounds million" would be heard as five pounds.
+import ../numbers/numerals { Scale }
+import ./counts
+import ./cursor { Cursor, Vocabulary }
+import ./figures { eat_figure, large_numbers }
+import ./quantity { Quantity }
+import ./units
+
+// These are scales too, but not surely enough for the page to say them.
+const loose_scales = Vocabulary("""
+  thousands millions billions trillions mil mln mn bil bln bn tn trn m mm k b crore crores lakh lakhs
+  """)
+
+// Whether a scale or a fraction follows that wasn't read, as in "₹5 crore" or "£2 1/2 million".
+pub fn is_unfinished(price: Quantity, after: Cursor) -> Bool {
+  if price.scale is not none { return large_numbers.has(after.word_after()) }
+  if sees_scale(after) or sees_fraction(after) { return true }
+  var ahead = after
+  eat_joint(edit ahead)
+    and eat_figure(edit ahead) is not none
+    and units.eat_scale(edit ahead, true) is none
+    and sees_scale(ahead)
+}
+
+// The scale that a price may take from the end of its range, and whether it probably does.
+pub fn shared_scale(price: Quantity, after: Cursor) -> (Scale, Bool)? {
+  if price.currency is none or price.scale is not none or price.figure.whole >= 1000 { return none }
+  var ahead = after
+  if not eat_joint(edit ahead) { return none }
+  has_own_sign = units.eat_currency(edit ahead) is not none
+  end = try eat_figure(edit ahead)
+  scale = try units.eat_scale(edit ahead, true)
+  (scale, not has_own_sign and price.figure.whole <= end.whole and not counts.counts_things(ahead))
+}
+
+fn eat_joint(edit cursor: Cursor) -> Bool {
+  cursor.eat_gap()
+  is_joint = cursor.eat_dash() or cursor.eat_word().lower_ascii() is "to" | "or" | "and"
+  cursor.eat_gap()
+  is_joint
+}
+
+// The letter in "M&S", "K-pop" or "M6" isn't one.
+fn sees_scale(cursor: Cursor) -> Bool {
+  var ahead = cursor
+  _ = ["+", "-plus", "-odd", "-"].any(hedge => ahead.eat(hedge))
+  ahead.eat_gap()
+  word = ahead.eat_word()
+  large_numbers.has(word)
+    or (loose_scales.has(word) and not ahead.sees(c => c is '&' | '-' or c.is_digit()))
+}
+
+fn sees_fraction(cursor: Cursor) -> Bool {
+  var ahead = cursor
+  ahead.eat_gap()
+  ahead.sees(c => c is '½' | '¼' | '¾') or (ahead.eat_digits().size == 1 and ahead.eat("/"))
+}
