@@ -99,3 +99,14 @@ test "a small price beside a large figure or a letter stays small" {
   expect said("a £5 M&S card") == "a five pound M and S card"
   expect to_check("£5,000 to £2m, for a £5m B road or a £5 M6 toll").is_empty()
 }
+
+test "a dash isn't taken for a minus sign where it may be something else" {
+  expect to_check("Some 5 -10 people left.") == ["–  / minus "]
+  expect spoken("-12 people died.") == "– twelve people died."
+  expect to_check("The toll –12 dead – rose.") == ["minus  / – "]
+}
+
+test "a minus sign isn't lost" {
+  expect said("-5--2C") == "minus five to minus two degrees Celsius"
+  expect said("\u{2011}5C") == "minus five degrees Celsius"
+}
