@@ -1,6 +1,6 @@
 // Puts signs and letters beside figures, to see that each figure is spoken whole or is flagged.
 import unicode
-import ./helpers { read, said }
+import ./helpers { read, said, spoken, to_check }
 
 fn is_left_as_written(figure: Str) -> Bool {
   read(figure).phrases().any(it => it.meaning is :unreadable and it.written == figure)
@@ -53,4 +53,51 @@ test "every simple fraction after a whole number is added to it" {
       }
     }
   }
+}
+
+type Small = Int where 1 <= it <= 99
+
+const dashes: List<Text> = ["-", "\u{2010}", "\u{2011}", "\u{2012}", "–"]
+
+test "any dash can be a minus sign, at either end of a range" (first: Small, second: Small) {
+  for dash in dashes + ["−"] {
+    for unit in ["", "C", "%"] {
+      end = "minus {said("{second}{unit}")}"
+      expect said("{dash}{second}{unit}") == end
+      for joint in dashes {
+        expect said("{dash}{first}{joint}{dash}{second}{unit}")
+          == "minus {said("{first}")} to {end}"
+      }
+    }
+
+    expect to_check("Lows of {dash}{first}C").is_empty()
+  }
+}
+
+test "a dash that may be a bullet or part of a range can be read either way" (value: Small) {
+  for dash in dashes {
+    for before in ["", "So far:\n  ", "It was 5 ", "It was 5% ", "It was £5m "] {
+      for figure in ["{value}", "{value}%", "£{value}m"] {
+        expect not to_check("{before}{dash}{figure}").is_empty()
+        expect spoken("{before}{dash}[number]{figure}")
+          .lower_ascii()
+          .ends_with("minus {said(figure)}")
+        expect spoken("{before}{dash}[written]{figure}").ends_with("– {said(figure)}")
+      }
+    }
+  }
+}
+
+test "a hyphen joins figures in the same way however it was typed" {
+  text = each(
+    "won 3-1",
+    "0800-555-111",
+    "2027-01-08",
+    "8-1-2027",
+    "4-4-2",
+    "£3-million",
+    "£-4m",
+    "6ft-2in",
+  )
+  expect said(text.replace("-", each("\u{2010}", "\u{2011}", "\u{2012}"))) == said(text)
 }
