@@ -123,7 +123,7 @@ pub fn number_sign(edit cursor: Cursor) -> Readings? {
   if has_stop {
     choice(number, [no], is_doubtful: false)
   } else {
-    either(no, number, ahead.eat("-"))
+    either(no, number, ahead.eat_hyphen())
   }
 }
 

@@ -1,5 +1,6 @@
 // Recognises money, measures and other quantities, and ranges of them.
-import ./cursor { Cursor, Vocabulary, is_letter_or_digit }
+import unicode
+import ./cursor { Cursor, Vocabulary, is_hyphen, is_letter_or_digit, is_line_break, is_space }
 import ./figures { eat_figure }
 import ./pairs
 import ./prices
@@ -55,7 +56,7 @@ pub fn weight_or_height(edit cursor: Cursor) -> Readings? {
   figure = try eat_figure(edit cursor)
   for (form, suffix, smaller) in [("st", Suffix.stone, Unit.pound), ("ft", :unit(:foot), :inch)] {
     if not cursor.eat(form) { continue }
-    cursor.eat("-")
+    cursor.eat_hyphen()
     rest = Quantity { figure: try eat_figure(edit cursor), suffix: :unit(smaller) }
     if units.eat_unit(edit cursor) != smaller { return none }
     return sure(:number, "{Quantity { figure, suffix }.say(:number)} {rest.say(:number)}")
@@ -83,11 +84,14 @@ pub fn range(edit cursor: Cursor) -> Readings? {
   joint = pairs.joint_for(cursor)
   var low = try eat_amount(edit cursor)
   if not cursor.eat_dash() { return none }
+
+  // Two hyphens are only a dash in "5--10", but not in "-5--2C".
+  ends_negative = low.is_negative and cursor.eat_dash()
   var high = try eat_amount(edit cursor, is_money: low.currency is not none)
+  if ends_negative { high.is_negative = true }
   if high.currency is none { high.currency = low.currency.take() }
-  if high.is_bare() and high.figure.places.is_empty() and low.figure.places.is_empty() {
-    return none
-  }
+  are_whole = high.figure.places.is_empty() and low.figure.places.is_empty()
+  if high.is_bare() and are_whole and not high.is_negative { return none }
 
   readings_for(high, cursor.word_after(), sense => {
     sense.as(figures.say_range(low.say(sense), joint, high.say(sense)))
@@ -127,7 +131,7 @@ fn describes_next_word(before: Str, next: Str) -> Bool {
 fn eat_amount(edit cursor: Cursor, is_money: Bool = false, separators: [Str] = [","]) -> Quantity? {
   has_minus = eat_minus(edit cursor)
   currency = units.eat_currency(edit cursor)
-  is_negative = has_minus or (currency is not none and (cursor.eat("-") or cursor.eat("−")))
+  is_negative = has_minus or (currency is not none and (cursor.eat_hyphen() or cursor.eat("−")))
   if cursor.rest().starts_with(".") and cursor.follows(c => is_letter_or_digit(c) or c == '.') {
     return none
   }
@@ -146,9 +150,30 @@ fn eat_amount(edit cursor: Cursor, is_money: Bool = false, separators: [Str] = [
   amount
 }
 
+// The dash in "5 -10 people" or "the toll –12 dead", or at the start of a line, may be no minus
+// sign. It's a phrase by itself, since its figure may have doubts of its own.
+pub fn doubtful_minus(edit cursor: Cursor) -> Readings? {
+  var ahead = copy cursor
+  if not cursor.eat_dash() { return none }
+  (before, gap) = unicode.split_suffix_where(ahead.before(), is_space)
+  starts_line = before.is_empty() or Cursor { text: before, at: before.size }.follows(is_line_break)
+  if gap.is_empty() and not starts_line { return none }
+  last_word = unicode.split_suffix_where(before, c => is_letter_or_digit(c) or c is '%' | '°').1
+  follows_figure = last_word.chars.any(c => c.is_digit())
+
+  is_temperature = (try eat_amount(edit ahead)).suffix is :unit(:celsius | :fahrenheit | :degree)
+  ends_negative = ahead.eat_dash() and (ahead.eat_dash() or ahead.eat("−"))
+  may_be_pause =
+    not is_temperature and not ends_negative and (starts_line or cursor.follows(c => c == '–'))
+  if not follows_figure and not may_be_pause { return none }
+  is_likelier = is_temperature or not (follows_figure or starts_line)
+  either(Sense.number.as("minus "), Sense.written.as("– "), is_likelier)
+}
+
 // A hyphen is a minus sign only if it starts a word.
 fn eat_minus(edit cursor: Cursor) -> Bool {
-  is_joining = cursor.follows(c => is_letter_or_digit(c) or c is '%' | '°' | ')' | '.' | '-')
+  is_joining =
+    cursor.follows(c => is_letter_or_digit(c) or is_hyphen(c) or c is '%' | '°' | ')' | '.')
   cursor.eat("−") or (not is_joining and cursor.eat_dash())
 }
 

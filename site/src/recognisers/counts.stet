@@ -1,6 +1,6 @@
 // Recognises numbers that stand alone: counts, years, plurals, ordinals and strings of digits.
 import unicode
-import ./cursor { Cursor, Vocabulary, is_capitalised, is_letter }
+import ./cursor { Cursor, Vocabulary, is_capitalised, is_hyphen, is_letter }
 import ./figures {
   eat_figure, eat_number, eat_year, is_at_figure_end, say_digits, say_ordinal, say_whole, say_year,
 }
@@ -136,7 +136,7 @@ fn has_room(number: Str, group: Str) -> Bool {
 
 fn eat_phone_group(edit cursor: Cursor, so_far: Str) -> Text? {
   var ahead = copy cursor
-  if not (ahead.eat(" ") or ahead.eat("-")) { return none }
+  if not (ahead.eat(" ") or ahead.eat_hyphen()) { return none }
   group = ahead.eat_digits()
   if group.size < 2 or not is_at_figure_end(ahead) or not has_room(so_far, group) { return none }
   cursor.at = ahead.at
@@ -145,14 +145,17 @@ fn eat_phone_group(edit cursor: Cursor, so_far: Str) -> Text? {
 
 // The last hyphen of "0345-988-1188-24 hours" is a pause, since "to" would sound like a digit.
 pub fn hyphen_after_phone_number(edit cursor: Cursor) -> Readings? {
-  if not cursor.sees(c => c == '-') { return none }
-  written = unicode.split_suffix_where(cursor.before(), c => c.is_digit() or c is ' ' | '-' | '+').1
+  if not cursor.sees(is_hyphen) { return none }
+  written = unicode.split_suffix_where(
+    cursor.before(),
+    c => c.is_digit() or is_hyphen(c) or c is ' ' | '+',
+  ).1
   var number = Cursor { text: cursor.text, at: cursor.at - written.trim_start().size }
   if digit_string(edit number) is none or number.at != cursor.at { return none }
 
   // The number ends here, so any group that follows is one that it had no room for.
   if eat_phone_group(edit number, "") is none { return none }
-  cursor.eat("-")
+  cursor.eat_hyphen()
   sure(:apart, ", ")
 }
 

@@ -28,7 +28,13 @@ pub fn Cursor.eat_while(edit self, test: fn(Char) -> Bool) -> ignorable Text {
 
 pub fn Cursor.eat_char(edit self) { @at += @rest().first_chars(1).size }
 pub fn Cursor.eat_digits(edit self) -> ignorable Text { @eat_while(c => c.is_digit()) }
-pub fn Cursor.eat_dash(edit self) -> Bool { @eat("-") or @eat("–") }
+pub fn Cursor.eat_dash(edit self) -> Bool { @eat_hyphen() or @eat("–") }
+
+pub fn Cursor.eat_hyphen(edit self) -> ignorable Bool {
+  if not @sees(is_hyphen) { return false }
+  @eat_char()
+  true
+}
 
 // "O'Neill" is one word, but "Cromer's" stops before its ending.
 pub fn Cursor.eat_word(edit self) -> ignorable Text {
@@ -112,6 +118,7 @@ pub fn is_letter(c: Char) -> Bool { unicode.is_letter(c) or unicode.mark_categor
 pub fn is_letter_or_digit(c: Char) -> Bool { c.is_digit() or is_letter(c) }
 pub fn is_space(c: Char) -> Bool { c is ' ' | '\t' | '\r' | '\u{a0}' | '\u{2009}' | '\u{202f}' }
 pub fn is_blank(c: Char) -> Bool { is_space(c) or is_line_break(c) }
+pub fn is_hyphen(c: Char) -> Bool { c is '-' | '\u{2010}' | '\u{2011}' | '\u{2012}' }
 pub fn is_stop(c: Char) -> Bool { c is '.' | '!' | '?' | '…' }
 pub fn is_closer(c: Char) -> Bool { c is '"' | '\'' | '”' | '’' | ')' | ']' }
 pub fn is_capitalised(word: Str) -> Bool { starts_with(word, unicode.is_upper) }

@@ -1,7 +1,7 @@
 // Recognises dates, in words or in figures.
 import ../numbers/spelling { Figure, Whole }
 import ./counts { eat_ordinal_ending }
-import ./cursor { Cursor }
+import ./cursor { Cursor, is_hyphen }
 import ./figures { eat_number, eat_year, is_at_figure_end, say_ordinal, say_whole, say_year }
 import ./readings { Readings, Sense, choice, either, sure }
 import ./units
@@ -64,9 +64,9 @@ pub fn month_then_year(edit cursor: Cursor) -> Readings? {
 pub fn year_first(edit cursor: Cursor) -> Readings? {
   article = article_for(cursor)
   year = try eat_year(edit cursor)
-  if not cursor.eat("-") { return none }
+  if not cursor.eat_hyphen() { return none }
   month = try eat_number(edit cursor, 1, 12, least_digits: 2)
-  if not cursor.eat("-") { return none }
+  if not cursor.eat_hyphen() { return none }
   day = try eat_number(edit cursor, 1, 31, least_digits: 2)
   sure(:date, "{try say_date(article, day, month)}, {say_year(year)}")
 }
@@ -76,10 +76,11 @@ pub fn all_figures(edit cursor: Cursor) -> Readings? {
   article = article_for(cursor)
   first = try eat_number(edit cursor, 1, 31)
   separator = cursor.rest().first_chars(1)
-  if separator is not "/" | "." | "-" or not cursor.eat(separator) { return none }
+  has_hyphens = cursor.sees(is_hyphen)
+  if not (has_hyphens or separator is "/" | ".") or not cursor.eat(separator) { return none }
   second = try eat_number(edit cursor, 1, 31)
   if not cursor.eat(separator) { return none }
-  year = try eat_short_or_full_year(edit cursor, allows_short: separator != "-")
+  year = try eat_short_or_full_year(edit cursor, allows_short: not has_hyphens)
 
   orders = [(Sense.day_first, first, second), (Sense.month_first, second, first)]
   possible = orders.filter_map(

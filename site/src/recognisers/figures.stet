@@ -2,7 +2,7 @@
 import unicode
 import ../numbers/numerals { Digit, write }
 import ../numbers/spelling { Figure, Whole, Year }
-import ./cursor { Cursor, Vocabulary, is_blank, is_letter_or_digit, is_stop }
+import ./cursor { Cursor, Vocabulary, is_blank, is_hyphen, is_letter_or_digit, is_stop }
 
 pub const counting_words = Vocabulary("""
   zero nil oh one two three four five six seven eight nine ten eleven twelve thirteen fourteen fifteen
@@ -70,7 +70,9 @@ pub fn is_numeric(c: Char) -> Bool {
 }
 
 // Each of these is a pause, or has words of its own.
-fn parts_figures(c: Char) -> Bool { is_blank(c) or is_stop(c) or "-–—;()[]&+%@#".contains("{c}") }
+fn parts_figures(c: Char) -> Bool {
+  is_blank(c) or is_stop(c) or is_hyphen(c) or "–—;()[]&+%@#".contains("{c}")
+}
 
 fn digits_of(text: Str) -> List<Digit> { text.bytes.filter_map(byte => Digit.of(Int(byte) - 48)) }
 

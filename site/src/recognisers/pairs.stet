@@ -68,8 +68,10 @@ fn say_goals(goals: Whole) -> Text {
 // A formation such as 4-4-2, or a reference such as 555-123-4567.
 pub fn chain(edit cursor: Cursor) -> Readings? {
   var parts: List<Text> = [cursor.eat_digits()]
-  while cursor.rest().get(1)?.is_digit() == true and cursor.eat("-") {
-    parts.push(cursor.eat_digits())
+  var ahead = copy cursor
+  while ahead.eat_hyphen() and ahead.sees(c => c.is_digit()) {
+    parts.push(ahead.eat_digits())
+    cursor.at = ahead.at
   }
 
   if parts.size < 3 or parts[0].is_empty() { return none }

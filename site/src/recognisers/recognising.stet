@@ -100,6 +100,11 @@ fn find_name(start: Cursor, list: StationList) -> Found? {
 
 fn find_figure(start: Cursor) -> Found? {
   if sees_plain_word(start) { return none }
+  var dash = start
+  if amounts.doubtful_minus(edit dash) is some(readings) {
+    return Found { end: dash.at, meaning: :spelled(readings) }
+  }
+
   for recogniser in figure_recognisers {
     var ahead = start
     readings = recogniser(edit ahead) else continue
@@ -130,7 +135,7 @@ fn find_unreadable(start: Cursor) -> Found? {
   var ahead = start
   ahead.eat_while(is_letter)
   if not ahead.sees(figures.is_numeric) { return none }
-  if units.eat_currency(edit ahead) is not none { ahead.eat("-") }
+  if units.eat_currency(edit ahead) is not none { ahead.eat_hyphen() }
   while not is_at_figure_end(ahead) { ahead.eat_char() }
   Found { end: ahead.at, meaning: :unreadable }
 }

@@ -119,7 +119,7 @@ pub fn eat_scale(edit cursor: Cursor, is_money: Bool) -> Scale? {
 
 pub fn eat_suffix(edit cursor: Cursor, forms: Str) -> Bool {
   var ahead = copy cursor
-  is_apart = ahead.eat_gap() or ahead.eat("-")
+  is_apart = ahead.eat_gap() or ahead.eat_hyphen()
   for form in forms.split(',') {
     if is_apart and must_touch(form) { continue }
     if ahead.eat_whole(form) {
