@@ -27,3 +27,14 @@ expect said("2½, 2 1/2, ¾ and 1/8")
 
 expect said("3:1") == "three to one"
 expect said("1:2.5 or 1:60.5") == "one to two point five or one to sixty point five"
+
+test "a ratio that looks like a time is offered as a ratio" {
+  expect doubts("a 50:50 split") == ["fifty to fifty / fifty minutes fifty seconds"]
+  expect doubts("It cut the ratio to 1:25")
+    == ["one to twenty-five / one twenty-five / one minute twenty-five seconds"]
+}
+
+test "a run of scores isn't only read digit by digit" {
+  expect doubts("rounds of 68-70-71")
+    == ["sixty-eight, seventy, seventy-one / six eight, seven oh, seven one"]
+}
