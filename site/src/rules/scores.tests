@@ -71,3 +71,12 @@ test "the sets of a match don't run into each other" (sets: [(Games, Games); 3])
   heard = said(text).replace(" all ", " all, ").split_text(", ").map(words => parse_score(words))
   expect heard == sets.map(((home, away)) => (Int(home), Int(away)))
 }
+
+test "a run of scores keeps each of them, or is in doubt and offers that reading" (
+  rounds: [Points; 3],
+) {
+  text = rounds.map(round => "{round}").join("-")
+  words = said("{text}[apart]")
+  expect words.split_text(", ").map(it => parse(it)) == rounds.map(round => Int(round))
+  expect said(text) == words or not to_check(text).is_empty()
+}

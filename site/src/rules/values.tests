@@ -109,6 +109,18 @@ test "a ratio keeps both of its figures, in order" (first: Small, second: Digit)
   expect (parse(left), parse(right else "")) == (first, second)
 }
 
+test "any ratio is spoken as one, or is in doubt and offers that reading" {
+  for first in 1..=70 {
+    for second in 1..=70 {
+      (text, words) = ("{first}:{second}", "{said("{first}")} to {said("{second}")}")
+      expect said("{text}[ratio]") == words
+      for lead in ["split ", "a ratio of ", "the ratio fell to "] {
+        expect said(lead + text) == lead + words or not to_check(lead + text).is_empty()
+      }
+    }
+  }
+}
+
 test "every simple fraction keeps its top and its bottom" {
   for bottom in 2..=10 {
     for top in 1..bottom {
