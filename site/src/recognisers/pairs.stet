@@ -65,7 +65,7 @@ fn say_goals(goals: Whole) -> Text {
   if goals == 0 { "nil" } else { say_whole(goals) }
 }
 
-// A formation such as 4-4-2, or a reference such as 555-123-4567.
+// A formation such as 4-4-2, rounds such as 68-70-71, or a reference such as 555-123-4567.
 pub fn chain(edit cursor: Cursor) -> Readings? {
   var parts: List<Text> = [cursor.eat_digits()]
   var ahead = copy cursor
@@ -75,7 +75,11 @@ pub fn chain(edit cursor: Cursor) -> Readings? {
   }
 
   if parts.size < 3 or parts[0].is_empty() { return none }
-  sure(:digits, parts.map(say_digits).join(", "))
+  by_digit = Sense.digits.as(parts.map(say_digits).join(", "))
+  numbers = parts.filter_map(part => Whole.of(try part.to_int()))
+  if numbers.size < parts.size { return choice(by_digit, []) }
+  apart = Sense.apart.as(numbers.map(say_whole).join(", "))
+  either(apart, by_digit, parts.all(part => part.size <= 2))
 }
 
 // "3/4" is three quarters, the third of April, or three out of four.

@@ -2,10 +2,11 @@
 import ../numbers/spelling { Figure, Whole }
 import ./cursor { Cursor, Vocabulary }
 import ./figures { eat_number, eat_places, say_figure, say_pair, say_whole }
-import ./readings { Readings, Sense, choice, either, sure }
+import ./readings { Reading, Readings, Sense, choice, either, sure }
 import ./units
 
 const before_times = Vocabulary("at from until till to")
+const ratio_words = Vocabulary("ratio ratios")
 
 // "7pm" or "7.30 a.m.".
 pub fn twelve_hour(edit cursor: Cursor) -> Readings? {
@@ -44,7 +45,7 @@ pub fn race(edit cursor: Cursor) -> Readings? {
   sure(:duration, "{lead} {say_figure(Figure { whole, places })} seconds")
 }
 
-// "14:30" is a time after "at", but it might also be how long a race took.
+// "14:30" is a time after "at", but it might also be how long a race took, or a ratio.
 pub fn with_colons(edit cursor: Cursor) -> Readings? {
   is_introduced = before_times.has(cursor.word_before())
 
@@ -61,10 +62,23 @@ pub fn with_colons(edit cursor: Cursor) -> Readings? {
     )
   }
 
-  length = Sense.duration.as("{count(first, "minute")} {count(second, "second")}")
-  if (first, second) > (24, 0) { return choice(length, []) }
-  time = Sense.time.as(say_time(first, second, is_padded))
-  choice(time, [length], is_doubtful: not is_introduced and not is_padded)
+  var possible = List<Reading>()
+  is_on_clock = (first, second) <= (24, 0)
+  if is_on_clock {
+    possible.push(Sense.time.as(say_time(first, second, is_padded)))
+  }
+
+  possible.push(Sense.duration.as("{count(first, "minute")} {count(second, "second")}"))
+  if first > 0 and second >= 10 and not is_padded {
+    ratio = Sense.ratio.as("{say_whole(first)} to {say_whole(second)}")
+    if first + second == 100 or ratio_words.is_used_in(cursor.nearby()) {
+      return choice(ratio, possible)
+    }
+
+    possible.push(ratio)
+  }
+
+  choice(possible[0], possible, is_doubtful: not (is_on_clock and (is_introduced or is_padded)))
 }
 
 // "7.30" is how many people write a time, but it's also a decimal.

@@ -83,11 +83,12 @@ test "a time that may be a length of time offers that too, and is in doubt" {
     for second in 0..60 {
       text = "won by {first}:{second.zero_pad(2)}"
       readings = offered(text)
-      expect parse_measures(readings.last() else "")
+      times = if first < 24 or (first, second) == (24, 0) { 1 } else { 0 }
+      ratios = if first > 0 and second >= 10 { 1 } else { 0 }
+      expect parse_measures(said("{text}[duration]").trim_prefix("won by "))
         == [first.with_noun("minute", "minutes"), second.with_noun("second", "seconds")]
-      is_on_clock = first < 24 or (first, second) == (24, 0)
-      expect readings.size == (if is_on_clock { 2 } else { 1 })
-      expect to_check(text).size == readings.size - 1
+      expect readings.size == 1 + times + ratios
+      expect to_check(text).size == min(times + ratios, 1)
     }
   }
 }
