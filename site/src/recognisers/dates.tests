@@ -24,3 +24,12 @@ test "a figure beside a month isn't always part of a date" {
   expect said("on May 1st, 7lb") == "on May the first, seven pounds"
   expect said("3 May, 1500 people") == "the third of May, one thousand five hundred people"
 }
+
+test "a figure beside a month is in doubt if it may or may not be part of the date" {
+  expect doubts("On 3 May 1250 police came")
+    == ["twelve fifty / one thousand two hundred and fifty"]
+  expect doubts("In March 1950 homes flooded")
+    == ["March nineteen fifty / March, one thousand nine hundred and fifty"]
+  expect doubts("SOME 20 MAY GO") == ["the twentieth of May / twenty MAY"]
+  expect doubts("On May 1st 7lb of it") == ["one stone / the first"]
+}
