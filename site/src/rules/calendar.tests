@@ -139,3 +139,38 @@ test "a figure after a date isn't heard as part of its year" (year: Year, next: 
   expect parse_date(date) == Date { day: 8, month: 5, year }
   expect parse((figure else "").trim_suffix(" times")) == next
 }
+
+test "a figure after a date can be a count, if a word follows that it may count" (
+  count: Year,
+  month: Month,
+) {
+  name = months[month - 1]
+  for date in [Text(name), "3 {name}", "3 {name},", "{name} 3rd", "{name} 3rd,"] {
+    for things in ["homes", "police", "new jobs", "more", "were hurt", "of them", "Leeds fans"] {
+      (text, counted) = ("{date} {count} {things}", "{said("{count}[number]")} {things}")
+      expect said("{date} {count}[number] {things}").ends_with(counted)
+      expect said(text).ends_with(counted) or not to_check(text).is_empty()
+    }
+  }
+}
+
+test "so can a figure before a month that may be a verb" (first: Day, last: Day) {
+  for verb in ["MAY GO", "MARCH THROUGH TOWN", "MARCH ON TOWN", "may go", "march on"] {
+    for (figure, words) in [
+      ("{first}", said("{first}")),
+      ("{first}-{last}", "{said("{first}")} to {said("{last}")}"),
+    ] {
+      expect said("{figure} {verb}") == "{words} {verb}"
+        or to_check("{figure} {verb}").any(it => it.contains(" / {words} MA"))
+    }
+  }
+}
+
+test "a day that's read as a weight is in doubt, and offers its date" (day: Day, month: Month) {
+  name = months[month - 1]
+  expect date_in("{day}st[date] {name}") == Date { day, month }
+  expect said("{name} {day}st[date] 7lb").contains(said(ordinal_of(day)))
+  for text in ["{day}st {name}", "{name} {day}st 7lb"] {
+    expect said(text).contains("stone") == not to_check(text).is_empty()
+  }
+}
