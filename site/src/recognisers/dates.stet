@@ -1,5 +1,6 @@
 // Recognises dates, in words or in figures.
 import ../numbers/spelling { Figure, Whole }
+import ./abbreviations { openers }
 import ./counts { eat_ordinal_ending }
 import ./cursor { Cursor, is_hyphen }
 import ./figures { eat_number, eat_year, is_at_figure_end, say_ordinal, say_whole, say_year }
@@ -24,12 +25,32 @@ pub table Month | title: Str  | most_days: Int {
 // "8 Jan 2027", "8th of January" or "3-5 May".
 pub fn day_then_month(edit cursor: Cursor) -> Readings? {
   article = article_for(cursor)
-  var days = say_ordinal(try eat_day(edit cursor))
-  if cursor.eat_dash() { days.add(" to the {say_ordinal(try eat_day(edit cursor))}") }
+  var days: List<Whole> = [try eat_day(edit cursor)]
+  if cursor.eat_dash() { days.push(try eat_day(edit cursor)) }
+  is_bare = cursor.follows(c => c.is_digit())
+  word = cursor.word_after()
   cursor.eat_gap()
   cursor.eat("of ")
   month = try eat_month(edit cursor, has_day: true)
-  sure(:date, "{article}{days} of {month.title}{eat_year_after(edit cursor)}")
+
+  // In capitals, "20 MAY GO" looks just like a date.
+  may_be_verb = is_bare and word is "MAY" | "MARCH" and not cursor.word_after().is_empty()
+  ordinals = days.map(say_ordinal).join(" to the ")
+  date = Sense.date.as("{article}{ordinals} of {month.title}{eat_year_after(edit cursor)}")
+  if not may_be_verb { return choice(date, []) }
+  choice(date, [Sense.number.as("{days.map(say_whole).join(" to ")} {word}")])
+}
+
+// "May 1st 7lb" and "22st March" are weights by the rule for stone, but may be meant as dates.
+pub fn weight_or_day(edit cursor: Cursor) -> Readings? {
+  start = copy cursor
+  figure = try figures.eat_figure(edit cursor)
+  if not units.eat_stone(edit cursor, figure) { return none }
+  if not figure.places.is_empty() or not 1 <= figure.whole <= 31 { return none }
+  has_month_after = is_month(cursor.word_after())
+  if not has_month_after and not is_month(start.word_before()) { return none }
+  day = article_for(start) + say_ordinal(figure.whole) + if has_month_after { " of" } else { "" }
+  choice(Sense.number.as("{say_whole(figure.whole)} stone"), [Sense.date.as(day)])
 }
 
 // "Jan 8" or "March 20, 2027". A bare day is in doubt, because of "In March 20 people left".
@@ -56,7 +77,7 @@ pub fn month_then_year(edit cursor: Cursor) -> Readings? {
   choice(
     Sense.date.as("{month.title} {say_year(year)}"),
     [count],
-    is_doubtful: not 1900 <= year <= 2060,
+    is_doubtful: not 1900 <= year <= 2060 or may_count_next_word(cursor),
   )
 }
 
@@ -124,6 +145,11 @@ fn eat_month(edit cursor: Cursor, has_day: Bool = false) -> Month? {
   month
 }
 
+fn is_month(word: Str) -> Bool {
+  var cursor = Cursor { text: word }
+  eat_month(edit cursor) is not none
+}
+
 // The stop in "Jan. 8" or "8 Jan. 2027" is part of the date, but not in "8 Jan. 20 people came".
 fn eat_stop_in_date(edit cursor: Cursor, has_day: Bool) {
   var ahead = copy cursor
@@ -138,12 +164,18 @@ fn eat_year_after(edit cursor: Cursor) -> Text {
   ahead.eat(",")
   if not ahead.eat_gap() { return "" }
   year = eat_year(edit ahead) else return ""
-  if not is_at_figure_end(ahead) or is_more_than_a_day(ahead) or counts.counts_things(ahead) {
+  if not is_at_figure_end(ahead) or is_more_than_a_day(ahead) or may_count_next_word(ahead) {
     return ""
   }
 
   cursor.at = ahead.at
   ", {say_year(year)}"
+}
+
+// "1250 police" and "1250 were hurt" may be counts, but "2019 the" isn't.
+fn may_count_next_word(cursor: Cursor) -> Bool {
+  next = cursor.word_after()
+  not next.is_empty() and not openers.has(next)
 }
 
 // Whether the figure just read goes on to be something else, as in "May 5 million" or "May 2-1".

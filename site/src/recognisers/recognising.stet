@@ -24,6 +24,7 @@ const figure_recognisers: List<fn(edit Cursor) -> Readings?> = [
   dates.day_then_month,
   dates.month_then_day,
   dates.month_then_year,
+  dates.weight_or_day,
   times.twelve_hour,
   times.race,
   times.with_colons,
