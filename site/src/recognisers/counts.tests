@@ -76,3 +76,12 @@ expect said("over-50s[year]") == "over-fifties" and to_check("over-50s[year]").i
 
 expect said("0345 988 1188 10-11pm").ends_with("eight, ten to eleven P-M")
 expect said("0800 555 111 8-11pm").ends_with("one, eight to eleven P-M")
+
+test "a phone number with brackets is read digit by digit" {
+  expect said("(01632) 960123") == "oh one six three two, nine six oh one two three"
+  expect said("+44 (0)20 7946 0000")
+    == "plus four four, oh two oh, seven nine four six, oh oh oh oh"
+}
+
+expect said("(007) or (0800 1111)") == "(oh oh seven) or (oh eight oh oh, one one one one)"
+expect said("0800 1111 (24)") == "oh eight oh oh, one one one one (twenty-four)"
