@@ -1,4 +1,5 @@
 // Follows figures all the way from the copy to the spoken text, and reads that text back.
+import unicode
 import ./english {
   parse, parse_decimal, parse_measures, parse_ordinal, parse_plural, parse_year, value_of, without,
 }
@@ -287,10 +288,31 @@ type Leading = Int where 1 <= it <= 9
 
 // Each x is a digit. These are the ways in which a British number is written in full.
 const phone_layouts: List<Text> = [
-  "0xxx xxx xxxx", "0xx xxxx xxxx", "0xxxx xxxxxx", "0xxxx xxx xxx", "0xxx xxx xxx",
-  "0xxx xx xx xx", "0xxxxxxxxxx", "0xxx-xxx-xxxx", "+44 xx xxxx xxxx", "+44 xxx xxx xxx",
-  "+44 xxxx xxxxxx", "+44 xxxxxxxxxx", "+44xx xxxx xxxx", "+44xxxx xxxxxx", "+44xxxxxxxxxx",
+  "0xxx xxx xxxx",
+  "0xx xxxx xxxx",
+  "0xxxx xxxxxx",
+  "0xxxx xxx xxx",
+  "0xxx xxx xxx",
+  "0xxx xx xx xx",
+  "0xxxxxxxxxx",
+  "0xxx-xxx-xxxx",
+  "+44 xx xxxx xxxx",
+  "+44 xxx xxx xxx",
+  "+44 xxxx xxxxxx",
+  "+44 xxxxxxxxxx",
+  "+44xx xxxx xxxx",
+  "+44xxxx xxxxxx",
+  "+44xxxxxxxxxx",
   "+44 0xx xxxx xxxx",
+  "(0xx) xxxx xxxx",
+  "(0xxxx) xxxxxx",
+  "(0xxx)xxx xxxx",
+  "+44 (0)xx xxxx xxxx",
+  "+44 (0) xxxx xxxxxx",
+  "+44(0)xxx xxx xxxx",
+  "(+44) xx xxxx xxxx",
+  "0xxx\u{a0}xxx\u{a0}xxxx",
+  "0xxxx  xxxxxx",
 ]
 
 // Writes "plus four four, two oh" as "+44 20".
@@ -313,9 +335,10 @@ test "a phone number has just its own digits, and the next figure keeps its valu
       number.add(if c == 'x' { "{digits.remove(0)}" } else { "{c}" })
     }
 
-    expect parse_phone_number(said(number)) == number.replace("-", " ")
+    groups = unicode.words(number.replace("(", "").replace(")", "").replace("-", " ")).join(" ")
+    expect parse_phone_number(said(number)) == groups
     (phone, figure) = said("{number} {next}[number] hours").cut_last(',')
-    expect parse_phone_number(phone) == number.replace("-", " ")
+    expect parse_phone_number(phone) == groups
     expect parse_measures(figure else "") == ["{next} hours"]
   }
 }
