@@ -107,15 +107,18 @@ pub fn zero(edit cursor: Cursor) -> Readings? {
 
 // A leading zero means a code or a phone number, which is read in the groups it was written in.
 pub fn digit_string(edit cursor: Cursor) -> Readings? {
-  is_international = cursor.eat("+")
-  var groups: List<Text> = [cursor.eat_digits()]
+  is_bracketed = cursor.sees(c => c == '(')
+  var number = eat_phone_digits(edit cursor)
+  is_international = number.starts_with("+")
+  var groups: List<Text> = [number.trim_prefix("+")]
   is_code = groups[0].size > 1 and groups[0].starts_with("0") or groups[0].size > 15
   if groups[0].is_empty() or not (is_code or is_international) { return none }
-  var number = (if is_international { "+" } else { "" }) + groups[0]
   while eat_phone_group(edit cursor, number) is some(group) {
     number.add(group)
     groups.push(group)
   }
+
+  if is_bracketed and groups.size == 1 { return none }
 
   // "+3" and "+44 20" are only figures with a sign.
   is_full = national_digits(number) is some(9 | 10)
@@ -136,11 +139,24 @@ fn has_room(number: Str, group: Str) -> Bool {
 
 fn eat_phone_group(edit cursor: Cursor, so_far: Str) -> Text? {
   var ahead = copy cursor
-  if not (ahead.eat(" ") or ahead.eat_hyphen()) { return none }
-  group = ahead.eat_digits()
-  if group.size < 2 or not is_at_figure_end(ahead) or not has_room(so_far, group) { return none }
+  if not (ahead.eat_gap() or ahead.eat_hyphen()) { return none }
+  least_digits = if ahead.rest().starts_with("(0)") { 1 } else { 2 }
+  group = eat_phone_digits(edit ahead)
+  if group.size < least_digits or group.starts_with("+") { return none }
+  if not is_at_figure_end(ahead) or not has_room(so_far, group) { return none }
   cursor.at = ahead.at
   group
+}
+
+// Takes one group, with any plus sign. A code may be in brackets: "(020)", "(+44)" or "+44(0)20".
+fn eat_phone_digits(edit cursor: Cursor) -> Text {
+  start = (if cursor.eat("+") { "+" } else { "" }) + cursor.eat_digits()
+  var ahead = copy cursor
+  if not ahead.eat("(") { return start }
+  code = (if start.is_empty() and ahead.eat("+") { "+" } else { "" }) + ahead.eat_digits()
+  if code.first_chars(1) is not "0" | "+" or not ahead.eat(")") { return start }
+  cursor.at = ahead.at
+  start + code + cursor.eat_digits()
 }
 
 // The last hyphen of "0345-988-1188-24 hours" is a pause, since "to" would sound like a digit.
