@@ -110,3 +110,8 @@ test "a minus sign isn't lost" {
   expect said("-5--2C") == "minus five to minus two degrees Celsius"
   expect said("\u{2011}5C") == "minus five degrees Celsius"
 }
+
+test "shorthand between two figures is spelled out" {
+  expect said("6ft2 and 11st4") == "six feet two and eleven stone four"
+  expect said("May 3rd-5th") == "May third to fifth"
+}
