@@ -198,6 +198,15 @@ test "a weight or a height keeps each of its figures, with the right unit" (
   }
 }
 
+test "a weight or a height keeps both figures when its last unit is left off" (
+  large: Small,
+  small: Cents,
+) {
+  for (form, measure) in [("st", "{large} stone"), ("ft", large.with_noun("foot", "feet"))] {
+    expect parse_measures(said("{large}{form}{small} now")) == [measure, "{small} now"]
+  }
+}
+
 test "a weight or a height keeps its fraction too" (large: Small, whole: Leading) {
   fractions = [("½", "a half"), (" 1/2", "a half"), ("¼", "a quarter"), (" 3/4", "three quarters")]
   for (fraction, part) in fractions {
@@ -228,6 +237,12 @@ test "so does any ordinal, with commas or in capitals" (number: Whole, groups: [
     expect parse_ordinal(said("{value.with_commas()}{ending}")) == value
     expect parse_ordinal(said("{value}{ending.upper_ascii()}")) == value
   }
+}
+
+test "a range of ordinals keeps both of its ends" (first: Small, last: Small) {
+  (from, to) = said(ordinal_of(first) + each("-", "–") + ordinal_of(last)).cut_text(" to ")
+  expect to is not none
+  expect (parse_ordinal(from), parse_ordinal(to else "")) == (first, last)
 }
 
 test "an ordinal doesn't run into the figure before it" {
