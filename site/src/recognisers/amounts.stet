@@ -51,14 +51,20 @@ fn reading_of(found: Quantity, sense: Sense, before: Str, next: Str) -> Reading 
   }
 }
 
-// "18st1lb" isn't a code, and "6ft-2in" isn't a range. With a space, each part is its own amount.
+// "18st1lb" and "6ft2" aren't codes, and "6ft-2in" isn't a range. With a space, each part is its
+// own amount.
 pub fn weight_or_height(edit cursor: Cursor) -> Readings? {
   figure = try eat_figure(edit cursor)
   for (form, suffix, smaller) in [("st", Suffix.stone, Unit.pound), ("ft", :unit(:foot), :inch)] {
     if not cursor.eat(form) { continue }
-    cursor.eat_hyphen()
-    rest = Quantity { figure: try eat_figure(edit cursor), suffix: :unit(smaller) }
-    if units.eat_unit(edit cursor) != smaller { return none }
+    has_hyphen = cursor.eat_hyphen()
+    var rest = Quantity { figure: try eat_figure(edit cursor) }
+    match units.eat_unit(edit cursor) {
+      some(unit) if unit == smaller => rest.suffix = :unit(unit)
+      none if not has_hyphen => {}
+      else => return none
+    }
+
     return sure(:number, "{Quantity { figure, suffix }.say(:number)} {rest.say(:number)}")
   }
 
