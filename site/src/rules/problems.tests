@@ -39,3 +39,24 @@ test "names that aren't on the list are offered once each" {
   text = "Floods hit Cley and Salthouse on Monday. Ada O'Neill left Salthouse's pub in May."
   expect unlisted_names(read(text)) == ["Salthouse", "Ada", "O'Neill"]
 }
+
+test "an end that would leave the rest of an optional sentence to be read is pointed out" {
+  expect flagged("[opt] At 6 p.m. Monday it shut.") == ["p.m."]
+  expect flagged("[opt] It's untrue that Maj. Smith lied.") == ["Maj."]
+  expect flagged("[opt] It was 5 ft. high.") == ["ft."]
+  expect flagged("[opt] Nobody says that the\nPrime Minister lied.") == ["the"]
+  expect flagged("[opt] He said “It rained. They lied.”") == ["rained."]
+}
+
+test "a plain end isn't, and nor is one that the producer has settled" {
+  text = each(
+    "[opt] It cost £5m. Police came.",
+    "[opt] He sat in the sun. Police came.",
+    "[opt] It's in the U.S. The end came.",
+    "[opt] it rained. police came.",
+    "[opt] It shut at 6 p.m.\nPolice came.",
+    "[opt 1] He said “It rained. [with 1] They lied.”",
+    "[opt] Rain later\n\nPolice came.",
+  )
+  expect flagged(text).is_empty()
+}
