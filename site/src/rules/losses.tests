@@ -102,6 +102,27 @@ test "an optional sentence goes whole, and leaves no tail to be read" {
     == "This last sentence fills the whole slot.\n\n[Runs 0:06]\n"
 }
 
+const middles: List<Text> = [
+  "6 p.m. ", "the U.S. ", "John F. ", "Maj. ", "the Rt. ", "Gen. ", "Dr. ", "St. ", "King Jr. ",
+  "Smith Ltd. ", "Smith Bros. ", "Mill Rd. ", "Mon. ", "Sept. ", "No. ", "pens etc. ", "Amazon.",
+  "“No way. ", "\"No way! ", "the\n", "Leeds, \n ",
+]
+
+test "an optional sentence with a stop or a line break in it goes whole, or that place is flagged" {
+  for mark in ["[opt 2]", "[with 1]"] {
+    for middle in middles {
+      // "The" and "I" are taken to begin a sentence, as README.md says.
+      for next in beginnings.filter(it => it is not "The" | "I") {
+        lead = "[opt 1] Rain is due. {mark} He named {middle}"
+        text = "{lead}{next} witnesses. This last sentence fills the whole slot."
+        place = lead.trim_end().size
+        is_flagged = problems.find(read(text)).any(it => it.span.start < place <= it.span.end)
+        expect not handed_out(text, 5, 80).contains("witnesses") or is_flagged
+      }
+    }
+  }
+}
+
 type Number = Int where 1 <= it <= 3
 type Length = Int where 0 <= it <= 9
 type Optional = no | bare | numbered(Number)
