@@ -27,6 +27,12 @@ const others = pairs_in("""
   Weds=Wednesday, Thurs=Thursday, Fri=Friday
   """)
 
+// With a capital and a stop these are often short for something, but the page doesn't say what.
+const unexpanded = Vocabulary("""
+  jan feb mar apr jun jul aug sep sept oct nov dec mon tue wed thu thur sat sun no nos maj brig cpl pte
+  cdr cmdr adm rt hon pres sec mgr messrs mme bros jnr snr esq assn univ vol fig
+  """)
+
 const signs = pairs_in("&=and, +=plus, %=per cent, @=at")
 
 fn pairs_in(list: Str) -> Map<Text, Text> {
@@ -42,6 +48,13 @@ fn pairs_in(list: Str) -> Map<Text, Text> {
 // Whether something always follows this abbreviation, so that its stop can't end a sentence.
 pub fn leads_on(word: Str) -> Bool {
   word is "Dr" | "St" | "e.g" | "i.e" | "vs" | "v" | "approx" | "Approx" or titles.has(word)
+}
+
+pub fn may_be_short(word: Str) -> Bool {
+  leads_on(word)
+    or doubtful_titles.has(word)
+    or others.has(word)
+    or (is_capitalised(word) and unexpanded.has(word))
 }
 
 // "St" and "Dr" are titles before a name, and streets after one.

@@ -74,7 +74,7 @@ pub fn Cursor.eat_gap(edit self) -> ignorable Bool {
   @at > start
 }
 
-fn Cursor.follows_stop(self) -> Bool {
+pub fn Cursor.follows_stop(self) -> Bool {
   line = unicode.split_suffix_where(@before(), c => is_space(c) or is_closer(c)).0
   Cursor { text: line, at: line.size }.follows(is_stop)
 }

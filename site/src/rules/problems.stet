@@ -44,6 +44,9 @@ spec fn is_fully_listed(read: Bulletin, sentence: Sentence, problems: [Problem])
 
 pub fn find(read: Bulletin) -> List<Problem> {
   claim every sentence in read.sentences { is_fully_listed(read, sentence, result) }
+  claim every at in 1..read.sentences.size {
+    if loose_end(read, at) is some(problem) { result.has(problem) }
+  }
 
   var problems = List<Problem>()
   for at, mark in read.marked.marks {
@@ -57,6 +60,7 @@ pub fn find(read: Bulletin) -> List<Problem> {
     problems.append(problems_in(read, sentence))
   }
 
+  problems.append(loose_ends(read))
   problems.sorted_by(problem => problem.span.start)
 }
 
@@ -74,6 +78,43 @@ fn problems_in(read: Bulletin, sentence: Sentence) -> List<Problem> {
   }
 
   problems
+}
+
+fn loose_ends(read: Bulletin) -> List<Problem> {
+  claim every at in 1..read.sentences.size {
+    if loose_end(read, at) is some(problem) { result.has(problem) }
+  }
+
+  var problems = List<Problem>()
+  for at in 1..read.sentences.size { problems.push(loose_end(read, at) else continue) }
+
+  problems
+}
+
+// An unmarked sentence may be the rest of the one before it, which a cut would leave to be read.
+fn loose_end(read: Bulletin, at: Int) -> Problem? {
+  (sentence, next) = (read.sentences[at - 1], read.sentences[at])
+  if not sentence.cut.is_marked() or next.cut.is_marked() or next.heading is not none {
+    return none
+  }
+
+  (text, start, end) = (read.marked.text, sentence.span.start, sentence.span.end)
+  doubt = try stops.doubt_at_end(
+    text[start..end],
+    text[end..next.span.start],
+    text[next.span.start..next.span.end],
+  )
+  problem_at(read, Span { start: start + doubt.span.start, end }, advice_on_end(doubt.kind))
+}
+
+fn advice_on_end(kind: stops.Kind) -> Text {
+  (place, remedy) = match kind {
+    :stop => ("stop", "start a new line. If not, remove the stop or make the rest depend on it")
+    :line_break => ("line break", "give it a full stop. If not, join the lines")
+  }
+
+  "This {place} is taken to end the sentence, so a cut would leave what follows to be read. "
+    + "If it does end it, {remedy}."
 }
 
 fn advice_on_mark(read: Bulletin, mark: Mark) -> Text? {

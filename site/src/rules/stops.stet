@@ -1,6 +1,7 @@
 // Takes a second look at a sentence, for places where it may really have ended. This goes by the
 // text alone, and doubts every stop and line break that it can't explain. So no guess that a
-// recogniser makes, now or later, can hide a sentence inside another.
+// recogniser makes, now or later, can hide a sentence inside another. It also looks at
+// the sentence's end, in case that's no end at all.
 import unicode
 import ../recognisers/abbreviations
 import ../recognisers/cursor {
@@ -33,6 +34,36 @@ pub fn find(sentence: Str) -> List<Doubt> {
   doubts
 }
 
+// Whether `next`, which is taken as the sentence after `gap`, may be the rest of this one.
+pub fn doubt_at_end(sentence: Str, gap: Str, next: Str) -> Doubt? {
+  span = last_word(Cursor { text: sentence, at: sentence.size })
+  if gap.chars.any(is_line_break) {
+    has_stop = Cursor { text: sentence, at: sentence.size }.follows_stop()
+    return if has_stop { none } else { Doubt { span, kind: :line_break } }
+  }
+
+  word = Cursor { text: next }.word_after()
+  starts_afresh = is_capitalised(word) and abbreviations.openers.has(word)
+  may_go_on = is_in_quotation(sentence)
+    or (begins_with_capital(sentence) and starts_with(word, unicode.is_lower))
+    or (not starts_afresh and (gap.is_empty() or ends_in_abbreviation(sentence)))
+  if may_go_on { Doubt { span, kind: :stop } } else { none }
+}
+
+fn is_in_quotation(text: Str) -> Bool {
+  text.count("“") > text.count("”") or text.count("\"") % 2 == 1
+}
+
+fn ends_in_abbreviation(sentence: Str) -> Bool {
+  word =
+    unicode.split_suffix_where(sentence.strip_suffix(".") else return false, is_letter_or_digit).1
+  (word.char_count() == 1 and starts_with(word, is_letter)) or abbreviations.may_be_short(word)
+}
+
+fn begins_with_capital(sentence: Str) -> Bool {
+  is_capitalised(unicode.split_prefix_where(sentence, c => not is_letter(c)).1)
+}
+
 fn doubt_at(here: Cursor) -> Kind? {
   if not here.sees(c => is_stop(c) or is_line_break(c)) { return none }
   if not has_words(here.before()) or not has_words(here.rest()) { return none }
@@ -52,7 +83,7 @@ fn goes_on(after: Cursor) -> Bool {
   var ahead = after
   ahead.eat_while(is_blank)
   next = ahead.eat_word()
-  is_capitalised(unicode.split_prefix_where(after.text, c => not is_letter(c)).1)
+  begins_with_capital(after.text)
     and next == next.lower_ascii()
     and joining_words.has(next)
     and not ahead.sees(c => c == '-' or c.is_digit())
