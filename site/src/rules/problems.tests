@@ -60,3 +60,7 @@ test "a plain end isn't, and nor is one that the producer has settled" {
   )
   expect flagged(text).is_empty()
 }
+
+test "a title that ends an optional sentence can't hide the next" {
+  expect flagged("[opt] Thank you, Dr. Police are here.") == ["Dr."]
+}
