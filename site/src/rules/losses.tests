@@ -76,6 +76,18 @@ test "an unmarked sentence after one that's cut is read, or the stop between the
   }
 }
 
+test "so is one after any title, whatever comes before that" {
+  for title in "Mr Mrs Ms Dr St Prof Rev Cllr Sgt Insp Capt Gov Fr Sen Gen Col".words() {
+    for before in [
+      "said thanks,", "prefers", "is now", "went from Miss to", "saw the", "is Mr and",
+    ] {
+      for beginning in beginnings {
+        expect_kept_or_flagged("[opt 2]", "{before} {title}.", " ", beginning)
+      }
+    }
+  }
+}
+
 test "so is one after a line that has no stop" {
   for ending in unstopped_endings {
     for beginning in beginnings {
