@@ -5,7 +5,7 @@ fn flagged(text: Str) -> List<Text> {
   find(read(text)).map(problem => Text(text[problem.span.start..problem.span.end].trim()))
 }
 
-expect flagged("[opt 1] In 1984[year] Dr. Li had 149[round]. [with 1] Yes.").is_empty()
+expect flagged("[opt 1] In 1984[year] Dr. Li had 149[round]. [with 1] Yes.") == ["Dr."]
 expect flagged("It cost 1,23 or 1.500.000.") == ["1,23", "1.500.000"]
 expect flagged("Just 19[year] of 20[round].") == ["[year]", "[round]"]
 

@@ -16,7 +16,6 @@ const joining_words = Vocabulary("""
   has have had will said says asked today tonight tomorrow yesterday
   """)
 
-const determiners = Vocabulary("a an the his her its their our my your this that every no")
 const web_endings = Vocabulary("com co org net gov ac uk")
 
 pub type Kind = stop | line_break
@@ -110,27 +109,11 @@ fn is_inside_word(stop: Cursor, after: Cursor) -> Bool {
     or (starts_with(next, unicode.is_lower) and web_endings.has(next))
 }
 
-// Nearly any title can be a sentence's last word, as in "He was made Sgt." or "She saw the Dr.".
+// Any title can be a sentence's last word, as in "He was made Sgt." or "Thank you, Dr.".
 fn is_leading_on(stop: Cursor) -> Bool {
   if not stop.rest().starts_with(".") { return false }
   (earlier, word) = unicode.split_suffix_where(stop.before(), c => is_letter(c) or c == '.')
-  if not has_words(earlier) { return abbreviations.leads_on(word) }
-  previous = Cursor { text: earlier, at: earlier.size }.word_before()
-  match word {
-    "e.g" | "i.e" | "vs" | "v" => true
-    "Mr" | "Mrs" | "Ms" => not determiners.has(previous)
-    "Dr" => not may_be_a_noun(earlier.cut_last(',').1 else earlier, previous)
-    else => false
-  }
-}
-
-// "Dr" is a noun in "his family Dr", "Li's Dr", "Mill Dr" and "5th Dr".
-fn may_be_a_noun(clause: Str, previous: Str) -> Bool {
-  determiners.is_used_in(clause)
-    or clause.contains("'s ")
-    or clause.contains("’s ")
-    or (is_capitalised(previous) and not abbreviations.openers.has(previous))
-    or previous is "st" | "nd" | "rd" | "th"
+  word is "e.g" | "i.e" | "vs" | "v" or (not has_words(earlier) and abbreviations.leads_on(word))
 }
 
 fn last_word(here: Cursor) -> Span {
