@@ -19,6 +19,17 @@ expect entry_from("  Great   Ryburgh ", " RYE-bruh ")
 expect entry_from(each("", "42", "(Cley)"), "KLY") is none
 expect entry_from("Cley", " ") is none
 
+test "a name is the same name with two spaces in it, or on a wrapped line" {
+  list = StationList([Entry { name: "Ursula von der Leyen", sounds_like: "LY-un" }])
+  text = each("Ursula  von der Leyen", "Ursula\nvon der Leyen")
+  expect bulletin.read(text, list).phrases().map(it => it.guide()?.entry.sounds_like) == ["LY-un"]
+}
+
+test "a name doesn't reach into the next sentence" {
+  list = StationList([Entry { name: "Great Ryburgh", sounds_like: "RYE-bruh" }])
+  expect bulletin.read("It was Great\n\nRyburgh flooded.", list).sentences.size == 2
+}
+
 test "a second pronunciation of a name replaces the first" {
   var entries: List<Entry> = [Entry { name: "Cley", sounds_like: "KLAY" }]
   put(edit entries, Entry { name: "CLEY", sounds_like: "KLY" })
