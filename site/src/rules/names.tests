@@ -43,14 +43,18 @@ const spellings: List<Text> = [
 ]
 
 type Spelling = Int where 0 <= it < 15
-type Typing = as_listed | capitals | small | other_keys
+type Space = Int where 0 <= it < 5
+type Typing = as_listed | capitals | small | other_keys | spaced(Space, Space)
 type Ending = space | comma | possessive | stop | dash
+
+const spaces: List<Text> = [" ", "\t", "\u{a0}", "\u{2009}", "\u{202f}"]
 
 fn typed(name: Str, typing: Typing) -> Text {
   match typing {
     :as_listed => name
     :capitals => unicode.upper(name)
     :small => unicode.lower(name)
+    :spaced(first, second) => name.replace(" ", spaces[first] + spaces[second])
     :other_keys => name.replace("á", "a\u{301}").replace("'", "’").replace(" ", "\u{a0}")
   }
 }
