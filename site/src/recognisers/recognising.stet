@@ -3,7 +3,7 @@ import ../rules/names { Guide, StationList }
 import ./abbreviations
 import ./amounts
 import ./counts
-import ./cursor { Cursor, is_letter, is_letter_or_digit, is_space }
+import ./cursor { Cursor, is_blank, is_letter, is_letter_or_digit, is_line_break, is_space }
 import ./dates
 import ./figures { is_at_figure_end }
 import ./initials
@@ -90,8 +90,12 @@ fn find_name(start: Cursor, list: StationList) -> Found? {
       is_from_list(name.meaning, start.text.slice(start.at, name.end), list)
     }
 
-    ahead.eat_char()
-    if ahead.follows(c => c.is_space() or is_space(c)) or not ahead.is_at_word_end() { continue }
+    if not ahead.eat_gap() {
+      if ahead.sees(is_line_break) { break }
+      ahead.eat_char()
+    }
+
+    if ahead.follows(is_blank) or not ahead.is_at_word_end() { continue }
     guide = list.look_up(start.text[start.at..ahead.at]) else continue
     found = Found { end: ahead.at, meaning: :named(guide) }
   }

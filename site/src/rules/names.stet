@@ -18,7 +18,7 @@ pub type StationList { entries: Map<Text, Entry>, first_words: Set<Text> }
 // Two spellings are the same name if they differ only in case, or in how a keyboard wrote an
 // accent, an apostrophe or a space. Nothing is matched for being merely alike.
 pub fn key_for(name: Str) -> Text {
-  unicode.name_key(name.replace("’", "'").replace("\u{a0}", " "))
+  unicode.name_key(unicode.words(name).join(" ").replace("’", "'"))
 }
 
 pub fn StationList.new(entries: [Entry]) -> StationList {
