@@ -18,6 +18,15 @@ test "a burst of typing is one step to undo, and a decision is another" {
   expect tab.value("News copy") == "In 1984[year]" and tab.is_disabled("Redo")
 }
 
+test "copy that's typed over by mistake comes back, however lately it was typed" {
+  tab = open_with("Rain.")
+  wait(5s)
+  tab.type("News copy", "Rain. A long new story.")
+  tab.type("News copy", "x")
+  tab.click("Undo")
+  expect tab.value("News copy") == "Rain. A long new story."
+}
+
 test "a new bulletin is blank, and the old one is an undo away" {
   tab = open_with("Rain.")
   tab.click("New bulletin")
