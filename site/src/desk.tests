@@ -27,6 +27,33 @@ test "copy that's typed over by mistake comes back, however lately it was typed"
   expect tab.value("News copy") == "Rain. A long new story."
 }
 
+type Edit = letter | backspace | paste | type_over
+type Edits = List<Edit> where it.size <= 6
+
+test "undo passes through all copy that was typed over, in any quick run of edits" (edits: Edits) {
+  tab = open_with("Rain")
+  var needed = List<Text>()
+  for at, step in edits {
+    match step {
+      :letter => tab.press_in("News copy", "a")
+      :backspace => tab.press_in("News copy", "backspace")
+      :paste => tab.paste("News copy", " fell é")
+      :type_over => {
+        if tab.value("News copy").size > 1 { needed.push(tab.value("News copy")) }
+        tab.type("News copy", "{at}")
+      }
+    }
+  }
+
+  var seen = List<Text>()
+  while not tab.is_disabled("Undo") {
+    tab.press_in("News copy", "ctrl+z")
+    seen.push(tab.value("News copy"))
+  }
+
+  expect needed.all(it => seen.has(it))
+}
+
 test "a new bulletin is blank, and the old one is an undo away" {
   tab = open_with("Rain.")
   tab.click("New bulletin")
