@@ -13,7 +13,7 @@ import ./rules/timing { Pace, Slot }
 import ./sample
 import ./station
 
-// Typing is undone in bursts, which end at a pause this long.
+// Typing is undone in bursts, which end at a pause this long, or when a selection is typed over.
 const typing_pause = 1s
 
 pub table Part | title: Str {
@@ -56,7 +56,8 @@ pub live open_checks = @doubts.size + @problems.size
 
 pub fn type_in(typed: Str) {
   now = Clock.now()
-  if not (@last_typed is some(then) and now - then < typing_pause) { @history.record(@text) }
+  is_in_burst = @last_typed is some(then) and now - then < typing_pause
+  if not is_in_burst or characters_removed(@text, typed) > 1 { @history.record(@text) }
   earlier = copy @read.marked.text
   replace_words(typed)
   @last_typed = now
@@ -66,6 +67,11 @@ pub fn type_in(typed: Str) {
   if @read.sentences.find_last_where(it => it.span.start <= changed_at) is some(position) {
     if earlier != @read.marked.text { Window.scroll_into_view("line-{position}") }
   }
+}
+
+fn characters_removed(before: Str, after: Str) -> Size {
+  same = before.common_prefix(after).size
+  before[same..].char_count() - before[same..].common_suffix(after[same..]).char_count()
 }
 
 pub fn start_with(new_text: Str) {

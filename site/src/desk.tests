@@ -6,8 +6,7 @@ with test_tabs
 test "a burst of typing is one step to undo, and a decision is another" {
   tab = open_with("In")
   wait(5s)
-  tab.type("News copy", "In 19")
-  tab.type("News copy", "In 1984")
+  for key in ["space", "1", "9", "9", "backspace", "8", "4"] { tab.press_in("News copy", key) }
   tab.click(choice("nineteen eighty-four"))
   tab.click("Undo")
   expect tab.value("News copy") == "In 1984"
