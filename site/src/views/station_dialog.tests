@@ -58,3 +58,13 @@ test "a list is imported from a file, and exported again" {
   tab.click("Export")
   expect tab.downloads()[0].text().ends_with("Wymondham,WIN-dum\r\nAcle,AY-kul\r\nCley,KLAY\r\n")
 }
+
+test "an import says what it replaced, which can be put back" {
+  tab = open_with("Acle and Cley.")
+  tab.click("Station list")
+  tab.add_file("list.csv", "text/csv", "Acle,AY-kul\nCley,KLAY\nNiamh,NEEV\n".bytes)
+  tab.type(css("input[type=file]"), "list.csv")
+  expect becomes_true(5s, () => tab.is_visible("The file replaced 1 pronunciation: Cley"))
+  tab.click("Keep what I had")
+  expect kept(tab) == ["Acle AY-kul and Cley KLY."]
+}
