@@ -1,4 +1,4 @@
-import test_tabs { becomes_true, css }
+import test_tabs { becomes_true, css, wait }
 import ../pages { kept, open_with }
 
 with test_tabs
@@ -67,4 +67,17 @@ test "an import says what it replaced, which can be put back" {
   expect becomes_true(5s, () => tab.is_visible("The file replaced 1 pronunciation: Cley"))
   tab.click("Keep what I had")
   expect kept(tab) == ["Acle AY-kul and Cley KLY."]
+}
+
+test "whatever a file does to a listed name, its pronunciation is kept or can be put back" {
+  set_time_limit(120s)
+  rows = each("Cley,KLY\n", " CLEY ,KLAY\n") + each("", "cley,KLY\n", "Niamh,NEE-av\n")
+  tab = open_with("Niamh of Cley.")
+  tab.click("Station list")
+  tab.add_file("list.csv", "text/csv", rows.bytes)
+  tab.type(css("input[type=file]"), "list.csv")
+  expect becomes_true(5s, () => tab.has_text(css("body"), "Imported"))
+  wait(1m)
+  if kept(tab) != ["Niamh NEEV of Cley KLY."] { tab.click("Keep what I had") }
+  expect kept(tab) == ["Niamh NEEV of Cley KLY."] and not tab.is_visible("Keep what I had")
 }
