@@ -73,3 +73,8 @@ pub fn put(edit entries: List<Entry>, take entry: Entry) {
   entries.retain(other => key_for(other.name) != key_for(entry.name))
   entries.push(entry)
 }
+
+// The entries whose names are now said some other way, or not at all.
+pub fn StationList.lacking(self, entries: [Entry]) -> List<Entry> {
+  entries.filter(entry => @entries.get(key_for(entry.name))?.sounds_like != entry.sounds_like)
+}
