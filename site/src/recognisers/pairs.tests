@@ -38,3 +38,7 @@ test "a run of scores isn't only read digit by digit" {
   expect doubts("rounds of 68-70-71")
     == ["sixty-eight, seventy, seventy-one / six eight, seven oh, seven one"]
 }
+
+test "the dash after a fraction isn't a minus sign" {
+  expect said("2½-3 hours") == "two and a half to three hours"
+}
