@@ -101,3 +101,11 @@ test "a hyphen joins figures in the same way however it was typed" {
   )
   expect said(text.replace("-", each("\u{2010}", "\u{2011}", "\u{2012}"))) == said(text)
 }
+
+test "a dash that touches the end of a figure is no minus sign, whatever the figure ends in" {
+  for c in characters() {
+    // A new figure can begin after each of these, as in "2/-3".
+    if unicode.trim("{c}").is_empty() or "/,;:([=–—−".contains("{c}") { continue }
+    expect not said("6{c}-8").contains("minus")
+  }
+}
