@@ -1,6 +1,8 @@
 // Recognises money, measures and other quantities, and ranges of them.
 import unicode
-import ./cursor { Cursor, Vocabulary, is_hyphen, is_letter_or_digit, is_line_break, is_space }
+import ./cursor {
+  Cursor, Vocabulary, is_blank, is_hyphen, is_letter_or_digit, is_line_break, is_space,
+}
 import ./figures { eat_figure }
 import ./pairs
 import ./prices
@@ -178,9 +180,16 @@ pub fn doubtful_minus(edit cursor: Cursor) -> Readings? {
 
 // A hyphen is a minus sign only if it starts a word.
 fn eat_minus(edit cursor: Cursor) -> Bool {
-  is_joining =
-    cursor.follows(c => is_letter_or_digit(c) or is_hyphen(c) or c is '%' | '°' | ')' | '.')
-  cursor.eat("−") or (not is_joining and cursor.eat_dash())
+  cursor.eat("−") or (is_at_word_start(cursor) and cursor.eat_dash())
+}
+
+// An opening quotation mark isn't part of a word, but the inch sign in 6"-8" is.
+fn is_at_word_start(cursor: Cursor) -> Bool {
+  so_far = unicode.split_suffix_where(
+    cursor.before(),
+    c => not is_blank(c) and c is not '/' | ',' | ';' | ':' | '(' | '[' | '=' | '–' | '—',
+  ).1
+  not so_far.chars.any(c => is_letter_or_digit(c) or figures.is_numeric(c) or is_hyphen(c))
 }
 
 fn eat_suffix(edit cursor: Cursor, amount: Quantity) -> Suffix {

@@ -155,7 +155,7 @@ pub fn ratio(edit cursor: Cursor) -> Readings? {
 
 // The dash in any other range, such as "9am-5pm".
 pub fn dash(edit cursor: Cursor) -> Readings? {
-  follows_figure = cursor.follows(c => c.is_digit())
+  follows_figure = cursor.follows(figures.is_numeric)
     or cursor.word_before() is "am" | "pm" | "st" | "nd" | "rd" | "th"
   if not follows_figure or not cursor.eat_dash() or not cursor.sees(c => c.is_digit()) {
     return none
