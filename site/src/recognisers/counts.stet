@@ -118,7 +118,8 @@ pub fn digit_string(edit cursor: Cursor) -> Readings? {
     groups.push(group)
   }
 
-  if is_bracketed and groups.size == 1 { return none }
+  // The brackets are only a code's if a whole number follows. "(0800) 1111" is the shortest.
+  if is_bracketed and (groups.size == 1 or number.size < 8) { return none }
 
   // "+3" and "+44 20" are only figures with a sign.
   is_full = national_digits(number) is some(9 | 10)

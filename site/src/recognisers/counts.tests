@@ -85,3 +85,5 @@ test "a phone number with brackets is read digit by digit" {
 
 expect said("(007) or (0800 1111)") == "(oh oh seven) or (oh eight oh oh, one one one one)"
 expect said("0800 1111 (24)") == "oh eight oh oh, one one one one (twenty-four)"
+
+expect said("(05) 10 times") == "(oh five) ten times"
