@@ -69,6 +69,7 @@ pub fn read(copy_text: Str, list: StationList) -> Bulletin {
   claim every sentence in result.sentences {
     every phrase in sentence.phrases {
       phrases.is_rounded_only_if_asked(phrase, result.marked.marks)
+        and phrases.is_read_as_chosen(phrase, result.marked.marks)
     }
   }
 

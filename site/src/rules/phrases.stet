@@ -49,8 +49,30 @@ pub spec fn is_rounded_only_if_asked(phrase: Phrase, marks: [Mark]) -> Bool {
   }
 }
 
+// Its words are those of a reading that a mark after it chose, or else of the first reading.
+pub spec fn is_read_as_chosen(phrase: Phrase, marks: [Mark]) -> Bool {
+  if phrase.meaning is :spelled(readings) {
+    any reading in readings.all {
+      is_chosen(reading, readings, marks, phrase.span.end)
+        and (says(phrase, reading.words)
+          or (reading.rounded is some(words) and says(phrase, words)))
+    }
+  }
+}
+
+spec fn is_chosen(reading: Reading, readings: Readings, marks: [Mark], at: Size) -> Bool {
+  marks.has(Mark { at, kind: :sense(reading.sense) })
+    or (reading == readings.all[0]
+      and every other in readings.all { not marks.has(Mark { at, kind: :sense(other.sense) }) })
+}
+
+spec fn says(phrase: Phrase, words: Str) -> Bool {
+  phrase.spoken == words or phrase.spoken == capitalised(words)
+}
+
 pub fn speak(pieces: [Piece], marked: Marked) -> List<Phrase> {
   claim every phrase in result { is_rounded_only_if_asked(phrase, marked.marks) }
+  claim every phrase in result { is_read_as_chosen(phrase, marked.marks) }
   claim result.size == pieces.size
   claim every at, phrase in result {
     phrase.meaning == pieces[at].meaning
@@ -67,6 +89,8 @@ pub fn speak(pieces: [Piece], marked: Marked) -> List<Phrase> {
 }
 
 fn phrase_for(piece: Piece, marked: Marked) -> Phrase {
+  claim is_read_as_chosen(result, marked.marks)
+
   (span, meaning) = (piece.span, piece.meaning)
   written = marked.text[span.start..span.end]
   :spelled(readings) = meaning
