@@ -135,6 +135,13 @@ test "an optional sentence with a stop or a line break in it goes whole, or that
   }
 }
 
+test "a sentence isn't cut while a stop in it, or its end, is in doubt" {
+  expect handed_out("Rain is due. [opt 1] It's untrue that Maj. Smith lied.", 5, 80)
+    == "Rain is due.\nIt's untrue that Maj.\nSmith lied.\n\n[Runs 0:07]\n"
+  expect handed_out("Rain is due. [opt 1] They flew to the U.S. Prices rose.", 5, 80)
+    == "Rain is due.\nThey flew to the U-S Prices rose.\n\n[Runs 0:09]\n"
+}
+
 type Number = Int where 1 <= it <= 3
 type Length = Int where 0 <= it <= 9
 type Optional = no | bare | numbered(Number)
