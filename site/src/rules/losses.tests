@@ -54,23 +54,23 @@ fn runs_into(ending: Str, beginning: Str) -> Bool {
     or (["U.S.", "B.", "p.m."].any(it => ending.ends_with(it)) and beginning == "I")
 }
 
-fn expect_kept_or_flagged(mark: Str, first: Str, gap: Str, beginning: Str) {
+fn expect_kept(mark: Str, first: Str, gap: Str, beginning: Str) {
   lead = "[opt 1] Rain is due. {mark} He {first}"
   text = "{lead}{gap}{beginning} witnesses spoke. This last sentence fills the whole slot."
   kept = handed_out(text, 5, 80)
-  expect not kept.contains("He ") and kept.contains("This last sentence")
+  expect kept.contains("witnesses") and kept.contains("This last sentence")
   is_flagged = problems.find(read(text)).any(it => it.span.start < lead.size <= it.span.end)
-  expect kept.contains("witnesses") or is_flagged
+  expect kept.contains("He ") == is_flagged
 }
 
-test "an unmarked sentence after one that's cut is read, or the stop between them is flagged" {
+test "an unmarked sentence is read, and the marked one before it goes unless its stop is flagged" {
   set_time_limit(120s)
   mark = each("[opt 2]", "[with 1]")
   for ending in endings {
     for beginning in beginnings {
       for gap in [" ", "\u{a0}", "\u{2028}", ""] {
         if gap.is_empty() and runs_into(ending, beginning) { continue }
-        expect_kept_or_flagged(mark, ending, gap, beginning)
+        expect_kept(mark, ending, gap, beginning)
       }
     }
   }
@@ -81,9 +81,7 @@ test "so is one after any title, whatever comes before that" {
     for before in [
       "said thanks,", "prefers", "is now", "went from Miss to", "saw the", "is Mr and",
     ] {
-      for beginning in beginnings {
-        expect_kept_or_flagged("[opt 2]", "{before} {title}.", " ", beginning)
-      }
+      for beginning in beginnings { expect_kept("[opt 2]", "{before} {title}.", " ", beginning) }
     }
   }
 }
@@ -92,7 +90,7 @@ test "so is one after a line that has no stop" {
   for ending in unstopped_endings {
     for beginning in beginnings {
       for gap in ["\n", " \r\n ", "\n\n", "\u{b}", "\u{2028}"] {
-        expect_kept_or_flagged("[opt 2]", ending, gap, beginning)
+        expect_kept("[opt 2]", ending, gap, beginning)
       }
     }
   }
@@ -120,7 +118,7 @@ const middles: List<Text> = [
   "“No way. ", "\"No way! ", "the\n", "Leeds, \n ",
 ]
 
-test "an optional sentence with a stop or a line break in it goes whole, or that place is flagged" {
+test "an optional sentence with a stop or a line break in it goes whole, or is flagged and stays whole" {
   for mark in ["[opt 2]", "[with 1]"] {
     for middle in middles {
       // "The" and "I" are taken to begin a sentence, as README.md says.
@@ -129,7 +127,8 @@ test "an optional sentence with a stop or a line break in it goes whole, or that
         text = "{lead}{next} witnesses. This last sentence fills the whole slot."
         place = lead.trim_end().size
         is_flagged = problems.find(read(text)).any(it => it.span.start < place <= it.span.end)
-        expect not handed_out(text, 5, 80).contains("witnesses") or is_flagged
+        kept = handed_out(text, 5, 80)
+        expect kept.contains("He named") == is_flagged and kept.contains("witnesses") == is_flagged
       }
     }
   }
@@ -146,15 +145,24 @@ type Number = Int where 1 <= it <= 3
 type Length = Int where 0 <= it <= 9
 type Optional = no | bare | numbered(Number)
 type Gap = space | line | story | heading
-data Drawn { optional: Optional, goes_with: List<Number>, length: Length, gap: Gap }
+
+data Drawn {
+  optional: Optional,
+  goes_with: List<Number>,
+  length: Length,
+  has_title: Bool,
+  gap: Gap,
+}
+
 type Story = List<Drawn> where it.size <= 8
 type ShortSlot = Int where 5 <= it <= 25
 
 const first_words: List<Text> = ["Ants", "Bees", "Cats", "Dogs", "Eels", "Fish", "Geese", "Hens"]
 
-// "21" is spoken as two words, so this has `length` and three.
-fn words_of(at: Int, sentence: Drawn, figure: Str) -> Text {
-  "{first_words[at]} {figure}{" go".repeat(sentence.length)}."
+// "21" and "Mr. Li" are each spoken as two words, so this has `length` and three. The title's stop
+// is one that's flagged.
+fn words_of(at: Int, sentence: Drawn, figure: Str, title: Str) -> Text {
+  "{first_words[at]} {if sentence.has_title { title } else { figure }}{" go".repeat(sentence.length)}."
 }
 
 fn copy_of(story: Story) -> Text {
@@ -167,7 +175,7 @@ fn copy_of(story: Story) -> Text {
     }
 
     for number in sentence.goes_with { text.add("[with {number}] ") }
-    text.add(words_of(at, sentence, "21"))
+    text.add(words_of(at, sentence, "21", "Mr. Li"))
     text.add(match sentence.gap {
       :space => " "
       :line => "\n"
@@ -197,13 +205,17 @@ fn model_kept(story: Story, slot: Int, pace: Int) -> List<Int> {
   for turn in [Optional.numbered(1), :numbered(2), :numbered(3), :bare] {
     for at in reverse 0..story.size {
       if kept.sum(it => story[it].length + 3) * 60 <= slot * pace { return kept }
-      if story[at].optional == turn { kept.retain(it => it != at) }
+      if story[at].optional != turn { continue }
+      var left = kept.filter(it => it != at)
       for _ in story {
-        before = copy kept
-        kept.retain(it => story[it].goes_with.all(number => {
+        before = copy left
+        left.retain(it => story[it].goes_with.all(number => {
           before.has(model_needs(story, it, number) else it)
         }))
       }
+
+      // A cut waits if it would take a sentence that has a flagged stop.
+      if kept.all(it => left.has(it) or not story[it].has_title) { kept = left }
     }
   }
 
@@ -219,7 +231,7 @@ test "the script has just the sentences that a plain model keeps, and their time
   seconds = (kept.sum(at => story[at].length + 3) * 60 + pace - 1) / pace
   lines = handed_out(copy_of(story), slot, pace).lines().map(line => Text(line))
   expect lines.filter(line => line is not "" | "[Next]")
-    == kept.map(at => words_of(at, story[at], "twenty-one"))
+    == kept.map(at => words_of(at, story[at], "twenty-one", "Mister Li"))
       + ["[Runs {seconds / 60}:{(seconds % 60).zero_pad(2)}]"]
 }
 
