@@ -6,6 +6,10 @@ pub data Candidate { words: Size, rank: Int? = none, needs: List<Int> = [] }
 
 pub fn Candidate.is_marked(self) -> Bool { @rank is not none or not @needs.is_empty() }
 
+// Each has positions, in the order of their turns. `waiting` has the optional sentences whose turn
+// came, but whose cut would have taken a flagged sentence.
+pub data Cuts { gone: List<Int> = [], waiting: List<Int> = [] }
+
 spec fn words_left(sentences: [Candidate], gone: [Int]) -> Int {
   range_list(0, sentences.size).sum(at => if gone.has(at) { 0 } else { sentences[at].words })
 }
@@ -15,54 +19,90 @@ spec fn is_orphan(sentence: Candidate, gone: [Int]) -> Bool {
 }
 
 // Of two with the same rank, the later goes first, as news is cut from the bottom.
-spec fn is_next_in_order(sentences: [Candidate], gone: [Int], at: Int) -> Bool {
+spec fn is_next_in_order(sentences: [Candidate], gone: [Int], held: [Int], at: Int) -> Bool {
   rank = sentences.get(at)?.rank else return false
   every other in 0..sentences.size {
-    if sentences[other].rank is some(other_rank) and not gone.has(other) {
+    if sentences[other].rank is some(other_rank) and not gone.has(other) and not held.has(other) {
       rank < other_rank or (rank == other_rank and other <= at)
     }
   }
 }
 
 // A sentence may go if it has lost one that it depends on. Otherwise it has to be the next
-// optional one, in a bulletin that's still too long.
-spec fn may_cut(sentences: [Candidate], room: Int, gone: [Int], at: Int) -> Bool {
+// optional one that isn't held, in a bulletin that's still too long.
+spec fn may_cut(sentences: [Candidate], room: Int, gone: [Int], held: [Int], at: Int) -> Bool {
   0 <= at < sentences.size
     and not gone.has(at)
     and (is_orphan(sentences[at], gone)
-      or (is_next_in_order(sentences, gone, at) and words_left(sentences, gone) > room))
+      or (is_next_in_order(sentences, gone, held, at) and words_left(sentences, gone) > room))
 }
 
-// Returns the positions of the sentences to cut, in the order that they go. `room` is in words.
-pub fn fit(sentences: [Candidate], room: Size) -> List<Int> {
-  claim every step in 0..result.size { may_cut(sentences, room, result[..step], result[step]) }
-
-  // A sentence with no marks is always read.
-  claim every at in result {
-    sentences[at].rank is not none or not sentences[at].needs.is_empty()
+// `room` is in words, and `flagged` has the sentences with a stop or an end that's in doubt.
+pub fn fit(sentences: [Candidate], room: Size, flagged: [Int] = []) -> Cuts {
+  spec all_held = find_held(sentences, flagged)
+  claim every step, at in result.gone {
+    may_cut(sentences, room, result.gone[..step], all_held, at)
   }
 
-  // Nothing is cut from a bulletin that fits.
-  claim if sentences.sum(sentence => sentence.words) <= room { result.is_empty() }
+  // A sentence with no marks is always read, and so is one that's flagged.
+  claim every at in result.gone {
+    (sentences[at].rank is not none or not sentences[at].needs.is_empty()) and not flagged.has(at)
+  }
+
+  // Nothing is cut from a bulletin that fits, and nothing in it waits.
+  claim if sentences.sum(sentence => sentence.words) <= room { result == Cuts {} }
 
   // Nothing is read without a sentence that it depends on.
-  claim every at in 0..sentences.size { result.has(at) or not is_orphan(sentences[at], result) }
+  claim every at in 0..sentences.size {
+    result.gone.has(at) or not is_orphan(sentences[at], result.gone)
+  }
 
-  // The bulletin overruns only if every optional sentence has gone.
-  claim words_left(sentences, result) <= room
-    or every at in 0..sentences.size { result.has(at) or sentences[at].rank is none }
+  // The bulletin overruns only if every optional sentence has gone or is waiting.
+  claim words_left(sentences, result.gone) <= room or every at in 0..sentences.size {
+    result.gone.has(at) or result.waiting.has(at) or sentences[at].rank is none
+  }
 
-  var gone = List<Int>()
+  // Only a flag makes a cut wait.
+  claim every at in result.waiting {
+    all_held.has(at) and not result.gone.has(at) and sentences.get(at)?.rank is not none
+  }
+
+  held = find_held(sentences, flagged)
+  var gone = List<Int>(), waiting = List<Int>()
   loop {
-    invariant every step in 0..gone.size { may_cut(sentences, room, gone[..step], gone[step]) }
+    invariant every step, at in gone { may_cut(sentences, room, gone[..step], held, at) }
+    invariant every at in gone { not held.has(at) }
+    invariant every at in waiting { held.has(at) and sentences.get(at)?.rank is not none }
 
     if find_orphan(sentences, gone) is some(orphan) {
       gone.push(orphan)
     } else {
-      if count_words(sentences, gone) <= room { return gone }
-      gone.push(find_next_optional(sentences, gone) else return gone)
+      if count_words(sentences, gone) <= room { return Cuts { gone, waiting } }
+      next = find_next_optional(sentences, gone, waiting) else return Cuts { gone, waiting }
+      if held.has(next) { waiting.push(next) } else { gone.push(next) }
     }
   }
+}
+
+// The flagged sentences, and all that they depend on, however long the chain.
+pub fn find_held(sentences: [Candidate], flagged: [Int]) -> List<Int> {
+  claim every at in flagged { result.has(at) }
+  claim every at in result {
+    every needed in sentences[at].needs { result.has(needed) }
+  }
+
+  // Each is flagged, or is needed by one that's listed before it, so every chain ends at a flag.
+  claim every step, at in result {
+    flagged.has(at) or any earlier in result[..step] { sentences[earlier].needs.has(at) }
+  }
+
+  var held: List<Int> = flagged, done = 0
+  while done < held.size {
+    for needed in sentences[held[done]].needs { held.push_unique(needed) }
+    done += 1
+  }
+
+  held
 }
 
 pub fn count_words(sentences: [Candidate], gone: [Int]) -> Size {
@@ -84,10 +124,13 @@ fn find_orphan(sentences: [Candidate], gone: [Int]) -> Int? {
   none
 }
 
-fn find_next_optional(sentences: [Candidate], gone: [Int]) -> Int? {
+fn find_next_optional(sentences: [Candidate], gone: [Int], waiting: [Int]) -> Int? {
   claim match result {
-    some(at) => not gone.has(at) and is_next_in_order(sentences, gone, at)
-    none => every at in 0..sentences.size { gone.has(at) or sentences[at].rank is none }
+    some(at) =>
+      not gone.has(at) and not waiting.has(at) and is_next_in_order(sentences, gone, waiting, at)
+    none => every at in 0..sentences.size {
+      gone.has(at) or waiting.has(at) or sentences[at].rank is none
+    }
   }
 
   var next: Int? = none, lowest = 0
@@ -95,14 +138,18 @@ fn find_next_optional(sentences: [Candidate], gone: [Int]) -> Int? {
     invariant match next {
       some(best) => {
         not gone.has(best)
-          and is_next_in_order(sentences[..at], gone, best)
+          and not waiting.has(best)
+          and is_next_in_order(sentences[..at], gone, waiting, best)
           and sentences[best].rank == lowest
       }
-      none => every other in 0..at { gone.has(other) or sentences[other].rank is none }
+      none => every other in 0..at {
+        gone.has(other) or waiting.has(other) or sentences[other].rank is none
+      }
     }
 
     rank = sentence.rank else continue
-    if not gone.has(at) and (next is none or rank <= lowest) { (next, lowest) = (at, rank) }
+    if gone.has(at) or waiting.has(at) { continue }
+    if next is none or rank <= lowest { (next, lowest) = (at, rank) }
   }
 
   next

@@ -107,9 +107,17 @@ test "a stop and a new line always part two sentences, as the flag advises" {
 }
 
 test "an optional sentence goes whole, and leaves no tail to be read" {
-  sentence = each("The U.S.-led force left.", "“Why?”, she asked.", "It hit Yahoo!; shares fell.")
+  sentence = each("“Why?”, she asked.", "It hit Yahoo!; shares fell.")
   expect handed_out("[opt 1] {sentence} This last sentence fills the whole slot.", 6, 80)
     == "This last sentence fills the whole slot.\n\n[Runs 0:06]\n"
+}
+
+test "a stop before a hyphen ends no sentence, but is flagged, so the cut waits" {
+  expect handed_out(
+    "[opt 1] The U.S.-led force left. This last sentence fills the whole slot.",
+    6,
+    80,
+  ) == "The U-S.-led force left.\nThis last sentence fills the whole slot.\n\n[Runs 0:10]\n"
 }
 
 const middles: List<Text> = [

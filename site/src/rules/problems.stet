@@ -4,6 +4,7 @@ import ../recognisers/abbreviations
 import ../recognisers/cursor { Cursor, Vocabulary, is_capitalised }
 import ../recognisers/dates { Month }
 import ./bulletin { Bulletin, Sentence }
+import ./endings
 import ./marks { Kind, Mark, Span }
 import ./phrases { Phrase }
 import ./stops
@@ -27,26 +28,22 @@ const line_break_advice =
   "The next line is taken as part of this sentence, so a cut would take it too. "
     + "If the sentence ends here, give it a full stop and a new line. If not, join the lines."
 
-// Each figure that's left as written is listed. So is each doubtful stop, if the sentence may be
-// cut, since a cut would take an unmarked sentence that's hidden after it.
-spec fn is_fully_listed(read: Bulletin, sentence: Sentence, problems: [Problem]) -> Bool {
-  text = read.marked.text.slice(sentence.span.start, sentence.span.end)
+// Each figure that's left as written is listed, and so is each doubt that holds up a cut.
+spec fn is_fully_listed(read: Bulletin, at: Int, problems: [Problem]) -> Bool {
+  sentence = read.sentences.get(at) else return false
   lists_figures = every phrase in sentence.phrases {
     if phrase.meaning is :unreadable { problems.has(problem_at(read, phrase.span, figure_advice)) }
   }
 
-  lists_stops = if sentence.cut.is_marked() and text is some(written) {
-    every doubt in stops.find(written) { problems.has(stop_problem(read, sentence, doubt)) }
+  lists_stops = every doubt in endings.in_doubt(read, at) {
+    problems.has(stop_problem(read, sentence, doubt))
   }
 
   lists_figures and lists_stops
 }
 
 pub fn find(read: Bulletin) -> List<Problem> {
-  claim every sentence in read.sentences { is_fully_listed(read, sentence, result) }
-  claim every at in 1..read.sentences.size {
-    if loose_end(read, at) is some(problem) { result.has(problem) }
-  }
+  claim every at in 0..read.sentences.size { is_fully_listed(read, at, result) }
 
   var problems = List<Problem>()
   for at, mark in read.marked.marks {
@@ -54,57 +51,29 @@ pub fn find(read: Bulletin) -> List<Problem> {
     problems.push(Problem { span: read.marked.spans[at], written: mark.kind.written(), advice })
   }
 
-  for at, sentence in read.sentences {
-    invariant every earlier in read.sentences[..at] { is_fully_listed(read, earlier, problems) }
+  for at in 0..read.sentences.size {
+    invariant every earlier in 0..at { is_fully_listed(read, earlier, problems) }
 
-    problems.append(problems_in(read, sentence))
+    problems.append(problems_in(read, at))
   }
 
-  problems.append(loose_ends(read))
   problems.sorted_by(problem => problem.span.start)
 }
 
-fn problems_in(read: Bulletin, sentence: Sentence) -> List<Problem> {
-  claim is_fully_listed(read, sentence, result)
+fn problems_in(read: Bulletin, at: Int) -> List<Problem> {
+  claim is_fully_listed(read, at, result)
 
+  sentence = read.sentences[at]
   var problems = List<Problem>()
   for phrase in sentence.phrases {
     if phrase.meaning is :unreadable { problems.push(problem_at(read, phrase.span, figure_advice)) }
   }
 
-  if not sentence.cut.is_marked() { return problems }
-  for doubt in stops.find(read.marked.text[sentence.span.start..sentence.span.end]) {
+  for doubt in endings.in_doubt(read, at) {
     problems.push_unique(stop_problem(read, sentence, doubt))
   }
 
   problems
-}
-
-fn loose_ends(read: Bulletin) -> List<Problem> {
-  claim every at in 1..read.sentences.size {
-    if loose_end(read, at) is some(problem) { result.has(problem) }
-  }
-
-  var problems = List<Problem>()
-  for at in 1..read.sentences.size { problems.push(loose_end(read, at) else continue) }
-
-  problems
-}
-
-// An unmarked sentence may be the rest of the one before it, which a cut would leave to be read.
-fn loose_end(read: Bulletin, at: Int) -> Problem? {
-  (sentence, next) = (read.sentences[at - 1], read.sentences[at])
-  if not sentence.cut.is_marked() or next.cut.is_marked() or next.heading is not none {
-    return none
-  }
-
-  (text, start, end) = (read.marked.text, sentence.span.start, sentence.span.end)
-  doubt = try stops.doubt_at_end(
-    text[start..end],
-    text[end..next.span.start],
-    text[next.span.start..next.span.end],
-  )
-  problem_at(read, Span { start: start + doubt.span.start, end }, advice_on_end(doubt.kind))
 }
 
 fn advice_on_end(kind: stops.Kind) -> Text {
@@ -144,11 +113,8 @@ table advice_on_stop(kind: stops.Kind) -> Str {
 
 // A stop inside a phrase is shown with the whole of it, as in "Jan. 20".
 fn stop_problem(read: Bulletin, sentence: Sentence, doubt: stops.Doubt) -> Problem {
-  word = Span {
-    start: sentence.span.start + doubt.span.start,
-    end: sentence.span.start + doubt.span.end,
-  }
-
+  word = doubt.span
+  if word.end == sentence.span.end { return problem_at(read, word, advice_on_end(doubt.kind)) }
   phrase_span = sentence.phrases.first_where(
     it => it.meaning is not :plain and it.span.start < word.end <= it.span.end
   )?.span

@@ -1,10 +1,19 @@
 // A bulletin that's been cut to fit its slot, and timed.
 import ./bulletin { Bulletin, Sentence }
 import ./cuts
+import ./endings
 import ./timing { Pace, Slot, clock, seconds_for }
 
 // `place` is where an optional sentence stands in the cut order, from 1. `starts_at` is in seconds.
-pub data Line { key position: Int, sentence: Sentence, place: Int?, is_cut: Bool, starts_at: Int }
+// A line is waiting if it would have been cut in its turn, but for a flag.
+pub data Line {
+  key position: Int,
+  sentence: Sentence,
+  place: Int?,
+  is_cut: Bool,
+  is_waiting: Bool,
+  starts_at: Int,
+}
 
 pub data Script {
   lines: List<Line>,
@@ -26,9 +35,13 @@ pub fn fit(read: Bulletin, slot: Slot, pace: Pace) -> Script {
       or every needed in line.sentence.cut.needs { result.lines.get(needed)?.is_cut != true }
   }
 
-  // The script is shown as overrunning only once every optional sentence has gone.
-  claim result.seconds <= slot
-    or every line in result.lines { line.is_cut or line.sentence.cut.rank is none }
+  // No sentence is cut while a stop in it, or its end, is in doubt.
+  claim every at, line in result.lines { not line.is_cut or endings.in_doubt(read, at).is_empty() }
+
+  // The script is shown as overrunning only once every optional sentence has gone or is waiting.
+  claim result.seconds <= slot or every line in result.lines {
+    line.is_cut or line.is_waiting or line.sentence.cut.rank is none
+  }
 
   // The time that's shown is the time of the lines that are kept.
   claim result.words
@@ -36,22 +49,35 @@ pub fn fit(read: Bulletin, slot: Slot, pace: Pace) -> Script {
   claim (result.seconds - 1) * pace < result.words * 60 <= result.seconds * pace
 
   // The cuts are those that cuts.stet chooses for all of the slot, so they stop once it fits.
+  spec chosen =
+    cuts.fit(read.candidates(), timing.words_that_fit(slot, pace), flagged: endings.flagged(read))
   claim every at, line in result.lines {
-    line.is_cut == cuts.fit(read.candidates(), timing.words_that_fit(slot, pace)).has(at)
+    line.is_cut == chosen.gone.has(at) and line.is_waiting == chosen.waiting.has(at)
   }
 
   candidates = read.candidates()
-  gone = cuts.fit(candidates, timing.words_that_fit(slot, pace))
+  cuts.Cuts { gone, waiting } =
+    cuts.fit(candidates, timing.words_that_fit(slot, pace), flagged: endings.flagged(read))
   order = cuts.cut_order(candidates)
   var lines = List<Line>(), words_before: Size = 0
   for position, sentence in read.sentences {
     invariant lines.size == position and every at, line in lines {
-      line.sentence == read.sentences[at] and line.is_cut == gone.has(at)
+      line.sentence == read.sentences[at]
+        and line.is_cut == gone.has(at)
+        and line.is_waiting == waiting.has(at)
     }
 
     is_cut = gone.has(position)
     place = order.find(position).map(at => at + 1)
-    lines.push(Line { position, sentence, place, is_cut, starts_at: words_before * 60 / pace })
+    lines.push(Line {
+      position,
+      sentence,
+      place,
+      is_cut,
+      is_waiting: waiting.has(position),
+      starts_at: words_before * 60 / pace,
+    })
+
     if not is_cut { words_before += sentence.cut.words }
   }
 
@@ -100,7 +126,7 @@ pub fn Script.cut_with(self, line: Line) -> List<Line> {
     rank: if other.position == line.position { some(1) } else { none },
   })
 
-  cuts.fit(alone, 0).map(at => @lines[at])
+  cuts.fit(alone, 0).gone.map(at => @lines[at])
 }
 
 pub fn Script.as_text(self) -> Text {

@@ -66,7 +66,7 @@ test "a stop that hides a sentence from the cuts is listed, until a new line set
   tab = open_timed("[opt 1] He said \"no.\" eBay shares fell. The end is here.", "0:05")
   tab.type("Pace", "80")
   tab.press("enter")
-  expect kept(tab) == ["The end is here."]
+  expect kept(tab) == ["He said \"no.\" eBay shares fell.", "The end is here."]
   expect tab.texts(css("#open-checks, .problem code")) == ["1", "\"no.\""]
   paste_over(tab, "[opt 1] He said \"no.\"\neBay shares fell. The end is here.")
   expect kept(tab) == ["eBay shares fell.", "The end is here."]

@@ -1,0 +1,55 @@
+// The places where a sentence that may be cut could end, or not end, other than the page took it
+// to. Each is listed under To check, and holds up the cut.
+import ./bulletin { Bulletin }
+import ./marks { Span }
+import ./stops { Doubt }
+
+// The spans are in `read.marked.text`.
+pub fn in_doubt(read: Bulletin, at: Int) -> List<Doubt> {
+  spec whole = read.sentences[at].span
+  claim if read.sentences[at].cut.is_marked() {
+    if read.marked.text.slice(whole.start, whole.end) is some(written) {
+      every doubt in stops.find(written) { result.has(moved(doubt, whole.start)) }
+    }
+  } else {
+    result.is_empty()
+  }
+
+  claim if read.sentences[at].cut.is_marked() and loose_end(read, at) is some(doubt) {
+    result.has(moved(doubt, whole.start))
+  }
+
+  sentence = read.sentences[at]
+  if not sentence.cut.is_marked() { return [] }
+  var doubts = stops.find(read.marked.text[sentence.span.start..sentence.span.end])
+  if loose_end(read, at) is some(doubt) { doubts.push(doubt) }
+  doubts.map(doubt => moved(doubt, sentence.span.start))
+}
+
+// The positions of the sentences that have any.
+pub fn flagged(read: Bulletin) -> List<Int> {
+  claim every at in 0..read.sentences.size { result.has(at) == not in_doubt(read, at).is_empty() }
+
+  var found = List<Int>()
+  for at in 0..read.sentences.size {
+    if not in_doubt(read, at).is_empty() { found.push(at) }
+  }
+
+  found
+}
+
+// An unmarked sentence may be the rest of the one before it, which a cut would leave to be read.
+fn loose_end(read: Bulletin, at: Int) -> Doubt? {
+  next = try read.sentences.get(at + 1)
+  if next.cut.is_marked() or next.heading is not none { return none }
+  (text, span) = (read.marked.text, read.sentences[at].span)
+  stops.doubt_at_end(
+    text[span.start..span.end],
+    text[span.end..next.span.start],
+    text[next.span.start..next.span.end],
+  )
+}
+
+fn moved(doubt: Doubt, start: Size) -> Doubt {
+  Doubt { ..doubt, span: Span { start: start + doubt.span.start, end: start + doubt.span.end } }
+}
