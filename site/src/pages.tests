@@ -21,6 +21,14 @@ pub fn open_timed(text: Str, slot: Str) -> BrowserTab {
   tab
 }
 
+// Five seconds at 80 words a minute, which is room for six words.
+pub fn open_tight(text: Str) -> BrowserTab {
+  tab = open_timed(text, "0:05")
+  tab.type("Pace", "80")
+  tab.press("enter")
+  tab
+}
+
 pub fn kept(tab: BrowserTab) -> List<Text> { tab.texts(css(".line:not(.cut) > p")) }
 pub fn dropped(tab: BrowserTab) -> List<Text> { tab.texts(css(".line.cut > p")) }
 pub fn phrase(words: Str) -> Text { css(".phrase", text: words) }

@@ -1,5 +1,5 @@
 import test_tabs { css }
-import ../pages { choice, kept, open_timed, open_with, paste_over, phrase }
+import ../pages { choice, kept, open_tight, open_timed, open_with, paste_over, phrase }
 
 with test_tabs
 
@@ -63,9 +63,7 @@ test "a figure that can't be read and a mark that does nothing are both listed" 
 }
 
 test "a stop that hides a sentence from the cuts is listed, until a new line settles it" {
-  tab = open_timed("[opt 1] He said \"no.\" eBay shares fell. The end is here.", "0:05")
-  tab.type("Pace", "80")
-  tab.press("enter")
+  tab = open_tight("[opt 1] He said \"no.\" eBay shares fell. The end is here.")
   expect kept(tab) == ["He said \"no.\" eBay shares fell.", "The end is here."]
   expect tab.texts(css("#open-checks, .problem code")) == ["1", "\"no.\""]
   paste_over(tab, "[opt 1] He said \"no.\"\neBay shares fell. The end is here.")

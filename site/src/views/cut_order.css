@@ -27,3 +27,5 @@
 .entry small { color: var(--muted-foreground); font-size: 0.75rem }
 .cut b { background: color-mix(in srgb, var(--cut) 15%, transparent); color: var(--cut) }
 .cut span { color: var(--muted-foreground); text-decoration: line-through }
+.waiting b { background: var(--doubt) }
+.waiting small { color: var(--doubt); font-weight: 600 }

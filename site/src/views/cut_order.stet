@@ -33,7 +33,7 @@ fn move(change: sortable.Move<Int>) {
 }
 
 view Row(line: Line) {
-  <div class="entry" class.cut={line.is_cut}>
+  <div class="entry" class.cut={line.is_cut} class.waiting={line.is_waiting}>
     <b>"{line.place else 0}"</b>
     <span>{line.sentence.opening()}</span>
     <small>{describe(line)}</small>
@@ -43,7 +43,7 @@ view Row(line: Line) {
 fn describe(line: Line) -> Text {
   group = desk.fitted.cut_with(line)
   seconds = F64(60 * group.sum(it => it.sentence.cut.words)) / F64(desk.pace)
-  state = if line.is_cut { "Cut" } else { "Still in" }
+  state = if line.is_cut { "Cut" } else if line.is_waiting { "Waiting" } else { "Still in" }
   others = if group.size > 1 { " for {group.size} sentences" } else { "" }
   "{state} · {seconds.to_fixed(1)} s{others}"
 }

@@ -49,6 +49,9 @@ h3 {
 .cut .phrase { color: var(--muted-foreground) }
 .cut p { font-size: 1rem; text-decoration: line-through color-mix(in srgb, var(--cut) 70%, transparent) }
 
+.waiting { background: color-mix(in srgb, var(--doubt-wash) 60%, transparent) }
+.held { grid-column: 2 / -1; margin-top: -0.5rem; color: var(--doubt); font-size: 0.75rem }
+
 .phrase {
   border-radius: 3px;
   box-decoration-break: clone;

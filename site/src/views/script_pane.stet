@@ -74,6 +74,7 @@ view ScriptLine(line: Line) {
     class="line"
     id="line-{line.position}"
     class.cut={line.is_cut}
+    class.waiting={line.is_waiting}
     class.found={desk.found == line.sentence.span}
   >
     <button
@@ -94,6 +95,7 @@ view ScriptLine(line: Line) {
       }
     </p>
     <CutMenu line={line}/>
+    if line.is_waiting { <small class="held">"Cut waiting for an answer under To check"</small> }
   </div>
 }
 

@@ -29,12 +29,15 @@ fn verdict(spare: Int) -> Text {
 fn summary(spare: Int) -> Text {
   words = desk.fitted.words.with_noun("word", "words")
   cut = desk.fitted.lines.count(line => line.is_cut)
+  waiting = desk.fitted.lines.count(line => line.is_waiting)
+  if spare < 0 and waiting > 0 { return "{words}, {waiting.with_noun("cut", "cuts")} waiting" }
   if spare < 0 { return "{words}, nothing optional left" }
   if cut == 0 { return "{words}, no cuts" }
-  "{words}, {cut.with_noun("cut", "cuts")} from {clock(desk.fitted.uncut_seconds)}"
+  made = "{words}, {cut.with_noun("cut", "cuts")} from {clock(desk.fitted.uncut_seconds)}"
+  if waiting > 0 { "{made}, {waiting} waiting" } else { made }
 }
 
-// Each sentence is a block as wide as it is long. Those that were cut wait at the end.
+// Each sentence is a block as wide as it is long. Those that were cut are at the end.
 view Timeline() {
   live room = F64(desk.slot * desk.pace) / 60.0
   live total = max(@room, F64(desk.fitted.lines.sum(line => line.sentence.cut.words)))

@@ -1,5 +1,5 @@
 import test_tabs { BrowserTab, css, role }
-import ../pages { dropped, kept, open_timed }
+import ../pages { dropped, kept, open_tight, open_timed }
 
 with test_tabs
 
@@ -68,4 +68,26 @@ test "the timeline shows which sentences could go, and their places in the order
   tab = open_timed(text, "0:20")
   expect tab.texts(css(".block")) == ["", "2", "", "1"]
   expect tab.count(css(".block.optional")) == 3 and tab.count(css(".block.cut")) == 0
+}
+
+fn waiting(tab: BrowserTab) -> List<Text> { tab.texts(css(".line:has(.held) > p")) }
+
+test "a cut that's waiting shows beside the time, in the script and in the cut order" {
+  tab = open_tight("Rain is due. [opt 1] It's untrue that Maj. Smith lied. [opt 2] Roads are busy.")
+  expect dropped(tab) == ["Roads are busy."] and waiting(tab) == ["It's untrue that Maj."]
+  expect figures(tab) == ["0:07", "Over by 0:02", "9 words, 1 cut waiting"]
+  expect tab.texts(css(".entry small")) == ["Waiting · 3.0 s", "Cut · 2.3 s"]
+
+  // It's still passed over when a later cut is enough, but not when none is needed.
+  tab.type("Slot", "0:07")
+  expect figures(tab) == ["0:07", "Fits exactly", "9 words, 1 cut from 0:09, 1 waiting"]
+  tab.type("Slot", "0:09")
+  expect figures(tab) == ["0:09", "Fits exactly", "12 words, no cuts"] and waiting(tab).is_empty()
+  expect tab.texts(css(".entry small")) == ["Still in · 3.0 s", "Still in · 2.3 s"]
+}
+
+test "each optional sentence in a chain that ends at a flag is one waiting cut" {
+  tab = open_tight("[opt 1] It rained. [opt 2] [with 1] It flooded. [with 2] Ask Mr. Smith.")
+  expect waiting(tab) == ["It rained.", "It flooded."] and dropped(tab).is_empty()
+  expect figures(tab) == ["0:06", "Over by 0:01", "7 words, 2 cuts waiting"]
 }
