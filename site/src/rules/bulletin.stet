@@ -81,7 +81,7 @@ pub fn read(copy_text: Str, list: StationList) -> Bulletin {
   }
 
   marked = marks.read(copy_text)
-  splits = sentences.split(marked.text, list)
+  splits = sentences.split(marked, list)
   ranks = splits.map(split => rank_at(marked, split.span.start))
 
   var found = List<Sentence>()

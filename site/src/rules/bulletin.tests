@@ -67,3 +67,15 @@ test "a figure isn't spoken in pieces" {
 test "a whole number keeps its fraction" {
   expect helpers.to_check("1 1/3 miles") == ["one and a third / one, a third"]
 }
+
+test "a phrase before an end that she has given is read as the sentence's last" {
+  expect spoken("To the U.S.[ends-here] Prices rose.") == "To the U-S. | Prices rose."
+  expect spoken("On Mill Dr.[ends-here] Police came.") == "On Mill Drive. | Police came."
+  expect spoken("He said No.[ends-here] 10 left.") == "He said No. | Ten left."
+}
+
+test "it keeps a reading that she chose before she answered" {
+  text = "Ask the Gen.[full][ends-here] Police came."
+  expect spoken(text) == "Ask the General. | Police came."
+  expect helpers.read(text).phrases().filter_map(it => it.asked) == [:full]
+}

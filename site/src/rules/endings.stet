@@ -1,7 +1,7 @@
-// The places where a sentence that may be cut could end, or not end, other than the page took it
-// to. Each is listed under To check, and holds up the cut.
+// The places where a sentence that may be cut could really end, or go on. Each is listed under To
+// check, and holds up the cut until the producer answers it.
 import ./bulletin { Bulletin }
-import ./marks { Span }
+import ./marks { Mark, Span }
 import ./stops { Doubt }
 
 // The spans are in `read.marked.text`.
@@ -9,7 +9,10 @@ pub fn in_doubt(read: Bulletin, at: Int) -> List<Doubt> {
   spec whole = read.sentences[at].span
   claim if read.sentences[at].cut.is_marked() {
     if read.marked.text.slice(whole.start, whole.end) is some(written) {
-      every doubt in stops.find(written) { result.has(moved(doubt, whole.start)) }
+      every doubt in stops.find(written) {
+        result.has(moved(doubt, whole.start))
+          or read.marked.marks.has(Mark { at: moved(doubt, whole.start).span.end, kind: :answer(:goes_on) })
+      }
     }
   } else {
     result.is_empty()
@@ -17,13 +20,19 @@ pub fn in_doubt(read: Bulletin, at: Int) -> List<Doubt> {
 
   claim if read.sentences[at].cut.is_marked() and loose_end(read, at) is some(doubt) {
     result.has(moved(doubt, whole.start))
+      or read.marked.marks.has(Mark { at: whole.end, kind: :answer(:ends_here) })
   }
 
-  sentence = read.sentences[at]
-  if not sentence.cut.is_marked() { return [] }
-  var doubts = stops.find(read.marked.text[sentence.span.start..sentence.span.end])
-  if loose_end(read, at) is some(doubt) { doubts.push(doubt) }
-  doubts.map(doubt => moved(doubt, sentence.span.start))
+  if not read.sentences[at].cut.is_marked() { return [] }
+  (marked, span) = (read.marked, read.sentences[at].span)
+  var doubts = stops.find(marked.text[span.start..span.end])
+    .map(doubt => moved(doubt, span.start))
+    .filter(doubt => not marked.has_answer(doubt.span.end, :goes_on))
+  if loose_end(read, at) is some(doubt) and not marked.has_answer(span.end, :ends_here) {
+    doubts.push(moved(doubt, span.start))
+  }
+
+  doubts
 }
 
 // The positions of the sentences that have any.

@@ -107,7 +107,8 @@ test "a stop and a new line always part two sentences, as the flag advises" {
 }
 
 test "an optional sentence goes whole, and leaves no tail to be read" {
-  sentence = each("“Why?”, she asked.", "It hit Yahoo!; shares fell.")
+  sentence =
+    each("The U.S.[goes-on]-led force left.", "“Why?”, she asked.", "It hit Yahoo!; shares fell.")
   expect handed_out("[opt 1] {sentence} This last sentence fills the whole slot.", 6, 80)
     == "This last sentence fills the whole slot.\n\n[Runs 0:06]\n"
 }

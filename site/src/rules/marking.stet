@@ -38,9 +38,14 @@ pub fn set_dependency(read: Bulletin, sentence: Int, needed: Int, depends: Bool)
 // Every sentence's marks are written afresh, so that each [with] still names the same sentence
 // when the numbers change. One that names a sentence that's no longer optional is left out. So is
 // a stray [round] or [year] there, which would otherwise take the space between two sentences.
+// If there's no space, those belong to the sentence before.
 fn write_cuts(read: Bulletin, candidates: [Candidate], order: [Int]) -> Text {
   starts = Set.of(read.sentences.map(sentence => sentence.span.start))
-  var kept = read.marked.marks.filter(mark => not starts.has(mark.at))
+  ends = Set.of(read.sentences.map(sentence => sentence.span.end))
+  var kept = read.marked.marks.filter(mark => {
+    not starts.has(mark.at) or (ends.has(mark.at) and not mark.kind.is_about_cuts())
+  })
+
   for position, sentence in read.sentences {
     at = sentence.span.start
     if order.find(position) is some(place) {

@@ -167,3 +167,8 @@ test "in any copy, a decision changes what was decided and nothing else" (
     }
   }
 }
+
+test "an answer stays when the sentence that it split off is marked" {
+  expect set_optional(read("[opt 1] It fell.[ends-here]BBC staff left."), 1, true)
+    == "[opt 1] It fell.[ends-here][opt 2] BBC staff left."
+}

@@ -1,14 +1,23 @@
 // The producer's decisions are kept in the copy itself, as marks in square brackets. So they move
 // with their words, and can't drift onto another sentence as she edits.
-import ../recognisers/cursor { Cursor, is_letter_or_digit, starts_with }
+import ../recognisers/cursor {
+  Cursor, is_blank, is_letter_or_digit, is_line_break, is_space, starts_with,
+}
 import ../recognisers/readings { Sense }
 
 pub data Span { start: Size, end: Size }
 
 pub type Rank = Int where 1 <= it <= 999
 
-// `optional` and `depends` go before a sentence. The others go straight after a phrase.
-pub type Kind = optional(Rank?) | depends(Rank) | sense(Sense) | round
+// What the producer says of a stop or a line break that may end a sentence.
+pub table Answer | label: Str {
+  ends_here      | "Ends here"
+  goes_on        | "Goes on"
+}
+
+// `optional` and `depends` go before a sentence, and an `answer` after a stop or a line's last
+// word. The others go straight after a phrase.
+pub type Kind = optional(Rank?) | depends(Rank) | answer(Answer) | sense(Sense) | round
 
 // `at` is a position in the text without its marks.
 pub data Mark { at: Size, kind: Kind }
@@ -36,6 +45,7 @@ pub fn Kind.written(self) -> Text {
     :optional(none) => "[opt]"
     :optional(some(rank)) => "[opt {rank}]"
     :depends(rank) => "[with {rank}]"
+    :answer(answer) => "[{answer.name.replace("_", "-")}]"
     :sense(sense) => "[{sense.name.replace("_", "-")}]"
     :round => "[round]"
   }
@@ -47,6 +57,7 @@ fn read_kind(inside: Str) -> Kind? {
   if name == "round" { return :round }
   if name.strip_prefix("opt") is some(rank) { return :optional(try read_rank(rank)) }
   if name.strip_prefix("with") is some(rank) { return :depends(try read_rank(rank)) }
+  if Answer.from_name(name.replace("-", "_")) is some(answer) { return :answer(answer) }
   :sense(try Sense.from_name(name.replace("-", "_")))
 }
 
@@ -128,4 +139,18 @@ pub fn Marked.between(self, start: Size, end: Size) -> [Mark] {
   @marks[
     @marks.partition_point(mark => mark.at < start)..@marks.partition_point(mark => mark.at <= end)
   ]
+}
+
+// An answer anywhere but at a stop or a line break is ignored, since it might part a figure.
+pub fn Marked.has_answer(self, at: Size, answer: Answer) -> Bool {
+  claim if result { @marks.has(Mark { at, kind: :answer(answer) }) }
+
+  @between(at, at).any(mark => mark.kind == :answer(answer))
+    and may_end_at(Cursor { text: @text, at })
+}
+
+fn may_end_at(here: Cursor) -> Bool {
+  var ahead = here
+  ahead.eat_while(is_space)
+  not here.follows(is_blank) and (here.follows_stop() or ahead.sees(is_line_break))
 }

@@ -5,7 +5,7 @@ import ../recognisers/cursor { Cursor, Vocabulary, is_capitalised }
 import ../recognisers/dates { Month }
 import ./bulletin { Bulletin, Sentence }
 import ./endings
-import ./marks { Kind, Mark, Span }
+import ./marks { Answer, Kind, Mark, Span }
 import ./phrases { Phrase }
 import ./stops
 
@@ -87,6 +87,11 @@ fn advice_on_end(kind: stops.Kind) -> Text {
 }
 
 fn advice_on_mark(read: Bulletin, mark: Mark) -> Text? {
+  if mark.kind is :answer(answer) {
+    if is_followed(read, mark.at, answer) { return none }
+    return "This mark isn't at a stop or a line break where it can be followed, so it's ignored."
+  }
+
   if not mark.kind.is_about_cuts() {
     if is_obeyed(read, mark) { return none }
     return "This mark doesn't suit the words before it, so it's ignored."
@@ -97,6 +102,11 @@ fn advice_on_mark(read: Bulletin, mark: Mark) -> Text? {
   :depends(rank) = mark.kind else return none
   if bulletin.find_rank(read.sentences.map(it => it.cut.rank), rank, at) is not none { return none }
   "No other sentence is marked [opt {rank}], so this mark is ignored."
+}
+
+fn is_followed(read: Bulletin, at: Size, answer: Answer) -> Bool {
+  sentence = read.sentences.first_where(it => it.span.start < at <= it.span.end) else return false
+  if at == sentence.span.end { answer is :ends_here } else { read.marked.has_answer(at, answer) }
 }
 
 fn is_obeyed(read: Bulletin, mark: Mark) -> Bool {

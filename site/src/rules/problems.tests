@@ -64,3 +64,16 @@ test "a plain end isn't, and nor is one that the producer has settled" {
 test "a title that ends an optional sentence can't hide the next" {
   expect flagged("[opt] Thank you, Dr. Police are here.") == ["Dr."]
 }
+
+test "an answer settles its own flag, and no other" {
+  expect flagged("[opt] Ask Mr.[goes-on] Li or Dr. Cole.") == ["Dr."]
+  expect flagged("[opt] At 6 p.m.[ends-here] Monday it shut.").is_empty()
+  expect flagged("[opt] Ask Maj.[goes-on] Li or Dr. Cole.") == ["Dr."]
+  expect flagged("[opt] Ask the Rev.[ends-here] Li met Dr.[goes-on] Cole and Mr. Day.").is_empty()
+}
+
+test "an answer that does nothing is pointed out, and settles nothing" {
+  expect flagged("[opt] Ask Mr[goes-on]. Li.") == ["Mr[goes-on].", "[goes-on]"]
+  expect flagged("Rain[ends-here] fell.[goes-on]\n\nFog.") == ["[ends-here]", "[goes-on]"]
+  expect flagged("[opt] Ask Mr.[goes-on][ends-here] Li.") == ["[goes-on]"]
+}

@@ -1,10 +1,12 @@
-// Splits copy that has no marks in it into sentences, and each of those into pieces.
+// Splits the copy into sentences, and each of those into pieces. Where the producer has said
+// whether a sentence ends, that settles it.
 import unicode
 import ../recognisers/cursor {
   Cursor, is_blank, is_closer, is_letter_or_digit, is_line_break, is_space, is_stop, starts_with,
 }
-import ../recognisers/recognising { Meaning, is_from_list, recognise }
-import ./marks { Span }
+import ../recognisers/readings { Reading, choice }
+import ../recognisers/recognising { Found, Meaning, is_from_list, recognise }
+import ./marks { Marked, Span }
 import ./names { StationList }
 
 pub data Piece { span: Span, meaning: Meaning }
@@ -18,10 +20,11 @@ pub spec fn names_are_from_list(pieces: [Piece], text: Str, list: StationList) -
   }
 }
 
-pub fn split(text: Str, list: StationList) -> List<Split> {
-  claim every sentence in result { names_are_from_list(sentence.pieces, text, list) }
+pub fn split(marked: Marked, list: StationList) -> List<Split> {
+  claim every sentence in result { names_are_from_list(sentence.pieces, marked.text, list) }
 
-  var cursor = Cursor { text }, sentences = List<Split>(), heading: Text? = ""
+  ends = marked.marks.map(mark => mark.at).filter(at => marked.has_answer(at, :ends_here))
+  var cursor = Cursor { text: marked.text }, sentences = List<Split>(), heading: Text? = ""
   loop {
     gap = cursor.eat_while(is_blank)
     if cursor.is_done() { return sentences }
@@ -34,7 +37,7 @@ pub fn split(text: Str, list: StationList) -> List<Split> {
     }
 
     start = cursor.at
-    pieces = eat_sentence(edit cursor, list)
+    pieces = eat_sentence(edit cursor, ends.first_where(at => at > start), marked, list)
     sentences.push(Split { span: Span { start, end: cursor.at }, pieces, heading: heading.take() })
   }
 }
@@ -45,23 +48,70 @@ fn sees_heading(cursor: Cursor) -> Bool {
   not ahead.eat_while(c => c == '#').is_empty() and ahead.sees(is_space)
 }
 
-fn eat_sentence(edit cursor: Cursor, list: StationList) -> List<Piece> {
+// `limit` is the next place where she has said that a sentence ends.
+fn eat_sentence(
+  edit cursor: Cursor,
+  limit: Size?,
+  marked: Marked,
+  list: StationList,
+) -> List<Piece> {
   claim cursor.text == old cursor.text
   claim names_are_from_list(result, cursor.text, list)
 
   var pieces = List<Piece>()
-  loop {
+  while cursor.at != limit {
     start = cursor.at
-    if recognise(cursor, list) is some(found) {
+    if phrase_at(cursor, limit, marked, list) is some(found) {
       cursor.at = found.end
       pieces.push(Piece { span: Span { start, end: found.end }, meaning: found.meaning })
       continue
     }
 
-    is_over = eat_plain(edit cursor)
+    var is_over = eat_plain(edit cursor)
+    if limit is some(end) and cursor.at >= end {
+      cursor.at = end
+    } else if is_over and marked.has_answer(cursor.at, :goes_on) {
+      is_over = not eat_gap_in_story(edit cursor)
+    }
+
     add_plain(edit pieces, Span { start, end: cursor.at })
-    if is_over { return pieces }
+    if is_over { break }
   }
+
+  pieces
+}
+
+// A phrase that reaches the limit is read as if the copy stopped there, so that the "Dr" of "Mill
+// Dr. Police came" is no title. But one that she has chosen a reading for keeps it.
+fn phrase_at(here: Cursor, limit: Size?, marked: Marked, list: StationList) -> Found? {
+  claim if result is some(found) {
+    is_from_list(found.meaning, here.text.slice(here.at, found.end), list)
+  }
+
+  found = try recognise(here, list)
+  end = limit else return found
+  if found.end < end { return found }
+  if found.end == end
+      and found.meaning is :spelled(readings)
+      and marked.between(end, end).any(mark => mark.kind is :sense(sense) and readings.has(sense)) {
+    stop = if here.text[..end].ends_with(".") { "." } else { "" }
+    all = readings.all.map(reading => Reading { ..reading, words: reading.words + stop })
+    return Found { end, meaning: :spelled(choice(all[0], all, is_doubtful: readings.is_doubtful)) }
+  }
+
+  recognise(Cursor { text: here.text[..end], at: here.at }, list)
+}
+
+// No sentence goes on past a blank line, or into a heading.
+fn eat_gap_in_story(edit cursor: Cursor) -> Bool {
+  var ahead = copy cursor
+  line_breaks = ahead.eat_while(is_blank).char_list().count(is_line_break)
+  if ahead.is_done() or line_breaks > 1 or (line_breaks == 1 and sees_heading(ahead)) {
+    return false
+  }
+
+  cursor.at = ahead.at
+  true
 }
 
 fn add_plain(edit pieces: List<Piece>, span: Span) {
