@@ -5,7 +5,7 @@ import extra/undo { History }
 import ./recognisers/readings { Sense }
 import ./rules/bulletin
 import ./rules/marking
-import ./rules/marks { Span }
+import ./rules/marks { Answer, Span }
 import ./rules/phrases { Phrase }
 import ./rules/problems as checking
 import ./rules/script { Line }
@@ -116,6 +116,8 @@ pub fn choose(phrase: Phrase, sense: Sense) { mark(marking.choose(@read, phrase,
 pub fn set_rounding(phrase: Phrase, is_rounded: Bool) {
   mark(marking.set_rounding(@read, phrase, is_rounded))
 }
+
+pub fn answer_stop(at: Size, answer: Answer) { mark(marking.answer_stop(@read, at, answer)) }
 
 pub fn set_optional(line: Line, is_optional: Bool) {
   mark(marking.set_optional(@read, line.position, is_optional))

@@ -3,7 +3,7 @@
 import ../recognisers/readings { Sense }
 import ./bulletin { Bulletin }
 import ./cuts { Candidate, cut_order }
-import ./marks { Mark, Rank }
+import ./marks { Answer, Mark, Rank }
 import ./phrases { Phrase }
 
 pub fn choose(read: Bulletin, phrase: Phrase, sense: Sense) -> Text {
@@ -17,6 +17,10 @@ pub fn set_rounding(read: Bulletin, phrase: Phrase, is_rounded: Bool) -> Text {
   var kept = read.marked.marks.filter(mark => mark != request)
   if is_rounded { kept.push(request) }
   marks.write(read.marked.text, kept)
+}
+
+pub fn answer_stop(read: Bulletin, at: Size, answer: Answer) -> Text {
+  marks.write(read.marked.text, read.marked.marks + [Mark { at, kind: :answer(answer) }])
 }
 
 // A sentence that's made optional joins the end of the order.

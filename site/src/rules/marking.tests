@@ -1,5 +1,6 @@
 import ../recognisers/readings { Reading }
 import ./helpers { read }
+import ./problems
 
 test "a reading replaces the one before it, and leaves a request for rounding" {
   before = read("5.26m[metres][round] left")
@@ -171,4 +172,77 @@ test "in any copy, a decision changes what was decided and nothing else" (
 test "an answer stays when the sentence that it split off is marked" {
   expect set_optional(read("[opt 1] It fell.[ends-here]BBC staff left."), 1, true)
     == "[opt 1] It fell.[ends-here][opt 2] BBC staff left."
+}
+
+// Each has a place that's flagged in an optional sentence, and most have a decision beside it.
+const doubtful_scraps: List<Text> = [
+  "the U.S. Prices",
+  "Mr. Smith",
+  "Maj. Li",
+  "Mill Dr.[place] Police",
+  "Mill Dr.[title] Li",
+  "Gen.[full] Li",
+  "No.[written] 10",
+  "Ltd[written]. Police",
+  "Jan. 1250[number]",
+  "fell.BBC[written]",
+  "Dr.[place]Li",
+  "6 p.m. Monday",
+  "5.26m[million][round]\nvans",
+  "£149[round]\nPolice",
+  "“No. Never”",
+  "“Why?”. Then",
+  "U.S.-led",
+  "1984[year]",
+  "Cley",
+  "now. [opt 2] It",
+  "now. [with 1] It",
+  "now. It",
+  "now.\n\n[opt 1] It",
+]
+
+type DoubtfulScrap = Int where 0 <= it < 23
+type DoubtfulScraps = List<DoubtfulScrap> where 1 <= it.size <= 8
+
+fn open_stops(now: Bulletin) -> List<Size> { problems.find(now).filter_map(it => it.answer_at) }
+
+// Each cut mark's sentence is known by where it starts, since an answer renumbers them.
+fn cut_decisions(now: Bulletin) -> List<(Size, Int?, List<Size>)> {
+  now.sentences.filter(it => it.cut.is_marked()).map(it => {
+    (it.span.start, it.cut.rank, it.cut.needs.map(needed => now.sentences[needed].span.start))
+  })
+}
+
+fn reading_decisions(now: Bulletin) -> List<(Size, Sense?, Bool)> {
+  now.phrases()
+    .filter(it => it.asked is not none or it.is_rounded)
+    .map(it => (it.span.end, it.asked, it.is_rounded))
+}
+
+test "in any copy, an answer settles its flag, and loses no word and no other decision" (
+  picks: DoubtfulScraps,
+  answers: List<(u8, Answer)>,
+) {
+  first = read("[opt 1] It met {picks.map(at => doubtful_scraps[at]).join(" and ")} today.")
+  var now = copy first
+  for (pick, answer) in answers {
+    stops = open_stops(now)
+    if stops.is_empty() { break }
+    at = stops[Int(pick) % stops.size]
+    now = read(answer_stop(now, at, answer))
+    expect not open_stops(now).has(at)
+    expect now.sentences.any(it => it.span.end == at) == (answer is :ends_here)
+    expect problems.find(now).all(it => it.answer_at is not none)
+
+    expect now.marked.text == first.marked.text
+    written = now.phrases().map(it => it.written).join("")
+    expect written.words().list().join("") == first.marked.text.words().list().join("")
+    expect cut_decisions(now) == cut_decisions(first)
+    expect reading_decisions(now) == reading_decisions(first)
+
+    // Marking every sentence afresh keeps the answers.
+    again = read(reorder(now, cut_order(now.candidates())))
+    expect again.sentences.map(it => it.span) == now.sentences.map(it => it.span)
+    expect reading_decisions(again) == reading_decisions(first)
+  }
 }

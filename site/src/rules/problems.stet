@@ -9,8 +9,8 @@ import ./marks { Answer, Kind, Mark, Span }
 import ./phrases { Phrase }
 import ./stops
 
-// `span` is in the copy.
-pub data Problem { span: Span, written: Text, advice: Text }
+// `span` is in the copy. A doubtful stop has `answer_at`, which is in the text without its marks.
+pub data Problem { span: Span, written: Text, advice: Text, answer_at: Size? = none }
 
 const not_names = Vocabulary("""
   monday tuesday wednesday thursday friday saturday sunday north south east west council police
@@ -19,14 +19,6 @@ const not_names = Vocabulary("""
 
 const figure_advice =
   "This figure can't be read with certainty, so it's left as written. Please retype it."
-
-const stop_advice =
-  "This stop isn't taken to end the sentence, so a cut would take what follows too. "
-    + "If it does end it, start a new line. If not, remove the stop."
-
-const line_break_advice =
-  "The next line is taken as part of this sentence, so a cut would take it too. "
-    + "If the sentence ends here, give it a full stop and a new line. If not, join the lines."
 
 // Each figure that's left as written is listed, and so is each doubt that holds up a cut.
 spec fn is_fully_listed(read: Bulletin, at: Int, problems: [Problem]) -> Bool {
@@ -76,16 +68,6 @@ fn problems_in(read: Bulletin, at: Int) -> List<Problem> {
   problems
 }
 
-fn advice_on_end(kind: stops.Kind) -> Text {
-  (place, remedy) = match kind {
-    :stop => ("stop", "start a new line. If not, remove the stop or make the rest depend on it")
-    :line_break => ("line break", "give it a full stop. If not, join the lines")
-  }
-
-  "This {place} is taken to end the sentence, so a cut would leave what follows to be read. "
-    + "If it does end it, {remedy}."
-}
-
 fn advice_on_mark(read: Bulletin, mark: Mark) -> Text? {
   if mark.kind is :answer(answer) {
     if is_followed(read, mark.at, answer) { return none }
@@ -116,19 +98,18 @@ fn is_obeyed(read: Bulletin, mark: Mark) -> Bool {
   if mark.kind is :sense(sense) { phrase.asked == sense } else { phrase.is_rounded }
 }
 
-table advice_on_stop(kind: stops.Kind) -> Str {
-  :stop       => stop_advice
-  :line_break => line_break_advice
-}
-
 // A stop inside a phrase is shown with the whole of it, as in "Jan. 20".
 fn stop_problem(read: Bulletin, sentence: Sentence, doubt: stops.Doubt) -> Problem {
-  word = doubt.span
-  if word.end == sentence.span.end { return problem_at(read, word, advice_on_end(doubt.kind)) }
+  claim result.answer_at == doubt.span.end
+
+  end = doubt.span.end
   phrase_span = sentence.phrases.first_where(
-    it => it.meaning is not :plain and it.span.start < word.end <= it.span.end
+    it => it.meaning is not :plain and it.span.start < end <= it.span.end
   )?.span
-  problem_at(read, phrase_span else word, advice_on_stop(doubt.kind))
+  next = unicode.words(read.marked.text[end..].first_bytes(60))
+  advice = "Does the sentence end at this {doubt.kind.label}, or go on with "
+    + "“{next[..min(next.size, 3)].join(" ")}”? It isn't cut until you say."
+  Problem { ..problem_at(read, phrase_span else doubt.span, advice), answer_at: end }
 }
 
 fn problem_at(read: Bulletin, span: Span, advice: Str) -> Problem {

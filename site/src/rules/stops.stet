@@ -18,7 +18,10 @@ const joining_words = Vocabulary("""
 
 const web_endings = Vocabulary("com co org net gov ac uk")
 
-pub type Kind = stop | line_break
+pub table Kind | label: Str {
+  stop         | "stop"
+  line_break   | "line break"
+}
 
 // `span` is the word that would be the sentence's last, along with its stop.
 pub data Doubt { span: Span, kind: Kind }

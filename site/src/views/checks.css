@@ -20,3 +20,4 @@ code {
 .problem { justify-items: start; gap: 0.1rem }
 .problem code { background: color-mix(in srgb, var(--over) 12%, transparent); color: var(--over) }
 .problem p { margin: 0; font-size: 0.8125rem }
+.answers { display: flex; flex-wrap: wrap; gap: 0.4rem; margin-top: 0.25rem }

@@ -1,6 +1,7 @@
 // The doubtful readings and other problems, gathered in one list.
 import icons { Icon }
 import ../desk
+import ../rules/marks { Answer }
 import ../rules/phrases { Phrase }
 import ./phrase_card { Choices }
 
@@ -22,6 +23,10 @@ pub view Checks() {
           <code>{problem.written}</code>
         </button>
         <p>{problem.advice}</p>
+        if problem.answer_at is some(stop) {
+          // With a key, a double click can't answer the flag that moves up to this place.
+          <Answers key={stop} at={stop} written={problem.written}/>
+        }
       </div>
     }
 
@@ -31,6 +36,14 @@ pub view Checks() {
 
     for phrase in desk.doubts key phrase.span.start { <Doubt phrase={phrase}/> }
   </section>
+}
+
+view Answers(at: Size, written: Str) {
+  <div class="answers" role="group" aria-label="The sentence at {written}">
+    for answer in Answer.all {
+      <button class="small" on.click={desk.answer_stop(at, answer)}>{answer.label}</button>
+    }
+  </div>
 }
 
 view Doubt(phrase: Phrase) {

@@ -1,5 +1,5 @@
-import test_tabs { css }
-import ../pages { choice, kept, open_tight, open_timed, open_with, paste_over, phrase }
+import test_tabs { BrowserTab, css }
+import ../pages { choice, dropped, kept, open_tight, open_timed, open_with, paste_over, phrase }
 
 with test_tabs
 
@@ -85,4 +85,46 @@ test "the copy and the script both pick out just the doubts that are open" {
   expect tab.texts(css(".backdrop .tone-spelled")) == ["12", "1984"]
   expect tab.texts(css(".backdrop :is(.tone-heading, .tone-name, .tone-mark)"))
     == ["# Top", "Cley", "[year]"]
+}
+
+fn runs(tab: BrowserTab) -> Text { tab.texts(css("#runs"))[0] }
+
+test "Goes on keeps a sentence whole, and the cuts are worked out afresh" {
+  tab = open_tight("Rain is due. [opt 1] It's untrue that Maj. Smith lied. [opt 2] Roads are busy.")
+  expect tab.texts(css(".problem p")) == [
+    "Does the sentence end at this stop, or go on with “Smith lied. Roads”? It isn't cut until you say.",
+  ]
+  tab.click("Goes on")
+  expect kept(tab) == ["Rain is due.", "Roads are busy."] and runs(tab) == "0:05"
+  expect dropped(tab) == ["It's untrue that Maj. Smith lied."]
+  expect tab.is_visible("Nothing is in doubt.")
+}
+
+test "Ends here splits off unmarked words, and an answer can be undone and outlasts a reload" {
+  tab = open_tight("Rain is due. [opt 1] They flew to the U.S. Prices rose.")
+  expect dropped(tab).is_empty()
+  tab.click("Ends here")
+  expect tab.value("News copy")
+    == "Rain is due. [opt 1] They flew to the U.S.[ends-here] Prices rose."
+  expect kept(tab) == ["Rain is due.", "Prices rose."] and runs(tab) == "0:04"
+  tab.click("Undo")
+  expect kept(tab) == ["Rain is due.", "They flew to the U-S Prices rose."]
+  expect tab.texts(css(".problem code")) == ["U.S."]
+  tab.click("Goes on")
+  expect kept(tab) == ["Rain is due."] and runs(tab) == "0:03"
+  tab.reload()
+  expect kept(tab) == ["Rain is due."] and runs(tab) == "0:03"
+}
+
+test "an answer in a dependent sentence lets the one that it depends on go" {
+  tab = open_tight("Rain is due. [opt 1] The mayor has resigned. [with 1] She thanked Mr. Smith.")
+  expect dropped(tab).is_empty() and tab.texts(css(".problem code")) == ["Mr."]
+  tab.click("Goes on")
+  expect kept(tab) == ["Rain is due."]
+}
+
+test "a double click answers one stop, and not the one that moves up under the pointer" {
+  tab = open_with("[opt 1] Ask Mr. Li. [opt 2] Ask Mr. Li.")
+  tab.double_click(css(".problem:first-of-type .answers button:last-child"))
+  expect tab.value("News copy") == "[opt 1] Ask Mr.[goes-on] Li. [opt 2] Ask Mr. Li."
 }
