@@ -66,6 +66,18 @@ test "a new bulletin is blank, and the old one is an undo away" {
   expect kept(tab) == ["Rain."]
 }
 
+test "the last bulletin outlasts a reload, marks and all, and swaps with the present one" {
+  tab = open_with("[opt 1] Old news.")
+  tab.click("New bulletin")
+  tab.reload()
+  expect tab.is_disabled("New bulletin") and tab.is_visible("Restore last bulletin")
+  tab.type("News copy", "Fresh news.")
+  tab.click("Restore last bulletin")
+  expect tab.value("News copy") == "[opt 1] Old news."
+  tab.click("Restore last bulletin")
+  expect tab.value("News copy") == "Fresh news."
+}
+
 test "two tabs share the bulletin, and undo in one can't erase the other's work" {
   first = open_with("It cost £149 in all, they said.")
   first.click(css(".line .time"))
