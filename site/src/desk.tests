@@ -78,6 +78,49 @@ test "the last bulletin outlasts a reload, marks and all, and swaps with the pre
   expect tab.value("News copy") == "Fresh news."
 }
 
+type Press = new | restore
+type Step = write | leave_blank | press(Press) | press_and_undo(Press) | reload | change_tab
+type Steps = List<Step> where it.size <= 8
+
+fn is_blank(typed: Str) -> Bool { typed is "" | " \n\u{a0}" }
+
+test "whatever was last replaced can be restored, after any run of steps in two tabs" (
+  steps: Steps,
+) {
+  set_time_limit(120s)
+  tabs = [open_with("First."), open_tab("/")]
+  var present = "First.", last = "", active = 0
+  for at, step in [Step.press(:new)] + steps[..] {
+    tab = tabs[active]
+    match step {
+      :write | :leave_blank => {
+        present = if step is :write { "[opt 1] Story {at}." } else { " \n\u{a0}" }
+        tab.type("News copy", present)
+      }
+      :press(press) | :press_and_undo(press) => {
+        next = if press is :new { "" } else { copy last }
+        if next == present { continue }
+        tab.click(if press is :new { "New bulletin" } else { "Restore last bulletin" })
+        if step is :press_and_undo(_) {
+          tab.click("Undo")
+        } else {
+          if not is_blank(present) { last = present }
+          present = next
+        }
+      }
+      :reload => tab.reload()
+      :change_tab => active = 1 - active
+    }
+
+    expect tabs[active].value("News copy") == present
+  }
+
+  tabs[active].reload()
+  expect tabs[active].is_visible("Restore last bulletin")
+  tabs[active].click("Restore last bulletin")
+  expect tabs[active].value("News copy") == last
+}
+
 test "two tabs share the bulletin, and undo in one can't erase the other's work" {
   first = open_with("It cost £149 in all, they said.")
   first.click(css(".line .time"))
