@@ -1,6 +1,7 @@
 // The bulletin that's being worked on, and all that follows from it.
 import json { Json }
 import storage
+import unicode
 import extra/undo { History }
 import ./recognisers/readings { Sense }
 import ./rules/bulletin
@@ -22,8 +23,19 @@ pub table Part | title: Str {
   decisions    | "Decisions"
 }
 
-data Draft { text: Text, slot: Slot, pace: Pace }
+// `last_text` is the last copy that was replaced. One save holds both, so a swap can't be half
+// made.
+data Draft { text: Text, slot: Slot, pace: Pace, last_text: Text = "" }
 Draft is Json
+
+// Undo puts back both, or undoing a swap would leave the restored copy nowhere.
+data Copies { text: Text, last_text: Text = "" }
+
+// Blank copy never replaces the one that's kept.
+fn Draft.set_copies(edit self, take copies: Copies) {
+  @text = copies.text
+  if not unicode.trim(copies.last_text).is_empty() { @last_text = copies.last_text }
+}
 
 live saved = storage.slot(
   "bulletin",
@@ -38,17 +50,19 @@ pub var found: Span? = none
 // The part that shows when there's only room for one.
 pub var front = Part.script
 
-var history = History<Text>.new(max_steps: 200)
+var history = History<Copies>.new(max_steps: 200)
 var last_typed: Moment? = none
 
 pub live can_undo = @history.can_undo()
 pub live can_redo = @history.can_redo()
+pub live can_restore = not @copies.last_text.is_empty()
 pub live text = @saved.value.text
 pub live slot = @saved.value.slot
 pub live pace = @saved.value.pace
 pub live read = bulletin.read(@text, station.list)
 pub live fitted = script.fit(@read, @slot, @pace)
 
+live copies = Copies { text: @text, last_text: @saved.value.last_text }
 pub live cut_order = @fitted.order.map(position => @fitted.lines[position])
 pub live doubts = @read.phrases().filter(phrase => phrase.is_unsettled())
 pub live problems = checking.find(@read)
@@ -57,9 +71,9 @@ pub live open_checks = @doubts.size + @problems.size
 pub fn type_in(typed: Str) {
   now = Clock.now()
   is_in_burst = @last_typed is some(then) and now - then < typing_pause
-  if not is_in_burst or characters_removed(@text, typed) > 1 { @history.record(@text) }
+  if not is_in_burst or characters_removed(@text, typed) > 1 { @history.record(@copies) }
   earlier = copy @read.marked.text
-  replace_words(typed)
+  replace_words(Copies { text: typed })
   @last_typed = now
 
   // The script keeps up with the place where she's typing.
@@ -75,23 +89,27 @@ fn characters_removed(before: Str, after: Str) -> Size {
 }
 
 pub fn start_with(new_text: Str) {
-  @history.record(@text)
-  replace_words(new_text)
+  @history.record(@copies)
+  replace_words(Copies { text: new_text, last_text: @text })
+}
+
+pub fn restore_last() {
+  if @copies.last_text != @text { start_with(copy @copies.last_text) }
 }
 
 pub fn undo() {
-  var earlier = copy @text
+  var earlier = copy @copies
   if @history.undo(edit earlier) { replace_words(earlier) }
 }
 
 pub fn redo() {
-  var later = copy @text
+  var later = copy @copies
   if @history.redo(edit later) { replace_words(later) }
 }
 
-fn replace_words(new_text: Str) {
+fn replace_words(take new_copies: Copies) {
   (@found, @last_typed) = (none, none)
-  @saved.change(it => it.text = new_text)
+  @saved.change(it => it.set_copies(new_copies))
 }
 
 fn forget_history() {
@@ -102,7 +120,7 @@ fn forget_history() {
 // A mark leaves the words alone, so whatever was found stays found.
 fn mark(marked: Str) {
   if marked == @text { return }
-  @history.record(@text)
+  @history.record(@copies)
   @last_typed = none
   words = copy @read.marked.text
   @saved.change(it => it.text = marked)

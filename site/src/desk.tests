@@ -121,6 +121,13 @@ test "whatever was last replaced can be restored, after any run of steps in two 
   expect tabs[active].value("News copy") == last
 }
 
+test "a bulletin that was saved before any was kept still opens, with nothing to restore" {
+  tab = open_tab("/")
+  tab.store(:local, "bulletin", `{"text":"Old news.","slot":30,"pace":120}`)
+  tab.reload()
+  expect kept(tab) == ["Old news."] and tab.is_disabled("Restore last bulletin")
+}
+
 test "two tabs share the bulletin, and undo in one can't erase the other's work" {
   first = open_with("It cost £149 in all, they said.")
   first.click(css(".line .time"))

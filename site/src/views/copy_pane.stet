@@ -23,6 +23,12 @@ pub view CopyPane() {
           disabled={desk.text.is_empty()}
           on.click={start_afresh()}
         />
+        <Tool
+          label="Restore last bulletin"
+          icon={icons.archive_restore}
+          disabled={not desk.can_restore}
+          on.click={desk.restore_last()}
+        />
       </div>
     </header>
     <div class="scroller">
@@ -57,7 +63,7 @@ pub view CopyPane() {
 fn start_afresh() {
   desk.start_with("")
   desk.edit_at(0)
-  toasts.show("Started a new bulletin. Undo brings the last one back.")
+  toasts.show("Started a new bulletin. Restore last bulletin brings the last one back.")
 }
 
 // The browser's own history knows nothing of the marks that the page writes.
