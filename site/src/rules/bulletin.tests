@@ -79,3 +79,8 @@ test "it keeps a reading that she chose before she answered" {
   expect spoken(text) == "Ask the General. | Police came."
   expect helpers.read(text).phrases().filter_map(it => it.asked) == [:full]
 }
+
+test "an editor's insertion stays in the script, and its figure isn't spoken without it" {
+  expect spoken("It cost £5 [million].") == "It cost £5 [million]."
+  expect helpers.to_check("It cost £5 [million].") == ["£5 [million]"]
+}
