@@ -33,6 +33,12 @@ pub fn shared_scale(price: Quantity, after: Cursor) -> (Scale, Bool)? {
   (scale, not has_own_sign and price.figure.whole <= end.whole and not counts.counts_things(ahead))
 }
 
+// An editor's "[billion]", which is no mark.
+pub fn sees_bracketed_scale(cursor: Cursor) -> Bool {
+  var ahead = cursor
+  ahead.eat("[") and sees_scale(ahead)
+}
+
 fn eat_joint(edit cursor: Cursor) -> Bool {
   cursor.eat_gap()
   is_joint = cursor.eat_dash() or cursor.eat_word().lower_ascii() is "to" | "or" | "and"

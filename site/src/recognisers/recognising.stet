@@ -1,4 +1,5 @@
 // Finds what begins at a place in the copy, by asking each recogniser in turn.
+import ../rules/marks
 import ../rules/names { Guide, StationList }
 import ./abbreviations
 import ./amounts
@@ -8,12 +9,14 @@ import ./dates
 import ./figures { is_at_figure_end }
 import ./initials
 import ./pairs
+import ./prices
 import ./readings { Readings }
 import ./times
-import ./units
+import ./units { Currency }
 
-// `unreadable` is a figure that makes no sense, which is left for a person to deal with.
-pub type Meaning = plain | spelled(Readings) | named(Guide) | unreadable
+// `unreadable` is a figure that makes no sense, which is left for a person to deal with. So is
+// `inserted`, which is an editor's word that looks like a mark, along with any figure before it.
+pub type Meaning = plain | spelled(Readings) | named(Guide) | unreadable | inserted
 
 pub data Found { end: Size, meaning: Meaning }
 
@@ -77,8 +80,28 @@ pub fn recognise(start: Cursor, list: StationList) -> Found? {
   }
 
   if start.sees(is_space) { return none }
-  find_name(start, list)
-    else (find_figure(start) else (find_unreadable(start) else find_word(start)))
+  if find_name(start, list) is some(name) { return name }
+  figure = (find_figure(start) else find_unreadable(start))
+    else return find_insertion(start) else find_word(start)
+  with_insertion(start, figure)
+}
+
+// Real marks have been taken out of the text, so what's left is a word.
+fn find_insertion(start: Cursor) -> Found? {
+  Found { end: start.at + try marks.reading_size(start.rest()), meaning: :inserted }
+}
+
+// "Five pounds" is no part of "£5 [million]" or "£5 [billion]".
+fn with_insertion(start: Cursor, take figure: Found) -> Found {
+  var ahead = Cursor { text: start.text, at: figure.end }
+  gap = ahead.eat_while(is_blank)
+  unread = Found { end: figure.end, meaning: :unreadable }
+  if find_insertion(ahead) is some(insertion) {
+    return if gap.chars.any(is_line_break) { unread } else { insertion }
+  }
+
+  is_price = Currency.all.any(it => start.text[start.at..figure.end].contains(it.sign))
+  if is_price and prices.sees_bracketed_scale(ahead) { unread } else { figure }
 }
 
 // The longest name wins, so "Great Ryburgh" is preferred to "Great".

@@ -1,6 +1,7 @@
 // Reads the producer's copy, marks and all, as a list of sentences that are ready to be spoken.
 import unicode
 import ./cuts { Candidate }
+import ./insertions
 import ./marks { Kind, Mark, Marked, Span }
 import ./names { StationList }
 import ./phrases { Phrase, on_one_line }
@@ -58,7 +59,7 @@ spec fn needs_are_as_marked(
 
 pub fn read(copy_text: Str, list: StationList) -> Bulletin {
   spec all_ranks = result.sentences.map(sentence => sentence.cut.rank)
-  claim result.marked == marks.read(copy_text)
+  claim result.marked == insertions.read_marks(copy_text, list)
   claim every at, sentence in result.sentences {
     rank_is_as_marked(sentence.cut.rank, result.marked.marks, sentence.span.start)
       and needs_are_as_marked(
@@ -80,7 +81,7 @@ pub fn read(copy_text: Str, list: StationList) -> Bulletin {
     }
   }
 
-  marked = marks.read(copy_text)
+  marked = insertions.read_marks(copy_text, list)
   splits = sentences.split(marked, list)
   ranks = splits.map(split => rank_at(marked, split.span.start))
 

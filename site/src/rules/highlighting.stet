@@ -12,7 +12,7 @@ pub fn tone_of(phrase: Phrase) -> Tone {
     :plain => :plain
     :spelled(_) => if phrase.is_unsettled() { :doubt } else { :spelled }
     :named(_) => :name
-    :unreadable => :unreadable
+    :unreadable | :inserted => :unreadable
   }
 }
 

@@ -246,3 +246,9 @@ test "in any copy, an answer settles its flag, and loses no word and no other de
     expect reading_decisions(again) == reading_decisions(first)
   }
 }
+
+test "an editor's word is still one when the cut mark before it has gone" {
+  before = read("It rained. [opt 1] [year][year]")
+  expect before.marked.text == "It rained. [year]"
+  expect read(set_optional(before, 1, false)).marked.text == before.marked.text
+}

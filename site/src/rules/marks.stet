@@ -71,7 +71,14 @@ fn mark_at_start(rest: Str) -> (Kind, Size)? {
   (try read_kind(inside), inside.size + 2)
 }
 
-pub fn read(copy_text: Str) -> Marked {
+// The size of the reading mark that this starts with.
+pub fn reading_size(rest: Str) -> Size? {
+  (:sense(_), size) = try mark_at_start(rest) else return none
+  size
+}
+
+// A reading mark that ends at one of `words`, in the copy, is left in the text as a word.
+pub fn read(copy_text: Str, words: [Size] = []) -> Marked {
   var marked = Marked { text: "", marks: [], spans: [] }, done = 0
   for at, byte in copy_text.bytes {
     // Each mark goes at the end of the text so far, which keeps them in order.
@@ -80,6 +87,7 @@ pub fn read(copy_text: Str) -> Marked {
 
     if byte != '[' { continue }
     (kind, size) = mark_at_start(copy_text[at..]) else continue
+    if kind is :sense(_) and words.has(at + size) { continue }
 
     // A mark takes its space with it, unless that would make one figure of "12 [round]300".
     var span = Span { start: at, end: at + size }
@@ -114,6 +122,14 @@ pub fn write(text: Str, marks: [Mark]) -> Text {
   }
 
   copy_text + text[done..]
+}
+
+// Whether the mark with this index took a space with it, or follows one, or starts a line. The
+// second of "[year][year]" does none of those, whether the first is a mark or a word.
+pub fn Marked.has_space_before(self, copy_text: Str, index: Int) -> Bool {
+  here = Cursor { text: @text, at: @marks[index].at }
+  is_first = @marks[@marks.partition_point(mark => mark.at < here.at)..index].all(mark => mark.kind is not :sense(_))
+  copy_text[@spans[index].start] == ' ' or (is_first and (here.at == 0 or here.follows(is_blank)))
 }
 
 // Finds a span of the text in the copy, leaving out the marks at either end of it.

@@ -20,11 +20,17 @@ const not_names = Vocabulary("""
 const figure_advice =
   "This figure can't be read with certainty, so it's left as written. Please retype it."
 
-// Each figure that's left as written is listed, and so is each doubt that holds up a cut.
+const insertion_advice =
+  "The word in brackets is taken as the editor's and not as a mark, so this is left as written. "
+    + "Please retype it as it should be read."
+
+// Each phrase that's left as written is listed, and so is each doubt that holds up a cut.
 spec fn is_fully_listed(read: Bulletin, at: Int, problems: [Problem]) -> Bool {
   sentence = read.sentences.get(at) else return false
   lists_figures = every phrase in sentence.phrases {
-    if phrase.meaning is :unreadable { problems.has(problem_at(read, phrase.span, figure_advice)) }
+    if phrase.meaning is :unreadable | :inserted {
+      problems.has(problem_at(read, phrase.span, advice_on(phrase)))
+    }
   }
 
   lists_stops = every doubt in endings.in_doubt(read, at) {
@@ -58,7 +64,9 @@ fn problems_in(read: Bulletin, at: Int) -> List<Problem> {
   sentence = read.sentences[at]
   var problems = List<Problem>()
   for phrase in sentence.phrases {
-    if phrase.meaning is :unreadable { problems.push(problem_at(read, phrase.span, figure_advice)) }
+    if phrase.meaning is :unreadable | :inserted {
+      problems.push(problem_at(read, phrase.span, advice_on(phrase)))
+    }
   }
 
   for doubt in endings.in_doubt(read, at) {
@@ -66,6 +74,10 @@ fn problems_in(read: Bulletin, at: Int) -> List<Problem> {
   }
 
   problems
+}
+
+fn advice_on(phrase: Phrase) -> Text {
+  if phrase.meaning is :inserted { insertion_advice } else { figure_advice }
 }
 
 fn advice_on_mark(read: Bulletin, mark: Mark) -> Text? {

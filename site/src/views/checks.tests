@@ -128,3 +128,11 @@ test "a double click answers one stop, and not the one that moves up under the p
   tab.double_click(css(".problem:first-of-type .answers button:last-child"))
   expect tab.value("News copy") == "[opt 1] Ask Mr.[goes-on] Li. [opt 2] Ask Mr. Li."
 }
+
+test "an editor's word stands in the script with its figure, and is listed" {
+  tab = open_with("It cost £5 [million].")
+  expect kept(tab) == ["It cost £5 [million]."]
+  expect tab.texts(css("#open-checks, .problem code")) == ["1", "£5 [million]"]
+  tab.click(phrase("£5 [million]"))
+  expect tab.texts(css("#found")) == ["£5 [million]"]
+}
