@@ -87,3 +87,12 @@ expect said("(007) or (0800 1111)") == "(oh oh seven) or (oh eight oh oh, one on
 expect said("0800 1111 (24)") == "oh eight oh oh, one one one one (twenty-four)"
 
 expect said("(05) 10 times") == "(oh five) ten times"
+
+test "a short phone number is read digit by digit, and is in doubt" {
+  text = "Call Samaritans on 116 123. Text us on 85258."
+  expect spoken(text)
+    == "Call Samaritans on one one six, one two three. | Text us on eight five two five eight."
+  expect to_check(text).size == 2
+  expect spoken("They call for 50,000 homes.") == "They call for fifty thousand homes."
+  expect to_check("They call for 50,000 homes.").is_empty()
+}
