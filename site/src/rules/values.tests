@@ -3,7 +3,7 @@ import unicode
 import ./english {
   parse, parse_decimal, parse_measures, parse_ordinal, parse_plural, parse_year, value_of, without,
 }
-import ./helpers { offered, ordinal_of, said, to_check }
+import ./helpers { doubts, offered, ordinal_of, said, to_check }
 
 type Whole = Int where 0 <= it <= 999_999_999_999_999
 type Small = Int where 0 <= it <= 999
@@ -356,6 +356,62 @@ test "a phone number has just its own digits, and the next figure keeps its valu
     expect parse_phone_number(phone) == groups
     expect parse_measures(figure else "") == ["{next} hours"]
   }
+}
+
+test "five or six digits after a word for phoning are dialled first, and keep their other readings" (
+  first: Leading,
+  rest: [Digit; 5],
+) {
+  for digits in ["{first}{joined(rest[..4])}", "{first}{joined(rest)}"] {
+    for split in 1..=digits.size {
+      number = "{digits[..split]} {digits[split..]}".trim()
+      for lead in [
+        "Call",
+        "ring us on",
+        "PHONE:",
+        "Dial Dr. Li, at any time, on",
+        "or text HELP to",
+      ] {
+        readings = doubts("{lead} {number} today").last() else panic("it's in doubt")
+        (dialled, others) = readings.cut_text(" / ")
+        expect parse_phone_number(dialled) == number
+        expect said("{lead} {number} today").ends_with("{dialled} today")
+        expect (others else dialled).replace(",", "")
+          .starts_with(said("{number} today").replace(",", "").trim_suffix(" today"))
+      }
+
+      // The word has to be whole, and before the number in its own sentence.
+      for lead in ["Recall", "In context", "Call now. Some", "Call now\nSome"] {
+        expect said("{lead} {number} call").ends_with(" {said("{number} call")}")
+      }
+    }
+  }
+}
+
+test "any other figure after such a word is read as it would be anywhere" {
+  figure = each(
+    "1234",
+    "1234567",
+    "555 1234",
+    "50,000",
+    "12 345 678",
+    "12345.5",
+    "£12345",
+    "£12 345",
+    "12345km",
+    "12 345 km",
+    "12345%",
+    "50000 pounds",
+    "12345th",
+    "-12345",
+    "012345",
+    "0800 11",
+    "+12345",
+    "+116 123",
+    "+44 12345",
+  )
+  expect said("call {figure}") == "call {said(figure)}"
+  expect to_check("call {figure}").size == to_check("x {figure}").size
 }
 
 test "a rounded figure is close, and its hedge is true" (whole: Small, thousandths: Small) {
