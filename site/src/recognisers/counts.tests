@@ -96,3 +96,18 @@ test "a short phone number is read digit by digit, and is in doubt" {
   expect spoken("They call for 50,000 homes.") == "They call for fifty thousand homes."
   expect to_check("They call for 50,000 homes.").is_empty()
 }
+
+expect doubts("Call 116 123") == [
+  "one one six, one two three / one hundred and sixteen thousand one hundred and twenty-three / one hundred and sixteen, one hundred and twenty-three",
+]
+
+expect said("Call 116-123") == "Call one one six, one two three"
+expect said("Call 116 123 24 hours") == "Call one one six, one two three, twenty-four hours"
+expect said("Call 999 24 hours") == "Call nine nine nine, twenty-four hours"
+expect said("Text 85258 5p") == "Text eight five two five eight, five pence"
+
+test "a decision about such a figure holds, whatever else is in its sentence" {
+  expect said("call for 52345[round] homes") == "call for just over fifty-two thousand homes"
+  expect said("call 52345[round][digits]") == "call five two three four five"
+  expect said("on 85258[digits]") == "on eight five two five eight"
+}

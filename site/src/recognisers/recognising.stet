@@ -10,13 +10,15 @@ import ./figures { is_at_figure_end }
 import ./initials
 import ./pairs
 import ./prices
-import ./readings { Readings }
+import ./readings { Readings, Sense }
 import ./times
 import ./units { Currency }
 
 // `unreadable` is a figure that makes no sense, which is left for a person to deal with. So is
 // `inserted`, which is an editor's word that looks like a mark, along with any figure before it.
 pub type Meaning = plain | spelled(Readings) | named(Guide) | unreadable | inserted
+
+pub fn Meaning.has(self, sense: Sense) -> Bool { self is :spelled(readings) and readings.has(sense) }
 
 pub data Found { end: Size, meaning: Meaning }
 

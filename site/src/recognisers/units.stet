@@ -75,6 +75,14 @@ pub fn eat_unit(edit cursor: Cursor) -> Unit? {
   none
 }
 
+// Whether a unit or a currency comes next in full, as in "50000 pounds".
+pub fn sees_name(cursor: Cursor) -> Bool {
+  var ahead = cursor
+  Unit.all.any(unit => eat_suffix(edit ahead, unit.many))
+    or Currency.all.any(currency => eat_suffix(edit ahead, currency.many))
+    or eat_suffix(edit ahead, "metres,miles,tonnes,tons,litres,pints,percent")
+}
+
 // The "st" after a figure is stone if it can't be that figure's ordinal ending, or if pounds
 // follow.
 pub fn eat_stone(edit cursor: Cursor, figure: Figure) -> Bool {

@@ -31,9 +31,7 @@ fn unsuited(copy_text: Str, marked: Marked, list: StationList) -> List<Size> {
   meanings = Map.of(pieces, piece => (piece.span.end, piece.meaning))
   spaced.retain(at => {
     mark = marked.marks[at]
-    not (meanings.get(mark.at) is some(:spelled(readings))
-      and mark.kind is :sense(sense)
-      and readings.has(sense))
+    not (mark.kind is :sense(sense) and meanings.get(mark.at)?.has(sense) == true)
   })
 
   spaced.map(at => marked.spans[at].end)

@@ -17,7 +17,7 @@ test "a reading mark after a space is obeyed if it suits, and else stays with it
     for sense in Sense.all {
       word = Kind.sense(sense).written()
       text = "{figure} {word} in all"
-      if read(figure).phrases()[0].meaning is :spelled(readings) and readings.has(sense) {
+      if read(figure + word).phrases()[0].asked == sense {
         expect said(text) == said("{figure}{word} in all") and flags(text).is_empty()
       } else {
         expect said(text) == text and flags(text) == ["{figure} {word}"]

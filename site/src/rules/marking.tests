@@ -195,13 +195,17 @@ const doubtful_scraps: List<Text> = [
   "U.S.-led",
   "1984[year]",
   "Cley",
+  "call 85258[digits]",
+  "call Mr. Li on 116 123[digits]",
+  "call Maj. Li on 52345[round]",
+  "12 1984[number]",
   "now. [opt 2] It",
   "now. [with 1] It",
   "now. It",
   "now.\n\n[opt 1] It",
 ]
 
-type DoubtfulScrap = Int where 0 <= it < 23
+type DoubtfulScrap = Int where 0 <= it < 27
 type DoubtfulScraps = List<DoubtfulScrap> where 1 <= it.size <= 8
 
 fn open_stops(now: Bulletin) -> List<Size> { problems.find(now).filter_map(it => it.answer_at) }

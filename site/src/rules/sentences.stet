@@ -6,6 +6,7 @@ import ../recognisers/cursor {
 }
 import ../recognisers/readings { Reading, choice }
 import ../recognisers/recognising { Found, Meaning, is_from_list, recognise }
+import ../recognisers/short_numbers
 import ./marks { Marked, Span }
 import ./names { StationList }
 
@@ -59,9 +60,11 @@ fn eat_sentence(
   claim names_are_from_list(result, cursor.text, list)
 
   var pieces = List<Piece>()
+  sentence_start = cursor.at
   while cursor.at != limit {
     start = cursor.at
-    if phrase_at(cursor, limit, marked, list) is some(found) {
+    if phrase_at(cursor, limit, marked, list) is some(usual) {
+      found = phone_number_at(cursor, sentence_start, usual, marked, list) else usual
       cursor.at = found.end
       pieces.push(Piece { span: Span { start, end: found.end }, meaning: found.meaning })
       continue
@@ -91,15 +94,32 @@ fn phrase_at(here: Cursor, limit: Size?, marked: Marked, list: StationList) -> F
   found = try recognise(here, list)
   end = limit else return found
   if found.end < end { return found }
-  if found.end == end
-      and found.meaning is :spelled(readings)
-      and marked.between(end, end).any(mark => mark.kind is :sense(sense) and readings.has(sense)) {
+  if found.end == end and is_chosen(found, marked) and found.meaning is :spelled(readings) {
     stop = if here.text[..end].ends_with(".") { "." } else { "" }
     all = readings.all.map(reading => Reading { ..reading, words: reading.words + stop })
     return Found { end, meaning: :spelled(choice(all[0], all, is_doubtful: readings.is_doubtful)) }
   }
 
   recognise(Cursor { text: here.text[..end], at: here.at }, list)
+}
+
+// An answer can bring "call" into a figure's sentence, or take it away. So where she has decided
+// how the figure is read, that counts for more.
+fn phone_number_at(here: Cursor, sentence_start: Size, usual: Found, marked: Marked, list: StationList) -> Found? {
+  claim if result is some(found) { found.meaning is :spelled(_) }
+
+  number = try short_numbers.find(here, usual, list)
+  if is_chosen(number, marked) {
+    if not is_chosen(usual, marked) { return number }
+  } else if marked.between(here.at + 1, number.end).any(mark => mark.kind is :sense(_) | :round) {
+    return none
+  }
+
+  if short_numbers.phoning_words.is_used_in(here.text[sentence_start..here.at]) { number } else { none }
+}
+
+fn is_chosen(found: Found, marked: Marked) -> Bool {
+  marked.between(found.end, found.end).any(mark => mark.kind is :sense(sense) and found.meaning.has(sense))
 }
 
 // No sentence goes on past a blank line, or into a heading.

@@ -365,6 +365,8 @@ test "five or six digits after a word for phoning are dialled first, and keep th
   for digits in ["{first}{joined(rest[..4])}", "{first}{joined(rest)}"] {
     for split in 1..=digits.size {
       number = "{digits[..split]} {digits[split..]}".trim()
+      dialled = said("call {number}").trim_prefix("call ")
+      expect parse_phone_number(dialled) == number
       for lead in [
         "Call",
         "ring us on",
@@ -372,12 +374,16 @@ test "five or six digits after a word for phoning are dialled first, and keep th
         "Dial Dr. Li, at any time, on",
         "or text HELP to",
       ] {
-        readings = doubts("{lead} {number} today").last() else panic("it's in doubt")
-        (dialled, others) = readings.cut_text(" / ")
-        expect parse_phone_number(dialled) == number
-        expect said("{lead} {number} today").ends_with("{dialled} today")
-        expect (others else dialled).replace(",", "")
-          .starts_with(said("{number} today").replace(",", "").trim_suffix(" today"))
+        text = "{lead} {number} today"
+        expect said(text).ends_with(" {dialled} today")
+
+        // "Called" is no word for phoning, but like "call" it has a 999 dialled.
+        word = if lead == "Call" { "called" } else { "on" }
+        as_count = without(said("{word} {number} today").trim_prefix("{word} "), " today")
+
+        // "1 0000" sounds the same either way, which leaves nothing to choose.
+        if as_count == dialled { continue }
+        expect doubts(text).last()?.starts_with("{dialled} / {as_count}") == true
       }
 
       // The word has to be whole, and before the number in its own sentence.
