@@ -115,3 +115,10 @@ test "shorthand between two figures is spelled out" {
   expect said("6ft2 and 11st4") == "six feet two and eleven stone four"
   expect said("May 3rd-5th") == "May third to fifth"
 }
+
+test "a unit that may be another is in doubt" {
+  expect to_check("They seized 5tn.") == ["five trillion / five tonnes"]
+  expect to_check("He drank 2pt.") == ["two points / two pints"]
+  expect to_check("The 5g network.") == ["five gram / five G"]
+  expect to_check("$5tn and 500g").is_empty()
+}

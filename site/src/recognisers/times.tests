@@ -30,3 +30,9 @@ expect said(each("1:56.72 seconds", "1:56.72 secs", "1:56.72s"))
 
 expect said("1:56.72 second time round")
   == "one minute fifty-six point seven two seconds second time round"
+
+test "hours, minutes and seconds may be a time of day" {
+  expect to_check("It happened at 14:30:15.")
+    == ["fourteen hours, thirty minutes and fifteen seconds / two thirty P-M and fifteen seconds"]
+  expect to_check("2:03:59").is_empty()
+}
