@@ -105,6 +105,24 @@ test "hours, minutes and seconds each keep their figure" (
   ]
 }
 
+test "with a two-digit hour below 24, they may be that time of day instead" (
+  minutes: Sixtieths,
+  seconds: Sixtieths,
+) {
+  for hour in 0..60 {
+    for hours in ["{hour}", hour.zero_pad(2)] {
+      text = "{hours}:{minutes.zero_pad(2)}:{seconds.zero_pad(2)}"
+      is_on_clock = hours.size == 2 and hour < 24
+      expect to_check(text).size == (if is_on_clock { 1 } else { 0 })
+        and to_check("{text}.5").is_empty()
+      if not is_on_clock { continue }
+      (time, rest) = offered(text)[1].cut_text(" and ")
+      expect parse_time(time) == time_for(hours, minutes)
+      expect parse_measures(rest else "") == [seconds.with_noun("second", "seconds")]
+    }
+  }
+}
+
 type Hour = Int where 0 <= it <= 23
 
 test "both ends of a stretch of time keep their times" (

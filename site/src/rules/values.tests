@@ -152,6 +152,40 @@ test "a measure keeps its figure, its sign and its unit" (whole: Small, tenths: 
   }
 }
 
+test "a figure with tn, pt or g offers each thing that it may be, with the same value" (
+  whole: Small,
+  tenths: Digit,
+) {
+  for figure in ["{whole}", "{whole}.{tenths}", "{tenths}"] {
+    s = if figure == "1" { "" } else { "s" }
+    for gap in ["", " "] {
+      for (form, names) in [("tn", ["trillion", "tonne{s}"]), ("pt", ["point{s}", "pint{s}"])] {
+        heard = offered(figure + gap + form)
+          .map(words => words.cut_last(' '))
+          .map(((number, unit)) => "{parse_decimal(number)} {unit else ""}")
+        expect heard == names.map(unit => "{figure} {unit}")
+        expect to_check(figure + gap + form).size == 1
+        expect offered("1-{figure}{gap}{form}")
+          == offered(figure + gap + form).map(words => "one to {words}")
+      }
+    }
+
+    is_network = figure is "2" | "3" | "4" | "5" | "6"
+    expect to_check("{figure}g")
+      == if is_network { ["{said("{figure} grams")} / {said("{figure}G")}"][..] } else { [] }
+    for text in [
+      "${figure}tn",
+      "£1-{figure}tn",
+      "{figure}tn dollars",
+      "{figure}trn",
+      "{figure}pts",
+      "{figure}kg",
+    ] {
+      expect to_check(text).is_empty()
+    }
+  }
+}
+
 test "a race time keeps each of its figures, with the right unit" (
   lead: Small,
   minutes: Sixtieths,
