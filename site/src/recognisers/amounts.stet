@@ -6,7 +6,7 @@ import ./cursor {
 import ./figures { eat_figure }
 import ./pairs
 import ./prices
-import ./quantity { Quantity, Suffix }
+import ./quantity { Quantity, Rival, Suffix }
 import ./readings { Reading, Readings, Sense, choice, either, sure }
 import ./units { Unit }
 
@@ -121,6 +121,7 @@ pub fn spaced_thousands(edit cursor: Cursor) -> Readings? {
 }
 
 fn readings_for(amount: Quantity, next: Str, say: fn(Sense) -> Reading) -> Readings {
+  if amount.rival is some(rival) { return choice(say(:number), [say(rival.sense)]) }
   match amount.suffix {
     :m => either(say(:metres), say(:million), next.is_empty() or after_metres.has(next))
     :k => either(say(:letters), say(:number), next is "run" | "race")
@@ -151,11 +152,26 @@ fn eat_amount(edit cursor: Cursor, is_money: Bool = false, separators: [Str] = [
   }
 
   amount.scale = units.eat_scale(edit cursor, is_money or currency is not none)
-  if currency is none and not is_money { amount.suffix = eat_suffix(edit cursor, amount) }
+  if currency is none and not is_money {
+    amount.suffix = eat_suffix(edit cursor, amount)
+    amount.rival = rival_of(amount, cursor)
+  }
 
   // The currency would land in the middle of "£3 thousand million".
   if currency is not none and prices.is_unfinished(amount, cursor) { return none }
   amount
+}
+
+fn rival_of(amount: Quantity, after: Cursor) -> Rival? {
+  match after.word_before() {
+    "tn" if not units.sees_name(after) => :tonne
+    "pt" => :pint
+    "g"
+      if amount.scale is none
+        and amount.figure.places.is_empty()
+        and 2 <= amount.figure.whole <= 6 => :network
+    else => none
+  }
 }
 
 // The dash in "5 -10 people" or "the toll –12 dead", or at the start of a line, may be no minus

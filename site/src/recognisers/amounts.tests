@@ -122,3 +122,6 @@ test "a unit that may be another is in doubt" {
   expect to_check("The 5g network.") == ["five gram / five G"]
   expect to_check("$5tn and 500g").is_empty()
 }
+
+expect said("a 149tn[in-tonnes][round] load") == "a nearly one hundred and fifty tonne load"
+expect said("2,487,300pt[in-pints][round]") == "nearly two point five million pints"

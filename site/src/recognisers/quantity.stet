@@ -9,27 +9,47 @@ import ./units { Currency, Unit }
 // With no currency, "5m" may be metres or millions, and "10k" may be a race.
 pub type Suffix = bare | unit(Unit) | stone | m | k
 
+// What a figure's last word may mean instead of its scale or its unit, in this sense.
+pub table Rival | sense: Sense | one: Str | many: Str {
+  tonne | :in_tonnes | "tonne" | "tonnes"
+  pint | :in_pints | "pint" | "pints"
+  network | :letters | "G" | "G"
+}
+
 pub data Quantity {
   is_negative: Bool = false,
   currency: Currency? = none,
   figure: Figure,
   scale: Scale? = none,
   suffix: Suffix = :bare,
+  rival: Rival? = none,
 }
 
 pub fn Quantity.is_bare(self) -> Bool { @currency is none and @scale is none and @suffix is :bare }
 
 pub fn Quantity.say(self, sense: Sense, is_singular: Bool = false) -> Text {
+  if @rival is some(rival) and rival.sense == sense {
+    rest = @without_last_word()
+    return "{rest.say(sense, is_singular)} {if rest.is_one(is_singular) { rival.one } else { rival.many }}"
+  }
+
   sign = if @is_negative { "minus " } else { "" }
   if @say_small_change(is_singular) is some(words) { return sign + words }
 
-  // It's "a five pound rise", but "a five pence rise".
-  is_one = (is_singular and @suffix is not :unit(:penny))
-    or (@figure == Figure { whole: 1 } and @scale is none)
+  is_one = @is_one(is_singular)
   var words = sign + say_figure(@figure)
   if @scale is some(scale) { words.add(" {scale.name}") }
   if @currency is some(money) { words.add(" {if is_one { money.one } else { money.many }}") }
   words + say_suffix(@suffix, sense, is_one)
+}
+
+// It's "a five pound rise", but "a five pence rise".
+fn Quantity.is_one(self, is_singular: Bool) -> Bool {
+  (is_singular and @suffix is not :unit(:penny)) or (@figure == Figure { whole: 1 } and @scale is none)
+}
+
+fn Quantity.without_last_word(self) -> Quantity {
+  Quantity { ..self, scale: if @suffix is :bare { none } else { @scale }, suffix: :bare, rival: none }
 }
 
 table say_suffix(suffix: Suffix, sense: Sense, is_one: Bool) -> Text {

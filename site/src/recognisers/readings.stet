@@ -19,6 +19,8 @@ pub table Sense | label: Str {
   duration      | "Length of time"
   metres        | "Metres"
   million       | "Millions"
+  in_tonnes     | "Tonnes"
+  in_pints      | "Pints"
   title         | "Title"
   place         | "Place"
   full          | "In full"

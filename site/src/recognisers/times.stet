@@ -51,15 +51,15 @@ pub fn with_colons(edit cursor: Cursor) -> Readings? {
 
   // "00:45" is from a timetable, but "0:45" may be from a stopwatch.
   is_padded = cursor.rest().starts_with("0") and not cursor.rest().starts_with("0:")
+  has_two_digits = cursor.rest().get(2) == ':'
   first = try eat_number(edit cursor, 0, 59)
   if not cursor.eat(":") { return none }
   second = try eat_sixtieths(edit cursor)
   if cursor.eat(":") {
-    third = try eat_sixtieths(edit cursor)
-    return sure(
-      :duration,
-      "{count(first, "hour")}, {count(second, "minute")} and {count(third, "second")}",
-    )
+    seconds = count(try eat_sixtieths(edit cursor), "second")
+    length = Sense.duration.as("{count(first, "hour")}, {count(second, "minute")} and {seconds}")
+    if not has_two_digits or first >= 24 { return choice(length, []) }
+    return choice(length, [Sense.time.as("{say_time(first, second, is_padded)} and {seconds}")])
   }
 
   var possible = List<Reading>()
