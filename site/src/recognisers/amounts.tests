@@ -125,3 +125,7 @@ test "a unit that may be another is in doubt" {
 
 expect said("a 149tn[in-tonnes][round] load") == "a nearly one hundred and fifty tonne load"
 expect said("2,487,300pt[in-pints][round]") == "nearly two point five million pints"
+
+test "a price before notes or coins is singular" {
+  expect spoken("He had 20 £5 notes.") == "He had twenty, five pound notes."
+}
