@@ -523,6 +523,28 @@ test "the low end of a range of prices offers the scale of its high end" (low: S
   }
 }
 
+test "a note or a coin has its value in the singular, however that's written" (value: Small) {
+  for (sign, name) in [("£", "pound"), ("$", "dollar"), ("€", "euro"), ("₹", "rupee")] {
+    for noun in ["notes", "coins", "Notes", "COINS", "note", "coin", "banknotes"] {
+      for (figure, worth) in [
+        ("{value}", Int(value)),
+        ("{value}.00", value),
+        ("{value}k", value * 1000),
+        ("1 {value.zero_pad(3)}", 1000 + value),
+      ] {
+        words = said("in {sign}{figure} {noun}").trim_prefix("in ")
+        expect parse(without(words, " {name} {noun}")) == worth
+      }
+
+      expect said("{sign}2-{value} {noun}").ends_with(" {name} {noun}")
+    }
+
+    expect said("{sign}2{value} in notes").ends_with(" {name}s in notes")
+  }
+
+  expect said("50p coins or 5kg notes") == "fifty pence coins or five kilograms notes"
+}
+
 test "a currency is never named ahead of its scale" {
   scales = "hundred thousand million millions billion trillion mil bil mn bn tn m mm k b crore lakh"
   for scale in scales.words() {
