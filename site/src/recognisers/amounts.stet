@@ -18,6 +18,8 @@ const after_metres = Vocabulary("""
 const hedges =
   Vocabulary("about around roughly nearly almost approximately than over under least most")
 
+const cash = Vocabulary("note notes banknote banknotes coin coins")
+
 const determiners = Vocabulary("the its their his her our this new")
 const small_words = Vocabulary("""
   a an the and or but of in on at to for from by with that which it he she they we is was were are
@@ -155,6 +157,8 @@ fn eat_amount(edit cursor: Cursor, is_money: Bool = false, separators: [Str] = [
   if currency is none and not is_money {
     amount.suffix = eat_suffix(edit cursor, amount)
     amount.rival = rival_of(amount, cursor)
+  } else {
+    amount.is_face_value = cash.has(cursor.word_after())
   }
 
   // The currency would land in the middle of "£3 thousand million".

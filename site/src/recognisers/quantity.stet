@@ -23,6 +23,7 @@ pub data Quantity {
   scale: Scale? = none,
   suffix: Suffix = :bare,
   rival: Rival? = none,
+  is_face_value: Bool = false,
 }
 
 pub fn Quantity.is_bare(self) -> Bool { @currency is none and @scale is none and @suffix is :bare }
@@ -34,7 +35,7 @@ pub fn Quantity.say(self, sense: Sense, is_singular: Bool = false) -> Text {
   }
 
   sign = if @is_negative { "minus " } else { "" }
-  if @say_small_change(is_singular) is some(words) { return sign + words }
+  if @say_small_change(is_singular or @is_face_value) is some(words) { return sign + words }
 
   is_one = @is_one(is_singular)
   var words = sign + say_figure(@figure)
@@ -45,7 +46,7 @@ pub fn Quantity.say(self, sense: Sense, is_singular: Bool = false) -> Text {
 
 // It's "a five pound rise", but "a five pence rise".
 fn Quantity.is_one(self, is_singular: Bool) -> Bool {
-  (is_singular and @suffix is not :unit(:penny)) or (@figure == Figure { whole: 1 } and @scale is none)
+  @is_face_value or (is_singular and @suffix is not :unit(:penny)) or (@figure == Figure { whole: 1 } and @scale is none)
 }
 
 fn Quantity.without_last_word(self) -> Quantity {
