@@ -129,3 +129,8 @@ expect said("2,487,300pt[in-pints][round]") == "nearly two point five million pi
 test "a price before notes or coins is singular" {
   expect spoken("He had 20 £5 notes.") == "He had twenty, five pound notes."
 }
+
+test "a grand is a thousand" {
+  expect spoken("It cost £5 grand.") == "It cost five thousand pounds."
+  expect to_check("It cost £5 grand.").is_empty()
+}
