@@ -545,8 +545,31 @@ test "a note or a coin has its value in the singular, however that's written" (v
   expect said("50p coins or 5kg notes") == "fifty pence coins or five kilograms notes"
 }
 
+test "a price in grand is so many thousands, unless the word may belong to what follows" (
+  amount: Small,
+) {
+  for (sign, name) in [("£", "pounds"), ("$", "dollars")] {
+    for after in ["", ".", " for it", " a year"] {
+      text = "{sign}{amount} grand{after}"
+      expect parse(without(said(text), " {name}{after}")) == amount * 1000
+        and to_check(text).is_empty()
+    }
+  }
+
+  expect said("£2-{amount} grand") == said("£2-{amount}k")
+  expect offered("£2 to {amount} grand") == offered("£2 to {amount}k")
+
+  // Either value would be wrong by a thousand times, so both are offered.
+  for after in [" prize", " hamper", " fine", "-final ticket"] {
+    text = "£{amount} grand{after}"
+    expect offered(text).sorted() == [said("£{amount}k"), "{said("£{amount}")} grand"].sorted()
+    expect to_check(text).size == 1
+  }
+}
+
 test "a currency is never named ahead of its scale" {
-  scales = "hundred thousand million millions billion trillion mil bil mn bn tn m mm k b crore lakh"
+  scales =
+    "hundred thousand million millions billion trillion mil bil mn bn tn m mm k b crore lakh grand"
   for scale in scales.words() {
     for form in [Text(scale), scale.upper_ascii(), scale[..1].upper_ascii() + scale[1..]] {
       for gap in ["", " ", "-", "+ ", "-plus ", "-odd ", " 1/2 ", " ½ ", "-10 "] {
