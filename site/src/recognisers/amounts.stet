@@ -15,6 +15,8 @@ const after_metres = Vocabulary("""
   freestyle relay wave waves drop wall fence since inland offshore
   """)
 
+const after_grand = Vocabulary("prize prizes total final finale slam prix piano tour opening")
+
 const hedges =
   Vocabulary("about around roughly nearly almost approximately than over under least most")
 
@@ -123,7 +125,10 @@ pub fn spaced_thousands(edit cursor: Cursor) -> Readings? {
 }
 
 fn readings_for(amount: Quantity, next: Str, say: fn(Sense) -> Reading) -> Readings {
-  if amount.rival is some(rival) { return choice(say(:number), [say(rival.sense)]) }
+  if amount.rival is some(rival) {
+    return either(say(:number), say(rival.sense), not (rival is :grand and after_grand.has(next)))
+  }
+
   match amount.suffix {
     :m => either(say(:metres), say(:million), next.is_empty() or after_metres.has(next))
     :k => either(say(:letters), say(:number), next is "run" | "race")
@@ -136,8 +141,10 @@ fn readings_for(amount: Quantity, next: Str, say: fn(Sense) -> Reading) -> Readi
 // "A £3m scheme" is a three million pound scheme.
 fn describes_next_word(before: Str, next: Str) -> Bool {
   is_introduced = before.lower_ascii() is "a" | "an" or determiners.has(before)
-  is_introduced and not next.is_empty() and not small_words.has(next)
+  is_introduced and may_be_noun(next)
 }
+
+fn may_be_noun(word: Str) -> Bool { not word.is_empty() and not small_words.has(word) }
 
 fn eat_amount(edit cursor: Cursor, is_money: Bool = false, separators: [Str] = [","]) -> Quantity? {
   has_minus = eat_minus(edit cursor)
@@ -153,23 +160,27 @@ fn eat_amount(edit cursor: Cursor, is_money: Bool = false, separators: [Str] = [
     figure: try eat_figure(edit cursor, separators: separators),
   }
 
-  amount.scale = units.eat_scale(edit cursor, is_money or currency is not none)
   if currency is none and not is_money {
+    amount.scale = units.eat_scale(edit cursor, false)
     amount.suffix = eat_suffix(edit cursor, amount)
-    amount.rival = rival_of(amount, cursor)
   } else {
+    amount.scale = prices.eat_scale(edit cursor, amount.figure)
     amount.is_face_value = cash.has(cursor.word_after())
   }
+
+  amount.rival = rival_of(amount, cursor, is_money or currency is not none)
 
   // The currency would land in the middle of "£3 thousand million".
   if currency is not none and prices.is_unfinished(amount, cursor) { return none }
   amount
 }
 
-fn rival_of(amount: Quantity, after: Cursor) -> Rival? {
+fn rival_of(amount: Quantity, after: Cursor, is_money: Bool) -> Rival? {
   match after.word_before() {
-    "tn" if not units.sees_name(after) => :tonne
+    "tn" if not is_money and not units.sees_name(after) => :tonne
     "pt" => :pint
+    "grand" | "Grand" | "GRAND" if after.sees(is_hyphen) or may_be_noun(after.word_after()) =>
+      :grand
     "g"
       if amount.scale is none
         and amount.figure.places.is_empty()

@@ -134,3 +134,13 @@ test "a grand is a thousand" {
   expect spoken("It cost £5 grand.") == "It cost five thousand pounds."
   expect to_check("It cost £5 grand.").is_empty()
 }
+
+expect to_check("a £500 grand prize") == ["five hundred pound grand / five hundred thousand pound"]
+expect to_check("a £5 grand fine") == ["five thousand pound / five pound grand"]
+
+test "a grand that can't be a scale is only a word" {
+  text = "a £5,000 grand prize, a £1m grand total or a £5 Grand National bet"
+  expect said(text)
+    == "a five thousand pound grand prize, a one million pound grand total or a five pound Grand National bet"
+  expect to_check(text).is_empty()
+}

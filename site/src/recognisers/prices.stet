@@ -1,7 +1,8 @@
 // Looks past a price for more of it, since "five pounds million" would be heard as five pounds.
 import ../numbers/numerals { Scale }
+import ../numbers/spelling { Figure }
 import ./counts
-import ./cursor { Cursor, Vocabulary }
+import ./cursor { Cursor, Vocabulary, is_capitalised }
 import ./figures { eat_figure, large_numbers }
 import ./quantity { Quantity }
 import ./units
@@ -9,16 +10,30 @@ import ./units
 // These are scales too, but not surely enough for the page to say them.
 const loose_scales = Vocabulary("""
   thousands millions billions trillions mil mln mn bil bln bn tn trn m mm k b crore crores lakh lakhs
+  grand
   """)
+
+// Takes the scale of a price. "Grand" is none in "a £5,000 grand prize" or "a £5 Grand National bet".
+pub fn eat_scale(edit cursor: Cursor, figure: Figure) -> Scale? {
+  var ahead = copy cursor
+  if not eat_grand(edit ahead) { return units.eat_scale(edit cursor, true) }
+  if figure.whole >= 1000 or (ahead.word_before() == "Grand" and is_capitalised(ahead.word_after())) { return none }
+  cursor.at = ahead.at
+  :thousand
+}
+
+fn eat_grand(edit cursor: Cursor) -> Bool { units.eat_suffix(edit cursor, "grand,Grand,GRAND") }
 
 // Whether a scale or a fraction follows that wasn't read, as in "₹5 crore" or "£2 1/2 million".
 pub fn is_unfinished(price: Quantity, after: Cursor) -> Bool {
   if price.scale is not none { return large_numbers.has(after.word_after()) }
-  if sees_scale(after) or sees_fraction(after) { return true }
   var ahead = after
+  if eat_grand(edit ahead) { return false }
+  if sees_scale(after) or sees_fraction(after) { return true }
   eat_joint(edit ahead)
     and eat_figure(edit ahead) is not none
     and units.eat_scale(edit ahead, true) is none
+    and not eat_grand(edit ahead)
     and sees_scale(ahead)
 }
 
@@ -29,7 +44,7 @@ pub fn shared_scale(price: Quantity, after: Cursor) -> (Scale, Bool)? {
   if not eat_joint(edit ahead) { return none }
   has_own_sign = units.eat_currency(edit ahead) is not none
   end = try eat_figure(edit ahead)
-  scale = try units.eat_scale(edit ahead, true)
+  scale = try eat_scale(edit ahead, end)
   (scale, not has_own_sign and price.figure.whole <= end.whole and not counts.counts_things(ahead))
 }
 

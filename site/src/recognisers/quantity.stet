@@ -14,6 +14,7 @@ pub table Rival | sense: Sense | one: Str | many: Str {
   tonne | :in_tonnes | "tonne" | "tonnes"
   pint | :in_pints | "pint" | "pints"
   network | :letters | "G" | "G"
+  grand | :written | "grand" | "grand"
 }
 
 pub data Quantity {
