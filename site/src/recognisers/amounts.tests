@@ -144,3 +144,7 @@ test "a grand that can't be a scale is only a word" {
     == "a five thousand pound grand prize, a one million pound grand total or a five pound Grand National bet"
   expect to_check(text).is_empty()
 }
+
+test "a currency that's written twice is said once" {
+  expect spoken("They won £3 million pounds.") == "They won three million pounds."
+}
