@@ -567,6 +567,25 @@ test "a price in grand is so many thousands, unless the word may belong to what 
   }
 }
 
+test "a price is said just the same when its currency's name is written too" (amount: Small) {
+  for (sign, name) in [
+    ("£", "pounds"), ("$", "dollars"), ("€", "euros"), ("₹", "rupees"), ("¥", "yen"),
+    ("US$", "dollars"), ("A$", "dollars"), ("US$", "US dollars"), ("A$", "Australian dollars"),
+  ] {
+    for rest in [
+      "", ",000", " 000", ".50", ".5m", " million", "bn", " grand", "-999", "-999m", ",149[round]",
+    ] {
+      price = "{sign}{max(amount, 2)}{rest}"
+      expect said("{price} {name} today") == said("{price} today")
+      expect said("{price} {name.upper_ascii()}")
+          .lower_ascii()
+          .count(name.cut_last(' ').1 else name)
+        == 1
+      expect to_check("{price} {name} today").size == to_check("{price} today").size
+    }
+  }
+}
+
 test "a currency is never named ahead of its scale" {
   scales =
     "hundred thousand million millions billion trillion mil bil mn bn tn m mm k b crore lakh grand"
