@@ -8,7 +8,7 @@ import ./pairs
 import ./prices
 import ./quantity { Quantity, Rival, Suffix }
 import ./readings { Reading, Readings, Sense, choice, either, sure }
-import ./units { Unit }
+import ./units { Currency, Unit }
 
 const after_metres = Vocabulary("""
   high tall long wide deep thick away apart above below from off up down race final sprint hurdles
@@ -16,6 +16,8 @@ const after_metres = Vocabulary("""
   """)
 
 const after_grand = Vocabulary("prize prizes total final finale slam prix piano tour opening")
+
+const never_grand = Vocabulary("today tonight tomorrow yesterday when after before over worth more")
 
 const hedges =
   Vocabulary("about around roughly nearly almost approximately than over under least most")
@@ -99,7 +101,7 @@ pub fn range(edit cursor: Cursor) -> Readings? {
 
   // Two hyphens are only a dash in "5--10", but not in "-5--2C".
   ends_negative = low.is_negative and cursor.eat_dash()
-  var high = try eat_amount(edit cursor, is_money: low.currency is not none)
+  var high = try eat_amount(edit cursor, implied: low.currency)
   if ends_negative { high.is_negative = true }
   if high.currency is none { high.currency = low.currency.take() }
   are_whole = high.figure.places.is_empty() and low.figure.places.is_empty()
@@ -146,7 +148,12 @@ fn describes_next_word(before: Str, next: Str) -> Bool {
 
 fn may_be_noun(word: Str) -> Bool { not word.is_empty() and not small_words.has(word) }
 
-fn eat_amount(edit cursor: Cursor, is_money: Bool = false, separators: [Str] = [","]) -> Quantity? {
+// The end of a range of prices has the currency that's `implied` by its start.
+fn eat_amount(
+  edit cursor: Cursor,
+  implied: Currency? = none,
+  separators: [Str] = [","],
+) -> Quantity? {
   has_minus = eat_minus(edit cursor)
   currency = units.eat_currency(edit cursor)
   is_negative = has_minus or (currency is not none and (cursor.eat_hyphen() or cursor.eat("−")))
@@ -160,31 +167,49 @@ fn eat_amount(edit cursor: Cursor, is_money: Bool = false, separators: [Str] = [
     figure: try eat_figure(edit cursor, separators: separators),
   }
 
-  if currency is none and not is_money {
+  money = if currency is none { implied } else { currency }
+  if money is some(sign) {
+    finish_price(edit cursor, edit amount, sign)
+  } else {
     amount.scale = units.eat_scale(edit cursor, false)
     amount.suffix = eat_suffix(edit cursor, amount)
-  } else {
-    amount.scale = prices.eat_scale(edit cursor, amount.figure)
-    amount.is_face_value = cash.has(cursor.word_after())
+    amount.rival = rival_of(amount, cursor)
   }
-
-  amount.rival = rival_of(amount, cursor, is_money or currency is not none)
 
   // The currency would land in the middle of "£3 thousand million".
   if currency is not none and prices.is_unfinished(amount, cursor) { return none }
   amount
 }
 
-fn rival_of(amount: Quantity, after: Cursor, is_money: Bool) -> Rival? {
+fn finish_price(edit cursor: Cursor, edit price: Quantity, currency: Currency) {
+  price.scale = prices.eat_scale(edit cursor, price.figure)
+
+  // A name that's written too is left to be read as it stands, so a [round] can come before it.
+  // But in "two pounds fifty", it's wanted in the middle.
+  var past_name = copy cursor
+  if prices.eat_name(edit past_name, currency) is some(named) {
+    if not price.has_small_change() {
+      price.named_after = named
+      return
+    }
+
+    cursor.at = past_name.at
+    if currency is :dollar and named != currency { price.currency = named }
+  }
+
+  next = cursor.word_after()
+  price.is_face_value = cash.has(next)
+  is_in_grand = cursor.word_before().lower_ascii() == "grand"
+  may_go_with_next = cursor.sees(is_hyphen) or (may_be_noun(next) and not never_grand.has(next))
+  if is_in_grand and may_go_with_next { price.rival = :grand }
+}
+
+fn rival_of(amount: Quantity, after: Cursor) -> Rival? {
+  is_whole = amount.scale is none and amount.figure.places.is_empty()
   match after.word_before() {
-    "tn" if not is_money and not units.sees_name(after) => :tonne
+    "tn" if not units.sees_name(after) => :tonne
     "pt" => :pint
-    "grand" | "Grand" | "GRAND" if after.sees(is_hyphen) or may_be_noun(after.word_after()) =>
-      :grand
-    "g"
-      if amount.scale is none
-        and amount.figure.places.is_empty()
-        and 2 <= amount.figure.whole <= 6 => :network
+    "g" if is_whole and 2 <= amount.figure.whole <= 6 => :network
     else => none
   }
 }

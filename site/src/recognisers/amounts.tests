@@ -148,3 +148,12 @@ test "a grand that can't be a scale is only a word" {
 test "a currency that's written twice is said once" {
   expect spoken("They won £3 million pounds.") == "They won three million pounds."
 }
+
+expect said("a £3 million pound scheme") == "a three million pound scheme"
+
+expect said("$5m US dollars, or $2.50 US dollars")
+  == "five million U-S dollars, or two U-S dollars fifty"
+
+expect said("£0.567[round] pounds") == "nearly zero point five seven pounds"
+expect said("a €5bn euro-zone fund") == "a five billion euro euro-zone fund"
+expect said("£5 dollars") == "five pounds dollars"

@@ -2,10 +2,10 @@
 import ../numbers/numerals { Scale }
 import ../numbers/spelling { Figure }
 import ./counts
-import ./cursor { Cursor, Vocabulary, is_capitalised }
+import ./cursor { Cursor, Vocabulary, is_capitalised, is_hyphen }
 import ./figures { eat_figure, large_numbers }
 import ./quantity { Quantity }
-import ./units
+import ./units { Currency }
 
 // These are scales too, but not surely enough for the page to say them.
 const loose_scales = Vocabulary("""
@@ -23,6 +23,25 @@ pub fn eat_scale(edit cursor: Cursor, figure: Figure) -> Scale? {
 }
 
 fn eat_grand(edit cursor: Cursor) -> Bool { units.eat_suffix(edit cursor, "grand,Grand,GRAND") }
+
+// Takes the currency's name from after its price, and returns the currency that it names. That may
+// say more or less than the sign did, as in "$5m US dollars" or "US$5m dollars".
+pub fn eat_name(edit cursor: Cursor, currency: Currency) -> Currency? {
+  for named in Currency.all {
+    if not named.sign.ends_with(currency.sign) and not currency.sign.ends_with(named.sign) { continue }
+    (one, many) = (named.one.replace("U-S", "US"), named.many.replace("U-S", "US"))
+    capitalised = many[..1].upper_ascii() + many[1..]
+
+    // It isn't named again in "a €50 Euro 2028 ticket" or "a €5bn euro-zone fund".
+    var ahead = copy cursor
+    if units.eat_suffix(edit ahead, "{one},{many},{capitalised},{many.upper_ascii()}") and not ahead.sees(is_hyphen) {
+      cursor.at = ahead.at
+      return named
+    }
+  }
+
+  none
+}
 
 // Whether a scale or a fraction follows that wasn't read, as in "₹5 crore" or "£2 1/2 million".
 pub fn is_unfinished(price: Quantity, after: Cursor) -> Bool {

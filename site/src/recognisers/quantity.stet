@@ -17,6 +17,7 @@ pub table Rival | sense: Sense | one: Str | many: Str {
   grand | :written | "grand" | "grand"
 }
 
+// `named_after` is the currency that the copy goes on to name in words, so this needn't.
 pub data Quantity {
   is_negative: Bool = false,
   currency: Currency? = none,
@@ -25,6 +26,7 @@ pub data Quantity {
   suffix: Suffix = :bare,
   rival: Rival? = none,
   is_face_value: Bool = false,
+  named_after: Currency? = none,
 }
 
 pub fn Quantity.is_bare(self) -> Bool { @currency is none and @scale is none and @suffix is :bare }
@@ -41,9 +43,17 @@ pub fn Quantity.say(self, sense: Sense, is_singular: Bool = false) -> Text {
   is_one = @is_one(is_singular)
   var words = sign + say_figure(@figure)
   if @scale is some(scale) { words.add(" {scale.name}") }
-  if @currency is some(money) { words.add(" {if is_one { money.one } else { money.many }}") }
+  if @currency is some(money) { words.add(@say_currency(money, is_one)) }
   words + say_suffix(@suffix, sense, is_one)
 }
+
+// Before the word "dollars", all that's left to say of "US$" is "U-S".
+fn Quantity.say_currency(self, money: Currency, is_one: Bool) -> Text {
+  named = @named_after else return " {if is_one { money.one } else { money.many }}"
+  " {money.many}".strip_suffix(" {named.many}") else ""
+}
+
+pub fn Quantity.has_small_change(self) -> Bool { @figure.places.size == 2 and @scale is none }
 
 // It's "a five pound rise", but "a five pence rise".
 fn Quantity.is_one(self, is_singular: Bool) -> Bool {
@@ -72,7 +82,7 @@ table say_suffix(suffix: Suffix, sense: Sense, is_one: Bool) -> Text {
 fn Quantity.say_small_change(self, is_singular: Bool) -> Text? {
   money = try @currency
   [tens, ones] = @figure.places else return none
-  if @scale is not none { return none }
+  if @scale is not none or @named_after is not none { return none }
   (whole, cents) = (@figure.whole, 10 * tens + ones)
   main = "{say_whole(whole)} {if whole == 1 or is_singular { money.one } else { money.many }}"
   change = "{say_whole(cents)} {if cents == 1 { money.cent } else { money.cents }}"
