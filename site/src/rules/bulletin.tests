@@ -84,3 +84,9 @@ test "an editor's insertion stays in the script, and its figure isn't spoken wit
   expect spoken("It cost £5 [million].") == "It cost £5 [million]."
   expect helpers.to_check("It cost £5 [million].") == ["£5 [million]"]
 }
+
+test "a price in letters and a figure with a stray space aren't spoken as digits" {
+  text = "It cost Rs500. About 1, 000 came."
+  expect spoken(text) == "It cost Rs500. | About 1, 000 came."
+  expect helpers.to_check(text) == ["Rs500", "1, 000"]
+}
