@@ -109,3 +109,51 @@ test "a dash that touches the end of a figure is no minus sign, whatever the fig
     expect not said("6{c}-8").contains("minus")
   }
 }
+
+type Group = Int where 0 <= it <= 999
+
+test "a price whose currency is in letters is flagged whole, and never read as a code" (
+  amount: Group,
+) {
+  for letters in "Rs Rp Ksh kr USD GBP EUR INR JPY CNY RMB CHF AUD CAD".words() {
+    for rest in ["", "000", ",000", ".50", "m", "bn"] {
+      figure = "{letters}{amount}{rest}"
+      expect said(figure) == figure and to_check(figure) == [figure]
+    }
+
+    expect to_check("call for {letters} 50000").all(it => not it.contains("five oh"))
+  }
+}
+
+test "thousands that are parted by a comma and a space are flagged whole, if one group can't stand alone" (
+  first: Small,
+  group: Group,
+  under_100: Small,
+) {
+  for low in ["000", under_100.zero_pad(3)] {
+    for comma in [", ", ",  ", ",\u{a0}", " ,", " , "] {
+      for rest in [
+        comma + low,
+        ",{group.zero_pad(3)}{comma}{low}",
+        "{comma}{group.zero_pad(3)}{comma}{low}",
+        "{comma}{low},{group.zero_pad(3)}",
+      ] {
+        for (sign, unit) in [("", ""), ("£", ""), ("", "km"), ("", ".5")] {
+          figure = "{sign}{first}{rest}{unit}"
+          expect said("{figure} came") == "{figure} came" and to_check(figure) == [figure]
+        }
+      }
+    }
+  }
+}
+
+test "a list of figures, or a phone number after one, is still read" {
+  text = each(
+    "In round 1, 500 came",
+    "rooms 001, 002",
+    "on 24, 020 7946 0000",
+    "In 2012, 007 won",
+    "5, 0800 1111",
+  )
+  expect not said(text).bytes.any(byte => byte.is_digit())
+}
