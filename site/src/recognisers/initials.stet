@@ -6,6 +6,7 @@ import ./counts
 import ./cursor { Cursor, Vocabulary, is_capitalised }
 import ./figures { say_digits, say_ordinal, say_whole }
 import ./readings { Readings, Sense, choice, either, sure }
+import ./units
 
 const spelt_out = Vocabulary("""
   UK US USA EU UN UAE IMF FBI CIA ITV RAF RNLI RSPCA NSPCC GCSE CEO AI FA ICU IRA OBE MBE CBE DNA
@@ -71,6 +72,7 @@ pub fn roman(edit cursor: Cursor) -> Readings? {
 
 // Letters and digits run together, as in "A47", "H5N1" or "5G".
 pub fn code(edit cursor: Cursor) -> Readings? {
+  if units.is_currency_code(cursor.word_after()) { return none }
   var runs = List<Text>()
   while cursor.sees(c => c.is_digit() or is_ascii_letter(c)) {
     if not runs.is_empty() and eat_plural_after(edit cursor, runs) is some(found) { return found }

@@ -1,4 +1,5 @@
 // Finds what begins at a place in the copy, by asking each recogniser in turn.
+import unicode
 import ../rules/marks
 import ../rules/names { Guide, StationList }
 import ./abbreviations
@@ -85,7 +86,38 @@ pub fn recognise(start: Cursor, list: StationList) -> Found? {
   if find_name(start, list) is some(name) { return name }
   figure = (find_figure(start) else find_unreadable(start))
     else return find_insertion(start) else find_word(start)
-  with_insertion(start, figure)
+  with_insertion(start, broken_thousands(start, figure) else figure)
+}
+
+// "1, 500" may be two figures, but the "000" of "1, 000" is none by itself.
+fn broken_thousands(start: Cursor, figure: Found) -> Found? {
+  claim if result is some(found) { found.meaning is :unreadable }
+
+  written = start.text[start.at..figure.end]
+  last_digits = unicode.split_suffix_where(written, c => c.is_digit()).1
+  if not 1 <= last_digits.size <= 3 or written.starts_with("0") { return none }
+  var ahead = Cursor { text: start.text, at: figure.end }, end: Size? = none
+
+  // A trillion has four groups after its first, so a long list needn't be searched to its end.
+  for _ in 0..4 {
+    group = eat_loose_group(edit ahead) else break
+    if end is not none or group.starts_with("0") { end = ahead.at }
+  }
+
+  ahead.at = try end
+  while not is_at_figure_end(ahead) { ahead.eat_char() }
+  Found { end: ahead.at, meaning: :unreadable }
+}
+
+// Takes a comma with any spaces round it, and three digits that don't start a phone number.
+fn eat_loose_group(edit cursor: Cursor) -> Text? {
+  cursor.eat_while(is_space)
+  if not cursor.eat(",") { return none }
+  cursor.eat_while(is_space)
+  var phone = copy cursor
+  group = cursor.eat_digits()
+  if group.size != 3 or (counts.digit_string(edit phone) is not none and phone.at - cursor.at > 5) { return none }
+  group
 }
 
 // Real marks have been taken out of the text, so what's left is a word.

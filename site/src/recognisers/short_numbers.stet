@@ -16,6 +16,7 @@ pub fn find(start: Cursor, usual: Found, list: StationList) -> Found? {
 
   :spelled(readings) = usual.meaning else return none
   if not start.sees(c => c is '1'..='9') or follows_plus(start) { return none }
+  if units.is_currency_code(start.word_before()) { return none }
   var first = start
   groups: List<Text> = [first.eat_digits()]
   var second = copy first

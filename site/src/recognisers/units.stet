@@ -67,6 +67,11 @@ pub fn eat_currency(edit cursor: Cursor) -> Currency? {
   currency
 }
 
+// Currencies that are written in letters, which the page doesn't say. "RS500" is a car.
+pub fn is_currency_code(word: Str) -> Bool {
+  word is "Rs" | "Rp" | "Ksh" | "kr" | "USD" | "GBP" | "EUR" | "INR" | "JPY" | "CNY" | "RMB" | "CHF" | "AUD" | "CAD"
+}
+
 pub fn eat_unit(edit cursor: Cursor) -> Unit? {
   for unit in Unit.all {
     if eat_suffix(edit cursor, unit.forms) { return unit }
