@@ -118,7 +118,8 @@ fn stop_problem(read: Bulletin, sentence: Sentence, doubt: stops.Doubt) -> Probl
   phrase_span = sentence.phrases.first_where(
     it => it.meaning is not :plain and it.span.start < end <= it.span.end
   )?.span
-  next = unicode.words(read.marked.text[end..].first_bytes(60))
+  rest_ends = read.sentences.first_where(it => it.span.end > end)?.span.end else end
+  next = unicode.words(read.marked.text[end..rest_ends].first_bytes(60))
   advice = "Does the sentence end at this {doubt.kind.label}, or go on with "
     + "“{next[..min(next.size, 3)].join(" ")}”? It isn't cut until you say."
   Problem { ..problem_at(read, phrase_span else doubt.span, advice), answer_at: end }

@@ -92,7 +92,7 @@ fn runs(tab: BrowserTab) -> Text { tab.texts(css("#runs"))[0] }
 test "Goes on keeps a sentence whole, and the cuts are worked out afresh" {
   tab = open_tight("Rain is due. [opt 1] It's untrue that Maj. Smith lied. [opt 2] Roads are busy.")
   expect tab.texts(css(".problem p")) == [
-    "Does the sentence end at this stop, or go on with “Smith lied. Roads”? It isn't cut until you say.",
+    "Does the sentence end at this stop, or go on with “Smith lied.”? It isn't cut until you say.",
   ]
   tab.click("Goes on")
   expect kept(tab) == ["Rain is due.", "Roads are busy."] and runs(tab) == "0:05"
