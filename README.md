@@ -12,19 +12,11 @@ It's written in Stet, whose pages are experimental. It has been tried only in Ch
     stet prove
     stet release        # writes the site to site/dist
 
-## Open questions for the owner
+## Limits
 
-- **Should a cut wait while its sentence has a flagged stop?** Today it's made, so unmarked words can
-  go, or half a sentence can stay, until the producer settles the flag. If it waited, the bulletin
-  could overrun.
-- **Should she be able to turn a pronunciation off in one place?** A listed Reading, Lee or Jan
-  is also given in "Reading is fun", "Lee-on-Solent" and "Jan 8".
-- **Should a mark that suits nothing be read as words?** An editor's `£5 [million]` is spoken as
-  "five pounds", and listed under To check as a mark that's ignored.
-- **Should more units be in doubt?** `5tn`, `2pt` and `5g` are always trillion, points and grams, and
-  `14:30:15` is always a length of time.
-- **Should a replaced bulletin outlast the page?** Undo is the only way back from New bulletin, and a
-  reload or any change to the bulletin in another tab clears it.
+- A listed name gets its pronunciation wherever it matches, even in "Reading is fun".
+- A short or foreign phone number takes in a following figure unless a comma ends it.
+- An unknown abbreviation can end a sentence with no flag.
 
 ## Using it
 
@@ -32,10 +24,14 @@ It's written in Stet, whose pages are experimental. It has been tried only in Ch
 2. Click any phrase in the script to find its original, choose another reading or round a figure.
    Doubtful ones, such as `1984` or `5m`, wait under **To check** with both readings.
 3. Press the scissors beside a sentence to make it optional, or dependent on one that is. Drag the
-   **cut order** to say which goes first.
+   **cut order** to say which goes first. If a stop in it is flagged, its cut waits until you
+   answer **Ends here** or **Goes on** under To check.
 4. Keep names in the **station list**, which can be imported and exported as CSV. It starts with
    eight samples. An import says which pronunciations it replaced, and offers to put them back.
 5. Copy or print the script, or **read through** it on the prompter, which can measure your pace.
+6. **New bulletin** keeps the copy that it replaces, marks included, even after a reload. **Restore
+   last bulletin** swaps that with the present copy, and Undo swaps them back. Blank copy never
+   replaces the kept one.
 
 Each decision is written into the copy as a mark, so it moves with its words. You can type them too.
 
@@ -45,7 +41,13 @@ Each decision is written into the copy as a mark, so it moves with its words. Yo
 | `[with 1]` | before a sentence | Cut whenever the nearest `[opt 1]` above is, or failing that the first below. |
 | `[round]` | after a count, price or measure | Two significant digits, with "nearly" or "just over". Not for a range, a negative figure or one that's already hedged. |
 | `[year]`, `[number]`, `[score]`… | after a phrase | Which reading to use. |
+| `[ends-here]`, `[goes-on]` | after a stop, or a line's last word | Whether the sentence ends there. None goes on past a blank line or into a heading. |
 | `# Weather` | at the start of a line | A story's heading, which isn't read out. |
+
+A mark that does nothing is ignored and flagged. But a reading mark that suits nothing, and has a
+space before it or starts a line, is **the editor's word**, as in `£5 [million]`. It stays in the
+script, a figure just before it is left as written, and the two are flagged. In a heading it just
+stays. `[round]` is always a mark.
 
 A line break ends a sentence, unless the line has no stop and the next begins with a small letter.
 The time is spoken words divided by pace, rounded up, with nothing added for pauses. Each part of
@@ -61,8 +63,12 @@ The time is spoken words divided by pace, rounded up, with nothing added for pau
   follows is a figure in its own right. That can't settle a short number, so `0800 1111 24 hours`
   still takes in the 24, as does a number that starts with 00 or another country's code. **A comma
   ends the number:** write `0800 1111, 24 hours`. A code may be in brackets, as in
-  `(020) 7946 0000` or `+44 (0)20 7946 0000`. A number with no 0 or + in front, such as `116 123`, is
-  read as an ordinary figure unless it's an emergency number, so type it in words.
+  `(020) 7946 0000` or `+44 (0)20 7946 0000`.
+- **Short phone numbers.** Five or six digits with no 0 or + in front, whole or in two groups with a
+  space or a hyphen between, go under To check anywhere after "call", "ring", "phone", "dial" or
+  "text" in their sentence. Digit by digit comes first, even in `call for 100-200 homes`. A comma, a
+  currency or a unit rules that out, as in `50,000`, `50000 pounds` or `999 24 hours`. A mark counts
+  for more than the word, so `85258[digits]` is dialled in any sentence, and `52345[round]` in none.
 - **Weights and heights.** A figure with "st" is in stone when pounds follow it, as in `21st 3lb`,
   or when its ordinal doesn't end in "st", as in `11st`. Beside a month, as in `May 1st 7lb`, it
   goes under To check with the date second. "In" or "ins" is inches only when it touches its figure.
@@ -71,11 +77,21 @@ The time is spoken words divided by pace, rounded up, with nothing added for pau
   whole number below 100 with "s" joined to it, as in `under 18s` or `F35s`, goes under To check,
   with the plural first and seconds second. `in her 80s` and `the 1990s` are decades.
 - **Clock times.** `24:00` is midnight. `00:45` is a time of day, but `0:45` may be a length of
-  time, and goes under To check unless a word such as "at" comes before it.
+  time, and goes under To check unless a word such as "at" comes before it. `14:30:15`, with a
+  two-digit hour below 24, goes there too, as a length of time and then a time of day.
+- **Units in doubt.** `5tn` with no currency or unit is trillion or tonnes, `2pt` is points or
+  pints, and `2g` to `6g` are grams or a network. `3pts` is always points.
 - **Two figures in a row** get a pause if they'd be heard as one, as in `20 5-year-olds` or
   `20 1st-class stamps`. So do those in `between 200 and 50,000`.
 - **Prices.** The `£5` of `£5 to 10 million` goes under To check, with and without the million. One
-  whose scale can't be read, as in `₹5 crore` or `£5+ million`, is left as written.
+  whose scale can't be read, as in `₹5 crore`, `£5+ million` or `£5 [billion]`, is left as written.
+  So is one joined to a currency in letters, such as `Rs500` or `GBP500`. A price is singular before
+  "note", "banknote" or "coin" and their plurals, and `£3 million pounds` says "pounds" once.
+- **Grand.** `£5 grand` is five thousand pounds. Before a word that "grand" may describe, as in
+  `£500 grand prize`, it goes under To check with both readings. After a figure of 1,000 or more, or
+  in a name such as `Grand National`, it's only a word.
+- **Stray spaces.** `1, 000` is left as written, since a group that starts with 0 is no figure by
+  itself. `1, 500` is two figures.
 - **Minus signs.** A dash that starts a word is one. It goes under To check after another figure, as
   in `5 -10`. Unless it's on a temperature, so does an en dash, or any dash that starts a line.
 - **A year after a month** goes under To check if it may count the next word, as in
@@ -102,34 +118,38 @@ without a panic, is only tested, and so is all that the page draws, copies, prin
 
   | In `rules/` | Reads back |
   |-|-|
-  | `values.tests` | counts, decimals, years, ordinals, plurals, fractions, ratios, ranges, money, units, race times, weights, heights, British phone numbers written in full, and rounded figures |
+  | `values.tests` | counts, decimals, years, ordinals, plurals, fractions, ratios, ranges, money, units, race times, weights, heights, British phone numbers written in full, short ones, and rounded figures |
   | `calendar.tests` | every day of the year, and drawn dates in words and in figures, in both orders |
   | `clock.tests` | every minute on the 12-hour and 24-hour clocks, and lengths of time |
   | `scores.tests` | every score up to 40-40 and drawn larger ones, in each reading that's offered |
   | `signs.tests` | figures beside some 3,500 signs and letters, mixed fractions, and each kind of dash |
+  | `insertions.tests` | each reading mark as an editor's word, after figures and words |
 
 - A figure that makes no sense, such as `1,23`, is left as written. So is one that could only be
-  read in pieces, such as `3/4in`, `10²` or `HK$5m`. It's proved that each one that's found is listed
-  under To check. Finding them is only tested.
+  read in pieces, such as `3/4in`, `10²` or `HK$5m`. It's proved that each one that's found is
+  listed under To check, as is each editor's word. Finding them is only tested.
 
 **Only optional sentences are cut, along with any marked as depending on them.**
 
 - Proved: a sentence is optional just when there's an `[opt]` at its start, and depends on just
   those that a `[with]` there names. One that's neither is never cut, and none is kept without one
-  that it depends on. A sentence goes only if it has lost one that it depends on, or if it's the
-  next in priority order and the bulletin is still too long. The script overruns only when every
-  optional sentence has gone. The lines that go to the prompter, the printout and the clipboard are
-  just those that were kept, in order, and the running time comes from their word counts.
-- Only tested: finding the marks in the copy, where sentences begin and end, and counting their
-  words. `rules/losses.tests` builds copy from known sentences, and compares the final text with a
-  plain model of the marks.
+  that it depends on. None is cut while a stop in it, or its end, has been found to be in doubt and
+  has no answer. A cut waits only if it would take such a sentence, through a chain of any length. A
+  sentence goes only if it has lost one that it depends on, or if it's the next in priority order
+  that needn't wait and the bulletin is still too long. The script overruns only when every optional
+  sentence has gone or is waiting. The lines that go to the prompter, the printout and the clipboard
+  are just those that were kept, in order, and the running time comes from their word counts.
+- Only tested: finding the marks in the copy, telling them from an editor's words, where sentences
+  begin and end, and counting their words. `rules/losses.tests` builds copy from known sentences,
+  and compares the final text with a plain model of the marks. It's also only tested that a cut
+  isn't shown as waiting before its turn.
 - Only tested: a decision that's made on the page changes that decision, and no other decision or
-  word. `rules/marking.tests` tries cuts, readings and rounding on drawn copy.
+  word. `rules/marking.tests` tries cuts, readings, rounding and answers on drawn copy.
 
 English is ambiguous about stops, as in "the U.S. Prices rose" or "He met the Rev. Police came", and
 a cut would take both halves. So in a sentence that may be cut, **every stop and line break that has
-words on both sides is flagged**, apart from those below. The cut is still made until you settle it.
-It's proved that each doubt that's found is listed under To check. Finding them is only tested.
+words on both sides is flagged**, apart from those below. It's proved that each doubt that's found
+is listed under To check until it has an answer. Finding them is only tested.
 
 | Not flagged | Example |
 |-|-|
@@ -143,10 +163,19 @@ A sentence that really does end in one of those ways, or with neither a stop nor
 joined to the next with no flag. A stop and then a new line always end one.
 
 A sentence can also be ended too soon, as in "At 6 p.m. Monday it shut", and a cut would leave the
-rest to be read. So **its end is flagged if what follows is unmarked and may belong to it:** after an
-initial or a known abbreviation, before a small letter, inside double quotation marks, or where a
+rest to be read. So **its end is flagged if what follows is unmarked and may belong to it:** after
+an initial or a known abbreviation, before a small letter, inside double quotation marks, or where a
 line has no stop. An abbreviation that the page doesn't know, or one before a word such as "The" or
 "I", ends the sentence with no flag. Here too, listing is proved and finding is only tested.
+
+**A flagged sentence isn't cut,** and nor is any whose cut would take it. The others still go in
+order. An optional sentence that's passed over shows as waiting in the script and the cut order, and
+is counted beside the time, even if later cuts made the bulletin fit.
+
+**Ends here** splits the sentence, and the words after the stop are unmarked unless you've typed a
+mark before them. **Goes on** keeps it whole. A reading that you chose stays, unless the answer
+parts its phrase: the halves of `Jan. 20` are read afresh, and a mark that no longer suits is
+flagged.
 
 **Pronunciations of names come only from the station's list, and are never invented.**
 
