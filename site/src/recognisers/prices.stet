@@ -13,11 +13,16 @@ const loose_scales = Vocabulary("""
   grand
   """)
 
-// Takes the scale of a price. "Grand" is none in "a £5,000 grand prize" or "a £5 Grand National bet".
+// Takes the scale of a price. "Grand" is none in "a £5,000 grand prize" or "a £5 Grand National
+// bet".
 pub fn eat_scale(edit cursor: Cursor, figure: Figure) -> Scale? {
   var ahead = copy cursor
   if not eat_grand(edit ahead) { return units.eat_scale(edit cursor, true) }
-  if figure.whole >= 1000 or (ahead.word_before() == "Grand" and is_capitalised(ahead.word_after())) { return none }
+  if figure.whole >= 1000
+      or (ahead.word_before() == "Grand" and is_capitalised(ahead.word_after())) {
+    return none
+  }
+
   cursor.at = ahead.at
   :thousand
 }
@@ -28,13 +33,17 @@ fn eat_grand(edit cursor: Cursor) -> Bool { units.eat_suffix(edit cursor, "grand
 // say more or less than the sign did, as in "$5m US dollars" or "US$5m dollars".
 pub fn eat_name(edit cursor: Cursor, currency: Currency) -> Currency? {
   for named in Currency.all {
-    if not named.sign.ends_with(currency.sign) and not currency.sign.ends_with(named.sign) { continue }
+    if not named.sign.ends_with(currency.sign) and not currency.sign.ends_with(named.sign) {
+      continue
+    }
+
     (one, many) = (named.one.replace("U-S", "US"), named.many.replace("U-S", "US"))
     capitalised = many[..1].upper_ascii() + many[1..]
 
     // It isn't named again in "a €50 Euro 2028 ticket" or "a €5bn euro-zone fund".
     var ahead = copy cursor
-    if units.eat_suffix(edit ahead, "{one},{many},{capitalised},{many.upper_ascii()}") and not ahead.sees(is_hyphen) {
+    if units.eat_suffix(edit ahead, "{one},{many},{capitalised},{many.upper_ascii()}")
+        and not ahead.sees(is_hyphen) {
       cursor.at = ahead.at
       return named
     }

@@ -11,10 +11,10 @@ pub type Suffix = bare | unit(Unit) | stone | m | k
 
 // What a figure's last word may mean instead of its scale or its unit, in this sense.
 pub table Rival | sense: Sense | one: Str | many: Str {
-  tonne | :in_tonnes | "tonne" | "tonnes"
-  pint | :in_pints | "pint" | "pints"
-  network | :letters | "G" | "G"
-  grand | :written | "grand" | "grand"
+  tonne         | :in_tonnes   | "tonne"  | "tonnes"
+  pint          | :in_pints    | "pint"   | "pints"
+  network       | :letters     | "G"      | "G"
+  grand         | :written     | "grand"  | "grand"
 }
 
 // `named_after` is the currency that the copy goes on to name in words, so this needn't.
@@ -57,11 +57,18 @@ pub fn Quantity.has_small_change(self) -> Bool { @figure.places.size == 2 and @s
 
 // It's "a five pound rise", but "a five pence rise".
 fn Quantity.is_one(self, is_singular: Bool) -> Bool {
-  @is_face_value or (is_singular and @suffix is not :unit(:penny)) or (@figure == Figure { whole: 1 } and @scale is none)
+  @is_face_value
+    or (is_singular and @suffix is not :unit(:penny))
+    or (@figure == Figure { whole: 1 } and @scale is none)
 }
 
 fn Quantity.without_last_word(self) -> Quantity {
-  Quantity { ..self, scale: if @suffix is :bare { none } else { @scale }, suffix: :bare, rival: none }
+  Quantity {
+    ..self,
+    scale: if @suffix is :bare { none } else { @scale },
+    suffix: :bare,
+    rival: none,
+  }
 }
 
 table say_suffix(suffix: Suffix, sense: Sense, is_one: Bool) -> Text {

@@ -19,7 +19,9 @@ import ./units { Currency }
 // `inserted`, which is an editor's word that looks like a mark, along with any figure before it.
 pub type Meaning = plain | spelled(Readings) | named(Guide) | unreadable | inserted
 
-pub fn Meaning.has(self, sense: Sense) -> Bool { self is :spelled(readings) and readings.has(sense) }
+pub fn Meaning.has(self, sense: Sense) -> Bool {
+  self is :spelled(readings) and readings.has(sense)
+}
 
 pub data Found { end: Size, meaning: Meaning }
 
@@ -116,7 +118,10 @@ fn eat_loose_group(edit cursor: Cursor) -> Text? {
   cursor.eat_while(is_space)
   var phone = copy cursor
   group = cursor.eat_digits()
-  if group.size != 3 or (counts.digit_string(edit phone) is not none and phone.at - cursor.at > 5) { return none }
+  if group.size != 3 or (counts.digit_string(edit phone) is not none and phone.at - cursor.at > 5) {
+    return none
+  }
+
   group
 }
 

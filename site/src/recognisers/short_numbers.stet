@@ -29,12 +29,18 @@ pub fn find(start: Cursor, usual: Found, list: StationList) -> Found? {
           and recognise(second, list) is some(next)
           and next.end == end.at
           and next.meaning is :spelled(others) {
-        return dialled(both, end, [Sense.apart.as("{readings.all[0].words}, {others.all[0].words}")])
+        return dialled(both, end, [
+          Sense.apart.as("{readings.all[0].words}, {others.all[0].words}"),
+        ])
       }
     }
   }
 
-  if usual.end == first.at and is_short_number(groups, first) { dialled(groups, first, readings.all) } else { none }
+  if usual.end == first.at and is_short_number(groups, first) {
+    dialled(groups, first, readings.all)
+  } else {
+    none
+  }
 }
 
 fn is_short_number(groups: [Text], end: Cursor) -> Bool {
@@ -42,11 +48,15 @@ fn is_short_number(groups: [Text], end: Cursor) -> Bool {
 }
 
 fn dialled(groups: [Text], end: Cursor, others: [Reading]) -> Found {
-  Found { end: end.at, meaning: :spelled(choice(Sense.digits.as(groups.map(say_digits).join(", ")), others)) }
+  Found {
+    end: end.at,
+    meaning: :spelled(choice(Sense.digits.as(groups.map(say_digits).join(", ")), others)),
+  }
 }
 
 // Whether this is the rest of a number such as "+44 12345".
 fn follows_plus(cursor: Cursor) -> Bool {
-  (earlier, digits) = unicode.split_suffix_where(cursor.before(), c => c.is_digit() or is_space(c) or is_hyphen(c))
+  (earlier, digits) =
+    unicode.split_suffix_where(cursor.before(), c => c.is_digit() or is_space(c) or is_hyphen(c))
   earlier.ends_with("+") and not starts_with(digits, is_space)
 }

@@ -69,7 +69,8 @@ pub fn eat_currency(edit cursor: Cursor) -> Currency? {
 
 // Currencies that are written in letters, which the page doesn't say. "RS500" is a car.
 pub fn is_currency_code(word: Str) -> Bool {
-  word is "Rs" | "Rp" | "Ksh" | "kr" | "USD" | "GBP" | "EUR" | "INR" | "JPY" | "CNY" | "RMB" | "CHF" | "AUD" | "CAD"
+  word is "Rs" | "Rp" | "Ksh" | "kr" | "USD" | "GBP" | "EUR" | "INR" | "JPY" | "CNY" | "RMB" | "CHF"
+    | "AUD" | "CAD"
 }
 
 pub fn eat_unit(edit cursor: Cursor) -> Unit? {

@@ -10,8 +10,10 @@ pub fn in_doubt(read: Bulletin, at: Int) -> List<Doubt> {
   claim if read.sentences[at].cut.is_marked() {
     if read.marked.text.slice(whole.start, whole.end) is some(written) {
       every doubt in stops.find(written) {
-        result.has(moved(doubt, whole.start))
-          or read.marked.marks.has(Mark { at: moved(doubt, whole.start).span.end, kind: :answer(:goes_on) })
+        result.has(moved(doubt, whole.start)) or read.marked.marks.has(Mark {
+          at: moved(doubt, whole.start).span.end,
+          kind: :answer(:goes_on),
+        })
       }
     }
   } else {

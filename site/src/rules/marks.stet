@@ -128,7 +128,9 @@ pub fn write(text: Str, marks: [Mark]) -> Text {
 // second of "[year][year]" does none of those, whether the first is a mark or a word.
 pub fn Marked.has_space_before(self, copy_text: Str, index: Int) -> Bool {
   here = Cursor { text: @text, at: @marks[index].at }
-  is_first = @marks[@marks.partition_point(mark => mark.at < here.at)..index].all(mark => mark.kind is not :sense(_))
+  is_first = @marks[@marks.partition_point(mark => mark.at < here.at)..index].all(
+    mark => mark.kind is not :sense(_)
+  )
   copy_text[@spans[index].start] == ' ' or (is_first and (here.at == 0 or here.follows(is_blank)))
 }
 

@@ -105,7 +105,13 @@ fn phrase_at(here: Cursor, limit: Size?, marked: Marked, list: StationList) -> F
 
 // An answer can bring "call" into a figure's sentence, or take it away. So where she has decided
 // how the figure is read, that counts for more.
-fn phone_number_at(here: Cursor, sentence_start: Size, usual: Found, marked: Marked, list: StationList) -> Found? {
+fn phone_number_at(
+  here: Cursor,
+  sentence_start: Size,
+  usual: Found,
+  marked: Marked,
+  list: StationList,
+) -> Found? {
   claim if result is some(found) { found.meaning is :spelled(_) }
 
   number = try short_numbers.find(here, usual, list)
@@ -115,11 +121,16 @@ fn phone_number_at(here: Cursor, sentence_start: Size, usual: Found, marked: Mar
     return none
   }
 
-  if short_numbers.phoning_words.is_used_in(here.text[sentence_start..here.at]) { number } else { none }
+  if short_numbers.phoning_words.is_used_in(here.text[sentence_start..here.at]) {
+    number
+  } else {
+    none
+  }
 }
 
 fn is_chosen(found: Found, marked: Marked) -> Bool {
-  marked.between(found.end, found.end).any(mark => mark.kind is :sense(sense) and found.meaning.has(sense))
+  marked.between(found.end, found.end)
+    .any(mark => mark.kind is :sense(sense) and found.meaning.has(sense))
 }
 
 // No sentence goes on past a blank line, or into a heading.

@@ -7,7 +7,7 @@ table Example | typed: Str     | meaning: Str {
   depends     | "[with 1]"     | "Before a sentence, cuts it whenever [opt 1] is cut."
   round       | "2,487[round]" | "Rounds a figure, and says “nearly” or “just over”."
   sense       | "1984[year]"   | "Settles a doubt. There's also [number], [score], [range] and more."
-  goes_on | "Mr.[goes-on]" | "Says that the sentence goes on after a stop. The other answer is [ends-here]."
+  goes_on     | "Mr.[goes-on]" | "Says that the sentence goes on after a stop. The other answer is [ends-here]."
   heading     | "# Weather"    | "Names a story, and isn't read out."
 }
 

@@ -51,7 +51,9 @@ pub view PhraseCard(phrase: Phrase, on.close) {
             "Change it"
           </button>
         }
-        :inserted => <p>"The word in brackets is taken as the editor's, so this is left as written."</p>
+        :inserted => <p>
+          "The word in brackets is taken as the editor's, so this is left as written."
+        </p>
         else => <p>"This figure can't be read with certainty, so it's left as written."</p>
       }
     </div>

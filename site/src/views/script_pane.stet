@@ -95,7 +95,9 @@ view ScriptLine(line: Line) {
       }
     </p>
     <CutMenu line={line}/>
-    if line.is_waiting { <small class="held">"Cut waiting for an answer under To check"</small> }
+    if line.is_waiting {
+      <small class="held">"Cut waiting for an answer under To check"</small>
+    }
   </div>
 }
 
