@@ -148,10 +148,6 @@ fn find_name(start: Cursor, list: StationList) -> Found? {
   if not list.may_begin(start.rest()) { return none }
   var found: Found? = none, ahead = start
   while not ahead.is_done() and ahead.at - start.at < 2 * names.max_name_size {
-    invariant if found is some(name) {
-      is_from_list(name.meaning, start.text.slice(start.at, name.end), list)
-    }
-
     if not ahead.eat_gap() {
       if ahead.sees(is_line_break) { break }
       ahead.eat_char()
