@@ -256,3 +256,9 @@ test "an editor's word is still one when the cut mark before it has gone" {
   expect before.marked.text == "It rained. [year]"
   expect read(set_optional(before, 1, false)).marked.text == before.marked.text
 }
+
+test "a stray cut mark beside an editor's word makes no word of a mark, and no mark of a word" {
+  before =
+    read(each("£5 [million][opt 2][title]", "1984 [year][opt 2]X", "£5 [million][opt 2] more"))
+  expect read(set_optional(before, 0, true)).marked.text == before.marked.text
+}

@@ -109,7 +109,14 @@ pub fn read(copy_text: Str, words: [Size] = []) -> Marked {
 }
 
 fn begins_word(c: Char) -> Bool { is_letter_or_digit(c) or c is '£' | '$' | '€' }
-fn ends_in_word(text: Str) -> Bool { Cursor { text, at: text.size }.follows(is_letter_or_digit) }
+
+// An editor's "[million]" is a word too.
+fn ends_in_word(text: Str) -> Bool {
+  Cursor { text, at: text.size }.follows(is_letter_or_digit)
+    or (text.ends_with("]")
+      and text.find_last('[') is some(at)
+      and reading_size(text[at..]) == text.size - at)
+}
 
 // Puts marks back into a text that has none.
 pub fn write(text: Str, marks: [Mark]) -> Text {
