@@ -175,7 +175,7 @@ is counted beside the time, even if later cuts made the bulletin fit.
 **Ends here** splits the sentence, and the words after the stop are unmarked unless you've typed a
 mark before them. **Goes on** keeps it whole. A reading that you chose stays, unless the answer
 parts its phrase: the halves of `Jan. 20` are read afresh, and a mark that no longer suits is
-flagged.
+flagged. An editor's word that now suits is taken as a mark.
 
 **Pronunciations of names come only from the station's list, and are never invented.**
 
