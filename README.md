@@ -17,6 +17,8 @@ It's written in Stet, whose pages are experimental. It has been tried only in Ch
 - A listed name gets its pronunciation wherever it matches, even in "Reading is fun".
 - A short or foreign phone number takes in a following figure unless a comma ends it.
 - An unknown abbreviation can end a sentence with no flag.
+- Goes on doesn't join a figure across a line break: `£5`, a new line and `Million` is read as "five
+  pounds Million".
 
 ## Using it
 
@@ -43,6 +45,7 @@ Each decision is written into the copy as a mark, so it moves with its words. Yo
 | `[year]`, `[number]`, `[score]`… | after a phrase | Which reading to use. |
 | `[ends-here]`, `[goes-on]` | after a stop, or a line's last word | Whether the sentence ends there. None goes on past a blank line or into a heading. |
 | `# Weather` | at the start of a line | A story's heading, which isn't read out. |
+| `[clip 0:18 Reeve \| long overdue]` | on a line of its own, after any cut marks | A recorded clip: its length, its name and its out words. See Clips. |
 
 A mark that does nothing is ignored and flagged. But a reading mark that suits nothing, and has a
 space before it or starts a line, is **the editor's word**, as in `£5 [million]`. It stays in the
@@ -50,8 +53,30 @@ script, a figure just before it is left as written, and the two are flagged. In 
 stays. `[round]` is always a mark.
 
 A line break ends a sentence, unless the line has no stop and the next begins with a small letter.
-The time is spoken words divided by pace, rounded up, with nothing added for pauses. Each part of
-"twenty-four" or "B-B-C" counts as a word.
+The time is spoken words divided by pace, rounded up, plus the clips, with nothing added for pauses.
+Each part of "twenty-four" or "B-B-C" counts as a word.
+
+## Clips
+
+- **Writing one.** "Clip" may be in any case, with or without a colon. The length comes first, as
+  `0:18` or `18s`, from one second to 60:00. The name and the out words may be left out. Nothing in
+  a clip is spoken, counted, doubted or pronounced, though a mark in one is ignored and flagged. It
+  ends the sentence before it, and none goes on past it. `[clipboard]` and `[clip-on]` are copy.
+- **Add clip** puts one after the sentence at the caret, or after the heading if the caret is in
+  one. It changes no word or decision, and can be undone.
+- **Clip not timed.** A clip with no valid length is flagged. One that shares its line with anything
+  else, or has no closing bracket, is left as written and flagged, and in that last case it runs to
+  the end of its line. None of them takes any time. While the script keeps one, the page never says
+  "Fits", the clipboard and printout say **Clip not timed** too, and no pace is measured. One that's
+  typed inside a sentence is part of that sentence, and stays or goes with it.
+- **Cuts.** A clip is optional or dependent just as a sentence is, in the same cut order. It goes
+  whole or not at all, and cutting it leaves its cue.
+- **Cues.** A clip's cue is the nearest sentence above it, unless a heading comes between. If some
+  cut would take the cue but not the clip, the cue is flagged and waits, whatever the slot, and even
+  if the clip is earlier in the order. Each such clip has its own flag, with **Cut the clip too**.
+- **On air** a clip is a block with its three parts, and is copied as
+  `[CLIP 0:18 Reeve, OUT: long overdue]`. The prompter's marker rests on it and counts it down, and
+  a measured pace leaves out its time.
 
 ## How some figures are read
 
@@ -173,9 +198,10 @@ order. An optional sentence that's passed over shows as waiting in the script an
 is counted beside the time, even if later cuts made the bulletin fit.
 
 **Ends here** splits the sentence, and the words after the stop are unmarked unless you've typed a
-mark before them. **Goes on** keeps it whole. A reading that you chose stays, unless the answer
-parts its phrase: the halves of `Jan. 20` are read afresh, and a mark that no longer suits is
-flagged. An editor's word that now suits is taken as a mark.
+mark before them. **Goes on** keeps it whole, and an abbreviation that's spelled out there loses its
+stop, as in "six P-M Monday". A reading that you chose stays, unless the answer parts its phrase:
+the halves of `Jan. 20` are read afresh, and a mark that no longer suits is flagged. An editor's
+word that now suits is taken as a mark.
 
 **Pronunciations of names come only from the station's list, and are never invented.**
 
