@@ -90,3 +90,23 @@ test "a price in letters and a figure with a stray space aren't spoken as digits
   expect spoken(text) == "It cost Rs500. | About 1, 000 came."
   expect helpers.to_check(text) == ["Rs500", "1, 000"]
 }
+
+test "after Goes on, a spelled abbreviation loses its stop" {
+  (text, words) = each(
+    ("[opt 1] It shut at 6 p.m.[goes-on] Monday.", "It shut at six P-M Monday."),
+    ("It shut at 6pm.[goes-on]\nMonday.", "It shut at six P-M Monday."),
+    ("It shut (at 6 p.m.)[goes-on] Monday.", "It shut (at six P-M) Monday."),
+    ("The U.S.[goes-on]-led force left.", "The U-S-led force left."),
+    ("It was 5 ft.[goes-on] high.", "It was five feet high."),
+    ("Ask Smith Ltd.[goes-on]Leeds.", "Ask Smith Limited Leeds."),
+    ("On 8 Jan.[goes-on] Li left.", "On the eighth of January Li left."),
+  )
+  expect spoken(text) == words
+}
+
+test "any other stop stays, and so does one where the answer can't be followed" {
+  before = each("Maj", "Ltd[written]", "£5", "5 miles", "8 January", "3rd", "the 1990s", "Cley")
+  expect spoken("Say {before}.[goes-on] We left.").ends_with(". We left.")
+  expect spoken("At 6 p.m.[goes-on]\n\nFog.") == "At six P-M. | Fog."
+  expect spoken("At 6 p.m.[goes-on][ends-here] Fog.") == "At six P-M. | Fog."
+}

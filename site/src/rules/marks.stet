@@ -108,7 +108,7 @@ pub fn read(copy_text: Str, words: [Size] = []) -> Marked {
   marked
 }
 
-fn begins_word(c: Char) -> Bool { is_letter_or_digit(c) or c is '£' | '$' | '€' }
+pub fn begins_word(c: Char) -> Bool { is_letter_or_digit(c) or c is '£' | '$' | '€' }
 
 // An editor's "[million]" is a word too.
 fn ends_in_word(text: Str) -> Bool {

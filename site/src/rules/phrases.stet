@@ -1,7 +1,7 @@
 // Turns the pieces of a sentence into what the presenter says, following the producer's marks.
 import unicode
 import ../recognisers/cursor {
-  Cursor, Vocabulary, is_letter_or_digit, is_line_break, is_space, starts_with,
+  Cursor, Vocabulary, is_closer, is_letter, is_letter_or_digit, is_line_break, is_space, starts_with,
 }
 import ../recognisers/figures { counting_words, large_numbers, would_merge_at_and }
 import ../recognisers/readings { Reading, Readings, Sense }
@@ -80,6 +80,7 @@ pub fn speak(pieces: [Piece], marked: Marked) -> List<Phrase> {
   }
 
   var phrases = pieces.map(piece => phrase_for(piece, marked))
+  drop_inner_stops(edit phrases, marked)
   keep_numbers_apart(edit phrases)
   if edit phrases.first() is some(first) and first.meaning is :spelled(_) {
     first.spoken = capitalised(first.spoken)
@@ -103,15 +104,43 @@ fn phrase_for(piece: Piece, marked: Marked) -> Phrase {
   Phrase { span, written, spoken: reading.spoken(is_rounded), meaning, asked, is_rounded }
 }
 
-spec fn is_only_paused(before: Phrase, after: Phrase) -> Bool {
+spec fn is_only_repunctuated(before: Phrase, after: Phrase) -> Bool {
   after
     == (if before.meaning is :plain { Phrase { ..before, spoken: after.spoken } } else { before })
+}
+
+// Once she has said that the sentence goes on, the stop of "6 p.m. Monday" is only the
+// abbreviation's, and would make the presenter pause.
+fn drop_inner_stops(edit phrases: List<Phrase>, marked: Marked) {
+  claim phrases.size == old phrases.size
+  claim every at, phrase in phrases { is_only_repunctuated(old phrases[at], phrase) }
+
+  sentence_end = phrases.last()?.span.end
+  for at in 1..phrases.size {
+    if phrases[at].meaning is not :plain { continue }
+    var after = Cursor { text: marked.text, at: phrases[at].span.start }
+    if not after.eat(".") { continue }
+    space = if after.sees(marks.begins_word) { " " } else { "" }
+    after.eat_while(is_closer)
+    goes_on = after.at != sentence_end and marked.has_answer(after.at, :goes_on)
+    if goes_on and ends_in_spelled_abbreviation(phrases[at - 1]) {
+      phrases[at].spoken = space + phrases[at].spoken[1..]
+    }
+  }
+}
+
+// Its last letters aren't said as they're written, and aren't the ending of "3rd" or "1990s".
+fn ends_in_spelled_abbreviation(phrase: Phrase) -> Bool {
+  (before, letters) = unicode.split_suffix_where(phrase.written, c => is_letter(c) or c == '.')
+  is_ending = letters is "st" | "nd" | "rd" | "th" | "s"
+    and Cursor { text: before, at: before.size }.follows(c => c.is_digit())
+  not letters.is_empty() and not is_ending and not unicode.words(phrase.spoken).has(letters)
 }
 
 // Without a pause, "20 5-year-olds" or "20 five-year-olds" would be heard as twenty-five.
 fn keep_numbers_apart(edit phrases: List<Phrase>) {
   claim phrases.size == old phrases.size
-  claim every at, phrase in phrases { is_only_paused(old phrases[at], phrase) }
+  claim every at, phrase in phrases { is_only_repunctuated(old phrases[at], phrase) }
 
   for at in 0..phrases.size {
     if phrases[at].meaning is not :plain { continue }
