@@ -122,6 +122,7 @@ pub fn is_hyphen(c: Char) -> Bool { c is '-' | '\u{2010}' | '\u{2011}' | '\u{201
 pub fn is_stop(c: Char) -> Bool { c is '.' | '!' | '?' | '…' }
 pub fn is_closer(c: Char) -> Bool { c is '"' | '\'' | '”' | '’' | ')' | ']' }
 pub fn is_capitalised(word: Str) -> Bool { starts_with(word, unicode.is_upper) }
+pub fn has_words(text: Str) -> Bool { text.chars.any(is_letter_or_digit) }
 
 // Copy that's pasted from a word processor may have any of these.
 pub fn is_line_break(c: Char) -> Bool {

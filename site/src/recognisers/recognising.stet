@@ -4,6 +4,7 @@ import ../rules/marks
 import ../rules/names { Guide, StationList }
 import ./abbreviations
 import ./amounts
+import ./clips { Clip }
 import ./counts
 import ./cursor { Cursor, is_blank, is_letter, is_letter_or_digit, is_line_break, is_space }
 import ./dates
@@ -16,8 +17,16 @@ import ./times
 import ./units { Currency }
 
 // `unreadable` is a figure that makes no sense, which is left for a person to deal with. So is
-// `inserted`, which is an editor's word that looks like a mark, along with any figure before it.
-pub type Meaning = plain | spelled(Readings) | named(Guide) | unreadable | inserted
+// `inserted`, which is an editor's word that looks like a mark, along with any figure before it,
+// and so is a `stray_clip`, which shares its line or isn't closed.
+pub type Meaning =
+  | plain
+  | spelled(Readings)
+  | named(Guide)
+  | unreadable
+  | inserted
+  | clip(Clip)
+  | stray_clip
 
 pub fn Meaning.has(self, sense: Sense) -> Bool {
   self is :spelled(readings) and readings.has(sense)

@@ -1,5 +1,6 @@
 // Reads the producer's copy, marks and all, as a list of sentences that are ready to be spoken.
 import unicode
+import ../recognisers/clips { Clip }
 import ./cuts { Candidate }
 import ./insertions
 import ./marks { Kind, Mark, Marked, Span }
@@ -11,11 +12,25 @@ import ./sentences { Split }
 const last_rank = 1000
 
 // Spans are in `Bulletin.marked.text`. The first sentence of a story has that story's heading.
+// A clip is timed and cut as a sentence is, so it's one here, with the clip as its only phrase.
 pub data Sentence { span: Span, heading: Text?, phrases: List<Phrase>, cut: Candidate }
 
 pub data Bulletin { marked: Marked, sentences: List<Sentence> }
 
 pub fn Sentence.spoken(self) -> Text { @phrases.map(phrase => phrase.spoken).join("") }
+
+// This is none for a stray clip, which is left as written.
+pub fn Sentence.clip(self) -> Clip? {
+  :clip(clip) = (try @phrases.first()).meaning else return none
+  clip
+}
+
+// Whether it's a clip and no more, even a stray one.
+pub fn Sentence.is_clip(self) -> Bool { @cut.words == 0 and @phrases.any(it => it.is_clip()) }
+
+fn Sentence.count_words(self) -> Size {
+  phrases.count_words(@phrases.map(it => if it.is_clip() { " " } else { it.spoken[..] }).join(""))
+}
 
 // Enough of the copy to recognise the sentence by.
 pub fn Sentence.opening(self) -> Text {
@@ -106,7 +121,7 @@ pub fn read(copy_text: Str, list: StationList) -> Bulletin {
       },
     }
 
-    sentence.cut.words = phrases.count_words(sentence.spoken())
+    sentence.cut.words = sentence.count_words()
     found.push(sentence)
   }
 

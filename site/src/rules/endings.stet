@@ -7,7 +7,7 @@ import ./stops { Doubt }
 // The spans are in `read.marked.text`.
 pub fn in_doubt(read: Bulletin, at: Int) -> List<Doubt> {
   spec whole = read.sentences[at].span
-  claim if read.sentences[at].cut.is_marked() {
+  claim if read.sentences[at].cut.is_marked() and read.sentences[at].clip() is none {
     if read.marked.text.slice(whole.start, whole.end) is some(written) {
       every doubt in stops.find(written) {
         result.has(moved(doubt, whole.start)) or read.marked.marks.has(Mark {
@@ -25,7 +25,7 @@ pub fn in_doubt(read: Bulletin, at: Int) -> List<Doubt> {
       or read.marked.marks.has(Mark { at: whole.end, kind: :answer(:ends_here) })
   }
 
-  if not read.sentences[at].cut.is_marked() { return [] }
+  if not read.sentences[at].cut.is_marked() or read.sentences[at].clip() is not none { return [] }
   (marked, span) = (read.marked, read.sentences[at].span)
   var doubts = stops.find(marked.text[span.start..span.end])
     .map(doubt => moved(doubt, span.start))
@@ -53,6 +53,7 @@ pub fn flagged(read: Bulletin) -> List<Int> {
 fn loose_end(read: Bulletin, at: Int) -> Doubt? {
   next = try read.sentences.get(at + 1)
   if next.cut.is_marked() or next.heading is not none { return none }
+  if next.is_clip() or read.sentences[at].is_clip() { return none }
   (text, span) = (read.marked.text, read.sentences[at].span)
   stops.doubt_at_end(
     text[span.start..span.end],

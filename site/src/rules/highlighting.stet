@@ -3,7 +3,7 @@ import ./bulletin { Bulletin }
 import ./marks { Span }
 import ./phrases { Phrase }
 
-pub type Tone = plain | heading | mark | spelled | doubt | name | unreadable
+pub type Tone = plain | heading | mark | spelled | doubt | name | clip | unreadable
 
 pub data Run { text: Text, tone: Tone }
 
@@ -12,7 +12,8 @@ pub fn tone_of(phrase: Phrase) -> Tone {
     :plain => :plain
     :spelled(_) => if phrase.is_unsettled() { :doubt } else { :spelled }
     :named(_) => :name
-    :unreadable | :inserted => :unreadable
+    :clip(clip) => if clip.length is none { :unreadable } else { :clip }
+    :unreadable | :inserted | :stray_clip => :unreadable
   }
 }
 

@@ -36,6 +36,12 @@ pub fn Phrase.guide(self) -> Guide? {
   guide
 }
 
+pub fn Phrase.is_clip(self) -> Bool { @meaning is :clip(_) | :stray_clip }
+
+pub fn Phrase.is_untimed_clip(self) -> Bool {
+  @meaning is :stray_clip or (@meaning is :clip(clip) and clip.length is none)
+}
+
 pub fn Phrase.has_doubt(self) -> Bool { @meaning is :spelled(readings) and readings.is_doubtful }
 pub fn Phrase.is_unsettled(self) -> Bool { @has_doubt() and @asked is none }
 
@@ -94,6 +100,7 @@ fn phrase_for(piece: Piece, marked: Marked) -> Phrase {
 
   (span, meaning) = (piece.span, piece.meaning)
   written = marked.text[span.start..span.end]
+  if meaning is :clip(_) { return Phrase { span, written, spoken: "", meaning } }
   :spelled(readings) = meaning
     else return Phrase { span, written, spoken: on_one_line(written), meaning }
 

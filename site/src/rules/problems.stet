@@ -24,11 +24,18 @@ const insertion_advice =
   "The word in brackets is taken as the editor's and not as a mark, so this is left as written. "
     + "Please retype it as it should be read."
 
-// Each phrase that's left as written is listed, and so is each doubt that holds up a cut.
+const length_advice =
+  "This clip isn't timed. Put its length first, as 0:18 or 18s, from one second to 60:00."
+
+const stray_clip_advice =
+  "This clip isn't timed, and is left as written. It needs a line to itself and a closing bracket."
+
+// Each phrase that's left as written is listed, and so is each clip that isn't timed, and each
+// doubt that holds up a cut.
 spec fn is_fully_listed(read: Bulletin, at: Int, problems: [Problem]) -> Bool {
   sentence = read.sentences.get(at) else return false
   lists_figures = every phrase in sentence.phrases {
-    if phrase.meaning is :unreadable | :inserted {
+    if phrase.meaning is :unreadable | :inserted or phrase.is_untimed_clip() {
       problems.has(problem_at(read, phrase.span, advice_on(phrase)))
     }
   }
@@ -64,7 +71,7 @@ fn problems_in(read: Bulletin, at: Int) -> List<Problem> {
   sentence = read.sentences[at]
   var problems = List<Problem>()
   for phrase in sentence.phrases {
-    if phrase.meaning is :unreadable | :inserted {
+    if phrase.meaning is :unreadable | :inserted or phrase.is_untimed_clip() {
       problems.push(problem_at(read, phrase.span, advice_on(phrase)))
     }
   }
@@ -77,7 +84,12 @@ fn problems_in(read: Bulletin, at: Int) -> List<Problem> {
 }
 
 fn advice_on(phrase: Phrase) -> Text {
-  if phrase.meaning is :inserted { insertion_advice } else { figure_advice }
+  match phrase.meaning {
+    :inserted => insertion_advice
+    :clip(_) => length_advice
+    :stray_clip => stray_clip_advice
+    else => figure_advice
+  }
 }
 
 fn advice_on_mark(read: Bulletin, mark: Mark) -> Text? {
@@ -100,7 +112,8 @@ fn advice_on_mark(read: Bulletin, mark: Mark) -> Text? {
 
 fn is_followed(read: Bulletin, at: Size, answer: Answer) -> Bool {
   sentence = read.sentences.first_where(it => it.span.start < at <= it.span.end) else return false
-  if at == sentence.span.end { answer is :ends_here } else { read.marked.has_answer(at, answer) }
+  if at == sentence.span.end { return answer is :ends_here }
+  sentence.clip() is none and read.marked.has_answer(at, answer)
 }
 
 fn is_obeyed(read: Bulletin, mark: Mark) -> Bool {

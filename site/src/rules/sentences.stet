@@ -1,8 +1,10 @@
 // Splits the copy into sentences, and each of those into pieces. Where the producer has said
-// whether a sentence ends, that settles it.
+// whether a sentence ends, that settles it. A clip stands as a sentence of its own.
 import unicode
+import ../recognisers/clips { sees_clip }
 import ../recognisers/cursor {
-  Cursor, is_blank, is_closer, is_letter_or_digit, is_line_break, is_space, is_stop, starts_with,
+  Cursor, has_words, is_blank, is_closer, is_letter_or_digit, is_line_break, is_space, is_stop,
+  starts_with,
 }
 import ../recognisers/readings { Reading, choice }
 import ../recognisers/recognising { Found, Meaning, is_from_list, recognise }
@@ -32,8 +34,7 @@ pub fn split(marked: Marked, list: StationList) -> List<Split> {
     line_breaks = gap.char_list().count(is_line_break)
     if line_breaks > 1 and heading is none { heading = "" }
     if (line_breaks > 0 or gap.size == cursor.at) and sees_heading(cursor) {
-      line = cursor.eat_while(c => not is_line_break(c))
-      heading = unicode.trim(line.trim_start_chars(ascii_set("#")))
+      heading = eat_heading(edit cursor)
       continue
     }
 
@@ -47,6 +48,17 @@ pub fn split(marked: Marked, list: StationList) -> List<Split> {
 fn sees_heading(cursor: Cursor) -> Bool {
   var ahead = cursor
   not ahead.eat_while(c => c == '#').is_empty() and ahead.sees(is_space)
+}
+
+// A clip on a heading's line is no part of it, or it would go unnoticed.
+fn eat_heading(edit cursor: Cursor) -> Text {
+  cursor.eat_while(c => c == '#')
+  start = cursor.at
+  while not cursor.is_done() and not cursor.sees(is_line_break) and not sees_clip(cursor) {
+    cursor.eat_char()
+  }
+
+  unicode.trim(cursor.text[start..cursor.at])
 }
 
 // `limit` is the next place where she has said that a sentence ends.
@@ -63,6 +75,21 @@ fn eat_sentence(
   sentence_start = cursor.at
   while cursor.at != limit {
     start = cursor.at
+    if clips.find(cursor) is some(clip) {
+      // She may have said where a stray clip ends, but a proper one is never parted.
+      cursor.at = if clip.meaning is :stray_clip {
+        min(clip.end, limit else clip.end)
+      } else {
+        clip.end
+      }
+
+      pieces.push(Piece { span: Span { start, end: cursor.at }, meaning: clip.meaning })
+
+      // A stray that comes after some words stays in their sentence.
+      if has_words(cursor.text[sentence_start..start]) { continue }
+      break
+    }
+
     if phrase_at(cursor, limit, marked, list) is some(usual) {
       found = phone_number_at(cursor, sentence_start, usual, marked, list) else usual
       cursor.at = found.end
@@ -133,14 +160,12 @@ fn is_chosen(found: Found, marked: Marked) -> Bool {
     .any(mark => mark.kind is :sense(sense) and found.meaning.has(sense))
 }
 
-// No sentence goes on past a blank line, or into a heading.
+// No sentence goes on past a blank line, or into a heading or a clip.
 fn eat_gap_in_story(edit cursor: Cursor) -> Bool {
   var ahead = copy cursor
   line_breaks = ahead.eat_while(is_blank).char_list().count(is_line_break)
-  if ahead.is_done() or line_breaks > 1 or (line_breaks == 1 and sees_heading(ahead)) {
-    return false
-  }
-
+  if ahead.is_done() or sees_clip(ahead) { return false }
+  if line_breaks > 1 or (line_breaks == 1 and sees_heading(ahead)) { return false }
   cursor.at = ahead.at
   true
 }

@@ -5,7 +5,7 @@
 import unicode
 import ../recognisers/abbreviations
 import ../recognisers/cursor {
-  Cursor, Vocabulary, is_blank, is_capitalised, is_closer, is_letter, is_letter_or_digit,
+  Cursor, Vocabulary, has_words, is_blank, is_capitalised, is_closer, is_letter, is_letter_or_digit,
   is_line_break, is_space, is_stop, starts_with,
 }
 import ./marks { Span }
@@ -128,5 +128,3 @@ fn last_word(here: Cursor) -> Span {
     end: through.size,
   }
 }
-
-fn has_words(text: Str) -> Bool { text.chars.any(is_letter_or_digit) }

@@ -1,0 +1,86 @@
+// Recognises a recorded clip, as in "[clip 0:18 Reeve | long overdue]".
+import unicode
+import ./cursor { Cursor, has_words, is_blank, is_hyphen, is_letter, is_line_break, is_space }
+import ./recognising { Found }
+
+// In seconds.
+pub type Length = Int where 1 <= it <= 3600
+
+// With no valid length, all that comes before the bar is taken as the name.
+pub data Clip { length: Length?, name: Text = "", out_words: Text = "" }
+
+// Reads "0:18" or "18s".
+pub fn read_length(typed: Str) -> Length? {
+  if typed.lower_ascii().strip_suffix("s") is some(digits) {
+    return Length.of(try digits.parse_digits(10))
+  }
+
+  (first, some(second)) = typed.cut(':') else return none
+  minutes: Int = try first.parse_digits(10)
+  seconds: Int = try second.parse_digits(10)
+  if second.size != 2 or seconds >= 60 or minutes > 60 { return none }
+  Length.of(minutes * 60 + seconds)
+}
+
+// A clip that isn't closed, or isn't alone on its line, is a stray. One that isn't closed has no
+// end of its own, so it takes the rest of the line.
+pub fn find(start: Cursor) -> Found? {
+  claim if result is some(found) { found.meaning is :clip(_) | :stray_clip }
+
+  var ahead = start
+  if not eat_opening(edit ahead) { return none }
+  inside_at = ahead.at
+  is_closed = eat_through_bracket(edit ahead)
+  rest_of_line = unicode.split_prefix_where(ahead.rest(), c => not is_line_break(c)).0
+  if is_closed and starts_line(start) and rest_of_line.chars.all(is_space) {
+    return Found { end: ahead.at, meaning: :clip(read_parts(start.text[inside_at..ahead.at - 1])) }
+  }
+
+  // The stop of "[clip 0:18]." is no sentence by itself.
+  if not has_words(rest_of_line) { ahead.at += rest_of_line.size }
+  Found { end: unicode.split_suffix_where(ahead.before(), is_space).0.size, meaning: :stray_clip }
+}
+
+pub fn sees_clip(here: Cursor) -> Bool {
+  var ahead = here
+  eat_opening(edit ahead)
+}
+
+// "[clipboard]" and "[clip-on]" are ordinary copy.
+fn eat_opening(edit cursor: Cursor) -> Bool {
+  if not cursor.eat("[") { return false }
+  cursor.eat_while(is_space)
+  if cursor.eat_while(is_letter).lower_ascii() != "clip" { return false }
+  var ahead = copy cursor
+  if ahead.sees(c => is_hyphen(c) or c is '\'' | '’') { ahead.eat_char() }
+  not ahead.sees(is_letter)
+}
+
+// Out words may have brackets of their own, but can't hide another clip.
+fn eat_through_bracket(edit cursor: Cursor) -> Bool {
+  var depth = 1
+  while not cursor.is_done() and not cursor.sees(is_line_break) and not sees_clip(cursor) {
+    if cursor.sees(c => c == '[') { depth += 1 }
+    if cursor.sees(c => c == ']') { depth -= 1 }
+    cursor.eat_char()
+    if depth == 0 { return true }
+  }
+
+  false
+}
+
+fn starts_line(here: Cursor) -> Bool {
+  before = unicode.split_suffix_where(here.before(), is_space).0
+  before.is_empty() or Cursor { text: before, at: before.size }.follows(is_line_break)
+}
+
+fn read_parts(inside: Str) -> Clip {
+  (front, out_words) = unicode.trim(inside).trim_prefix(":").cut('|')
+  (first_word, rest) = unicode.split_prefix_where(unicode.trim(front), c => not is_blank(c))
+  length = read_length(first_word)
+  Clip {
+    length,
+    name: unicode.trim(if length is none { front } else { rest }),
+    out_words: unicode.trim(out_words else ""),
+  }
+}

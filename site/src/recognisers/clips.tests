@@ -1,0 +1,103 @@
+import ../rules/helpers { read, spoken, to_check }
+import ../rules/problems
+
+fn clips_in(text: Str) -> List<Clip> { read(text).sentences.filter_map(it => it.clip()) }
+fn words_in(text: Str) -> List<Size> { read(text).candidates().map(it => it.words) }
+
+test "a clip has a length, and may have a name and out words" {
+  opening = each("[clip ", "[CLIP: ", "[Clip:", " [ clip : ") + each("0:18", "18s", "00:18")
+  expect clips_in("{opening} Jo Reeve | long overdue] ")
+    == [Clip { length: 18, name: "Jo Reeve", out_words: "long overdue" }]
+  expect clips_in("{opening} Reeve]") == [Clip { length: 18, name: "Reeve" }]
+  expect clips_in("{opening}|a | b]") == [Clip { length: 18, out_words: "a | b" }]
+  expect clips_in("{opening}]") == [Clip { length: 18 }]
+}
+
+test "every length reads back in both forms" {
+  for seconds in 1..=3600 {
+    expect read_length("{seconds}s") == seconds
+    expect read_length("{seconds / 60}:{(seconds % 60).zero_pad(2)}") == seconds
+  }
+}
+
+test "a clip with no valid length has one flag" {
+  length = each(
+    "",
+    "0:75",
+    "0:00",
+    "0s",
+    "60:01",
+    "3601s",
+    "18",
+    "0:5",
+    "0:18.5",
+    "1:02:03",
+    "-18s",
+    "18 s",
+    "99999999999999999999s",
+    "999999999999999999:00",
+  )
+  clip = "[clip {length} Reeve]"
+  expect clips_in("Rain is due.\n{clip}") == [Clip { length: none, name: "{length} Reeve".trim() }]
+  expect to_check("Rain is due.\n{clip}") == [clip]
+}
+
+test "nothing in a clip is spoken, counted, doubted, pronounced or offered for the list" {
+  text = each("", "[opt 1] ") + "[clip 0:10 Okafor at Cley, 1984. Pt 2 | by 5m [million]]"
+  expect clips_in(text)
+    == [Clip { length: 10, name: "Okafor at Cley, 1984. Pt 2", out_words: "by 5m [million]" }]
+  expect spoken(text) == "" and words_in(text) == [0] and to_check(text).is_empty()
+  expect read(text).phrases().all(it => it.guide() is none)
+  expect problems.unlisted_names(read(text)).is_empty()
+}
+
+test "a clip ends the sentence before it with no doubt, and none goes on past it" {
+  text = "[opt 1] He told the\n" + each("", "[with 1] ") + "[clip 0:10]\npolice so."
+  expect spoken(text) == "He told the |  | police so." and to_check(text).is_empty()
+}
+
+test "an answer can't join a clip to words, or part it" {
+  text = "He said[goes-on]\n[clip 0:10 Dr.[ends-here] Li][goes-on]\nand left."
+  expect spoken(text) == "He said |  | and left."
+  expect clips_in(text) == [Clip { length: 10, name: "Dr. Li" }]
+  expect to_check(text) == ["[goes-on]", "[ends-here]", "[goes-on]"]
+}
+
+test "a clip that shares its line or isn't closed is left as written, uncounted and flagged" {
+  (text, script, strays) = each(
+    ("Rain is due. [clip 0:18 Li]", "Rain is due. | [clip 0:18 Li]", "[clip 0:18 Li]"),
+    ("[clip 0:18 Li] Rain is due.", "[clip 0:18 Li] | Rain is due.", "[clip 0:18 Li]"),
+    ("Rain [clip 0:18 Li] is due.", "Rain [clip 0:18 Li] is due.", "[clip 0:18 Li]"),
+    ("[clip 0:18 Li].\nRain is due.", "[clip 0:18 Li]. | Rain is due.", "[clip 0:18 Li]."),
+    (
+      "[clip 0:18 Li | 5m \nRain is due.",
+      "[clip 0:18 Li | 5m | Rain is due.",
+      "[clip 0:18 Li | 5m",
+    ),
+    ("[clip 0:18 [Li]\nRain is due.", "[clip 0:18 [Li] | Rain is due.", "[clip 0:18 [Li]"),
+    ("# Top [clip 0:18]\nRain is due.", "[clip 0:18] | Rain is due.", "[clip 0:18]"),
+    (
+      "[clip 5s] [clip 6s]\nRain is due.",
+      "[clip 5s] | [clip 6s] | Rain is due.",
+      "[clip 5s][clip 6s]",
+    ),
+    (
+      "[clip 5s [clip 6s]\nRain is due.",
+      "[clip 5s | [clip 6s] | Rain is due.",
+      "[clip 5s[clip 6s]",
+    ),
+  )
+  expect spoken(text) == script and to_check(text).join("") == strays
+  expect clips_in(text).is_empty() and words_in(text).sum() == 3
+}
+
+test "an optional clip that isn't closed can't hide the next sentence" {
+  expect to_check("[opt 1] [clip 0:18 Li. Rain is due.").size == 2
+  expect spoken("[opt 1] [clip 0:18 Li.[ends-here] Rain is due.") == "[clip 0:18 Li. | Rain is due."
+}
+
+test "other words in brackets are ordinary copy" {
+  text =
+    "He took the " + each("[clipboard]", "[clips]", "[clip-on]", "[clip’s end]", "[a clip]") + "."
+  expect spoken(text) == text and to_check(text).is_empty()
+}
