@@ -31,5 +31,6 @@ pub fn open_tight(text: Str) -> BrowserTab {
 
 pub fn kept(tab: BrowserTab) -> List<Text> { tab.texts(css(".line:not(.cut) > p")) }
 pub fn dropped(tab: BrowserTab) -> List<Text> { tab.texts(css(".line.cut > p")) }
+pub fn figures(tab: BrowserTab) -> List<Text> { tab.texts(css("#runs, #verdict, #summary")) }
 pub fn phrase(words: Str) -> Text { css(".phrase", text: words) }
 pub fn choice(words: Str) -> Text { css(".choice span", text: words) }

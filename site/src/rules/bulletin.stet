@@ -89,6 +89,11 @@ pub fn read(copy_text: Str, list: StationList) -> Bulletin {
     }
   }
 
+  // A clip counts for its whole length.
+  claim every sentence in result.sentences {
+    sentence.cut.clip_seconds == (sentence.clip()?.length else 0)
+  }
+
   // A pronunciation is what the list gives for the very words that it follows.
   claim every sentence in result.sentences {
     every phrase in sentence.phrases {
@@ -122,6 +127,7 @@ pub fn read(copy_text: Str, list: StationList) -> Bulletin {
     }
 
     sentence.cut.words = sentence.count_words()
+    sentence.cut.clip_seconds = sentence.clip()?.length else 0
     found.push(sentence)
   }
 

@@ -1,10 +1,15 @@
-// Decides which sentences to drop. It sees no text, only each sentence's length and its marks.
+// Decides which sentences to drop. It sees no text, only each sentence's length and its marks. A
+// clip is a sentence here, which has seconds in place of words.
+import ./timing { Pace }
 
 // A sentence is optional if it has a rank, and the lowest rank goes first. `needs` has the
 // positions of the sentences that it's marked as depending on.
-pub data Candidate { words: Size, rank: Int? = none, needs: List<Int> = [] }
+pub data Candidate { words: Size, clip_seconds: Size = 0, rank: Int? = none, needs: List<Int> = [] }
 
 pub fn Candidate.is_marked(self) -> Bool { @rank is not none or not @needs.is_empty() }
+
+// Its exact length. A second has as many ticks as her pace has words, so a word always has 60.
+pub fn Candidate.ticks(self, pace: Pace) -> Int { @words * 60 + @clip_seconds * pace }
 
 // Each has positions, in the order of their turns. `waiting` has the optional sentences whose turn
 // came, but whose cut would have taken a flagged sentence.
@@ -12,6 +17,15 @@ pub data Cuts { gone: List<Int> = [], waiting: List<Int> = [] }
 
 spec fn words_left(sentences: [Candidate], gone: [Int]) -> Int {
   range_list(0, sentences.size).sum(at => if gone.has(at) { 0 } else { sentences[at].words })
+}
+
+spec fn clip_seconds_left(sentences: [Candidate], gone: [Int]) -> Int {
+  range_list(0, sentences.size).sum(at => if gone.has(at) { 0 } else { sentences[at].clip_seconds })
+}
+
+// The words can be read in the time that the clips leave.
+spec fn fits(sentences: [Candidate], gone: [Int], slot: Int, pace: Pace) -> Bool {
+  words_left(sentences, gone) * 60 <= (slot - clip_seconds_left(sentences, gone)) * pace
 }
 
 spec fn is_orphan(sentence: Candidate, gone: [Int]) -> Bool {
@@ -30,18 +44,25 @@ spec fn is_next_in_order(sentences: [Candidate], gone: [Int], held: [Int], at: I
 
 // A sentence may go if it has lost one that it depends on. Otherwise it has to be the next
 // optional one that isn't held, in a bulletin that's still too long.
-spec fn may_cut(sentences: [Candidate], room: Int, gone: [Int], held: [Int], at: Int) -> Bool {
+spec fn may_cut(
+  sentences: [Candidate],
+  slot: Int,
+  pace: Pace,
+  gone: [Int],
+  held: [Int],
+  at: Int,
+) -> Bool {
   0 <= at < sentences.size
     and not gone.has(at)
     and (is_orphan(sentences[at], gone)
-      or (is_next_in_order(sentences, gone, held, at) and words_left(sentences, gone) > room))
+      or (is_next_in_order(sentences, gone, held, at) and not fits(sentences, gone, slot, pace)))
 }
 
-// `room` is in words, and `flagged` has the sentences with a stop or an end that's in doubt.
-pub fn fit(sentences: [Candidate], room: Size, flagged: [Int] = []) -> Cuts {
+// `slot` is in seconds, and `flagged` has the sentences whose cuts have to wait for an answer.
+pub fn fit(sentences: [Candidate], slot: Size, pace: Pace, flagged: [Int] = []) -> Cuts {
   spec all_held = find_held(sentences, flagged)
   claim every step, at in result.gone {
-    may_cut(sentences, room, result.gone[..step], all_held, at)
+    may_cut(sentences, slot, pace, result.gone[..step], all_held, at)
   }
 
   // A sentence with no marks is always read, and so is one that's flagged.
@@ -50,7 +71,7 @@ pub fn fit(sentences: [Candidate], room: Size, flagged: [Int] = []) -> Cuts {
   }
 
   // Nothing is cut from a bulletin that fits, and nothing in it waits.
-  claim if sentences.sum(sentence => sentence.words) <= room { result == Cuts {} }
+  claim if fits(sentences, [], slot, pace) { result == Cuts {} }
 
   // Nothing is read without a sentence that it depends on.
   claim every at in 0..sentences.size {
@@ -58,7 +79,7 @@ pub fn fit(sentences: [Candidate], room: Size, flagged: [Int] = []) -> Cuts {
   }
 
   // The bulletin overruns only if every optional sentence has gone or is waiting.
-  claim words_left(sentences, result.gone) <= room or every at in 0..sentences.size {
+  claim fits(sentences, result.gone, slot, pace) or every at in 0..sentences.size {
     result.gone.has(at) or result.waiting.has(at) or sentences[at].rank is none
   }
 
@@ -70,14 +91,14 @@ pub fn fit(sentences: [Candidate], room: Size, flagged: [Int] = []) -> Cuts {
   held = find_held(sentences, flagged)
   var gone = List<Int>(), waiting = List<Int>()
   loop {
-    invariant every step, at in gone { may_cut(sentences, room, gone[..step], held, at) }
+    invariant every step, at in gone { may_cut(sentences, slot, pace, gone[..step], held, at) }
     invariant every at in gone { not held.has(at) }
     invariant every at in waiting { held.has(at) and sentences.get(at)?.rank is not none }
 
     if find_orphan(sentences, gone) is some(orphan) {
       gone.push(orphan)
     } else {
-      if count_words(sentences, gone) <= room { return Cuts { gone, waiting } }
+      if running_time(sentences, gone, pace) <= slot { return Cuts { gone, waiting } }
       next = find_next_optional(sentences, gone, waiting) else return Cuts { gone, waiting }
       if held.has(next) { waiting.push(next) } else { gone.push(next) }
     }
@@ -105,6 +126,13 @@ pub fn find_held(sentences: [Candidate], flagged: [Int]) -> List<Int> {
   held
 }
 
+// The words at her pace, rounded up, plus the clips.
+pub fn running_time(sentences: [Candidate], gone: [Int], pace: Pace) -> Int {
+  claim every slot: Int { (result <= slot) == fits(sentences, gone, slot, pace) }
+
+  timing.seconds_for(count_words(sentences, gone), pace) + count_clip_seconds(sentences, gone)
+}
+
 pub fn count_words(sentences: [Candidate], gone: [Int]) -> Size {
   claim result == words_left(sentences, gone)
 
@@ -114,6 +142,17 @@ pub fn count_words(sentences: [Candidate], gone: [Int]) -> Size {
   }
 
   words
+}
+
+pub fn count_clip_seconds(sentences: [Candidate], gone: [Int]) -> Size {
+  claim result == clip_seconds_left(sentences, gone)
+
+  var seconds: Size = 0
+  for at in 0..sentences.size {
+    if not gone.has(at) { seconds += sentences[at].clip_seconds }
+  }
+
+  seconds
 }
 
 fn find_orphan(sentences: [Candidate], gone: [Int]) -> Int? {

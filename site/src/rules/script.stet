@@ -2,7 +2,9 @@
 import ./bulletin { Bulletin, Sentence }
 import ./cuts
 import ./endings
-import ./timing { Pace, Slot, clock, seconds_for }
+import ./timing { Pace, Slot, clock }
+
+pub const not_timed = "Clip not timed"
 
 // `place` is where an optional sentence stands in the cut order, from 1. `starts_at` is in seconds.
 // A line is waiting if it would have been cut in its turn, but for a flag.
@@ -15,10 +17,12 @@ pub data Line {
   starts_at: Int,
 }
 
+// `seconds` includes `clip_seconds`.
 pub data Script {
   lines: List<Line>,
   order: List<Int>,
   words: Size,
+  clip_seconds: Size,
   seconds: Int,
   uncut_seconds: Int,
 }
@@ -46,20 +50,21 @@ pub fn fit(read: Bulletin, slot: Slot, pace: Pace) -> Script {
   // The time that's shown is the time of the lines that are kept.
   claim result.words
     == result.lines.sum(line => if line.is_cut { 0 } else { line.sentence.cut.words })
-  claim (result.seconds - 1) * pace < result.words * 60 <= result.seconds * pace
+  claim result.clip_seconds
+    == result.lines.sum(line => if line.is_cut { 0 } else { line.sentence.cut.clip_seconds })
+  spec speaking = result.seconds - result.clip_seconds
+  claim (speaking - 1) * pace < result.words * 60 <= speaking * pace
 
   // The cuts are those that cuts.stet chooses for all of the slot, so they stop once it fits.
-  spec chosen =
-    cuts.fit(read.candidates(), timing.words_that_fit(slot, pace), flagged: endings.flagged(read))
+  spec chosen = cuts.fit(read.candidates(), slot, pace, flagged: endings.flagged(read))
   claim every at, line in result.lines {
     line.is_cut == chosen.gone.has(at) and line.is_waiting == chosen.waiting.has(at)
   }
 
   candidates = read.candidates()
-  cuts.Cuts { gone, waiting } =
-    cuts.fit(candidates, timing.words_that_fit(slot, pace), flagged: endings.flagged(read))
+  cuts.Cuts { gone, waiting } = cuts.fit(candidates, slot, pace, flagged: endings.flagged(read))
   order = cuts.cut_order(candidates)
-  var lines = List<Line>(), words_before: Size = 0
+  var lines = List<Line>(), ticks_before = 0
   for position, sentence in read.sentences {
     invariant lines.size == position and every at, line in lines {
       line.sentence == read.sentences[at]
@@ -75,15 +80,43 @@ pub fn fit(read: Bulletin, slot: Slot, pace: Pace) -> Script {
       place,
       is_cut,
       is_waiting: waiting.has(position),
-      starts_at: words_before * 60 / pace,
+      starts_at: ticks_before / pace,
     })
 
-    if not is_cut { words_before += sentence.cut.words }
+    if not is_cut { ticks_before += sentence.cut.ticks(pace) }
   }
 
-  words = cuts.count_words(candidates, gone)
-  uncut_seconds = seconds_for(cuts.count_words(candidates, []), pace)
-  Script { lines, order, words, seconds: seconds_for(words, pace), uncut_seconds }
+  Script {
+    lines,
+    order,
+    words: cuts.count_words(candidates, gone),
+    clip_seconds: cuts.count_clip_seconds(candidates, gone),
+    seconds: cuts.running_time(candidates, gone, pace),
+    uncut_seconds: cuts.running_time(candidates, [], pace),
+  }
+}
+
+pub fn Script.has_untimed_clip(self) -> Bool {
+  @lines.any(line => not line.is_cut and line.sentence.phrases.any(it => it.is_untimed_clip()))
+}
+
+// The page says "Fits" only if this is true.
+pub fn Script.fits(self, slot: Slot) -> Bool { @seconds <= slot and not @has_untimed_clip() }
+
+// A bulletin that's shown as fitting does fit, with every kept clip played in full.
+pub proof fn fits_in_full(read: Bulletin, slot: Slot, pace: Pace) {
+  spec made = fit(read, slot, pace)
+  spec kept = made.lines.filter(line => not line.is_cut)
+  claim if made.fits(slot) {
+    kept.sum(line => line.sentence.cut.words) * 60
+        <= (slot - kept.sum(line => line.sentence.cut.clip_seconds)) * pace
+      and every line in kept {
+        every phrase in line.sentence.phrases {
+          phrase.meaning is not :stray_clip
+            and (if phrase.meaning is :clip(clip) { clip.length is not none })
+        }
+      }
+  }
 }
 
 // The lines that are read. If a story's first sentence is cut, the next one takes its heading.
@@ -119,14 +152,14 @@ pub fn Script.places_needed(self, line: Line) -> List<Int> {
 }
 
 // This line and all that depend on it, however indirectly.
-pub fn Script.cut_with(self, line: Line) -> List<Line> {
+pub fn Script.cut_with(self, line: Line, pace: Pace) -> List<Line> {
   alone = @lines.map(other => cuts.Candidate {
     ..other.sentence.cut,
     words: 1,
     rank: if other.position == line.position { some(1) } else { none },
   })
 
-  cuts.fit(alone, 0).gone.map(at => @lines[at])
+  cuts.fit(alone, 0, pace).gone.map(at => @lines[at])
 }
 
 pub fn Script.as_text(self) -> Text {

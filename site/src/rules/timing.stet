@@ -13,12 +13,6 @@ pub fn seconds_for(words: Size, pace: Pace) -> Int {
   (words * 60).ceil_div(pace)
 }
 
-pub fn words_that_fit(slot: Slot, pace: Pace) -> Size {
-  claim every words: Size { (words <= result) == (words * 60 <= slot * pace) }
-
-  slot * pace / 60
-}
-
 // Returns none for a read that was too quick or too slow to have been a real one.
 pub fn measure_pace(words: Size, elapsed_ms: Int) -> Pace? {
   if elapsed_ms <= 0 { return none }

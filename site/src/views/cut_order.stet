@@ -41,9 +41,20 @@ view Row(line: Line) {
 }
 
 fn describe(line: Line) -> Text {
-  group = desk.fitted.cut_with(line)
-  seconds = F64(60 * group.sum(it => it.sentence.cut.words)) / F64(desk.pace)
+  group = desk.fitted.cut_with(line, desk.pace)
+  seconds = F64(group.sum(it => it.sentence.cut.ticks(desk.pace))) / F64(desk.pace)
   state = if line.is_cut { "Cut" } else if line.is_waiting { "Waiting" } else { "Still in" }
-  others = if group.size > 1 { " for {group.size} sentences" } else { "" }
+  others = if group.size > 1 { " for {count_kinds(group)}" } else { "" }
   "{state} · {seconds.to_fixed(1)} s{others}"
+}
+
+fn count_kinds(group: [Line]) -> Text {
+  clips = group.count(line => line.sentence.is_clip())
+  var parts = List<Text>()
+  if clips < group.size {
+    parts.push((group.size - clips).with_noun("sentence", "sentences"))
+  }
+
+  if clips > 0 { parts.push(clips.with_noun("clip", "clips")) }
+  parts.join(" and ")
 }

@@ -1,5 +1,5 @@
 import test_tabs { BrowserTab, css, role }
-import ../pages { dropped, open_timed }
+import ../pages { dropped, figures, open_timed }
 
 with test_tabs
 
@@ -36,4 +36,20 @@ test "a new order changes what's cut" {
   tab.press("space")
   expect tab.texts(css(".entry span")) == ["Rain is due.", "Fog too."]
   expect dropped(tab) == ["Rain is due.", "Sorry."]
+}
+
+test "clips and sentences share one cut order" {
+  tab = open_timed(
+    "The mayor has resigned.\n[opt 1] [clip 0:18 Reeve]\n[opt 2] Roads are busy.\nRain is due.",
+    "0:23",
+  )
+  expect figures(tab) == ["0:23", "Fits exactly", "10 words, no cuts"]
+  tab.type("Slot", "0:22")
+  expect figures(tab) == ["0:05", "Fits, 0:17 to spare", "10 words, 1 cut from 0:23"]
+  expect tab.texts(css(".entry span")) == ["[clip 0:18 Reeve]", "Roads are busy."]
+  expect tab.texts(css(".entry small")) == ["Cut · 18.0 s", "Still in · 1.5 s"]
+  tab.press_in(css(".order li:last-child button"), "space")
+  tab.press("up")
+  tab.press("space")
+  expect dropped(tab) == ["Roads are busy."] and figures(tab)[0] == "0:22"
 }

@@ -43,6 +43,7 @@ small:not(.danger) { color: var(--muted-foreground) }
 
 .block:hover { opacity: 0.8 }
 .block.optional { background: var(--cut) }
+.block.clip { background-image: repeating-linear-gradient(90deg, #0000 0 3px, #0005 3px 5px) }
 
 .block.cut {
   background: repeating-linear-gradient(135deg, color-mix(in srgb, var(--cut) 25%, transparent) 0 3px, transparent 3px 6px);

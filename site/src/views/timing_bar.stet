@@ -1,16 +1,17 @@
 // How long the bulletin runs, against its slot and at the presenter's pace.
 import ../desk
-import ../rules/script { Line }
+import ../rules/script { Line, not_timed }
 import ../rules/timing { Pace, Slot, clock }
 
 pub view TimingBar() {
   live spare = desk.slot - desk.fitted.seconds
 
-  <section class="timing" aria-label="Timing" class.over={@spare < 0}>
+  <section class="timing" aria-label="Timing" class.over={not desk.fitted.fits(desk.slot)}>
     <div class="estimate">
       <strong id="runs">{clock(desk.fitted.seconds)}</strong>
       <div role="status">
         <b id="verdict">{verdict(@spare)}</b>
+        if @spare < 0 and desk.fitted.has_untimed_clip() { <b>{not_timed}</b> }
         <small id="summary">{summary(@spare)}</small>
       </div>
     </div>
@@ -22,8 +23,11 @@ pub view TimingBar() {
 
 fn verdict(spare: Int) -> Text {
   if desk.fitted.lines.is_empty() { return "Nothing to read yet" }
-  if spare == 0 { return "Fits exactly" }
-  if spare > 0 { "Fits, {clock(spare)} to spare" } else { "Over by {clock(-spare)}" }
+  if desk.fitted.fits(desk.slot) {
+    return if spare == 0 { "Fits exactly" } else { "Fits, {clock(spare)} to spare" }
+  }
+
+  if spare < 0 { "Over by {clock(-spare)}" } else { not_timed }
 }
 
 fn summary(spare: Int) -> Text {
@@ -37,10 +41,10 @@ fn summary(spare: Int) -> Text {
   if waiting > 0 { "{made}, {waiting} waiting" } else { made }
 }
 
-// Each sentence is a block as wide as it is long. Those that were cut are at the end.
+// Each sentence or clip is a block as wide as it is long. Those that were cut are at the end.
 view Timeline() {
-  live room = F64(desk.slot * desk.pace) / 60.0
-  live total = max(@room, F64(desk.fitted.lines.sum(line => line.sentence.cut.words)))
+  live room = F64(desk.slot * desk.pace)
+  live total = max(@room, F64(desk.fitted.lines.sum(line => line.sentence.cut.ticks(desk.pace))))
 
   <div class="timeline" role="img" aria-label="The sentences against a slot of {clock(desk.slot)}">
     <div class="track">
@@ -48,9 +52,10 @@ view Timeline() {
         <div
           class="block"
           role="presentation"
+          class.clip={line.sentence.is_clip()}
           class.optional={line.sentence.cut.is_marked()}
           class.cut={line.is_cut}
-          style.width="{percent(F64(line.sentence.cut.words), @total)}%"
+          style.width="{percent(F64(line.sentence.cut.ticks(desk.pace)), @total)}%"
           data-tip={line.sentence.opening()}
           on.click={desk.show_line(line)}
         >

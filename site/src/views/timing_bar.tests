@@ -1,5 +1,5 @@
 import test_tabs { BrowserTab, css, role }
-import ../pages { dropped, kept, open_tight, open_timed }
+import ../pages { dropped, figures, kept, open_tight, open_timed, paste_over }
 
 with test_tabs
 
@@ -9,8 +9,6 @@ const text = """
   [opt 2] The river is falling. [with 2] Very slowly.
   [opt 1] It peaked at 7pm.
   """
-
-fn figures(tab: BrowserTab) -> List<Text> { tab.texts(css("#runs, #verdict, #summary")) }
 
 test "sentences drop out in order as the slot shrinks, and come back as it grows" {
   tab = open_timed(text, "0:20")
@@ -90,4 +88,42 @@ test "each optional sentence in a chain that ends at a flag is one waiting cut" 
   tab = open_tight("[opt 1] It rained. [opt 2] [with 1] It flooded. [with 2] Ask Mr. Smith.")
   expect waiting(tab) == ["It rained.", "It flooded."] and dropped(tab).is_empty()
   expect figures(tab) == ["0:06", "Over by 0:01", "7 words, 2 cuts waiting"]
+}
+
+fn margin(tab: BrowserTab) -> List<Text> { tab.texts(css(".line .time")) }
+
+test "a clip counts in the running time, the margin and the timeline, whatever the pace" {
+  clip = each("[clip 0:18 Reeve | long overdue]", "[CLIP: 18s Reeve]")
+  tab = open_timed("The mayor has resigned.\n{clip}\nRain is due.", "1:00")
+  expect figures(tab) == ["0:22", "Fits, 0:38 to spare", "7 words, no cuts"]
+  expect margin(tab) == ["0:00", "0:02", "0:20"]
+  tab.type("Pace", "80")
+  expect figures(tab)[0] == "0:24" and margin(tab) == ["0:00", "0:03", "0:21"]
+  expect tab.attribute(css(".block.clip"), "style")?.contains("width: 30%") == true
+}
+
+test "a clip that can't be timed is flagged, and the page doesn't say that the bulletin fits" {
+  clip = each(
+    "\n[clip Reeve]",
+    "\n[clip 0:75 Reeve]",
+    "\n[clip 0:00 Reeve]",
+    " [clip 0:18 Reeve]",
+    "\n[clip 0:18",
+  )
+  tab = open_timed("Rain is due.{clip}", "1:00")
+  expect figures(tab) == ["0:02", "Clip not timed", "3 words, no cuts"]
+  expect tab.texts(css("#open-checks, .problem code")) == ["1", clip.trim()]
+}
+
+test "an overrun is still shown beside a clip that isn't timed, and one that's cut doesn't matter" {
+  tab = open_timed("[clip 0:06]\n[clip Reeve]", "0:05")
+  expect tab.texts(css(".estimate b")) == ["Over by 0:01", "Clip not timed"]
+  paste_over(tab, "[clip 0:05]\n[opt 1] [clip 0:01]\n[with 1] [clip Reeve]")
+  expect tab.texts(css(".estimate b")) == ["Fits exactly"]
+}
+
+test "a word that only starts like a clip is ordinary copy" {
+  tab = open_timed("He took the [clipboard].", "1:00")
+  expect figures(tab) == ["0:02", "Fits, 0:58 to spare", "4 words, no cuts"]
+  expect tab.is_visible("Nothing is in doubt.")
 }
