@@ -5,6 +5,7 @@ import unicode
 import extra/undo { History }
 import ./recognisers/readings { Sense }
 import ./rules/bulletin
+import ./rules/cues { Cued }
 import ./rules/marking
 import ./rules/marks { Answer, Span }
 import ./rules/phrases { Phrase }
@@ -136,6 +137,8 @@ pub fn set_rounding(phrase: Phrase, is_rounded: Bool) {
 }
 
 pub fn answer_stop(at: Size, answer: Answer) { mark(marking.answer_stop(@read, at, answer)) }
+
+pub fn cut_clip_too(pair: Cued) { mark(marking.cut_clip_too(@read, pair)) }
 
 pub fn set_optional(line: Line, is_optional: Bool) {
   mark(marking.set_optional(@read, line.position, is_optional))

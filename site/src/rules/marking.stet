@@ -2,6 +2,7 @@
 // None of them touches her words.
 import ../recognisers/readings { Sense }
 import ./bulletin { Bulletin }
+import ./cues { Cued }
 import ./cuts { Candidate, cut_order }
 import ./marks { Answer, Mark, Rank }
 import ./phrases { Phrase }
@@ -36,6 +37,13 @@ pub fn set_dependency(read: Bulletin, sentence: Int, needed: Int, depends: Bool)
   var candidates = read.candidates()
   candidates[sentence].needs.retain(at => at != needed)
   if depends { candidates[sentence].needs.push(needed) }
+  write_cuts(read, candidates, cut_order(candidates))
+}
+
+pub fn cut_clip_too(read: Bulletin, pair: Cued) -> Text {
+  var candidates = read.candidates()
+  more = cues.lacking(candidates, pair)
+  candidates[pair.clip].needs.append(more)
   write_cuts(read, candidates, cut_order(candidates))
 }
 

@@ -4,13 +4,15 @@ import ../recognisers/abbreviations
 import ../recognisers/cursor { Cursor, Vocabulary, is_capitalised }
 import ../recognisers/dates { Month }
 import ./bulletin { Bulletin, Sentence }
+import ./cues { Cued }
 import ./endings
 import ./marks { Answer, Kind, Mark, Span }
 import ./phrases { Phrase }
 import ./stops
 
 // `span` is in the copy. A doubtful stop has `answer_at`, which is in the text without its marks.
-pub data Problem { span: Span, written: Text, advice: Text, answer_at: Size? = none }
+// A cue that could be cut without its clip has `cued`.
+pub data Problem { span: Span, written: Text, advice: Text, answer_at: Size? = none, cued: Cued? = none }
 
 const not_names = Vocabulary("""
   monday tuesday wednesday thursday friday saturday sunday north south east west council police
@@ -49,8 +51,9 @@ spec fn is_fully_listed(read: Bulletin, at: Int, problems: [Problem]) -> Bool {
 
 pub fn find(read: Bulletin) -> List<Problem> {
   claim every at in 0..read.sentences.size { is_fully_listed(read, at, result) }
+  claim every pair in cues.at_risk(read) { any problem in result { problem.cued == pair } }
 
-  var problems = List<Problem>()
+  var problems = cues.at_risk(read).map(pair => cue_problem(read, pair))
   for at, mark in read.marked.marks {
     advice = advice_on_mark(read, mark) else continue
     problems.push(Problem { span: read.marked.spans[at], written: mark.kind.written(), advice })
@@ -136,6 +139,16 @@ fn stop_problem(read: Bulletin, sentence: Sentence, doubt: stops.Doubt) -> Probl
   advice = "Does the sentence end at this {doubt.kind.label}, or go on with "
     + "“{next[..min(next.size, 3)].join(" ")}”? It isn't cut until you say."
   Problem { ..problem_at(read, phrase_span else doubt.span, advice), answer_at: end }
+}
+
+fn cue_problem(read: Bulletin, pair: Cued) -> Problem {
+  (cue, clip) = (read.sentences[pair.cue], read.sentences[pair.clip])
+  Problem {
+    span: read.marked.in_copy(cue.span),
+    written: cue.opening(),
+    advice: "A cut would take this cue and leave {clip.opening()}. The cue isn't cut until the clip goes with it.",
+    cued: pair,
+  }
 }
 
 fn problem_at(read: Bulletin, span: Span, advice: Str) -> Problem {

@@ -1,5 +1,6 @@
 // A bulletin that's been cut to fit its slot, and timed.
 import ./bulletin { Bulletin, Sentence }
+import ./cues
 import ./cuts
 import ./endings
 import ./timing { Pace, Slot, clock }
@@ -42,6 +43,13 @@ pub fn fit(read: Bulletin, slot: Slot, pace: Pace) -> Script {
   // No sentence is cut while a stop in it, or its end, is in doubt.
   claim every at, line in result.lines { not line.is_cut or endings.in_doubt(read, at).is_empty() }
 
+  // No clip is played after its cue has been cut.
+  claim every cue, above in result.lines {
+    every clip, below in result.lines {
+      if cues.is_cue(read.sentences, cue, clip) and above.is_cut { below.is_cut }
+    }
+  }
+
   // The script is shown as overrunning only once every optional sentence has gone or is waiting.
   claim result.seconds <= slot or every line in result.lines {
     line.is_cut or line.is_waiting or line.sentence.cut.rank is none
@@ -56,13 +64,13 @@ pub fn fit(read: Bulletin, slot: Slot, pace: Pace) -> Script {
   claim (speaking - 1) * pace < result.words * 60 <= speaking * pace
 
   // The cuts are those that cuts.stet chooses for all of the slot, so they stop once it fits.
-  spec chosen = cuts.fit(read.candidates(), slot, pace, flagged: endings.flagged(read))
+  spec chosen = cuts.fit(read.candidates(), slot, pace, flagged: flagged(read))
   claim every at, line in result.lines {
     line.is_cut == chosen.gone.has(at) and line.is_waiting == chosen.waiting.has(at)
   }
 
   candidates = read.candidates()
-  cuts.Cuts { gone, waiting } = cuts.fit(candidates, slot, pace, flagged: endings.flagged(read))
+  cuts.Cuts { gone, waiting } = cuts.fit(candidates, slot, pace, flagged: flagged(read))
   order = cuts.cut_order(candidates)
   var lines = List<Line>(), ticks_before = 0
   for position, sentence in read.sentences {
@@ -94,6 +102,11 @@ pub fn fit(read: Bulletin, slot: Slot, pace: Pace) -> Script {
     seconds: cuts.running_time(candidates, gone, pace),
     uncut_seconds: cuts.running_time(candidates, [], pace),
   }
+}
+
+// The sentences whose cuts have to wait for the producer.
+fn flagged(read: Bulletin) -> List<Int> {
+  endings.flagged(read) + cues.at_risk(read).map(pair => pair.cue)
 }
 
 pub fn Script.has_untimed_clip(self) -> Bool {

@@ -14,8 +14,9 @@ import ./names { StationList }
 
 pub data Piece { span: Span, meaning: Meaning }
 
-// The first sentence of a story has that story's heading, which may be empty.
-pub data Split { span: Span, pieces: List<Piece>, heading: Text? }
+// The first sentence of a story has that story's heading, which may be empty. A blank line begins
+// a story too, and then `follows_heading` is false.
+pub data Split { span: Span, pieces: List<Piece>, heading: Text?, follows_heading: Bool }
 
 pub spec fn names_are_from_list(pieces: [Piece], text: Str, list: StationList) -> Bool {
   every piece in pieces {
@@ -28,6 +29,7 @@ pub fn split(marked: Marked, list: StationList) -> List<Split> {
 
   ends = marked.marks.map(mark => mark.at).filter(at => marked.has_answer(at, :ends_here))
   var cursor = Cursor { text: marked.text }, sentences = List<Split>(), heading: Text? = ""
+  var follows_heading = false
   loop {
     gap = cursor.eat_while(is_blank)
     if cursor.is_done() { return sentences }
@@ -35,12 +37,14 @@ pub fn split(marked: Marked, list: StationList) -> List<Split> {
     if line_breaks > 1 and heading is none { heading = "" }
     if (line_breaks > 0 or gap.size == cursor.at) and sees_heading(cursor) {
       heading = eat_heading(edit cursor)
+      follows_heading = true
       continue
     }
 
     start = cursor.at
     pieces = eat_sentence(edit cursor, ends.first_where(at => at > start), marked, list)
-    sentences.push(Split { span: Span { start, end: cursor.at }, pieces, heading: heading.take() })
+    sentences.push(Split { span: Span { start, end: cursor.at }, pieces, heading: heading.take(), follows_heading })
+    follows_heading = false
   }
 }
 

@@ -1,6 +1,7 @@
 // The doubtful readings and other problems, gathered in one list.
 import icons { Icon }
 import ../desk
+import ../rules/cues { Cued }
 import ../rules/marks { Answer }
 import ../rules/phrases { Phrase }
 import ./phrase_card { Choices }
@@ -27,6 +28,7 @@ pub view Checks() {
           // With a key, a double click can't answer the flag that moves up to this place.
           <Answers key={stop} at={stop} written={problem.written}/>
         }
+        if problem.cued is some(pair) { <CueAnswer key={pair.clip} pair={pair}/> }
       </div>
     }
 
@@ -43,6 +45,12 @@ view Answers(at: Size, written: Str) {
     for answer in Answer.all {
       <button class="small" on.click={desk.answer_stop(at, answer)}>{answer.label}</button>
     }
+  </div>
+}
+
+view CueAnswer(pair: Cued) {
+  <div class="answers">
+    <button class="small" on.click={desk.cut_clip_too(pair)}>"Cut the clip too"</button>
   </div>
 }
 

@@ -1,5 +1,7 @@
-import test_tabs { BrowserTab, css }
-import ../pages { choice, dropped, kept, open_tight, open_timed, open_with, paste_over, phrase }
+import test_tabs { BrowserTab, css, wait }
+import ../pages {
+  choice, dropped, figures, kept, open_tight, open_timed, open_with, paste_over, phrase,
+}
 
 with test_tabs
 
@@ -135,4 +137,42 @@ test "an editor's word stands in the script with its figure, and is listed" {
   expect tab.texts(css("#open-checks, .problem code")) == ["1", "£5 [million]"]
   tab.click(phrase("£5 [million]"))
   expect tab.texts(css("#found")) == ["£5 [million]"]
+}
+
+test "a cue waits until its clip is cut too, and that can be undone" {
+  text = "Rain is due. [opt 1] Jo Li reports.\n\n[clip 0:20 Li]"
+  tab = open_timed(text, "1:00")
+  expect tab.texts(css("#open-checks, .problem code")) == ["1", "Jo Li reports."]
+  tab.type("Slot", "0:10")
+  expect figures(tab) == ["0:23", "Over by 0:13", "6 words, 1 cut waiting"]
+  tab.click("Cut the clip too")
+  expect tab.value("News copy") == text.replace("[clip", "[with 1] [clip")
+  expect kept(tab) == ["Rain is due."] and runs(tab) == "0:02"
+  expect tab.texts(css(".entry small")) == ["Cut · 21.5 s for 1 sentence and 1 clip"]
+  tab.click("Undo")
+  expect tab.is_visible("Cut the clip too") and dropped(tab).is_empty() and runs(tab) == "0:23"
+}
+
+test "a sentence above a heading is no cue, and a cue may depend on its clip" {
+  tab = open_timed("Rain is due. [opt 1] Jo Li reports.\n# Sport\n[clip 0:20 Li]", "0:10")
+  expect dropped(tab) == ["Jo Li reports."] and runs(tab) == "0:22"
+  expect tab.is_visible("Nothing is in doubt.")
+  paste_over(tab, "Rain is due. [with 1] Jo Li reports.\n\n[opt 1] [clip 0:20 Li]")
+  expect kept(tab) == ["Rain is due."] and tab.count(css(".line.cut")) == 2
+  expect tab.is_visible("Nothing is in doubt.")
+}
+
+test "a cut that would take a cue waits for each of its clips, and a double click marks only one" {
+  tab = open_timed(
+    "Rain is due. [opt 1] The mayor has resigned. [with 1] Jo Li reports.\n[clip 0:20 Li]\n[clip 0:05 Reeve]",
+    "0:10",
+  )
+  expect runs(tab) == "0:30" and tab.texts(css("#open-checks")) == ["2"]
+  tab.double_click(css(".problem:first-of-type .answers button"))
+  expect runs(tab) == "0:30" and tab.texts(css("#open-checks")) == ["1"]
+  wait(1s)
+  tab.click("Cut the clip too")
+  expect kept(tab) == ["Rain is due."] and runs(tab) == "0:02"
+  tab.reload()
+  expect kept(tab) == ["Rain is due."] and runs(tab) == "0:02"
 }
