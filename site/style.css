@@ -10,6 +10,7 @@
   --doubt: light-dark(#844a00, #f6c567);
   --doubt-wash: light-dark(#fdeec8, #463512);
   --cut: light-dark(#a8436c, #f09cbd);
+  --clip: light-dark(#2b52ad, #9dbaff);
   --over: light-dark(#bd281c, #ff8b7e);
   --found: light-dark(#bfeaee, #17505a);
   --paper: light-dark(#fffdf8, #201e1b);

@@ -17,7 +17,7 @@ view Page() {
       <button class="ghost" aria-label="Station list" on.click={station_dialog.open()}>
         <Icon name={icons.book_a}/><span class="wide-only">"Station list"</span>
       </button>
-      <button class="on-air" disabled={desk.fitted.words == 0} on.click={@is_reading = true}>
+      <button class="on-air" disabled={desk.fitted.is_silent()} on.click={@is_reading = true}>
         <Icon name={icons.play}/>"Read through"
       </button>
     </header>

@@ -1,4 +1,4 @@
-import test_tabs { css, open_tab }
+import test_tabs { css, open_tab, role }
 import ./pages { kept, open_timed, open_with, phrase }
 
 with test_tabs
@@ -47,6 +47,28 @@ test "everyday figures find their originals, and their words are timed" {
     expect tab.texts(css("#found")) == [original]
     tab.press("escape")
   }
+}
+
+test "a clip is shown as it was typed, and clicking it finds its original" {
+  clip = "[clip 0:10 Okafor at Cley, 1984. Pt 2 | by 5m]"
+  tab = open_timed("Dr Li told us\n{clip}", "1:00")
+  expect kept(tab) == ["Doctor Li told us", "CLIP 0:10 Okafor at Cley, 1984. Pt 2 OUT: by 5m"]
+  expect tab.texts(css("#runs, #summary")) == ["0:12", "4 words, no cuts"]
+  expect tab.is_visible("Nothing is in doubt.") and not tab.is_visible("Add Okafor to the list")
+  tab.click(css(".paper .clip-block"))
+  expect tab.texts(css("#found")) == [clip] and tab.texts(css(".tone-clip")) == [clip]
+}
+
+test "a clip's scissors make it optional, and its cue can depend on it" {
+  tab = open_timed("Rain is due. Jo Li reports.\n[clip 0:20 Li]\nFog too.", "0:10")
+  tab.click("Cut marks for clip 1")
+  tab.click(role(:menuitemcheckbox, "Optional"))
+  expect kept(tab) == ["Rain is due.", "Jo Li reports.", "Fog too."]
+  tab.click("Cut marks for sentence 2")
+  tab.click(role(:menuitemcheckbox, "1. [clip 0:20 Li]"))
+  expect kept(tab) == ["Rain is due.", "Fog too."]
+  tab.click("Find sentence 3 in the copy")
+  expect tab.texts(css("#found")) == ["Fog too."]
 }
 
 test "an empty bulletin says what to do" {

@@ -1,5 +1,6 @@
 // Recognises a recorded clip, as in "[clip 0:18 Reeve | long overdue]".
 import unicode
+import ../rules/timing { clock }
 import ./cursor { Cursor, has_words, is_blank, is_hyphen, is_letter, is_line_break, is_space }
 import ./recognising { Found }
 
@@ -8,6 +9,15 @@ pub type Length = Int where 1 <= it <= 3600
 
 // With no valid length, all that comes before the bar is taken as the name.
 pub data Clip { length: Length?, name: Text = "", out_words: Text = "" }
+
+pub fn Clip.shown_length(self) -> Text { clock(@length else return "(not timed)") }
+
+// As it's copied for the presenter.
+pub fn Clip.as_text(self) -> Text {
+  name = if @name.is_empty() { "" } else { " {@name}" }
+  out_words = if @out_words.is_empty() { "" } else { ", OUT: {@out_words}" }
+  "[CLIP {@shown_length()}{name}{out_words}]"
+}
 
 // Reads "0:18" or "18s".
 pub fn read_length(typed: Str) -> Length? {

@@ -8,15 +8,19 @@ import ./timing { Pace, Slot, clock }
 pub const not_timed = "Clip not timed"
 
 // `place` is where an optional sentence stands in the cut order, from 1. `starts_at` is in seconds.
-// A line is waiting if it would have been cut in its turn, but for a flag.
+// A line is waiting if it would have been cut in its turn, but for a flag. Sentences and clips
+// are numbered separately, from 1.
 pub data Line {
   key position: Int,
+  number: Int,
   sentence: Sentence,
   place: Int?,
   is_cut: Bool,
   is_waiting: Bool,
   starts_at: Int,
 }
+
+pub fn Line.label(self) -> Text { "{if @sentence.is_clip() { "clip" } else { "sentence" }} {@number}" }
 
 // `seconds` includes `clip_seconds`.
 pub data Script {
@@ -72,7 +76,7 @@ pub fn fit(read: Bulletin, slot: Slot, pace: Pace) -> Script {
   candidates = read.candidates()
   cuts.Cuts { gone, waiting } = cuts.fit(candidates, slot, pace, flagged: flagged(read))
   order = cuts.cut_order(candidates)
-  var lines = List<Line>(), ticks_before = 0
+  var lines = List<Line>(), ticks_before = 0, clips_before = 0
   for position, sentence in read.sentences {
     invariant lines.size == position and every at, line in lines {
       line.sentence == read.sentences[at]
@@ -84,6 +88,7 @@ pub fn fit(read: Bulletin, slot: Slot, pace: Pace) -> Script {
     place = order.find(position).map(at => at + 1)
     lines.push(Line {
       position,
+      number: 1 + if sentence.is_clip() { clips_before } else { position - clips_before },
       sentence,
       place,
       is_cut,
@@ -91,6 +96,7 @@ pub fn fit(read: Bulletin, slot: Slot, pace: Pace) -> Script {
       starts_at: ticks_before / pace,
     })
 
+    if sentence.is_clip() { clips_before += 1 }
     if not is_cut { ticks_before += sentence.cut.ticks(pace) }
   }
 
@@ -108,6 +114,8 @@ pub fn fit(read: Bulletin, slot: Slot, pace: Pace) -> Script {
 fn flagged(read: Bulletin) -> List<Int> {
   endings.flagged(read) + cues.at_risk(read).map(pair => pair.cue)
 }
+
+pub fn Script.is_silent(self) -> Bool { @seconds == 0 and not @has_untimed_clip() }
 
 pub fn Script.has_untimed_clip(self) -> Bool {
   @lines.any(line => not line.is_cut and line.sentence.phrases.any(it => it.is_untimed_clip()))
@@ -182,6 +190,7 @@ pub fn Script.as_text(self) -> Text {
       text.add(if heading.is_empty() { "\n" } else { "\n[{heading}]\n" })
     }
 
+    if line.sentence.clip() is some(clip) { text.add(clip.as_text()) }
     for phrase in line.sentence.phrases {
       text.add(phrase.spoken)
       if phrase.guide() is some(guide) { text.add(" ({guide.entry.sounds_like})") }
@@ -190,5 +199,6 @@ pub fn Script.as_text(self) -> Text {
     text.add("\n")
   }
 
-  "{text.trim_start()}\n[Runs {clock(@seconds)}]\n"
+  warning = if @has_untimed_clip() { " [{not_timed}]" } else { "" }
+  "{text.trim_start()}\n[Runs {clock(@seconds)}]{warning}\n"
 }

@@ -41,6 +41,7 @@ textarea::selection { background: color-mix(in srgb, var(--primary) 25%, transpa
 .tone-mark { color: var(--cut) }
 .tone-spelled { color: var(--spelled) }
 .tone-name { color: var(--name) }
+.tone-clip { color: var(--clip); background: color-mix(in srgb, var(--clip) 10%, transparent) }
 .tone-doubt { color: var(--doubt); background: var(--doubt-wash) }
 .tone-unreadable { color: var(--over); text-decoration: underline wavy }
 

@@ -12,7 +12,7 @@ pub view CutMenu(line: Line) {
   <menus.Menu
     class="ghost small cut-tag"
     class.marked={not @tag.is_empty()}
-    aria-label="Cut marks for sentence {line.position + 1}"
+    aria-label="Cut marks for {line.label()}"
     placement={floating.Placement { align: :end }}
   >
     view label() {

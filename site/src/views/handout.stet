@@ -2,6 +2,7 @@
 import icons
 import widgets/toasts
 import ../desk
+import ../rules/script { not_timed }
 import ../rules/timing { clock }
 import ./reading_script { ReadingScript }
 import ./tool { Tool }
@@ -19,7 +20,7 @@ action copy_script() {
 }
 
 pub view HandoutTools() {
-  live is_empty = desk.fitted.words == 0
+  live is_empty = desk.fitted.is_silent()
 
   <div class="tools">
     <Tool
@@ -42,6 +43,7 @@ pub view Printout() {
   <article class="printout">
     <p>
       "Runs {clock(desk.fitted.seconds)} at {desk.pace} words a minute, in a slot of {clock(desk.slot)}."
+      if desk.fitted.has_untimed_clip() { " " <b>{not_timed}</b> "." }
       if desk.open_checks > 0 { " {desk.open_checks} still to check." }
     </p>
     <ReadingScript script={desk.fitted}/>

@@ -54,6 +54,9 @@ pub view PhraseCard(phrase: Phrase, on.close) {
         :inserted => <p>
           "The word in brackets is taken as the editor's, so this is left as written."
         </p>
+        :stray_clip => <p>
+          "A clip needs a line to itself and a closing bracket, so this is left as written."
+        </p>
         else => <p>"This figure can't be read with certainty, so it's left as written."</p>
       }
     </div>

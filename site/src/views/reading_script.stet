@@ -1,4 +1,5 @@
 import ../rules/script { Script }
+import ./clip_block { ClipBlock }
 import ./words { Words }
 
 // Only what's to be read, for the prompter and for paper. `current` is a sentence's position.
@@ -8,10 +9,14 @@ pub view ReadingScript(script: Script, current: Int? = none) {
       if line.sentence.heading is some(heading) { <h3>{heading}</h3> }
       is_current = current == line.position
       <p id={if is_current { some("current-line") } else { none }}>
-        for at, phrase in line.sentence.phrases key at {
-          <span class.unchecked={phrase.is_unsettled() or phrase.meaning is :unreadable}>
-            <Words phrase={phrase}/>
-          </span>
+        if line.sentence.clip() is some(clip) {
+          <ClipBlock clip={clip}/>
+        } else {
+          for at, phrase in line.sentence.phrases key at {
+            <span class.unchecked={phrase.is_unsettled() or phrase.meaning is :unreadable | :stray_clip}>
+              <Words phrase={phrase}/>
+            </span>
+          }
         }
       </p>
     }

@@ -48,6 +48,9 @@ h3 {
 .cut p,
 .cut .phrase { color: var(--muted-foreground) }
 .cut p { font-size: 1rem; text-decoration: line-through color-mix(in srgb, var(--cut) 70%, transparent) }
+.cut .clip { opacity: 0.65; text-decoration: inherit }
+
+.clip { display: block; width: 100%; font: inherit; text-align: start }
 
 .waiting { background: color-mix(in srgb, var(--doubt-wash) 60%, transparent) }
 .held { grid-column: 2 / -1; margin-top: -0.5rem; color: var(--doubt); font-size: 0.75rem }

@@ -6,6 +6,7 @@ import ../rules/phrases { Phrase }
 import ../rules/script { Line }
 import ../rules/timing { clock }
 import ../sample
+import ./clip_block { ClipBlock }
 import ./cut_menu { CutMenu }
 import ./handout { HandoutTools }
 import ./phrase_card { PhraseCard }
@@ -14,7 +15,7 @@ import ./words { Words }
 var wants_card = false
 
 live open_phrase = if @wants_card {
-  desk.read.phrases().first_where(it => it.span == desk.found)
+  desk.read.phrases().first_where(it => it.span == desk.found and it.meaning is not :clip(_))
 } else {
   none
 }
@@ -79,7 +80,7 @@ view ScriptLine(line: Line) {
   >
     <button
       class="plain time"
-      aria-label="Find sentence {line.position + 1} in the copy"
+      aria-label="Find {line.label()} in the copy"
       on.click={find_words(line.sentence.span)}
     >
       if line.is_cut { "cut" } else { {clock(line.starts_at)} }
@@ -89,6 +90,8 @@ view ScriptLine(line: Line) {
         if phrase.meaning is :plain {
           // From the keyboard, the time beside the sentence finds these words.
           <span role="presentation" on.click={find_words(phrase.span)}>{phrase.spoken}</span>
+        } else if phrase.meaning is :clip(clip) {
+          <button class="plain clip" on.click={find_words(phrase.span)}><ClipBlock clip={clip}/></button>
         } else {
           <PhraseButton phrase={phrase}/>
         }

@@ -42,6 +42,7 @@ small:not(.danger) { color: var(--muted-foreground) }
 }
 
 .block:hover { opacity: 0.8 }
+.block.clip { background: var(--clip) }
 .block.optional { background: var(--cut) }
 .block.clip { background-image: repeating-linear-gradient(90deg, #0000 0 3px, #0005 3px 5px) }
 

@@ -1,0 +1,11 @@
+import icons { Icon }
+import ../recognisers/clips { Clip }
+
+// A clip, drawn so that it can't be mistaken for words to read.
+pub view ClipBlock(clip: Clip) {
+  <span class="clip-block" class.untimed={clip.length is none}>
+    <b><Icon name={icons.audio_lines}/>"CLIP {clip.shown_length()}"</b>
+    if not clip.name.is_empty() { " " <span class="name">{clip.name}</span> }
+    if not clip.out_words.is_empty() { " " <span class="out"><b>"OUT:"</b> " {clip.out_words}"</span> }
+  </span>
+}
