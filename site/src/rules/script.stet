@@ -155,13 +155,16 @@ pub fn Script.on_air(self) -> List<Line> {
   kept
 }
 
-// The position of the sentence that's being read once this many words have been.
-pub fn Script.position_after(self, words: Int) -> Int? {
-  var read = 0
+// The line that's on air, and the time until it ends, rounded up.
+pub data Marker { position: Int, seconds_left: Int }
+
+pub fn Script.marker_at(self, elapsed_ms: Int, pace: Pace) -> Marker? {
+  var ticks = 0
   for line in @lines {
     if line.is_cut { continue }
-    read += line.sentence.cut.words
-    if read > words { return line.position }
+    ticks += line.sentence.cut.ticks(pace)
+    seconds_left = (ticks * 1000 - elapsed_ms * pace).ceil_div(1000 * pace)
+    if seconds_left > 0 { return Marker { position: line.position, seconds_left } }
   }
 
   none

@@ -17,4 +17,5 @@
 .untimed { color: var(--over) }
 .clip-block > b { display: flex; gap: 0.4em; align-items: center; letter-spacing: 0.04em }
 .name { font-weight: 600 }
+.left { margin-left: auto; color: var(--foreground); font-variant-numeric: tabular-nums }
 .out { flex-basis: 100% }

@@ -2,6 +2,7 @@
 import icons { Icon }
 import widgets/dialog
 import ../desk
+import ../rules/script { Script, not_timed }
 import ../rules/timing { Pace, clock }
 import ./reading_script { ReadingScript }
 
@@ -17,11 +18,8 @@ pub view Prompter(on.close) {
   var started = Clock.monotonic()
   var elapsed_ms = 0
 
-  live current = if @stage is :reading {
-    @script.position_after(@elapsed_ms * @pace / 60_000)
-  } else {
-    none
-  }
+  live marker = if @stage is :reading { @script.marker_at(@elapsed_ms, @pace) } else { none }
+  live current = @marker?.position
 
   task tick {
     run while @stage is :reading
@@ -67,7 +65,7 @@ pub view Prompter(on.close) {
           "The marker in the margin keeps to {@pace} words a minute. Press Finish on your last word."
         </p>
         :finished => <Outcome
-          words={@script.words}
+          script={@script}
           elapsed_ms={@elapsed_ms}
           on.use={
             desk.set_pace(value)
@@ -76,7 +74,7 @@ pub view Prompter(on.close) {
         />
       }
     </div>
-    <div class="text" tabindex="0"><ReadingScript script={@script} current={@current}/></div>
+    <div class="text" tabindex="0"><ReadingScript script={@script} marker={@marker}/></div>
   </dialog.Dialog>
 }
 
@@ -94,10 +92,14 @@ fn briefing() -> Text {
   "Press Start and read aloud. You still have {desk.open_checks.with_noun("thing", "things")} to check."
 }
 
-view Outcome(words: Size, elapsed_ms: Int, on.use: Pace) {
-  took = "{words.with_noun("word", "words")} in {clock(elapsed_ms / 1000)}"
+view Outcome(script: Script, elapsed_ms: Int, on.use: Pace) {
+  clips = if script.clip_seconds > 0 { ", less {clock(script.clip_seconds)} of clips," } else { "" }
+  took = "{script.words.with_noun("word", "words")} in {clock(elapsed_ms / 1000)}{clips}"
 
-  if timing.measure_pace(words, elapsed_ms) is some(measured) {
+  if script.has_untimed_clip() {
+    <p>"{not_timed}, so your pace can't be measured."</p>
+  } else if timing.measure_pace(script.words, elapsed_ms - 1000 * script.clip_seconds)
+      is some(measured) {
     <p>"{took} is {measured} words a minute."</p>
     <button class="small" on.click={on.use(measured)}>"Use this pace"</button>
   } else {

@@ -49,3 +49,41 @@ test "a read that's cut short gives no pace, and one that's abandoned is forgott
   tab.click("Read through")
   expect tab.texts(role(:timer)) == ["0:00 of 0:06"] and tab.value("Pace") == "120"
 }
+
+fn start_with_clip(clip: Str) -> BrowserTab {
+  text = "The mayor has resigned.\n{clip}\nHeavy rain is due across the county tonight."
+  tab = open_timed(text, "1:00")
+  tab.click("Read through")
+  tab.click("Start")
+  tab
+}
+
+test "the marker rests on a clip and counts it down, and the pace leaves it out" {
+  tab = start_with_clip("[clip 0:10 Reeve]")
+  var now = 0
+  for (at, marked) in [
+    (1950, "The mayor has resigned."),
+    (2050, "CLIP 0:10 Reeve 10 seconds left"),
+    (5050, "CLIP 0:10 Reeve 7 seconds left"),
+    (11950, "CLIP 0:10 Reeve 1 second left"),
+    (12150, "Heavy rain is due across the county tonight."),
+  ] {
+    wait(Duration.from_ms(at - now))
+    now = at
+    expect tab.texts(css("#current-line")) == [marked]
+  }
+
+  expect tab.texts(css("dialog .clip-block")) == ["CLIP 0:10 Reeve"]
+  wait(Duration.from_ms(14000 - now))
+  tab.click("Finish")
+  expect tab.is_visible("12 words in 0:14, less 0:10 of clips, is 180 words a minute.")
+  tab.click("Use this pace")
+  expect tab.value("Pace") == "180"
+}
+
+test "no pace is offered with an untimed clip, or for a read that's shorter than the clips" {
+  tab = start_with_clip(each("[clip Reeve]", "[clip 0:10 Reeve", "[clip 0:10 Reeve]"))
+  wait(4s)
+  tab.click("Finish")
+  expect not tab.is_visible("Use this pace")
+}

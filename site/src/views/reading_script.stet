@@ -1,16 +1,16 @@
-import ../rules/script { Script }
+import ../rules/script { Marker, Script }
 import ./clip_block { ClipBlock }
 import ./words { Words }
 
-// Only what's to be read, for the prompter and for paper. `current` is a sentence's position.
-pub view ReadingScript(script: Script, current: Int? = none) {
+// Only what's to be read, for the prompter and for paper.
+pub view ReadingScript(script: Script, marker: Marker? = none) {
   <div class="reading">
     for line in script.on_air() {
       if line.sentence.heading is some(heading) { <h3>{heading}</h3> }
-      is_current = current == line.position
+      is_current = marker?.position == line.position
       <p id={if is_current { some("current-line") } else { none }}>
         if line.sentence.clip() is some(clip) {
-          <ClipBlock clip={clip}/>
+          <ClipBlock clip={clip} seconds_left={if is_current { marker?.seconds_left } else { none }}/>
         } else {
           for at, phrase in line.sentence.phrases key at {
             <span class.unchecked={phrase.is_unsettled() or phrase.meaning is :unreadable | :stray_clip}>
