@@ -1,7 +1,7 @@
 // Recognises a recorded clip, as in "[clip 0:18 Reeve | long overdue]".
 import unicode
 import ../rules/timing { clock }
-import ./cursor { Cursor, has_words, is_blank, is_hyphen, is_letter, is_line_break, is_space }
+import ./cursor { Cursor, is_blank, is_hyphen, is_letter, is_line_break, is_space }
 import ./recognising { Found }
 
 // In seconds.
@@ -12,11 +12,16 @@ pub data Clip { length: Length?, name: Text = "", out_words: Text = "" }
 
 pub fn Clip.shown_length(self) -> Text { clock(@length else return "(not timed)") }
 
+// As it's typed in the copy.
+pub fn Clip.written(self) -> Text { "[clip {@parts(" | ")}]" }
+
 // As it's copied for the presenter.
-pub fn Clip.as_text(self) -> Text {
+pub fn Clip.as_text(self) -> Text { "[CLIP {@parts(", OUT: ")}]" }
+
+fn Clip.parts(self, before_out_words: Str) -> Text {
   name = if @name.is_empty() { "" } else { " {@name}" }
-  out_words = if @out_words.is_empty() { "" } else { ", OUT: {@out_words}" }
-  "[CLIP {@shown_length()}{name}{out_words}]"
+  out_words = if @out_words.is_empty() { "" } else { before_out_words + @out_words }
+  @shown_length() + name + out_words
 }
 
 // Reads "0:18" or "18s".
@@ -46,14 +51,46 @@ pub fn find(start: Cursor) -> Found? {
     return Found { end: ahead.at, meaning: :clip(read_parts(start.text[inside_at..ahead.at - 1])) }
   }
 
-  // The stop of "[clip 0:18]." is no sentence by itself.
-  if not has_words(rest_of_line) { ahead.at += rest_of_line.size }
   Found { end: unicode.split_suffix_where(ahead.before(), is_space).0.size, meaning: :stray_clip }
 }
 
 pub fn sees_clip(here: Cursor) -> Bool {
   var ahead = here
   eat_opening(edit ahead)
+}
+
+// A line that ends in a space, with clips straight below, is only interrupted. It goes on after
+// them, so that adding a clip to "Norwich won. It was 3-0." doesn't make a range of the score.
+pub fn resumes_at(line_end: Cursor) -> Size? {
+  if not line_end.before().ends_with(" ") { return none }
+  var ahead = line_end, resumed: Size? = none
+  ahead.eat_char()
+  while eat_clip_line(edit ahead) { resumed = ahead.at }
+  resumed
+}
+
+// The end of the line that resumes here.
+pub fn broke_off_at(line_start: Cursor) -> Size? {
+  var above = line_start.before()
+  while above.next_back() is not none {
+    line_end = Cursor { text: line_start.text, at: above.size }
+    above = unicode.split_suffix_where(above, c => not is_line_break(c)).0
+    var line = Cursor { text: line_start.text, at: above.size }
+    if eat_clip_line(edit line) { continue }
+    return if resumes_at(line_end) == line_start.at { line_end.at } else { none }
+  }
+
+  none
+}
+
+fn eat_clip_line(edit cursor: Cursor) -> Bool {
+  cursor.eat_while(is_space)
+  found = find(cursor) else return false
+  if found.meaning is :stray_clip { return false }
+  cursor.at = found.end
+  cursor.eat_while(is_space)
+  cursor.eat_char()
+  true
 }
 
 // "[clipboard]" and "[clip-on]" are ordinary copy.

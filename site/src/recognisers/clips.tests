@@ -52,8 +52,14 @@ test "nothing in a clip is spoken, counted, doubted, pronounced or offered for t
 }
 
 test "a clip ends the sentence before it with no doubt, and none goes on past it" {
-  text = "[opt 1] He told the\n" + each("", "[with 1] ") + "[clip 0:10]\npolice so."
-  expect spoken(text) == "He told the |  | police so." and to_check(text).is_empty()
+  mark = each("", "[with 1] ")
+  text = "[opt 1] He told the\n{mark}[clip 0:10]\npolice so."
+  expect spoken(text) == "He told the |  | police so."
+
+  // The only flag is the one on the cue of an unmarked clip.
+  found = problems.find(read(text))
+  expect found.size == (if mark.is_empty() { 1 } else { 0 })
+    and found.all(it => it.cued is not none)
 }
 
 test "an answer can't join a clip to words, or part it" {
@@ -68,7 +74,7 @@ test "a clip that shares its line or isn't closed is left as written, uncounted 
     ("Rain is due. [clip 0:18 Li]", "Rain is due. | [clip 0:18 Li]", "[clip 0:18 Li]"),
     ("[clip 0:18 Li] Rain is due.", "[clip 0:18 Li] | Rain is due.", "[clip 0:18 Li]"),
     ("Rain [clip 0:18 Li] is due.", "Rain [clip 0:18 Li] is due.", "[clip 0:18 Li]"),
-    ("[clip 0:18 Li].\nRain is due.", "[clip 0:18 Li]. | Rain is due.", "[clip 0:18 Li]."),
+    ("[clip 0:18 Li].\nRain is due.", "[clip 0:18 Li]. | Rain is due.", "[clip 0:18 Li]"),
     (
       "[clip 0:18 Li | 5m \nRain is due.",
       "[clip 0:18 Li | 5m | Rain is due.",

@@ -1,6 +1,9 @@
 // A place in the copy, and the small steps that the recognisers take from it. A recogniser works
 // on its own cursor, so one that gives up has changed nothing.
 import unicode
+import ./clips
+
+const hint_reach = 120
 
 pub data Cursor { text: Str, at: Size = 0 }
 
@@ -102,11 +105,22 @@ pub fn Cursor.word_after(self) -> Text {
   ahead.eat_word()
 }
 
-// The copy nearby on the same line, for a recogniser that needs a hint of the subject.
-pub fn Cursor.nearby(self) -> Text {
-  (start, end) = (@before().last_bytes(120), @rest().first_bytes(120))
-  unicode.split_suffix_where(start, c => not is_line_break(c)).1
-    + unicode.split_prefix_where(end, c => not is_line_break(c)).0
+// The copy nearby on the same line, for a recogniser that needs a hint of the subject. A line that
+// clips interrupt is still one line.
+pub fn Cursor.nearby(self) -> Text { @line_before(hint_reach) + @line_after(hint_reach) }
+
+fn Cursor.line_before(self, reach: Size) -> Text {
+  (above, line) = unicode.split_suffix_where(@before().last_bytes(reach), c => not is_line_break(c))
+  if above.is_empty() { return line }
+  at = clips.broke_off_at(Cursor { text: @text, at: @at - line.size }) else return line
+  Cursor { text: @text, at }.line_before(reach - line.size) + line
+}
+
+fn Cursor.line_after(self, reach: Size) -> Text {
+  (line, below) = unicode.split_prefix_where(@rest().first_bytes(reach), c => not is_line_break(c))
+  if below.is_empty() { return line }
+  at = clips.resumes_at(Cursor { text: @text, at: @at + line.size }) else return line
+  line + Cursor { text: @text, at }.line_after(reach - line.size)
 }
 
 pub fn starts_with(text: Str, test: fn(Char) -> Bool) -> Bool {

@@ -2,14 +2,16 @@ import ./bulletin { Bulletin }
 import ./names { Entry, StationList }
 import ./problems
 
-pub fn read(text: Str) -> Bulletin {
-  bulletin.read(text, StationList([
+pub fn station_list() -> StationList {
+  StationList([
     Entry { name: "Cley", sounds_like: "KLY" },
     Entry { name: "Neill", sounds_like: "NEEL" },
     Entry { name: "St John", sounds_like: "SIN-jun" },
     Entry { name: "St John Ambulance", sounds_like: "sunt-JON AM-byuh-luns" },
-  ]))
+  ])
 }
+
+pub fn read(text: Str) -> Bulletin { bulletin.read(text, station_list()) }
 
 // The sentences as they're spoken, with a bar between each two.
 pub fn spoken(text: Str) -> Text { read(text).sentences.map(it => it.spoken()).join(" | ") }

@@ -149,6 +149,13 @@ pub fn Marked.in_copy(self, span: Span) -> Span {
   }
 }
 
+// Finds a position of the copy in the text. One that's inside a mark is where that mark is.
+pub fn Marked.in_text(self, at: Size) -> Size {
+  marks_before = @spans.partition_point(span => span.start < at)
+  if marks_before == 0 { return at }
+  @marks[marks_before - 1].at + max(at - @spans[marks_before - 1].end, 0)
+}
+
 fn Marked.shifted(self, at: Size, marks_before: Int) -> Size {
   if marks_before == 0 { return at }
   @spans[marks_before - 1].end + (at - @marks[marks_before - 1].at)

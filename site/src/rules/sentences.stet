@@ -81,16 +81,21 @@ fn eat_sentence(
     start = cursor.at
     if clips.find(cursor) is some(clip) {
       // She may have said where a stray clip ends, but a proper one is never parted.
-      cursor.at = if clip.meaning is :stray_clip {
+      end = if clip.meaning is :stray_clip {
         min(clip.end, limit else clip.end)
       } else {
         clip.end
       }
 
-      pieces.push(Piece { span: Span { start, end: cursor.at }, meaning: clip.meaning })
+      cursor.at = end
+      pieces.push(Piece { span: Span { start, end }, meaning: clip.meaning })
 
       // A stray that comes after some words stays in their sentence.
       if has_words(cursor.text[sentence_start..start]) { continue }
+
+      // The stop of "[clip 0:18]." is no sentence by itself.
+      cursor.eat_while(is_stop)
+      add_plain(edit pieces, Span { start: end, end: cursor.at })
       break
     }
 
