@@ -3,12 +3,14 @@ import json { Json }
 import storage
 import unicode
 import extra/undo { History }
+import ./recognisers/clips { Clip }
 import ./recognisers/readings { Sense }
 import ./rules/bulletin
 import ./rules/cues { Cued }
 import ./rules/marking
 import ./rules/marks { Answer, Span }
 import ./rules/phrases { Phrase }
+import ./rules/placing
 import ./rules/problems as checking
 import ./rules/script { Line }
 import ./rules/timing { Pace, Slot }
@@ -96,6 +98,15 @@ pub fn start_with(new_text: Str) {
 
 pub fn restore_last() {
   if @copies.last_text != @text { start_with(copy @copies.last_text) }
+}
+
+// Returns false if a clip there would change the words.
+pub fn add_clip(caret: Size, clip: Clip) -> Bool {
+  placed = placing.add_clip(@read, station.list, caret, clip) else return false
+  @history.record(@copies)
+  replace_words(Copies { text: placed.copy_text })
+  edit_at(placed.span.end)
+  true
 }
 
 pub fn undo() {

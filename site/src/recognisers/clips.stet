@@ -37,6 +37,16 @@ pub fn read_length(typed: Str) -> Length? {
   Length.of(minutes * 60 + seconds)
 }
 
+// This is none if the parts couldn't be read back from the copy.
+pub fn from_parts(length: Length, name: Str, out_words: Str) -> Clip? {
+  if name.has('|') or (name + out_words).chars.any(c => c is '[' | ']') { return none }
+  Clip { length, name: tidied(name), out_words: tidied(out_words) }
+}
+
+fn tidied(typed: Str) -> Text {
+  unicode.trim(unicode.split_where(typed, is_line_break).join(" "))
+}
+
 // A clip that isn't closed, or isn't alone on its line, is a stray. One that isn't closed has no
 // end of its own, so it takes the rest of the line.
 pub fn find(start: Cursor) -> Found? {

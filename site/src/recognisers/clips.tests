@@ -107,3 +107,12 @@ test "other words in brackets are ordinary copy" {
     "He took the " + each("[clipboard]", "[clips]", "[clip-on]", "[clip’s end]", "[a clip]") + "."
   expect spoken(text) == text and to_check(text).is_empty()
 }
+
+test "any parts that are accepted read back from the copy" (
+  length: Length,
+  name: Text,
+  out_words: Text,
+) {
+  clip = from_parts(length, name, out_words) else return
+  expect clips_in(clip.written()) == [clip]
+}

@@ -4,10 +4,12 @@ import widgets/toasts
 import ../desk
 import ../rules/highlighting { Tone }
 import ../rules/marks { Span }
+import ./clip_dialog { ClipDialog }
 import ./marks_help { MarksHelp }
 import ./tool { Tool }
 
 pub view CopyPane() {
+  var is_adding_clip = false
   live tones = highlighting.tones(desk.text, desk.read)
 
   <section class="pane" aria-labelledby="copy-title">
@@ -15,6 +17,7 @@ pub view CopyPane() {
       <h2 id="copy-title">"Copy"</h2>
       <MarksHelp/>
       <div class="tools">
+        <Tool label="Add clip" icon={icons.audio_lines} on.click={@is_adding_clip = true}/>
         <Tool label="Undo" icon={icons.undo_2} disabled={not desk.can_undo} on.click={desk.undo()}/>
         <Tool label="Redo" icon={icons.redo_2} disabled={not desk.can_redo} on.click={desk.redo()}/>
         <Tool
@@ -57,6 +60,9 @@ pub view CopyPane() {
         ></textarea>
       </div>
     </div>
+
+    // If another tab changes the copy, the dialog starts again and finds the caret afresh.
+    if @is_adding_clip { <ClipDialog key={desk.text} on.close={@is_adding_clip = false}/> }
   </section>
 }
 
