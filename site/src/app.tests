@@ -75,11 +75,15 @@ test "an empty bulletin says what to do" {
   expect open_with("").is_visible("The script will appear here as you type.")
 }
 
-test "the sample opens with one cut made and three readings to check" {
+test "the sample opens with a clip, one cut made and three readings to check" {
   tab = open_tab("/")
   expect tab.texts(css(".line.cut > p"))
     == ["It's the third drop in a row, according to Doctor Okafor."]
   expect tab.texts(css(".context code")) == ["140m", "1200", "2019"]
+  expect tab.texts(css(".paper .clip-block")) == ["CLIP 0:10 Reeve OUT: not a day too soon"]
+  expect tab.texts(css("#open-checks")) == ["3"]
+  tab.click("Marks")
+  expect tab.is_visible("[clip 0:18 Reeve | long overdue]")
 }
 
 test "no run of clicks and keys breaks the page" {

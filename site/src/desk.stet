@@ -42,7 +42,7 @@ fn Draft.set_copies(edit self, take copies: Copies) {
 
 live saved = storage.slot(
   "bulletin",
-  Draft { text: sample.bulletin, slot: 50, pace: 175 },
+  Draft { text: sample.bulletin, slot: 60, pace: 175 },
   on.outside_change: forget_history(),
 )
 

@@ -60,7 +60,7 @@ test "a new bulletin is blank, and the old one is an undo away" {
     and tab.is_focused("News copy")
     and tab.is_disabled("New bulletin")
   tab.click("Load the sample")
-  expect kept(tab).size == 10
+  expect kept(tab).size == 11
   tab.click("Undo")
   tab.click("Undo")
   expect kept(tab) == ["Rain."]

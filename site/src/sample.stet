@@ -4,6 +4,7 @@ import ./rules/names { Entry }
 pub const bulletin = """
   # Coast
   A new sea wall at Happisburgh will cost £2,487,300[round], with work starting on 8 Mar. The cliff there has retreated 140m since 1998[year]. [opt 2] Cllr Siobhán Reeve says 1200 residents signed a petition for it. [with 2] She called the decision “long overdue”.
+  [with 2] [clip 0:10 Reeve | not a day too soon]
 
   # Roads
   The A47 is shut near Costessey until 6.30pm, after a lorry shed 12,000 jars of mustard. [opt 3] Drivers face delays of 20-30 mins.
