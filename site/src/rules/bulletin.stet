@@ -13,7 +13,13 @@ const last_rank = 1000
 
 // Spans are in `Bulletin.marked.text`. The first sentence of a story has that story's heading.
 // A clip is timed and cut as a sentence is, so it's one here, with the clip as its only phrase.
-pub data Sentence { span: Span, heading: Text?, follows_heading: Bool, phrases: List<Phrase>, cut: Candidate }
+pub data Sentence {
+  span: Span,
+  heading: Text?,
+  follows_heading: Bool,
+  phrases: List<Phrase>,
+  cut: Candidate,
+}
 
 pub data Bulletin { marked: Marked, sentences: List<Sentence> }
 

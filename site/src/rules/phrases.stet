@@ -1,7 +1,8 @@
 // Turns the pieces of a sentence into what the presenter says, following the producer's marks.
 import unicode
 import ../recognisers/cursor {
-  Cursor, Vocabulary, is_closer, is_letter, is_letter_or_digit, is_line_break, is_space, starts_with,
+  Cursor, Vocabulary, is_closer, is_letter, is_letter_or_digit, is_line_break, is_space,
+  starts_with,
 }
 import ../recognisers/figures { counting_words, large_numbers, would_merge_at_and }
 import ../recognisers/readings { Reading, Readings, Sense }

@@ -12,7 +12,13 @@ import ./stops
 
 // `span` is in the copy. A doubtful stop has `answer_at`, which is in the text without its marks.
 // A cue that could be cut without its clip has `cued`.
-pub data Problem { span: Span, written: Text, advice: Text, answer_at: Size? = none, cued: Cued? = none }
+pub data Problem {
+  span: Span,
+  written: Text,
+  advice: Text,
+  answer_at: Size? = none,
+  cued: Cued? = none,
+}
 
 const not_names = Vocabulary("""
   monday tuesday wednesday thursday friday saturday sunday north south east west council police
@@ -51,7 +57,9 @@ spec fn is_fully_listed(read: Bulletin, at: Int, problems: [Problem]) -> Bool {
 
 pub fn find(read: Bulletin) -> List<Problem> {
   claim every at in 0..read.sentences.size { is_fully_listed(read, at, result) }
-  claim every pair in cues.at_risk(read) { any problem in result { problem.cued == pair } }
+  claim every pair in cues.at_risk(read) {
+    any problem in result { problem.cued == pair }
+  }
 
   var problems = cues.at_risk(read).map(pair => cue_problem(read, pair))
   for at, mark in read.marked.marks {

@@ -20,7 +20,9 @@ pub data Line {
   starts_at: Int,
 }
 
-pub fn Line.label(self) -> Text { "{if @sentence.is_clip() { "clip" } else { "sentence" }} {@number}" }
+pub fn Line.label(self) -> Text {
+  "{if @sentence.is_clip() { "clip" } else { "sentence" }} {@number}"
+}
 
 // `seconds` includes `clip_seconds`.
 pub data Script {

@@ -43,7 +43,13 @@ pub fn split(marked: Marked, list: StationList) -> List<Split> {
 
     start = cursor.at
     pieces = eat_sentence(edit cursor, ends.first_where(at => at > start), marked, list)
-    sentences.push(Split { span: Span { start, end: cursor.at }, pieces, heading: heading.take(), follows_heading })
+    sentences.push(Split {
+      span: Span { start, end: cursor.at },
+      pieces,
+      heading: heading.take(),
+      follows_heading,
+    })
+
     follows_heading = false
   }
 }
@@ -81,11 +87,7 @@ fn eat_sentence(
     start = cursor.at
     if clips.find(cursor) is some(clip) {
       // She may have said where a stray clip ends, but a proper one is never parted.
-      end = if clip.meaning is :stray_clip {
-        min(clip.end, limit else clip.end)
-      } else {
-        clip.end
-      }
+      end = if clip.meaning is :stray_clip { min(clip.end, limit else clip.end) } else { clip.end }
 
       cursor.at = end
       pieces.push(Piece { span: Span { start, end }, meaning: clip.meaning })

@@ -62,7 +62,9 @@ pub view CopyPane() {
     </div>
 
     // If another tab changes the copy, the dialog starts again and finds the caret afresh.
-    if @is_adding_clip { <ClipDialog key={desk.text} on.close={@is_adding_clip = false}/> }
+    if @is_adding_clip {
+      <ClipDialog key={desk.text} on.close={@is_adding_clip = false}/>
+    }
   </section>
 }
 

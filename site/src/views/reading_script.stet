@@ -10,10 +10,15 @@ pub view ReadingScript(script: Script, marker: Marker? = none) {
       is_current = marker?.position == line.position
       <p id={if is_current { some("current-line") } else { none }}>
         if line.sentence.clip() is some(clip) {
-          <ClipBlock clip={clip} seconds_left={if is_current { marker?.seconds_left } else { none }}/>
+          <ClipBlock
+            clip={clip}
+            seconds_left={if is_current { marker?.seconds_left } else { none }}
+          />
         } else {
           for at, phrase in line.sentence.phrases key at {
-            <span class.unchecked={phrase.is_unsettled() or phrase.meaning is :unreadable | :stray_clip}>
+            <span
+              class.unchecked={phrase.is_unsettled() or phrase.meaning is :unreadable | :stray_clip}
+            >
               <Words phrase={phrase}/>
             </span>
           }

@@ -91,7 +91,9 @@ view ScriptLine(line: Line) {
           // From the keyboard, the time beside the sentence finds these words.
           <span role="presentation" on.click={find_words(phrase.span)}>{phrase.spoken}</span>
         } else if phrase.meaning is :clip(clip) {
-          <button class="plain clip" on.click={find_words(phrase.span)}><ClipBlock clip={clip}/></button>
+          <button class="plain clip" on.click={find_words(phrase.span)}>
+            <ClipBlock clip={clip}/>
+          </button>
         } else {
           <PhraseButton phrase={phrase}/>
         }
