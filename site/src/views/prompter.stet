@@ -62,7 +62,7 @@ pub view Prompter(on.close) {
       match @stage {
         :ready => <p>{briefing()}</p>
         :reading => <p>
-          "The marker in the margin keeps to {@pace} words a minute. Press Finish on your last word."
+          "The marker in the margin keeps to {@pace} words a minute. Press Finish {finish_at(@script)}."
         </p>
         :finished => <Outcome
           script={@script}
@@ -82,6 +82,12 @@ table button_label(stage: Stage) -> Str {
   :ready    => "Start"
   :reading  => "Finish"
   :finished => "Start again"
+}
+
+// Every clip's time is taken off the read, so one that comes last has to play out too.
+fn finish_at(script: Script) -> Text {
+  last = script.lines.last_where(line => not line.is_cut)
+  if last?.sentence.is_clip() == true { "when the last clip ends" } else { "on your last word" }
 }
 
 fn briefing() -> Text {

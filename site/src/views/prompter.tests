@@ -87,3 +87,11 @@ test "no pace is offered with an untimed clip, or for a read that's shorter than
   tab.click("Finish")
   expect not tab.is_visible("Use this pace")
 }
+
+test "a read that ends with a clip is finished when that ends" {
+  (mark, moment) = each(("", "when the last clip ends."), ("[opt] ", "on your last word."))
+  tab = open_timed("Rain is due.\n{mark}[clip 0:10]", "0:05")
+  tab.click("Read through")
+  tab.click("Start")
+  expect tab.texts(css("dialog .notice"))[0].ends_with("Press Finish {moment}")
+}
