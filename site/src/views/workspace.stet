@@ -11,7 +11,7 @@ import ./unlisted { Unlisted }
 const narrow = "(max-width: 1000px)"
 
 const layout = [
-  Pane { label: "Copy", size: 380, least: 300 },
+  Pane { label: "Copy", size: 380, least: 330 },
   Pane { label: "Script", least: 380 },
   Pane { label: "Decisions", size: 340, least: 260, collapses: true },
 ]
