@@ -32,7 +32,9 @@ pub fn Sentence.clip(self) -> Clip? {
 }
 
 // Whether it's a clip and no more, even a stray one.
-pub fn Sentence.is_clip(self) -> Bool { @cut.words == 0 and @phrases.any(it => it.is_clip()) }
+pub fn Sentence.is_clip(self) -> Bool {
+  @clip() is not none or (@cut.words == 0 and @phrases.any(it => it.is_clip()))
+}
 
 fn Sentence.count_words(self) -> Size {
   phrases.count_words(@phrases.map(it => if it.is_clip() { " " } else { it.spoken[..] }).join(""))

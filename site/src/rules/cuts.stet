@@ -32,6 +32,17 @@ spec fn is_orphan(sentence: Candidate, gone: [Int]) -> Bool {
   any needed in sentence.needs { gone.has(needed) }
 }
 
+// Whatever depends on one that has gone has gone too, and only an optional one goes by itself.
+pub spec fn follows_marks(sentences: [Candidate], gone: [Int]) -> Bool {
+  every at, sentence in sentences {
+    if is_orphan(sentence, gone) {
+      gone.has(at)
+    } else {
+      not gone.has(at) or sentence.rank is not none
+    }
+  }
+}
+
 // Of two with the same rank, the later goes first, as news is cut from the bottom.
 spec fn is_next_in_order(sentences: [Candidate], gone: [Int], held: [Int], at: Int) -> Bool {
   rank = sentences.get(at)?.rank else return false
@@ -69,6 +80,8 @@ pub fn fit(sentences: [Candidate], slot: Size, pace: Pace, flagged: [Int] = []) 
   claim every at in result.gone {
     (sentences[at].rank is not none or not sentences[at].needs.is_empty()) and not flagged.has(at)
   }
+
+  claim follows_marks(sentences, result.gone)
 
   // Nothing is cut from a bulletin that fits, and nothing in it waits.
   claim if fits(sentences, [], slot, pace) { result == Cuts {} }
@@ -108,6 +121,7 @@ pub fn fit(sentences: [Candidate], slot: Size, pace: Pace, flagged: [Int] = []) 
 // The flagged sentences, and all that they depend on, however long the chain.
 pub fn find_held(sentences: [Candidate], flagged: [Int]) -> List<Int> {
   claim every at in flagged { result.has(at) }
+  claim every at in result { 0 <= at < sentences.size }
   claim every at in result {
     every needed in sentences[at].needs { result.has(needed) }
   }
@@ -124,6 +138,23 @@ pub fn find_held(sentences: [Candidate], flagged: [Int]) -> List<Int> {
   }
 
   held
+}
+
+// Cutting anything that a sentence depends on takes it too, however long the chain.
+pub proof fn chain_goes(sentences: [Candidate], gone: [Int], first: Int, chain: [Int], step: Int) {
+  require follows_marks(sentences, gone)
+  require every at in chain { 0 <= at < sentences.size }
+  require every place, at in chain {
+    at == first or any earlier in chain[..place] { sentences[earlier].needs.has(at) }
+  }
+
+  require 0 <= step < chain.size and gone.has(chain[step])
+  decreases step
+  claim gone.has(first)
+
+  if chain[..step].find_where(at => sentences[at].needs.has(chain[step])) is some(earlier) {
+    chain_goes(sentences, gone, first, chain, earlier)
+  }
 }
 
 // The words at her pace, rounded up, plus the clips.
@@ -156,6 +187,11 @@ pub fn count_clip_seconds(sentences: [Candidate], gone: [Int]) -> Size {
 }
 
 fn find_orphan(sentences: [Candidate], gone: [Int]) -> Int? {
+  claim match result {
+    some(at) => not gone.has(at) and is_orphan(sentences[at], gone)
+    none => every at, sentence in sentences { gone.has(at) or not is_orphan(sentence, gone) }
+  }
+
   for at, sentence in sentences {
     if sentence.needs.any(needed => gone.has(needed)) and not gone.has(at) { return at }
   }

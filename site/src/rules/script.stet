@@ -69,6 +69,9 @@ pub fn fit(read: Bulletin, slot: Slot, pace: Pace) -> Script {
   spec speaking = result.seconds - result.clip_seconds
   claim (speaking - 1) * pace < result.words * 60 <= speaking * pace
 
+  // A bulletin that's shown as fitting does fit, with every kept clip played in full.
+  claim if result.fits(slot) { result.words * 60 <= (slot - result.clip_seconds) * pace }
+
   // The cuts are those that cuts.stet chooses for all of the slot, so they stop once it fits.
   spec chosen = cuts.fit(read.candidates(), slot, pace, flagged: flagged(read))
   claim every at, line in result.lines {
@@ -114,6 +117,16 @@ pub fn fit(read: Bulletin, slot: Slot, pace: Pace) -> Script {
 
 // The sentences whose cuts have to wait for the producer.
 fn flagged(read: Bulletin) -> List<Int> {
+  claim every at in 0..read.sentences.size {
+    result.has(at) or endings.in_doubt(read, at).is_empty()
+  }
+
+  claim every pair: cues.Cued {
+    if cues.is_cue(read.sentences, pair.cue, pair.clip) {
+      result.has(pair.cue) or cues.go_together(read.candidates(), pair)
+    }
+  }
+
   endings.flagged(read) + cues.at_risk(read).map(pair => pair.cue)
 }
 
@@ -124,22 +137,16 @@ pub fn Script.has_untimed_clip(self) -> Bool {
 }
 
 // The page says "Fits" only if this is true.
-pub fn Script.fits(self, slot: Slot) -> Bool { @seconds <= slot and not @has_untimed_clip() }
-
-// A bulletin that's shown as fitting does fit, with every kept clip played in full.
-pub proof fn fits_in_full(read: Bulletin, slot: Slot, pace: Pace) {
-  spec made = fit(read, slot, pace)
-  spec kept = made.lines.filter(line => not line.is_cut)
-  claim if made.fits(slot) {
-    kept.sum(line => line.sentence.cut.words) * 60
-        <= (slot - kept.sum(line => line.sentence.cut.clip_seconds)) * pace
-      and every line in kept {
-        every phrase in line.sentence.phrases {
-          phrase.meaning is not :stray_clip
-            and (if phrase.meaning is :clip(clip) { clip.length is not none })
-        }
+pub fn Script.fits(self, slot: Slot) -> Bool {
+  claim result
+    == (@seconds <= slot and every line in @lines {
+      line.is_cut or every phrase in line.sentence.phrases {
+        phrase.meaning is not :stray_clip
+          and (if phrase.meaning is :clip(clip) { clip.length is not none })
       }
-  }
+    })
+
+  @seconds <= slot and not @has_untimed_clip()
 }
 
 // The lines that are read. If a story's first sentence is cut, the next one takes its heading.

@@ -86,8 +86,8 @@ table button_label(stage: Stage) -> Str {
 
 // Every clip's time is taken off the read, so one that comes last has to play out too.
 fn finish_at(script: Script) -> Text {
-  last = script.lines.last_where(line => not line.is_cut)
-  if last?.sentence.is_clip() == true { "when the last clip ends" } else { "on your last word" }
+  ends_with_clip = script.on_air().last() is some(last) and last.sentence.is_clip()
+  if ends_with_clip { "when the last clip ends" } else { "on your last word" }
 }
 
 fn briefing() -> Text {
