@@ -116,3 +116,23 @@ test "any parts that are accepted read back from the copy" (
   clip = from_parts(length, name, out_words) else return
   expect clips_in(clip.written()) == [clip]
 }
+
+const scraps: List<Text> = [
+  "[clip 5s Li]", "\n[clip 5s Li]\n", "\n[clip 5s Li]\n", "[clip 5s", "]", "[", "Rain", "fell", "é",
+  "£5", "Dr.", "St", "John", "1,23", " ", ".", "\n", "\u{2028}", "# ", "-", "[opt 1] ", "[with 1] ",
+  "[goes-on]", "[ends-here]", " [million]",
+]
+
+type Scrap = Int where 0 <= it < 25
+
+test "in any copy, each clip is timed by itself or else flagged, and none is lost" (
+  picks: List<Scrap>,
+) {
+  text = picks.map(at => scraps[at]).join("")
+  drawn = read(text)
+  flagged = problems.find(drawn).count(it => it.advice.starts_with("This clip isn't timed"))
+  timed = drawn.sentences.filter(it => it.cut.clip_seconds > 0)
+  expect timed.size + flagged == text.count("[clip")
+  expect timed.all(it => it.phrases.size == 1 and it.cut.clip_seconds == 5 and it.cut.words == 0)
+  expect timed.size >= text.lines().count(line => line == "[clip 5s Li]")
+}
