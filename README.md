@@ -2,8 +2,8 @@
 
 A web page that turns news copy into a radio presenter's script. Figures and abbreviations are
 spelled as they're spoken, in British English. Names get the station's pronunciations, and optional
-sentences drop out until the bulletin fits its slot. There's no server: the bulletin and the list
-are kept in your browser.
+sentences and clips drop out until the bulletin fits its slot. There's no server: the bulletin and
+the list are kept in your browser.
 
 It's written in Stet, whose pages are experimental. It has been tried only in Chromium.
 
@@ -19,10 +19,13 @@ It's written in Stet, whose pages are experimental. It has been tried only in Ch
 - An unknown abbreviation can end a sentence with no flag.
 - Goes on doesn't join a figure across a line break: `£5`, a new line and `Million` is read as "five
   pounds Million".
+- Add clip refuses, and says why, in the rare places where a line break would change the words, as
+  before a sentence that starts with `-5` or `# 1`, or after `Dr.[place][ends-here]`.
 
 ## Using it
 
-1. Type or paste the copy, and set the **slot** and the presenter's **pace**.
+1. Type or paste the copy, and set the **slot** and the presenter's **pace**. Type in any recorded
+   clips, or press **Add clip**.
 2. Click any phrase in the script to find its original, choose another reading or round a figure.
    Doubtful ones, such as `1984` or `5m`, wait under **To check** with both readings.
 3. Press the scissors beside a sentence to make it optional, or dependent on one that is. Drag the
@@ -39,11 +42,11 @@ Each decision is written into the copy as a mark, so it moves with its words. Yo
 
 | Mark | Where | Meaning |
 |-|-|-|
-| `[opt 1]` | before a sentence | Optional. The lowest number goes first, a bare `[opt]` goes last, and of a tie the later sentence goes first. The page renumbers them from 1. |
-| `[with 1]` | before a sentence | Cut whenever the nearest `[opt 1]` above is, or failing that the first below. |
+| `[opt 1]` | before a sentence or clip | Optional. The lowest number goes first, a bare `[opt]` goes last, and of a tie the later sentence goes first. The page renumbers them from 1. |
+| `[with 1]` | before a sentence or clip | Cut whenever the nearest `[opt 1]` above is, or failing that the first below. |
 | `[round]` | after a count, price or measure | Two significant digits, with "nearly" or "just over". Not for a range, a negative figure or one that's already hedged. |
 | `[year]`, `[number]`, `[score]`… | after a phrase | Which reading to use. |
-| `[ends-here]`, `[goes-on]` | after a stop, or a line's last word | Whether the sentence ends there. None goes on past a blank line or into a heading. |
+| `[ends-here]`, `[goes-on]` | after a stop, or a line's last word | Whether the sentence ends there. None goes on past a blank line, or into a heading or a clip. |
 | `# Weather` | at the start of a line | A story's heading, which isn't read out. |
 | `[clip 0:18 Reeve \| long overdue]` | on a line of its own, after any cut marks | A recorded clip: its length, its name and its out words. See Clips. |
 
@@ -63,12 +66,16 @@ Each part of "twenty-four" or "B-B-C" counts as a word.
   a clip is spoken, counted, doubted or pronounced, though a mark in one is ignored and flagged. It
   ends the sentence before it, and none goes on past it. `[clipboard]` and `[clip-on]` are copy.
 - **Add clip** puts one after the sentence at the caret, or after the heading if the caret is in
-  one. It changes no word or decision, and can be undone.
+  one. It changes no word or decision, and can be undone. Its name and out words can't have square
+  brackets, nor its name a bar. When it parts a line it leaves a space at the break, and a line that
+  ends in a space above a clip still gives hints to the words below it. So the `3-0` of
+  `Norwich won. It was 3-0.` stays a score.
 - **Clip not timed.** A clip with no valid length is flagged. One that shares its line with anything
   else, or has no closing bracket, is left as written and flagged, and in that last case it runs to
   the end of its line. None of them takes any time. While the script keeps one, the page never says
   "Fits", the clipboard and printout say **Clip not timed** too, and no pace is measured. One that's
-  typed inside a sentence is part of that sentence, and stays or goes with it.
+  typed after some of a sentence's words is part of that sentence, and stays or goes with it. One on
+  a heading's line ends the heading.
 - **Cuts.** A clip is optional or dependent just as a sentence is, in the same cut order. It goes
   whole or not at all, and cutting it leaves its cue.
 - **Cues.** A clip's cue is the nearest sentence above it, unless a heading comes between. If some
@@ -76,7 +83,7 @@ Each part of "twenty-four" or "B-B-C" counts as a word.
   if the clip is earlier in the order. Each such clip has its own flag, with **Cut the clip too**.
 - **On air** a clip is a block with its three parts, and is copied as
   `[CLIP 0:18 Reeve, OUT: long overdue]`. The prompter's marker rests on it and counts it down, and
-  a measured pace leaves out its time.
+  a measured pace leaves out its time. If a clip comes last, press Finish when it ends.
 
 ## How some figures are read
 
@@ -159,11 +166,13 @@ without a panic, is only tested, and so is all that the page draws, copies, prin
 - Proved: a sentence is optional just when there's an `[opt]` at its start, and depends on just
   those that a `[with]` there names. One that's neither is never cut, and none is kept without one
   that it depends on. None is cut while a stop in it, or its end, has been found to be in doubt and
-  has no answer. A cut waits only if it would take such a sentence, through a chain of any length. A
-  sentence goes only if it has lost one that it depends on, or if it's the next in priority order
-  that needn't wait and the bulletin is still too long. The script overruns only when every optional
-  sentence has gone or is waiting. The lines that go to the prompter, the printout and the clipboard
-  are just those that were kept, in order, and the running time comes from their word counts.
+  has no answer. A cut waits only if it would take such a sentence or a flagged cue, through a chain
+  of any length. A sentence goes only if it has lost one that it depends on, or if it's the next in
+  priority order that needn't wait and the bulletin is still too long. The script overruns only when
+  every optional sentence has gone or is waiting. The lines that go to the prompter, the printout
+  and the clipboard are just those that were kept, in order, and the running time comes from their
+  word counts and their clips' lengths. All this is proved of clips too, but a stop in one is never
+  in doubt.
 - Only tested: finding the marks in the copy, telling them from an editor's words, where sentences
   begin and end, and counting their words. `rules/losses.tests` builds copy from known sentences,
   and compares the final text with a plain model of the marks. It's also only tested that a cut
@@ -202,6 +211,23 @@ mark before them. **Goes on** keeps it whole, and an abbreviation that's spelled
 stop, as in "six P-M Monday". A reading that you chose stays, unless the answer parts its phrase:
 the halves of `Jan. 20` are read afresh, and a mark that no longer suits is flagged. An editor's
 word that now suits is taken as a mark.
+
+**No clip is played after its cue has been cut.**
+
+- Proved: if a sentence is cut, so is every clip whose cue it is. Each cue that's held back for a
+  clip is listed under To check.
+- Only tested: telling clips, sentences and headings apart in the copy, that a cue is flagged only
+  when some cut would leave its clip, and that Cut the clip too settles its flag and changes nothing
+  else. `rules/cues.tests` compares drawn bulletins with a plain model that tries every cut.
+
+**A bulletin that's shown as fitting does fit, with every kept clip played in full.**
+
+- Proved: a script counts as fitting only if its kept words can be read at the pace in the time
+  that its kept clips leave, and it keeps no clip that was found to be untimed. Each of those is
+  listed under To check.
+- Only tested: finding the clips, reading their lengths, the margin's times and the prompter.
+- Checked on every call: Add clip reads the new copy, and changes nothing unless each sentence is
+  spoken as before. That it's placed rightly and keeps the cut marks is only tested.
 
 **Pronunciations of names come only from the station's list, and are never invented.**
 
