@@ -30,7 +30,8 @@ It's written in Stet, whose pages are experimental. It has been tried only in Ch
    Doubtful ones, such as `1984` or `5m`, wait under **To check** with both readings.
 3. Press the scissors beside a sentence to make it optional, or dependent on one that is. Drag the
    **cut order** to say which goes first. If a stop in it is flagged, its cut waits until you
-   answer **Ends here** or **Goes on** under To check.
+   answer **Ends here** or **Goes on** under To check. Tick **Use spare time** to get back earlier
+   cuts that a long one has left room for.
 4. Keep names in the **station list**, which can be imported and exported as CSV. It starts with
    eight samples. An import says which pronunciations it replaced, and offers to put them back.
 5. Copy or print the script, or **read through** it on the prompter, which can measure your pace.
@@ -84,6 +85,24 @@ Each part of "twenty-four" or "B-B-C" counts as a word.
 - **On air** a clip is a block with its three parts, and is copied as
   `[CLIP 0:18 Reeve, OUT: long overdue]`. The prompter's marker rests on it and counts it down, and
   a measured pace leaves out its time. If a clip comes last, press Finish when it ends.
+
+## Spare time
+
+**Use spare time** is off at first, and is remembered after a reload and for a new bulletin. It
+changes nothing in the copy, so Undo leaves it alone.
+
+- Cuts are first made as they are without it. If the bulletin then fits, each is tried once, the
+  last one made first, and is put back if the bulletin still fits, even exactly. One that's too long
+  is passed over, and nothing else is cut to make room. Waiting cuts still show as waiting.
+- **A cut** is an optional sentence or clip whose turn came, with all that depends on it. It comes
+  back whole or not at all, so an optional sentence that went with another isn't tried by itself.
+- **Nothing comes back without all that it depends on.** So a sentence marked `[with 1] [with 2]`
+  stays out while either cut stands, and the other cut can come back without it. A clip marked
+  `[opt 1] [with 2]` stays out while its cue does, however short it is.
+- A cut that would bring back an untimed clip is passed over, and nothing is put back while the
+  script keeps one.
+- What's put back is read in its own place and counts as kept everywhere. If it has a row in the cut
+  order, that says **Put back**.
 
 ## How some figures are read
 
