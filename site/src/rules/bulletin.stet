@@ -36,6 +36,8 @@ pub fn Sentence.is_clip(self) -> Bool {
   @clip() is not none or (@cut.words == 0 and @phrases.any(it => it.is_clip()))
 }
 
+pub fn Sentence.has_untimed_clip(self) -> Bool { @phrases.any(it => it.is_untimed_clip()) }
+
 fn Sentence.count_words(self) -> Size {
   phrases.count_words(@phrases.map(it => if it.is_clip() { " " } else { it.spoken[..] }).join(""))
 }

@@ -3,13 +3,14 @@ import ./bulletin { Bulletin, Sentence }
 import ./cues
 import ./cuts
 import ./endings
+import ./spare
 import ./timing { Pace, Slot, clock }
 
 pub const not_timed = "Clip not timed"
 
 // `place` is where an optional sentence stands in the cut order, from 1. `starts_at` is in seconds.
-// A line is waiting if it would have been cut in its turn, but for a flag. Sentences and clips
-// are numbered separately, from 1.
+// A line is waiting if it would have been cut in its turn, but for a flag. One that's put back
+// was cut, but is read in spare time. Sentences and clips are numbered separately, from 1.
 pub data Line {
   key position: Int,
   number: Int,
@@ -17,6 +18,7 @@ pub data Line {
   place: Int?,
   is_cut: Bool,
   is_waiting: Bool,
+  is_put_back: Bool,
   starts_at: Int,
 }
 
@@ -34,7 +36,7 @@ pub data Script {
   uncut_seconds: Int,
 }
 
-pub fn fit(read: Bulletin, slot: Slot, pace: Pace) -> Script {
+pub fn fit(read: Bulletin, slot: Slot, pace: Pace, uses_spare_time: Bool = false) -> Script {
   claim result.lines.size == read.sentences.size
   claim every at, line in result.lines {
     line.sentence == read.sentences[at] and (not line.is_cut or line.sentence.cut.is_marked())
@@ -75,18 +77,31 @@ pub fn fit(read: Bulletin, slot: Slot, pace: Pace) -> Script {
   // The cuts are those that cuts.stet chooses for all of the slot, so they stop once it fits.
   spec chosen = cuts.fit(read.candidates(), slot, pace, flagged: flagged(read))
   claim every at, line in result.lines {
-    line.is_cut == chosen.gone.has(at) and line.is_waiting == chosen.waiting.has(at)
+    line.is_cut == (chosen.gone.has(at) and not line.is_put_back)
+      and line.is_waiting == chosen.waiting.has(at)
+  }
+
+  // Only what was cut is put back, and only if she asks.
+  claim every at, line in result.lines {
+    if line.is_put_back { uses_spare_time and chosen.gone.has(at) }
   }
 
   candidates = read.candidates()
-  cuts.Cuts { gone, waiting } = cuts.fit(candidates, slot, pace, flagged: flagged(read))
+  first = cuts.fit(candidates, slot, pace, flagged: flagged(read))
+  gone = if uses_spare_time {
+    spare.put_back(candidates, first.gone, untimed(read), slot, pace)
+  } else {
+    copy first.gone
+  }
+
   order = cuts.cut_order(candidates)
   var lines = List<Line>(), ticks_before = 0, clips_before = 0
   for position, sentence in read.sentences {
     invariant lines.size == position and every at, line in lines {
       line.sentence == read.sentences[at]
         and line.is_cut == gone.has(at)
-        and line.is_waiting == waiting.has(at)
+        and line.is_waiting == first.waiting.has(at)
+        and line.is_put_back == (first.gone.has(at) and not gone.has(at))
     }
 
     is_cut = gone.has(position)
@@ -97,7 +112,8 @@ pub fn fit(read: Bulletin, slot: Slot, pace: Pace) -> Script {
       sentence,
       place,
       is_cut,
-      is_waiting: waiting.has(position),
+      is_waiting: first.waiting.has(position),
+      is_put_back: not is_cut and first.gone.has(position),
       starts_at: ticks_before / pace,
     })
 
@@ -130,10 +146,19 @@ fn flagged(read: Bulletin) -> List<Int> {
   endings.flagged(read) + cues.at_risk(read).map(pair => pair.cue)
 }
 
+fn untimed(read: Bulletin) -> List<Int> {
+  var found = List<Int>()
+  for at, sentence in read.sentences {
+    if sentence.has_untimed_clip() { found.push(at) }
+  }
+
+  found
+}
+
 pub fn Script.is_silent(self) -> Bool { @seconds == 0 and not @has_untimed_clip() }
 
 pub fn Script.has_untimed_clip(self) -> Bool {
-  @lines.any(line => not line.is_cut and line.sentence.phrases.any(it => it.is_untimed_clip()))
+  @lines.any(line => not line.is_cut and line.sentence.has_untimed_clip())
 }
 
 // The page says "Fits" only if this is true.
