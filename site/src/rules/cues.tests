@@ -97,19 +97,37 @@ fn model_time(story: Story, kept: [Int], pace: Int) -> Int {
     + kept.sum(at => if story[at].kind is :clip { story[at].length } else { 0 })
 }
 
-fn model_kept(story: Story, slot: Int, pace: Int) -> List<Int> {
+fn model_left(story: Story, made: [Int]) -> List<Int> {
+  taken = made.flat_map(cut => model_cut(story, cut))
+  List.filled_by(story.size, at => at).filter(at => not taken.has(at))
+}
+
+fn model_fits(story: Story, made: [Int], slot: Int, pace: Int) -> Bool {
+  kept = model_left(story, made)
+  model_time(story, kept, pace) <= slot and kept.all(at => story[at].kind is not :untimed_clip)
+}
+
+fn model_kept(story: Story, slot: Int, pace: Int, uses_spare_time: Bool = false) -> List<Int> {
   flagged = model_flags(story).map(pair => pair.0)
-  var kept = List.filled_by(story.size, at => at)
+  var made = List<Int>()
   for turn in 1..=3 {
     for at in reverse 0..story.size {
+      kept = model_left(story, made)
       if story[at].rank != turn or model_time(story, kept, pace) <= slot { continue }
       taken = model_cut(story, at)
       if taken.any(it => flagged.has(it) or story[it].kind is :titled_words) { continue }
-      kept.retain(it => not taken.has(it))
+      if kept.has(at) { made.push(at) }
     }
   }
 
-  kept
+  if uses_spare_time and model_fits(story, made, slot, pace) {
+    for step in reverse 0..made.size {
+      cut = made.remove(step)
+      if not model_fits(story, made, slot, pace) { made.insert(step, cut) }
+    }
+  }
+
+  model_left(story, made)
 }
 
 test "the flags, the cuts and the time are those of a plain model" (
@@ -127,6 +145,40 @@ test "the flags, the cuts and the time are those of a plain model" (
   expect kept.all(at => kept.has(model_cue(story, at) else at))
   expect made.fits(slot)
     == (made.seconds <= slot and kept.all(at => story[at].kind is not :untimed_clip))
+}
+
+// Few drawn stories leave any time spare, so each is also tried with no flags and a long last cut.
+fn with_long_cut(story: Story) -> Story {
+  long = Drawn { kind: :clip, length: 9, rank: 3, goes_with: [], gap_above: :heading }
+  [long] + story[..min(story.size, 6)].map(item => Drawn {
+    ..item,
+    kind: if item.kind is :titled_words { :words } else { item.kind },
+    length: 1 + item.length / 3,
+    rank: item.rank else 2,
+    gap_above: :heading,
+  })
+}
+
+test "in every slot, spare time brings back what a plain model does, and harms nothing" (
+  first: Story,
+  pace: Pace,
+) {
+  for story in [first, with_long_cut(first)] {
+    drawn = read(copy_of(story))
+    for slot in 5..=25 {
+      (off, on) =
+        (script.fit(drawn, slot, pace), script.fit(drawn, slot, pace, uses_spare_time: true))
+      kept = on.on_air().map(line => line.position)
+      expect kept == model_kept(story, slot, pace, uses_spare_time: true)
+      expect on.seconds == model_time(story, kept, pace) and on.fits(slot) == off.fits(slot)
+      expect kept.all(at => kept.has(model_cue(story, at) else at))
+      for at, line in on.lines {
+        expect off.lines[at].is_cut == (line.is_cut or line.is_put_back)
+        expect line.is_waiting == off.lines[at].is_waiting
+          and not (line.is_cut and line.is_put_back)
+      }
+    }
+  }
 }
 
 test "Cut the clip too settles its flag, raises none, and changes only what the clip depends on" (
