@@ -28,7 +28,7 @@ pub table Part | title: Str {
 
 // `last_text` is the last copy that was replaced. One save holds both, so a swap can't be half
 // made.
-data Draft { text: Text, slot: Slot, pace: Pace, last_text: Text = "" }
+data Draft { text: Text, slot: Slot, pace: Pace, last_text: Text = "", uses_spare_time: Bool = false }
 Draft is Json
 
 // Undo puts back both, or undoing a swap would leave the restored copy nowhere.
@@ -62,8 +62,9 @@ pub live can_restore = not @copies.last_text.is_empty()
 pub live text = @saved.value.text
 pub live slot = @saved.value.slot
 pub live pace = @saved.value.pace
+pub live uses_spare_time = @saved.value.uses_spare_time
 pub live read = bulletin.read(@text, station.list)
-pub live fitted = script.fit(@read, @slot, @pace)
+pub live fitted = script.fit(@read, @slot, @pace, uses_spare_time: @uses_spare_time)
 
 live copies = Copies { text: @text, last_text: @saved.value.last_text }
 pub live cut_order = @fitted.order.map(position => @fitted.lines[position])
@@ -163,6 +164,7 @@ pub fn reorder(order: [Int]) { mark(marking.reorder(@read, order)) }
 
 pub fn set_slot(seconds: Slot) { @saved.change(it => it.slot = seconds) }
 pub fn set_pace(words_a_minute: Pace) { @saved.change(it => it.pace = words_a_minute) }
+pub fn set_uses_spare_time(is_on: Bool) { @saved.change(it => it.uses_spare_time = is_on) }
 
 pub fn bring_forward(part: Part) { @front = part }
 

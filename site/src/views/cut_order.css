@@ -1,3 +1,13 @@
+header {
+  display: flex;
+  flex-wrap: wrap;
+  gap: 0.25rem 0.75rem;
+  align-items: center;
+  justify-content: space-between;
+}
+
+label { display: flex; gap: 0.4rem; align-items: center; font-size: 0.8125rem; font-weight: 400 }
+
 .order { margin-top: 0.5rem }
 
 .entry {
@@ -27,5 +37,6 @@
 .entry small { color: var(--muted-foreground); font-size: 0.75rem }
 .cut b { background: color-mix(in srgb, var(--cut) 15%, transparent); color: var(--cut) }
 .cut span { color: var(--muted-foreground); text-decoration: line-through }
+.put-back small { color: var(--foreground); font-weight: 600 }
 .waiting b { background: var(--doubt) }
 .waiting small { color: var(--doubt); font-weight: 600 }

@@ -5,7 +5,17 @@ import ../rules/script { Line }
 
 pub view CutOrder() {
   <section aria-labelledby="order-title">
-    <h2 id="order-title">"Cut order"</h2>
+    <header>
+      <h2 id="order-title">"Cut order"</h2>
+      <label data-tip="Put back earlier cuts that fit in the time a long one leaves">
+        <input
+          type="checkbox"
+          checked={desk.uses_spare_time}
+          on.change={desk.set_uses_spare_time(checked)}
+        />
+        "Use spare time"
+      </label>
+    </header>
     if desk.cut_order.is_empty() {
       <p class="hint">
         "Nothing can be cut. Press the scissors beside a sentence to make it optional."
@@ -33,7 +43,12 @@ fn move(change: sortable.Move<Int>) {
 }
 
 view Row(line: Line) {
-  <div class="entry" class.cut={line.is_cut} class.waiting={line.is_waiting}>
+  <div
+    class="entry"
+    class.cut={line.is_cut}
+    class.waiting={line.is_waiting}
+    class.put-back={line.is_put_back}
+  >
     <b>"{line.place else 0}"</b>
     <span>{line.sentence.opening()}</span>
     <small>{describe(line)}</small>
@@ -43,9 +58,14 @@ view Row(line: Line) {
 fn describe(line: Line) -> Text {
   group = desk.fitted.cut_with(line, desk.pace)
   seconds = F64(group.sum(it => it.sentence.cut.ticks(desk.pace))) / F64(desk.pace)
-  state = if line.is_cut { "Cut" } else if line.is_waiting { "Waiting" } else { "Still in" }
   others = if group.size > 1 { " for {count_kinds(group)}" } else { "" }
-  "{state} · {seconds.to_fixed(1)} s{others}"
+  "{state_of(line)} · {seconds.to_fixed(1)} s{others}"
+}
+
+fn state_of(line: Line) -> Text {
+  if line.is_cut { return "Cut" }
+  if line.is_put_back { return "Put back" }
+  if line.is_waiting { "Waiting" } else { "Still in" }
 }
 
 fn count_kinds(group: [Line]) -> Text {

@@ -1,5 +1,5 @@
-import test_tabs { BrowserTab, css, role }
-import ../pages { dropped, figures, open_timed }
+import test_tabs { BrowserTab, css, open_tab, role }
+import ../pages { dropped, figures, kept, open_timed }
 
 with test_tabs
 
@@ -52,4 +52,91 @@ test "clips and sentences share one cut order" {
   tab.press("up")
   tab.press("space")
   expect dropped(tab) == ["Roads are busy."] and figures(tab)[0] == "0:22"
+}
+
+const box = "Use spare time"
+
+const long_clip = """
+  The mayor has resigned.
+  [opt 2] [clip 0:18 Reeve]
+  [opt 1] Roads are busy.
+  Rain is due.
+  """
+
+fn rows(tab: BrowserTab) -> List<Text> { tab.texts(css(".entry small")) }
+
+test "a cut that's put back counts as kept everywhere, in its own place" {
+  read_out: List<Text> = ["The mayor has resigned.", "Roads are busy.", "Rain is due."]
+  tab = open_timed(long_clip, "0:10")
+  expect dropped(tab) == ["CLIP 0:18 Reeve", "Roads are busy."] and figures(tab)[0] == "0:04"
+  tab.click(box)
+  expect dropped(tab) == ["CLIP 0:18 Reeve"] and tab.value("News copy") == long_clip
+  expect figures(tab) == ["0:05", "Fits, 0:05 to spare", "10 words, 1 cut from 0:23"]
+  expect rows(tab) == ["Put back · 1.5 s", "Cut · 18.0 s"]
+  expect tab.texts(css(".line .time")) == ["0:00", "cut", "0:02", "0:03"]
+  expect tab.texts(css(".block:not(.cut)")) == ["", "1", ""]
+  tab.click("Copy the script")
+  expect tab.copied() == "{read_out.join("\n")}\n\n[Runs 0:05]\n"
+  tab.click("Read through")
+  expect tab.texts(css("dialog .reading p")) == read_out
+  tab.click("Close")
+  tab.set_printing(true)
+  expect tab.texts(css(".printout .reading p")) == read_out
+}
+
+test "no row says Put back unless its cut was made and then undone" {
+  tab = open_timed(
+    "Rain is due today. [opt 1] Roads are busy. [opt 2] Trains to London are running an hour late.",
+    "0:05",
+  )
+  tab.click(box)
+  expect rows(tab) == ["Put back · 1.5 s", "Cut · 4.0 s"] and figures(tab)[0] == "0:04"
+  tab.type("Slot", "0:06")
+  expect rows(tab) == ["Cut · 1.5 s", "Still in · 4.0 s"]
+  tab.type("Slot", "0:08")
+  expect rows(tab) == ["Still in · 1.5 s", "Still in · 4.0 s"]
+}
+
+test "nothing is put back while the script keeps an untimed clip" {
+  tab = open_timed("{long_clip}\n[clip Okafor]", "0:10")
+  tab.click(box)
+  expect figures(tab) == ["0:04", "Clip not timed", "7 words, 2 cuts from 0:23"]
+  expect rows(tab) == ["Cut · 1.5 s", "Cut · 18.0 s"]
+}
+
+test "a waiting cut is shown as before, beside one that's put back" {
+  tab = open_timed("[opt 1] Ask Mr. Li.\n[opt 3] [clip 0:18 Li]\n[opt 2] Roads are busy.", "0:10")
+  tab.click(box)
+  expect rows(tab) == ["Waiting · 1.5 s", "Put back · 1.5 s", "Cut · 18.0 s"]
+  expect figures(tab)[2] == "6 words, 1 cut from 0:21, 1 waiting"
+}
+
+test "the box is off on a first visit, and is remembered after a reload" {
+  tab = open_tab("/")
+  tab.type("Slot", "0:59")
+  typed = tab.value("News copy")
+  drop = "It's the third drop in a row, according to Doctor Okafor."
+  expect not tab.is_checked(box) and figures(tab)[0] == "0:43" and not kept(tab).has(drop)
+  tab.click(box)
+  expect figures(tab)[0] == "0:47" and kept(tab).has(drop) and tab.value("News copy") == typed
+  tab.reload()
+  expect tab.is_checked(box) and figures(tab)[0] == "0:47" and kept(tab).has(drop)
+  tab.click(box)
+  expect figures(tab)[0] == "0:43" and tab.value("News copy") == typed
+}
+
+test "the box stays ticked for a new bulletin, after Undo and in another tab" {
+  (tab, other) = (open_timed(long_clip, "0:10"), open_tab("/"))
+  tab.click(box)
+  tab.click("New bulletin")
+  expect tab.is_checked(box) and other.is_checked(box)
+  tab.click("Undo")
+  expect figures(tab)[0] == "0:05" and figures(other)[0] == "0:05"
+}
+
+test "a bulletin that was saved before there was a box opens with it off" {
+  tab = open_tab("/")
+  tab.store(:local, "bulletin", `{"text":"Old news.","slot":30,"pace":120,"last_text":"Older."}`)
+  tab.reload()
+  expect kept(tab) == ["Old news."] and not tab.is_checked(box)
 }
