@@ -40,10 +40,15 @@ fn cuts_made(sentences: [Candidate], gone: [Int]) -> List<Int> {
 
 // These cuts and all that depend on them, however long the chain.
 fn taken_by(sentences: [Candidate], made: [Int]) -> List<Int> {
+  var dependents = List<Int>()
+  for at, sentence in sentences {
+    if not sentence.needs.is_empty() { dependents.push(at) }
+  }
+
   var taken: List<Int> = made, done = 0
   while done < taken.size {
-    for at, sentence in sentences {
-      if sentence.needs.has(taken[done]) { taken.push_unique(at) }
+    for at in dependents {
+      if sentences[at].needs.has(taken[done]) { taken.push_unique(at) }
     }
 
     done += 1
