@@ -28,7 +28,14 @@ pub table Part | title: Str {
 
 // `last_text` is the last copy that was replaced. One save holds both, so a swap can't be half
 // made.
-data Draft { text: Text, slot: Slot, pace: Pace, last_text: Text = "", uses_spare_time: Bool = false }
+data Draft {
+  text: Text,
+  slot: Slot,
+  pace: Pace,
+  last_text: Text = "",
+  uses_spare_time: Bool = false,
+}
+
 Draft is Json
 
 // Undo puts back both, or undoing a swap would leave the restored copy nowhere.

@@ -24,11 +24,11 @@ spec fn clip_seconds_left(sentences: [Candidate], gone: [Int]) -> Int {
 }
 
 // The words can be read in the time that the clips leave.
-spec fn fits(sentences: [Candidate], gone: [Int], slot: Int, pace: Pace) -> Bool {
+pub spec fn fits(sentences: [Candidate], gone: [Int], slot: Int, pace: Pace) -> Bool {
   words_left(sentences, gone) * 60 <= (slot - clip_seconds_left(sentences, gone)) * pace
 }
 
-spec fn is_orphan(sentence: Candidate, gone: [Int]) -> Bool {
+pub spec fn is_orphan(sentence: Candidate, gone: [Int]) -> Bool {
   any needed in sentence.needs { gone.has(needed) }
 }
 

@@ -74,16 +74,27 @@ pub fn fit(read: Bulletin, slot: Slot, pace: Pace, uses_spare_time: Bool = false
   // A bulletin that's shown as fitting does fit, with every kept clip played in full.
   claim if result.fits(slot) { result.words * 60 <= (slot - result.clip_seconds) * pace }
 
-  // The cuts are those that cuts.stet chooses for all of the slot, so they stop once it fits.
+  // The cuts are those that cuts.stet chooses for all of the slot, less any that are put back.
   spec chosen = cuts.fit(read.candidates(), slot, pace, flagged: flagged(read))
   claim every at, line in result.lines {
     line.is_cut == (chosen.gone.has(at) and not line.is_put_back)
       and line.is_waiting == chosen.waiting.has(at)
   }
 
-  // Only what was cut is put back, and only if she asks.
+  // Only what was cut is put back, and only if she asks. So `chosen` is what goes with the box off.
   claim every at, line in result.lines {
     if line.is_put_back { uses_spare_time and chosen.gone.has(at) }
+  }
+
+  // Ticking the box never makes a bulletin overrun, and nothing is put back beside an untimed clip.
+  claim (result.seconds <= slot) == cuts.fits(read.candidates(), chosen.gone, slot, pace)
+  claim every line in result.lines { not line.is_put_back or result.fits(slot) }
+
+  // A cut isn't trimmed: what went with another stays out only while one that it depends on does.
+  claim every step, at in chosen.gone {
+    if result.lines[at].is_cut and cuts.is_orphan(read.sentences[at].cut, chosen.gone[..step]) {
+      any needed in read.sentences[at].cut.needs { result.lines.get(needed)?.is_cut == true }
+    }
   }
 
   candidates = read.candidates()
@@ -147,6 +158,10 @@ fn flagged(read: Bulletin) -> List<Int> {
 }
 
 fn untimed(read: Bulletin) -> List<Int> {
+  claim every at: Int {
+    result.has(at) == (read.sentences.get(at)?.has_untimed_clip() == true)
+  }
+
   var found = List<Int>()
   for at, sentence in read.sentences {
     if sentence.has_untimed_clip() { found.push(at) }
