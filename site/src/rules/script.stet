@@ -132,6 +132,14 @@ pub fn fit(read: Bulletin, slot: Slot, pace: Pace, uses_spare_time: Bool = false
     if not is_cut { ticks_before += sentence.cut.ticks(pace) }
   }
 
+  // spare.stet says that no cut is trimmed by positions, and the claim says it by lines.
+  prove every at in gone { lines.get(at)?.is_cut == true }
+  prove every step, at in first.gone {
+    if lines[at].is_cut and cuts.is_orphan(candidates[at], first.gone[..step]) {
+      cuts.is_orphan(read.sentences[at].cut, gone)
+    }
+  }
+
   Script {
     lines,
     order,

@@ -119,9 +119,7 @@ fn taken_by(sentences: [Candidate], made: [Int]) -> List<Int> {
       taken.has(at) or not is_orphan(sentence, taken[..done])
     }
 
-    spec before = taken
     for step, at in dependents {
-      invariant before.size <= taken.size and taken[..before.size] == before
       invariant every other in dependents[..step] {
         taken.has(other) or not sentences[other].needs.has(taken[done])
       }
