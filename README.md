@@ -187,11 +187,11 @@ without a panic, is only tested, and so is all that the page draws, copies, prin
   that it depends on. None is cut while a stop in it, or its end, has been found to be in doubt and
   has no answer. A cut waits only if it would take such a sentence or a flagged cue, through a chain
   of any length. A sentence goes only if it has lost one that it depends on, or if it's the next in
-  priority order that needn't wait and the bulletin is still too long. The script overruns only when
-  every optional sentence has gone or is waiting. The lines that go to the prompter, the printout
-  and the clipboard are just those that were kept, in order, and the running time comes from their
-  word counts and their clips' lengths. All this is proved of clips too, but a stop in one is never
-  in doubt.
+  priority order that needn't wait and the bulletin is still too long. With spare time in use, that
+  holds of the cuts as they're first made. The script overruns only when every optional sentence has
+  gone or is waiting. The lines that go to the prompter, the printout and the clipboard are just
+  those that were kept, in order, and the running time comes from their word counts and their clips'
+  lengths. All this is proved of clips too, but a stop in one is never in doubt.
 - Only tested: finding the marks in the copy, telling them from an editor's words, where sentences
   begin and end, and counting their words. `rules/losses.tests` builds copy from known sentences,
   and compares the final text with a plain model of the marks. It's also only tested that a cut
@@ -247,6 +247,16 @@ word that now suits is taken as a mark.
 - Only tested: finding the clips, reading their lengths, the margin's times and the prompter.
 - Checked on every call: Add clip reads the new copy, and changes nothing unless each sentence is
   spoken as before. That it's placed rightly and keeps the cut marks is only tested.
+
+**Ticking Use spare time never makes a bulletin overrun, and whatever is read with the box off is
+also read with it on.**
+
+- Proved: both of those, and that the same cuts wait. If anything is put back, the script counts as
+  fitting, so it keeps no clip that was found to be untimed. A sentence that went with another stays
+  out only while one that it depends on does. Nothing is put back with the box off, and the proofs
+  above hold with it on, so nothing comes back without its cue or a sentence that it depends on.
+- Only tested: that the cuts are tried last first, and that each one that can come back does.
+  `rules/cues.tests` compares drawn bulletins with a plain model, in each slot from 0:05 to 0:25.
 
 **Pronunciations of names come only from the station's list, and are never invented.**
 
