@@ -151,21 +151,28 @@ changes nothing in the copy, so Undo leaves it alone.
 
 ## Its rules
 
-The proofs are about the script's data, and hold whenever the code finishes. That it always does,
-without a panic, is only tested, and so is all that the page draws, copies, prints and saves.
+The proofs start from what the page has made of the copy. For every rule, these are only tested:
+
+- **Reading the copy:** finding its sentences, marks, figures, clips, names and doubts, counting its
+  words, and that every word reaches the script. So where a doubt is proved to be listed under To
+  check, that means one that the page has found. A misreading that it misses gets no flag.
+- All that the page draws, copies, prints and saves.
+- That the code always finishes, without a panic. The proofs hold whenever it does.
+
+REVIEWS.md has cases where the parts that are only tested go wrong.
 
 **Spelling out a number never changes its value, unless rounding was requested.**
 
-- Proved: the number words chosen for any whole number below a thousand trillion, any decimal of
-  that size, any year from 1000 to 2099 and any string of digits are understood as that same number
-  by a strict listener (`numbers/listener.stet`). A figure is spoken in the reading that a mark
-  after it chose, or else in its first, and unrounded unless a `[round]` comes straight after it.
-  When digits are rounded, they move by a twentieth at most, and "nearly" or "just over" is true of
-  them.
-- Only tested: reading digits from the copy, putting each reading together from number words,
-  writing those as text, offering the right readings, placing a rounded figure's decimal point,
-  and the pause between two figures. Tests read figures back from the final text with a separate
-  English parser, `rules/english.tests`:
+- Proved: a strict listener (`numbers/listener.stet`) hears the same number in the words chosen for
+  any whole number or decimal below a thousand trillion, any year from 1000 to 2099 and any string
+  of digits.
+- Proved: a figure is spoken in the reading that its mark chose, or else in its first. It's rounded
+  only if a `[round]` comes straight after it. Rounding moves its digits by a twentieth at most, and
+  "nearly" or "just over" is true of them.
+- Only tested: **that a figure is taken to mean what was written,** with the right digits, sign,
+  scale, currency and unit, and that the right readings are offered. So are writing the words as
+  text, placing a rounded figure's decimal point, and the pause between two figures. Tests read
+  figures back from the final text with a separate English parser, `rules/english.tests`:
 
   | In `rules/` | Reads back |
   |-|-|
@@ -177,32 +184,33 @@ without a panic, is only tested, and so is all that the page draws, copies, prin
   | `insertions.tests` | each reading mark as an editor's word, after figures and words |
 
 - A figure that makes no sense, such as `1,23`, is left as written. So is one that could only be
-  read in pieces, such as `3/4in`, `10²` or `HK$5m`. It's proved that each one that's found is
-  listed under To check, as is each editor's word. Finding them is only tested.
+  read in pieces, such as `3/4in`, `10²` or `HK$5m`. It's proved that each is listed under To
+  check, as is each editor's word.
 
 **Only optional sentences are cut, along with any marked as depending on them.**
 
+What follows holds for clips as it does for sentences, but a stop in a clip is never in doubt.
+
 - Proved: a sentence is optional just when there's an `[opt]` at its start, and depends on just
   those that a `[with]` there names. One that's neither is never cut, and none is kept without one
-  that it depends on. None is cut while a stop in it, or its end, has been found to be in doubt and
-  has no answer. A cut waits only if it would take such a sentence or a flagged cue, through a chain
-  of any length. A sentence goes only if it has lost one that it depends on, or if it's the next in
-  priority order that needn't wait and the bulletin is still too long. With spare time in use, that
-  holds of the cuts as they're first made. The script overruns only when every optional sentence has
-  gone or is waiting. The lines that go to the prompter, the printout and the clipboard are just
-  those that were kept, in order, and the running time comes from their word counts and their clips'
-  lengths. All this is proved of clips too, but a stop in one is never in doubt.
-- Only tested: finding the marks in the copy, telling them from an editor's words, where sentences
-  begin and end, and counting their words. `rules/losses.tests` builds copy from known sentences,
-  and compares the final text with a plain model of the marks. It's also only tested that a cut
-  isn't shown as waiting before its turn.
+  that it depends on. A mark counts only where the page takes a sentence to start.
+- Proved: a sentence goes only with one that it depends on, or when the bulletin is still too long
+  and it's next in priority order, passing over those that wait. Spare time may then put it back.
+- Proved: no sentence is cut while a stop in it, or its end, is in doubt and has no answer. The
+  script overruns only when every optional sentence has gone or is waiting.
+- Proved: the lines that are handed to the prompter, the printout and the clipboard are just those
+  that were kept, in order. The running time comes from their word counts and their clips' lengths.
+- Only tested: that a cut waits only for a flagged stop or cue, that an answer lets it go ahead, and
+  that it isn't shown as waiting before its turn.
+- Only tested: that the right sentences are left in the final text. `rules/losses.tests` builds copy
+  from known sentences, and compares that text with a plain model of the marks.
 - Only tested: a decision that's made on the page changes that decision, and no other decision or
   word. `rules/marking.tests` tries cuts, readings, rounding and answers on drawn copy.
 
 English is ambiguous about stops, as in "the U.S. Prices rose" or "He met the Rev. Police came", and
 a cut would take both halves. So in a sentence that may be cut, **every stop and line break that has
-words on both sides is flagged**, apart from those below. It's proved that each doubt that's found
-is listed under To check until it has an answer. Finding them is only tested.
+words on both sides is flagged**, apart from those below. It's proved that each doubt is listed
+under To check until it has an answer.
 
 | Not flagged | Example |
 |-|-|
@@ -218,8 +226,8 @@ joined to the next with no flag. A stop and then a new line always end one.
 A sentence can also be ended too soon, as in "At 6 p.m. Monday it shut", and a cut would leave the
 rest to be read. So **its end is flagged if what follows is unmarked and may belong to it:** after
 an initial or a known abbreviation, before a small letter, inside double quotation marks, or where a
-line has no stop. An abbreviation that the page doesn't know, or one before a word such as "The" or
-"I", ends the sentence with no flag. Here too, listing is proved and finding is only tested.
+line has no stop. It's proved that these doubts are listed too. An abbreviation that the page doesn't
+know, or one before a word such as "The" or "I", ends the sentence with no flag.
 
 **A flagged sentence isn't cut,** and nor is any whose cut would take it. The others still go in
 order. An optional sentence that's passed over shows as waiting in the script and the cut order, and
@@ -233,28 +241,27 @@ word that now suits is taken as a mark.
 
 **No clip is played after its cue has been cut.**
 
-- Proved: if a sentence is cut, so is every clip whose cue it is. Each cue that's held back for a
-  clip is listed under To check.
-- Only tested: telling clips, sentences and headings apart in the copy, that a cue is flagged only
-  when some cut would leave its clip, and that Cut the clip too settles its flag and changes nothing
-  else. `rules/cues.tests` compares drawn bulletins with a plain model that tries every cut.
+- Proved: if a sentence is cut, so is every clip whose cue it is. Each cue that a cut could take
+  without its clip is listed under To check.
+- Only tested: that no other cue is flagged, and that Cut the clip too settles its flag and changes
+  nothing else. `rules/cues.tests` compares drawn bulletins with a plain model that tries every cut.
 
 **A bulletin that's shown as fitting does fit, with every kept clip played in full.**
 
-- Proved: a script counts as fitting only if its kept words can be read at the pace in the time
-  that its kept clips leave, and it keeps no clip that was found to be untimed. Each of those is
-  listed under To check.
-- Only tested: finding the clips, reading their lengths, the margin's times and the prompter.
+- Proved: a script counts as fitting only if its kept words can be read at the pace, with no pauses,
+  in the time that its kept clips leave. It never does while it keeps an untimed clip, and each of
+  those is listed under To check.
+- Only tested: reading a clip's length, the margin's times and the prompter.
 - Checked on every call: Add clip reads the new copy, and changes nothing unless each sentence is
   spoken as before. That it's placed rightly and keeps the cut marks is only tested.
 
 **Ticking Use spare time never makes a bulletin overrun, and whatever is read with the box off is
 also read with it on.**
 
-- Proved: both of those, and that the same cuts wait. If anything is put back, the script counts as
-  fitting, so it keeps no clip that was found to be untimed. A sentence that went with another stays
-  out only while one that it depends on does. Nothing is put back with the box off, and the proofs
-  above hold with it on, so nothing comes back without its cue or a sentence that it depends on.
+- Proved: both of those, and that the same cuts wait. Nothing is put back with the box off. If
+  anything is put back, the script counts as fitting.
+- Proved: nothing comes back without its cue or a sentence that it depends on. A sentence that went
+  with another stays out only while one that it depends on does.
 - Only tested: that the cuts are tried last first, and that each one that can come back does.
   `rules/cues.tests` compares drawn bulletins with a plain model, in each slot from 0:05 to 0:25.
 
@@ -264,9 +271,9 @@ also read with it on.**
   Looking up a name gives either nothing, or an entry of the list that has the same name. The
   compiler lets only that look-up make a pronunciation.
 - Only tested: that "the same name" overlooks just case and how an accent, an apostrophe or a space
-  was typed, and that each listed name in the copy is found. `rules/names.tests` draws copy from
-  names and their look-alikes. A listed Reading doesn't match "reading", but it does match "Reading
-  is fun".
+  was typed, that each listed name in the copy is found, and importing the list. `rules/names.tests`
+  draws copy from names and their look-alikes. A listed Reading doesn't match "reading", but it does
+  match "Reading is fun".
 - The page has no synthetic voice, since one would guess at names.
 
 ## The code
