@@ -92,3 +92,107 @@ README.md gives the first five as limits or rules. I tried each, and none is fla
   "Portland Place" is given "Pronunciation". Only a title of "Name" is passed over.
 - **How long may the list be?** Importing 1,000 names took about 2 seconds, 4,000 took 10, and 10,000
   took 50.
+
+## 9 January 2027, a second look, at 43b9df8
+
+The code is as it was for the review above, so those bugs stand and aren't repeated. I tried some 500
+more lines of copy, on ellipses, years, runs of dates, race times, postcodes, pasted spaces and
+mistyped marks, and saw each bug below on the page in Chromium. I also tried the page's controls with
+real clicks and keys, double clicks, repeated imports, and a phone's width.
+
+I found no fault in printing five pages in dark mode, the prompter's scrolling, finding an original
+in long copy, or Add clip after emoji. A key takes about 0.2 seconds in a bulletin of 100 stories.
+
+### Bugs, worst first
+
+In 1 to 8 the page says "Nothing is in doubt".
+
+1. **A spaced ellipsis lets a cut take half a sentence, and reverse its meaning.** At a pace of 120
+   and a slot of 0:05, the prompter has "Rain is due today", two lone stops, and "guilty of fraud."
+
+   ```
+   Rain is due today.
+   [opt 1] The judge said that the mayor was not . . . guilty of fraud.
+   ```
+
+   The sentence should go whole or wait. README.md flags an end that comes before a small letter,
+   and `not... guilty` does wait. In the same way, cutting `[opt 1] Fans of the band Wham! – who
+   split in May – are sad.` leaves "– who split in May – are sad" on air.
+
+2. **A clip is played after its cue has been cut.** At a pace of 120 and a slot of 0:08, this loses
+   the cue, keeps the clip and two lone stops, and says "Fits".
+
+   ```
+   Rain is due today.
+   [opt 1] Our reporter Jo Reeve has been to see the damage . . .
+   [clip 0:05 Reeve]
+   ```
+
+   So does a cue that ends `damage. >>`, or has a line of `***` below it. README.md says that no clip
+   is played without its cue. The cue should wait and offer Cut the clip too, as `damage...` does.
+
+3. **A year joins the next word's million or billion.** `In 2023 billion-dollar storms hit America.`
+   is read as "two thousand and twenty-three billion-dollar storms", and `In 2019 million-pound homes
+   doubled.` goes the same way. No other reading is offered. SPEC.md has a number that might be a
+   year offer both.
+
+4. **A price is parted from its million.** `£5 million` is read as "five pounds million" if a
+   zero-width space (U+200B) follows its space, or the space is a hair space (U+200A). Pasted copy
+   can have either, and she can't see them. `£2 and a half million` is "two pounds and a half
+   million". Each should be read in millions or, as README.md says, left as written and flagged.
+
+5. **Race times become times of day.** `The record fell from 13:05 to 12:51.` is "from one oh five
+   P-M to twelve fifty-one". `She cut her best time to 14:30.` is "two thirty P-M", and `She ran the
+   mile in 04:12.` is "four twelve A-M". These are minutes and seconds, so they should go under To
+   check, as `in 4:12` does. A click on the phrase does show the right reading.
+
+6. **Some years can't be read as years.** `Seas will rise a metre by 2100.` is "by two thousand one
+   hundred", and `[year]` is refused. It should offer "twenty-one hundred", since SPEC.md names this
+   very doubt and `2099` gets both. `2050-2100` is "two thousand and fifty to two thousand one
+   hundred". `The 2026-7 season` is "two thousand and twenty-six to seven", unlike `2026-27`.
+
+7. **Runs of days and hours are misread,** and no other reading is offered.
+   - `from 3 to 5 May` is "from three to the fifth of May", and `on 3, 4 and 5 May` is "on three,
+     four and the fifth of May". Each day should be an ordinal, as in `3-5 May`.
+   - `28 Feb-3 Mar` is "the twenty-eighth of February-the third of March", with no "to".
+   - `Polls are open 7 a.m.–10 p.m. today.` becomes two sentences, "Polls are open seven A-M." and
+     "–ten P-M today." It should be one, with "to", as `7am–10pm` is.
+
+8. **More figures get a wrong reading, with no right one to choose.**
+
+   | Copy | Read as | Should be or offer |
+   |-|-|-|
+   | `Write to us at NR1 4TH` | N-R one fourth | N-R one, four T-H |
+   | `Write to us at NR1 2GW` | N-R one, two gigawatts | N-R one, two G-W |
+   | `If the power goes, call 105` | one hundred and five | one oh five |
+   | `England made 312/7` | three hundred and twelve, seven | three hundred and twelve for seven |
+   | `England are 45-3 and lead by 20` | forty-five, three | forty-five for three |
+   | `Aged 21 Jan Smith won` | the twenty-first of January Smith | twenty-one Jan Smith |
+   | `The £5m comes from tax` | the five million pound comes | the five million pounds comes |
+
+9. **Keep what I had can lose what she had.** Import a file of `Cley,KLAY`, and then one of
+   `Cley,KLEE`. Two notices show, with the same words. Press Keep what I had on the lower and then
+   on the upper. Cley is left as KLAY, and its KLY is gone for good. She has refused both files, so
+   it should be KLY, as it is if she presses them the other way round.
+
+10. **A title runs into its name if no space follows the stop.** `Dr.Okafor met Mr.Li in St.Ives.` is
+    "DoctorOkafor met MisterLi in SaintIves", and each pair is timed as one word. They should be
+    apart.
+
+11. **Figures that README.md says aren't rounded are.** `Approx. 2,487[round] jobs` is "Approximately
+    nearly two thousand five hundred jobs", and `Up to 2,487[round]` is "Up to nearly…". With an en
+    dash, `–12.4%[round]` is "minus just over twelve per cent". They're hedged or negative, so the
+    mark should be flagged and ignored, as it is in `About 2,487[round]`.
+
+### For the owner to decide
+
+- **Should a mistyped cut mark be flagged?** `[with 1, 2]`, `[with]` and `[optional 1]` are taken as
+  copy, with no flag. So "[with one, two] She leaves in May" stays on air when `[opt 1]` is cut.
+- **Should a continental price be flagged?** `€1.500 a month` is "one point five zero zero euros".
+- **Should more dashes be in doubt?** By README.md's rule, `Ten died -12 were hurt` is "minus
+  twelve", and `Growth was - 0.3%` has no "minus". Neither is flagged.
+- **Should capitals tell names apart?** With Nice listed as NEESS, the health body NICE gets it too.
+- **Should an import allow a third column?** A sound UTF-8 file with a column of notes, or with a
+  comma ending each row, is refused as "That isn't a UTF-8 CSV file of names and how they sound."
+- **Should a heading outlive its first paragraph?** If that's cut and a blank line follows, the rest
+  of the story is printed with no heading. Of two headings in a row, only the second is printed.
