@@ -523,6 +523,43 @@ test "the low end of a range of prices offers the scale of its high end" (low: S
   }
 }
 
+const dashes: List<Text> = ["-", "\u{2010}", "\u{2011}", "\u{2012}", "–", "—", "―", "−", "--"]
+
+// The value of the first price, in each reading that's offered for it.
+fn low_ends(text: Str, name: Str) -> List<Int> {
+  offered(text).map(words => parse(words.cut_text(" {name}").0))
+}
+
+test "no dash between two prices lets the first lose the second's scale without a flag" (
+  low: Small,
+  high: Small,
+  kind: u8,
+) {
+  set_time_limit(120s)
+  (sign, name) = [("£", "pound"), ("$", "dollar"), ("US$", "U-S"), ("€", "euro")][kind % 4]
+  (form, zeros) = [("k", 3), (" grand", 3), ("m", 6), (" million", 6), ("bn", 9)][kind % 5]
+  (alone, shared) = (Int(low), low * 10.pow(zeros))
+  for dash in dashes {
+    for joint in [Text(dash), " {dash} ", " {dash}", "{dash} ", "{dash}\n"] {
+      text = "{sign}{low}{joint}{sign}{high}{form}"
+
+      // A hyphen or an en dash with a space beside it is read as "to" is, with the plain price
+      // first.
+      is_like_to = joint.has(' ') and dash is not "—" | "―" | "−" | "--"
+      expect low_ends(text, name)
+        == if low < high and not is_like_to { [shared, alone] } else { [alone, shared] }
+      expect not doubts(text).is_empty()
+      expect low_ends("{sign}{1000 + low}{joint}{sign}{high}{form}", name) == [1000 + low]
+    }
+  }
+}
+
+test "nor does a third price, or a range that wraps or has one sign" (low: Small, high: Small) {
+  for text in ["£1-£{low}-£{high}m", "£{low} to\n£{high}m", "£{low}—{high}bn"] {
+    expect doubts(text).any(both => both.count("illion pounds") > 0)
+  }
+}
+
 test "a note or a coin has its value in the singular, however that's written" (value: Small) {
   for (sign, name) in [("£", "pound"), ("$", "dollar"), ("€", "euro"), ("₹", "rupee")] {
     for noun in ["notes", "coins", "Notes", "COINS", "note", "coin", "banknotes"] {
