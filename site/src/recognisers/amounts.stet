@@ -103,13 +103,29 @@ pub fn range(edit cursor: Cursor) -> Readings? {
   ends_negative = low.is_negative and cursor.eat_dash()
   var high = try eat_amount(edit cursor, implied: low.currency)
   if ends_negative { high.is_negative = true }
+
+  // The second price of "£5-£10-£15m" is left to start a range of its own.
+  var ahead = copy cursor
+  has_third = ahead.eat_dash() and units.eat_currency(edit ahead) is not none
+  if has_third and prices.shared_scale(high, cursor) is not none { return none }
+
   if high.currency is none { high.currency = low.currency.take() }
   are_whole = high.figure.places.is_empty() and low.figure.places.is_empty()
   if high.is_bare() and are_whole and not high.is_negative { return none }
 
-  readings_for(high, cursor.word_after(), sense => {
+  usual = readings_for(high, cursor.word_after(), sense => {
     sense.as(figures.say_range(low.say(sense), joint, high.say(sense)))
   })
+
+  // "£5-£10m" starts at five million, but "£500-£1m" probably starts at five hundred.
+  if high.scale is none or not prices.may_share_scale(low) { return usual }
+  scaled = Quantity { ..low, scale: high.scale }
+  shared = Sense.range.as(figures.say_range(scaled.say(:number), joint, high.say(:number)))
+  if figures.is_smaller(low.figure, high.figure) {
+    choice(shared, usual.all)
+  } else {
+    choice(usual.all[0], usual.all + [shared])
+  }
 }
 
 // "12 000" is one number in some styles, but "aged 12 300 times" has two.

@@ -133,6 +133,7 @@ pub fn is_letter_or_digit(c: Char) -> Bool { c.is_digit() or is_letter(c) }
 pub fn is_space(c: Char) -> Bool { c is ' ' | '\t' | '\r' | '\u{a0}' | '\u{2009}' | '\u{202f}' }
 pub fn is_blank(c: Char) -> Bool { is_space(c) or is_line_break(c) }
 pub fn is_hyphen(c: Char) -> Bool { c is '-' | '\u{2010}' | '\u{2011}' | '\u{2012}' }
+pub fn is_any_dash(c: Char) -> Bool { is_hyphen(c) or c is '–' | '—' | '―' | '−' }
 pub fn is_stop(c: Char) -> Bool { c is '.' | '!' | '?' | '…' }
 pub fn is_closer(c: Char) -> Bool { c is '"' | '\'' | '”' | '’' | ')' | ']' }
 pub fn is_capitalised(word: Str) -> Bool { starts_with(word, unicode.is_upper) }

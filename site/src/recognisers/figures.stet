@@ -74,6 +74,13 @@ fn parts_figures(c: Char) -> Bool {
   is_blank(c) or is_stop(c) or is_hyphen(c) or "–—;()[]&+%@#".contains("{c}")
 }
 
+pub fn is_smaller(figure: Figure, other: Figure) -> Bool {
+  // Each is padded to the same length, so that 1.5 is no smaller than 1.50.
+  places = figure.places + List.filled(other.places.size, Digit(0))
+  other_places = other.places + List.filled(figure.places.size, Digit(0))
+  (figure.whole, places) < (other.whole, other_places)
+}
+
 fn digits_of(text: Str) -> List<Digit> { text.bytes.filter_map(byte => Digit.of(Int(byte) - 48)) }
 
 pub fn say_whole(number: Whole) -> Text { write(spelling.whole(number)) }

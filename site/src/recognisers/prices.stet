@@ -2,7 +2,7 @@
 import ../numbers/numerals { Scale }
 import ../numbers/spelling { Figure }
 import ./counts
-import ./cursor { Cursor, Vocabulary, is_capitalised, is_hyphen }
+import ./cursor { Cursor, Vocabulary, has_words, is_any_dash, is_capitalised, is_hyphen, is_line_break }
 import ./figures { eat_figure, large_numbers }
 import ./quantity { Quantity }
 import ./units { Currency }
@@ -58,22 +58,33 @@ pub fn is_unfinished(price: Quantity, after: Cursor) -> Bool {
   var ahead = after
   if eat_grand(edit ahead) { return false }
   if sees_scale(after) or sees_fraction(after) { return true }
-  eat_joint(edit ahead)
+  eat_joint(edit ahead) is not none
     and eat_figure(edit ahead) is not none
     and units.eat_scale(edit ahead, true) is none
     and not eat_grand(edit ahead)
     and sees_scale(ahead)
 }
 
+pub fn may_share_scale(price: Quantity) -> Bool {
+  price.currency is not none and price.scale is none and price.figure.whole < 1000
+}
+
 // The scale that a price may take from the end of its range, and whether it probably does.
 pub fn shared_scale(price: Quantity, after: Cursor) -> (Scale, Bool)? {
-  if price.currency is none or price.scale is not none or price.figure.whole >= 1000 { return none }
+  if not may_share_scale(price) { return none }
   var ahead = after
-  if not eat_joint(edit ahead) { return none }
+  joint = try eat_joint(edit ahead)
   has_own_sign = units.eat_currency(edit ahead) is not none
   end = try eat_figure(edit ahead)
   scale = try eat_scale(edit ahead, end)
-  (scale, not has_own_sign and price.figure.whole <= end.whole and not counts.counts_things(ahead))
+  if not has_own_sign {
+    return (scale, price.figure.whole <= end.whole and not counts.counts_things(ahead))
+  }
+
+  // "£5 - £10m" is taken as "£5 to £10m" is, and any other dash as that of "£5-£10m".
+  var short = Cursor { text: joint }
+  is_like_to = has_words(joint) or (short.eat_dash() and short.is_done())
+  (scale, not is_like_to and figures.is_smaller(price.figure, end))
 }
 
 // An editor's "[billion]", which is no mark.
@@ -82,11 +93,24 @@ pub fn sees_bracketed_scale(cursor: Cursor) -> Bool {
   ahead.eat("[") and sees_scale(ahead)
 }
 
-fn eat_joint(edit cursor: Cursor) -> Bool {
+// Returns the word or the dashes, and the line break if the range wraps after them.
+fn eat_joint(edit cursor: Cursor) -> Text? {
   cursor.eat_gap()
-  is_joint = cursor.eat_dash() or cursor.eat_word().lower_ascii() is "to" | "or" | "and"
+  start = cursor.at
+  if cursor.eat_while(is_any_dash).is_empty()
+      and cursor.eat_word().lower_ascii() is not "to" | "or" | "and" {
+    return none
+  }
+
+  var end = cursor.at
   cursor.eat_gap()
-  is_joint
+  if cursor.sees(is_line_break) {
+    cursor.eat_char()
+    end = cursor.at
+    cursor.eat_gap()
+  }
+
+  cursor.text[start..end]
 }
 
 // The letter in "M&S", "K-pop" or "M6" isn't one.
