@@ -176,3 +176,33 @@ test "a cut that would take a cue waits for each of its clips, and a double clic
   tab.reload()
   expect kept(tab) == ["Rain is due."] and runs(tab) == "0:02"
 }
+
+const rain = "Rain is due today."
+
+test "a cut waits at a spaced ellipsis, and at a stop before a dash and a small letter" {
+  sentence = each(
+    "The judge said that the mayor was not . . . guilty of fraud.",
+    "Fans of the band Wham! – who split in May – are sad.",
+  )
+  tab = open_timed("{rain}\n[opt 1] {sentence}", "0:05")
+  expect dropped(tab).is_empty() and not kept(tab).has(".")
+  expect runs(tab) == "0:08" and figures(tab)[2].ends_with("1 cut waiting")
+  expect tab.texts(css("#open-checks")) == ["1"]
+  tab.click("Goes on")
+  expect kept(tab) == [rain] and runs(tab) == "0:02"
+}
+
+test "a cut waits at a title that ends its line, and Goes on joins it to its name" {
+  tab = open_timed("{rain}\n[opt 1] On his way home he met Mr.\nSmith today.", "0:05")
+  expect dropped(tab).is_empty() and runs(tab) == "0:07"
+  expect figures(tab)[2].ends_with("1 cut waiting")
+  tab.click("Goes on")
+  expect kept(tab) == [rain]
+  tab.type("Slot", "1:00")
+  expect kept(tab) == [rain, "On his way home he met Mister Smith today."]
+}
+
+test "any other stop that ends its line ends its sentence" {
+  tab = open_timed("{rain}\n[opt 1] They flew to the U.S.\nPrices rose.", "0:05")
+  expect kept(tab) == [rain, "Prices rose."] and tab.is_visible("Nothing is in doubt.")
+}
