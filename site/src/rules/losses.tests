@@ -1,7 +1,8 @@
 // Follows sentences all the way from the copy to the script that's handed out, to see that none is
 // lost unless it was marked. The copy is built from known sentences, so the page isn't asked where
 // they end.
-import ./helpers { read }
+import ./helpers { doubts, read, spoken }
+import ./marking
 import ./problems
 import ./script
 import ./timing { Pace, Slot }
@@ -140,6 +141,106 @@ test "an optional sentence with a stop or a line break in it goes whole, or is f
         expect kept.contains("He named") == is_flagged and kept.contains("witnesses") == is_flagged
       }
     }
+  }
+}
+
+fn open_stops(text: Str) -> List<Size> { problems.find(read(text)).filter_map(it => it.answer_at) }
+
+// The copy once its first flagged stop has had Goes on.
+fn gone_on(text: Str) -> Text {
+  marking.answer_stop(read(text), open_stops(text).first() else return text, :goes_on)
+}
+
+const openings: List<Text> = ["Fans of Wham", "20 fans of it", "£5m of it", "eBay's fans", "“Fans”"]
+const inner_stops: List<Text> = [".", "!", "?”", ".)", "...", " . . .", ". . . .", " . . . ?", "…"]
+
+const signs: List<Text> = [
+  "–",
+  "—",
+  "-",
+  "(",
+  "“",
+  "‘",
+  ">>",
+  "*",
+  ",",
+  "/",
+  "&",
+  "...",
+  ". . .",
+  ".",
+  "(!)",
+  "▶\u{fe0f}",
+]
+
+type Sign = Int where 0 <= it < 16
+type Signs = List<(Sign, Bool)> where it.size <= 3
+
+test "whatever signs come between a stop and a small letter, a cut takes both halves or neither" (
+  between: Signs,
+) {
+  middle = between.map(((at, is_spaced)) => signs[at] + if is_spaced { " " } else { "" }).join("")
+  for opening in openings {
+    for stop in inner_stops {
+      var text =
+        "[opt 1] {opening}{stop} {middle}split up.\nThis last sentence fills the whole slot."
+      while not open_stops(text).is_empty() {
+        kept = handed_out(text, 5, 80)
+        expect kept.contains("split") and kept.starts_with(spoken(opening).first_chars(4))
+        text = gone_on(text)
+      }
+
+      expect handed_out(text, 5, 80).starts_with("This last sentence")
+    }
+  }
+}
+
+test "a spaced ellipsis is cut and flagged just as one with no spaces is" {
+  set_time_limit(120s)
+  spaced = each(". . .", ".\u{a0}.\u{a0}.", ".  .\u{2009}.")
+  for before in ["not", "not ", "“not ", "in the U.S", "5", "approx", "Mr"] {
+    for after in [" ", "", "” ", ", ", "? ", " – ", "\n"] {
+      for next in ["guilty", "the", "Police", "The", "20"] {
+        text = "[opt 1] He was {before}{spaced}{after}{next} witnesses."
+        closed = text.replace(spaced, "...")
+        expect handed_out(text, 5, 80).replace(spaced, "...").replace(" . .", "..")
+          == handed_out(closed, 5, 80)
+        expect open_stops(text).size == open_stops(closed).size
+        expect spoken(gone_on(text)).count("|") == spoken(gone_on(closed)).count("|")
+      }
+    }
+  }
+}
+
+test "a spaced ellipsis that shares a line with words makes no line of stops" {
+  for before in ["", "“", "Rain.\n", "Rain ", "Rain. ", "Why? ", "“No.” ", "It rose by 5"] {
+    for after in [" Fog.", " and fog.", "Fog.", " ? Fog.", " . Fog.", "” Fog.", "\nFog.", ""] {
+      if before is "" | "“" | "Rain.\n" and after is "\nFog." | "" { continue }
+      expect read("{before}. . .{after}").sentences.all(it => it.cut.words > 0)
+    }
+  }
+}
+
+const titles = "Mr Mrs Ms Dr St Prof Rev Cllr Sgt Insp Capt Gov Fr Mt Sen Gen Col Maj Cpl Rt Hon"
+
+test "a title's stop is flagged at a line break as it is within a line, and Goes on reads the same" {
+  set_time_limit(120s)
+  line_break = each("\n", " \n ", "\u{2028}")
+  for title in titles.words() {
+    for before in ["He met", "He met Norwich"] {
+      for next in beginnings + ["A. Smith"] {
+        (within, wrapped) = (
+          "[opt 1] {before} {title}. {next} today.",
+          "[opt 1] {before} {title}.{line_break}{next} today.",
+        )
+        expect open_stops(wrapped).first() == open_stops(within).first()
+        expect spoken(gone_on(wrapped)).words().list() == spoken(gone_on(within)).words().list()
+        expect doubts(gone_on(wrapped)) == doubts(gone_on(within))
+      }
+    }
+
+    expect open_stops("[opt 1] {title}.{line_break}Smith spoke.").size == 1
+    expect open_stops("[opt 1] He met the {title}.\n{line_break}Smith spoke.").is_empty()
   }
 }
 
