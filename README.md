@@ -226,13 +226,18 @@ under To check until it has an answer.
 | `e.g.`, `i.e.`, `vs.`, `v.`, and a title that opens the sentence | `Rev. Li said` |
 
 A sentence that really does end in one of those ways, or with neither a stop nor a line break, is
-joined to the next with no flag. A stop and then a new line always end one.
+joined to the next with no flag. A stop and then a new line always end one, until you say Goes on.
+A spaced ellipsis, `. . .`, counts just as `...` does, but is never parted from the words on its line.
 
 A sentence can also be ended too soon, as in "At 6 p.m. Monday it shut", and a cut would leave the
 rest to be read. So **its end is flagged if what follows is unmarked and may belong to it:** after
-an initial or a known abbreviation, before a small letter, inside double quotation marks, or where a
-line has no stop. It's proved that these doubts are listed too. An abbreviation that the page doesn't
-know, or one before a word such as "The" or "I", ends the sentence with no flag.
+an initial or a known abbreviation, inside double quotation marks, where a line has no stop, or
+before a small letter, even with signs between, as in `Wham! – who split`. It's proved that these
+doubts are listed too. An abbreviation that the page doesn't know, or one before a word such as "The"
+or "I", ends the sentence with no flag. So does a plain stop in a sentence that's all in small letters.
+
+Of the stops that end a line, only a title's is flagged, as in `Mr.`, `St.` or `Maj.`, and not if a
+blank line follows. Goes on then reads it as it would within a line, as in "Mister Smith".
 
 **A flagged sentence isn't cut,** and nor is any whose cut would take it. The others still go in
 order. An optional sentence that's passed over shows as waiting in the script and the cut order, and

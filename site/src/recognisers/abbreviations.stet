@@ -28,9 +28,11 @@ const others = pairs_in("""
   """)
 
 // With a capital and a stop these are often short for something, but the page doesn't say what.
+const unexpanded_titles = Vocabulary("maj brig cpl pte cdr cmdr adm rt hon pres sec mgr messrs mme")
+
 const unexpanded = Vocabulary("""
-  jan feb mar apr jun jul aug sep sept oct nov dec mon tue wed thu thur sat sun no nos maj brig cpl pte
-  cdr cmdr adm rt hon pres sec mgr messrs mme bros jnr snr esq assn univ vol fig
+  jan feb mar apr jun jul aug sep sept oct nov dec mon tue wed thu thur sat sun no nos bros jnr snr esq
+  assn univ vol fig
   """)
 
 const signs = pairs_in("&=and, +=plus, %=per cent, @=at")
@@ -50,9 +52,17 @@ pub fn leads_on(word: Str) -> Bool {
   word is "Dr" | "St" | "e.g" | "i.e" | "vs" | "v" | "approx" | "Approx" or titles.has(word)
 }
 
+// Whether this may stand before a name. "Co." is left out, as it so often ends a firm's.
+pub fn is_title(word: Str) -> Bool {
+  word is "Dr" | "St"
+    or titles.has(word)
+    or (doubtful_titles.has(word) and word != "Co")
+    or (is_capitalised(word) and unexpanded_titles.has(word))
+}
+
 pub fn may_be_short(word: Str) -> Bool {
   leads_on(word)
-    or doubtful_titles.has(word)
+    or is_title(word)
     or others.has(word)
     or (is_capitalised(word) and unexpanded.has(word))
 }
@@ -67,8 +77,8 @@ pub fn title_or_street(edit cursor: Cursor) -> Readings? {
   }
 
   follows_name = is_capitalised(before) and not openers.has(before)
-  is_title = not follows_name or title.words == "Doctor" or not cursor.rest().starts_with(".")
-  if is_title and eat_stop_before_name(edit cursor) {
+  may_be_title = not follows_name or title.words == "Doctor" or not cursor.rest().starts_with(".")
+  if may_be_title and eat_stop_before_name(edit cursor) {
     return choice(title, [street], is_doubtful: follows_name)
   }
 
@@ -115,7 +125,9 @@ pub fn other(edit cursor: Cursor) -> Readings? {
   full = try others.get(word)
   if cursor.rest().starts_with("-") or cursor.rest().starts_with(".com") { return none }
 
-  if leads_on(word) { cursor.eat(".") } else { cursor.eat_inner_stop() }
+  var ahead = copy cursor
+  trails_off = ahead.eat_stops().starts_with("...")
+  if leads_on(word) and not trails_off { cursor.eat(".") } else { cursor.eat_inner_stop() }
 
   choice(Sense.full.as(full), [Sense.written.as(word)], is_doubtful: false)
 }

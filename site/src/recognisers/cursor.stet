@@ -77,6 +77,30 @@ pub fn Cursor.eat_gap(edit self) -> ignorable Bool {
   @at > start
 }
 
+// Takes a run of stops, and returns it without the spaces of ". . ." or ". . . ?". A stop that
+// begins "...and" or ".5" is left, unless an ellipsis would be one short without it.
+pub fn Cursor.eat_stops(edit self) -> ignorable Text {
+  var stops = @eat_while(is_stop)
+  var run = copy stops, ahead = copy self
+  while run.ends_with(".") {
+    ahead.eat_while(is_space)
+    more = ahead.eat_while(is_stop)
+    starts_anew = more.starts_with("..") or more.starts_with("…") or ahead.sees(c => c.is_digit())
+    if more.is_empty() or (starts_anew and run != "..") { break }
+    run.add(more)
+    if run.contains("...") { (stops, @at) = (copy run, ahead.at) }
+  }
+
+  stops
+}
+
+// Whether ". . ." comes next, after any space.
+pub fn Cursor.sees_spaced_ellipsis(self) -> Bool {
+  var ahead = copy self
+  ahead.eat_while(is_space)
+  not ahead.rest().starts_with("...") and ahead.eat_stops().starts_with("...")
+}
+
 pub fn Cursor.follows_stop(self) -> Bool {
   line = unicode.split_suffix_where(@before(), c => is_space(c) or is_closer(c)).0
   Cursor { text: line, at: line.size }.follows(is_stop)
@@ -137,7 +161,10 @@ pub fn is_any_dash(c: Char) -> Bool { is_hyphen(c) or c is '–' | '—' | '―'
 pub fn is_stop(c: Char) -> Bool { c is '.' | '!' | '?' | '…' }
 pub fn is_closer(c: Char) -> Bool { c is '"' | '\'' | '”' | '’' | ')' | ']' }
 pub fn is_capitalised(word: Str) -> Bool { starts_with(word, unicode.is_upper) }
-pub fn has_words(text: Str) -> Bool { text.chars.any(is_letter_or_digit) }
+pub fn has_words(text: Str) -> Bool { text.chars.any(can_start_word) }
+
+// An accent can't, and nor can the hidden mark that makes an emoji of a sign.
+pub fn can_start_word(c: Char) -> Bool { c.is_digit() or unicode.is_letter(c) }
 
 // Copy that's pasted from a word processor may have any of these.
 pub fn is_line_break(c: Char) -> Bool {

@@ -58,7 +58,7 @@ fn loose_end(read: Bulletin, at: Int) -> Doubt? {
   stops.doubt_at_end(
     text[span.start..span.end],
     text[span.end..next.span.start],
-    text[next.span.start..next.span.end],
+    text[next.span.start..],
   )
 }
 

@@ -97,12 +97,13 @@ test "so is one after a line that has no stop" {
   }
 }
 
-test "a stop and a new line always part two sentences, as the flag advises" {
+test "a stop and a new line always part two sentences, with no flag unless the stop is a title's" {
   for ending in endings {
+    is_title = ["Rev.", "Sgt.", "Dr.", "Mrs.", "Sen.", "St."].any(it => ending.ends_with(it))
     for beginning in beginnings {
       text = "[opt 1] He {ending}\n{beginning} witnesses spoke."
       expect read(text).candidates().map(it => it.rank) == [some(1), none]
-      expect problems.find(read(text)).is_empty()
+      expect problems.find(read(text)).size == if is_title and beginning != "The" { 1 } else { 0 }
     }
   }
 }
@@ -201,10 +202,13 @@ test "a spaced ellipsis is cut and flagged just as one with no spaces is" {
   for before in ["not", "not ", "“not ", "in the U.S", "5", "approx", "Mr"] {
     for after in [" ", "", "” ", ", ", "? ", " – ", "\n"] {
       for next in ["guilty", "the", "Police", "The", "20"] {
-        text = "[opt 1] He was {before}{spaced}{after}{next} witnesses."
+        text =
+          "[opt 1] He was {before}{spaced}{after}{next} witnesses.\nThis line fills the whole slot."
         closed = text.replace(spaced, "...")
-        expect handed_out(text, 5, 80).replace(spaced, "...").replace(" . .", "..")
-          == handed_out(closed, 5, 80)
+
+        // The times are left out, since "not...guilty" is timed as one word.
+        expect handed_out(text, 5, 80).replace(spaced, "...").cut('[').0
+          == handed_out(closed, 5, 80).cut('[').0
         expect open_stops(text).size == open_stops(closed).size
         expect spoken(gone_on(text)).count("|") == spoken(gone_on(closed)).count("|")
       }

@@ -32,6 +32,8 @@ test "with no sentence at the caret, it goes after whatever is there or above" {
   expect added("[clip^ 5s]\nOne.") == "[clip 5s]\nCLIP\nOne."
 }
 
+expect added("Rain. ^.Fog.") == "Rain. . \nCLIP\nFog."
+
 test "a line that a clip interrupts still gives hints, and two lines that it parts still don't" {
   expect spoken("Norwich won. \n[clip 5s]\n[clip 6s]\nIt was 3-0.").ends_with("three-nil.")
   expect spoken("It was 3-0. \n[clip 5s]\nNorwich won.").starts_with("It was three-nil.")

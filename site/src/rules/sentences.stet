@@ -1,6 +1,7 @@
 // Splits the copy into sentences, and each of those into pieces. Where the producer has said
 // whether a sentence ends, that settles it. A clip stands as a sentence of its own.
 import unicode
+import ../recognisers/abbreviations
 import ../recognisers/clips { sees_clip }
 import ../recognisers/cursor {
   Cursor, has_words, is_blank, is_closer, is_letter_or_digit, is_line_break, is_space, is_stop,
@@ -96,9 +97,15 @@ fn eat_sentence(
       if has_words(cursor.text[sentence_start..start]) { continue }
 
       // The stop of "[clip 0:18]." is no sentence by itself.
-      cursor.eat_while(is_stop)
+      cursor.eat_stops()
       add_plain(edit pieces, Span { start: end, end: cursor.at })
       break
+    }
+
+    if wrapped_title_at(cursor, limit, marked, list) is some(title) {
+      cursor.at = title.end
+      pieces.push(Piece { span: Span { start, end: title.end }, meaning: title.meaning })
+      continue
     }
 
     if phrase_at(cursor, limit, marked, list) is some(usual) {
@@ -108,7 +115,11 @@ fn eat_sentence(
       continue
     }
 
-    var is_over = eat_plain(edit cursor)
+    // A spaced ellipsis is no sentence by itself, so one that comes first belongs to what follows.
+    leads_in = cursor.sees(is_stop)
+      and cursor.sees_spaced_ellipsis()
+      and not has_words(cursor.text[sentence_start..start])
+    var is_over = eat_plain(edit cursor) and not leads_in
     if limit is some(end) and cursor.at >= end {
       cursor.at = end
     } else if is_over and marked.has_answer(cursor.at, :goes_on) {
@@ -139,6 +150,25 @@ fn phrase_at(here: Cursor, limit: Size?, marked: Marked, list: StationList) -> F
   }
 
   recognise(Cursor { text: here.text[..end], at: here.at }, list)
+}
+
+// A title that goes on over a line break is read as it would be within a line. Its stop stays
+// outside the phrase, where it was before she answered, so a reading that she chose still suits.
+fn wrapped_title_at(here: Cursor, limit: Size?, marked: Marked, list: StationList) -> Found? {
+  claim if result is some(found) { found.meaning is :spelled(_) }
+
+  if not here.sees(unicode.is_upper) { return none }
+  var ahead = here
+  title = ahead.eat_word()
+  if not abbreviations.is_title(title) or not ahead.eat(".") { return none }
+  if ahead.at == limit or not marked.has_answer(ahead.at, :goes_on) { return none }
+  ahead.eat_while(is_space)
+  if not ahead.sees(is_line_break) or not eat_gap_in_story(edit ahead) { return none }
+  before = here.word_before()
+  joined = "{before} {title}. {ahead.eat_word()}"
+  :spelled(readings) =
+    (try recognise(Cursor { text: joined, at: before.size + 1 }, list)).meaning else return none
+  Found { end: here.at + title.size, meaning: :spelled(readings) }
 }
 
 // An answer can bring "call" into a figure's sentence, or take it away. So where she has decided
@@ -200,8 +230,9 @@ fn eat_plain(edit cursor: Cursor) -> Bool {
 }
 
 fn eat_stop(edit cursor: Cursor) -> Bool {
-  trails_off = cursor.eat_while(is_stop) is "..." | "…"
+  trails_off = cursor.eat_stops() is "..." | "…"
   is_quoted = not cursor.eat_while(is_closer).is_empty()
+  if cursor.sees_spaced_ellipsis() { return false }
   next = cursor.word_after()
 
   // A space may have been left out, but "example.com" and "Ph.D" aren't two sentences.

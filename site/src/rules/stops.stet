@@ -4,9 +4,10 @@
 // the sentence's end, in case that's no end at all.
 import unicode
 import ../recognisers/abbreviations
+import ../recognisers/clips { sees_clip }
 import ../recognisers/cursor {
-  Cursor, Vocabulary, has_words, is_blank, is_capitalised, is_closer, is_letter, is_letter_or_digit,
-  is_line_break, is_space, is_stop, starts_with,
+  Cursor, Vocabulary, can_start_word, has_words, is_blank, is_capitalised, is_closer, is_letter,
+  is_letter_or_digit, is_line_break, is_space, is_stop, starts_with,
 }
 import ./marks { Span }
 
@@ -27,7 +28,8 @@ pub table Kind | label: Str {
 pub data Doubt { span: Span, kind: Kind }
 
 pub fn find(sentence: Str) -> List<Doubt> {
-  var doubts = List<Doubt>(), here = Cursor { text: sentence }
+  closed = closed_up(sentence)
+  var doubts = List<Doubt>(), here = Cursor { text: closed }
   while not here.is_done() {
     if doubt_at(here) is some(kind) { doubts.push(Doubt { span: last_word(here), kind }) }
     here.eat_char()
@@ -36,29 +38,64 @@ pub fn find(sentence: Str) -> List<Doubt> {
   doubts
 }
 
-// Whether `next`, which is taken as the sentence after `gap`, may be the rest of this one.
-pub fn doubt_at_end(sentence: Str, gap: Str, next: Str) -> Doubt? {
-  span = last_word(Cursor { text: sentence, at: sentence.size })
-  if gap.chars.any(is_line_break) {
+// Stops take the place of the spaces in ". . .", so it's one run and every position stays as it is.
+fn closed_up(sentence: Str) -> Text {
+  var closed = "", here = Cursor { text: sentence }
+  while not here.is_done() {
+    closed.add(here.eat_while(c => not is_stop(c)))
+    stops = here.eat_stops()
+    closed.add(".".repeat(here.at - closed.size - stops.size) + stops)
+  }
+
+  closed
+}
+
+// Whether `rest`, which is all the copy after `gap`, may start with the rest of this sentence.
+pub fn doubt_at_end(sentence: Str, gap: Str, rest: Str) -> Doubt? {
+  span = last_word(Cursor { text: closed_up(sentence), at: sentence.size })
+  (short, word) = (word_before_stop(sentence), Cursor { text: rest }.word_after())
+  is_title = abbreviations.is_title(short)
+  if gap.chars.any(is_line_break) and not is_title {
     has_stop = Cursor { text: sentence, at: sentence.size }.follows_stop()
     return if has_stop { none } else { Doubt { span, kind: :line_break } }
   }
 
-  word = Cursor { text: next }.word_after()
-  starts_afresh = is_capitalised(word) and abbreviations.openers.has(word)
+  // After a title, "A" and "I" are initials.
+  starts_afresh =
+    is_capitalised(word) and abbreviations.openers.has(word) and not (is_title and word.size == 1)
   may_go_on = is_in_quotation(sentence)
-    or (begins_with_capital(sentence) and starts_with(word, unicode.is_lower))
-    or (not starts_afresh and (gap.is_empty() or ends_in_abbreviation(sentence)))
+    or (sees_small_letter(rest) and not is_in_small_letters(sentence))
+    or (not starts_afresh and (gap.is_empty() or is_abbreviation(short)))
   if may_go_on { Doubt { span, kind: :stop } } else { none }
+}
+
+// This looks past any signs on the line, even those that were taken as a sentence.
+fn sees_small_letter(rest: Str) -> Bool {
+  var ahead = Cursor { text: rest }
+  while not ahead.is_done() and not ahead.sees(can_start_word) {
+    if ahead.eat_gap() { continue }
+    if ahead.sees(is_line_break) or sees_clip(ahead) { return false }
+    ahead.eat_char()
+  }
+
+  ahead.sees(unicode.is_lower)
+}
+
+// In copy that's typed with no capitals, a small letter says nothing.
+fn is_in_small_letters(sentence: Str) -> Bool {
+  sees_small_letter(sentence) and not sentence.chars.any(unicode.is_upper)
 }
 
 fn is_in_quotation(text: Str) -> Bool {
   text.count("“") > text.count("”") or text.count("\"") % 2 == 1
 }
 
-fn ends_in_abbreviation(sentence: Str) -> Bool {
-  word =
-    unicode.split_suffix_where(sentence.strip_suffix(".") else return false, is_letter_or_digit).1
+// It's empty unless the sentence ends in a word and one full stop.
+fn word_before_stop(sentence: Str) -> Text {
+  unicode.split_suffix_where(sentence.strip_suffix(".") else return "", is_letter_or_digit).1
+}
+
+fn is_abbreviation(word: Str) -> Bool {
   (word.char_count() == 1 and starts_with(word, is_letter)) or abbreviations.may_be_short(word)
 }
 
