@@ -140,3 +140,29 @@ test "a bulletin that was saved before there was a box opens with it off" {
   tab.reload()
   expect kept(tab) == ["Old news."] and not tab.is_checked(box)
 }
+
+const rain = "Rain is due today."
+
+test "a [with] after a flagged stop names the same sentence after a move" {
+  mayor = "The mayor has resigned after ten long years in office."
+  storms = "Storms have hit the U.S. [with 2] Flights there are off."
+  tab = open_timed("{rain}\n[opt 1] {mayor}\n[opt 2] {storms}", "1:00")
+  answers_first = each(false, true)
+  if answers_first { tab.click("Ends here") }
+  tab.press_in(css(".order li:last-child button"), "space")
+  tab.press("up")
+  tab.press("space")
+  if not answers_first { tab.click("Ends here") }
+  tab.type("Slot", "0:10")
+  expect kept(tab) == [rain, mayor] and figures(tab)[0] == "0:07"
+}
+
+test "an [opt] after a flagged stop keeps its turn and its [with] when a cut is added" {
+  governor = "[opt 1] Governor Li has resigned. [with 1] She leaves in May."
+  tab = open_timed("{rain}\n[opt 2] Storms have hit the U.S. {governor}\nRoads are busy.", "1:00")
+  pick(tab, 4, "Optional")
+  tab.click("Ends here")
+  tab.type("Slot", "0:09")
+  expect kept(tab) == [rain, "Storms have hit the U-S.", "Roads are busy."]
+  expect figures(tab)[0] == "0:07"
+}
