@@ -262,3 +262,78 @@ test "a stray cut mark beside an editor's word makes no word of a mark, and no m
     read(each("£5 [million][opt 2][title]", "1984 [year][opt 2]X", "£5 [million][opt 2] more"))
   expect read(set_optional(before, 0, true)).marked.text == before.marked.text
 }
+
+type Number = Int where 1 <= it <= 3
+type Numbers = List<Number> where it.size <= 2
+
+// One that has an `answer` comes after a "U.S.", so it's a sentence only once that ends there.
+data Part { rank: Number?, goes_with: Numbers, answer: Answer? }
+type Parts = List<Part> where 2 <= it.size <= 7
+
+fn copy_of(parts: Parts) -> Text {
+  var text = "Rain"
+  for part in parts {
+    text.add(if part.answer is none { ".\n" } else { " the U.S. " })
+    if part.rank is some(rank) { text.add("[opt {rank}] ") }
+    for number in part.goes_with { text.add("[with {number}] ") }
+    text.add("Storms hit")
+  }
+
+  text
+}
+
+fn answered(text: Str, parts: Parts) -> Bulletin {
+  var now = read(text), at = 0
+  for part in parts {
+    at += 1 + (now.marked.text[at + 1..].find_bytes("Storms") else panic("each part has one"))
+    now = read(answer_stop(now, at - 1, part.answer else continue))
+  }
+
+  now
+}
+
+// Here and below, a sentence is known by where it starts.
+fn dependencies(now: Bulletin) -> List<(Size, Size)> {
+  now.sentences
+    .flat_map(it => it.cut.needs.map(needed => (it.span.start, now.sentences[needed].span.start)))
+    .sorted()
+}
+
+fn turns(now: Bulletin) -> List<Size> {
+  cut_order(now.candidates()).map(at => now.sentences[at].span.start)
+}
+
+// Each way to move one cut or add one, as that sentence's position and the new copy.
+fn changes(now: Bulletin) -> List<(Int, Text)> {
+  order = cut_order(now.candidates())
+  var all = List<(Int, Text)>()
+  for at in 0..now.sentences.size {
+    if not order.has(at) {
+      all.push((at, set_optional(now, at, true)))
+      continue
+    }
+
+    for place in 0..order.size {
+      var moved = order.filter(it => it != at)
+      moved.insert(place, at)
+      if moved != order { all.push((at, reorder(now, moved))) }
+    }
+  }
+
+  all
+}
+
+test "moving or adding a cut changes no dependency and no other turn, whatever she answers later" (
+  parts: Parts,
+) {
+  set_time_limit(120s)
+  (now, later) = (read(copy_of(parts)), answered(copy_of(parts), parts))
+  for (at, text) in changes(now) {
+    expect dependencies(read(text)) == dependencies(now)
+    expect dependencies(answered(text, parts)) == dependencies(later)
+
+    start = now.sentences[at].span.start
+    expect turns(answered(text, parts)).filter(it => it != start)
+      == turns(later).filter(it => it != start)
+  }
+}
