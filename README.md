@@ -56,6 +56,12 @@ space before it or starts a line, is **the editor's word**, as in `£5 [million]
 script, a figure just before it is left as written, and the two are flagged. In a heading it just
 stays. `[round]` is always a mark.
 
+An `[opt]` or a `[with]` that isn't at a sentence's start, as after a flagged stop, does nothing yet.
+But it's renumbered with the rest, so a `[with]` goes on naming the same sentence, and an `[opt]`
+keeps its turn among those that you didn't move. A new cut goes after it. If it shares its number
+with another `[opt]`, so that your answer decides which of them a `[with]` names, the two keep one
+number and move together. Not changing a dependency counts for more than keeping a turn.
+
 A line break ends a sentence, unless the line has no stop and the next begins with a small letter.
 The time is spoken words divided by pace, rounded up, plus the clips, with nothing added for pauses.
 Each part of "twenty-four" or "B-B-C" counts as a word.

@@ -167,7 +167,7 @@ pub fn set_dependency(line: Line, needed: Line, depends: Bool) {
   mark(marking.set_dependency(@read, line.position, needed.position, depends))
 }
 
-pub fn reorder(order: [Int]) { mark(marking.reorder(@read, order)) }
+pub fn reorder(order: [Int], moved: Int) { mark(marking.reorder(@read, order, moved: moved)) }
 
 pub fn set_slot(seconds: Slot) { @saved.change(it => it.slot = seconds) }
 pub fn set_pace(words_a_minute: Pace) { @saved.change(it => it.pace = words_a_minute) }

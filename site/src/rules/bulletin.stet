@@ -148,7 +148,7 @@ pub fn read(copy_text: Str, list: StationList) -> Bulletin {
 }
 
 // A cut mark anywhere else is ignored, as there'd be some doubt about which sentence it meant.
-fn rank_at(marked: Marked, start: Size) -> Int? {
+pub fn rank_at(marked: Marked, start: Size) -> Int? {
   claim rank_is_as_marked(result, marked.marks, start)
 
   for mark in marked.between(start, start) {

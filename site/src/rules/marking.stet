@@ -1,10 +1,12 @@
 // Each function here returns the copy with one of the producer's decisions written into it.
 // None of them touches her words.
+import ../recognisers/cursor { Cursor, is_blank }
 import ../recognisers/readings { Sense }
 import ./bulletin { Bulletin }
 import ./cues { Cued }
 import ./cuts { Candidate, cut_order }
-import ./marks { Answer, Mark, Rank }
+import ./marks { Answer, Mark }
+import ./numbering
 import ./phrases { Phrase }
 
 pub fn choose(read: Bulletin, phrase: Phrase, sense: Sense) -> Text {
@@ -28,10 +30,13 @@ pub fn answer_stop(read: Bulletin, at: Size, answer: Answer) -> Text {
 pub fn set_optional(read: Bulletin, sentence: Int, is_optional: Bool) -> Text {
   var order = cut_order(read.candidates()).filter(at => at != sentence)
   if is_optional { order.push(sentence) }
-  reorder(read, order)
+  reorder(read, order, moved: sentence)
 }
 
-pub fn reorder(read: Bulletin, order: [Int]) -> Text { write_cuts(read, read.candidates(), order) }
+// The order doesn't show which of two neighbours was `moved`, and an [opt] may be hidden between.
+pub fn reorder(read: Bulletin, order: [Int], moved: Int? = none) -> Text {
+  write_cuts(read, read.candidates(), order, moved: moved)
+}
 
 pub fn set_dependency(read: Bulletin, sentence: Int, needed: Int, depends: Bool) -> Text {
   var candidates = read.candidates()
@@ -47,28 +52,18 @@ pub fn cut_clip_too(read: Bulletin, pair: Cued) -> Text {
   write_cuts(read, candidates, cut_order(candidates))
 }
 
-// Every sentence's marks are written afresh, so that each [with] still names the same sentence
-// when the numbers change. One that names a sentence that's no longer optional is left out. So is
-// a stray [round] or [year] there, which would otherwise take the space between two sentences.
-// If there's no space, those belong to the sentence before.
-fn write_cuts(read: Bulletin, candidates: [Candidate], order: [Int]) -> Text {
-  starts = Set.of(read.sentences.map(sentence => sentence.span.start))
-  ends = Set.of(read.sentences.map(sentence => sentence.span.end))
-  var kept = read.marked.marks.filter(mark => {
-    not starts.has(mark.at) or (ends.has(mark.at) and not mark.kind.is_about_cuts())
+// A stray [round] or [year] beside the cut marks is left out, since it would otherwise take the
+// space between two sentences. If there's no space, it belongs to the words before.
+fn write_cuts(read: Bulletin, candidates: [Candidate], order: [Int], moved: Int? = none) -> Text {
+  (text, all) = (read.marked.text, read.marked.marks)
+  starts = Set.of(
+    read.sentences.map(sentence => sentence.span.start)
+      + all.filter(mark => mark.kind.is_about_cuts()).map(mark => mark.at)
+  )
+  kept = all.filter(mark => {
+    follows_word = Cursor { text, at: mark.at }.follows(c => not is_blank(c))
+    not mark.kind.is_about_cuts() and (follows_word or not starts.has(mark.at))
   })
 
-  for position, sentence in read.sentences {
-    at = sentence.span.start
-    if order.find(position) is some(place) {
-      kept.push(Mark { at, kind: :optional(Rank.of(place + 1)) })
-    }
-
-    for needed in candidates[position].needs {
-      place = order.find(needed) else continue
-      kept.push(Mark { at, kind: :depends(Rank.of(place + 1) else continue) })
-    }
-  }
-
-  marks.write(read.marked.text, kept)
+  marks.write(text, kept + numbering.cut_marks(read, candidates, order, moved))
 }

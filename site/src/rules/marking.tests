@@ -316,11 +316,32 @@ fn changes(now: Bulletin) -> List<(Int, Text)> {
     for place in 0..order.size {
       var moved = order.filter(it => it != at)
       moved.insert(place, at)
-      if moved != order { all.push((at, reorder(now, moved))) }
+      if moved != order { all.push((at, reorder(now, moved, moved: at))) }
     }
   }
 
   all
+}
+
+// A [with] passes over its own sentence's [opt]. So if they have the same number, and a hidden
+// [opt] has it too, three sentences may have to share it that the new order parts. README.md says
+// so.
+fn can_be_renumbered(parts: Parts) -> Bool {
+  not parts.any(part => {
+    part.rank is some(rank)
+      and part.goes_with.has(rank)
+      and parts.count(it => it.rank == rank) > 2
+      and parts.any(it => it.rank == rank and it.answer is not none)
+  })
+}
+
+// A hidden [opt] may move with the sentence whose number it shares, if a [with] could name either.
+fn may_move_with(now: Bulletin, parts: Parts, at: Int) -> List<Size> {
+  rank = marks.Rank.of(now.sentences[at].cut.rank else return []) else return []
+  if not parts.any(part => part.goes_with.any(it => it == rank)) { return [] }
+  now.marked.marks
+    .filter(mark => mark.kind == :optional(rank) and not turns(now).has(mark.at))
+    .map(mark => mark.at)
 }
 
 test "moving or adding a cut changes no dependency and no other turn, whatever she answers later" (
@@ -329,11 +350,40 @@ test "moving or adding a cut changes no dependency and no other turn, whatever s
   set_time_limit(120s)
   (now, later) = (read(copy_of(parts)), answered(copy_of(parts), parts))
   for (at, text) in changes(now) {
+    start = now.sentences[at].span.start
     expect dependencies(read(text)) == dependencies(now)
+    expect turns(read(text)).filter(it => it != start) == turns(now).filter(it => it != start)
+    if not can_be_renumbered(parts) { continue }
     expect dependencies(answered(text, parts)) == dependencies(later)
 
-    start = now.sentences[at].span.start
-    expect turns(answered(text, parts)).filter(it => it != start)
-      == turns(later).filter(it => it != start)
+    moved = [start] + may_move_with(now, parts, at)
+    expect turns(answered(text, parts)).filter(it => not moved.has(it))
+      == turns(later).filter(it => not moved.has(it))
   }
+}
+
+test "a moved cut goes above or below a hidden one, and one that's only passed doesn't" {
+  before = read("[opt 1] One. [opt 3] To the U.S. [opt 2] Two. [opt 4] Four.")
+  expect reorder(before, [1, 0, 2], moved: 1)
+    == "[opt 2] One. [opt 1] To the U.S. [opt 3] Two. [opt 4] Four."
+  expect reorder(before, [1, 0, 2], moved: 0)
+    == "[opt 3] One. [opt 2] To the U.S. [opt 1] Two. [opt 4] Four."
+
+  hidden_last = read("[opt 1] One. [opt 2] To the U.S. [opt] Two. Four.")
+  expect reorder(hidden_last, [1, 0], moved: 0)
+    == "[opt 3] One. [opt 1] To the U.S. [opt 2] Two. Four."
+  expect set_optional(hidden_last, 2, true)
+    == "[opt 1] One. [opt 2] To the U.S. [opt 3] Two. [opt 4] Four."
+}
+
+test "two that a [with] may name keep one number, until it no longer names both" {
+  before = read("[opt 1] One. [opt 2] To the U.S. [opt 1] Two. [with 1] Three.")
+  expect reorder(before, [1, 0], moved: 0)
+    == "[opt 2] One. [opt 1] To the U.S. [opt 2] Two. [with 2] Three."
+  expect set_optional(before, 0, false) == "One. [opt 2] To the U.S. [opt 1] Two. [with 1] Three."
+}
+
+test "a hidden [with] goes when its sentence is no longer optional, and takes no space along" {
+  before = read("[opt 1] To the U.S. [with 1] [round]“Two.” [opt 2] Three.")
+  expect set_optional(before, 0, false) == "To the U.S. “Two.” [opt 1] Three."
 }

@@ -39,7 +39,7 @@ pub view CutOrder() {
 fn move(change: sortable.Move<Int>) {
   var order = copy desk.fitted.order
   change.apply(edit order, position => position)
-  desk.reorder(order)
+  desk.reorder(order, change.id)
 }
 
 view Row(line: Line) {
