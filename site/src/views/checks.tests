@@ -206,3 +206,14 @@ test "any other stop that ends its line ends its sentence" {
   tab = open_timed("{rain}\n[opt 1] They flew to the U.S.\nPrices rose.", "0:05")
   expect kept(tab) == [rain, "Prices rose."] and tab.is_visible("Nothing is in doubt.")
 }
+
+test "a cue waits for its clip, whatever signs come between" {
+  ending = each(".\n***", " . . .", ". >>")
+  cue = "Our reporter Jo Reeve has been to see the damage"
+  tab = open_timed("{rain}\n[opt 1] {cue}{ending}\n[clip 0:05 Reeve]", "0:08")
+  expect figures(tab) == ["0:12", "Over by 0:04", "14 words, 1 cut waiting"]
+  expect tab.texts(css("#open-checks")) == ["1"]
+    and tab.texts(css(".problem code"))[0].starts_with(cue)
+  tab.click("Cut the clip too")
+  expect dropped(tab).size == 2 and dropped(tab)[0].starts_with(cue) and runs(tab) == "0:02"
+}
