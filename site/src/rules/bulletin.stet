@@ -1,6 +1,7 @@
 // Reads the producer's copy, marks and all, as a list of sentences that are ready to be spoken.
 import unicode
 import ../recognisers/clips { Clip }
+import ../recognisers/cursor
 import ./cuts { Candidate }
 import ./insertions
 import ./marks { Kind, Mark, Marked, Span }
@@ -29,6 +30,11 @@ pub fn Sentence.spoken(self) -> Text { @phrases.map(phrase => phrase.spoken).joi
 pub fn Sentence.clip(self) -> Clip? {
   :clip(clip) = (try @phrases.first()).meaning else return none
   clip
+}
+
+// Whether it has a letter or a digit outside any clip. "+++" is spoken, but has neither.
+pub fn Sentence.has_words(self) -> Bool {
+  @clip() is none and @phrases.any(it => not it.is_clip() and cursor.has_words(it.written))
 }
 
 // Whether it's a clip and no more, even a stray one.

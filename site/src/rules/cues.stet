@@ -6,11 +6,14 @@ import ./cuts { Candidate }
 // Both are positions.
 pub data Cued { cue: Int, clip: Int }
 
-// The nearest sentence above a clip, unless a heading comes between.
+// The nearest sentence above a clip that has words in it, unless a heading comes between.
 pub spec fn is_cue(sentences: [Sentence], cue: Int, clip: Int) -> Bool {
-  0 <= cue < clip < sentences.size and not sentences[cue].is_clip() and every at in cue + 1..=clip {
-    sentences[at].is_clip() and not sentences[at].follows_heading
-  }
+  0 <= cue < clip < sentences.size
+    and sentences[clip].is_clip()
+    and sentences[cue].has_words()
+    and every at in cue + 1..=clip {
+      not sentences[at].has_words() and not sentences[at].follows_heading
+    }
 }
 
 pub fn cue_of(sentences: [Sentence], clip: Int) -> Int? {

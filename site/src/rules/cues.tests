@@ -19,6 +19,13 @@ test "a stray clip has a cue too, and is no cue itself" {
   expect flags("[opt] One.\n[clip 5s] Two.") == [(0, 1)]
 }
 
+test "signs are no cue even if they're spoken, but a digit is" {
+  signs = each("+++", "&", "▶\u{fe0f}")
+  expect flags("[opt] One.\n[opt] {signs}\n[clip 5s]") == [(0, 2)]
+  expect flags("[opt] One.\n{signs} [clip 5s]\n[clip 5s]") == [(0, 1), (0, 2)]
+  expect flags("[opt] One.\n[opt] {signs} 2\n[clip 5s]") == [(1, 2)]
+}
+
 test "a clip that's earlier in the order still has to go with its cue" {
   before = read("[opt 2] One.\n[opt 1] [clip 5s]")
   expect marking.cut_clip_too(before, at_risk(before)[0])
@@ -28,7 +35,7 @@ test "a clip that's earlier in the order still has to go with its cue" {
 type Number = Int where 1 <= it <= 3
 type Length = Int where 1 <= it <= 9
 type Numbers = List<Number> where it.size <= 2
-type Kind = words | titled_words | clip | untimed_clip
+type Kind = words | titled_words | clip | untimed_clip | signs
 type Gap = line | blank | heading
 data Drawn { kind: Kind, length: Length, rank: Number?, goes_with: Numbers, gap_above: Gap }
 type Story = List<Drawn> where it.size <= 7
@@ -50,6 +57,7 @@ fn copy_of(story: Story) -> Text {
       :titled_words => "Ask Mr. Li{" now".repeat(item.length)}."
       :clip => "[clip {item.length}s Dr. Li | in 1984]"
       :untimed_clip => "[clip Li]"
+      :signs => ["***", ">>", "---", ". . .", "…", "* * *", "–", "“”", "(?)"][item.length - 1]
     })
   }
 
@@ -58,7 +66,7 @@ fn copy_of(story: Story) -> Text {
 
 // The model is written from the ticket's words, and tries each cut to see what it takes.
 fn model_cue(story: Story, clip: Int) -> Int? {
-  if story[clip].kind is :words | :titled_words { return none }
+  if story[clip].kind is not :clip | :untimed_clip { return none }
   cue = try story[..clip].find_last_where(it => it.kind is :words | :titled_words)
   if story[cue + 1..clip + 1].any(it => it.gap_above is :heading) { none } else { cue }
 }
