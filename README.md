@@ -85,9 +85,10 @@ Each part of "twenty-four" or "B-B-C" counts as a word.
   a heading's line ends the heading.
 - **Cuts.** A clip is optional or dependent just as a sentence is, in the same cut order. It goes
   whole or not at all, and cutting it leaves its cue.
-- **Cues.** A clip's cue is the nearest sentence above it, unless a heading comes between. If some
-  cut would take the cue but not the clip, the cue is flagged and waits, whatever the slot, and even
-  if the clip is earlier in the order. Each such clip has its own flag, with **Cut the clip too**.
+- **Cues.** A clip's cue is the nearest sentence above it with a letter or a digit, unless a heading
+  comes between. So signs alone, such as `***` or `>>`, are never one. If some cut would take the cue
+  but not the clip, the cue is flagged and waits, whatever the slot, and even if the clip is earlier
+  in the order. Each such clip has its own flag, with **Cut the clip too**.
 - **On air** a clip is a block with its three parts, and is copied as
   `[CLIP 0:18 Reeve, OUT: long overdue]`. The prompter's marker rests on it and counts it down, and
   a measured pace leaves out its time. If a clip comes last, press Finish when it ends.

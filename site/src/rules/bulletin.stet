@@ -39,7 +39,7 @@ pub fn Sentence.has_words(self) -> Bool {
 
 // Whether it's a clip and no more, even a stray one.
 pub fn Sentence.is_clip(self) -> Bool {
-  @clip() is not none or (@cut.words == 0 and @phrases.any(it => it.is_clip()))
+  @clip() is not none or (@phrases.any(it => it.is_clip()) and not @has_words())
 }
 
 pub fn Sentence.has_untimed_clip(self) -> Bool { @phrases.any(it => it.is_untimed_clip()) }

@@ -20,13 +20,14 @@ pub fn cue_of(sentences: [Sentence], clip: Int) -> Int? {
   require 0 <= clip < sentences.size
   claim every cue: Int { (result == cue) == is_cue(sentences, cue, clip) }
 
+  if not sentences[clip].is_clip() { return none }
   var at = clip
-  while sentences[at].is_clip() {
+  while not sentences[at].has_words() {
     if at == 0 or sentences[at].follows_heading { return none }
     at -= 1
   }
 
-  if at == clip { none } else { at }
+  at
 }
 
 // No cuts that the marks allow take the cue and leave the clip.

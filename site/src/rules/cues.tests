@@ -20,10 +20,10 @@ test "a stray clip has a cue too, and is no cue itself" {
 }
 
 test "signs are no cue even if they're spoken, but a digit is" {
-  signs = each("+++", "&", "▶\u{fe0f}")
-  expect flags("[opt] One.\n[opt] {signs}\n[clip 5s]") == [(0, 2)]
-  expect flags("[opt] One.\n{signs} [clip 5s]\n[clip 5s]") == [(0, 1), (0, 2)]
-  expect flags("[opt] One.\n[opt] {signs} 2\n[clip 5s]") == [(1, 2)]
+  sign = each("+++", "&", "▶\u{fe0f}")
+  expect flags("[opt] One.\n[opt] {sign}\n[clip 5s]") == [(0, 2)]
+  expect flags("[opt] One.\n{sign} [clip 5s]\n[clip 5s]") == [(0, 1), (0, 2)]
+  expect flags("[opt] One.\n[opt] {sign} 2\n[clip 5s]") == [(1, 2)]
 }
 
 test "a clip that's earlier in the order still has to go with its cue" {
@@ -41,6 +41,9 @@ data Drawn { kind: Kind, length: Length, rank: Number?, goes_with: Numbers, gap_
 type Story = List<Drawn> where it.size <= 7
 type ShortSlot = Int where 5 <= it <= 25
 
+// The first three end in a stop.
+const signs: List<Text> = [". . .", "…", "(?)", "***", ">>", "---", "* * *", "–", "“”"]
+
 fn copy_of(story: Story) -> Text {
   var text = ""
   for item in story {
@@ -57,7 +60,7 @@ fn copy_of(story: Story) -> Text {
       :titled_words => "Ask Mr. Li{" now".repeat(item.length)}."
       :clip => "[clip {item.length}s Dr. Li | in 1984]"
       :untimed_clip => "[clip Li]"
-      :signs => ["***", ">>", "---", ". . .", "…", "* * *", "–", "“”", "(?)"][item.length - 1]
+      :signs => signs[item.length - 1]
     })
   }
 
@@ -98,6 +101,18 @@ fn model_flags(story: Story) -> List<(Int, Int)> {
   })
 }
 
+// A title's stop is flagged, and so is a line with no stop above an unmarked one.
+fn model_has_doubt(story: Story, at: Int) -> Bool {
+  if story[at].kind is :titled_words { return true }
+  next = story.get(at + 1) else return false
+  is_unmarked = next.rank is none and model_needs(story, at + 1).is_empty()
+  story[at].kind is :signs
+    and story[at].length > 3
+    and next.gap_above is :line
+    and next.kind is not :clip | :untimed_clip
+    and is_unmarked
+}
+
 fn model_time(story: Story, kept: [Int], pace: Int) -> Int {
   words =
     kept.sum(at => if story[at].kind is :words | :titled_words { story[at].length + 3 } else { 0 })
@@ -123,7 +138,7 @@ fn model_kept(story: Story, slot: Int, pace: Int, uses_spare_time: Bool = false)
       kept = model_left(story, made)
       if story[at].rank != turn or model_time(story, kept, pace) <= slot { continue }
       taken = model_cut(story, at)
-      if taken.any(it => flagged.has(it) or story[it].kind is :titled_words) { continue }
+      if taken.any(it => flagged.has(it) or model_has_doubt(story, it)) { continue }
       if kept.has(at) { made.push(at) }
     }
   }
