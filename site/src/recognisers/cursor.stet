@@ -80,17 +80,20 @@ pub fn Cursor.eat_gap(edit self) -> ignorable Bool {
 // Takes a run of stops, and returns it without the spaces of ". . ." or ". . . ?". A stop that
 // begins "...and" or ".5" is left, unless an ellipsis would be one short without it.
 pub fn Cursor.eat_stops(edit self) -> ignorable Text {
-  var stops = @eat_while(is_stop)
-  var run = copy stops, ahead = copy self
-  while run.ends_with(".") {
+  first = @eat_while(is_stop)
+  var runs: List<Text> = [first], ahead = copy self, end = @at
+  while ahead.follows(c => c == '.') {
     ahead.eat_while(is_space)
     more = ahead.eat_while(is_stop)
     starts_anew = more.starts_with("..") or more.starts_with("…") or ahead.sees(c => c.is_digit())
-    if more.is_empty() or (starts_anew and run != "..") { break }
-    run.add(more)
-    if run.contains("...") { (stops, @at) = (copy run, ahead.at) }
+    if more.is_empty() or (starts_anew and runs != [".", "."]) { break }
+    runs.push(more)
+    end = ahead.at
   }
 
+  stops = runs.join("")
+  if first.is_empty() or not stops.contains("...") { return first }
+  @at = end
   stops
 }
 
