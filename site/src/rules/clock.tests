@@ -1,6 +1,7 @@
 // Tries every time on the clock, and reads each back from the script.
 import ./english { parse, parse_measures, parse_pair }
-import ./helpers { offered, said, to_check }
+import ./helpers { doubts, offered, said, to_check }
+import ./problems
 
 type Half = unsaid | morning | afternoon
 type Hours = Int where 0 <= it <= 59
@@ -133,4 +134,126 @@ test "both ends of a stretch of time keep their times" (
   (from, to) = said("{first}:{start.1.zero_pad(2)}-{last}:{end.1.zero_pad(2)}").cut_text(" to ")
   expect parse_time(from) == time_for(first, start.1)
   expect parse_time(to else "") == time_for(last, end.1)
+}
+
+type DialHour = Int where 1 <= it <= 12
+
+test "a space before am or pm makes no difference to a range" (
+  start: (Hour, Sixtieths),
+  end: (Hour, Sixtieths),
+  whole: (DialHour, DialHour),
+) {
+  (first, last) = ("{start.0}.{start.1.zero_pad(2)}", "{end.0}.{end.1.zero_pad(2)}")
+  for range in [
+    "{first}-{last}",
+    "{first}–{last}",
+    "{whole.0}-{whole.1}",
+    "{first}-{whole.1}",
+    "{whole.0}-{whole.1}.{end.1.zero_pad(2)}",
+  ] {
+    for half in ["am", "PM", "p.m."] {
+      (spaced, closed) = ("from {range} {half} today", "from {range}{half} today")
+      expect said(spaced) == said(closed) and to_check(spaced) == to_check(closed)
+    }
+  }
+}
+
+test "a range of two times with stops is in doubt, with the times and then the decimals" (
+  start: (Hour, Sixtieths),
+  end: (Hour, Sixtieths),
+  is_padded: Bool,
+) {
+  (first, last) = (start.0.zero_pad(if is_padded { 2 } else { 1 }), "{end.0}")
+  (low, high) = (start.1.zero_pad(2), end.1.zero_pad(2))
+  for joint in ["-", "–", "—", " - ", " to "] {
+    text = "{first}.{low}{joint}{last}.{high}"
+    [times, decimals] = offered(text)
+        .map(words => words.cut_text(" to "))
+        .map(((from, to)) => (Text(from), Text(to else "")))
+      else panic("it has two readings")
+    expect (parse_time(times.0), parse_time(times.1))
+      == (time_for(first, start.1), time_for(last, end.1))
+    expect (english.parse_decimal(decimals.0), english.parse_decimal(decimals.1))
+      == ("{start.0}.{low}", "{end.0}.{high}")
+    expect doubts(text).size == 1
+    expect offered("{first}.{low}{joint}9.30pm") == [times.0, decimals.0]
+  }
+}
+
+test "with a currency or a unit, or a figure that's no time, it's only decimals" {
+  text = each(
+    "£3.25-3.50",
+    "USD 3.25-3.50",
+    "3.25-3.50 EUR",
+    "3.25-3.50 euros",
+    "3.25-3.50 per cent",
+    "3.25-3.50 percentage points",
+    "3.25-3.50 km",
+    "3.25-3.50m",
+    "3.25-3.50 m",
+    "3.25-3.50 metres",
+    "3.25-3.50 million",
+    "3.25-3.50 days",
+    "-3.25-3.50",
+    "3.25-3.75",
+    "3.25-25.50",
+    "3.25-3.505",
+  )
+  expect offered(text).all(words => not words.contains("twenty-five to"))
+  expect said(text).contains("point two five")
+}
+
+fn with_colon(hours: Str, minute: Int) -> Text {
+  said("at {hours}:{minute.zero_pad(2)}").trim_prefix("at ")
+}
+
+test "every time before hrs or hours is offered, and is spoken as it would be with a colon" {
+  set_time_limit(120s)
+  (word, as_before) = each((" hrs", " hr"), ("hrs", "hr"), (" hours", " weeks"))
+  for hour in 0..24 {
+    for minute in 0..60 {
+      (hours, minutes) = (hour.zero_pad(2), minute.zero_pad(2))
+      time = with_colon(hours, minute)
+      expect parse_time(time) == time_for(hours, minute)
+      expect said("at {hours}:{minutes}{word}") == "at {time}"
+      expect to_check("at {hours}:{minutes}{word}").is_empty()
+      for figure in ["{hours}{minutes}", "{hours}.{minutes}"] {
+        text = figure + word
+        expect said("at {text}") == "at {time}" and doubts("at {text}").size == 1
+        expect said("did {text}[time]") == "did {time}" and doubts("did {text}").size == 1
+        count = said("did {figure}{as_before}").replace("weeks", "hours")
+        expect said("did {text}") == if hour < 10 { "did {time}" } else { count }
+      }
+    }
+  }
+}
+
+test "both ends of a stretch of time before hrs are offered" (
+  start: (Hour, Sixtieths),
+  end: (Hour, Sixtieths),
+) {
+  (first, last) = (start.0.zero_pad(2), end.0.zero_pad(2))
+  for stop in ["", "."] {
+    for joint in ["-", " to ", " and ", "hrs-"] {
+      text = "between {first}{stop}{start.1.zero_pad(2)}{joint}{last}{stop}{end.1.zero_pad(2)} hrs"
+      heard = doubts(text).flat_map(all => all.split_text(" / ").list().map(it => Text(it)))
+      (from, to) = (with_colon(first, start.1), with_colon(last, end.1))
+      expect heard.has("{from} and {to}") or (heard.has(from) and heard.has(to))
+    }
+  }
+}
+
+test "any other figure before hrs is no time" {
+  expect to_check(each("2400", "1560", "1,500", "930", "15000", "21.3", "24.30", "£1500") + " hrs")
+    .is_empty()
+}
+
+test "a reading that she chose for the figure alone still counts" {
+  (text, words) = each(
+    ("at 1500[number] hours", "at one thousand five hundred hours"),
+    ("2345[round] hours", "just over two thousand three hundred hours"),
+    ("2345 hrs[round]", "just over two thousand three hundred hours"),
+    ("3.25[number] to 3.50[number]", "three point two five to three point five zero"),
+  )
+  expect said(text) == words and problems.find(helpers.read(text)).is_empty()
 }
