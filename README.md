@@ -137,6 +137,14 @@ changes nothing in the copy, so Undo leaves it alone.
 - **Clock times.** `24:00` is midnight. `00:45` is a time of day, but `0:45` may be a length of
   time, and goes under To check unless a word such as "at" comes before it. `14:30:15`, with a
   two-digit hour below 24, goes there too, as a length of time and then a time of day.
+- **Ranges of times.** Two possible times with stops, as in `9.30-11.30` or `9.30 to 11.30`, go under
+  To check with the times first and the decimals second, unless they have a currency or a unit. A
+  space before "am" or "pm" makes no difference to a range, as in `7.30-9.30 pm` or `7-9 pm`.
+- **Times before "hrs" or "hours".** One from 0000 to 2359, with or without a stop, goes under To
+  check. It's spoken as `21:30` is, without "hours". That reading comes first after "at" or with a
+  leading 0, as in `0600 hrs` but not `0.50 hours`. The first time of `2130-2300 hrs` is offered too.
+  `21:30 hrs` just drops its "hrs", but `2:30 hours` keeps its word unless "at" comes before it. A
+  figure with a mark of its own, as in `1500[number] hours`, is read by itself.
 - **Units in doubt.** `5tn` with no currency or unit is trillion or tonnes, `2pt` is points or
   pints, and `2g` to `6g` are grams or a network. `3pts` is always points.
 - **Two figures in a row** get a pause if they'd be heard as one, as in `20 5-year-olds` or

@@ -8,6 +8,7 @@ import ./pairs
 import ./prices
 import ./quantity { Quantity, Rival, Suffix }
 import ./readings { Reading, Readings, Sense, choice, either, sure }
+import ./times
 import ./units { Currency, Unit }
 
 const after_metres = Vocabulary("""
@@ -97,7 +98,7 @@ pub fn with_fraction(edit cursor: Cursor) -> Readings? {
 pub fn range(edit cursor: Cursor) -> Readings? {
   joint = pairs.joint_for(cursor)
   var low = try eat_amount(edit cursor)
-  if not cursor.eat_dash() { return none }
+  if not cursor.eat_dash() or (low.is_bare() and times.sees_twelve_hour(cursor)) { return none }
 
   // Two hyphens are only a dash in "5--10", but not in "-5--2C".
   ends_negative = low.is_negative and cursor.eat_dash()

@@ -7,6 +7,7 @@ import ./figures {
   say_year,
 }
 import ./readings { Reading, Readings, Sense, choice, either, sure }
+import ./times
 import ../numbers/spelling { Whole, Year }
 
 const sport = Vocabulary("""
@@ -37,7 +38,7 @@ pub fn years(edit cursor: Cursor) -> Readings? {
 pub fn score_or_range(edit cursor: Cursor) -> Readings? {
   joint = joint_for(cursor)
   first = try eat_whole_figure(edit cursor)
-  if not cursor.eat_dash() { return none }
+  if not cursor.eat_dash() or times.sees_twelve_hour(cursor) { return none }
   second = try eat_whole_figure(edit cursor)
   score = Sense.score.as(say_score(first, second))
   range = Sense.range.as(say_range(say_whole(first), joint, say_whole(second)))

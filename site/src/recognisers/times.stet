@@ -16,11 +16,23 @@ pub fn twelve_hour(edit cursor: Cursor) -> Readings? {
     if minutes > 0 { words.add(" {say_pair(minutes)}") }
   }
 
-  cursor.eat_gap()
+  sure(:time, "{words} {try eat_half(edit cursor)}")
+}
+
+pub fn sees_twelve_hour(cursor: Cursor) -> Bool {
+  var ahead = cursor
+  twelve_hour(edit ahead) is not none
+}
+
+// Takes "am" or "pm" with any space before it, and returns how it's said.
+pub fn eat_half(edit cursor: Cursor) -> Text? {
+  var ahead = copy cursor
+  ahead.eat_gap()
   for (forms, spoken) in [(["am", "AM", "a.m"], "A-M"), (["pm", "PM", "p.m"], "P-M")] {
-    if forms.any(form => cursor.eat_whole(form)) {
-      if cursor.before().ends_with(".m") { cursor.eat_inner_stop() }
-      return sure(:time, "{words} {spoken}")
+    if forms.any(form => ahead.eat_whole(form)) {
+      if ahead.before().ends_with(".m") { ahead.eat_inner_stop() }
+      cursor.at = ahead.at
+      return spoken
     }
   }
 
@@ -98,7 +110,7 @@ pub fn with_stop(edit cursor: Cursor) -> Readings? {
 }
 
 // "7:30" doesn't say which half of the day it's in, but "07:30" and "19:30" do.
-fn say_time(hour: Whole, minutes: Whole, is_padded: Bool) -> Text {
+pub fn say_time(hour: Whole, minutes: Whole, is_padded: Bool) -> Text {
   if minutes == 0 and hour % 24 == 0 { return "midnight" }
   on_dial = say_whole(if hour % 12 == 0 { 12 } else { hour % 12 })
   half = if hour > 12 { " P-M" } else if is_padded or hour == 0 { " A-M" } else { "" }

@@ -59,3 +59,10 @@ test "a time before hrs is offered, and comes first after \"at\"" {
   expect spoken("He did 1500 hrs of work.") == "He did one thousand five hundred hours of work."
   expect to_check("He did 1500 hrs of work.") == ["one thousand five hundred hours / three P-M"]
 }
+
+test "a time with a colon only loses its hrs, but a length of time keeps its hours" {
+  expect to_check("It ended 21:30 hrs.") == to_check("It ended 21:30.")
+  expect said("at 9:30 hours, cut to 2:30 hours") == "at nine thirty, cut to two thirty hours"
+}
+
+expect said("£5-10 pm") == "five to ten pounds pm"

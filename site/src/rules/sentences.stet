@@ -7,6 +7,7 @@ import ../recognisers/cursor {
   Cursor, has_words, is_blank, is_closer, is_letter_or_digit, is_line_break, is_space, is_stop,
   starts_with,
 }
+import ../recognisers/hidden_times
 import ../recognisers/readings { Reading, choice }
 import ../recognisers/recognising { Found, Meaning, is_from_list, recognise }
 import ../recognisers/short_numbers
@@ -109,7 +110,8 @@ fn eat_sentence(
     }
 
     if phrase_at(cursor, limit, marked, list) is some(usual) {
-      found = phone_number_at(cursor, sentence_start, usual, marked, list) else usual
+      found = time_at(cursor, limit, usual, marked)
+        else (phone_number_at(cursor, sentence_start, usual, marked, list) else usual)
       cursor.at = found.end
       pieces.push(Piece { span: Span { start, end: found.end }, meaning: found.meaning })
       continue
@@ -169,6 +171,16 @@ fn wrapped_title_at(here: Cursor, limit: Size?, marked: Marked, list: StationLis
   :spelled(readings) =
     (try recognise(Cursor { text: joined, at: before.size + 1 }, list)).meaning else return none
   Found { end: here.at + title.size, meaning: :spelled(readings) }
+}
+
+// A figure that she has decided on by itself, as in "1500[number] hours", stays by itself.
+fn time_at(here: Cursor, limit: Size?, usual: Found, marked: Marked) -> Found? {
+  claim if result is some(found) { found.meaning is :spelled(_) }
+
+  in_sentence = Cursor { text: here.text[..limit else here.text.size], at: here.at }
+  time = try hidden_times.find(in_sentence, usual)
+  inside = marked.between(here.at + 1, time.end - 1)
+  if inside.any(mark => mark.kind is :sense(_) | :round) { none } else { time }
 }
 
 // An answer can bring "call" into a figure's sentence, or take it away. So where she has decided
