@@ -560,6 +560,16 @@ test "nor does a third price, or a range that wraps or has one sign" (low: Small
   }
 }
 
+test "nor does a hedge before the second price, which leaves the plain price first" (
+  low: Small,
+  high: Small,
+) {
+  for joint in ["to about", "and just over", "to more than", "or as much as", "up to", "&"] {
+    text = "£{low} {joint} £{high}m"
+    expect low_ends(text, "pound") == [Int(low), low * 1_000_000] and doubts(text).size == 1
+  }
+}
+
 test "a note or a coin has its value in the singular, however that's written" (value: Small) {
   for (sign, name) in [("£", "pound"), ("$", "dollar"), ("€", "euro"), ("₹", "rupee")] {
     for noun in ["notes", "coins", "Notes", "COINS", "note", "coin", "banknotes"] {
