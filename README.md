@@ -156,8 +156,8 @@ changes nothing in the copy, so Undo leaves it alone.
 - **Ranges of prices.** Where a hyphen or a dash joins two prices, only the second has a scale and
   the first is below 1,000, the first goes under To check with and without that scale. The shared
   scale comes first if the first figure is the smaller, as in `£5-£10m`, and second in `£500-£1m`.
-  After a word or a short dash with a space, as in `£5 to £10m` or `£5 - £10m`, it's always second.
-  `£5-10m` is "five to ten million pounds", with no doubt.
+  After words or a short dash with a space, as in `£5 to about £10m` or `£5 - £10m`, it's always
+  second. `£5-10m` is "five to ten million pounds", with no doubt.
 - **Grand.** `£5 grand` is five thousand pounds. Before a word that "grand" may describe, as in
   `£500 grand prize`, it goes under To check with both readings. After a figure of 1,000 or more, or
   in a name such as `Grand National`, it's only a word.

@@ -13,6 +13,10 @@ const loose_scales = Vocabulary("""
   grand
   """)
 
+const hedging_words = Vocabulary("""
+  about around roughly nearly almost approximately just over under more less than as much up to
+  """)
+
 // Takes the scale of a price. "Grand" is none in "a £5,000 grand prize" or "a £5 Grand National
 // bet".
 pub fn eat_scale(edit cursor: Cursor, figure: Figure) -> Scale? {
@@ -83,7 +87,7 @@ pub fn shared_scale(price: Quantity, after: Cursor) -> (Scale, Bool)? {
 
   // "£5 - £10m" is taken as "£5 to £10m" is, and any other dash as that of "£5-£10m".
   var short = Cursor { text: joint }
-  is_like_to = has_words(joint) or (short.eat_dash() and short.is_done())
+  is_like_to = has_words(joint) or joint == "&" or (short.eat_dash() and short.is_done())
   (scale, not is_like_to and figures.is_smaller(price.figure, end))
 }
 
@@ -93,13 +97,20 @@ pub fn sees_bracketed_scale(cursor: Cursor) -> Bool {
   ahead.eat("[") and sees_scale(ahead)
 }
 
-// Returns the word or the dashes, and the line break if the range wraps after them.
+// Returns the words or the dashes, and the line break if the range wraps after them.
 fn eat_joint(edit cursor: Cursor) -> Text? {
   cursor.eat_gap()
   start = cursor.at
   if cursor.eat_while(is_any_dash).is_empty()
+      and not cursor.eat("&")
+      and not cursor.eat_whole("up to")
       and cursor.eat_word().lower_ascii() is not "to" | "or" | "and" {
     return none
+  }
+
+  while hedging_words.has(cursor.word_after()) {
+    cursor.eat_gap()
+    cursor.eat_word()
   }
 
   var end = cursor.at
