@@ -14,13 +14,61 @@ It's written in Stet, whose pages are experimental. It has been tried only in Ch
 
 ## Limits
 
-- A listed name gets its pronunciation wherever it matches, even in "Reading is fun".
-- A short or foreign phone number takes in a following figure unless a comma ends it.
-- An unknown abbreviation can end a sentence with no flag.
-- Goes on doesn't join a figure across a line break: `£5`, a new line and `Million` is read as "five
-  pounds Million".
+Few of these get a flag, so read the script through. REVIEWS.md has the reviews that found most.
+
+**Figures and words that can be misread.** Where no way round is given, write it out in words.
+
+| Copy | What goes wrong | Way round |
+|-|-|-|
+| `500m-1km` | "five hundred million" | `500m to 1km` offers metres |
+| `£5 million`, with a pasted zero-width or hair space | "five pounds million" | Retype the space |
+| `£2 and a half million` | "two pounds and a half million" | `£2.5m` |
+| `£5`, a new line and `Million` | "five pounds Million", even after Goes on | Keep them on one line |
+| `£5 rising to £10m`, or another unusual link | The `£5` isn't offered as millions | `£5m` |
+| `£2 30 years ago` | Heard as £2.30 | A comma between them |
+| `The £5m comes` | "five million pound comes" | |
+| `€1.500` | Taken as a decimal | `€1,500` |
+| `In 2023 billion-dollar storms` | The year joins the billion | A comma after the year |
+| `by 2100`, `2050-2100`, `2026-7` | Not offered as years | `2026-27` is |
+| `from 13:05 to 12:51`, in a race | Read as times of day | Click each, and choose Length of time |
+| `from 3 to 5 May`, `3, 4 and 5 May` | Only the last day is an ordinal | `3-5 May` |
+| `28 Feb-3 Mar`, `7 a.m.–10 p.m.` | No "to", and the second is two sentences | Write "to" |
+| Odds of `100-1` or `100/1` | Not offered as odds | `100 to 1` |
+| `NR1 4TH`, `call 105`, cricket's `312/7` or `45-3`, `Aged 21 Jan Smith` | No right reading is offered | |
+| `a 50-50 chance of victory`, `Flat 21C`, `Sr Mary`, `Ave Maria`, `Gov.UK` | The first reading is wrong | Click it, and choose another |
+| `Dr.Okafor` | "DoctorOkafor" | A space after the stop |
+| `texting 85258`, `Samaritans are on 116 123` | A count, as only five words mark a helpline | Add `[digits]` |
+| `0800 1111 24 hours`, `At 0600 250 police` | The second figure joins the first | A comma between them |
+| `Ten died -12 were hurt`, `Growth was - 0.3%` | The first gains a minus, and the second loses one | Move the space |
+| `1250[number][round]`, `4.25[number][round] per cent` | Can't be rounded | `1,250` or `4.25%` |
+| `Approx. 2,487[round]`, `Up to 2,487[round]`, `–12.4%[round]` | Rounded, though hedged or negative | Leave out `[round]` |
+
+**Cuts and clips.**
+
+- A cut can leave half a sentence at an unknown abbreviation, inside single quotation marks, or where
+  a line ends at a stop that isn't a title's. Type `[goes-on]` after that stop.
+- A sentence that ends in `v.` takes the next one with it. Start a new line after it.
+- A mistyped cut mark, such as `[with 1, 2]`, `[with]` or `[optional 1]`, is read out as copy. Write
+  `[with 1] [with 2]` or `[opt 1]`.
+- If an `[opt]` after a flagged stop shares its number with another, answer the stop before you
+  change the cuts. Otherwise it may move with the other, or be named by a dependency that you add.
+  Beside a sentence marked `[opt 1] [with 1]`, it may lose its turn or a `[with]` too.
+- Cuts are numbered only as far as 999. Changing them drops any `[with]` that names a later one.
+- A heading is lost if its first paragraph is cut and a blank line follows, so leave that line out.
+  Of two headings in a row, only the second is printed.
 - Add clip refuses, and says why, in the rare places where a line break would change the words, as
   before a sentence that starts with `-5` or `# 1`, or after `Dr.[place][ends-here]`.
+
+**The station list.**
+
+- A listed name gets its pronunciation wherever it matches, even in "Reading is fun", and Nice's goes
+  to NICE too. Reword the copy, or take the name off the list.
+- An import keeps the last of two rows for a name, without a word, and takes any title row but
+  "Name" as an entry. It refuses a file with a third column, or a comma at the end of each row, as if
+  it weren't CSV. Tidy the file first.
+- After two imports, press **Keep what I had** on the later one first, or your own pronunciation can
+  be lost.
+- Importing 1,000 names takes about 2 seconds, and 10,000 about 50.
 
 ## Using it
 
@@ -179,7 +227,7 @@ The proofs start from what the page has made of the copy. For every rule, these 
 - All that the page draws, copies, prints and saves.
 - That the code always finishes, without a panic. The proofs hold whenever it does.
 
-REVIEWS.md has cases where the parts that are only tested go wrong.
+Limits, above, has the known cases where the parts that are only tested go wrong.
 
 **Spelling out a number never changes its value, unless rounding was requested.**
 
@@ -196,9 +244,9 @@ REVIEWS.md has cases where the parts that are only tested go wrong.
 
   | In `rules/` | Reads back |
   |-|-|
-  | `values.tests` | counts, decimals, years, ordinals, plurals, fractions, ratios, ranges, money, units, race times, weights, heights, British phone numbers written in full, short ones, and rounded figures |
+  | `values.tests` | counts, decimals, years, ordinals, plurals, fractions, ratios, ranges, money, ranges of prices with each kind of dash, units, race times, weights, heights, British phone numbers written in full, short ones, and rounded figures |
   | `calendar.tests` | every day of the year, and drawn dates in words and in figures, in both orders |
-  | `clock.tests` | every minute on the 12-hour and 24-hour clocks, and lengths of time |
+  | `clock.tests` | every minute on the 12-hour and 24-hour clocks and before "hrs", ranges of times, and lengths of time |
   | `scores.tests` | every score up to 40-40 and drawn larger ones, in each reading that's offered |
   | `signs.tests` | figures beside some 3,500 signs and letters, mixed fractions, and each kind of dash |
   | `insertions.tests` | each reading mark as an editor's word, after figures and words |
@@ -206,6 +254,11 @@ REVIEWS.md has cases where the parts that are only tested go wrong.
 - A figure that makes no sense, such as `1,23`, is left as written. So is one that could only be
   read in pieces, such as `3/4in`, `10²` or `HK$5m`. It's proved that each is listed under To
   check, as is each editor's word.
+
+**A range of prices never loses its scale without a flag.**
+
+- Only tested, for ranges that are joined by a dash, "&", "to", "or" or "and", with or without a hedge
+  such as "about".
 
 **Only optional sentences are cut, along with any marked as depending on them.**
 
@@ -264,10 +317,17 @@ stop, as in "six P-M Monday". A reading that you chose stays, unless the answer 
 the halves of `Jan. 20` are read afresh, and a mark that no longer suits is flagged. An editor's
 word that now suits is taken as a mark.
 
-**No clip is played after its cue has been cut.**
+**Reordering cuts or adding one never changes what another sentence depends on.**
 
-- Proved: if a sentence is cut, so is every clip whose cue it is. Each cue that a cut could take
-  without its clip is listed under To check.
+- Only tested: `rules/marking.tests` tries every move and every new cut in drawn copy, and compares
+  the dependencies and the turns, both at once and after its stops are answered. Limits has the
+  exceptions.
+
+**No clip is played after the words that introduce it have been cut.**
+
+- Proved: if a sentence is cut, so is every clip whose cue it is, whatever signs come between. Each
+  cue that a cut could take without its clip is listed under To check.
+- Only tested: telling words from signs.
 - Only tested: that no other cue is flagged, and that Cut the clip too settles its flag and changes
   nothing else. `rules/cues.tests` compares drawn bulletins with a plain model that tries every cut.
 
