@@ -1,6 +1,5 @@
 // Each function here returns the copy with one of the producer's decisions written into it.
 // None of them touches her words.
-import ../recognisers/cursor { Cursor, is_blank }
 import ../recognisers/readings { Sense }
 import ./bulletin { Bulletin }
 import ./cues { Cued }
@@ -52,18 +51,6 @@ pub fn cut_clip_too(read: Bulletin, pair: Cued) -> Text {
   write_cuts(read, candidates, cut_order(candidates))
 }
 
-// A stray [round] or [year] beside the cut marks is left out, since it would otherwise take the
-// space between two sentences. If there's no space, it belongs to the words before.
 fn write_cuts(read: Bulletin, candidates: [Candidate], order: [Int], moved: Int? = none) -> Text {
-  (text, all) = (read.marked.text, read.marked.marks)
-  starts = Set.of(
-    read.sentences.map(sentence => sentence.span.start)
-      + all.filter(mark => mark.kind.is_about_cuts()).map(mark => mark.at)
-  )
-  kept = all.filter(mark => {
-    follows_word = Cursor { text, at: mark.at }.follows(c => not is_blank(c))
-    not mark.kind.is_about_cuts() and (follows_word or not starts.has(mark.at))
-  })
-
-  marks.write(text, kept + numbering.cut_marks(read, candidates, order, moved))
+  marks.write(read.marked.text, numbering.renumbered(read, candidates, order, moved))
 }

@@ -387,3 +387,8 @@ test "a hidden [with] goes when its sentence is no longer optional, and takes no
   before = read("[opt 1] To the U.S. [with 1] [round]“Two.” [opt 2] Three.")
   expect set_optional(before, 0, false) == "To the U.S. “Two.” [opt 1] Three."
 }
+
+test "a cut mark before a space, where no sentence can start, is left as it is" {
+  text = each("[opt] [round] It rained.", "To the U.S.[opt 4] [ends-here] Prices rose.")
+  expect reorder(read(text), []) == text
+}

@@ -1,19 +1,20 @@
 // Numbers the cut marks afresh, so that each [with] still names the same sentence. That includes
 // the hidden marks, which aren't at a sentence's start now, but may be once a stop has its answer.
+import ../recognisers/cursor { Cursor, is_blank }
 import ./bulletin { Bulletin, find_rank }
 import ./cuts { Candidate, cut_order }
 import ./marks { Mark, Rank }
 
-// A sentence's start, or somewhere else that has cut marks. Below, an Int is a place's position.
+// A sentence's start, or cut marks where one could start. Below, an Int is a place's position.
 data Place { at: Size, sentence: Int?, rank: Int? }
 
 // A [with] at the place `from`. It names `now` as things stand, but would name any of `hidden`
 // instead if a sentence started there.
 data Link { from: Int, now: Int?, hidden: List<Int> }
 
-// `candidates` has what each sentence is to depend on, and `order` has those that are to be
-// optional. Of those, `moved` is the one that she has moved or added.
-pub fn cut_marks(read: Bulletin, candidates: [Candidate], order: [Int], moved: Int?) -> List<Mark> {
+// Returns all the marks. `candidates` has what each sentence is to depend on, and `order` has those
+// that are to be optional. Of those, `moved` is the one that she has moved or added.
+pub fn renumbered(read: Bulletin, candidates: [Candidate], order: [Int], moved: Int?) -> List<Mark> {
   places = places_in(read)
   links = links_in(read, places)
   starts = List.filled_by(places.size, at => at).filter(at => places[at].sentence is not none)
@@ -46,13 +47,24 @@ pub fn cut_marks(read: Bulletin, candidates: [Candidate], order: [Int], moved: I
     }
   }
 
-  written
+  other_marks(read, places) + written
+}
+
+// A stray [round] or [year] at a place is left out, since it would otherwise take the space between
+// two sentences. If there's no space, it belongs to the words before.
+fn other_marks(read: Bulletin, places: [Place]) -> List<Mark> {
+  taken = Set.of(places.map(place => place.at))
+  read.marked.marks.filter(mark => {
+    follows_word = Cursor { text: read.marked.text, at: mark.at }.follows(c => not is_blank(c))
+    not taken.has(mark.at) or (follows_word and not mark.kind.is_about_cuts())
+  })
 }
 
 fn places_in(read: Bulletin) -> List<Place> {
   var sentence_at = Map<Size, Int?>()
   for mark in read.marked.marks {
-    if mark.kind.is_about_cuts() { sentence_at[mark.at] = none }
+    may_start = Cursor { text: read.marked.text, at: mark.at }.sees(c => not is_blank(c))
+    if mark.kind.is_about_cuts() and may_start { sentence_at[mark.at] = none }
   }
 
   for position, sentence in read.sentences { sentence_at[sentence.span.start] = position }
