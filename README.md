@@ -45,8 +45,8 @@ Few of these get a flag, so read the script through. REVIEWS.md has the reviews 
 
 **Cuts and clips.**
 
-- A cut can leave half a sentence at an unknown abbreviation, inside single quotation marks, or where
-  a line ends at a stop that isn't a title's. Type `[goes-on]` after that stop.
+- A cut can leave half a sentence at an unknown abbreviation, inside single quotation marks, or
+  where a line ends at a stop that isn't a title's. Type `[goes-on]` after that stop.
 - A sentence that ends in `v.` takes the next one with it. Start a new line after it.
 - A mistyped cut mark, such as `[with 1, 2]`, `[with]` or `[optional 1]`, is read out as copy. Write
   `[with 1] [with 2]` or `[opt 1]`.
@@ -61,11 +61,11 @@ Few of these get a flag, so read the script through. REVIEWS.md has the reviews 
 
 **The station list.**
 
-- A listed name gets its pronunciation wherever it matches, even in "Reading is fun", and Nice's goes
-  to NICE too. Reword the copy, or take the name off the list.
+- A listed name gets its pronunciation wherever it matches, even in "Reading is fun", and Nice's
+  goes to NICE too. Reword the copy, or take the name off the list.
 - An import keeps the last of two rows for a name, without a word, and takes any title row but
-  "Name" as an entry. It refuses a file with a third column, or a comma at the end of each row, as if
-  it weren't CSV. Tidy the file first.
+  "Name" as an entry. It refuses a file with a third column, or a comma at the end of each row, as
+  if it weren't CSV. Tidy the file first.
 - After two imports, press **Keep what I had** on the later one first, or your own pronunciation can
   be lost.
 - Importing 1,000 names takes about 2 seconds, and 10,000 about 50.
@@ -104,11 +104,11 @@ space before it or starts a line, is **the editor's word**, as in `£5 [million]
 script, a figure just before it is left as written, and the two are flagged. In a heading it just
 stays. `[round]` is always a mark.
 
-An `[opt]` or a `[with]` that isn't at a sentence's start, as after a flagged stop, does nothing yet.
-But it's renumbered with the rest, so a `[with]` goes on naming the same sentence, and an `[opt]`
-keeps its turn among those that you didn't move. A new cut goes after it. If it shares its number
-with another `[opt]`, so that your answer decides which of them a `[with]` names, the two keep one
-number and move together. Not changing a dependency counts for more than keeping a turn.
+An `[opt]` or a `[with]` inside a sentence, as after a flagged stop, does nothing yet. But it's
+renumbered with the rest, so a `[with]` goes on naming the same sentence, and an `[opt]` keeps its
+turn among those that you didn't move. A new cut goes after it. If it shares its number with another
+`[opt]`, so that your answer decides which of them a `[with]` names, the two keep one number and
+move together. Not changing a dependency counts for more than keeping a turn.
 
 A line break ends a sentence, unless the line has no stop and the next begins with a small letter.
 The time is spoken words divided by pace, rounded up, plus the clips, with nothing added for pauses.
@@ -134,9 +134,9 @@ Each part of "twenty-four" or "B-B-C" counts as a word.
 - **Cuts.** A clip is optional or dependent just as a sentence is, in the same cut order. It goes
   whole or not at all, and cutting it leaves its cue.
 - **Cues.** A clip's cue is the nearest sentence above it with a letter or a digit, unless a heading
-  comes between. So signs alone, such as `***` or `>>`, are never one. If some cut would take the cue
-  but not the clip, the cue is flagged and waits, whatever the slot, and even if the clip is earlier
-  in the order. Each such clip has its own flag, with **Cut the clip too**.
+  comes between. So signs alone, such as `***` or `>>`, are never one. If some cut would take the
+  cue but not the clip, the cue is flagged and waits, whatever the slot, and even if the clip is
+  earlier in the order. Each such clip has its own flag, with **Cut the clip too**.
 - **On air** a clip is a block with its three parts, and is copied as
   `[CLIP 0:18 Reeve, OUT: long overdue]`. The prompter's marker rests on it and counts it down, and
   a measured pace leaves out its time. If a clip comes last, press Finish when it ends.
@@ -185,14 +185,15 @@ changes nothing in the copy, so Undo leaves it alone.
 - **Clock times.** `24:00` is midnight. `00:45` is a time of day, but `0:45` may be a length of
   time, and goes under To check unless a word such as "at" comes before it. `14:30:15`, with a
   two-digit hour below 24, goes there too, as a length of time and then a time of day.
-- **Ranges of times.** Two possible times with stops, as in `9.30-11.30` or `9.30 to 11.30`, go under
-  To check with the times first and the decimals second, unless they have a currency or a unit. A
-  space before "am" or "pm" makes no difference to a range, as in `7.30-9.30 pm` or `7-9 pm`.
+- **Ranges of times.** Two possible times with stops, as in `9.30-11.30` or `9.30 to 11.30`, go
+  under To check with the times first and the decimals second, unless they have a currency or a
+  unit. A space before "am" or "pm" makes no difference to a range, as in `7.30-9.30 pm` or
+  `7-9 pm`.
 - **Times before "hrs" or "hours".** One from 0000 to 2359, with or without a stop, goes under To
   check. It's spoken as `21:30` is, without "hours". That reading comes first after "at" or with a
-  leading 0, as in `0600 hrs` but not `0.50 hours`. The first time of `2130-2300 hrs` is offered too.
-  `21:30 hrs` just drops its "hrs", but `2:30 hours` keeps its word unless "at" comes before it. A
-  figure with a mark of its own, as in `1500[number] hours`, is read by itself.
+  leading 0, as in `0600 hrs` but not `0.50 hours`. The first time of `2130-2300 hrs` is offered
+  too. `21:30 hrs` just drops its "hrs", but `2:30 hours` keeps its word unless "at" comes before
+  it. A figure with a mark of its own, as in `1500[number] hours`, is read by itself.
 - **Units in doubt.** `5tn` with no currency or unit is trillion or tonnes, `2pt` is points or
   pints, and `2g` to `6g` are grams or a network. `3pts` is always points.
 - **Two figures in a row** get a pause if they'd be heard as one, as in `20 5-year-olds` or
@@ -257,8 +258,8 @@ Limits, above, has the known cases where the parts that are only tested go wrong
 
 **A range of prices never loses its scale without a flag.**
 
-- Only tested, for ranges that are joined by a dash, "&", "to", "or" or "and", with or without a hedge
-  such as "about".
+- Only tested, for ranges that are joined by a dash, "&", "to", "or" or "and", with or without a
+  hedge such as "about".
 
 **Only optional sentences are cut, along with any marked as depending on them.**
 
@@ -294,15 +295,16 @@ under To check until it has an answer.
 | `e.g.`, `i.e.`, `vs.`, `v.`, and a title that opens the sentence | `Rev. Li said` |
 
 A sentence that really does end in one of those ways, or with neither a stop nor a line break, is
-joined to the next with no flag. A stop and then a new line always end one, until you say Goes on.
-A spaced ellipsis, `. . .`, counts just as `...` does, but is never parted from the words on its line.
+joined to the next with no flag. A stop and then a new line always end one, until you say Goes on. A
+spaced ellipsis, `. . .`, counts just as `...` does, but is never parted from the words on its line.
 
 A sentence can also be ended too soon, as in "At 6 p.m. Monday it shut", and a cut would leave the
 rest to be read. So **its end is flagged if what follows is unmarked and may belong to it:** after
 an initial or a known abbreviation, inside double quotation marks, where a line has no stop, or
 before a small letter, even with signs between, as in `Wham! – who split`. It's proved that these
-doubts are listed too. An abbreviation that the page doesn't know, or one before a word such as "The"
-or "I", ends the sentence with no flag. So does a plain stop in a sentence that's all in small letters.
+doubts are listed too. An abbreviation that the page doesn't know, or one before a word such as
+"The" or "I", ends the sentence with no flag. So does a plain stop in a sentence that's all in small
+letters.
 
 Of the stops that end a line, only a title's is flagged, as in `Mr.`, `St.` or `Maj.`, and not if a
 blank line follows. Goes on then reads it as it would within a line, as in "Mister Smith".
