@@ -42,6 +42,11 @@ test "a line that a clip interrupts still gives hints, and two lines that it par
   expect spoken("Rain. \n[clip 5s We won]\nIt was 3-0.").ends_with("three to zero.")
 }
 
+test "a stray clip gives no hints, so a new clip can leave it on a line of its own" {
+  expect added("^[clip 5s] THE WHO") == "[clip 5s] \nCLIP\nTHE WHO"
+  expect added("^It was 3-0. [clip 5s We won]") == "It was 3-0. \nCLIP\n[clip 5s We won]"
+}
+
 test "a clip is refused where a new line would change the words" {
   expect added(each("^It fell. -5 was the low.", "^It sold. # 1 is next.")) is none
 }
