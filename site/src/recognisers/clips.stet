@@ -69,6 +69,20 @@ pub fn sees_clip(here: Cursor) -> Bool {
   eat_opening(edit ahead)
 }
 
+pub fn left_out_of(text: Str) -> Text {
+  var here = Cursor { text }, kept = ""
+  loop {
+    kept.add(here.eat_while(c => c != '['))
+    if find(here) is some(clip) {
+      here.at = clip.end
+    } else if here.eat("[") {
+      kept.add("[")
+    } else {
+      return kept
+    }
+  }
+}
+
 // A line that ends in a space, with clips straight below, is only interrupted. It goes on after
 // them, so that adding a clip to "Norwich won. It was 3-0." doesn't make a range of the score.
 pub fn resumes_at(line_end: Cursor) -> Size? {

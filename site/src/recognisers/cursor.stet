@@ -133,8 +133,10 @@ pub fn Cursor.word_after(self) -> Text {
 }
 
 // The copy nearby on the same line, for a recogniser that needs a hint of the subject. A line that
-// clips interrupt is still one line.
-pub fn Cursor.nearby(self) -> Text { @line_before(hint_reach) + @line_after(hint_reach) }
+// clips interrupt is still one line, and nothing in a clip is a hint.
+pub fn Cursor.nearby(self) -> Text {
+  clips.left_out_of(@line_before(hint_reach)) + clips.left_out_of(@line_after(hint_reach))
+}
 
 fn Cursor.line_before(self, reach: Size) -> Text {
   (above, line) = unicode.split_suffix_where(@before().last_bytes(reach), c => not is_line_break(c))
