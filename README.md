@@ -57,7 +57,8 @@ Few of these get a flag, so read the script through. REVIEWS.md has the reviews 
 - A heading is lost if its first paragraph is cut and a blank line follows, so leave that line out.
   Of two headings in a row, only the second is printed.
 - Add clip refuses, and says why, in the rare places where a line break would change the words, as
-  before a sentence that starts with `-5` or `# 1`, or after `Dr.[place][ends-here]`.
+  before a sentence that starts with `-5` or `# 1`, after `Dr.[place][ends-here]`, or beside a clip
+  that shares its line.
 
 **The station list.**
 

@@ -63,6 +63,20 @@ type Scrap = Int where 0 <= it < 30
 type Scraps = List<Scrap> where it.size <= 20
 type Carets = List<u8> where 1 <= it.size <= 3
 
+// Leaving a stray clip on a line of its own makes it a proper one, which hints then reach across.
+fn may_join_lines(before: Bulletin, caret: Size) -> Bool {
+  (text, at) = (before.marked.text, place_for(before, caret))
+  (above, below) = (text[..at].trim_end(), text[at..].trim_start())
+  is_beside_stray = before.phrases().any(it => {
+    it.meaning is :stray_clip
+      and (it.span.end == above.size or it.span.start == text.size - below.size)
+  })
+
+  is_beside_stray and text.contains(" \n")
+}
+
+expect added("THE WHO. \n^[clip 5s] Norwich won") is none
+
 test "in any copy, a clip can be added at any caret, and changes no word, doubt or cut mark" (
   picks: Scraps,
   carets: Carets,
@@ -72,8 +86,11 @@ test "in any copy, a clip can be added at any caret, and changes no word, doubt 
   for number, pick in carets {
     (before, new_clip) = (read(text), Clip { length: 18, name: "New {number}", out_words: "a | b" })
     caret = text.first_bytes(Int(pick) % (text.size + 1)).size
-    placed =
-      add_clip(before, station_list(), caret, new_clip) else panic("refused at {caret}: {text}")
+    placed = add_clip(before, station_list(), caret, new_clip) else {
+      if may_join_lines(before, caret) { continue }
+      panic("refused at {caret}: {text}")
+    }
+
     text = placed.copy_text
     expect text[placed.span.start..placed.span.end] == new_clip.written()
 
