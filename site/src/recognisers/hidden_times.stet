@@ -43,7 +43,9 @@ fn before_hours(start: Cursor, usual: Found) -> (Size, Readings)? {
   if eat_joint(edit ahead, start) is some(joint)
       and eat_dial(edit ahead) is some(last)
       and eat_hours(edit ahead, last) {
-    if usual.end > end.at { (time.words, end.at) = ("{time.words} {joint} {last.as_time()}", ahead.at) }
+    if usual.end > end.at {
+      (time.words, end.at) = ("{time.words} {joint} {last.as_time()}", ahead.at)
+    }
   } else if not has_hours {
     return none
   }
@@ -88,10 +90,13 @@ fn range_with_stops(start: Cursor) -> (Size, Readings)? {
   // The "pm" of "21.30pm" only repeats what the hour says.
   half = times.eat_half(edit ahead).map(it => " {it}") else ""
   if last.separator != "." or not is_at_figure_end(ahead) or sees_unit(ahead) { return none }
-  (ahead.at, time_or_decimal(
-    "{first.as_time()} {joint} {last.as_time()}",
-    "{first.as_decimal()} {joint} {last.as_decimal()}{half}",
-  ))
+  (
+    ahead.at,
+    time_or_decimal(
+      "{first.as_time()} {joint} {last.as_time()}",
+      "{first.as_decimal()} {joint} {last.as_decimal()}{half}",
+    ),
+  )
 }
 
 fn time_or_decimal(time: Str, decimal: Str) -> Readings {
@@ -111,7 +116,11 @@ fn eat_dial(edit cursor: Cursor) -> Dial? {
   }
 
   (hour, minutes) = (try Whole.of(try hours.to_int()), try Whole.of(try sixtieths.to_int()))
-  if minutes < 60 and (hour, minutes) <= (24, 0) { Dial { hours, separator, hour, minutes } } else { none }
+  if minutes < 60 and (hour, minutes) <= (24, 0) {
+    Dial { hours, separator, hour, minutes }
+  } else {
+    none
+  }
 }
 
 // Only a colon makes a time of "24:00 hours".

@@ -2,7 +2,9 @@
 import ../numbers/numerals { Scale }
 import ../numbers/spelling { Figure }
 import ./counts
-import ./cursor { Cursor, Vocabulary, has_words, is_any_dash, is_capitalised, is_hyphen, is_line_break }
+import ./cursor {
+  Cursor, Vocabulary, has_words, is_any_dash, is_capitalised, is_hyphen, is_line_break,
+}
 import ./figures { eat_figure, large_numbers }
 import ./quantity { Quantity }
 import ./units { Currency }

@@ -14,7 +14,12 @@ data Link { from: Int, now: Int?, hidden: List<Int> }
 
 // Returns all the marks. `candidates` has what each sentence is to depend on, and `order` has those
 // that are to be optional. Of those, `moved` is the one that she has moved or added.
-pub fn renumbered(read: Bulletin, candidates: [Candidate], order: [Int], moved: Int?) -> List<Mark> {
+pub fn renumbered(
+  read: Bulletin,
+  candidates: [Candidate],
+  order: [Int],
+  moved: Int?,
+) -> List<Mark> {
   places = places_in(read)
   links = links_in(read, places)
   starts = List.filled_by(places.size, at => at).filter(at => places[at].sentence is not none)
