@@ -44,6 +44,8 @@ test "a figure is rounded only when that's asked for" {
 
 test "a figure that's hedged or negative is left exact" {
   expect said("more than 149[round]") == "more than one hundred and forty-nine"
+  expect spoken("At least 149[round] came.") == "At least one hundred and forty-nine came."
+  expect to_check("At least 149[round] came.") == ["[round]"]
   expect said("-149[round]") == "minus one hundred and forty-nine"
 }
 
@@ -168,6 +170,13 @@ test "a range of prices offers the scale of its second to its first" {
   expect spoken("Pay is £25-£30k.")
     == "Pay is twenty-five thousand pounds to thirty thousand pounds."
   expect to_check(each("It is between £2–£3bn.", "Pay is £25-£30k.")).size == 1
+}
+
+test "a decimal shares the scale too, and a hedge leaves the plain price first" {
+  expect spoken("It costs £1.5-£2bn.")
+    == "It costs one point five billion pounds to two billion pounds."
+  expect to_check("It costs £1.5-£2bn.").size == 1
+  expect to_check("It costs £5 to under £10m.") == ["five pounds / five million pounds"]
 }
 
 test "the shared scale comes second if the first figure is no smaller" {

@@ -16,6 +16,16 @@ expect doubts("up 7.30") == ["seven point three zero / seven thirty"]
 expect doubts("at 7.30%").is_empty()
 expect said("2:01:39") == "two hours, one minute and thirty-nine seconds"
 
+test "the less a figure looks like a time, the fewer words introduce it as one" {
+  expect spoken("It is shut until 7.30.") == "It is shut until seven thirty."
+  expect to_check("It is shut until 7.30.") == ["seven thirty / seven point three zero"]
+  expect to_check("It is open from 7.30.") == ["seven point three zero / seven thirty"]
+  expect spoken("It is open from 7:30.") == "It is open from seven thirty."
+  expect to_check("It is open from 7:30.").is_empty()
+  expect to_check("It is shut until 2130 hrs.")
+    == ["two thousand one hundred and thirty hours / nine thirty P-M"]
+}
+
 test "a race time is a length of time, with every place spoken" {
   text = "She won in 1:56.72. He took pole in 1:07.090. The record is 2:03:59.5."
   expect spoken(text)

@@ -26,6 +26,16 @@ test "a small number with an s offers its plural and then its seconds" {
   expect tab.is_visible("Nothing is in doubt.")
 }
 
+test "a range that may be times is one doubt, which one mark settles" {
+  tab = open_timed("Rates rose from 3.25 to 3.50.", "1:00")
+  decimals = "three point two five to three point five zero"
+  expect tab.texts(css("#open-checks")) == ["1"]
+  expect tab.texts(css(".choice span")) == ["three twenty-five to three fifty", decimals]
+  tab.click(choice(decimals))
+  expect tab.value("News copy") == "Rates rose from 3.25 to 3.50[number]."
+  expect tab.is_visible("Nothing is in doubt.")
+}
+
 test "a choice can be changed from the script, and touches only its own phrase" {
   tab = open_with("It was 5m[metres] and 6m[metres].")
   tab.click(phrase("six metres"))
@@ -139,6 +149,31 @@ test "an editor's word stands in the script with its figure, and is listed" {
   expect tab.texts(css("#found")) == ["£5 [million]"]
 }
 
+test "a phrase that's left as written says why, on its card and under To check" {
+  (written, reason, advice) = each(
+    (
+      "1,23",
+      "This figure can't be read with certainty, so it's left as written.",
+      "This figure can't be read with certainty, so it's left as written. Please retype it.",
+    ),
+    (
+      "£5 [million]",
+      "The word in brackets is taken as the editor's, so this is left as written.",
+      "The word in brackets is taken as the editor's and not as a mark, so this is left as written. "
+        + "Please retype it as it should be read.",
+    ),
+    (
+      "[clip 5s]",
+      "A clip needs a line to itself and a closing bracket, so this is left as written.",
+      "This clip isn't timed, and is left as written. It needs a line to itself and a closing bracket.",
+    ),
+  )
+  tab = open_with("It was {written} in all.")
+  expect tab.texts(css(".problem p")) == [advice]
+  tab.click(phrase(written))
+  expect tab.texts(css("#phrase-card p")) == [reason]
+}
+
 test "a cue waits until its clip is cut too, and that can be undone" {
   text = "Rain is due. [opt 1] Jo Li reports.\n\n[clip 0:20 Li]"
   tab = open_timed(text, "1:00")
@@ -200,6 +235,17 @@ test "a cut waits at a title that ends its line, and Goes on joins it to its nam
   expect kept(tab) == [rain]
   tab.type("Slot", "1:00")
   expect kept(tab) == [rain, "On his way home he met Mister Smith today."]
+}
+
+test "Sen. at the end of a line may be a title, but Co. isn't" {
+  tab = open_timed("[opt 1] He met Sen.\nWarren today.", "1:00")
+  expect tab.texts(css(".problem code")) == ["Sen."]
+  tab.click("Goes on")
+  expect kept(tab) == ["He met Senator Warren today."]
+  expect tab.texts(css(".choice span")) == ["Senator", "Sen"]
+  paste_over(tab, "[opt 1] He sued Smith & Co.\nPrices rose.")
+  expect kept(tab) == ["He sued Smith and Company.", "Prices rose."]
+  expect tab.is_visible("Nothing is in doubt.")
 }
 
 test "any other stop that ends its line ends its sentence" {

@@ -40,6 +40,23 @@ test "the caret is found past wide characters, and is left at the new clip" {
     .ends_with("Fog. \n[clip 1:30 | long overdue]\n[clip 0:05 Li]\nRain.")
 }
 
+test "a bare number is seconds in the slot, but a clip's length needs its s" {
+  tab = open_timed("Rain is due.", "1:00")
+  tab.type("Slot", "90")
+  tab.press("enter")
+  expect tab.value("Slot") == "1:30"
+  tab.type("Slot", "45s")
+  expect tab.texts(role(:alert)) == ["Give a time from 0:05 to 60:00."]
+  tab.focus("Pace")
+  expect tab.value("Slot") == "1:30"
+
+  tab.click("Add clip")
+  add_clip(tab, "90", "", "")
+  expect tab.texts(css("dialog [role=alert]"))[0].starts_with("Give a length")
+  add_clip(tab, "90s", "", "")
+  expect tab.value("News copy") == "Rain is due.\n[clip 1:30]" and figures(tab)[0] == "1:32"
+}
+
 test "a clip that can't be written, or would change the words, is refused with the copy as it was" {
   (text, length, name, out_words, reason) = each(
     ("Rain.", "", "Li", "", "Give a length"),

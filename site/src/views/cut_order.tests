@@ -84,6 +84,18 @@ test "a cut that's put back counts as kept everywhere, in its own place" {
   expect tab.texts(css(".printout .reading p")) == read_out
 }
 
+test "a cut that's put back is timed by its spoken words" {
+  tab = open_timed(
+    "Rain is due today.\n[opt 2] [clip 0:20 Li]\n[opt 1] Text 85258 at 2130 hrs.",
+    "0:10",
+  )
+  expect figures(tab)[0] == "0:02"
+  tab.click(box)
+  expect figures(tab)[0] == "0:08"
+  expect kept(tab).last() == "Text eight five two five eight at nine thirty P-M."
+  expect rows(tab) == ["Put back · 5.5 s", "Cut · 20.0 s"]
+}
+
 test "no row says Put back unless its cut was made and then undone" {
   tab = open_timed(
     "Rain is due today. [opt 1] Roads are busy. [opt 2] Trains to London are running an hour late.",
@@ -165,4 +177,13 @@ test "an [opt] after a flagged stop keeps its turn and its [with] when a cut is 
   tab.type("Slot", "0:09")
   expect kept(tab) == [rain, "Storms have hit the U-S.", "Roads are busy."]
   expect figures(tab)[0] == "0:07"
+}
+
+test "the marks after a flagged stop stay when their sentence is no longer optional" {
+  rest = "Storms have hit the U.S. [opt 1] Governor Li has resigned. [with 1] She leaves in May."
+  tab = open_timed("[opt 2] {rest}", "1:00")
+  pick(tab, 1, "Optional")
+  expect tab.value("News copy") == rest
+  expect tab.texts(css(".problem code")) == ["[opt 1]", "[with 1]"]
+  expect tab.texts(css(".problem p")).all(advice => advice.ends_with("ignored."))
 }

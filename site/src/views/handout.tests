@@ -25,6 +25,13 @@ test "a printout has the script alone" {
   ]
 }
 
+test "a printout counts an editor's word as still to check, but doesn't highlight it" {
+  tab = open_timed("It cost £5 [million]. It cost 1,23. Then 1984 went.", "1:00")
+  tab.set_printing(true)
+  expect tab.texts(css(".printout > p"))[0].ends_with(" 3 still to check.")
+  expect tab.texts(css(".printout .unchecked")) == ["1,23", "nineteen eighty-four"]
+}
+
 test "a clip is copied with its three parts, or those that it has" {
   (typed, copied) = each(
     ("[clip 0:18 Reeve | long overdue]", "[CLIP 0:18 Reeve, OUT: long overdue]"),
@@ -47,6 +54,13 @@ test "the clipboard and the printout say beside the time that a clip isn't timed
   tab.set_printing(true)
   expect tab.texts(css(".printout > p"))
     == ["Runs 0:02 at 120 words a minute, in a slot of 1:00. Clip not timed. 1 still to check."]
+}
+
+test "a printout highlights a stray clip, and draws an untimed one as a block" {
+  tab = open_timed("Rain is due. [clip 0:18 Li]\n[clip Reeve]", "1:00")
+  tab.set_printing(true)
+  expect tab.texts(css(".printout .unchecked")) == ["[clip 0:18 Li]"]
+  expect tab.texts(css(".printout .untimed")) == ["CLIP (not timed) Reeve"]
 }
 
 test "a bulletin of clips alone can be handed out, with just those that are kept" {
