@@ -1,20 +1,17 @@
 // Finds what begins at a place in the copy, by asking each recogniser in turn.
-import unicode
-import ../rules/marks
 import ../rules/names { Guide, StationList }
 import ./abbreviations
 import ./amounts
 import ./clips { Clip }
 import ./counts
-import ./cursor { Cursor, is_blank, is_letter, is_letter_or_digit, is_line_break, is_space }
+import ./cursor { Cursor, is_blank, is_letter_or_digit, is_line_break, is_space }
 import ./dates
 import ./figures { is_at_figure_end }
 import ./initials
 import ./pairs
-import ./prices
 import ./readings { Readings, Sense }
 import ./times
-import ./units { Currency }
+import ./unreadable
 
 // `unreadable` is a figure that makes no sense, which is left for a person to deal with. So is
 // `inserted`, which is an editor's word that looks like a mark, along with any figure before it,
@@ -95,61 +92,11 @@ pub fn recognise(start: Cursor, list: StationList) -> Found? {
 
   if start.sees(is_space) { return none }
   if find_name(start, list) is some(name) { return name }
-  figure = (find_figure(start) else find_unreadable(start))
-    else return find_insertion(start) else find_word(start)
-  with_insertion(start, broken_thousands(start, figure) else figure)
-}
-
-// "1, 500" may be two figures, but the "000" of "1, 000" is none by itself.
-fn broken_thousands(start: Cursor, figure: Found) -> Found? {
-  claim if result is some(found) { found.meaning is :unreadable }
-
-  written = start.text[start.at..figure.end]
-  last_digits = unicode.split_suffix_where(written, c => c.is_digit()).1
-  if not 1 <= last_digits.size <= 3 or written.starts_with("0") { return none }
-  var ahead = Cursor { text: start.text, at: figure.end }, end: Size? = none
-
-  // A trillion has four groups after its first, so a long list needn't be searched to its end.
-  for _ in 0..4 {
-    group = eat_loose_group(edit ahead) else break
-    if end is not none or group.starts_with("0") { end = ahead.at }
+  if (find_figure(start) else unreadable.find_figure(start)) is some(figure) {
+    return unreadable.unless_spoilt(start, figure)
   }
 
-  ahead.at = try end
-  while not is_at_figure_end(ahead) { ahead.eat_char() }
-  Found { end: ahead.at, meaning: :unreadable }
-}
-
-// Takes a comma with any spaces round it, and three digits that don't start a phone number.
-fn eat_loose_group(edit cursor: Cursor) -> Text? {
-  cursor.eat_while(is_space)
-  if not cursor.eat(",") { return none }
-  cursor.eat_while(is_space)
-  var phone = copy cursor
-  group = cursor.eat_digits()
-  if group.size != 3 or (counts.digit_string(edit phone) is not none and phone.at - cursor.at > 5) {
-    return none
-  }
-
-  group
-}
-
-// Real marks have been taken out of the text, so what's left is a word.
-fn find_insertion(start: Cursor) -> Found? {
-  Found { end: start.at + try marks.reading_size(start.rest()), meaning: :inserted }
-}
-
-// "Five pounds" is no part of "£5 [million]" or "£5 [billion]".
-fn with_insertion(start: Cursor, take figure: Found) -> Found {
-  var ahead = Cursor { text: start.text, at: figure.end }
-  gap = ahead.eat_while(is_blank)
-  unread = Found { end: figure.end, meaning: :unreadable }
-  if find_insertion(ahead) is some(insertion) {
-    return if gap.chars.any(is_line_break) { unread } else { insertion }
-  }
-
-  is_price = Currency.all.any(it => start.text[start.at..figure.end].contains(it.sign))
-  if is_price and prices.sees_bracketed_scale(ahead) { unread } else { figure }
+  unreadable.find_insertion(start) else find_word(start)
 }
 
 // The longest name wins, so "Great Ryburgh" is preferred to "Great".
@@ -200,14 +147,4 @@ fn find_word(start: Cursor) -> Found? {
   }
 
   none
-}
-
-// Saying the pieces of "1,23", "2⅓" or "HK$5m" would be saying some other number.
-fn find_unreadable(start: Cursor) -> Found? {
-  var ahead = start
-  ahead.eat_while(is_letter)
-  if not ahead.sees(figures.is_numeric) { return none }
-  if units.eat_currency(edit ahead) is not none { ahead.eat_hyphen() }
-  while not is_at_figure_end(ahead) { ahead.eat_char() }
-  Found { end: ahead.at, meaning: :unreadable }
 }
