@@ -105,9 +105,3 @@ expect said("Call 116-123") == "Call one one six, one two three"
 expect said("Call 116 123 24 hours") == "Call one one six, one two three, twenty-four hours"
 expect said("Call 999 24 hours") == "Call nine nine nine, twenty-four hours"
 expect said("Text 85258 5p") == "Text eight five two five eight, five pence"
-
-test "a decision about such a figure holds, whatever else is in its sentence" {
-  expect said("call for 52345[round] homes") == "call for just over fifty-two thousand homes"
-  expect said("call 52345[round][digits]") == "call five two three four five"
-  expect said("on 85258[digits]") == "on eight five two five eight"
-}

@@ -1,4 +1,8 @@
-// Finds what begins at a place in the copy, by asking each recogniser in turn.
+// Decides what phrase begins at a place in the copy. The whole order of recognisers is in this
+// file, starting from `phrase_at`. A new one that needs only the text belongs in
+// `figure_recognisers` or `word_recognisers`. One that adds to another's readings belongs in
+// `second_look`, with rows in overruling.stet.
+import ../rules/marks { Marked }
 import ../rules/names { Guide, StationList }
 import ./abbreviations
 import ./amounts
@@ -7,11 +11,15 @@ import ./counts
 import ./cursor { Cursor, is_blank, is_letter_or_digit, is_line_break, is_space }
 import ./dates
 import ./figures { is_at_figure_end }
+import ./hidden_times
 import ./initials
+import ./overruling
 import ./pairs
-import ./readings { Readings, Sense }
+import ./readings { Reading, Readings, Sense, choice }
+import ./short_numbers
 import ./times
 import ./unreadable
+import ./wrapped_titles
 
 // `unreadable` is a figure that makes no sense, which is left for a person to deal with. So is
 // `inserted`, which is an editor's word that looks like a mark, along with any figure before it,
@@ -29,7 +37,17 @@ pub fn Meaning.has(self, sense: Sense) -> Bool {
   self is :spelled(readings) and readings.has(sense)
 }
 
+pub fn Meaning.is_clip(self) -> Bool { self is :clip(_) | :stray_clip }
+
 pub data Found { end: Size, meaning: Meaning }
+
+// Whether a mark straight after it picks one of its readings.
+pub fn Found.is_chosen(self, marked: Marked) -> Bool {
+  marked.between(@end, @end).any(mark => mark.kind is :sense(sense) and @meaning.has(sense))
+}
+
+// The sentence that's being read. `limit` is the next place where she has said that one ends.
+pub data Bounds { start: Size, limit: Size? }
 
 // The more particular recognisers come first.
 const figure_recognisers: List<fn(edit Cursor) -> Readings?> = [
@@ -85,6 +103,73 @@ pub spec fn is_from_list(meaning: Meaning, written: Str?, list: StationList) -> 
   if meaning is :named(guide) { written is some(name) and list.look_up(name) == guide }
 }
 
+// Returns none for plain words, spaces and signs.
+pub fn phrase_at(here: Cursor, bounds: Bounds, marked: Marked, list: StationList) -> Found? {
+  claim if result is some(found) {
+    is_from_list(found.meaning, here.text.slice(here.at, found.end), list)
+  }
+
+  if find_clip(here, bounds.limit) is some(clip) { return clip }
+  if wrapped_titles.find(here, bounds.limit, marked, list) is some(title) { return title }
+  usual = try recognise_within(here, bounds.limit, marked, list)
+  second_look(here, bounds, usual, marked, list) else usual
+}
+
+// She may have said where a stray clip ends, but a proper one is never parted.
+fn find_clip(here: Cursor, limit: Size?) -> Found? {
+  claim if result is some(found) { found.meaning.is_clip() }
+
+  var clip = try clips.find(here)
+  if clip.meaning is :stray_clip and limit is some(end) { clip.end = min(clip.end, end) }
+  clip
+}
+
+// The rest of its sentence may show that a figure is more than `usual` made of it.
+fn second_look(
+  here: Cursor,
+  bounds: Bounds,
+  usual: Found,
+  marked: Marked,
+  list: StationList,
+) -> Found? {
+  claim if result is some(found) { found.meaning is :spelled(_) }
+
+  in_sentence = Cursor { text: here.text[..bounds.limit else here.text.size], at: here.at }
+  if hidden_times.find(in_sentence, usual) is some(time)
+      and overruling.verdict_on(:time, here.at, time, usual, marked) is not :refused {
+    return time
+  }
+
+  number = try short_numbers.find(here, usual, list)
+  is_dialled = match overruling.verdict_on(:phone_number, here.at, number, usual, marked) {
+    :chosen => true
+    :refused => false
+    :open => short_numbers.phoning_words.is_used_in(here.text[bounds.start..here.at])
+  }
+
+  if is_dialled { number } else { none }
+}
+
+// A phrase that reaches the limit is read as if the copy stopped there, so that the "Dr" of "Mill
+// Dr. Police came" is no title. But one that she has chosen a reading for keeps it.
+fn recognise_within(here: Cursor, limit: Size?, marked: Marked, list: StationList) -> Found? {
+  claim if result is some(found) {
+    is_from_list(found.meaning, here.text.slice(here.at, found.end), list)
+  }
+
+  found = try recognise(here, list)
+  end = limit else return found
+  if found.end < end { return found }
+  if found.end == end and found.is_chosen(marked) and found.meaning is :spelled(readings) {
+    stop = if here.text[..end].ends_with(".") { "." } else { "" }
+    all = readings.all.map(reading => Reading { ..reading, words: reading.words + stop })
+    return Found { end, meaning: :spelled(choice(all[0], all, is_doubtful: readings.is_doubtful)) }
+  }
+
+  recognise(Cursor { text: here.text[..end], at: here.at }, list)
+}
+
+// Goes by the text alone, and knows nothing of her marks or of where the sentence ends.
 pub fn recognise(start: Cursor, list: StationList) -> Found? {
   claim if result is some(found) {
     is_from_list(found.meaning, start.text.slice(start.at, found.end), list)

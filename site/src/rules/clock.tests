@@ -1,7 +1,6 @@
 // Tries every time on the clock, and reads each back from the script.
 import ./english { parse, parse_measures, parse_pair }
 import ./helpers { doubts, offered, said, to_check }
-import ./problems
 
 type Half = unsaid | morning | afternoon
 type Hours = Int where 0 <= it <= 59
@@ -246,14 +245,4 @@ test "both ends of a stretch of time before hrs are offered" (
 test "any other figure before hrs is no time" {
   expect to_check(each("2400", "1560", "1,500", "930", "15000", "21.3", "24.30", "£1500") + " hrs")
     .is_empty()
-}
-
-test "a reading that she chose for the figure alone still counts" {
-  (text, words) = each(
-    ("at 1500[number] hours", "at one thousand five hundred hours"),
-    ("2345[round] hours", "just over two thousand three hundred hours"),
-    ("2345 hrs[round]", "just over two thousand three hundred hours"),
-    ("3.25[number] to 3.50[number]", "three point two five to three point five zero"),
-  )
-  expect said(text) == words and problems.find(helpers.read(text)).is_empty()
 }

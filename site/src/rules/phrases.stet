@@ -37,7 +37,7 @@ pub fn Phrase.guide(self) -> Guide? {
   guide
 }
 
-pub fn Phrase.is_clip(self) -> Bool { @meaning is :clip(_) | :stray_clip }
+pub fn Phrase.is_clip(self) -> Bool { @meaning.is_clip() }
 
 pub fn Phrase.is_untimed_clip(self) -> Bool {
   @meaning is :stray_clip or (@meaning is :clip(clip) and clip.length is none)
