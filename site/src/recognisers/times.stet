@@ -1,11 +1,11 @@
 // Recognises times of day, and lengths of time that are written like them.
 import ../numbers/spelling { Figure, Whole }
 import ./cursor { Cursor, Vocabulary }
+import ./dials { Dial, eat_dial, eat_sixtieths, is_introduced }
 import ./figures { eat_number, eat_places, say_figure, say_pair, say_whole }
 import ./readings { Reading, Readings, Sense, choice, either, sure }
 import ./units
 
-const before_times = Vocabulary("at from until till to")
 const ratio_words = Vocabulary("ratio ratios")
 
 // "7pm" or "7.30 a.m.".
@@ -59,29 +59,16 @@ pub fn race(edit cursor: Cursor) -> Readings? {
 
 // "14:30" is a time after "at", but it might also be how long a race took, or a ratio.
 pub fn with_colons(edit cursor: Cursor) -> Readings? {
-  is_introduced = before_times.has(cursor.word_before())
+  start = copy cursor
+  dial = try eat_dial(edit cursor)
+  if dial.separator is not :colon or dial.hour >= 60 { return none }
+  if cursor.eat(":") { return with_seconds(dial, try eat_sixtieths(edit cursor)) }
 
-  // "00:45" is from a timetable, but "0:45" may be from a stopwatch.
-  is_padded = cursor.rest().starts_with("0") and not cursor.rest().starts_with("0:")
-  has_two_digits = cursor.rest().get(2) == ':'
-  first = try eat_number(edit cursor, 0, 59)
-  if not cursor.eat(":") { return none }
-  second = try eat_sixtieths(edit cursor)
-  if cursor.eat(":") {
-    seconds = count(try eat_sixtieths(edit cursor), "second")
-    length = Sense.duration.as("{count(first, "hour")}, {count(second, "minute")} and {seconds}")
-    if not has_two_digits or first >= 24 { return choice(length, []) }
-    return choice(length, [Sense.time.as("{say_time(first, second, is_padded)} and {seconds}")])
-  }
-
+  (first, second) = (dial.hour, dial.minutes)
   var possible = List<Reading>()
-  is_on_clock = (first, second) <= (24, 0)
-  if is_on_clock {
-    possible.push(Sense.time.as(say_time(first, second, is_padded)))
-  }
-
+  if dial.is_on_clock() { possible.push(Sense.time.as(dial.as_time())) }
   possible.push(Sense.duration.as("{count(first, "minute")} {count(second, "second")}"))
-  if first > 0 and second >= 10 and not is_padded {
+  if first > 0 and second >= 10 and not dial.is_padded() {
     ratio = Sense.ratio.as("{say_whole(first)} to {say_whole(second)}")
     if first + second == 100 or ratio_words.is_used_in(cursor.nearby()) {
       return choice(ratio, possible)
@@ -90,35 +77,29 @@ pub fn with_colons(edit cursor: Cursor) -> Readings? {
     possible.push(ratio)
   }
 
-  choice(possible[0], possible, is_doubtful: not (is_on_clock and (is_introduced or is_padded)))
+  is_time = dial.is_on_clock() and (is_introduced(start, :with_colon) or dial.is_padded())
+  choice(possible[0], possible, is_doubtful: not is_time)
+}
+
+// "2:01:39" is a length of time, but "14:30:15" may be a time of day.
+fn with_seconds(dial: Dial, seconds: Whole) -> Readings {
+  rest = "and {count(seconds, "second")}"
+  length = Sense.duration.as("{count(dial.hour, "hour")}, {count(dial.minutes, "minute")} {rest}")
+  if not dial.has_two_digit_hour or dial.hour >= 24 { return choice(length, []) }
+  choice(length, [Sense.time.as("{dial.as_time()} {rest}")])
 }
 
 // "7.30" is how many people write a time, but it's also a decimal.
 pub fn with_stop(edit cursor: Cursor) -> Readings? {
-  is_introduced = cursor.word_before().lower_ascii() is "at" | "until" | "till"
-  is_padded = cursor.rest().starts_with("0")
-  hour = try eat_number(edit cursor, 1, 23)
-  if not cursor.eat(".") { return none }
-  minutes = try eat_sixtieths(edit cursor)
-  decimal = say_figure(Figure { whole: hour, places: [minutes / 10, minutes % 10] })
-  time = Sense.time.as(say_time(hour, minutes, is_padded))
+  start = copy cursor
+  dial = try eat_dial(edit cursor)
+  if dial.separator is not :stop or not 1 <= dial.hour <= 23 { return none }
   either(
-    time,
-    Sense.number.as(decimal),
-    is_introduced or is_padded or cursor.rest().starts_with("-"),
+    Sense.time.as(dial.as_time()),
+    Sense.number.as(dial.as_decimal()),
+    is_introduced(start, :with_stop) or dial.is_padded() or cursor.rest().starts_with("-"),
   )
 }
-
-// "7:30" doesn't say which half of the day it's in, but "07:30" and "19:30" do.
-pub fn say_time(hour: Whole, minutes: Whole, is_padded: Bool) -> Text {
-  if minutes == 0 and hour % 24 == 0 { return "midnight" }
-  on_dial = say_whole(if hour % 12 == 0 { 12 } else { hour % 12 })
-  half = if hour > 12 { " P-M" } else if is_padded or hour == 0 { " A-M" } else { "" }
-  if minutes > 0 { return "{on_dial} {say_pair(minutes)}{half}" }
-  if half.is_empty() { "{on_dial} o'clock" } else { on_dial + half }
-}
-
-fn eat_sixtieths(edit cursor: Cursor) -> Whole? { eat_number(edit cursor, 0, 59, least_digits: 2) }
 
 pub fn count(number: Whole, unit: Str) -> Text {
   "{say_whole(number)} {unit}{if number == 1 { "" } else { "s" }}"
