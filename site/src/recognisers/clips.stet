@@ -1,6 +1,6 @@
 // Recognises a recorded clip, as in "[clip 0:18 Reeve | long overdue]".
 import unicode
-import ../rules/timing { clock }
+import ../rules/timing { clock, read_clock }
 import ./cursor { Cursor, is_blank, is_hyphen, is_letter, is_line_break, is_space }
 import ./recognising { Found }
 
@@ -24,17 +24,13 @@ fn Clip.parts(self, before_out_words: Str) -> Text {
   @shown_length() + name + out_words
 }
 
-// Reads "0:18" or "18s".
+// Reads "0:18" or "18s". A bare number won't do, as it does for a slot, since it may begin a name.
 pub fn read_length(typed: Str) -> Length? {
   if typed.lower_ascii().strip_suffix("s") is some(digits) {
     return Length.of(try digits.parse_digits(10))
   }
 
-  (first, some(second)) = typed.cut(':') else return none
-  minutes: Int = try first.parse_digits(10)
-  seconds: Int = try second.parse_digits(10)
-  if second.size != 2 or seconds >= 60 or minutes > 60 { return none }
-  Length.of(minutes * 60 + seconds)
+  Length.of(try read_clock(typed))
 }
 
 // This is none if the parts couldn't be read back from the copy.

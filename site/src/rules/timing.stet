@@ -21,14 +21,18 @@ pub fn measure_pace(words: Size, elapsed_ms: Int) -> Pace? {
 
 pub fn clock(seconds: Int) -> Text { "{seconds / 60}:{(seconds % 60).zero_pad(2)}" }
 
+// Reads "1:30" as seconds, which undoes `clock`. No slot or clip has more than 60 minutes.
+pub fn read_clock(typed: Str) -> Int? {
+  (first, some(second)) = typed.cut(':') else return none
+  minutes: Int = try first.parse_digits(10)
+  seconds: Int = try second.parse_digits(10)
+  if second.size != 2 or seconds >= 60 or minutes > 60 { return none }
+  minutes * 60 + seconds
+}
+
 // Reads "1:30", or a bare number of seconds.
 pub fn read_slot(typed: Str) -> Slot? {
-  (first, rest) = typed.trim().cut(':')
-  number: Int = try first.parse_digits(10)
-  second_part = rest else return Slot.of(number)
-  seconds: Int = try second_part.parse_digits(10)
-  if second_part.size != 2 or seconds >= 60 or number > 60 { return none }
-  Slot.of(number * 60 + seconds)
+  Slot.of(read_clock(typed.trim()) else (try typed.trim().parse_digits(10)))
 }
 
 pub fn read_pace(typed: Str) -> Pace? { Pace.of(try typed.trim().parse_digits(10)) }
