@@ -4,7 +4,9 @@ import ./cursor {
   Cursor, Vocabulary, is_blank, is_hyphen, is_letter_or_digit, is_line_break, is_space,
 }
 import ./figures { eat_figure }
+import ./hedges
 import ./pairs
+import ./price_ranges { HighEnd }
 import ./prices
 import ./quantity { Quantity, Rival, Suffix }
 import ./readings { Reading, Readings, Sense, choice, either, sure }
@@ -19,9 +21,6 @@ const after_metres = Vocabulary("""
 const after_grand = Vocabulary("prize prizes total final finale slam prix piano tour opening")
 
 const never_grand = Vocabulary("today tonight tomorrow yesterday when after before over worth more")
-
-const hedges =
-  Vocabulary("about around roughly nearly almost approximately than over under least most")
 
 const cash = Vocabulary("note notes banknote banknotes coin coins")
 
@@ -42,10 +41,10 @@ pub fn amount(edit cursor: Cursor) -> Readings? {
   found = try eat_amount(edit cursor)
   next = cursor.word_after()
 
-  // "£5 to 10 million" starts at five million, unless £5 goes to 10 million people.
-  if prices.shared_scale(found, cursor) is some((scale, is_likelier)) {
-    scaled = reading_of(Quantity { ..found, scale }, :range, before, next)
-    return either(scaled, reading_of(found, :number, before, next), is_likelier)
+  if price_ranges.high_end_after(found, cursor) is some(high) {
+    shared = reading_of(Quantity { ..found, scale: high.scale }, :range, before, next)
+    usual = reading_of(found, :number, before, next)
+    return price_ranges.offer(shared, [usual], found.figure, high)
   }
 
   readings_for(found, next, sense => reading_of(found, sense, before, next))
@@ -56,7 +55,7 @@ fn reading_of(found: Quantity, sense: Sense, before: Str, next: Str) -> Reading 
   Reading {
     sense,
     words: found.say(sense, is_singular),
-    rounded: if hedges.has(before) { none } else { found.say_rounded(sense, is_singular) },
+    rounded: if hedges.ends_hedge(before) { none } else { found.say_rounded(sense, is_singular) },
   }
 }
 
@@ -108,7 +107,7 @@ pub fn range(edit cursor: Cursor) -> Readings? {
   // The second price of "£5-£10-£15m" is left to start a range of its own.
   var ahead = copy cursor
   has_third = ahead.eat_dash() and units.eat_currency(edit ahead) is not none
-  if has_third and prices.shared_scale(high, cursor) is not none { return none }
+  if has_third and price_ranges.high_end_after(high, cursor) is not none { return none }
 
   if high.currency is none { high.currency = low.currency.take() }
   are_whole = high.figure.places.is_empty() and low.figure.places.is_empty()
@@ -118,15 +117,12 @@ pub fn range(edit cursor: Cursor) -> Readings? {
     sense.as(figures.say_range(low.say(sense), joint, high.say(sense)))
   })
 
-  // "£5-£10m" starts at five million, but "£500-£1m" probably starts at five hundred.
-  if high.scale is none or not prices.may_share_scale(low) { return usual }
-  scaled = Quantity { ..low, scale: high.scale }
+  if not price_ranges.may_share_scale(low) { return usual }
+  scale = high.scale else return usual
+  scaled = Quantity { ..low, scale }
   shared = Sense.range.as(figures.say_range(scaled.say(:number), joint, high.say(:number)))
-  if figures.is_smaller(low.figure, high.figure) {
-    choice(shared, usual.all)
-  } else {
-    choice(usual.all[0], usual.all + [shared])
-  }
+  high_end = HighEnd { joint: :inner_dash, figure: high.figure, scale }
+  price_ranges.offer(shared, usual.all, low.figure, high_end)
 }
 
 // "12 000" is one number in some styles, but "aged 12 300 times" has two.

@@ -159,40 +159,3 @@ expect said("$5m US dollars, or $2.50 US dollars")
 expect said("£0.567[round] pounds") == "nearly zero point five seven pounds"
 expect said("a €5bn euro-zone fund") == "a five billion euro euro-zone fund"
 expect said("£5 dollars") == "five pounds dollars"
-
-test "a range of prices offers the scale of its second to its first" {
-  expect spoken("Repairs will cost £5-£10m.")
-    == "Repairs will cost five million pounds to ten million pounds."
-  expect to_check("Repairs will cost £5-£10m.")
-    == ["five million pounds to ten million pounds / five pounds to ten million pounds"]
-  expect spoken("It is between £2–£3bn.")
-    == "It is between two billion pounds and three billion pounds."
-  expect spoken("Pay is £25-£30k.")
-    == "Pay is twenty-five thousand pounds to thirty thousand pounds."
-  expect to_check(each("It is between £2–£3bn.", "Pay is £25-£30k.")).size == 1
-}
-
-test "a decimal shares the scale too, and a hedge leaves the plain price first" {
-  expect spoken("It costs £1.5-£2bn.")
-    == "It costs one point five billion pounds to two billion pounds."
-  expect to_check("It costs £1.5-£2bn.").size == 1
-  expect to_check("It costs £5 to under £10m.") == ["five pounds / five million pounds"]
-}
-
-test "the shared scale comes second if the first figure is no smaller" {
-  expect spoken("Fines are £500-£1m.") == "Fines are five hundred pounds to one million pounds."
-  expect to_check("Fines are £500-£1m.") == [
-    "five hundred pounds to one million pounds / five hundred million pounds to one million pounds",
-  ]
-  expect said("£1.5-£1.50m").starts_with("one point five pounds to")
-}
-
-test "any other range of prices has no doubt" {
-  (text, words) = each(
-    ("£500,000-£1m", "five hundred thousand pounds to one million pounds"),
-    ("£5m-£10m", "five million pounds to ten million pounds"),
-    ("£5-10m", "five to ten million pounds"),
-    ("£5-£10", "five pounds to ten pounds"),
-  )
-  expect said(text) == words and to_check(text).is_empty()
-}

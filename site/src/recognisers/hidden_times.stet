@@ -53,7 +53,7 @@ fn stretch_before_hours(start: Cursor, usual: Found) -> Stretch? {
 
 // Takes the "to 2300 hrs" of a range that began at `start`, and returns how it's said.
 fn eat_rest_of_range(edit cursor: Cursor, start: Cursor) -> Text? {
-  joint = try eat_joint(edit cursor, start)
+  joint = try eat_spoken_joint(edit cursor, start)
   last = try eat_time(edit cursor)
   if eat_hours(edit cursor, last) { "{joint} {last.as_time()}" } else { none }
 }
@@ -96,7 +96,7 @@ fn range_with_stops(start: Cursor) -> (Size, Readings)? {
   first = try eat_time(edit ahead)
   if first.separator is not :stop or units.is_currency_code(start.word_before()) { return none }
   first_end = ahead.at
-  joint = try eat_joint(edit ahead, start)
+  joint = try eat_spoken_joint(edit ahead, start)
   if times.sees_twelve_hour(ahead) {
     return (first_end, time_or_decimal(first.as_time(), first.as_decimal()))
   }
@@ -131,8 +131,10 @@ fn eat_hours(edit cursor: Cursor, dial: Dial) -> Bool {
     and units.eat_suffix(edit cursor, "hrs,hours,Hrs,Hours,HRS,HOURS")
 }
 
-// Returns the word to say. The dash of "9.30 -11.30" may be a minus sign, and is left.
-fn eat_joint(edit cursor: Cursor, start: Cursor) -> Text? {
+// Two times may become one phrase, so this takes only what can be said as the "to" or "and" that it
+// returns. price_ranges.eat_joint takes more, as it only looks ahead. The dash of "9.30 -11.30" may
+// be a minus sign, and is left.
+fn eat_spoken_joint(edit cursor: Cursor, start: Cursor) -> Text? {
   usual = pairs.joint_for(start)
   is_spaced = cursor.eat_gap()
   is_dash = cursor.eat_dash() or cursor.eat("—")

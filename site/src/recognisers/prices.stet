@@ -1,11 +1,9 @@
 // Looks past a price for more of it, since "five pounds million" would be heard as five pounds.
 import ../numbers/numerals { Scale }
 import ../numbers/spelling { Figure }
-import ./counts
-import ./cursor {
-  Cursor, Vocabulary, has_words, is_any_dash, is_capitalised, is_hyphen, is_line_break,
-}
+import ./cursor { Cursor, Vocabulary, is_capitalised, is_hyphen }
 import ./figures { eat_figure, large_numbers }
+import ./price_ranges
 import ./quantity { Quantity }
 import ./units { Currency }
 
@@ -13,10 +11,6 @@ import ./units { Currency }
 const loose_scales = Vocabulary("""
   thousands millions billions trillions mil mln mn bil bln bn tn trn m mm k b crore crores lakh lakhs
   grand
-  """)
-
-const hedging_words = Vocabulary("""
-  about around roughly nearly almost approximately just over under more less than as much up to
   """)
 
 // Takes the scale of a price. "Grand" is none in "a £5,000 grand prize" or "a £5 Grand National
@@ -64,66 +58,17 @@ pub fn is_unfinished(price: Quantity, after: Cursor) -> Bool {
   var ahead = after
   if eat_grand(edit ahead) { return false }
   if sees_scale(after) or sees_fraction(after) { return true }
-  eat_joint(edit ahead) is not none
+  price_ranges.eat_joint(edit ahead) is not none
     and eat_figure(edit ahead) is not none
     and units.eat_scale(edit ahead, true) is none
     and not eat_grand(edit ahead)
     and sees_scale(ahead)
 }
 
-pub fn may_share_scale(price: Quantity) -> Bool {
-  price.currency is not none and price.scale is none and price.figure.whole < 1000
-}
-
-// The scale that a price may take from the end of its range, and whether it probably does.
-pub fn shared_scale(price: Quantity, after: Cursor) -> (Scale, Bool)? {
-  if not may_share_scale(price) { return none }
-  var ahead = after
-  joint = try eat_joint(edit ahead)
-  has_own_sign = units.eat_currency(edit ahead) is not none
-  end = try eat_figure(edit ahead)
-  scale = try eat_scale(edit ahead, end)
-  if not has_own_sign {
-    return (scale, price.figure.whole <= end.whole and not counts.counts_things(ahead))
-  }
-
-  // "£5 - £10m" is taken as "£5 to £10m" is, and any other dash as that of "£5-£10m".
-  var short = Cursor { text: joint }
-  is_like_to = has_words(joint) or joint == "&" or (short.eat_dash() and short.is_done())
-  (scale, not is_like_to and figures.is_smaller(price.figure, end))
-}
-
 // An editor's "[billion]", which is no mark.
 pub fn sees_bracketed_scale(cursor: Cursor) -> Bool {
   var ahead = cursor
   ahead.eat("[") and sees_scale(ahead)
-}
-
-// Returns the words or the dashes, and the line break if the range wraps after them.
-fn eat_joint(edit cursor: Cursor) -> Text? {
-  cursor.eat_gap()
-  start = cursor.at
-  if cursor.eat_while(is_any_dash).is_empty()
-      and not cursor.eat("&")
-      and not cursor.eat_whole("up to")
-      and cursor.eat_word().lower_ascii() is not "to" | "or" | "and" {
-    return none
-  }
-
-  while hedging_words.has(cursor.word_after()) {
-    cursor.eat_gap()
-    cursor.eat_word()
-  }
-
-  var end = cursor.at
-  cursor.eat_gap()
-  if cursor.sees(is_line_break) {
-    cursor.eat_char()
-    end = cursor.at
-    cursor.eat_gap()
-  }
-
-  cursor.text[start..end]
 }
 
 // The letter in "M&S", "K-pop" or "M6" isn't one.
