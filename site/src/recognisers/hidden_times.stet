@@ -1,6 +1,6 @@
 // Recognises a time of day that looks like a decimal or a count, as in "9.30-11.30" or "2130 hrs".
 // Only what follows it says that it may be a time, so it keeps its other readings.
-import ./cursor { Cursor, Vocabulary }
+import ./cursor { Cursor }
 import ./dials { Dial, is_introduced }
 import ./figures { is_at_figure_end }
 import ./pairs
@@ -8,11 +8,6 @@ import ./readings { Reading, Readings, Sense, choice }
 import ./recognising { Found }
 import ./times
 import ./units
-
-// These follow a decimal as a unit does, though the page never has to spell them.
-const measures = Vocabulary("""
-  percentage metre meters mile yards acres tonne litre stone days weeks months
-  """)
 
 // `usual` is what was found at `start` with no thought of what follows.
 pub fn find(start: Cursor, usual: Found) -> Found? {
@@ -105,7 +100,7 @@ fn range_with_stops(start: Cursor) -> (Size, Readings)? {
 
   // The "pm" of "21.30pm" only repeats what the hour says.
   half = times.eat_half(edit ahead).map(it => " {it}") else ""
-  if last.separator is not :stop or not is_at_figure_end(ahead) or sees_unit(ahead) { return none }
+  if last.separator is not :stop or not is_at_figure_end(ahead) or units.sees_any(ahead) { return none }
   (
     ahead.at,
     time_or_decimal(
@@ -141,14 +136,4 @@ fn eat_spoken_joint(edit cursor: Cursor, start: Cursor) -> Text? {
   word = if is_dash { copy usual } else { cursor.eat_word().lower_ascii() }
   if not cursor.eat_gap() and is_spaced { return none }
   if word == "to" or word == usual { word } else { none }
-}
-
-fn sees_unit(cursor: Cursor) -> Bool {
-  var ahead = cursor
-  next = cursor.word_after()
-  measures.has(next)
-    or units.is_currency_code(next)
-    or units.sees_name(cursor)
-    or units.eat_unit(edit ahead) is not none
-    or units.eat_scale(edit ahead, true) is not none
 }

@@ -1,7 +1,7 @@
 // The currencies, scales and units that can go with a figure.
 import ../numbers/numerals { Scale }
 import ../numbers/spelling { Figure }
-import ./cursor { Cursor }
+import ./cursor { Cursor, Vocabulary }
 import ./figures { eat_figure }
 import ./pairs
 
@@ -60,6 +60,14 @@ table ScaleForm | scale: Scale | forms: Str                     | money_forms: S
   trillion      | :trillion    | "trillion,Trillion,tn,trn"     | "t,T"
 }
 
+// Units that the page never has to spell, and so has no row for. The first are as sure as any in
+// the table, if they're in small letters. The rest, in any case, only show that "3.25-3.50" is no
+// range of times: they don't stop a number being dialled, or settle what "5tn" is.
+const other_names = "metres,miles,tonnes,tons,litres,pints,percent"
+
+const loose_names =
+  Vocabulary("percentage metre meters mile yards acres tonne litre stone days weeks months")
+
 pub fn eat_currency(edit cursor: Cursor) -> Currency? {
   currency = try Currency.all.first_where(it => cursor.rest().starts_with(it.sign))
   cursor.eat(currency.sign)
@@ -86,7 +94,19 @@ pub fn sees_name(cursor: Cursor) -> Bool {
   var ahead = cursor
   Unit.all.any(unit => eat_suffix(edit ahead, unit.many))
     or Currency.all.any(currency => eat_suffix(edit ahead, currency.many))
-    or eat_suffix(edit ahead, "metres,miles,tonnes,tons,litres,pints,percent")
+    or eat_suffix(edit ahead, other_names)
+}
+
+// Whether anything comes next that makes an amount of a figure: a unit, a currency or a scale, in
+// full or not.
+pub fn sees_any(cursor: Cursor) -> Bool {
+  var ahead = cursor
+  next = cursor.word_after()
+  sees_name(cursor)
+    or loose_names.has(next)
+    or is_currency_code(next)
+    or eat_unit(edit ahead) is not none
+    or eat_scale(edit ahead, true) is not none
 }
 
 // The "st" after a figure is stone if it can't be that figure's ordinal ending, or if pounds
