@@ -43,6 +43,17 @@ pub spec fn follows_marks(sentences: [Candidate], gone: [Int]) -> Bool {
   }
 }
 
+// Each is one of these cuts, or depends on one that's listed before it.
+pub spec fn stems_from(sentences: [Candidate], gone: [Int], made: [Int]) -> Bool {
+  every step, at in gone {
+    0 <= at < sentences.size and (made.has(at) or is_orphan(sentences[at], gone[..step]))
+  }
+}
+
+pub spec fn leaves_no_orphan(sentences: [Candidate], gone: [Int]) -> Bool {
+  every at, sentence in sentences { gone.has(at) or not is_orphan(sentence, gone) }
+}
+
 // Of two with the same rank, the later goes first, as news is cut from the bottom.
 spec fn is_next_in_order(sentences: [Candidate], gone: [Int], held: [Int], at: Int) -> Bool {
   rank = sentences.get(at)?.rank else return false
@@ -138,6 +149,39 @@ pub fn find_held(sentences: [Candidate], flagged: [Int]) -> List<Int> {
   }
 
   held
+}
+
+// These cuts and all that depend on them, however long the chain.
+pub fn taken_by(sentences: [Candidate], made: [Int]) -> List<Int> {
+  proved require every at in made { 0 <= at < sentences.size }
+  claim every at in made { result.has(at) }
+  claim stems_from(sentences, result, made) and leaves_no_orphan(sentences, result)
+
+  var dependents = List<Int>()
+  for at, sentence in sentences {
+    invariant every other in 0..at { dependents.has(other) or sentences[other].needs.is_empty() }
+
+    if not sentence.needs.is_empty() { dependents.push(at) }
+  }
+
+  var taken: List<Int> = made, done = 0
+  while done < taken.size {
+    invariant every at, sentence in sentences {
+      taken.has(at) or not is_orphan(sentence, taken[..done])
+    }
+
+    for step, at in dependents {
+      invariant every other in dependents[..step] {
+        taken.has(other) or not sentences[other].needs.has(taken[done])
+      }
+
+      if sentences[at].needs.has(taken[done]) { taken.push_unique(at) }
+    }
+
+    done += 1
+  }
+
+  taken
 }
 
 // Cutting anything that a sentence depends on takes it too, however long the chain.

@@ -38,7 +38,7 @@ pub fn in_doubt(read: Bulletin, at: Int) -> List<Doubt> {
 }
 
 // The positions of the sentences that have any.
-pub fn flagged(read: Bulletin) -> List<Int> {
+pub fn sentences_in_doubt(read: Bulletin) -> List<Int> {
   claim every at in 0..read.sentences.size { result.has(at) == not in_doubt(read, at).is_empty() }
 
   var found = List<Int>()

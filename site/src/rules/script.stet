@@ -150,7 +150,8 @@ pub fn fit(read: Bulletin, slot: Slot, pace: Pace, uses_spare_time: Bool = false
   }
 }
 
-// The sentences whose cuts have to wait for the producer.
+// The sentences whose cuts have to wait for the producer: those with a stop or an end in doubt, and
+// the cues that a cut could part from their clips.
 fn flagged(read: Bulletin) -> List<Int> {
   claim every at in 0..read.sentences.size {
     result.has(at) or endings.in_doubt(read, at).is_empty()
@@ -162,7 +163,7 @@ fn flagged(read: Bulletin) -> List<Int> {
     }
   }
 
-  endings.flagged(read) + cues.at_risk(read).map(pair => pair.cue)
+  endings.sentences_in_doubt(read) + cues.at_risk(read).map(pair => pair.cue)
 }
 
 fn untimed(read: Bulletin) -> List<Int> {
@@ -233,14 +234,10 @@ pub fn Script.places_needed(self, line: Line) -> List<Int> {
 }
 
 // This line and all that depend on it, however indirectly.
-pub fn Script.cut_with(self, line: Line, pace: Pace) -> List<Line> {
-  alone = @lines.map(other => cuts.Candidate {
-    ..other.sentence.cut,
-    words: 1,
-    rank: if other.position == line.position { some(1) } else { none },
-  })
+pub fn Script.cut_with(self, line: Line) -> List<Line> {
+  require 0 <= line.position < @lines.size
 
-  cuts.fit(alone, 0, pace).gone.map(at => @lines[at])
+  cuts.taken_by(@lines.map(it => it.sentence.cut), [line.position]).map(at => @lines[at])
 }
 
 pub fn Script.as_text(self) -> Text {

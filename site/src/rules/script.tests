@@ -31,3 +31,10 @@ test "a script overruns only when no optional sentence is left" (slot: Slot, pac
   script = fit(read("{text}\n".repeat(6)), slot, pace)
   expect script.seconds <= slot or script.on_air().all(line => line.place is none)
 }
+
+test "a cut takes all that depend on it, however indirectly, and each just once" {
+  chain = "[with 2] One. [opt 1] [with 2] Two. [opt 2] [with 1] Three. [opt 3] Four."
+  script = fit(read(chain), 60, 120)
+  taken = script.lines.map(line => script.cut_with(line).map(it => it.position).sorted())
+  expect taken == [[0], [0, 1, 2], [0, 1, 2], [3]]
+}

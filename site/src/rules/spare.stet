@@ -1,6 +1,6 @@
 // Uses the time that a long cut leaves spare, by putting back earlier cuts. As in cuts.stet, a clip
 // is a sentence here, and a list of Ints has positions.
-import ./cuts { Candidate, follows_marks, is_orphan }
+import ./cuts { Candidate, follows_marks, is_orphan, leaves_no_orphan, stems_from, taken_by }
 import ./timing { Pace }
 
 spec fn is_airable(
@@ -11,17 +11,6 @@ spec fn is_airable(
   pace: Pace,
 ) -> Bool {
   cuts.fits(sentences, gone, slot, pace) and every at in untimed { gone.has(at) }
-}
-
-// Each is one of these cuts, or depends on one that's listed before it.
-spec fn stems_from(sentences: [Candidate], gone: [Int], made: [Int]) -> Bool {
-  every step, at in gone {
-    0 <= at < sentences.size and (made.has(at) or is_orphan(sentences[at], gone[..step]))
-  }
-}
-
-spec fn leaves_no_orphan(sentences: [Candidate], gone: [Int]) -> Bool {
-  every at, sentence in sentences { gone.has(at) or not is_orphan(sentence, gone) }
 }
 
 // Returns what stays cut. `gone` is in the order that it went, and `untimed` has the sentences with
@@ -98,39 +87,6 @@ fn cuts_made(sentences: [Candidate], gone: [Int]) -> List<Int> {
   }
 
   made
-}
-
-// These cuts and all that depend on them, however long the chain.
-fn taken_by(sentences: [Candidate], made: [Int]) -> List<Int> {
-  proved require every at in made { 0 <= at < sentences.size }
-  claim every at in made { result.has(at) }
-  claim stems_from(sentences, result, made) and leaves_no_orphan(sentences, result)
-
-  var dependents = List<Int>()
-  for at, sentence in sentences {
-    invariant every other in 0..at { dependents.has(other) or sentences[other].needs.is_empty() }
-
-    if not sentence.needs.is_empty() { dependents.push(at) }
-  }
-
-  var taken: List<Int> = made, done = 0
-  while done < taken.size {
-    invariant every at, sentence in sentences {
-      taken.has(at) or not is_orphan(sentence, taken[..done])
-    }
-
-    for step, at in dependents {
-      invariant every other in dependents[..step] {
-        taken.has(other) or not sentences[other].needs.has(taken[done])
-      }
-
-      if sentences[at].needs.has(taken[done]) { taken.push_unique(at) }
-    }
-
-    done += 1
-  }
-
-  taken
 }
 
 // Some of the cuts take nothing that all of them didn't.

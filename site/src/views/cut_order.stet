@@ -56,7 +56,7 @@ view Row(line: Line) {
 }
 
 fn describe(line: Line) -> Text {
-  group = desk.fitted.cut_with(line, desk.pace)
+  group = desk.fitted.cut_with(line)
   seconds = F64(group.sum(it => it.sentence.cut.ticks(desk.pace))) / F64(desk.pace)
   others = if group.size > 1 { " for {count_kinds(group)}" } else { "" }
   "{state_of(line)} · {seconds.to_fixed(1)} s{others}"
