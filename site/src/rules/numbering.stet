@@ -5,12 +5,19 @@ import ./bulletin { Bulletin, find_rank }
 import ./cuts { Candidate, cut_order }
 import ./marks { Mark, Rank }
 
-// A sentence's start, or cut marks where one could start. Below, an Int is a place's position.
-data Place { at: Size, sentence: Int?, rank: Int? }
+// A place has a type of its own, so that it can't be taken for a sentence, which is known by an
+// Int.
+type PlaceId = distinct Int
+
+// A sentence's start, or cut marks where one could start. `id` is its position among the places.
+data Place { id: PlaceId, at: Size, sentence: Int?, rank: Int? }
 
 // A [with] at the place `from`. It names `now` as things stand, but would name any of `hidden`
 // instead if a sentence started there.
-data Link { from: Int, now: Int?, hidden: List<Int> }
+data Link { from: PlaceId, now: PlaceId?, hidden: List<PlaceId> }
+
+// Each place that's to have an [opt], and its number. Past 999, it has none.
+type Numbers = Map<PlaceId, Rank?>
 
 // Returns all the marks. `candidates` has what each sentence is to depend on, and `order` has those
 // that are to be optional. Of those, `moved` is the one that she has moved or added.
@@ -22,37 +29,65 @@ pub fn renumbered(
 ) -> List<Mark> {
   places = places_in(read)
   links = links_in(read, places)
-  starts = List.filled_by(places.size, at => at).filter(at => places[at].sentence is not none)
-  shown = order.map(sentence => starts[sentence])
+  place_of = places.filter(place => place.sentence is not none).map(place => place.id)
+  shown = order.map(sentence => place_of[sentence])
+  numbers = numbers_for(places, links, shown, moved.map(sentence => place_of[sentence]))
+
+  var written = other_marks(read, places)
+  for place in places {
+    decided = place.sentence.map(it => candidates[it].needs.map(needed => place_of[needed])) else []
+    written.extend(optional_mark(place, numbers))
+    written.extend(depends_marks(place, decided + hidden_needs(place, links, shown), numbers))
+  }
+
+  written
+}
+
+// Puts the turns in order. `shown` has the optional sentences, as she has ordered them.
+fn numbers_for(places: [Place], links: [Link], shown: [PlaceId], moved: PlaceId?) -> Numbers {
   leaders = leaders_for(places, links, shown)
+  leading = Set.of(leaders.values())
   earlier = cut_order(places.map(place => Candidate { words: 0, rank: place.rank }))
-  turns = merged(earlier.filter(at => leaders.has(at)), shown, moved.map(it => starts[it]))
-  numbers = leaders.map(leader => Rank.of(1 + try turns.find(try leader)))
+    .map(position => places[position].id)
+  turns = merged(earlier.filter(id => leading.has(id)), shown, moved)
 
+  var numbers = Numbers()
+  for id, leader in leaders {
+    numbers[id] = Rank.of(1 + (turns.find(leader) else panic("each leader has a turn")))
+  }
+
+  numbers
+}
+
+fn optional_mark(place: Place, numbers: Numbers) -> List<Mark> {
+  [Mark { at: place.at, kind: :optional(numbers.get(place.id) else return []) }]
+}
+
+// A [with] that names nothing optional is left out, or it might latch on to a new number.
+fn depends_marks(place: Place, needs: [PlaceId], numbers: Numbers) -> List<Mark> {
   var written = List<Mark>()
-  for from, place in places {
-    if leaders[from] is not none {
-      written.push(Mark { at: place.at, kind: :optional(numbers[from]) })
-    }
+  for needed in needs {
+    some(some(number)) = numbers.get(needed) else continue
+    written.push_unique(Mark { at: place.at, kind: :depends(number) })
+  }
 
-    var needs = List<Int>()
-    if place.sentence is some(sentence) { needs = candidates[sentence].needs.map(it => starts[it]) }
-    for link in links {
-      if link.from != from { continue }
-      if link.now is some(needed) and shown.has(needed) {
-        if place.sentence is none { needs.push(needed) }
-      } else if link.hidden.first() is some(needed) {
-        needs.push(needed)
-      }
-    }
+  written
+}
 
-    // A [with] that names nothing optional is left out, or it might latch on to a new number.
-    for needed in needs {
-      written.push_unique(Mark { at: place.at, kind: :depends(numbers[needed] else continue) })
+// What the [with] marks at a place name, where one end of the link is hidden. Links between two
+// sentences are left to `candidates`, since she may just have changed them.
+fn hidden_needs(place: Place, links: [Link], shown: [PlaceId]) -> List<PlaceId> {
+  var needs = List<PlaceId>()
+  for link in links {
+    if link.from != place.id { continue }
+    if link.now is some(needed) and shown.has(needed) {
+      if place.sentence is none { needs.push(needed) }
+    } else if link.hidden.first() is some(needed) {
+      needs.push(needed)
     }
   }
 
-  other_marks(read, places) + written
+  needs
 }
 
 // A stray [round] or [year] at a place is left out, since it would otherwise take the space between
@@ -73,23 +108,30 @@ fn places_in(read: Bulletin) -> List<Place> {
   }
 
   for position, sentence in read.sentences { sentence_at[sentence.span.start] = position }
-  sentence_at
-    .map((at, sentence) => Place { at, sentence, rank: bulletin.rank_at(read.marked, at) })
-    .sorted_by(place => place.at)
+
+  var places = List<Place>()
+  for (at, sentence) in sentence_at.map((at, sentence) => (at, sentence)).sorted_by(it => it.0) {
+    rank = bulletin.rank_at(read.marked, at)
+    places.push(Place { id: PlaceId(places.size), at, sentence, rank })
+  }
+
+  places
 }
 
 fn links_in(read: Bulletin, places: [Place]) -> List<Link> {
   var ranks = places.map(place => if place.sentence is none { none } else { place.rank })
   var links = List<Link>()
-  for from, place in places {
+  for place in places {
     for mark in read.marked.between(place.at, place.at) {
       :depends(rank) = mark.kind else continue
-      var link = Link { from, now: find_rank(ranks, rank, from), hidden: [] }
-      for at, other in places {
+      var link = Link { from: place.id, now: named(ranks, rank, place.id), hidden: [] }
+      for other in places {
         if other.sentence is not none or other.rank != rank { continue }
-        ranks[at] = rank
-        if find_rank(ranks, rank, from) == at { link.hidden.push(at) }
-        ranks[at] = none
+
+        // Would the [with] name this one, if a sentence started here?
+        ranks[Int(other.id)] = rank
+        if named(ranks, rank, place.id) == other.id { link.hidden.push(other.id) }
+        ranks[Int(other.id)] = none
       }
 
       links.push(link)
@@ -99,18 +141,24 @@ fn links_in(read: Bulletin, places: [Place]) -> List<Link> {
   links
 }
 
+// The place that a [with] at `from` names, if each place has the [opt] that `ranks` gives it.
+fn named(ranks: [Int?], rank: Int, from: PlaceId) -> PlaceId? {
+  PlaceId(try find_rank(ranks, rank, Int(from)))
+}
+
 // The place whose number each [opt] is to have. That's its own, unless the answer to a stop decides
 // which of several a [with] names. Those have to go on sharing a number, and so move together.
-fn leaders_for(places: [Place], links: [Link], shown: [Int]) -> List<Int?> {
-  var leaders = List<Int?>()
-  for at, place in places {
-    is_optional = if place.sentence is none { place.rank is not none } else { shown.has(at) }
-    leaders.push(if is_optional { at } else { none })
+fn leaders_for(places: [Place], links: [Link], shown: [PlaceId]) -> Map<PlaceId, PlaceId> {
+  var leaders = Map<PlaceId, PlaceId>()
+  for place in places {
+    is_optional = if place.sentence is none { place.rank is not none } else { shown.has(place.id) }
+    if is_optional { leaders[place.id] = place.id }
   }
 
   for link in links {
-    for at in link.hidden {
-      leaders[at] = if link.now is none { leaders[link.hidden[0]] } else { link.now }
+    for id in link.hidden {
+      leaders[id] = link.now
+        else (leaders.get(link.hidden[0]) else panic("a link's hidden places all have an [opt]"))
     }
   }
 
@@ -119,13 +167,13 @@ fn leaders_for(places: [Place], links: [Link], shown: [Int]) -> List<Int?> {
 
 // Each turn that isn't shown stays just before the next one that she didn't move. One that she has
 // moved to the end goes after them all.
-fn merged(earlier: [Int], shown: [Int], moved: Int?) -> List<Int> {
+fn merged(earlier: [PlaceId], shown: [PlaceId], moved: PlaceId?) -> List<PlaceId> {
   moved_to_end = if shown.last() == moved { moved } else { none }
-  var turns: List<Int> = shown
-  for step, at in reverse earlier {
-    if shown.has(at) { continue }
+  var turns: List<PlaceId> = shown
+  for step, id in reverse earlier {
+    if shown.has(id) { continue }
     next = earlier[step + 1..].first_where(it => it != moved) else moved_to_end
-    turns.insert(turns.find_where(it => it == next) else turns.size, at)
+    turns.insert(turns.find_where(it => it == next) else turns.size, id)
   }
 
   turns
