@@ -1,5 +1,6 @@
 // Colours the copy, so that the producer can see what the page has made of it.
 import ./bulletin { Bulletin }
+import ./faults { fault_in }
 import ./marks { Span }
 import ./phrases { Phrase }
 
@@ -8,13 +9,18 @@ pub type Tone = plain | heading | mark | spelled | doubt | name | clip | unreada
 pub data Run { text: Text, tone: Tone }
 
 pub fn tone_of(phrase: Phrase) -> Tone {
+  if fault_in(phrase) is not none { return :unreadable }
   match phrase.meaning {
-    :plain => :plain
     :spelled(_) => if phrase.is_unsettled() { :doubt } else { :spelled }
     :named(_) => :name
-    :clip(clip) => if clip.length is none { :unreadable } else { :clip }
-    :unreadable | :inserted | :stray_clip => :unreadable
+    :clip(_) => :clip
+    else => :plain
   }
+}
+
+// Whether the prompter and the printout show that it's still to be checked.
+pub fn is_highlighted_on_air(phrase: Phrase) -> Bool {
+  phrase.is_unsettled() or fault_in(phrase)?.is_highlighted_on_air == true
 }
 
 // The tone of each byte of the copy. Whatever is in no sentence is a heading or a space.

@@ -6,6 +6,7 @@ import ../recognisers/dates { Month }
 import ./bulletin { Bulletin, Sentence }
 import ./cues { Cued }
 import ./endings
+import ./faults { fault_in }
 import ./marks { Answer, Kind, Mark, Span }
 import ./phrases { Phrase }
 import ./stops
@@ -25,26 +26,14 @@ const not_names = Vocabulary("""
   minister prime government chief city county united new sir dame lord lady king queen i'm i've i'll i'd
   """)
 
-const figure_advice =
-  "This figure can't be read with certainty, so it's left as written. Please retype it."
-
-const insertion_advice =
-  "The word in brackets is taken as the editor's and not as a mark, so this is left as written. "
-    + "Please retype it as it should be read."
-
-const length_advice =
-  "This clip isn't timed. Put its length first, as 0:18 or 18s, from one second to 60:00."
-
-const stray_clip_advice =
-  "This clip isn't timed, and is left as written. It needs a line to itself and a closing bracket."
-
 // Each phrase that's left as written is listed, and so is each clip that isn't timed, and each
 // doubt that holds up a cut.
 spec fn is_fully_listed(read: Bulletin, at: Int, problems: [Problem]) -> Bool {
   sentence = read.sentences.get(at) else return false
   lists_figures = every phrase in sentence.phrases {
     if phrase.meaning is :unreadable | :inserted or phrase.is_untimed_clip() {
-      problems.has(problem_at(read, phrase.span, advice_on(phrase)))
+      fault_in(phrase) is some(fault)
+        and problems.has(problem_at(read, phrase.span, fault.advice()))
     }
   }
 
@@ -82,9 +71,8 @@ fn problems_in(read: Bulletin, at: Int) -> List<Problem> {
   sentence = read.sentences[at]
   var problems = List<Problem>()
   for phrase in sentence.phrases {
-    if phrase.meaning is :unreadable | :inserted or phrase.is_untimed_clip() {
-      problems.push(problem_at(read, phrase.span, advice_on(phrase)))
-    }
+    fault = fault_in(phrase) else continue
+    problems.push(problem_at(read, phrase.span, fault.advice()))
   }
 
   for doubt in endings.in_doubt(read, at) {
@@ -92,15 +80,6 @@ fn problems_in(read: Bulletin, at: Int) -> List<Problem> {
   }
 
   problems
-}
-
-fn advice_on(phrase: Phrase) -> Text {
-  match phrase.meaning {
-    :inserted => insertion_advice
-    :clip(_) => length_advice
-    :stray_clip => stray_clip_advice
-    else => figure_advice
-  }
 }
 
 fn advice_on_mark(read: Bulletin, mark: Mark) -> Text? {

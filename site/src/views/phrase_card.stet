@@ -3,6 +3,7 @@ import icons { Icon }
 import widgets/floating
 import ../desk
 import ../recognisers/readings { Readings }
+import ../rules/faults { fault_in }
 import ../rules/phrases { Phrase }
 import ./station_dialog
 
@@ -51,13 +52,7 @@ pub view PhraseCard(phrase: Phrase, on.close) {
             "Change it"
           </button>
         }
-        :inserted => <p>
-          "The word in brackets is taken as the editor's, so this is left as written."
-        </p>
-        :stray_clip => <p>
-          "A clip needs a line to itself and a closing bracket, so this is left as written."
-        </p>
-        else => <p>"This figure can't be read with certainty, so it's left as written."</p>
+        else => if fault_in(phrase) is some(fault) { <p>{fault.reason()}</p> }
       }
     </div>
   </floating.Panel>

@@ -1,3 +1,4 @@
+import ../rules/highlighting { is_highlighted_on_air }
 import ../rules/script { Marker, Script }
 import ./clip_block { ClipBlock }
 import ./words { Words }
@@ -16,11 +17,7 @@ pub view ReadingScript(script: Script, marker: Marker? = none) {
           />
         } else {
           for at, phrase in line.sentence.phrases key at {
-            <span
-              class.unchecked={phrase.is_unsettled() or phrase.meaning is :unreadable | :stray_clip}
-            >
-              <Words phrase={phrase}/>
-            </span>
+            <span class.unchecked={is_highlighted_on_air(phrase)}><Words phrase={phrase}/></span>
           }
         }
       </p>
