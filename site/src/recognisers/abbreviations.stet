@@ -1,6 +1,7 @@
-// Recognises shortened words, such as "Dr", "St" and "govt".
+// Recognises shortened words, such as "Dr", "St" and "govt". short_words.stet lists them.
 import ./cursor { Cursor, Vocabulary, is_capitalised, is_letter_or_digit, is_space }
 import ./readings { Readings, Sense, choice, either, sure }
+import ./short_words { spelling_of }
 
 // Words that are far likelier to begin a sentence than a name.
 pub const openers = Vocabulary("""
@@ -9,76 +10,26 @@ pub const openers = Vocabulary("""
   meanwhile however earlier later last next what who why how
   """)
 
-const titles = pairs_in("""
-  Mr=Mister, Mrs=Missus, Ms=Miz, Prof=Professor, Rev=Reverend, Revd=Reverend, Cllr=Councillor,
-  Sgt=Sergeant, Insp=Inspector, Supt=Superintendent, Det=Detective, Ch=Chief, Capt=Captain,
-  Lt=Lieutenant, Gov=Governor, Mt=Mount, Fr=Father
-  """)
-
-// These are also names or words, as in "Amartya Sen" and "Gen Z".
-const doubtful_titles =
-  pairs_in("Sen=Senator, Gen=General, Col=Colonel, Rep=Representative, Co=County")
-
-const others = pairs_in("""
-  Rd=Road, Ave=Avenue, Ltd=Limited, Inc=Incorporated, Corp=Corporation, Co=Company, Jr=Junior,
-  Sr=Senior, Govt=Government, govt=government, Dept=Department, dept=department,
-  approx=approximately, Approx=Approximately, etc=et cetera, vs=versus, v=versus, e.g=for example,
-  eg=for example, i.e=that is, plc=P-L-C, mph=miles an hour, km=kilometres, Tues=Tuesday,
-  Weds=Wednesday, Thurs=Thursday, Fri=Friday
-  """)
-
-// With a capital and a stop these are often short for something, but the page doesn't say what.
-const unexpanded_titles = Vocabulary("maj brig cpl pte cdr cmdr adm rt hon pres sec mgr messrs mme")
-
-const unexpanded = Vocabulary("""
-  jan feb mar apr jun jul aug sep sept oct nov dec mon tue wed thu thur sat sun no nos bros jnr snr esq
-  assn univ vol fig
-  """)
-
-const signs = pairs_in("&=and, +=plus, %=per cent, @=at")
-
-fn pairs_in(list: Str) -> Map<Text, Text> {
-  var pairs = Map<Text, Text>()
-  for pair in list.split(',') {
-    (short, full) = pair.trim().cut('=')
-    pairs[short] = full else panic("each pair has an equals sign")
-  }
-
-  pairs
-}
-
-// Whether something always follows this abbreviation, so that its stop can't end a sentence.
-pub fn leads_on(word: Str) -> Bool {
-  word is "Dr" | "St" | "e.g" | "i.e" | "vs" | "v" | "approx" | "Approx" or titles.has(word)
-}
-
-// Whether this may stand before a name. "Co." is left out, as it so often ends a firm's.
-pub fn is_title(word: Str) -> Bool {
-  word is "Dr" | "St"
-    or titles.has(word)
-    or (doubtful_titles.has(word) and word != "Co")
-    or (is_capitalised(word) and unexpanded_titles.has(word))
-}
-
-pub fn may_be_short(word: Str) -> Bool {
-  leads_on(word)
-    or is_title(word)
-    or others.has(word)
-    or (is_capitalised(word) and unexpanded.has(word))
+table word_for(sign: Str) -> Text? {
+  "&"  => "and"
+  "+"  => "plus"
+  "%"  => "per cent"
+  "@"  => "at"
+  else => none
 }
 
 // "St" and "Dr" are titles before a name, and streets after one.
 pub fn title_or_street(edit cursor: Cursor) -> Readings? {
   before = cursor.word_before()
-  (title, street) = match cursor.eat_word() {
-    "St" => (Sense.title.as("Saint"), Sense.place.as("Street"))
-    "Dr" => (Sense.title.as("Doctor"), Sense.place.as("Drive"))
-    else => return none
-  }
+  word = cursor.eat_word()
+  short = try spelling_of(word)
+  if short.kind is not :title_or_street { return none }
+  (title, street) = (Sense.title.as(try short.before_name), Sense.place.as(try short.elsewhere))
 
+  // Between two names, "St." is taken to end the first, but "Dr." to begin the second.
   follows_name = is_capitalised(before) and not openers.has(before)
-  may_be_title = not follows_name or title.words == "Doctor" or not cursor.rest().starts_with(".")
-  if may_be_title and eat_stop_before_name(edit cursor) {
+  ends_street = follows_name and word == "St" and cursor.rest().starts_with(".")
+  if not ends_street and eat_stop_before_name(edit cursor) {
     return choice(title, [street], is_doubtful: follows_name)
   }
 
@@ -90,15 +41,18 @@ pub fn title_or_street(edit cursor: Cursor) -> Readings? {
   }
 }
 
+// Any other word that's spelled out before a name, such as "Prof", "Sen" or the "Co" of "Co Down".
 pub fn title(edit cursor: Cursor) -> Readings? {
   word = cursor.eat_word()
-  full = titles.get(word) else (try doubtful_titles.get(word))
-  if not titles.has(word) and cursor.word_after().size == 1 { return none }
+  short = try spelling_of(word)
+  full = try short.before_name
+  is_doubtful = short.kind is not :title
+  if is_doubtful and cursor.word_after().size == 1 { return none }
   if not eat_stop_before_name(edit cursor) and not (word == "Mr" and cursor.word_after() == "and") {
     return none
   }
 
-  choice(Sense.full.as(full), [Sense.written.as(word)], is_doubtful: not titles.has(word))
+  choice(Sense.full.as(full), [Sense.written.as(word)], is_doubtful: is_doubtful)
 }
 
 pub fn sign(edit cursor: Cursor) -> Readings? {
@@ -108,7 +62,7 @@ pub fn sign(edit cursor: Cursor) -> Readings? {
     " "
   }
 
-  word = try signs.get(cursor.rest().first_chars(1))
+  word = try word_for(cursor.rest().first_chars(1))
   cursor.eat_char()
   sure(:full, before + word + if cursor.sees(is_letter_or_digit) { " " } else { "" })
 }
@@ -122,12 +76,13 @@ pub fn other(edit cursor: Cursor) -> Readings? {
     cursor.eat_word()
   }
 
-  full = try others.get(word)
+  short = try spelling_of(word)
+  full = try short.elsewhere
   if cursor.rest().starts_with("-") or cursor.rest().starts_with(".com") { return none }
 
   var ahead = copy cursor
   trails_off = ahead.eat_stops().starts_with("...")
-  if leads_on(word) and not trails_off { cursor.eat(".") } else { cursor.eat_inner_stop() }
+  if short.kind.leads_on and not trails_off { cursor.eat(".") } else { cursor.eat_inner_stop() }
 
   choice(Sense.full.as(full), [Sense.written.as(word)], is_doubtful: false)
 }

@@ -2,9 +2,9 @@
 import unicode
 import ../rules/marks { Marked }
 import ../rules/names { StationList }
-import ./abbreviations
 import ./cursor { Cursor, is_line_break, is_space }
 import ./recognising { Found, recognise }
+import ./short_words
 import ./stories { eat_gap_in_story }
 
 // It's read as it would be within a line. Its stop stays outside the phrase, where it was before
@@ -15,7 +15,7 @@ pub fn find(here: Cursor, limit: Size?, marked: Marked, list: StationList) -> Fo
   if not here.sees(unicode.is_upper) { return none }
   var ahead = here
   title = ahead.eat_word()
-  if not abbreviations.is_title(title) or not ahead.eat(".") { return none }
+  if not short_words.is_title(title) or not ahead.eat(".") { return none }
   if ahead.at == limit or not marked.has_answer(ahead.at, :goes_on) { return none }
   ahead.eat_while(is_space)
   if not ahead.sees(is_line_break) or not eat_gap_in_story(edit ahead) { return none }

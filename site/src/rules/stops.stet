@@ -9,6 +9,7 @@ import ../recognisers/cursor {
   Cursor, Vocabulary, can_start_word, has_words, is_blank, is_capitalised, is_closer, is_letter,
   is_letter_or_digit, is_line_break, is_space, is_stop, starts_with,
 }
+import ../recognisers/short_words
 import ./marks { Span }
 
 // In small letters, these go on with a sentence. Any other word may be a name, like "adidas".
@@ -54,7 +55,7 @@ fn closed_up(sentence: Str) -> Text {
 pub fn doubt_at_end(sentence: Str, gap: Str, rest: Str) -> Doubt? {
   span = last_word(Cursor { text: closed_up(sentence), at: sentence.size })
   (short, word) = (word_before_stop(sentence), Cursor { text: rest }.word_after())
-  is_title = abbreviations.is_title(short)
+  is_title = short_words.is_title(short)
   if gap.chars.any(is_line_break) and not is_title {
     has_stop = Cursor { text: sentence, at: sentence.size }.follows_stop()
     return if has_stop { none } else { Doubt { span, kind: :line_break } }
@@ -96,7 +97,7 @@ fn word_before_stop(sentence: Str) -> Text {
 }
 
 fn is_abbreviation(word: Str) -> Bool {
-  (word.char_count() == 1 and starts_with(word, is_letter)) or abbreviations.may_be_short(word)
+  (word.char_count() == 1 and starts_with(word, is_letter)) or short_words.kind_of(word) is not none
 }
 
 fn begins_with_capital(sentence: Str) -> Bool {
@@ -153,7 +154,8 @@ fn is_inside_word(stop: Cursor, after: Cursor) -> Bool {
 fn is_leading_on(stop: Cursor) -> Bool {
   if not stop.rest().starts_with(".") { return false }
   (earlier, word) = unicode.split_suffix_where(stop.before(), c => is_letter(c) or c == '.')
-  word is "e.g" | "i.e" | "vs" | "v" or (not has_words(earlier) and abbreviations.leads_on(word))
+  kind = short_words.kind_of(word) else return false
+  kind is :link or (kind.leads_on and not has_words(earlier))
 }
 
 fn last_word(here: Cursor) -> Span {
