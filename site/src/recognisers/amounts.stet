@@ -1,8 +1,6 @@
 // Recognises money, measures and other quantities, and ranges of them.
 import unicode
-import ./cursor {
-  Cursor, Vocabulary, is_blank, is_hyphen, is_letter_or_digit, is_line_break, is_space,
-}
+import ./cursor { Cursor, Vocabulary, is_blank, is_hyphen, is_letter_or_digit, is_space }
 import ./figures { eat_figure }
 import ./hedges
 import ./pairs
@@ -233,7 +231,7 @@ pub fn doubtful_minus(edit cursor: Cursor) -> Readings? {
   var ahead = copy cursor
   if not cursor.eat_dash() { return none }
   (before, gap) = unicode.split_suffix_where(ahead.before(), is_space)
-  starts_line = before.is_empty() or Cursor { text: before, at: before.size }.follows(is_line_break)
+  starts_line = ahead.starts_line()
   if gap.is_empty() and not starts_line { return none }
   last_word = unicode.split_suffix_where(before, c => is_letter_or_digit(c) or c is '%' | '°').1
   follows_figure = last_word.chars.any(c => c.is_digit())

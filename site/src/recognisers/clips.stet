@@ -53,7 +53,7 @@ pub fn find(start: Cursor) -> Found? {
   inside_at = ahead.at
   is_closed = eat_through_bracket(edit ahead)
   rest_of_line = unicode.split_prefix_where(ahead.rest(), c => not is_line_break(c)).0
-  if is_closed and starts_line(start) and rest_of_line.chars.all(is_space) {
+  if is_closed and start.starts_line() and rest_of_line.chars.all(is_space) {
     return Found { end: ahead.at, meaning: :clip(read_parts(start.text[inside_at..ahead.at - 1])) }
   }
 
@@ -134,11 +134,6 @@ fn eat_through_bracket(edit cursor: Cursor) -> Bool {
   }
 
   false
-}
-
-fn starts_line(here: Cursor) -> Bool {
-  before = unicode.split_suffix_where(here.before(), is_space).0
-  before.is_empty() or Cursor { text: before, at: before.size }.follows(is_line_break)
 }
 
 fn read_parts(inside: Str) -> Clip {

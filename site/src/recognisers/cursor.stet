@@ -11,10 +11,12 @@ pub fn Cursor.rest(self) -> Str { @text[@at..] }
 pub fn Cursor.before(self) -> Str { @text[..@at] }
 pub fn Cursor.is_done(self) -> Bool { @at == @text.size }
 pub fn Cursor.sees(self, test: fn(Char) -> Bool) -> Bool { starts_with(@rest(), test) }
+pub fn Cursor.follows(self, test: fn(Char) -> Bool) -> Bool { ends_with(@before(), test) }
 
-pub fn Cursor.follows(self, test: fn(Char) -> Bool) -> Bool {
-  var before = @before()
-  before.next_back() is some(last) and test(last)
+// Whether there's only space before it on its line.
+pub fn Cursor.starts_line(self) -> Bool {
+  before = unicode.split_suffix_where(@before(), is_space).0
+  before.is_empty() or ends_with(before, is_line_break)
 }
 
 pub fn Cursor.eat(edit self, expected: Str) -> ignorable Bool {
@@ -71,7 +73,7 @@ pub fn Cursor.eat_gap(edit self) -> ignorable Bool {
   if next_line.sees(is_line_break) {
     next_line.eat_char()
     next_line.eat_while(is_space)
-    if next_line.sees(unicode.is_lower) and not @follows_stop() { @at = next_line.at }
+    if next_line.sees(unicode.is_lower) and not ends_in_stop(@before()) { @at = next_line.at }
   }
 
   @at > start
@@ -104,11 +106,6 @@ pub fn Cursor.sees_spaced_ellipsis(self) -> Bool {
   not ahead.rest().starts_with("...") and ahead.eat_stops().starts_with("...")
 }
 
-pub fn Cursor.follows_stop(self) -> Bool {
-  line = unicode.split_suffix_where(@before(), c => is_space(c) or is_closer(c)).0
-  Cursor { text: line, at: line.size }.follows(is_stop)
-}
-
 // Takes an abbreviation's full stop if the sentence plainly goes on after it.
 pub fn Cursor.eat_inner_stop(edit self) -> ignorable Bool {
   var ahead = copy self
@@ -122,9 +119,7 @@ pub fn Cursor.is_at_word_end(self) -> Bool {
 }
 
 // It's empty if anything but space comes between, as is `word_after`.
-pub fn Cursor.word_before(self) -> Text {
-  unicode.split_suffix_where(unicode.split_suffix_where(@before(), is_space).0, is_letter).1
-}
+pub fn Cursor.word_before(self) -> Text { word_at_end(@before()) }
 
 pub fn Cursor.word_after(self) -> Text {
   var ahead = copy self
@@ -155,6 +150,21 @@ fn Cursor.line_after(self, reach: Size) -> Text {
 pub fn starts_with(text: Str, test: fn(Char) -> Bool) -> Bool {
   var rest = text
   rest.next_char() is some(first) and test(first)
+}
+
+pub fn ends_with(text: Str, test: fn(Char) -> Bool) -> Bool {
+  var rest = text
+  rest.next_back() is some(last) and test(last)
+}
+
+// Spaces, quotation marks and brackets may come after the stop.
+pub fn ends_in_stop(text: Str) -> Bool {
+  ends_with(unicode.split_suffix_where(text, c => is_space(c) or is_closer(c)).0, is_stop)
+}
+
+// The letters that it ends with, apart from any space.
+pub fn word_at_end(text: Str) -> Text {
+  unicode.split_suffix_where(unicode.split_suffix_where(text, is_space).0, is_letter).1
 }
 
 pub fn is_letter(c: Char) -> Bool { unicode.is_letter(c) or unicode.mark_category(c) is not none }

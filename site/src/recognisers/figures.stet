@@ -2,7 +2,7 @@
 import unicode
 import ../numbers/numerals { Digit, write }
 import ../numbers/spelling { Figure, Whole, Year }
-import ./cursor { Cursor, Vocabulary, is_blank, is_hyphen, is_letter_or_digit, is_stop }
+import ./cursor { Cursor, Vocabulary, is_blank, is_hyphen, is_letter_or_digit, is_stop, word_at_end }
 
 pub const counting_words = Vocabulary("""
   zero nil oh one two three four five six seven eight nine ten eleven twelve thirteen fourteen fifteen
@@ -100,7 +100,7 @@ pub fn say_range(low: Str, joint: Str, high: Str) -> Text {
 
 // "Two hundred and fifty thousand" is one number, but "one thousand and two thousand" can't be.
 pub fn would_merge_at_and(before: Str, after: Str) -> Bool {
-  last = Cursor { text: before, at: before.size }.word_before()
+  last = word_at_end(before)
   var ahead = Cursor { text: after }
   ahead.eat_gap()
   large_numbers.has(last) and counting_words.has(ahead.eat_word()) and ahead.word_after() != last

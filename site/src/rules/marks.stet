@@ -1,7 +1,8 @@
 // The producer's decisions are kept in the copy itself, as marks in square brackets. So they move
 // with their words, and can't drift onto another sentence as she edits.
 import ../recognisers/cursor {
-  Cursor, is_blank, is_letter_or_digit, is_line_break, is_space, starts_with,
+  Cursor, ends_in_stop, ends_with, is_blank, is_letter_or_digit, is_line_break, is_space,
+  starts_with,
 }
 import ../recognisers/readings { Sense }
 
@@ -112,7 +113,7 @@ pub fn begins_word(c: Char) -> Bool { is_letter_or_digit(c) or c is '£' | '$' |
 
 // An editor's "[million]" is a word too.
 fn ends_in_word(text: Str) -> Bool {
-  Cursor { text, at: text.size }.follows(is_letter_or_digit)
+  ends_with(text, is_letter_or_digit)
     or (text.ends_with("]")
       and text.find_last('[') is some(at)
       and reading_size(text[at..]) == text.size - at)
@@ -184,5 +185,5 @@ pub fn Marked.has_answer(self, at: Size, answer: Answer) -> Bool {
 fn may_end_at(here: Cursor) -> Bool {
   var ahead = here
   ahead.eat_while(is_space)
-  not here.follows(is_blank) and (here.follows_stop() or ahead.sees(is_line_break))
+  not here.follows(is_blank) and (ends_in_stop(here.before()) or ahead.sees(is_line_break))
 }

@@ -1,8 +1,8 @@
 // Turns the pieces of a sentence into what the presenter says, following the producer's marks.
 import unicode
 import ../recognisers/cursor {
-  Cursor, Vocabulary, is_closer, is_letter, is_letter_or_digit, is_line_break, is_space,
-  starts_with,
+  Cursor, Vocabulary, ends_with, is_closer, is_letter, is_letter_or_digit, is_line_break, is_space,
+  starts_with, word_at_end,
 }
 import ../recognisers/figures { counting_words, large_numbers, would_merge_at_and }
 import ../recognisers/readings { Reading, Readings, Sense }
@@ -140,8 +140,7 @@ fn drop_inner_stops(edit phrases: List<Phrase>, marked: Marked) {
 // Its last letters aren't said as they're written, and aren't the ending of "3rd" or "1990s".
 fn ends_in_spelled_abbreviation(phrase: Phrase) -> Bool {
   (before, letters) = unicode.split_suffix_where(phrase.written, c => is_letter(c) or c == '.')
-  is_ending = letters is "st" | "nd" | "rd" | "th" | "s"
-    and Cursor { text: before, at: before.size }.follows(c => c.is_digit())
+  is_ending = letters is "st" | "nd" | "rd" | "th" | "s" and ends_with(before, c => c.is_digit())
   not letters.is_empty() and not is_ending and not unicode.words(phrase.spoken).has(letters)
 }
 
@@ -172,7 +171,7 @@ fn singular(words: Str) -> Text {
 }
 
 fn runs_together(before: Str, after: Str) -> Bool {
-  last = Cursor { text: before, at: before.size }.word_before()
+  last = word_at_end(before)
   next = Cursor { text: after }.word_after()
   if not starts_with(after, is_space) { return false }
   if next == "and" {

@@ -6,8 +6,8 @@ import unicode
 import ../recognisers/abbreviations
 import ../recognisers/clips { sees_clip }
 import ../recognisers/cursor {
-  Cursor, Vocabulary, can_start_word, has_words, is_blank, is_capitalised, is_closer, is_letter,
-  is_letter_or_digit, is_line_break, is_space, is_stop, starts_with,
+  Cursor, Vocabulary, can_start_word, ends_in_stop, has_words, is_blank, is_capitalised, is_closer,
+  is_letter, is_letter_or_digit, is_line_break, is_space, is_stop, starts_with,
 }
 import ../recognisers/short_words
 import ./marks { Span }
@@ -32,7 +32,7 @@ pub fn find(sentence: Str) -> List<Doubt> {
   closed = closed_up(sentence)
   var doubts = List<Doubt>(), here = Cursor { text: closed }
   while not here.is_done() {
-    if doubt_at(here) is some(kind) { doubts.push(Doubt { span: last_word(here), kind }) }
+    if doubt_at(here) is some(kind) { doubts.push(Doubt { span: word_ending_at(here), kind }) }
     here.eat_char()
   }
 
@@ -53,12 +53,11 @@ fn closed_up(sentence: Str) -> Text {
 
 // Whether `rest`, which is all the copy after `gap`, may start with the rest of this sentence.
 pub fn doubt_at_end(sentence: Str, gap: Str, rest: Str) -> Doubt? {
-  span = last_word(Cursor { text: closed_up(sentence), at: sentence.size })
+  span = last_word(closed_up(sentence))
   (short, word) = (word_before_stop(sentence), Cursor { text: rest }.word_after())
   is_title = short_words.is_title(short)
   if gap.chars.any(is_line_break) and not is_title {
-    has_stop = Cursor { text: sentence, at: sentence.size }.follows_stop()
-    return if has_stop { none } else { Doubt { span, kind: :line_break } }
+    return if ends_in_stop(sentence) { none } else { Doubt { span, kind: :line_break } }
   }
 
   // After a title, "A" and "I" are initials.
@@ -131,7 +130,7 @@ fn goes_on(after: Cursor) -> Bool {
 
 // A line that ends in a comma or "the" was only wrapped.
 fn is_left_hanging(line_end: Cursor) -> Bool {
-  span = last_word(line_end)
+  span = last_word(line_end.before())
   word = line_end.text[span.start..span.end]
   word is "a" | "an" | "the" | "and" | "or" or word.ends_with(",")
 }
@@ -158,10 +157,15 @@ fn is_leading_on(stop: Cursor) -> Bool {
   kind is :link or (kind.leads_on and not has_words(earlier))
 }
 
-fn last_word(here: Cursor) -> Span {
+// The word before a stop or a line break, along with the stop.
+fn word_ending_at(here: Cursor) -> Span {
   var ahead = here
   ahead.eat_while(c => is_stop(c) or is_closer(c))
-  through = unicode.split_suffix_where(ahead.before(), is_blank).0
+  last_word(ahead.before())
+}
+
+fn last_word(text: Str) -> Span {
+  through = unicode.split_suffix_where(text, is_blank).0
   Span {
     start: unicode.split_suffix_where(through, c => not is_blank(c)).0.size,
     end: through.size,
