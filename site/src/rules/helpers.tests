@@ -27,10 +27,14 @@ pub fn doubts(text: Str) -> List<Text> {
   })
 }
 
-// All that's listed under To check: the problems as they're written, and then the doubts.
-pub fn to_check(text: Str) -> List<Text> {
-  problems.find(read(text)).map(problem => problem.written) + doubts(text)
-}
+// The problems that are listed under To check, as they're written.
+pub fn flags(text: Str) -> List<Text> { problems.find(read(text)).map(problem => problem.written) }
+
+// All that's listed there: the problems, and then the doubts.
+pub fn to_check(text: Str) -> List<Text> { flags(text) + doubts(text) }
+
+// Where each stop or line break ends that's waiting for an answer.
+pub fn open_stops(now: Bulletin) -> List<Size> { problems.find(now).filter_map(it => it.answer_at) }
 
 // Every reading of the first phrase that has any, whether it's in doubt or not.
 pub fn offered(text: Str) -> List<Text> {

@@ -1,11 +1,8 @@
 // Puts each reading mark after figures and words, as an editor might, to see that no word is lost.
 import ../recognisers/readings { Sense }
-import ./helpers { read, said, spoken, to_check }
+import ./helpers { flags, read, said, spoken, to_check }
 import ./marking
 import ./marks { Kind }
-import ./problems
-
-fn flags(text: Str) -> List<Text> { problems.find(read(text)).map(it => it.written) }
 
 const figures: List<Text> = [
   "£5", "$2.5", "£5-10", "5m", "12", "1984", "12 300", "3-1", "7.30", "8 Mar", "20%", "-3C", "A47",

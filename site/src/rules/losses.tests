@@ -1,7 +1,7 @@
 // Follows sentences all the way from the copy to the script that's handed out, to see that none is
 // lost unless it was marked. The copy is built from known sentences, so the page isn't asked where
 // they end.
-import ./helpers { doubts, read, spoken }
+import ./helpers { doubts, open_stops, read, spoken }
 import ./marking
 import ./problems
 import ./script
@@ -145,11 +145,9 @@ test "an optional sentence with a stop or a line break in it goes whole, or is f
   }
 }
 
-fn open_stops(text: Str) -> List<Size> { problems.find(read(text)).filter_map(it => it.answer_at) }
-
 // The copy once its first flagged stop has had Goes on.
 fn gone_on(text: Str) -> Text {
-  marking.answer_stop(read(text), open_stops(text).first() else return text, :goes_on)
+  marking.answer_stop(read(text), open_stops(read(text)).first() else return text, :goes_on)
 }
 
 const openings: List<Text> = ["Fans of Wham", "20 fans of it", "£5m of it", "eBay's fans", "“Fans”"]
@@ -185,7 +183,7 @@ test "whatever signs come between a stop and a small letter, a cut takes both ha
     for stop in inner_stops {
       var text =
         "[opt 1] {opening}{stop} {middle}split up.\nThis last sentence fills the whole slot."
-      while not open_stops(text).is_empty() {
+      while not open_stops(read(text)).is_empty() {
         kept = handed_out(text, 5, 80)
         expect kept.contains("split") and kept.starts_with(spoken(opening).first_chars(4))
         text = gone_on(text)
@@ -209,7 +207,7 @@ test "a spaced ellipsis is cut and flagged just as one with no spaces is" {
         // The times are left out, since "not...guilty" is timed as one word.
         expect handed_out(text, 5, 80).replace(spaced, "...").cut('[').0
           == handed_out(closed, 5, 80).cut('[').0
-        expect open_stops(text).size == open_stops(closed).size
+        expect open_stops(read(text)).size == open_stops(read(closed)).size
         expect spoken(gone_on(text)).count("|") == spoken(gone_on(closed)).count("|")
       }
     }
@@ -237,14 +235,14 @@ test "a title's stop is flagged at a line break as it is within a line, and Goes
           "[opt 1] {before} {title}. {next} today.",
           "[opt 1] {before} {title}.{line_break}{next} today.",
         )
-        expect open_stops(wrapped).first() == open_stops(within).first()
+        expect open_stops(read(wrapped)).first() == open_stops(read(within)).first()
         expect spoken(gone_on(wrapped)).words().list() == spoken(gone_on(within)).words().list()
         expect doubts(gone_on(wrapped)) == doubts(gone_on(within))
       }
     }
 
-    expect open_stops("[opt 1] {title}.{line_break}Smith spoke.").size == 1
-    expect open_stops("[opt 1] He met the {title}.\n{line_break}Smith spoke.").is_empty()
+    expect open_stops(read("[opt 1] {title}.{line_break}Smith spoke.")).size == 1
+    expect open_stops(read("[opt 1] He met the {title}.\n{line_break}Smith spoke.")).is_empty()
   }
 }
 

@@ -1,5 +1,5 @@
 import ../recognisers/readings { Reading }
-import ./helpers { read }
+import ./helpers { open_stops, read }
 import ./problems
 
 test "a reading replaces the one before it, and leaves a request for rounding" {
@@ -207,8 +207,6 @@ const doubtful_scraps: List<Text> = [
 
 type DoubtfulScrap = Int where 0 <= it < 27
 type DoubtfulScraps = List<DoubtfulScrap> where 1 <= it.size <= 8
-
-fn open_stops(now: Bulletin) -> List<Size> { problems.find(now).filter_map(it => it.answer_at) }
 
 // Each cut mark's sentence is known by where it starts, since an answer renumbers them.
 fn cut_decisions(now: Bulletin) -> List<(Size, Int?, List<Size>)> {
