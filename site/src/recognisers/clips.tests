@@ -123,7 +123,7 @@ const scraps: List<Text> = [
   "[goes-on]", "[ends-here]", " [million]",
 ]
 
-type Scrap = Int where 0 <= it < 25
+type Scrap = Int where 0 <= it < scraps.size
 
 test "in any copy, each clip is timed by itself or else flagged, and none is lost" (
   picks: List<Scrap>,

@@ -172,7 +172,7 @@ const signs: List<Text> = [
   "▶\u{fe0f}",
 ]
 
-type Sign = Int where 0 <= it < 16
+type Sign = Int where 0 <= it < signs.size
 type Signs = List<(Sign, Bool)> where it.size <= 3
 
 test "whatever signs come between a stop and a small letter, a cut takes both halves or neither" (
@@ -347,7 +347,7 @@ test "the script has just the sentences that a plain model keeps, and their time
       + ["[Runs {seconds / 60}:{(seconds % 60).zero_pad(2)}]"]
 }
 
-type Scrap = Int where 0 <= it < 20
+type Scrap = Int where 0 <= it < scraps.size
 
 const scraps: List<Text> = [
   "Rain", "fell", "é", "20", "1984", "£", "m", "Dr", "Jan", "Cley", " ", " ", "\n", "\n", ".", "”",

@@ -64,7 +64,7 @@ const scraps: List<Text> = [
   "[year]", "[number]", " [million]", "[opt] ", ". [opt 2] ", ". [opt 2] ", ". [with 2] ",
 ]
 
-type Scrap = Int where 0 <= it < 37
+type Scrap = Int where 0 <= it < scraps.size
 type Scraps = List<Scrap> where 4 <= it.size <= 24
 
 // Each number is taken round the sentences, phrases or readings that there are.
@@ -205,7 +205,7 @@ const doubtful_scraps: List<Text> = [
   "now.\n\n[opt 1] It",
 ]
 
-type DoubtfulScrap = Int where 0 <= it < 27
+type DoubtfulScrap = Int where 0 <= it < doubtful_scraps.size
 type DoubtfulScraps = List<DoubtfulScrap> where 1 <= it.size <= 8
 
 // Each cut mark's sentence is known by where it starts, since an answer renumbers them.

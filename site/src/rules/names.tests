@@ -42,8 +42,8 @@ const spellings: List<Text> = [
   "Cleyton", "McCley", "Clée", "Siobhan", "Neill", "ONeill", "D'Cley", "Ryburg", "Greater",
 ]
 
-type Spelling = Int where 0 <= it < 15
-type Space = Int where 0 <= it < 5
+type Spelling = Int where 0 <= it < spellings.size
+type Space = Int where 0 <= it < spaces.size
 type Typing = as_listed | capitals | small | other_keys | spaced(Space, Space)
 type Ending = space | comma | possessive | stop | dash
 

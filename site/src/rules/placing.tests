@@ -59,7 +59,7 @@ const scraps: List<Text> = [
   " \n[opt 2] [clip 5s Li]\n", " [clip 5s] ",
 ]
 
-type Scrap = Int where 0 <= it < 30
+type Scrap = Int where 0 <= it < scraps.size
 type Scraps = List<Scrap> where it.size <= 20
 type Carets = List<u8> where 1 <= it.size <= 3
 

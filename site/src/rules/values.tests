@@ -647,7 +647,7 @@ test "a currency is never named ahead of its scale" {
   }
 }
 
-type Scrap = Int where 0 <= it < 24
+type Scrap = Int where 0 <= it < scraps.size
 
 const scraps: List<Text> = [
   "1", "20", "345", "0", "1984", " ", " ", ",", ".", "-", "/", ":", "£", "m", "%", "st", "Jan",
