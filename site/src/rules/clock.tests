@@ -1,4 +1,5 @@
 // Tries every time on the clock, and reads each back from the script.
+import ./draws { Digit, Small, joined }
 import ./english { parse, parse_measures, parse_pair }
 import ./helpers { doubts, offered, said, to_check }
 
@@ -103,6 +104,33 @@ test "hours, minutes and seconds each keep their figure" (
     minutes.with_noun("minute", "minutes"),
     seconds.with_noun("second", "seconds"),
   ]
+}
+
+test "a race time keeps each of its figures, with the right unit" (
+  lead: Small,
+  minutes: Sixtieths,
+  seconds: Sixtieths,
+  tenths: Digit,
+  finer: List<Digit>,
+) {
+  places = "{tenths}{joined(finer)}"
+  cases = [
+    ("{lead}", [lead.with_noun("minute", "minutes")][..]),
+    ("{lead.zero_pad(2)}", [lead.with_noun("minute", "minutes")][..]),
+    (
+      "{lead}:{minutes.zero_pad(2)}",
+      [lead.with_noun("hour", "hours"), minutes.with_noun("minute", "minutes")][..],
+    ),
+  ]
+
+  for (start, measures) in cases {
+    for before in ["in", "at"] {
+      text = "{before} {start}:{seconds.zero_pad(2)}.{places}"
+      expect to_check(text).is_empty()
+      expect parse_measures(said(text).trim_prefix("{before} "))
+        == measures + ["{seconds}.{places} seconds"]
+    }
+  }
 }
 
 test "with a two-digit hour below 24, they may be that time of day instead" (
