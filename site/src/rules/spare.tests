@@ -1,6 +1,7 @@
 import ./helpers { read }
 import ./script { Script }
-import ./timing { Slot }
+import ./story_model { Drawn, Story, copy_of, model_cue, model_left, model_made, model_time }
+import ./timing { Pace, Slot }
 
 // Two words take a second.
 fn ticked(text: Str, slot: Slot) -> Script {
@@ -94,3 +95,55 @@ test "two sentences that depend on each other come back together" {
 
 expect outcome("", 5) == " 0:00"
 expect outcome("[clip 0:06]\n[opt 1] Rain.", 5) == "in cut 0:06"
+
+fn model_fits(story: Story, made: [Int], slot: Int, pace: Int) -> Bool {
+  kept = model_left(story, made)
+  model_time(story, kept, pace) <= slot and kept.all(at => story[at].kind is not :untimed_clip)
+}
+
+// The cuts are made as they are with the box off, and then each is tried once, the last one first.
+fn model_kept(story: Story, slot: Int, pace: Int) -> List<Int> {
+  var made = model_made(story, slot, pace)
+  if model_fits(story, made, slot, pace) {
+    for step in reverse 0..made.size {
+      cut = made.remove(step)
+      if not model_fits(story, made, slot, pace) { made.insert(step, cut) }
+    }
+  }
+
+  model_left(story, made)
+}
+
+// Few drawn stories leave any time spare, so each is also tried with no flags and a long last cut.
+fn with_long_cut(story: Story) -> Story {
+  long = Drawn { kind: :clip, length: 9, rank: 3, goes_with: [], gap_above: :heading }
+  [long] + story[..min(story.size, 6)].map(item => Drawn {
+    ..item,
+    kind: if item.kind is :titled_words { :words } else { item.kind },
+    length: 1 + item.length / 3,
+    rank: item.rank else 2,
+    gap_above: :heading,
+  })
+}
+
+test "in every slot, spare time brings back what a plain model does, and harms nothing" (
+  first: Story,
+  pace: Pace,
+) {
+  for story in [first, with_long_cut(first)] {
+    drawn = read(copy_of(story))
+    for slot in 5..=25 {
+      (off, on) =
+        (script.fit(drawn, slot, pace), script.fit(drawn, slot, pace, uses_spare_time: true))
+      kept = on.on_air().map(line => line.position)
+      expect kept == model_kept(story, slot, pace)
+      expect on.seconds == model_time(story, kept, pace) and on.fits(slot) == off.fits(slot)
+      expect kept.all(at => kept.has(model_cue(story, at) else at))
+      for at, line in on.lines {
+        expect off.lines[at].is_cut == (line.is_cut or line.is_put_back)
+        expect line.is_waiting == off.lines[at].is_waiting
+          and not (line.is_cut and line.is_put_back)
+      }
+    }
+  }
+}
