@@ -1,4 +1,4 @@
-import ./helpers { read, spoken, station_list }
+import ./helpers { doubts, read, spoken, station_list }
 
 const clip = Clip { length: 18, name: "Reeve" }
 
@@ -63,19 +63,44 @@ type Scrap = Int where 0 <= it < scraps.size
 type Scraps = List<Scrap> where it.size <= 20
 type Carets = List<u8> where 1 <= it.size <= 3
 
-// Leaving a stray clip on a line of its own makes it a proper one, which hints then reach across.
-fn may_join_lines(before: Bulletin, caret: Size) -> Bool {
-  (text, at) = (before.marked.text, place_for(before, caret))
-  (above, below) = (text[..at].trim_end(), text[at..].trim_start())
-  is_beside_stray = before.phrases().any(it => {
-    it.meaning is :stray_clip
-      and (it.span.end == above.size or it.span.start == text.size - below.size)
-  })
-
-  is_beside_stray and text.contains(" \n")
+fn words_and_doubts(text: Str) -> (List<Text>, List<Text>) {
+  (read(text).sentences.filter(it => not it.is_clip()).map(it => it.spoken()), doubts(text))
 }
 
-expect added("THE WHO. \n^[clip 5s] Norwich won") is none
+// Parts the line by hand at a place in its text, to see whether that changes anything.
+fn would_change(text: Str, at: Size) -> Bool {
+  parting = read(text).marked.in_copy(Span { start: at, end: at }).start
+  rest = text[parting..].trim_start_chars(ascii_set(" "))
+  gap = " ".repeat(max(text.size - rest.size - parting, 1))
+  words_and_doubts("{text[..parting]}{gap}\n{clip.written()}\n{rest}") != words_and_doubts(text)
+}
+
+// A clip that parts a line may leave a stray one by itself. That makes it a proper one, which hints
+// then reach across.
+fn may_be_refused(text: Str, caret: Size) -> Bool {
+  before = read(text)
+  (words, at) = (before.marked.text, place_for(before, caret))
+  rest = words[at..].trim_start_chars(ascii_set(" "))
+  if rest.is_empty() or rest.starts_with("\n") { return false }
+  is_beside_stray = before.phrases().any(it => {
+    it.meaning is :stray_clip and (it.span.end == at or it.span.start == words.size - rest.size)
+  })
+
+  is_beside_stray and would_change(text, at)
+}
+
+test "beside a stray clip, a new one is refused only if the words or their doubts would change" {
+  (typed, changes) = each(
+    ("THE WHO. \n^[clip 5s] Norwich won", true),
+    ("It was 3-0. \n^[clip 5s] Norwich won", true),
+    ("^Norwich won. [clip 5s] \nIt was 3-0.", true),
+    ("Rain. \n^[clip 5s] Norwich won", false),
+    ("It was 3-0.\n^[clip 5s] Norwich won. \nRain.", false),
+    ("Norwich won. ^[clip 5s] \n[clip 5s]\nIt was 3-0.", false),
+  )
+  expect may_be_refused(typed.replace("^", ""), typed.cut('^').0.size) == changes
+  expect (added(typed) is none) == changes
+}
 
 test "in any copy, a clip can be added at any caret, and changes no word, doubt or cut mark" (
   picks: Scraps,
@@ -87,7 +112,7 @@ test "in any copy, a clip can be added at any caret, and changes no word, doubt 
     (before, new_clip) = (read(text), Clip { length: 18, name: "New {number}", out_words: "a | b" })
     caret = text.first_bytes(Int(pick) % (text.size + 1)).size
     placed = add_clip(before, station_list(), caret, new_clip) else {
-      if may_join_lines(before, caret) { continue }
+      if may_be_refused(text, caret) { continue }
       panic("refused at {caret}: {text}")
     }
 
