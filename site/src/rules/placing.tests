@@ -67,16 +67,18 @@ fn words_and_doubts(text: Str) -> (List<Text>, List<Text>) {
   (read(text).sentences.filter(it => not it.is_clip()).map(it => it.spoken()), doubts(text))
 }
 
-// Parts the line by hand at a place in its text, to see whether that changes anything.
-fn would_change(text: Str, at: Size) -> Bool {
+// Puts something in by hand after a place in the text, to see whether that changes anything.
+// There's always a space before it.
+fn would_change(text: Str, at: Size, inserted: Str) -> Bool {
   parting = read(text).marked.in_copy(Span { start: at, end: at }).start
   rest = text[parting..].trim_start_chars(ascii_set(" "))
   gap = " ".repeat(max(text.size - rest.size - parting, 1))
-  words_and_doubts("{text[..parting]}{gap}\n{clip.written()}\n{rest}") != words_and_doubts(text)
+  words_and_doubts("{text[..parting]}{gap}{inserted}{rest}") != words_and_doubts(text)
 }
 
 // A clip that parts a line may leave a stray one by itself. That makes it a proper one, which hints
-// then reach across.
+// then reach across. Between two sentences that touch, it also adds a space, which by itself may
+// put a hint past its reach of 120 bytes.
 fn may_be_refused(text: Str, caret: Size) -> Bool {
   before = read(text)
   (words, at) = (before.marked.text, place_for(before, caret))
@@ -86,7 +88,8 @@ fn may_be_refused(text: Str, caret: Size) -> Bool {
     it.meaning is :stray_clip and (it.span.end == at or it.span.start == words.size - rest.size)
   })
 
-  is_beside_stray and would_change(text, at)
+  space_moves_hint = words.size >= 120 and would_change(text, at, "")
+  (is_beside_stray or space_moves_hint) and would_change(text, at, "\n{clip.written()}\n")
 }
 
 test "beside a stray clip, a new one is refused only if the words or their doubts would change" {
@@ -100,6 +103,13 @@ test "beside a stray clip, a new one is refused only if the words or their doubt
   )
   expect may_be_refused(typed.replace("^", ""), typed.cut('^').0.size) == changes
   expect (added(typed) is none) == changes
+}
+
+test "between two sentences that touch, it's refused only if its space puts a hint out of reach" {
+  (filler, changes) = each((102, false), (103, true))
+  text = "We won.Then {"o".repeat(filler)} was 3-0."
+  expect spoken(text).ends_with("three-nil.")
+  expect may_be_refused(text, 0) == changes and (added("^{text}") is none) == changes
 }
 
 test "in any copy, a clip can be added at any caret, and changes no word, doubt or cut mark" (
