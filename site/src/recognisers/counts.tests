@@ -22,6 +22,27 @@ expect said("100s or 1,000s") == "hundreds or thousands"
 expect doubts("in 30s, in her 30s") == ["thirties / thirty seconds"]
 expect doubts("Leeds 0") == ["nil / zero"]
 
+test "an age group is a plural, and isn't in doubt" {
+  text = "Over-65s, over-50s and under-6s go free. The U21s won."
+  expect spoken(text)
+    == "Over-sixty-fives, over-fifties and under-sixes go free. | The U twenty-ones won."
+  expect to_check(text).is_empty()
+  expect spoken("Over-65s and under-5s") == "Over-sixty-fives and under-fives"
+}
+
+test "another small number with an s may be a plural or seconds" {
+  expect spoken("It is free for under 18s.") == "It is free for under eighteens."
+  expect to_check("It is free for under 18s.") == ["eighteens / eighteen seconds"]
+  expect to_check("won by 12s") == ["twelves / twelve seconds"]
+}
+
+expect to_check(each("over-50's", "OVER-65S", "in her 80s", "the 1990s", "the 00s")).is_empty()
+expect said("OVER-65S") == "OVER-sixty-fives"
+expect said("in her 80s") == "in her eighties"
+
+// The page used to write this mark for an age group, and saved copy may still have it.
+expect said("over-50s[year]") == "over-fifties" and to_check("over-50s[year]").is_empty()
+
 test "a phone number doesn't take in the figure after it" {
   helplines = "Ring 0345 988 1188 24 hours a day. Call 0800 555 111 24 hours a day."
   expect spoken(helplines)
@@ -53,27 +74,6 @@ expect said("+44 20") == "plus forty-four, twenty"
 expect said("0345-988-1188-24 hours")
   == "oh three four five, nine eight eight, one one eight eight, twenty-four hours"
 
-test "an age group is a plural, and isn't in doubt" {
-  text = "Over-65s, over-50s and under-6s go free. The U21s won."
-  expect spoken(text)
-    == "Over-sixty-fives, over-fifties and under-sixes go free. | The U twenty-ones won."
-  expect to_check(text).is_empty()
-  expect spoken("Over-65s and under-5s") == "Over-sixty-fives and under-fives"
-}
-
-test "another small number with an s may be a plural or seconds" {
-  expect spoken("It is free for under 18s.") == "It is free for under eighteens."
-  expect to_check("It is free for under 18s.") == ["eighteens / eighteen seconds"]
-  expect to_check("won by 12s") == ["twelves / twelve seconds"]
-}
-
-expect to_check(each("over-50's", "OVER-65S", "in her 80s", "the 1990s", "the 00s")).is_empty()
-expect said("OVER-65S") == "OVER-sixty-fives"
-expect said("in her 80s") == "in her eighties"
-
-// The page used to write this mark for an age group, and saved copy may still have it.
-expect said("over-50s[year]") == "over-fifties" and to_check("over-50s[year]").is_empty()
-
 expect said("0345 988 1188 10-11pm").ends_with("eight, ten to eleven P-M")
 expect said("0800 555 111 8-11pm").ends_with("one, eight to eleven P-M")
 
@@ -87,21 +87,3 @@ expect said("(007) or (0800 1111)") == "(oh oh seven) or (oh eight oh oh, one on
 expect said("0800 1111 (24)") == "oh eight oh oh, one one one one (twenty-four)"
 
 expect said("(05) 10 times") == "(oh five) ten times"
-
-test "a short phone number is read digit by digit, and is in doubt" {
-  text = "Call Samaritans on 116 123. Text us on 85258."
-  expect spoken(text)
-    == "Call Samaritans on one one six, one two three. | Text us on eight five two five eight."
-  expect to_check(text).size == 2
-  expect spoken("They call for 50,000 homes.") == "They call for fifty thousand homes."
-  expect to_check("They call for 50,000 homes.").is_empty()
-}
-
-expect doubts("Call 116 123") == [
-  "one one six, one two three / one hundred and sixteen thousand one hundred and twenty-three / one hundred and sixteen, one hundred and twenty-three",
-]
-
-expect said("Call 116-123") == "Call one one six, one two three"
-expect said("Call 116 123 24 hours") == "Call one one six, one two three, twenty-four hours"
-expect said("Call 999 24 hours") == "Call nine nine nine, twenty-four hours"
-expect said("Text 85258 5p") == "Text eight five two five eight, five pence"

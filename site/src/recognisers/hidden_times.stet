@@ -43,7 +43,11 @@ fn stretch_before_hours(start: Cursor, usual: Found) -> Stretch? {
     return Stretch { first, end: range_end, as_time: "{first.as_time()} {words}" }
   }
 
-  if has_hours or rest is not none { Stretch { first, end, as_time: first.as_time() } } else { none }
+  if has_hours or rest is not none {
+    Stretch { first, end, as_time: first.as_time() }
+  } else {
+    none
+  }
 }
 
 // Takes the "to 2300 hrs" of a range that began at `start`, and returns how it's said.
@@ -100,7 +104,10 @@ fn range_with_stops(start: Cursor) -> (Size, Readings)? {
 
   // The "pm" of "21.30pm" only repeats what the hour says.
   half = times.eat_half(edit ahead).map(it => " {it}") else ""
-  if last.separator is not :stop or not is_at_figure_end(ahead) or units.sees_any(ahead) { return none }
+  if last.separator is not :stop or not is_at_figure_end(ahead) or units.sees_any(ahead) {
+    return none
+  }
+
   (
     ahead.at,
     time_or_decimal(

@@ -1,5 +1,21 @@
 import ../rules/helpers { said, spoken, to_check }
 
+expect said("£5-10m") == "five to ten million pounds"
+expect said("£500–£1m") == "five hundred pounds to one million pounds"
+
+test "a price isn't parted from its scale" {
+  expect said("£5 to 10 million") == "five million pounds to ten million"
+  expect to_check("between £5 and £10m") == ["five pounds / five million pounds"]
+  expect to_check("₹5 crore, £5+ million or £5 M") == ["₹5", "£5", "£5"]
+  expect said("£2 1/2 million").starts_with("£2 ")
+}
+
+test "a small price beside a large figure or a letter stays small" {
+  expect said("£5 to 10 million people") == "five pounds to ten million people"
+  expect said("a £5 M&S card") == "a five pound M and S card"
+  expect to_check("£5,000 to £2m, for a £5m B road or a £5 M6 toll").is_empty()
+}
+
 test "a range of prices offers the scale of its second to its first" {
   expect spoken("Repairs will cost £5-£10m.")
     == "Repairs will cost five million pounds to ten million pounds."
