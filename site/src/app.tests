@@ -1,7 +1,35 @@
 import test_tabs { css, open_tab, role }
-import ./pages { kept, open_timed, open_with, phrase }
+import ./pages { choice, dropped, figures, kept, open_timed, open_with, phrase }
 
 with test_tabs
+
+test "README.md's example works as it's shown" {
+  typed = """
+    # Coast
+    Repairs to the sea wall at Cley will cost £2.5m.
+    [opt 1] The wall was built in 1953.
+    [with 1] It has been mended twice since.
+    The coast road shuts at 7.30pm.
+    """
+  tab = open_tab("/")
+  tab.click("New bulletin")
+  tab.paste("News copy", typed)
+  tab.type("Pace", "120")
+  expect figures(tab)[0] == "0:19" and tab.texts(css("#open-checks")) == ["1"]
+  tab.click(choice("nineteen fifty-three"))
+  expect tab.value("News copy") == typed.replace("1953", "1953[year]")
+  tab.type("Slot", "0:15")
+  expect dropped(tab).size == 2 and figures(tab)[1] == "Fits, 0:03 to spare"
+  tab.click("Copy the script")
+  expect tab.copied() == """
+    [Coast]
+    Repairs to the sea wall at Cley (KLY) will cost two point five million pounds.
+    The coast road shuts at seven thirty P-M.
+
+    [Runs 0:12]
+
+    """
+}
 
 test "the script follows the copy, with pronunciations from the list alone" {
   tab = open_with("# Top\nDr Okafor paid £3.5m in Cley. 12 came.")
