@@ -2,7 +2,9 @@
 import unicode
 import ../numbers/numerals { Digit, write }
 import ../numbers/spelling { Figure, Whole, Year }
-import ./cursor { Cursor, Vocabulary, is_blank, is_hyphen, is_letter_or_digit, is_stop, word_at_end }
+import ./cursor {
+  Cursor, Vocabulary, is_blank, is_hyphen, is_letter_or_digit, is_stop, word_at_end,
+}
 
 pub const counting_words = Vocabulary("""
   zero nil oh one two three four five six seven eight nine ten eleven twelve thirteen fourteen fifteen
