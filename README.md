@@ -277,12 +277,13 @@ A figure that's in doubt, such as `1984` or `5m`, goes under To check with its r
 
 - **Prices.** A price is singular before "note", "banknote" or "coin" and their plurals, and
   `£3 million pounds` says "pounds" once. Only 1p is a penny, so it's "a five pence rise".
-- **Ranges of prices.** If only the second price has a scale and the first is below 1,000, the first
-  is offered with and without that scale, as in `£5 to 10 million`. Where a hyphen or a dash joins
-  two prices, the shared scale comes first if the first figure is the smaller, as in `£5-£10m`, and
-  second in `£500-£1m`. Where words or a short dash with a space join them, as in `£5 to about £10m`
-  or `£5 - £10m`, it's always second, but a dash or "&" that ends its line counts as the dash of
-  `£5-£10m` does. `£5-10m` is "five to ten million pounds", with no doubt.
+- **Ranges of prices.** If only the end of a range has a scale and its start is below 1,000, the
+  start is offered with and without that scale, as in `£5 to 10 million`. With a sign on each price
+  and a hyphen or a dash between, the shared scale comes first if the first figure is the smaller,
+  as in `£5-£10m`, and second in `£500-£1m`. With a sign on each and words or a spaced short dash
+  between, as in `£5 to about £10m` or `£5 - £10m`, it's always second. But a dash or "&" that ends
+  its line counts as the dash of `£5-£10m` does. `£5-10m` is "five to ten million pounds", with no
+  doubt.
 - **Grand.** `£5 grand` is five thousand pounds. Before a word that "grand" may describe, as in
   `£500 grand prize`, both readings are offered. After a figure of 1,000 or more, or in a name such
   as `Grand National`, it's only a word.
