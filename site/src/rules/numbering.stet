@@ -19,6 +19,9 @@ data Link { from: PlaceId, now: PlaceId?, hidden: List<PlaceId> }
 // Each place that's to have an [opt], and its number. Past 999, it has none.
 type Numbers = Map<PlaceId, Rank?>
 
+// Each place that's to have a [with], and the places that it depends on.
+type Needs = Map<PlaceId, List<PlaceId>>
+
 // Returns all the marks. `candidates` has what each sentence is to depend on, and `order` has those
 // that are to be optional. Of those, `moved` is the one that she has moved or added.
 pub fn renumbered(
@@ -33,14 +36,16 @@ pub fn renumbered(
   shown = order.map(sentence => place_of[sentence])
   numbers = numbers_for(places, links, shown, moved.map(sentence => place_of[sentence]))
 
-  var written = other_marks(read, places)
-  for place in places {
-    decided = place.sentence.map(it => candidates[it].needs.map(needed => place_of[needed])) else []
-    written.extend(optional_mark(place, numbers))
-    written.extend(depends_marks(place, decided + hidden_needs(place, links, shown), numbers))
+  var needs = Needs()
+  for sentence, candidate in candidates {
+    if candidate.needs.is_empty() { continue }
+    needs[place_of[sentence]] = candidate.needs.map(needed => place_of[needed])
   }
 
-  written
+  add_hidden_needs(edit needs, places, links, shown)
+  other_marks(read, places)
+    + optional_marks(places, numbers)
+    + depends_marks(places, needs, numbers)
 }
 
 // Puts the turns in order. `shown` has the optional sentences, as she has ordered them.
@@ -59,35 +64,33 @@ fn numbers_for(places: [Place], links: [Link], shown: [PlaceId], moved: PlaceId?
   numbers
 }
 
-fn optional_mark(place: Place, numbers: Numbers) -> List<Mark> {
-  [Mark { at: place.at, kind: :optional(numbers.get(place.id) else return []) }]
+fn optional_marks(places: [Place], numbers: Numbers) -> List<Mark> {
+  numbers.map((id, number) => Mark { at: places[Int(id)].at, kind: :optional(number) })
 }
 
 // A [with] that names nothing optional is left out, or it might latch on to a new number.
-fn depends_marks(place: Place, needs: [PlaceId], numbers: Numbers) -> List<Mark> {
+fn depends_marks(places: [Place], needs: Needs, numbers: Numbers) -> List<Mark> {
   var written = List<Mark>()
-  for needed in needs {
-    some(some(number)) = numbers.get(needed) else continue
-    written.push_unique(Mark { at: place.at, kind: :depends(number) })
+  for id, all_needed in needs {
+    for needed in all_needed {
+      some(some(number)) = numbers.get(needed) else continue
+      written.push_unique(Mark { at: places[Int(id)].at, kind: :depends(number) })
+    }
   }
 
   written
 }
 
-// What the [with] marks at a place name, where one end of the link is hidden. Links between two
-// sentences are left to `candidates`, since she may just have changed them.
-fn hidden_needs(place: Place, links: [Link], shown: [PlaceId]) -> List<PlaceId> {
-  var needs = List<PlaceId>()
+// Adds what each [with] names, where one end of the link is hidden. Links between two sentences are
+// left to `candidates`, since she may just have changed them.
+fn add_hidden_needs(edit needs: Needs, places: [Place], links: [Link], shown: [PlaceId]) {
   for link in links {
-    if link.from != place.id { continue }
     if link.now is some(needed) and shown.has(needed) {
-      if place.sentence is none { needs.push(needed) }
+      if places[Int(link.from)].sentence is none { needs.get_or_insert(link.from, []).push(needed) }
     } else if link.hidden.first() is some(needed) {
-      needs.push(needed)
+      needs.get_or_insert(link.from, []).push(needed)
     }
   }
-
-  needs
 }
 
 // A stray [round] or [year] at a place is left out, since it would otherwise take the space between
